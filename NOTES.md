@@ -1,0 +1,43 @@
+# Notes
+
+## Open questions
+The brief is silent on these. Each says what the app does until the owner decides.
+
+- **May an amendment start on the day it's published, or earlier?** Not once the rulebook is open, since an architect may already have relied on that day's wording. The earliest start is tomorrow.
+- **How do the existing rules and their history get in?** As ordinary amendments, of which the first inserts the original sections. They may have past dates until a legal officer opens the rulebook to architects, which can't be undone.
+- **Which of two amendments that start on the same day applies first?** The one that was published first, even if it was later postponed to that day.
+- **Can a published amendment be withdrawn, or brought forward?** No. It can be postponed until it starts, and a mistake in it is corrected by another amendment.
+
+## Rules that always hold
+
+### Who may do what
+- Nobody reads anything without signing in. Anyone may join, as an architect.
+- An **architect** reads what's published, once the rulebook is open, and can learn nothing about a draft.
+- A **drafter** also reads, writes, submits and deletes drafts. Nobody else changes a draft's words.
+- A **legal officer** also reads drafts, and is the only one who publishes, postpones or opens the rulebook.
+- An **administrator** manages the accounts, and otherwise sees what an architect does.
+
+### The wording
+- The wording on a day is what the published amendments that have started by then make of it, in order of their starting dates.
+- An instruction applies only if its section has exactly the words that it names, exactly as many times as it says. One that doesn't apply changes nothing.
+- An instruction changes no section but its own.
+- A repealed section stays repealed, and its number is never given to another.
+
+### Publishing and postponing
+- Every instruction of every published amendment applies. Publishing or postponing is refused if it would break one, however recently that was published.
+- What's published is, word for word, the submitted draft that the legal officer saw. No draft is published twice.
+- A submitted draft's words don't change unless it's first taken back or returned.
+- A published amendment is never reworded or removed, and its start only moves later.
+- Once the rulebook is open it stays open, and the wording for today or an earlier day never changes.
+
+## Other rules that a user would notice
+- A day begins at midnight in Tokyo, wherever the reader is.
+- Sections are never renumbered. One that goes between 12 and 13 takes a branch number, 12-2, as in Japanese law, and 12-2-2 goes after that.
+- Words are matched character for character, even inside a longer word, since Japanese has no spaces. So "5 m" occurs in "15 m".
+- Words whose occurrences overlap, as "00" does in "1000", don't match, since it's unclear which is meant.
+- A replacement is in a section's text or in its heading. It may delete words, but can't leave either blank.
+- A heading has up to 200 characters, a section's text up to 10,000, and an amendment up to 500 instructions. Starting dates are in the years 1900 to 2199.
+- Drafts belong to the desk, so any drafter may work on any of them.
+- A draft that doesn't apply yet can still be saved and submitted, since it may be waiting for another. A clash between two drafts is a warning until one is published.
+- A legal officer may postpone a submitted draft as well as a published amendment. Each needs a reason, and architects can read a published amendment's.
+- Amendments are numbered in the order that they're published.
