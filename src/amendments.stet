@@ -1,0 +1,28 @@
+// The register of published amendments.
+import fields
+import time { Date }
+import server/backend { Now, User }
+import ../share/dates { day_in_tokyo }
+import ../share/instructions { sections_named }
+import ./access
+import ./state { Published, State }
+
+pub type Status = in_force | upcoming
+
+pub data Summary { number: Int, title: Text, starts_on: Date, status: Status, sections: Text }
+
+pub Summary is fields.Fields
+
+fn summary(amendment: Published, today: Date) -> Summary {
+  Summary {
+    number: amendment.number,
+    title: amendment.details.title,
+    starts_on: amendment.details.starts_on,
+    status: if amendment.details.starts_on <= today { :in_force } else { :upcoming },
+    sections: sections_named(amendment.instructions).join(", "),
+  }
+}
+
+export query list(user: User, db: State, now: Now) -> List<Summary> {
+  access.published(db, user).map(amendment => summary(amendment, day_in_tokyo(now)))
+}
