@@ -6,6 +6,7 @@ import server/store
 import ../share/dates { StartDate }
 import ../share/instructions { Instruction }
 import ./roles { Role }
+import ./timeline { Amendment, Citation }
 
 // A form shows the message that follows each `where`.
 pub type UserName = Text
@@ -22,6 +23,14 @@ pub data Details { title: Title, purpose: Purpose, starts_on: StartDate }
 pub data Stamp { user_id: Text, at: Moment }
 
 pub data Published { number: Int, details: Details, instructions: List<Instruction>, stamp: Stamp }
+
+pub fn Published.citation(self) -> Citation {
+  Citation { reference: :published(@number), title: @details.title, starts_on: @details.starts_on }
+}
+
+pub fn Published.amendment(self) -> Amendment {
+  Amendment { citation: @citation(), instructions: @instructions }
+}
 
 pub type State {
   // By user id. Show these to others, and not email addresses.
@@ -63,4 +72,21 @@ pub State is saved_state.Stored {
     by_officer = published.all_changes(before.published, (_, _, _) => is_officer)
     tx.guard_rule("only a legal officer publishes or postpones", by_officer)
   }
+
+  fn invariants(before: State, after: State, edit checks: saved_state.Checks) {
+    is_unchanged = after.published.all_changes(before.published, (_, _, _) => false)
+    if is_unchanged { return }
+
+    amendments = after.published.all().values().map(published => published.amendment())
+    checks.guard_rule("no section number is used twice", has_distinct_numbers(amendments))
+    checks.guard_rule("every published instruction applies", timeline.all_apply(amendments))
+  }
+}
+
+// This follows from every instruction's applying, but doesn't rely on the code that applies them.
+fn has_distinct_numbers(amendments: [Amendment]) -> Bool {
+  inserted = amendments
+    .flat_map(amendment => amendment.instructions.filter(it => it.change is :insert(_)))
+    .map(instruction => Text(instruction.section))
+  Set.of(inserted).size == inserted.size
 }

@@ -1,5 +1,6 @@
 // These tests break each rule on purpose. The mutations never do, so nothing else would notice if a
 // rule were weakened or removed.
+import ../share/instructions { inserting, repealing, replacing }
 import ../share/dates { date }
 
 // Returns the rule that Ann would break by making this edit on 1 March 2027, if any.
@@ -32,4 +33,38 @@ test "only a legal officer publishes or postpones" {
   expect broken_rule(State {}, :legal_officer, db => db.published.put(1, first)) is none
   expect broken_rule(State {}, each(:architect, :drafter, :admin), db => db.published.put(1, first))
     == "only a legal officer publishes or postpones"
+}
+
+// Section 1's "10 m" becomes "12 m" on 1 April, and "15 m" on 1 July.
+fn three_published() -> State {
+  var db = State {}
+  db.published.put(1, amendment(1, "2020-04-01", [inserting("1", "Height", "At most 10 m.")]))
+  db.published.put(2, amendment(2, "2027-04-01", [replacing("1", "10 m", "12 m")]))
+  db.published.put(3, amendment(3, "2027-07-01", [replacing("1", "12 m", "15 m")]))
+  db
+}
+
+fn publishing(starts_on: Str, instructions: List<Instruction>) -> Text? {
+  added = amendment(4, starts_on, instructions)
+  broken_rule(three_published(), :legal_officer, db => db.published.put(4, added))
+}
+
+fn moving(number: Int, starts_on: Str) -> Text? {
+  broken_rule(three_published(), :legal_officer, db => {
+    _ = db.published.update(number, row => { row.details.starts_on = date(starts_on) })
+  })
+}
+
+test "every published instruction applies" {
+  rule = "every published instruction applies"
+  expect publishing("2027-07-01", [repealing("1")]) is none
+  expect publishing("2027-06-30", [repealing("1")]) == rule
+  expect publishing("2027-08-01", [replacing("1", "15 m", "20 m", times: 2)]) == rule
+  expect moving(2, "2027-07-01") is none
+  expect moving(2, "2027-07-02") == rule
+}
+
+test "no section number is used twice" {
+  expect publishing("2027-08-01", [repealing("1"), inserting("1", "Signs", "No signs.")])
+    == "no section number is used twice"
 }
