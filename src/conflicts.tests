@@ -1,0 +1,108 @@
+import ../share/dates { date }
+import ../share/instructions { Instruction, inserting, repealing, replacing }
+import ./timeline { numbered, original }
+
+// Gives a line for each fault, if the last of these is the one that was added or moved.
+fn report(amendments: List<Amendment>) -> List<Text> {
+  faults([original()] + amendments, amendments[amendments.size - 1]).map(fault => {
+    blame: Text = match fault.cause {
+      some(:undermined_by(step)) => "undermined by {step.source.title}"
+      some(:comes_before(step)) => "comes before {step.source.title}"
+      none => "is just wrong"
+    }
+
+    "{fault.step.source.title}/{fault.step.position} {blame}"
+  })
+}
+
+test "an earlier amendment is blamed for taking away a later one's words, and a bystander isn't" {
+  expect report([
+    numbered(2, "2027-07-01", [repealing("2"), replacing("1", "10 m", "15 m")]),
+    numbered(3, "2027-05-01", [replacing("1", "At most", "Up to")]),
+    numbered(4, "2027-04-01", [replacing("1", "10 m", "12 m")]),
+  ]) == ["No. 2/2 undermined by No. 4"]
+}
+
+test "adding an occurrence undermines a later amendment too" {
+  expect report([
+    numbered(2, "2027-07-01", [replacing("1", "10 m", "15 m")]),
+    numbered(3, "2027-04-01", [replacing("1", ".", ", and 10 m wide.")]),
+  ]) == ["No. 2/1 undermined by No. 3"]
+}
+
+test "the repeal is blamed for a change to a repealed section, and for a reused number" {
+  expect report([
+    numbered(2, "2027-04-01", [repealing("2")]),
+    numbered(3, "2027-07-01", [replacing("2", "No", "Few"), inserting("2", "Roofs", "Green.")]),
+  ]) == ["No. 3/1 undermined by No. 2", "No. 3/2 undermined by No. 2"]
+}
+
+test "an amendment that starts too early is told what it needs, and a slip is nobody else's" {
+  expect report([
+    numbered(2, "2027-07-01", [inserting("3", "Roofs", "Green.")]),
+    numbered(3, "2027-04-01", [replacing("3", "Green", "Flat"), replacing("1", "11 m", "9 m")]),
+  ]) == ["No. 3/1 comes before No. 2", "No. 3/2 is just wrong"]
+}
+
+// ## Against a plain model
+// Its sections hold one letter each, and it finds a day's wording by living through every day.
+
+type Small = Int where 1 <= it <= 3
+type Letter = x | y
+type Move = insert(Letter) | swap(from: Letter, to: Letter) | repeal
+data Proposal { day: Small, section: Small, move: Move }
+
+fn modeled(proposals: [Proposal], last_day: Int) -> List<Text>? {
+  var sections: List<Text> = ["unused", "unused", "unused"]
+  for day in 1..=last_day {
+    for proposal in proposals.filter(it => it.day == day) {
+      now = sections[proposal.section - 1]
+      next: Text = match proposal.move {
+        :insert(letter) if now == "unused" => letter.name
+        :swap(from, to) if now == from.name => to.name
+        :repeal if now == "x" or now == "y" => "repealed"
+        else => return none
+      }
+
+      sections[proposal.section - 1] = next
+    }
+  }
+
+  sections
+}
+
+fn Proposal.amendment(self, number: Int) -> Amendment {
+  section: Text = "{@section}"
+  instruction: Instruction = match @move {
+    :insert(letter) => inserting(section, "Heading", letter.name)
+    :swap(from, to) => replacing(section, from.name, to.name)
+    :repeal => repealing(section)
+  }
+
+  numbered(number, "2027-04-0{@day}", [instruction])
+}
+
+test "the same amendments are refused as in the model, and each day reads the same" (
+  proposals: List<Proposal>,
+) {
+  var accepted = List<Proposal>(), published = List<Amendment>()
+  for proposal in proposals {
+    draft = proposal.amendment(published.size + 1)
+    fits = modeled(accepted + [proposal], 3) is not none
+    expect faults_if_published(published, draft).is_empty() == fits
+    expect timeline.all_apply(published + [draft]) == fits
+    if not fits { continue }
+    accepted.push(proposal)
+    published.push(draft)
+  }
+
+  for day in 1..=3 {
+    book = timeline.wording_on(published, date("2027-04-0{day}"))
+    wording = List.filled_by(3, index => match book.section("{index + 1}") {
+      none => Text("unused")
+      some(section) => if section.is_repealed { "repealed" } else { section.text }
+    })
+
+    expect modeled(accepted, day) == wording
+  }
+}
