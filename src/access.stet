@@ -1,7 +1,46 @@
 // Who may see and do what. Queries and mutations get their rows from here, and don't test the user
-// themselves.
-import server/backend { User }
-import ./state { Published, State }
+// themselves. A `rank` is `user.role` in a query, and `tx.role` in a mutation.
+import calls
+import server/private_rows { Private }
+import ./records { Draft, Published }
+import ./roles { Role }
+import ./state { State }
+
+pub table Action | refusal: Str {
+  read_drafts    | "Only drafters and legal officers can see drafts."
+  write_drafts   | "Only a drafter can do that."
+}
+
+table role_may(role: Role, action: Action) -> Bool {
+  :drafter or :legal_officer | :read_drafts  => true
+  :drafter                   | :write_drafts => true
+  _                          | _             => false
+}
+
+pub fn may(rank: Int, action: Action) -> Bool { role_may(roles.with_rank(rank), action) }
+
+pub fn permit(rank: Int, action: Action) {
+  if not may(rank, action) { fail calls.forbidden(action.refusal) }
+}
 
 // Returns the published amendments, in the order that they were published.
-pub fn published(db: State, _user: User) -> List<Published> { db.published.all().values() }
+pub fn published(db: State, _rank: Int) -> List<Published> { db.published.all().values() }
+
+// This is the only way for a query or a mutation to look inside a draft.
+pub fn unseal(rank: Int, stored: Private<Draft>) -> Draft {
+  claim succeeds == (rank == Role.drafter.rank() or rank == Role.legal_officer.rank())
+
+  permit(rank, :read_drafts)
+  stored.read(private_rows.read_as(stored.owner)) else panic("an owner can read its own row")
+}
+
+pub fn drafts(db: State, rank: Int) -> List<Draft> {
+  permit(rank, :read_drafts)
+  db.drafts.all().values().map(stored => unseal(rank, stored))
+}
+
+// The role is tested first, so that an outsider can't tell which ids exist.
+pub fn draft(db: State, rank: Int, id: Str, action: Action) -> Draft {
+  permit(rank, action)
+  unseal(rank, db.drafts.get(id) else fail calls.not_found("That draft has been deleted."))
+}

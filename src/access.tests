@@ -1,9 +1,13 @@
+import calls { Edit }
 import server/access_test { Customer }
 import server/scenarios { anonymous }
 import server/two_worlds
+import ../share/instructions { repealing }
+import ./ward { Ward, details, empty_ward }
 import ./account { joined, signed_in }
 import ./main { play }
 import ./people { invited }
+import ./drafting
 
 // This fails if a user can see or change what's another's, or use what isn't for their role. It
 // finds each export by itself.
@@ -30,6 +34,18 @@ test "only an admin can tell what someone's email address is" with scenarios {
   })
 }
 
+test "nobody outside the desk can tell that there's a draft" with scenarios {
+  set_time_limit(5m)
+  two_worlds.run(play, worlds => {
+    ward = empty_ward()
+    _ = worlds.secretly(
+      owner: ward.drafter,
+      outsiders: [copy ward.architect, signed_in("admin"), anonymous()],
+      () => ward.drafter.post_call(Server.drafting.start(details("Towers", "2027-04-01"))),
+    )
+  })
+}
+
 // This is called for each of two users, on one server. If the test can't make an export work, it
 // prints a line to add here, and a release waits for that.
 fn set_up_users(name: Str) -> Customer {
@@ -37,11 +53,27 @@ fn set_up_users(name: Str) -> Customer {
   expect signed_out.post("/_calls/sign_out", "").status() == 204
   ((drafter, _), (leaver, leaver_id)) =
     (invited("drafter-{name}", :drafter), invited("left-{name}", :drafter))
+  ward = Ward { drafter, officer: invited("officer-{name}", :legal_officer).0, architect: user }
+  work_on_a_draft(ward, name)
   Customer {
     people: [user],
-    staff: [copy admin, copy drafter],  // They may see every user's data.
-    staff_only: ["/_calls/people/*"],
-    refused: [(signed_out, "/_calls/account/me"), (drafter, "/_calls/people/*")],
+    staff: [copy admin, copy ward.drafter, copy ward.officer],
+    staff_only: ["/_calls/people/*", "/_calls/drafting/*", "/_calls/drafts/*"],
+    refused: [
+      (signed_out, "/_calls/account/me"),
+      (ward.drafter, "/_calls/people/*"),
+      (ward.officer, "/_calls/people/* /_calls/drafting/*"),
+      (admin, "/_calls/drafting/* /_calls/drafts/*"),
+    ],
     leavers: [(leaver, admin.new_call(Server.people.set_disabled(leaver_id, true)))],
   }
+}
+
+// This sends the calls that the test can't make up by itself.
+fn work_on_a_draft(ward: Ward, name: Str) {
+  id = ward.draft("A draft for {name}", "2027-04-01", [repealing("1"), repealing("2")])
+  items = ward.page(id).items
+  change = Edit.of(repealing("1"), repealing("3"))
+  _ = ward.drafter.send(Server.drafting.change_instruction(id, items[0].id, change))
+  ward.drafter.send(Server.drafting.move_instruction(id, items[1].id, items[0].id))
 }

@@ -5,7 +5,8 @@ import server/backend { Now, User }
 import ../share/dates { day_in_tokyo }
 import ../share/instructions { sections_named }
 import ./access
-import ./state { Published, State }
+import ./records { Published }
+import ./state { State }
 
 pub type Status = in_force | upcoming
 
@@ -24,5 +25,5 @@ fn summary(amendment: Published, today: Date) -> Summary {
 }
 
 export query list(user: User, db: State, now: Now) -> List<Summary> {
-  access.published(db, user).map(amendment => summary(amendment, day_in_tokyo(now)))
+  access.published(db, user.role).map(amendment => summary(amendment, day_in_tokyo(now)))
 }

@@ -1,6 +1,8 @@
 // The server's routes.
 import server/backend
 import server/http
+import ./drafting
+import ./drafts
 import ./account
 import ./account_mail
 import ./amendments
@@ -19,6 +21,8 @@ pub fn config() -> http.Config {
 pub fn add(edit router: backend.Router) {
   account.add_routes(edit router)
   amendments.add_routes(edit router)
+  drafting.add_routes(edit router)
+  drafts.add_routes(edit router)
   people.add_routes(edit router)
   reset.add_routes(edit router)
   backend.add_sign_out(edit router, database)

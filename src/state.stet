@@ -1,44 +1,35 @@
 // What the server saves, and the rules that it follows. Rows are held in memory, and each change is
 // synced to a log on disk before the reply is sent.
 import server/members
+import server/private_rows { Private }
 import server/saved_state
 import server/store
-import ../share/dates { StartDate }
-import ../share/instructions { Instruction }
+import ./records { Draft, Event, Published, Stamp }
 import ./roles { Role }
-import ./timeline { Amendment, Citation }
+import ./timeline { Amendment }
 
 // A form shows the message that follows each `where`.
 pub type UserName = Text
   where not it.is_blank() and it.char_count() <= 100, "Enter a name of up to 100 characters."
 
-pub type Title = Text
-  where not it.is_blank() and it.char_count() <= 200, "Enter a title of up to 200 characters."
-
-pub type Purpose = Text where it.char_count() <= 2_000, "Use up to 2,000 characters."
-
-pub data Details { title: Title, purpose: Purpose, starts_on: StartDate }
-
-// Who did something, and when.
-pub data Stamp { user_id: Text, at: Moment }
-
-pub data Published { number: Int, details: Details, instructions: List<Instruction>, stamp: Stamp }
-
-pub fn Published.citation(self) -> Citation {
-  Citation { reference: :published(@number), title: @details.title, starts_on: @details.starts_on }
-}
-
-pub fn Published.amendment(self) -> Amendment {
-  Amendment { citation: @citation(), instructions: @instructions }
-}
-
 pub type State {
   // By user id. Show these to others, and not email addresses.
   pub names: store.Table<Text, UserName> = store.Table(),
-  pub published: store.Table<Int, Published> = store.Table(),  // by number
+  pub drafts: store.Table<Text, Private<Draft>> = store.Table(),  // by id
+  pub published: store.Table<Int, Published> = store.Table(),     // by number
 }
 
 pub State is store.Tables
+
+// Every draft has this owner, since the whole desk shares them.
+const desk = "desk"
+
+pub fn stamp(tx: saved_state.Tx) -> Stamp { Stamp { user_id: tx.user_id, at: tx.now } }
+
+pub fn State.save_draft(edit self, tx: saved_state.Tx, take draft: Draft, event: Event) {
+  draft.record(stamp(tx), event)
+  @drafts.put(draft.id, Private(desk, draft))
+}
 
 pub const database = saved_state.Database<State>.new()
 
@@ -60,13 +51,17 @@ pub State is saved_state.Stored {
   // This runs after every change, whichever mutation, job or sign-up made it. If a rule is broken,
   // nothing is saved.
   fn rules(before: State, after: State, edit tx: saved_state.Tx) {
-    State { names, published } = after
+    State { names, drafts, published } = after
 
     only_own_name = names.all_changes(before.names, (member_id, _, _) => member_id == tx.user_id)
     tx.guard_rule(
       "only an admin can set someone else's name",
       only_own_name or tx.role >= Role.admin.rank(),
     )
+
+    is_drafter = tx.role == Role.drafter.rank()
+    by_drafter = drafts.all_changes(before.drafts, (_, _, _) => is_drafter)
+    tx.guard_rule("only a drafter changes a draft's words", by_drafter)
 
     is_officer = tx.role == Role.legal_officer.rank()
     by_officer = published.all_changes(before.published, (_, _, _) => is_officer)

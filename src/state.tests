@@ -1,6 +1,7 @@
 // These tests break each rule on purpose. The mutations never do, so nothing else would notice if a
 // rule were weakened or removed.
-import ../share/instructions { inserting, repealing, replacing }
+import ./records { Details }
+import ../share/instructions { Instruction, inserting, repealing, replacing }
 import ../share/dates { date }
 
 // Returns the rule that Ann would break by making this edit on 1 March 2027, if any.
@@ -67,4 +68,14 @@ test "every published instruction applies" {
 test "no section number is used twice" {
   expect publishing("2027-08-01", [repealing("1"), inserting("1", "Signs", "No signs.")])
     == "no section number is used twice"
+}
+
+test "only a drafter changes a draft's words" {
+  draft = Private(desk, Draft { id: "a", details: amendment(1, "2027-04-01", []).details })
+  expect broken_rule(State {}, :drafter, db => db.drafts.put("a", draft)) is none
+  expect broken_rule(
+    State {},
+    each(:architect, :legal_officer, :admin),
+    db => db.drafts.put("a", draft),
+  ) == "only a drafter changes a draft's words"
 }

@@ -1,0 +1,63 @@
+// The rows that the server saves. A form shows the message that follows each `where`.
+import ../share/dates { StartDate }
+import ../share/instructions { Instruction }
+import ./timeline { Amendment, Citation }
+
+pub const most_instructions = 500
+
+pub type Title = Text
+  where not it.is_blank() and it.char_count() <= 200, "Enter a title of up to 200 characters."
+
+pub type Purpose = Text where it.char_count() <= 2_000, "Use up to 2,000 characters."
+
+pub data Details { title: Title, purpose: Purpose, starts_on: StartDate }
+
+// Who did something, and when.
+pub data Stamp { user_id: Text, at: Moment }
+
+// ## Drafts
+
+// A draft's instruction has an id, since someone else may move it while it's being edited.
+pub data Item { key id: Text, instruction: Instruction }
+
+pub type Event = started | edited
+pub data LogEntry { stamp: Stamp, event: Event }
+
+pub data Draft {
+  id: Text,
+  details: Details,
+  items: List<Item> = [],
+  log: List<LogEntry> = [],
+  revision: Int = 0,  // This goes up with every change.
+}
+
+pub fn Draft.instructions(self) -> List<Instruction> { @items.map(item => item.instruction) }
+
+pub fn Draft.citation(self) -> Citation {
+  Citation { reference: :draft(@id), title: @details.title, starts_on: @details.starts_on }
+}
+
+pub fn Draft.amendment(self) -> Amendment {
+  Amendment { citation: @citation(), instructions: @instructions() }
+}
+
+// One person's run of edits is a single entry.
+pub fn Draft.record(edit self, stamp: Stamp, event: Event) {
+  is_repeat =
+    @log.last() is some(last) and last.event == event and last.stamp.user_id == stamp.user_id
+  if is_repeat { _ = @log.pop() }
+  @log.push(LogEntry { stamp, event })
+  @revision += 1
+}
+
+// ## Published amendments
+
+pub data Published { number: Int, details: Details, instructions: List<Instruction>, stamp: Stamp }
+
+pub fn Published.citation(self) -> Citation {
+  Citation { reference: :published(@number), title: @details.title, starts_on: @details.starts_on }
+}
+
+pub fn Published.amendment(self) -> Amendment {
+  Amendment { citation: @citation(), instructions: @instructions }
+}
