@@ -9,11 +9,13 @@ import ./state { State }
 pub table Action | refusal: Str {
   read_drafts    | "Only drafters and legal officers can see drafts."
   write_drafts   | "Only a drafter can do that."
+  decide         | "Only a legal officer can do that."
 }
 
 table role_may(role: Role, action: Action) -> Bool {
   :drafter or :legal_officer | :read_drafts  => true
   :drafter                   | :write_drafts => true
+  :legal_officer             | :decide       => true
   _                          | _             => false
 }
 
@@ -42,5 +44,13 @@ pub fn drafts(db: State, rank: Int) -> List<Draft> {
 // The role is tested first, so that an outsider can't tell which ids exist.
 pub fn draft(db: State, rank: Int, id: Str, action: Action) -> Draft {
   permit(rank, action)
-  unseal(rank, db.drafts.get(id) else fail calls.not_found("That draft has been deleted."))
+  found = unseal(rank, db.drafts.get(id) else fail calls.not_found(fate_of_draft(db, id)))
+  if found.id != id { panic("a draft is saved under its own id") }
+  found
+}
+
+fn fate_of_draft(db: State, id: Str) -> Text {
+  amendment = db.published.all().values().first_where(it => it.draft_id == id)
+    else return "That draft has been deleted."
+  "That draft has been published, as Amendment No. {amendment.number}."
 }

@@ -2,7 +2,7 @@ import calls { Edit }
 import server/access_test { Customer }
 import server/scenarios { anonymous }
 import server/two_worlds
-import ../share/instructions { repealing }
+import ../share/instructions { inserting, repealing }
 import ./ward { Ward, details, empty_ward }
 import ./account { joined, signed_in }
 import ./main { play }
@@ -58,12 +58,14 @@ fn set_up_users(name: Str) -> Customer {
   Customer {
     people: [user],
     staff: [copy admin, copy ward.drafter, copy ward.officer],
-    staff_only: ["/_calls/people/*", "/_calls/drafting/*", "/_calls/drafts/*"],
+    staff_only: [
+      "/_calls/people/*", "/_calls/drafting/*", "/_calls/drafts/*", "/_calls/deciding/*",
+    ],
     refused: [
       (signed_out, "/_calls/account/me"),
-      (ward.drafter, "/_calls/people/*"),
+      (ward.drafter, "/_calls/people/* /_calls/deciding/*"),
       (ward.officer, "/_calls/people/* /_calls/drafting/*"),
-      (admin, "/_calls/drafting/* /_calls/drafts/*"),
+      (admin, "/_calls/deciding/* /_calls/drafting/* /_calls/drafts/*"),
     ],
     leavers: [(leaver, admin.new_call(Server.people.set_disabled(leaver_id, true)))],
   }
@@ -76,4 +78,5 @@ fn work_on_a_draft(ward: Ward, name: Str) {
   change = Edit.of(repealing("1"), repealing("3"))
   _ = ward.drafter.send(Server.drafting.change_instruction(id, items[0].id, change))
   ward.drafter.send(Server.drafting.move_instruction(id, items[1].id, items[0].id))
+  _ = ward.submit("Roofs for {name}", "2027-04-01", [inserting("{name.size}", "Roofs", "Green.")])
 }

@@ -10,6 +10,7 @@ import ./state { State }
 export mutation start(edit db: State, edit tx: Tx, details: Details) -> Text {
   access.permit(tx.role, :write_drafts)
   id = tx.new_id()
+  if db.drafts.has(id) { panic("a new id isn't in use") }
   db.save_draft(tx, Draft { id, details }, :started)
   id
 }
@@ -78,7 +79,31 @@ export mutation delete(edit db: State, edit tx: Tx, seen: Seen<Version>) {
   db.drafts.remove(draft.id)
 }
 
-fn editable(db: State, tx: Tx, id: Str) -> Draft { access.draft(db, tx.role, id, :write_drafts) }
+export mutation submit(edit db: State, edit tx: Tx, seen: Seen<Version>) {
+  draft = editable(db, tx, seen.value.id)
+  seen.check_unchanged(Version(draft))
+  if draft.items.is_empty() { fail calls.invalid("Add an instruction first.") }
+  db.save_draft(tx, Draft { ..draft, stage: :submitted }, :submitted)
+}
+
+export mutation take_back(edit db: State, edit tx: Tx, seen: Seen<Version>) {
+  draft = access.draft(db, tx.role, seen.value.id, :write_drafts)
+  if draft.stage != :submitted {
+    fail calls.invalid("That draft is already with the drafters.")
+  }
+
+  seen.check_unchanged(Version(draft))
+  db.save_draft(tx, Draft { ..draft, stage: :drafting }, :taken_back)
+}
+
+fn editable(db: State, tx: Tx, id: Str) -> Draft {
+  draft = access.draft(db, tx.role, id, :write_drafts)
+  if draft.stage == :submitted {
+    fail calls.invalid("That draft is with the legal officer. Take it back to change it.")
+  }
+
+  draft
+}
 
 fn position_of(draft: Draft, item_id: Str) -> Int {
   draft.items.find_where(item => item.id == item_id)

@@ -10,6 +10,9 @@ pub type Title = Text
 
 pub type Purpose = Text where it.char_count() <= 2_000, "Use up to 2,000 characters."
 
+pub type Reason = Text
+  where not it.is_blank() and it.char_count() <= 1_000, "Give a reason of up to 1,000 characters."
+
 pub data Details { title: Title, purpose: Purpose, starts_on: StartDate }
 
 // Who did something, and when.
@@ -20,13 +23,15 @@ pub data Stamp { user_id: Text, at: Moment }
 // A draft's instruction has an id, since someone else may move it while it's being edited.
 pub data Item { key id: Text, instruction: Instruction }
 
-pub type Event = started | edited
+pub type Stage = drafting | submitted | returned
+pub type Event = started | edited | submitted | taken_back | returned(Reason)
 pub data LogEntry { stamp: Stamp, event: Event }
 
 pub data Draft {
   id: Text,
   details: Details,
   items: List<Item> = [],
+  stage: Stage = :drafting,
   log: List<LogEntry> = [],
   revision: Int = 0,  // This goes up with every change.
 }
@@ -52,7 +57,13 @@ pub fn Draft.record(edit self, stamp: Stamp, event: Event) {
 
 // ## Published amendments
 
-pub data Published { number: Int, details: Details, instructions: List<Instruction>, stamp: Stamp }
+pub data Published {
+  number: Int,
+  draft_id: Text,
+  details: Details,
+  instructions: List<Instruction>,
+  stamp: Stamp,
+}
 
 pub fn Published.citation(self) -> Citation {
   Citation { reference: :published(@number), title: @details.title, starts_on: @details.starts_on }

@@ -1,6 +1,7 @@
 // The server's routes.
 import server/backend
 import server/http
+import ./deciding
 import ./drafting
 import ./drafts
 import ./account
@@ -21,6 +22,7 @@ pub fn config() -> http.Config {
 pub fn add(edit router: backend.Router) {
   account.add_routes(edit router)
   amendments.add_routes(edit router)
+  deciding.add_routes(edit router)
   drafting.add_routes(edit router)
   drafts.add_routes(edit router)
   people.add_routes(edit router)

@@ -1,9 +1,10 @@
 // What the server saves, and the rules that it follows. Rows are held in memory, and each change is
 // synced to a log on disk before the reply is sent.
 import server/members
-import server/private_rows { Private }
+import server/private_rows { Private, read_as }
 import server/saved_state
 import server/store
+import ./row_rules
 import ./records { Draft, Event, Published, Stamp }
 import ./roles { Role }
 import ./timeline { Amendment }
@@ -20,6 +21,10 @@ pub type State {
 }
 
 pub State is store.Tables
+
+pub fn State.amendments(self) -> List<Amendment> {
+  @published.all().values().map(published => published.amendment())
+}
 
 // Every draft has this owner, since the whole desk shares them.
 const desk = "desk"
@@ -60,19 +65,48 @@ pub State is saved_state.Stored {
     )
 
     is_drafter = tx.role == Role.drafter.rank()
-    by_drafter = drafts.all_changes(before.drafts, (_, _, _) => is_drafter)
-    tx.guard_rule("only a drafter changes a draft's words", by_drafter)
-
     is_officer = tx.role == Role.legal_officer.rank()
+
+    drafts_in_order = drafts.all_changes(before.drafts, (_, old_row, new_row) => {
+      was = old_row.map(row => copy (row.read(read_as(row.owner)) else never))
+      now = new_row.map(row => copy (row.read(read_as(row.owner)) else never))
+      (is_drafter and row_rules.drafter_may(was, now))
+        or (is_officer and row_rules.officer_may(was, now))
+    })
+
+    kept_drafts =
+      tx.keeps_rule("only a drafter changes a draft's words, until it's submitted", drafts_in_order)
+    proved require kept_drafts
+
     by_officer = published.all_changes(before.published, (_, _, _) => is_officer)
-    tx.guard_rule("only a legal officer publishes or postpones", by_officer)
+    kept_by_officer = tx.keeps_rule("only a legal officer publishes or postpones", by_officer)
+    proved require kept_by_officer
+
+    from_drafts = published.all_changes(before.published, (_, was, now) => {
+      (none, some(added)) = (was, now) else return true
+      row = before.drafts.get(added.draft_id) else return false
+      draft = row.read(read_as(row.owner)) else return false
+      row_rules.is_published_from(added, draft) and not drafts.has(added.draft_id)
+    })
+
+    kept_from_drafts =
+      tx.keeps_rule("publishing uses up a submitted draft, word for word", from_drafts)
+    proved require kept_from_drafts
+
+    only_postponed = published.all_changes(
+      before.published,
+      (_, was, now) => row_rules.is_at_most_postponed(was, now),
+    )
+    kept_only_postponed =
+      tx.keeps_rule("a published amendment can only be postponed", only_postponed)
+    proved require kept_only_postponed
   }
 
   fn invariants(before: State, after: State, edit checks: saved_state.Checks) {
     is_unchanged = after.published.all_changes(before.published, (_, _, _) => false)
     if is_unchanged { return }
 
-    amendments = after.published.all().values().map(published => published.amendment())
+    amendments = after.amendments()
     checks.guard_rule("no section number is used twice", has_distinct_numbers(amendments))
     checks.guard_rule("every published instruction applies", timeline.all_apply(amendments))
   }

@@ -1,6 +1,6 @@
 // These tests break each rule on purpose. The mutations never do, so nothing else would notice if a
 // rule were weakened or removed.
-import ./records { Details }
+import ./records { Details, Item, Stage }
 import ../share/instructions { Instruction, inserting, repealing, replacing }
 import ../share/dates { date }
 
@@ -16,6 +16,7 @@ fn broken_rule(before: State, role: Role, make_edit: fn(edit State)) -> Text? {
 fn amendment(number: Int, starts_on: Str, instructions: List<Instruction>) -> Published {
   Published {
     number,
+    draft_id: "a",
     details: Details { title: "Heights", purpose: "", starts_on: date(starts_on) },
     instructions,
     stamp: Stamp { user_id: "ann", at: Moment.epoch() },
@@ -29,13 +30,6 @@ test "only an admin can set someone else's name" {
     == "only an admin can set someone else's name"
 }
 
-test "only a legal officer publishes or postpones" {
-  first = amendment(1, "2027-04-01", [])
-  expect broken_rule(State {}, :legal_officer, db => db.published.put(1, first)) is none
-  expect broken_rule(State {}, each(:architect, :drafter, :admin), db => db.published.put(1, first))
-    == "only a legal officer publishes or postpones"
-}
-
 // Section 1's "10 m" becomes "12 m" on 1 April, and "15 m" on 1 July.
 fn three_published() -> State {
   var db = State {}
@@ -45,13 +39,33 @@ fn three_published() -> State {
   db
 }
 
-fn publishing(starts_on: Str, instructions: List<Instruction>) -> Text? {
-  added = amendment(4, starts_on, instructions)
-  broken_rule(three_published(), :legal_officer, db => db.published.put(4, added))
+fn with_draft(draft: Draft) -> State {
+  var db = three_published()
+  db.drafts.put("a", Private(desk, draft))
+  db
 }
 
-fn moving(number: Int, starts_on: Str) -> Text? {
-  broken_rule(three_published(), :legal_officer, db => {
+fn draft_of(source: Published, stage: Stage) -> Draft {
+  items = source.instructions.map(instruction => Item { id: "", instruction })
+  Draft { id: "a", details: source.details, items, stage }
+}
+
+fn force_publish(edit db: State, added: Published) {
+  db.drafts.remove("a")
+  db.published.put(4, added)
+}
+
+fn publishing(starts_on: Str, instructions: List<Instruction>) -> Text? {
+  added = amendment(4, starts_on, instructions)
+  broken_rule(
+    with_draft(draft_of(added, :submitted)),
+    :legal_officer,
+    db => force_publish(edit db, added),
+  )
+}
+
+fn moving(number: Int, starts_on: Str, role: Role = :legal_officer) -> Text? {
+  broken_rule(three_published(), role, db => {
     _ = db.published.update(number, row => { row.details.starts_on = date(starts_on) })
   })
 }
@@ -70,12 +84,51 @@ test "no section number is used twice" {
     == "no section number is used twice"
 }
 
-test "only a drafter changes a draft's words" {
-  draft = Private(desk, Draft { id: "a", details: amendment(1, "2027-04-01", []).details })
-  expect broken_rule(State {}, :drafter, db => db.drafts.put("a", draft)) is none
+fn repeal() -> Published { amendment(4, "2027-08-01", [repealing("1")]) }
+
+fn rewording(stage: Stage, role: Role) -> Text? {
+  draft = draft_of(repeal(), stage)
+  broken_rule(with_draft(draft), role, db => db.drafts.put("a", Private(desk, Draft {
+    ..draft,
+    items: [],
+  })))
+}
+
+test "only a drafter changes a draft's words, until it's submitted" {
+  rule = "only a drafter changes a draft's words, until it's submitted"
+  expect rewording(each(:drafting, :returned), :drafter) is none
+  expect rewording(:drafting, each(:architect, :legal_officer, :admin)) == rule
+  expect rewording(:submitted, each(:drafter, :legal_officer)) == rule
   expect broken_rule(
-    State {},
-    each(:architect, :legal_officer, :admin),
-    db => db.drafts.put("a", draft),
-  ) == "only a drafter changes a draft's words"
+    with_draft(draft_of(repeal(), :submitted)),
+    :drafter,
+    db => db.drafts.remove("a"),
+  ) == rule
+}
+
+test "only a legal officer publishes or postpones" {
+  expect moving(3, "2027-08-01", role: each(:architect, :drafter, :admin))
+    == "only a legal officer publishes or postpones"
+}
+
+test "publishing uses up a submitted draft, word for word" {
+  rule = "publishing uses up a submitted draft, word for word"
+  (ready, unready) =
+    (with_draft(draft_of(repeal(), :submitted)), with_draft(draft_of(repeal(), :drafting)))
+  reworded = Published { ..repeal(), instructions: [] }
+  expect broken_rule(ready, :legal_officer, db => force_publish(edit db, repeal())) is none
+  expect broken_rule(ready, :legal_officer, db => force_publish(edit db, reworded)) == rule
+  expect broken_rule(ready, :legal_officer, db => db.published.put(4, repeal())) == rule
+
+  // This breaks the rule about drafts too, which is reported first.
+  expect broken_rule(unready, :legal_officer, db => force_publish(edit db, repeal())) is not none
+  expect not row_rules.is_published_from(repeal(), draft_of(repeal(), :drafting))
+}
+
+test "a published amendment can only be postponed" {
+  rule = "a published amendment can only be postponed"
+  reworded = amendment(3, "2027-07-01", [repealing("1")])
+  expect moving(3, "2027-06-30") == rule
+  expect broken_rule(three_published(), :legal_officer, db => db.published.remove(3)) == rule
+  expect broken_rule(three_published(), :legal_officer, db => db.published.put(3, reworded)) == rule
 }

@@ -9,6 +9,13 @@ pub type Reference = published(number: Int) | draft(id: Text)
 // What's needed to cite an amendment, and to link to it.
 pub data Citation { reference: Reference, title: Text, starts_on: Date }
 
+pub fn Citation.name(self) -> Text {
+  match @reference {
+    :published(number) => "Amendment No. {number}"
+    :draft(_) => "the draft “{@title}”"
+  }
+}
+
 pub data Amendment { citation: Citation, instructions: List<Instruction> }
 
 // One instruction, and where it comes from. An amendment's first has the position 1.

@@ -1,8 +1,10 @@
 // The people in most scenes, and short ways for them to do the usual things.
 import calls { Seen }
 import server/scenarios { TestClient }
+import ./amendments
+import ./deciding
 import ../share/dates { date }
-import ../share/instructions { Instruction }
+import ../share/instructions { Instruction, inserting }
 import ./drafting
 import ./drafts { DraftPage, Version }
 import ./people { invited }
@@ -32,3 +34,35 @@ pub fn Ward.draft(self, title: Title, starts_on: Str, instructions: List<Instruc
 pub fn Ward.page(self, id: Str) -> DraftPage { @drafter.send(Server.drafts.one(id)) }
 
 pub fn Ward.seen(self, id: Str) -> Seen<Version> { Seen.of(@page(id).version) }
+
+pub fn Ward.submit(
+  self,
+  title: Title,
+  starts_on: Str,
+  instructions: List<Instruction>,
+) -> Seen<Version> {
+  id = @draft(title, starts_on, instructions)
+  @drafter.send(Server.drafting.submit(@seen(id)))
+  @seen(id)
+}
+
+pub fn Ward.publish(self, title: Title, starts_on: Str, instructions: List<Instruction>) {
+  _ = @officer.send(Server.deciding.publish(@submit(title, starts_on, instructions)))
+}
+
+// Returns the titles of the amendments that an architect can read.
+pub fn Ward.titles(self) -> List<Text> {
+  @architect.send(Server.amendments.list()).map(row => row.title)
+}
+
+// A scene starts at 18:00 on 1 March 2027 in Tokyo.
+pub fn ward_with_rules() -> Ward {
+  ward = empty_ward()
+  ward.publish("Building Rules", "2020-04-01", [
+    inserting("1", "Purpose", "These Rules govern building."),
+    inserting("2", "Height", "A house may be 10 m high, and a shop 10 m."),
+    inserting("3", "Signs", "A sign may cover 2 m²."),
+  ])
+
+  ward
+}

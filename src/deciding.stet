@@ -1,0 +1,44 @@
+// What legal officers decide. Mutations take effect one at a time, so each check here sees whatever
+// was published a moment before.
+import calls { Seen }
+import server/backend { Tx }
+import ./access
+import ./drafts { Version }
+import ./objections
+import ./records { Draft, Published, Reason }
+import ./state { State, stamp }
+
+// Returns the amendment's number.
+export mutation publish(edit db: State, edit tx: Tx, seen: Seen<Version>) -> Int {
+  draft = submitted(db, tx, seen)
+  if objections.to_publishing(db.amendments(), draft.amendment()) is some(objection) {
+    fail calls.invalid(objection)
+  }
+
+  number = db.published.size() + 1
+  db.drafts.remove(seen.value.id)
+  db.published.insert(number, Published {
+    number,
+    draft_id: seen.value.id,
+    details: draft.details,
+    instructions: draft.instructions(),
+    stamp: stamp(tx),
+  })
+
+  number
+}
+
+export mutation send_back(edit db: State, edit tx: Tx, seen: Seen<Version>, reason: Reason) {
+  draft = submitted(db, tx, seen)
+  db.save_draft(tx, Draft { ..draft, stage: :returned }, :returned(reason))
+}
+
+fn submitted(db: State, tx: Tx, seen: Seen<Version>) -> Draft {
+  draft = access.draft(db, tx.role, seen.value.id, :decide)
+  if draft.stage != :submitted {
+    fail calls.invalid("That draft is with the drafters, and isn't submitted.")
+  }
+
+  seen.check_unchanged(Version(draft))
+  draft
+}
