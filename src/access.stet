@@ -26,7 +26,9 @@ pub fn permit(rank: Int, action: Action) {
 }
 
 // Returns the published amendments, in the order that they were published.
-pub fn published(db: State, _rank: Int) -> List<Published> { db.published.all().values() }
+pub fn published(db: State, rank: Int) -> List<Published> {
+  if db.is_open or may(rank, :read_drafts) { db.published.all().values() } else { [] }
+}
 
 // This is the only way for a query or a mutation to look inside a draft.
 pub fn unseal(rank: Int, stored: Private<Draft>) -> Draft {

@@ -8,10 +8,16 @@ import ./objections
 import ./records { Draft, Published, Reason }
 import ./state { State, stamp }
 
+export mutation open_rulebook(edit db: State, edit tx: Tx) {
+  access.permit(tx.role, :decide)
+  if db.published.size() == 0 { fail calls.invalid("Publish the original rules first.") }
+  db.is_open = true
+}
+
 // Returns the amendment's number.
 export mutation publish(edit db: State, edit tx: Tx, seen: Seen<Version>) -> Int {
   draft = submitted(db, tx, seen)
-  if objections.to_publishing(db.amendments(), draft.amendment()) is some(objection) {
+  if objections.to_publishing(db, tx.now, draft.amendment()) is some(objection) {
     fail calls.invalid(objection)
   }
 

@@ -1,10 +1,10 @@
 import tasks
-import server/scenarios { kill, start }
+import server/scenarios { kill, start, wait }
 import ../share/instructions { inserting, repealing, replacing }
 import ./account { signed_in }
 import ./main { play }
 import ./people { invited }
-import ./ward { ward_with_rules }
+import ./ward { empty_ward, ward_with_rules }
 import ./drafting
 
 with scenarios
@@ -121,6 +121,7 @@ test "only a drafter submits, and only a legal officer decides" {
     seen = ward.submit("No signs", "2027-04-01", [repealing("3")])
     for person in [copy ward.drafter, copy ward.architect, copy admin] {
       expect person.send(Server.deciding.publish(seen)) fails e and e.kind is :forbidden
+      expect person.send(Server.deciding.open_rulebook()) fails e and e.kind is :forbidden
       expect person.send(Server.deciding.send_back(seen, "No.")) fails e and e.kind is :forbidden
     }
 
@@ -128,5 +129,34 @@ test "only a drafter submits, and only a legal officer decides" {
       expect person.send(Server.drafting.submit(seen)) fails e and e.kind is :forbidden
       expect person.send(Server.drafting.take_back(seen)) fails e and e.kind is :forbidden
     }
+  })
+}
+
+test "the desk enters the past before the rulebook is open, and architects see it only after" {
+  play(() => {
+    ward = empty_ward()
+    opening = Server.deciding.open_rulebook()
+    expect ward.officer.send(opening) fails e and e.message == "Publish the original rules first."
+    ward.publish("Building Rules", "1983-04-01", [inserting("1", "Signs", "No signs.")])
+    ward.publish("Some signs", "1999-04-01", [replacing("1", "No", "Few")])
+    expect ward.titles().is_empty()
+
+    ward.officer.send(opening)
+    kill()
+    start([])
+    expect ward.titles() == ["Building Rules", "Some signs"]
+    expect ward.publish("Any signs", "2005-04-01", [repealing("1")]) fails e
+      and e.message == "It's too late to start on 1 April 2005. The earliest start is tomorrow."
+  })
+}
+
+test "a draft for tomorrow can be published until midnight in Tokyo" {
+  play(() => {
+    ward = ward_with_rules()
+    wait(5h + 50m)
+    ward.publish("No signs", "2027-03-02", [repealing("3")])
+    wait(10m)
+    expect ward.publish("No limits", "2027-03-02", [repealing("2")]) fails e
+      and e.message.contains("too late")
   })
 }

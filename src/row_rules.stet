@@ -1,5 +1,6 @@
 // How one row may change, for `State.rules`. A row is none before it's added and after it's
 // removed.
+import time { Date }
 import ./records { Draft, Published }
 
 pub fn drafter_may(was: Draft?, now: Draft?) -> Bool {
@@ -35,4 +36,9 @@ pub fn is_at_most_postponed(was: Published?, now: Published?) -> Bool {
     and new_row.details.title == old_row.details.title
     and new_row.details.purpose == old_row.details.purpose
     and new_row.details.starts_on >= old_row.details.starts_on
+}
+
+pub fn is_still_to_come(row: Published?, today: Date) -> Bool {
+  amendment = row else return true
+  amendment.details.starts_on > today
 }

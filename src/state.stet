@@ -1,9 +1,11 @@
 // What the server saves, and the rules that it follows. Rows are held in memory, and each change is
 // synced to a log on disk before the reply is sent.
+import time { Date }
 import server/members
 import server/private_rows { Private, read_as }
 import server/saved_state
 import server/store
+import ../share/dates { day_in_tokyo }
 import ./row_rules
 import ./records { Draft, Event, Published, Stamp }
 import ./roles { Role }
@@ -18,12 +20,20 @@ pub type State {
   pub names: store.Table<Text, UserName> = store.Table(),
   pub drafts: store.Table<Text, Private<Draft>> = store.Table(),  // by id
   pub published: store.Table<Int, Published> = store.Table(),     // by number
+
+  // Until this is set, the desk may enter past amendments, and nobody else can read any.
+  pub is_open: Bool = false,
 }
 
 pub State is store.Tables
 
 pub fn State.amendments(self) -> List<Amendment> {
   @published.all().values().map(published => published.amendment())
+}
+
+// Whether the wording on this day can no longer change.
+pub fn State.is_settled(self, day: Date, now: Moment) -> Bool {
+  @is_open and day <= day_in_tokyo(now)
 }
 
 // Every draft has this owner, since the whole desk shares them.
@@ -56,7 +66,7 @@ pub State is saved_state.Stored {
   // This runs after every change, whichever mutation, job or sign-up made it. If a rule is broken,
   // nothing is saved.
   fn rules(before: State, after: State, edit tx: saved_state.Tx) {
-    State { names, drafts, published } = after
+    State { names, drafts, published, is_open } = after
 
     only_own_name = names.all_changes(before.names, (member_id, _, _) => member_id == tx.user_id)
     tx.guard_rule(
@@ -100,6 +110,19 @@ pub State is saved_state.Stored {
     kept_only_postponed =
       tx.keeps_rule("a published amendment can only be postponed", only_postponed)
     proved require kept_only_postponed
+
+    opened_by_officer = is_open == before.is_open or (is_open and is_officer)
+    kept_open = tx.keeps_rule("a legal officer opens the rulebook, for good", opened_by_officer)
+    proved require kept_open
+
+    today = day_in_tokyo(tx.now)
+    past_is_fixed = published.all_changes(before.published, (_, was, now) => {
+      not before.is_open
+        or (row_rules.is_still_to_come(was, today) and row_rules.is_still_to_come(now, today))
+    })
+
+    kept_past = tx.keeps_rule("an open rulebook's past never changes", past_is_fixed)
+    proved require kept_past
   }
 
   fn invariants(before: State, after: State, edit checks: saved_state.Checks) {

@@ -32,7 +32,7 @@ test "only an admin can set someone else's name" {
 
 // Section 1's "10 m" becomes "12 m" on 1 April, and "15 m" on 1 July.
 fn three_published() -> State {
-  var db = State {}
+  var db = State { is_open: true }
   db.published.put(1, amendment(1, "2020-04-01", [inserting("1", "Height", "At most 10 m.")]))
   db.published.put(2, amendment(2, "2027-04-01", [replacing("1", "10 m", "12 m")]))
   db.published.put(3, amendment(3, "2027-07-01", [replacing("1", "12 m", "15 m")]))
@@ -131,4 +131,20 @@ test "a published amendment can only be postponed" {
   expect moving(3, "2027-06-30") == rule
   expect broken_rule(three_published(), :legal_officer, db => db.published.remove(3)) == rule
   expect broken_rule(three_published(), :legal_officer, db => db.published.put(3, reworded)) == rule
+}
+
+test "a legal officer opens the rulebook, for good" {
+  rule = "a legal officer opens the rulebook, for good"
+  expect broken_rule(State {}, :legal_officer, db => { db.is_open = true }) is none
+  expect broken_rule(State {}, each(:architect, :drafter, :admin), db => { db.is_open = true })
+    == rule
+  expect broken_rule(three_published(), :legal_officer, db => { db.is_open = false }) == rule
+}
+
+test "an open rulebook's past never changes" {
+  rule = "an open rulebook's past never changes"
+  roofs = inserting("2", "Roofs", "Green.")
+  expect publishing("2027-03-02", [roofs]) is none
+  expect publishing(each("2027-03-01", "2021-01-01"), [roofs]) == rule
+  expect moving(1, "2027-03-15") == rule
 }

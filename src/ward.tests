@@ -64,5 +64,6 @@ pub fn ward_with_rules() -> Ward {
     inserting("3", "Signs", "A sign may cover 2 m²."),
   ])
 
+  ward.officer.send(Server.deciding.open_rulebook())
   ward
 }
