@@ -25,9 +25,16 @@ pub fn permit(rank: Int, action: Action) {
   if not may(rank, action) { fail calls.forbidden(action.refusal) }
 }
 
+fn may_read_published(db: State, rank: Int) -> Bool { db.is_open or may(rank, :read_drafts) }
+
 // Returns the published amendments, in the order that they were published.
 pub fn published(db: State, rank: Int) -> List<Published> {
-  if db.is_open or may(rank, :read_drafts) { db.published.all().values() } else { [] }
+  if may_read_published(db, rank) { db.published.all().values() } else { [] }
+}
+
+pub fn amendment(db: State, rank: Int, number: Int) -> Published {
+  if may_read_published(db, rank) and db.published.get(number) is some(found) { return found }
+  fail calls.not_found("There is no Amendment No. {number}.")
 }
 
 // This is the only way for a query or a mutation to look inside a draft.

@@ -1,7 +1,10 @@
-import calls { Edit }
+import calls { Edit, Seen }
 import server/access_test { Customer }
 import server/scenarios { anonymous }
 import server/two_worlds
+import ../share/dates { date }
+import ./deciding
+import ./postponing { Schedule }
 import ../share/instructions { inserting, repealing }
 import ./ward { Ward, details, empty_ward }
 import ./account { joined, signed_in }
@@ -16,6 +19,7 @@ test "each route keeps users apart" with scenarios {
   access_test.run(play, set_up_users, [
     :shared("/_calls/account/join"),
     :shared("/_calls/reset/*"),
+    :shared("/_calls/amendments/*"),
   ])
 }
 
@@ -55,17 +59,19 @@ fn set_up_users(name: Str) -> Customer {
     (invited("drafter-{name}", :drafter), invited("left-{name}", :drafter))
   ward = Ward { drafter, officer: invited("officer-{name}", :legal_officer).0, architect: user }
   work_on_a_draft(ward, name)
+  publish_and_postpone(ward, name)
   Customer {
     people: [user],
     staff: [copy admin, copy ward.drafter, copy ward.officer],
     staff_only: [
       "/_calls/people/*", "/_calls/drafting/*", "/_calls/drafts/*", "/_calls/deciding/*",
+      "/_calls/postponing/*",
     ],
     refused: [
       (signed_out, "/_calls/account/me"),
-      (ward.drafter, "/_calls/people/* /_calls/deciding/*"),
+      (ward.drafter, "/_calls/people/* /_calls/deciding/* /_calls/postponing/*"),
       (ward.officer, "/_calls/people/* /_calls/drafting/*"),
-      (admin, "/_calls/deciding/* /_calls/drafting/* /_calls/drafts/*"),
+      (admin, "/_calls/deciding/* /_calls/postponing/* /_calls/drafting/* /_calls/drafts/*"),
     ],
     leavers: [(leaver, admin.new_call(Server.people.set_disabled(leaver_id, true)))],
   }
@@ -79,4 +85,13 @@ fn work_on_a_draft(ward: Ward, name: Str) {
   _ = ward.drafter.send(Server.drafting.change_instruction(id, items[0].id, change))
   ward.drafter.send(Server.drafting.move_instruction(id, items[1].id, items[0].id))
   _ = ward.submit("Roofs for {name}", "2027-04-01", [inserting("{name.size}", "Roofs", "Green.")])
+}
+
+fn publish_and_postpone(ward: Ward, name: Str) {
+  seen =
+    ward.submit("Walls for {name}", "2027-04-01", [inserting("{name.size}-2", "Walls", "Low.")])
+  number = ward.officer.send(Server.deciding.publish(seen))
+  ward.officer.send(Server.deciding.open_rulebook())
+  schedule = Seen.of(Schedule { number, starts_on: date("2027-04-01") })
+  ward.officer.send(Server.postponing.postpone(schedule, date("2027-04-02"), "Not ready."))
 }

@@ -1,4 +1,5 @@
 // Finds the instructions that wouldn't apply, and the amendment that's to blame for each.
+import time { Date }
 import ../share/instructions { sections_named }
 import ../share/rulebook { Mismatch, Rulebook, Section, mismatch_of }
 import ./timeline { Amendment, Step }
@@ -49,6 +50,14 @@ pub fn faults(amendments: [Amendment], changed: Amendment) -> List<Fault> {
 
 pub fn faults_if_published(published: List<Amendment>, draft: Amendment) -> List<Fault> {
   faults(published + [draft], draft)
+}
+
+pub fn faults_if_moved(take published: List<Amendment>, moved: Amendment, to: Date) -> List<Fault> {
+  for edit amendment in published {
+    if amendment.citation == moved.citation { amendment.citation.starts_on = to }
+  }
+
+  faults(published, moved)
 }
 
 fn cause(history: [Effect], at: Int) -> Cause? {

@@ -39,7 +39,8 @@ export mutation send_back(edit db: State, edit tx: Tx, seen: Seen<Version>, reas
   db.save_draft(tx, Draft { ..draft, stage: :returned }, :returned(reason))
 }
 
-fn submitted(db: State, tx: Tx, seen: Seen<Version>) -> Draft {
+// Returns the draft that an officer is deciding on.
+pub fn submitted(db: State, tx: Tx, seen: Seen<Version>) -> Draft {
   draft = access.draft(db, tx.role, seen.value.id, :decide)
   if draft.stage != :submitted {
     fail calls.invalid("That draft is with the drafters, and isn't submitted.")

@@ -1,4 +1,5 @@
 // Why a decision would be refused, in words. Each function returns none if it wouldn't be.
+import time { Date }
 import ../share/dates { written }
 import ./state { State }
 import ../share/sentences { describe, explain }
@@ -12,6 +13,20 @@ pub fn to_publishing(db: State, now: Moment, draft: Amendment) -> Text? {
   }
 
   to_faults(conflicts.faults_if_published(db.amendments(), draft), draft)
+}
+
+pub fn to_postponing(db: State, now: Moment, amendment: Amendment, to: Date) -> Text? {
+  from = amendment.citation.starts_on
+  if db.is_settled(from, now) {
+    return "{amendment.citation.name()} is already in force, so it can't be postponed."
+  }
+
+  if to_new_date(from, to) is some(objection) { return objection }
+  to_faults(conflicts.faults_if_moved(db.amendments(), amendment, to), amendment)
+}
+
+pub fn to_new_date(from: Date, to: Date) -> Text? {
+  if to > from { none } else { "Choose a date after {written(from)}." }
 }
 
 fn to_faults(faults: [Fault], subject: Amendment) -> Text? {

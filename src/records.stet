@@ -24,7 +24,15 @@ pub data Stamp { user_id: Text, at: Moment }
 pub data Item { key id: Text, instruction: Instruction }
 
 pub type Stage = drafting | submitted | returned
-pub type Event = started | edited | submitted | taken_back | returned(Reason)
+
+pub type Event =
+  | started
+  | edited
+  | submitted
+  | taken_back
+  | returned(Reason)
+  | postponed(to: StartDate, reason: Reason)
+
 pub data LogEntry { stamp: Stamp, event: Event }
 
 pub data Draft {
@@ -57,12 +65,15 @@ pub fn Draft.record(edit self, stamp: Stamp, event: Event) {
 
 // ## Published amendments
 
+pub data Postponement { from: StartDate, to: StartDate, reason: Reason, stamp: Stamp }
+
 pub data Published {
   number: Int,
   draft_id: Text,
   details: Details,
   instructions: List<Instruction>,
   stamp: Stamp,
+  postponements: List<Postponement> = [],
 }
 
 pub fn Published.citation(self) -> Citation {

@@ -1,6 +1,7 @@
 // The server's routes.
 import server/backend
 import server/http
+import ./postponing
 import ./deciding
 import ./drafting
 import ./drafts
@@ -26,6 +27,7 @@ pub fn add(edit router: backend.Router) {
   drafting.add_routes(edit router)
   drafts.add_routes(edit router)
   people.add_routes(edit router)
+  postponing.add_routes(edit router)
   reset.add_routes(edit router)
   backend.add_sign_out(edit router, database)
   router.background(() => account_mail.send_codes(database))
