@@ -10,6 +10,11 @@
   --seal: #c43d24;
 }
 
+/* The words of the rules themselves, wherever they're quoted. */
+.law { font: 1.06rem/1.65 var(--font-law); white-space: pre-wrap; overflow-wrap: anywhere }
+
+.eyebrow { color: var(--muted-foreground); font: 600 0.72rem var(--font-sans); letter-spacing: 0.07em; text-transform: uppercase }
+
 .seal {
   display: inline-grid;
   place-items: center;

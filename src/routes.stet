@@ -1,6 +1,7 @@
 // The server's routes.
 import server/backend
 import server/http
+import ./reading
 import ./postponing
 import ./deciding
 import ./drafting
@@ -28,6 +29,7 @@ pub fn add(edit router: backend.Router) {
   drafts.add_routes(edit router)
   people.add_routes(edit router)
   postponing.add_routes(edit router)
+  reading.add_routes(edit router)
   reset.add_routes(edit router)
   backend.add_sign_out(edit router, database)
   router.background(() => account_mail.send_codes(database))

@@ -22,7 +22,7 @@ pub data Amendment { citation: Citation, instructions: List<Instruction> }
 pub data Step { source: Citation, position: Int, instruction: Instruction }
 
 // The sort is stable, so those that start on the same day stay in the order of publication.
-fn in_order(amendments: [Amendment]) -> List<Amendment> {
+pub fn in_order(amendments: [Amendment]) -> List<Amendment> {
   claim is_permutation(result, amendments)
   claim every i in 1..result.size {
     result[i - 1].citation.starts_on.day_number() <= result[i].citation.starts_on.day_number()

@@ -4,7 +4,7 @@ import ../../share/dates { written }
 import ../../src/amendments { Status }
 import ./layout { Shell }
 
-view AmendmentsScreen() at "/" in Shell {
+view AmendmentsScreen() at "/amendments" in Shell {
   live register = await Server.amendments.list()
   live statuses =
     Status.all.map(status => FilterOption { value: status.name, label: label_of(status) })

@@ -2,6 +2,7 @@
 // import that file here.
 import calls { CallError }
 import site
+import ./rulebook_screen
 import ./layout { Layout }
 import ./account_screen
 import ./amendments_screen

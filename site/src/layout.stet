@@ -5,6 +5,7 @@ import router
 import widgets/dialog
 import widgets/menus
 import widgets/toasts
+import widgets/tooltips
 import ../../src/account { Profile }
 import ./sign_in { SignInAgain }
 
@@ -17,6 +18,7 @@ pub view Layout(children: view()) {
   <div class.signed-out={Server.session_ended}>children()</div>
   <dialog.ConfirmDialog/>
   <toasts.ToastList/>
+  <tooltips.Tooltips/>
 
   // The last title wins, and the screen's may be private.
   if Server.session_ended { <title>"Sign in again"</title> }
@@ -34,7 +36,10 @@ pub view Shell(children: view()) in Layout {
     <header>
       <a class="brand" href="/"><span class="seal" aria-hidden="true">"§"</span>"Building Rules"</a>
       <nav>
-        <a href="/" aria-current={current_if("")}><Icon name={icons.scroll_text}/>"Amendments"</a>
+        <a href="/" aria-current={current_if("")}><Icon name={icons.book_open}/>"Rulebook"</a>
+        <a href="/amendments" aria-current={current_if("amendments")}>
+          <Icon name={icons.scroll_text}/>"Amendments"
+        </a>
         if @me.role is :admin {
           <a href="/people" aria-current={current_if("people")}>
             <Icon name={icons.users}/>"People"

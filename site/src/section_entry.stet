@@ -1,0 +1,47 @@
+// One section of the combined text, with the amendments that shaped it.
+import text_search
+import ../../share/dates { written }
+import ../../src/reading { Entry }
+import ./citations { short_name }
+
+pub view SectionEntry(entry: Entry, search: Str) {
+  <section id="section-{entry.number}" class.repealed={entry.section.is_repealed}>
+    <h2>
+      <span class="section-number">"Section {entry.number} "</span>
+      <Highlighted text={entry.section.heading} search={search}/>
+    </h2>
+    <p class="law">
+      if entry.section.is_repealed {
+        "Repealed."
+      } else {
+        <Highlighted text={entry.section.text} search={search}/>
+      }
+    </p>
+    <ul class="sources" aria-label="Amendments to section {entry.number}">
+      for index, citation in entry.shaped_by key index {
+        <li>"{verb(entry, index)} by {short_name(citation)}, {written(citation.starts_on)}"</li>
+      }
+    </ul>
+    if entry.next_change is some(next) {
+      <p class="status warning next-change">
+        "Next changed on {written(next.starts_on)}, by {short_name(next)}"
+      </p>
+    }
+  </section>
+}
+
+fn verb(entry: Entry, index: Int) -> Literal {
+  if entry.section.is_repealed and index == entry.shaped_by.size - 1 { return "Repealed" }
+  if index == 0 { "Inserted" } else { "Amended" }
+}
+
+view Highlighted(text: Str, search: Str) {
+  live spans = text_search.find_all(text, search)
+
+  for index, span in @spans key index {
+    from = if index == 0 { 0 } else { @spans[index - 1].end }
+    {text[from..span.start]}
+    <mark>{text[span.start..span.end]}</mark>
+  }
+  {text[(@spans.last()?.end else 0)..]}
+}
