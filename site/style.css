@@ -13,6 +13,13 @@
 /* The words of the rules themselves, wherever they're quoted. */
 .law { font: 1.06rem/1.65 var(--font-law); white-space: pre-wrap; overflow-wrap: anywhere }
 
+.redline { padding-inline-start: 1rem; border-inline-start: 2px solid var(--border); font: 1.06rem/1.6 var(--font-law); overflow-wrap: anywhere }
+
+.with-aside { display: grid; grid-template-columns: minmax(0, 1fr) 17rem; align-items: start; gap: 2.5rem }
+@media (width < 56rem) { .with-aside { grid-template-columns: minmax(0, 1fr) } }
+
+.record p { margin: 0.15rem 0; white-space: pre-wrap }
+
 .eyebrow { color: var(--muted-foreground); font: 600 0.72rem var(--font-sans); letter-spacing: 0.07em; text-transform: uppercase }
 
 .seal {

@@ -2,6 +2,7 @@
 // themselves. A `rank` is `user.role` in a query, and `tx.role` in a mutation.
 import calls
 import server/private_rows { Private }
+import ./timeline { Amendment }
 import ./records { Draft, Published }
 import ./roles { Role }
 import ./state { State }
@@ -30,6 +31,10 @@ fn may_read_published(db: State, rank: Int) -> Bool { db.is_open or may(rank, :r
 // Returns the published amendments, in the order that they were published.
 pub fn published(db: State, rank: Int) -> List<Published> {
   if may_read_published(db, rank) { db.published.all().values() } else { [] }
+}
+
+pub fn amendments(db: State, rank: Int) -> List<Amendment> {
+  published(db, rank).map(row => row.amendment())
 }
 
 pub fn amendment(db: State, rank: Int, number: Int) -> Published {

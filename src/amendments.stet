@@ -2,6 +2,8 @@
 import fields
 import time { Date }
 import server/backend { Now, User }
+import ./conflicts { Effect }
+import ./record_lines { RecordLine }
 import ../share/dates { day_in_tokyo }
 import ../share/instructions { sections_named }
 import ./access
@@ -26,4 +28,21 @@ fn summary(amendment: Published, today: Date) -> Summary {
 
 export query list(user: User, db: State, now: Now) -> List<Summary> {
   access.published(db, user.role).map(amendment => summary(amendment, day_in_tokyo(now)))
+}
+
+pub data AmendmentPage {
+  summary: Summary,
+  purpose: Text,
+  effects: List<Effect>,
+  record: List<RecordLine>,
+}
+
+export query one(user: User, db: State, now: Now, number: Int) -> AmendmentPage {
+  published = access.amendment(db, user.role, number)
+  AmendmentPage {
+    summary: summary(published, day_in_tokyo(now)),
+    purpose: published.details.purpose,
+    effects: conflicts.own_effects(access.amendments(db, user.role), published.amendment()),
+    record: record_lines.of_published(db, published),
+  }
 }

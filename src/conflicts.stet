@@ -30,6 +30,12 @@ pub fn effects(amendments: [Amendment], sections: [Text]) -> List<Effect> {
   found
 }
 
+// Returns an effect for each instruction of `subject`, which is one of `amendments`.
+pub fn own_effects(amendments: [Amendment], subject: Amendment) -> List<Effect> {
+  effects(amendments, sections_named(subject.instructions))
+    .filter(effect => effect.step.source == subject.citation)
+}
+
 // Returns the faults in the sections that `changed` names. It's one of `amendments`, and if they
 // all applied before it was added or moved, there can be no others.
 pub fn faults(amendments: [Amendment], changed: Amendment) -> List<Fault> {

@@ -18,15 +18,11 @@ pub data Entry {
 // `amendments` has all that are published, in the order that they apply.
 pub data Edition { day: Date, today: Date, entries: List<Entry>, amendments: List<Citation> }
 
-fn readable(db: State, user: User) -> List<Amendment> {
-  access.published(db, user.role).map(published => published.amendment())
-}
-
 // With no date, this is today's.
 export query edition(user: User, db: State, now: Now, date: Date?) -> Edition {
   today = day_in_tokyo(now)
   day = date else today
-  amendments = timeline.in_order(readable(db, user))
+  amendments = timeline.in_order(access.amendments(db, user.role))
   book = timeline.wording_on(amendments, day)
   citations = citations_by_section(amendments)
   entries = book.numbers().map(number => {

@@ -29,6 +29,7 @@ view AmendmentsScreen() at "/amendments" in Shell {
     <DataTable table={@table} label="Amendments" empty="There are no amendments to read yet.">
       view cell(row, field) {
         match field {
+          "title" => <a class="row-link" href="/amendments/{row.number}">{row.title}</a>
           "starts_on" => "{written(row.starts_on)}"
           "status" => <StatusBadge status={row.status}/>
           else => "{@table.cell_text(row, field)}"

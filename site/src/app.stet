@@ -2,6 +2,7 @@
 // import that file here.
 import calls { CallError }
 import site
+import ./amendment_screen
 import ./rulebook_screen
 import ./layout { Layout }
 import ./account_screen

@@ -7,3 +7,14 @@ pub fn short_name(citation: Citation) -> Text {
     :draft(_) => "Draft"
   }
 }
+
+pub fn address(citation: Citation) -> Href {
+  match citation.reference {
+    :published(number) => "/amendments/{number}"
+    :draft(id) => "/drafts/{id}"
+  }
+}
+
+pub view ShortLink(citation: Citation) {
+  <a href={address(citation)} data-tip={citation.title}>{short_name(citation)}</a>
+}

@@ -2,7 +2,7 @@
 import text_search
 import ../../share/dates { written }
 import ../../src/reading { Entry }
-import ./citations { short_name }
+import ./citations { ShortLink }
 
 pub view SectionEntry(entry: Entry, search: Str) {
   <section id="section-{entry.number}" class.repealed={entry.section.is_repealed}>
@@ -19,12 +19,16 @@ pub view SectionEntry(entry: Entry, search: Str) {
     </p>
     <ul class="sources" aria-label="Amendments to section {entry.number}">
       for index, citation in entry.shaped_by key index {
-        <li>"{verb(entry, index)} by {short_name(citation)}, {written(citation.starts_on)}"</li>
+        <li>
+          "{verb(entry, index)} by "
+          <ShortLink citation={citation}/>
+          ", {written(citation.starts_on)}"
+        </li>
       }
     </ul>
     if entry.next_change is some(next) {
       <p class="status warning next-change">
-        "Next changed on {written(next.starts_on)}, by {short_name(next)}"
+        "Next changed on {written(next.starts_on)}, by "<ShortLink citation={next}/>
       </p>
     }
   </section>

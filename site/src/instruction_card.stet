@@ -1,0 +1,14 @@
+// One instruction of an amendment, and what it does to its section.
+import ../../share/sentences { describe }
+import ../../src/conflicts { Effect }
+import ./redline { Redline }
+
+pub view InstructionCard(effect: Effect) {
+  <article class="card instruction">
+    <header>
+      <span class="position">{effect.step.position}</span>
+      <p class="sentence">{describe(effect.step.instruction)}</p>
+    </header>
+    <Redline before={effect.before} after={effect.after}/>
+  </article>
+}

@@ -1,0 +1,18 @@
+// Who did what to an amendment, in words.
+import time { Date }
+import ../share/dates { day_in_tokyo, written }
+import ./account
+import ./records { Published, Stamp }
+import ./state { State }
+
+pub data RecordLine { what: Text, reason: Text?, who: Text, day: Date }
+
+fn line(db: State, stamp: Stamp, what: Text, reason: Text? = none) -> RecordLine {
+  RecordLine { what, reason, who: account.name_of(db, stamp.user_id), day: day_in_tokyo(stamp.at) }
+}
+
+pub fn of_published(db: State, amendment: Published) -> List<RecordLine> {
+  [line(db, amendment.stamp, "Published")] + amendment.postponements.map(it => {
+    line(db, it.stamp, "Postponed from {written(it.from)} to {written(it.to)}", it.reason)
+  })
+}
