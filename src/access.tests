@@ -20,6 +20,7 @@ test "each route keeps users apart" with scenarios {
     :shared("/_calls/account/join"),
     :shared("/_calls/reset/*"),
     :shared("/_calls/amendments/*"),
+    :shared("/_calls/history/*"),
     :shared("/_calls/reading/*"),
   ])
 }

@@ -1,5 +1,7 @@
 import test_tabs { css, open_tab }
 import server/scenarios { anonymous }
+import ./history
+import ../share/dates { date }
 import ./reading { amended_ward }
 import ./ward { empty_ward }
 import ../share/instructions { inserting }
@@ -42,5 +44,8 @@ test "only the desk can read an amendment before the rulebook is open" with scen
     expect ward.drafter.send(Server.amendments.one(1)).effects.size == 1
     expect ward.architect.send(Server.amendments.one(1)) fails e and e.kind is :not_found
     expect ward.architect.send(Server.reading.edition(none)).entries.is_empty()
+    expect ward.architect.send(Server.history.of_section("1")) fails e and e.kind is :not_found
+    expect ward.architect.send(Server.history.compare(date("1980-01-01"), none)).differences
+      .is_empty()
   })
 }

@@ -23,9 +23,14 @@ export query edition(user: User, db: State, now: Now, date: Date?) -> Edition {
   today = day_in_tokyo(now)
   day = date else today
   amendments = timeline.in_order(access.amendments(db, user.role))
+  citations = amendments.map(amendment => amendment.citation)
+  Edition { day, today, entries: entries_on(amendments, day), amendments: citations }
+}
+
+pub fn entries_on(amendments: [Amendment], day: Date) -> List<Entry> {
   book = timeline.wording_on(amendments, day)
   citations = citations_by_section(amendments)
-  entries = book.numbers().map(number => {
+  book.numbers().map(number => {
     cited = citations.get(number) else panic("an amendment inserted it")
     Entry {
       number,
@@ -34,13 +39,11 @@ export query edition(user: User, db: State, now: Now, date: Date?) -> Edition {
       next_change: cited.first_where(citation => citation.starts_on > day),
     }
   })
-
-  Edition { day, today, entries, amendments: amendments.map(amendment => amendment.citation) }
 }
 
 fn citations_by_section(amendments: [Amendment]) -> Map<Text, List<Citation>> {
   var citations = Map<Text, List<Citation>>()
-  for amendment in amendments {
+  for amendment in timeline.in_order(amendments) {
     for number in sections_named(amendment.instructions) {
       citations.get_or_insert(number, []).push(amendment.citation)
     }

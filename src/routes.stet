@@ -1,6 +1,7 @@
 // The server's routes.
 import server/backend
 import server/http
+import ./history
 import ./reading
 import ./postponing
 import ./deciding
@@ -27,6 +28,7 @@ pub fn add(edit router: backend.Router) {
   deciding.add_routes(edit router)
   drafting.add_routes(edit router)
   drafts.add_routes(edit router)
+  history.add_routes(edit router)
   people.add_routes(edit router)
   postponing.add_routes(edit router)
   reading.add_routes(edit router)

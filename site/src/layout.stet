@@ -37,6 +37,9 @@ pub view Shell(children: view()) in Layout {
       <a class="brand" href="/"><span class="seal" aria-hidden="true">"§"</span>"Building Rules"</a>
       <nav>
         <a href="/" aria-current={current_if("")}><Icon name={icons.book_open}/>"Rulebook"</a>
+        <a href="/compare" aria-current={current_if("compare")}>
+          <Icon name={icons.git_compare_arrows}/>"Compare"
+        </a>
         <a href="/amendments" aria-current={current_if("amendments")}>
           <Icon name={icons.scroll_text}/>"Amendments"
         </a>

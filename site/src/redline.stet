@@ -15,3 +15,11 @@ fn paragraphs(found: Section?) -> List<Paragraph> {
   [Paragraph { kind: :heading(4), spans: [Span { text: section.heading }] }]
     + prose_diff.from_text(section.text)
 }
+
+pub fn verb(before: Section?, after: Section) -> Literal {
+  if after.is_repealed {
+    return if before is none { "Inserted and repealed" } else { "Repealed" }
+  }
+
+  if before is none { "Inserted" } else { "Amended" }
+}

@@ -1,4 +1,5 @@
 // One section of the combined text, with the amendments that shaped it.
+import icons { Icon }
 import text_search
 import ../../share/dates { written }
 import ../../src/reading { Entry }
@@ -6,10 +7,19 @@ import ./citations { ShortLink }
 
 pub view SectionEntry(entry: Entry, search: Str) {
   <section id="section-{entry.number}" class.repealed={entry.section.is_repealed}>
-    <h2>
-      <span class="section-number">"Section {entry.number} "</span>
-      <Highlighted text={entry.section.heading} search={search}/>
-    </h2>
+    <header>
+      <h2>
+        <span class="section-number">"Section {entry.number} "</span>
+        <Highlighted text={entry.section.heading} search={search}/>
+      </h2>
+      <a
+        class="button small ghost"
+        href="/sections/{entry.number}"
+        aria-label="History of section {entry.number}"
+      >
+        <Icon name={icons.history}/><span class="wide-only">"History"</span>
+      </a>
+    </header>
     <p class="law">
       if entry.section.is_repealed {
         "Repealed."
