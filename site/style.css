@@ -13,7 +13,19 @@
 /* The words of the rules themselves, wherever they're quoted. */
 .law { font: 1.06rem/1.65 var(--font-law); white-space: pre-wrap; overflow-wrap: anywhere }
 
-.redline { padding-inline-start: 1rem; border-inline-start: 2px solid var(--border); font: 1.06rem/1.6 var(--font-law); overflow-wrap: anywhere }
+.quoted { display: block; padding: 0.5rem 0.9rem; border-inline-start: 3px solid var(--border); border-radius: 0; color: inherit }
+.quoted .law { margin: 0 }
+ins.quoted { border-color: var(--success); background: color-mix(in oklab, var(--success) 8%, transparent); text-decoration: none }
+del.quoted { border-color: var(--destructive); background: color-mix(in oklab, var(--destructive) 7%, transparent) }
+
+/* A section is too short to need diff_view's count of changed paragraphs, or its shading of them. */
+.redline { margin: -0.25rem -0.5rem; font: 1.06rem/1.65 var(--font-law); overflow-wrap: anywhere }
+.redline > :first-child { display: none }
+.redline :is(div, p) { margin-block: 0; background: none }
+
+main.reading-width { max-width: 54rem }
+.card > header { margin: 0 }
+.card.current { border-color: var(--success) }
 
 .with-aside { display: grid; grid-template-columns: minmax(0, 1fr) 17rem; align-items: start; gap: 2.5rem }
 @media (width < 56rem) { .with-aside { grid-template-columns: minmax(0, 1fr) } }

@@ -30,7 +30,7 @@ test "the register lists amendments by their dates, and each shows what it chang
     tab.click("Stores")
     expect tab.texts(css(".sentence"))
       == ["In section 2, replace “shop” (occurring once) with “store”.", "Repeal section 3."]
-    expect tab.texts(css("del")) == ["shop", "Signs", "A sign may cover 2 m²."]
+    expect tab.texts(css("del")) == ["shop", "Signs A sign may cover 2 m²."]
     expect tab.texts(css("ins")) == ["store"]
     expect tab.has_text(css("main"), "A house may be 12 m high")
     expect tab.texts(css(".record small")) == ["lena, 1 March 2027"]

@@ -20,7 +20,7 @@ test "a section's history has one entry for each amendment, and marks today's" {
     ]
     expect tab.texts(css(".current h2")) == ["From 1 April 2020"]
     expect tab.texts(css("del")) == ["shop", "10", "10"]
-    expect tab.texts(css("ins"))[..4] == ["store", "limits", "12", "12"]
+    expect tab.texts(css(".redline ins")) == ["store", "limits", "12", "12"]
     tab.visit("/sections/99")
     expect tab.is_visible("There is no such section.")
   })

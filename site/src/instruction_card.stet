@@ -9,6 +9,6 @@ pub view InstructionCard(effect: Effect) {
       <span class="position">{effect.step.position}</span>
       <p class="sentence">{describe(effect.step.instruction)}</p>
     </header>
-    <Redline before={effect.before} after={effect.after}/>
+    if effect.after is some(after) { <Redline before={effect.before} after={after}/> }
   </article>
 }
