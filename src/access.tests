@@ -82,7 +82,7 @@ fn set_up_users(name: Str) -> Customer {
 // This sends the calls that the test can't make up by itself.
 fn work_on_a_draft(ward: Ward, name: Str) {
   id = ward.draft("A draft for {name}", "2027-04-01", [repealing("1"), repealing("2")])
-  items = ward.page(id).items
+  items = ward.items(id)
   change = Edit.of(repealing("1"), repealing("3"))
   _ = ward.drafter.send(Server.drafting.change_instruction(id, items[0].id, change))
   ward.drafter.send(Server.drafting.move_instruction(id, items[1].id, items[0].id))

@@ -1,6 +1,7 @@
 // Joining, signing in, and a user's own account.
 import calls
 import server/backend { Password, Session, User }
+import ./access
 import ../share/joining { anyone_may_join }
 import ./account_mail
 import ./roles { Role }
@@ -10,10 +11,22 @@ pub type UserName = state.UserName
 
 pub fn name_of(db: State, user_id: Str) -> Text { db.names.get(user_id) else "" }
 
-pub data Profile { name: Text, role: Role }
+pub data Profile {
+  name: Text,
+  role: Role,
+  may_read_drafts: Bool,
+  may_write_drafts: Bool,
+  may_decide: Bool,
+}
 
 export query me(user: User, db: State) -> Profile {
-  Profile { name: name_of(db, user.id), role: roles.with_rank(user.role) }
+  Profile {
+    name: name_of(db, user.id),
+    role: roles.with_rank(user.role),
+    may_read_drafts: access.may(user.role, :read_drafts),
+    may_write_drafts: access.may(user.role, :write_drafts),
+    may_decide: access.may(user.role, :decide),
+  }
 }
 
 // The page calls this twice: the first call mails a code, and the second brings it. Without that, a

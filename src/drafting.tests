@@ -9,14 +9,14 @@ import ./ward { Ward, details, empty_ward }
 with scenarios
 
 fn sections_in(ward: Ward, id: Str) -> List<Text> {
-  ward.page(id).items.map(item => Text(item.instruction.section))
+  ward.items(id).map(item => Text(item.instruction.section))
 }
 
 test "a drafter changes, moves and removes instructions, and deletes the draft" {
   play(() => {
     ward = empty_ward()
     id = ward.draft("Repeals", "2027-04-01", [repealing("1"), repealing("2"), repealing("3")])
-    items = ward.page(id).items
+    items = ward.items(id)
     ward.drafter.send(Server.drafting.move_instruction(id, items[0].id, items[2].id))
     expect sections_in(ward, id) == ["2", "1", "3"]
     ward.drafter.send(Server.drafting.move_instruction(id, items[1].id, none))
@@ -34,7 +34,7 @@ test "a screen that's out of date can't overwrite or delete a colleague's work" 
   play(() => {
     (ward, (mei, _)) = (empty_ward(), invited("mei", :drafter))
     id = ward.draft("Repeals", "2027-04-01", [repealing("1")])
-    (version, item) = (ward.seen(id), copy ward.page(id).items[0])
+    (version, item) = (ward.seen(id), copy ward.items(id)[0])
     hers = Edit.of(item.instruction, repealing("2"))
     _ = mei.send(Server.drafting.change_instruction(id, item.id, hers))
 
@@ -92,7 +92,7 @@ test "nobody but a drafter can write drafts" {
     ward = empty_ward()
     id = ward.draft("Repeals", "2027-04-01", [repealing("1")])
     (page, other) = (ward.page(id), details("Mine", "2027-05-01"))
-    item = page.items[0]
+    item = page.checked[0].item
     change = Edit.of(item.instruction, repealing("2"))
     for person in [copy ward.officer, copy ward.architect, signed_in("admin")] {
       replies = [

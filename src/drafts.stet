@@ -1,6 +1,11 @@
-// Drafts, as the desk sees them.
-import server/backend { User }
+// Drafts as the desk sees them, each checked against what's published.
+import fields
+import time { Date }
+import server/backend { Now, User }
+import ../share/instructions { sections_named }
 import ./access
+import ./conflicts { Effect, Fault }
+import ./record_lines { RecordLine }
 import ./records { Details, Draft, Item, Stage }
 import ./state { State }
 
@@ -9,14 +14,66 @@ pub data Version { id: Text, revision: Int }
 
 pub fn Version.new(draft: Draft) -> Version { Version { id: draft.id, revision: draft.revision } }
 
-pub data DraftPage { version: Version, stage: Stage, details: Details, items: List<Item> }
+// Whether a draft could be published now, or else the first thing to mend.
+pub type Verdict = ready | empty | too_late | mismatched | undermines
 
-export query one(user: User, db: State, id: Text) -> DraftPage {
+fn verdict(db: State, now: Moment, draft: Draft, faults: [Fault]) -> Verdict {
+  if draft.items.is_empty() { return :empty }
+  if db.is_settled(draft.details.starts_on, now) { return :too_late }
+  if faults.any(fault => fault.step.source == draft.citation()) { return :mismatched }
+  if faults.is_empty() { :ready } else { :undermines }
+}
+
+pub data ListedDraft {
+  id: Text,
+  title: Text,
+  sections: Text,
+  starts_on: Date,
+  stage: Stage,
+  verdict: Verdict,
+}
+
+pub ListedDraft is fields.Fields
+
+export query list(user: User, db: State, now: Now) -> List<ListedDraft> {
+  published = access.amendments(db, user.role)
+  access.drafts(db, user.role).map(draft => ListedDraft {
+    id: draft.id,
+    title: draft.details.title,
+    sections: sections_named(draft.instructions()).join(", "),
+    starts_on: draft.details.starts_on,
+    stage: draft.stage,
+    verdict: verdict(db, now, draft, conflicts.faults_if_published(published, draft.amendment())),
+  })
+}
+
+pub data CheckedItem { item: Item, effect: Effect, fault: Fault? }
+
+pub data DraftPage {
+  version: Version,
+  stage: Stage,
+  details: Details,
+  checked: List<CheckedItem>,
+  undermined: List<Fault>,  // The published instructions that it would break.
+  verdict: Verdict,
+  record: List<RecordLine>,
+}
+
+export query one(user: User, db: State, now: Now, id: Text) -> DraftPage {
   draft = access.draft(db, user.role, id, :read_drafts)
+  (published, amendment) = (access.amendments(db, user.role), draft.amendment())
+  faults = conflicts.faults_if_published(published, amendment)
   DraftPage {
     version: Version(draft),
     stage: draft.stage,
     details: draft.details,
-    items: draft.items,
+    checked: conflicts.own_effects(published + [amendment], amendment).map(effect => CheckedItem {
+      item: draft.items[effect.step.position - 1],
+      effect,
+      fault: faults.first_where(fault => fault.step == effect.step),
+    }),
+    undermined: faults.filter(fault => fault.step.source != amendment.citation),
+    verdict: verdict(db, now, draft, faults),
+    record: record_lines.of_draft(db, draft),
   }
 }

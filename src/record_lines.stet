@@ -2,7 +2,7 @@
 import time { Date }
 import ../share/dates { day_in_tokyo, written }
 import ./account
-import ./records { Published, Stamp }
+import ./records { Draft, Published, Stamp }
 import ./state { State }
 
 pub data RecordLine { what: Text, reason: Text?, who: Text, day: Date }
@@ -14,5 +14,16 @@ fn line(db: State, stamp: Stamp, what: Text, reason: Text? = none) -> RecordLine
 pub fn of_published(db: State, amendment: Published) -> List<RecordLine> {
   [line(db, amendment.stamp, "Published")] + amendment.postponements.map(it => {
     line(db, it.stamp, "Postponed from {written(it.from)} to {written(it.to)}", it.reason)
+  })
+}
+
+pub fn of_draft(db: State, draft: Draft) -> List<RecordLine> {
+  draft.log.map(entry => match entry.event {
+    :started => line(db, entry.stamp, "Started")
+    :edited => line(db, entry.stamp, "Edited")
+    :submitted => line(db, entry.stamp, "Submitted")
+    :taken_back => line(db, entry.stamp, "Taken back")
+    :returned(reason) => line(db, entry.stamp, "Returned", reason)
+    :postponed(to, reason) => line(db, entry.stamp, "Postponed to {written(to)}", reason)
   })
 }

@@ -8,7 +8,7 @@ import ../share/instructions { Instruction, inserting }
 import ./drafting
 import ./drafts { DraftPage, Version }
 import ./people { invited }
-import ./records { Details, Title }
+import ./records { Details, Item, Title }
 
 pub data Ward { drafter: TestClient, officer: TestClient, architect: TestClient }
 
@@ -32,6 +32,8 @@ pub fn Ward.draft(self, title: Title, starts_on: Str, instructions: List<Instruc
 }
 
 pub fn Ward.page(self, id: Str) -> DraftPage { @drafter.send(Server.drafts.one(id)) }
+
+pub fn Ward.items(self, id: Str) -> List<Item> { @page(id).checked.map(row => row.item) }
 
 pub fn Ward.seen(self, id: Str) -> Seen<Version> { Seen.of(@page(id).version) }
 

@@ -1,7 +1,7 @@
 // One published amendment: its instructions, and the record of its dates.
 import ../../share/dates { written }
 import ../../src/amendments { AmendmentPage }
-import ./amendments_screen { StatusBadge }
+import ./badges { StatusBadge }
 import ./instruction_card { InstructionCard }
 import ./layout { Shell }
 import ./record_list { RecordList }

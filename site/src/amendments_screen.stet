@@ -1,5 +1,6 @@
 // The register of published amendments.
 import extra/data_table { DataTable, FilterOption }
+import ./badges { StatusBadge, status_label }
 import ../../share/dates { written }
 import ../../src/amendments { Status }
 import ./layout { Shell }
@@ -7,7 +8,7 @@ import ./layout { Shell }
 view AmendmentsScreen() at "/amendments" in Shell {
   live register = await Server.amendments.list()
   live statuses =
-    Status.all.map(status => FilterOption { value: status.name, label: label_of(status) })
+    Status.all.map(status => FilterOption { value: status.name, label: status_label(status) })
   live columns = [
     data_table.column("number", "No.", width: 80),
     data_table.column("title", "Amendment", cell_class: "wrap card-top"),
@@ -37,15 +38,4 @@ view AmendmentsScreen() at "/amendments" in Shell {
       }
     </DataTable>
   </main>
-}
-
-table label_of(status: Status) -> Str {
-  :in_force => "In force"
-  :upcoming => "Upcoming"
-}
-
-pub view StatusBadge(status: Status) {
-  <span class="badge" class.success={status is :in_force} class.warning={status is :upcoming}>
-    {label_of(status)}
-  </span>
 }

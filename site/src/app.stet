@@ -2,6 +2,8 @@
 // import that file here.
 import calls { CallError }
 import site
+import ./draft_screen
+import ./drafts_screen
 import ./compare_screen
 import ./section_screen
 import ./amendment_screen

@@ -18,3 +18,7 @@ pub fn address(citation: Citation) -> Href {
 pub view ShortLink(citation: Citation) {
   <a href={address(citation)} data-tip={citation.title}>{short_name(citation)}</a>
 }
+
+pub view FullLink(citation: Citation) {
+  <a href={address(citation)}>"{short_name(citation)}, {citation.title}"</a>
+}

@@ -10,3 +10,5 @@ header { display: flex; align-items: start; gap: 0.6rem }
   text-align: center;
 }
 .sentence { flex: 1; margin: 0; font-weight: 600; line-height: 1.5rem; white-space: pre-wrap; overflow-wrap: anywhere }
+.mismatch, .cause { margin: 0 }
+.faulty { border-color: var(--destructive) }

@@ -43,6 +43,11 @@ pub view Shell(children: view()) in Layout {
         <a href="/amendments" aria-current={current_if("amendments")}>
           <Icon name={icons.scroll_text}/>"Amendments"
         </a>
+        if @me.may_read_drafts {
+          <a href="/drafts" aria-current={current_if("drafts")}>
+            <Icon name={icons.file_pen_line}/>"Drafts"
+          </a>
+        }
         if @me.role is :admin {
           <a href="/people" aria-current={current_if("people")}>
             <Icon name={icons.users}/>"People"

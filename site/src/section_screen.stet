@@ -1,7 +1,7 @@
 // Every wording that a section has had or will have, newest first.
 import ../../share/dates { written }
 import ../../src/history { Revision }
-import ./citations { address, short_name }
+import ./citations { FullLink, short_name }
 import ./layout { Shell }
 import ./redline { Redline, verb }
 
@@ -30,7 +30,7 @@ view RevisionCard(number: Str, revision: Revision) {
         <h2>"From {written(@source.starts_on)}"</h2>
         <p>
           "{verb(revision.before, revision.after)} by "
-          <a href={address(@source)}>"{short_name(@source)}, {@source.title}"</a>
+          <FullLink citation={@source}/>
         </p>
       </hgroup>
       <div class="row end">

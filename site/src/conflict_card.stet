@@ -1,0 +1,64 @@
+// Where one amendment undermines another: the two instructions, in the order that they'd apply.
+import icons { Icon }
+import ../../share/dates { written }
+import ../../share/instructions { Instruction }
+import ../../share/rulebook { Section }
+import ../../share/sentences { describe, explain }
+import ../../src/conflicts { Fault }
+import ../../src/timeline { Step }
+import ./citations { FullLink }
+
+pub view ConflictCards(faults: List<Fault>) {
+  for index, fault in faults key index {
+    <article class="card conflict">
+      <div class="sequence">
+        if fault.cause is some(:undermined_by(step)) {
+          <StepBox step={step} part="Changes it first"/>
+          <Icon name={icons.arrow_right}/>
+        }
+        <StepBox step={fault.step} part="Wouldn't apply" class="broken"/>
+        if fault.cause is some(:comes_before(step)) {
+          <Icon name={icons.arrow_right}/>
+          <StepBox step={step} part="Comes too late for it"/>
+        }
+      </div>
+      <p class="danger mismatch">{explain(fault.step.instruction, fault.mismatch)}</p>
+      <FoundWording found={fault.found} instruction={fault.step.instruction}/>
+    </article>
+  }
+}
+
+view StepBox(step: Step, part: Str, ...div) {
+  <div class="step" ...>
+    <p class="eyebrow">"{written(step.source.starts_on)} · {part}"</p>
+    <p><FullLink citation={step.source}/>", instruction {step.position}"</p>
+    <p>{describe(step.instruction)}</p>
+  </div>
+}
+
+// The section that an instruction would meet, with each occurrence of its words marked.
+pub view FoundWording(found: Section?, instruction: Instruction?) {
+  section = found else return
+
+  if section.is_repealed { return }
+
+  <div class="quoted found">
+    <p class="law"><b><Marked text={section.heading} words={sought(instruction, :heading)}/></b></p>
+    <p class="law"><Marked text={section.text} words={sought(instruction, :text)}/></p>
+  </div>
+}
+
+fn sought(instruction: Instruction?, part: instructions.Part) -> Text {
+  if instruction?.change is some(:replace(named)) and named.part == part {
+    named.old_words
+  } else {
+    ""
+  }
+}
+
+view Marked(text: Str, words: Str) {
+  for index, between in text.split_text(words) key index {
+    if index > 0 { <mark>{words}</mark> }
+    {between}
+  }
+}

@@ -1,0 +1,58 @@
+// One draft: whether it can be published, what it would break, and its instructions.
+import ../../share/dates { written }
+import ../../src/drafts { DraftPage }
+import ./badges { StageBadge, verdict_label, verdict_tone }
+import ./conflict_card { ConflictCards }
+import ./instruction_card { InstructionCard }
+import ./layout { Shell }
+import ./record_list { RecordList }
+
+view DraftScreen(id: Text) at "/drafts/{id}" in Shell {
+  live page = await Server.drafts.one(id)
+  live details = @page.details
+
+  <title>"Draft: {@details.title}"</title>
+  <main class="flow">
+    <header>
+      <hgroup>
+        <p class="eyebrow">"Draft amendment"</p>
+        <h1>{@details.title}</h1>
+        <p class="row">
+          <StageBadge stage={@page.stage}/><span>"To start on {written(@details.starts_on)}"</span>
+        </p>
+      </hgroup>
+    </header>
+    <div class="with-aside">
+      <div class="stack">
+        if not @details.purpose.is_blank() { <p class="law">{@details.purpose}</p> }
+        <VerdictBox page={@page}/>
+        <ConflictCards faults={@page.undermined}/>
+        <h2>"Instructions"</h2>
+        for row in @page.checked key row.item.id {
+          <InstructionCard effect={row.effect} fault={row.fault}/>
+        }
+      </div>
+      <aside><RecordList lines={@page.record}/></aside>
+    </div>
+  </main>
+}
+
+view VerdictBox(page: DraftPage) {
+  <div class="alert verdict {verdict_tone(page.verdict)}" role="status">
+    <p><b>"{verdict_label(page.verdict)}. "</b>{advice(page)}</p>
+  </div>
+}
+
+fn advice(page: DraftPage) -> Text {
+  day = written(page.details.starts_on)
+  match page.verdict {
+    :ready => "Every instruction matches the wording on {day}, and nothing published is undermined."
+    :empty => "Each one that's added is checked against the wording on {day}."
+    :too_late => "The earliest that an amendment can start is tomorrow."
+    :mismatched => {
+      count = page.checked.count(row => row.fault is not none)
+      "{count.with_noun("instruction", "instructions")} wouldn't apply on {day}."
+    }
+    :undermines => "It can't be published until it's reworded, or starts late enough."
+  }
+}

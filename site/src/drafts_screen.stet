@@ -1,0 +1,49 @@
+// The desk's list of drafts, with how each would fare if it were published now.
+import extra/data_table { DataTable, FilterOption }
+import ../../share/dates { written }
+import ../../src/drafts { ListedDraft }
+import ../../src/records { Stage }
+import ./badges { StageBadge, stage_label, verdict_label, verdict_tone }
+import ./layout { Shell }
+
+view DraftsScreen() at "/drafts" in Shell {
+  live listed = await Server.drafts.list()
+
+  <title>"Drafts"</title>
+  <main class="flow">
+    <header>
+      <hgroup>
+        <h1>"Drafts"</h1>
+        <p>"Each is checked again whenever anything changes. Architects can't see them."</p>
+      </hgroup>
+    </header>
+    <DraftsTable listed={@listed}/>
+  </main>
+}
+
+view DraftsTable(listed: List<ListedDraft>) {
+  live stages =
+    Stage.all.map(stage => FilterOption { value: stage.name, label: stage_label(stage) })
+  live columns = [
+    data_table.column("title", "Draft", cell_class: "wrap"),
+    data_table.column("sections", "Sections", sortable: false, width: 160),
+    data_table.column("starts_on", "Starts"),
+    data_table.column("stage", "Stage", options: @stages),
+    data_table.column("verdict", "Check"),
+  ]
+  live table = data_table.table(listed, row => row.id, @columns, default_sort: "starts_on")
+
+  <DataTable table={@table} label="Drafts" empty="There are no drafts on the desk.">
+    view cell(row, field) {
+      match field {
+        "title" => <a class="row-link" href="/drafts/{row.id}">{row.title}</a>
+        "starts_on" => "{written(row.starts_on)}"
+        "stage" => <StageBadge stage={row.stage}/>
+        "verdict" => <span class="status {verdict_tone(row.verdict)}">
+          {verdict_label(row.verdict)}
+        </span>
+        else => "{@table.cell_text(row, field)}"
+      }
+    }
+  </DataTable>
+}

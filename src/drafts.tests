@@ -1,0 +1,72 @@
+import test_tabs { css }
+import server/scenarios { becomes_true }
+import ../share/instructions { repealing, replacing }
+import ./main { play }
+import ./ward { ward_with_rules }
+
+with scenarios, test_tabs
+
+test "the list gives each draft's verdict, and an architect can't open it" {
+  play(() => {
+    ward = ward_with_rules()
+    ward.publish("Larger signs", "2027-07-01", [replacing("3", "2 m²", "3 m²")])
+    _ = ward.draft("Late", "2027-03-01", [repealing("1")])
+    _ = ward.draft("Blank", "2027-04-04", [])
+    _ = ward.submit("Stores", "2027-04-01", [replacing("2", "shop", "store")])
+    _ = ward.draft("Taller", "2027-04-02", [replacing("2", "10 m", "12 m")])
+    _ = ward.draft("No signs", "2027-04-03", [repealing("3")])
+    expect ward.officer.open_tab("/drafts").texts(css("tbody tr")) == [
+      "Late 1 1 March 2027 Being drafted Its date has passed",
+      "Stores 2 1 April 2027 Submitted Applies cleanly",
+      "Taller 2 2 April 2027 Being drafted Doesn't match the rules",
+      "No signs 3 3 April 2027 Being drafted Would break a published amendment",
+      "Blank 4 April 2027 Being drafted No instructions yet",
+    ]
+
+    outsider = ward.architect.open_tab("/drafts")
+    expect outsider.is_visible("Only drafters and legal officers can see drafts.")
+    outsider.visit("/")
+    expect not outsider.is_visible("Drafts")
+  })
+}
+
+test "an open draft shows what it would undermine as soon as that's published" {
+  play(() => {
+    ward = ward_with_rules()
+    id = ward.draft("Sheds", "2027-04-01", [replacing("2", "high,", "high, a shed 10 m,")])
+    tab = ward.drafter.open_tab("/drafts/{id}")
+    expect tab.has_text(css(".verdict"), "Applies cleanly")
+
+    ward.publish("Taller", "2027-07-01", [repealing("3"), replacing("2", "10 m", "12 m", times: 2)])
+    expect becomes_true(
+      5s,
+      () => tab.has_text(css(".verdict"), "Would break a published amendment"),
+    )
+    expect tab.texts(css(".conflict .step p")) == [
+      "1 April 2027 · Changes it first",
+      "Draft, Sheds, instruction 1",
+      "In section 2, replace “high,” (occurring once) with “high, a shed 10 m,”.",
+      "1 July 2027 · Wouldn't apply",
+      "No. 2, Taller, instruction 2",
+      "In section 2, replace “10 m” (occurring twice) with “12 m”.",
+    ]
+    expect tab.texts(css(".mismatch")) == ["Those words occur 3 times in section 2 by then."]
+    expect tab.texts(css("mark")) == ["10 m", "10 m", "10 m"]
+  })
+}
+
+test "an instruction that doesn't match says why, and which amendment got there first" {
+  play(() => {
+    ward = ward_with_rules()
+    ward.publish("No signs", "2027-04-01", [repealing("3")])
+    id = ward.draft("Signs", "2027-07-01", [
+      replacing("2", "shop", "store"), replacing("3", "2", "3"),
+    ])
+    tab = ward.drafter.open_tab("/drafts/{id}")
+    expect tab.has_text(css(".verdict"), "1 instruction wouldn't apply on 1 July 2027.")
+    expect tab.texts(css("ins")) == ["store"]
+    expect tab.texts(css(".mismatch")) == ["Section 3 has been repealed by then."]
+    expect tab.texts(css(".cause"))
+      == ["It's undermined by instruction 1 of No. 2, No signs, from 1 April 2027."]
+  })
+}
