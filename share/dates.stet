@@ -1,7 +1,7 @@
 // Days as the ward counts and writes them.
 import time { Date }
 
-// A published date can't be corrected, so this catches a slip such as 0027 for 2027.
+// A published date can't be corrected, so this catches a slip such as 2207 for 2027.
 pub type StartDate = Date where 1900 <= it.year <= 2199, "Choose a date from 1900 to 2199."
 
 // Japan is nine hours ahead of UTC all year.

@@ -1,5 +1,6 @@
 import tasks
-import server/scenarios { kill }
+import test_tabs { css }
+import server/scenarios { kill, wait }
 import ../share/instructions { repealing }
 import ./account { signed_in }
 import ./main { play }
@@ -107,5 +108,43 @@ test "nobody but a drafter can write drafts" {
 
       expect replies.all(reply => reply.contains("Only a drafter can do that."))
     }
+  })
+}
+
+// ## Through the page
+
+test "a drafter starts a draft, mends its date and deletes it" with test_tabs {
+  play(() => {
+    tab = empty_ward().drafter.open_tab("/drafts")
+    tab.click("New draft")
+    tab.type("Title", "Signs")
+    tab.type("Starting date", "2207-04-01")
+    tab.click("Start drafting")
+    expect tab.is_visible("Choose a date from 1900 to 2199.")
+    tab.type("Starting date", "2027-04-01")
+    tab.set_network(:lost_reply(1))
+    tab.click("Start drafting")
+    wait(45s)
+    expect tab.is_visible("To start on 1 April 2027") and tab.is_disabled("Submit")
+
+    tab.click("Edit details")
+    tab.type("Starting date", "2027-05-01")
+    tab.click("Save")
+    expect tab.is_visible("To start on 1 May 2027")
+    tab.click("Delete")
+    tab.click("Delete it")
+    expect tab.is_visible("There are no drafts on the desk.")
+  })
+}
+
+test "a drafter submits a draft and takes it back, and its record says so" with test_tabs {
+  play(() => {
+    ward = empty_ward()
+    tab = ward.drafter.open_tab("/drafts/{ward.draft("Repeals", "2027-04-01", [repealing("1")])}")
+    tab.click("Submit")
+    expect not tab.is_visible("Edit details")
+    tab.click("Take back")
+    expect tab.texts(css(".record b")) == ["Taken back", "Submitted", "Edited", "Started"]
+    expect not ward.officer.open_tab("/drafts").is_visible("New draft")
   })
 }

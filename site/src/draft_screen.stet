@@ -1,4 +1,6 @@
 // One draft: whether it can be published, what it would break, and its instructions.
+import ../../src/account
+import ./drafter_buttons { DrafterButtons }
 import ../../share/dates { written }
 import ../../src/drafts { DraftPage }
 import ./badges { StageBadge, verdict_label, verdict_tone }
@@ -9,6 +11,7 @@ import ./record_list { RecordList }
 
 view DraftScreen(id: Text) at "/drafts/{id}" in Shell {
   live page = await Server.drafts.one(id)
+  live me = await Server.account.me()
   live details = @page.details
 
   <title>"Draft: {@details.title}"</title>
@@ -21,6 +24,7 @@ view DraftScreen(id: Text) at "/drafts/{id}" in Shell {
           <StageBadge stage={@page.stage}/><span>"To start on {written(@details.starts_on)}"</span>
         </p>
       </hgroup>
+      if @me.may_write_drafts { <DrafterButtons page={@page}/> }
     </header>
     <div class="with-aside">
       <div class="stack">

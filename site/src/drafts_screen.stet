@@ -1,5 +1,7 @@
 // The desk's list of drafts, with how each would fare if it were published now.
 import extra/data_table { DataTable, FilterOption }
+import ../../src/account
+import ./details_dialogs { NewDraftDialog }
 import ../../share/dates { written }
 import ../../src/drafts { ListedDraft }
 import ../../src/records { Stage }
@@ -8,6 +10,8 @@ import ./layout { Shell }
 
 view DraftsScreen() at "/drafts" in Shell {
   live listed = await Server.drafts.list()
+  live me = await Server.account.me()
+  var is_starting = false
 
   <title>"Drafts"</title>
   <main class="flow">
@@ -16,7 +20,11 @@ view DraftsScreen() at "/drafts" in Shell {
         <h1>"Drafts"</h1>
         <p>"Each is checked again whenever anything changes. Architects can't see them."</p>
       </hgroup>
+      if @me.may_write_drafts {
+        <button class="primary" on.click={@is_starting = true}>"New draft"</button>
+      }
     </header>
+    if @is_starting { <NewDraftDialog on.close={@is_starting = false}/> }
     <DraftsTable listed={@listed}/>
   </main>
 }

@@ -78,3 +78,10 @@ view AccountMenu(me: Profile) {
 // An input and its label. If what's typed is refused, Stet puts the reason after the label, inside
 // the div.
 pub view Field(label: Str, ...input) {<div><label>{label} <input .../></label></div>}
+
+pub view FormButtons(accept: Str, is_ready: Bool = true, on.cancel) {
+  <footer>
+    <button type="button" on.click={on.cancel()}>"Cancel"</button>
+    <button class="primary" disabled={not is_ready}>{accept}</button>
+  </footer>
+}
