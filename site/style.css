@@ -23,6 +23,13 @@ del.quoted { border-color: var(--destructive); background: color-mix(in oklab, v
 .redline > :first-child { display: none }
 .redline :is(div, p) { margin-block: 0; background: none }
 
+/* Each sortable row holds a card, and so needs no box of its own. */
+ul.instructions { gap: 1rem }
+ul.instructions:not(:has(.card)) { display: none }
+ul.instructions > li { padding: 0; border: 0; background: none }
+
+.alert p { max-width: none }
+dialog.roomy { width: 62rem; max-width: calc(100vw - 1.5rem) }
 main.reading-width { max-width: 54rem }
 .card > header { margin: 0 }
 .card.current { border-color: var(--success) }

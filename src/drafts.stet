@@ -2,6 +2,8 @@
 import fields
 import time { Date }
 import server/backend { Now, User }
+import ../share/rulebook { Section }
+import ./timeline
 import ../share/instructions { sections_named }
 import ./access
 import ./conflicts { Effect, Fault }
@@ -76,4 +78,26 @@ export query one(user: User, db: State, now: Now, id: Text) -> DraftPage {
     verdict: verdict(db, now, draft, faults),
     record: record_lines.of_draft(db, draft),
   }
+}
+
+pub data NumberedSection { number: Text, section: Section }
+
+// Returns the rulebook as one of a draft's instructions would find it, or else as a new one would.
+export query wording_before(
+  user: User,
+  db: State,
+  id: Text,
+  item_id: Text?,
+) -> List<NumberedSection> {
+  draft = access.draft(db, user.role, id, :read_drafts)
+  var book = timeline.wording_on(access.amendments(db, user.role), draft.details.starts_on)
+  for item in draft.items {
+    if item.id == item_id { break }
+    book.apply(item.instruction) catch _ {}  // The draft's own screen reports its mismatches.
+  }
+
+  book.numbers().map(number => NumberedSection {
+    number,
+    section: book.section(number) else panic("the book listed it"),
+  })
 }

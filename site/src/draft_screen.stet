@@ -1,4 +1,5 @@
 // One draft: whether it can be published, what it would break, and its instructions.
+import ./instruction_list { EditableInstructions }
 import ../../src/account
 import ./drafter_buttons { DrafterButtons }
 import ../../share/dates { written }
@@ -32,8 +33,12 @@ view DraftScreen(id: Text) at "/drafts/{id}" in Shell {
         <VerdictBox page={@page}/>
         <ConflictCards faults={@page.undermined}/>
         <h2>"Instructions"</h2>
-        for row in @page.checked key row.item.id {
-          <InstructionCard effect={row.effect} fault={row.fault}/>
+        if @me.may_write_drafts and @page.stage is not :submitted {
+          <EditableInstructions id={id} checked={@page.checked}/>
+        } else {
+          for row in @page.checked key row.item.id {
+            <InstructionCard effect={row.effect} fault={row.fault}/>
+          }
         }
       </div>
       <aside><RecordList lines={@page.record}/></aside>

@@ -9,6 +9,6 @@ header { display: flex; align-items: start; gap: 0.6rem }
   font: 600 0.8rem/1.5rem var(--font-sans);
   text-align: center;
 }
-.sentence { flex: 1; margin: 0; font-weight: 600; line-height: 1.5rem; white-space: pre-wrap; overflow-wrap: anywhere }
+.sentence { flex: 1; max-width: none; margin: 0; font-weight: 600; line-height: 1.5rem; white-space: pre-wrap; overflow-wrap: anywhere }
 .mismatch, .cause { margin: 0 }
 .faulty { border-color: var(--destructive) }

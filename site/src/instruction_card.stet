@@ -6,11 +6,12 @@ import ../../share/sentences { describe, explain }
 import ../../src/conflicts { Cause, Effect, Fault }
 import ./redline { Redline }
 
-pub view InstructionCard(effect: Effect, fault: Fault? = none) {
+pub view InstructionCard(effect: Effect, fault: Fault? = none, children: view()) {
   <article class="card instruction" class.faulty={fault is not none}>
     <header>
       <span class="position">{effect.step.position}</span>
       <p class="sentence">{describe(effect.step.instruction)}</p>
+      children()
     </header>
     if fault is some(found) {
       <p class="danger mismatch">{explain(effect.step.instruction, found.mismatch)}</p>

@@ -1,0 +1,86 @@
+// A drafter writes instructions on the page.
+import test_tabs { css }
+import server/scenarios
+import ../share/instructions { inserting, repealing, replacing }
+import ./main { play }
+import ./ward { ward_with_rules }
+
+with scenarios, test_tabs
+
+test "the preview tries a replacement on the wording of the draft's starting date" {
+  play(() => {
+    ward = ward_with_rules()
+    ward.publish("Taller", "2027-04-01", [replacing("2", "10 m", "12 m", times: 2)])
+    ward.publish("Stores", "2027-09-01", [replacing("2", "shop", "store")])
+    id = ward.draft("Taller still", "2027-04-01", [])
+    tab = ward.drafter.open_tab("/drafts/{id}")
+    tab.click("Add an instruction")
+    tab.click("Replace words")
+    tab.type("Section", "heig")
+    tab.click("2 · Height")
+    expect tab.texts(css(".preview .law"))
+      == ["Height", "A house may be 12 m high, and a shop 12 m."]
+
+    tab.type("Replace these exact words", "12 m")
+    tab.type("With", "15 m")
+    expect tab.is_visible("Those words occur twice in section 2 by then.")
+    expect tab.texts(css("mark")) == ["12 m", "12 m"]
+    tab.type("Times they occur", "2")
+    expect tab.is_visible("This applies.") and tab.texts(css("ins")) == ["15", "15"]
+
+    tab.click("Add")
+    expect ward.items(id).map(item => item.instruction)
+      == [replacing("2", "12 m", "15 m", times: 2)]
+    expect tab.count(css("dialog")) == 0
+  })
+}
+
+test "a drafter repeals a section, and is warned off its number" {
+  play(() => {
+    ward = ward_with_rules()
+    id = ward.draft("Roofs", "2027-04-01", [])
+    tab = ward.drafter.open_tab("/drafts/{id}")
+    tab.click("Add an instruction")
+    tab.click("Repeal a section")
+    tab.type("Section", "3")
+    tab.click("Add")
+
+    tab.click("Add an instruction")
+    tab.click("Insert a section")
+    tab.type("Heading", "Roofs")
+    tab.type("Text", "A roof is green.")
+    tab.type("New section's number", "3")
+    expect tab.is_visible("Section 3 has been repealed, and its number can never be reused.")
+    tab.type("New section's number", "03")
+    tab.click("Add")
+    expect tab.is_visible("Enter a number such as 12 or 12-2.")
+    tab.type("New section's number", "3-2")
+    tab.click("Add")
+    expect ward.items(id).map(item => item.instruction)
+      == [repealing("3"), inserting("3-2", "Roofs", "A roof is green.")]
+  })
+}
+
+test "a drafter reorders, edits and removes instructions" {
+  play(() => {
+    ward = ward_with_rules()
+    id = ward.draft("Stores", "2027-04-01", [
+      replacing("2", "store", "mall"), replacing("2", "shop", "store"),
+    ])
+    tab = ward.drafter.open_tab("/drafts/{id}")
+    expect tab.has_text(css(".cause"), "It would apply after instruction 2")
+    tab.press_in("Move instruction 1", "space")
+    tab.press("arrowdown")
+    tab.press("space")
+    expect tab.has_text(css(".verdict"), "Applies cleanly")
+
+    tab.click("Edit instruction 2")
+    tab.type("With", "market")
+    expect tab.texts(css(".preview del")) == ["store"]
+    tab.click("Save")
+    expect tab.texts(css("ins")) == ["store", "market"]
+    tab.click("Remove instruction 2")
+    tab.click("Remove it")
+    expect tab.texts(css("ins")) == ["store"]
+  })
+}
