@@ -28,7 +28,8 @@ ul.instructions { gap: 1rem }
 ul.instructions:not(:has(.card)) { display: none }
 ul.instructions > li { padding: 0; border: 0; background: none }
 
-.alert p { max-width: none }
+.opening { justify-content: center; padding: 0.6rem 1rem; background: color-mix(in oklab, var(--primary) 12%, transparent) }
+.opening p, .alert p { max-width: none }
 dialog.roomy { width: 62rem; max-width: calc(100vw - 1.5rem) }
 main.reading-width { max-width: 54rem }
 .card > header { margin: 0 }

@@ -18,6 +18,8 @@ pub data Entry {
 // `amendments` has all that are published, in the order that they apply.
 pub data Edition { day: Date, today: Date, entries: List<Entry>, amendments: List<Citation> }
 
+export query is_open(_: User, db: State) -> Bool { db.is_open }
+
 // With no date, this is today's.
 export query edition(user: User, db: State, now: Now, date: Date?) -> Edition {
   today = day_in_tokyo(now)

@@ -1,4 +1,5 @@
 // One draft: whether it can be published, what it would break, and its instructions.
+import ./officer_buttons { OfficerButtons }
 import ./instruction_list { EditableInstructions }
 import ../../src/account
 import ./drafter_buttons { DrafterButtons }
@@ -26,6 +27,7 @@ view DraftScreen(id: Text) at "/drafts/{id}" in Shell {
         </p>
       </hgroup>
       if @me.may_write_drafts { <DrafterButtons page={@page}/> }
+      if @me.may_decide { <OfficerButtons page={@page}/> }
     </header>
     <div class="with-aside">
       <div class="stack">

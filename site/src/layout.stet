@@ -6,6 +6,8 @@ import widgets/dialog
 import widgets/menus
 import widgets/toasts
 import widgets/tooltips
+import ./opening_notice { OpeningNotice }
+import ../../src/reading
 import ../../src/account { Profile }
 import ./sign_in { SignInAgain }
 
@@ -29,6 +31,7 @@ pub view VisitorPage(children: view()) in Layout { <main class="flow narrow">chi
 // Goes around the screens that need an account.
 pub view Shell(children: view()) in Layout {
   live me = await Server.account.me()
+  live is_open = await Server.reading.is_open()
 
   task live { await Server.follow_changes() }
 
@@ -56,7 +59,10 @@ pub view Shell(children: view()) in Layout {
       </nav>
       <div class="row"><AccountMenu me={@me}/></div>
     </header>
-    children()
+    <div>
+      if @me.may_read_drafts and not @is_open { <OpeningNotice may_open={@me.may_decide}/> }
+      children()
+    </div>
   </div>
 }
 
@@ -84,4 +90,10 @@ pub view FormButtons(accept: Str, is_ready: Bool = true, on.cancel) {
     <button type="button" on.click={on.cancel()}>"Cancel"</button>
     <button class="primary" disabled={not is_ready}>{accept}</button>
   </footer>
+}
+
+pub view ReasonField(hint: Str) {
+  <div>
+    <label>"Reason" <textarea name="reason" rows="2" placeholder={hint} required></textarea></label>
+  </div>
 }

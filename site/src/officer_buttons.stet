@@ -1,0 +1,75 @@
+// What a legal officer can decide about a submitted draft.
+import calls
+import icons { Icon }
+import router
+import widgets/dialog
+import widgets/toasts
+import ../../share/dates { written }
+import ../../src/deciding
+import ../../src/drafts { DraftPage }
+import ../../src/postponing
+import ./layout { Field, FormButtons, ReasonField }
+
+type OpenDialog = returning | postponing
+
+pub view OfficerButtons(page: DraftPage) {
+  live decision = calls.deciding_on(page.version)
+  var open: OpenDialog? = none
+
+  fn publish() {
+    detail: Text = "It starts on {written(page.details.starts_on)}. Once published, it can't be reworded or withdrawn."
+    if not await dialog.confirm(
+      "Publish “{page.details.title}”?",
+      detail: detail,
+      accept: "Publish it",
+    ) {
+      return
+    }
+
+    number = await Server.deciding.publish(@decision.seen)
+    toasts.show("Published as Amendment No. {number}.", kind: :success)
+    router.replace("/amendments/{number}")
+  }
+
+  // The view itself stays at every stage, so it notices a draft that's changed and submitted again.
+  if page.stage is :submitted {
+    <div class="row">
+      <button on.click={@open = :returning}>"Return"</button>
+      <button on.click={@open = :postponing}>"Postpone"</button>
+      <button class="primary" disabled={page.verdict is not :ready} on.click={await publish()}>
+        <Icon name={icons.stamp}/>"Publish"
+      </button>
+    </div>
+  }
+
+  if @open is some(:returning) {
+    <dialog.AlertDialog aria-label="Return this draft" on.close={@open = none}>
+      <h2>"Return this draft"</h2>
+      <form
+        on.submit={
+          await Server.deciding.send_back(@decision.seen, form)
+          @open = none
+        }
+      >
+        <ReasonField hint="Tell the drafters what to change."/>
+        <FormButtons accept="Return it" on.cancel={@open = none}/>
+      </form>
+    </dialog.AlertDialog>
+  }
+
+  if @open is some(:postponing) {
+    <dialog.AlertDialog aria-label="Postpone this draft" on.close={@open = none}>
+      <h2>"Postpone this draft"</h2>
+      <form
+        on.submit={
+          await Server.postponing.postpone_draft(@decision.seen, form)
+          @open = none
+        }
+      >
+        <Field label="New starting date" name="to" type="date" required/>
+        <ReasonField hint="Only the desk will read this."/>
+        <FormButtons accept="Postpone it" on.cancel={@open = none}/>
+      </form>
+    </dialog.AlertDialog>
+  }
+}
