@@ -35,6 +35,7 @@ pub data AmendmentPage {
   purpose: Text,
   effects: List<Effect>,
   record: List<RecordLine>,
+  may_postpone: Bool,
 }
 
 export query one(user: User, db: State, now: Now, number: Int) -> AmendmentPage {
@@ -44,5 +45,7 @@ export query one(user: User, db: State, now: Now, number: Int) -> AmendmentPage 
     purpose: published.details.purpose,
     effects: conflicts.own_effects(access.amendments(db, user.role), published.amendment()),
     record: record_lines.of_published(db, published),
+    may_postpone: access.may(user.role, :decide)
+      and not db.is_settled(published.details.starts_on, now),
   }
 }

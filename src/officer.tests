@@ -92,3 +92,36 @@ test "an officer postpones a draft past its conflict, and returns it with a reas
     expect desk.texts(css(".record p")) == ["Ask the shops first.", "After No. 2."]
   })
 }
+
+test "an officer sees what a later date would break, and an architect sees the postponement" {
+  play(() => {
+    ward = ward_with_rules()
+    ward.publish("Roofs", "2027-04-01", [inserting("4", "Roofs", "A roof is green.")])
+    ward.publish("Flat roofs", "2027-07-01", [replacing("4", "green", "flat")])
+    (tab, reader) =
+      (ward.officer.open_tab("/amendments/2"), ward.architect.open_tab("/?date=2027-05-31"))
+    expect reader.is_visible("A roof is green.")
+
+    tab.click("Postpone")
+    tab.type("Reason", "The subsidy isn't ready.")
+    tab.type("New starting date", "2027-03-15")
+    expect tab.is_visible("Choose a date after 1 April 2027.")
+    tab.type("New starting date", "2027-08-01")
+    expect tab.is_visible("That date would break 1 published instruction.")
+      and tab.is_disabled("Postpone it")
+    expect tab.texts(css(".step a")) == ["No. 3, Flat roofs", "No. 2, Roofs"]
+    expect tab.texts(css(".step .eyebrow"))
+      == ["1 July 2027 · Wouldn't apply", "1 August 2027 · Comes too late for it"]
+
+    tab.type("New starting date", "2027-06-01")
+    tab.click("Postpone it")
+    expect tab.is_visible("From 1 June 2027")
+    expect becomes_true(5s, () => not reader.is_visible("A roof is green."))
+    reader.visit("/amendments/2")
+    expect reader.texts(css(".record b"))
+      == ["Postponed from 1 April 2027 to 1 June 2027", "Published"]
+    expect reader.is_visible("The subsidy isn't ready.") and not reader.is_visible("Postpone")
+    tab.visit("/amendments/1")
+    expect not tab.is_visible("Postpone")
+  })
+}

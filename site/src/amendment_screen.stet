@@ -1,4 +1,6 @@
 // One published amendment: its instructions, and the record of its dates.
+import ./postpone_button { PostponeButton }
+import ../../src/postponing { Schedule }
 import ../../share/dates { written }
 import ../../src/amendments { AmendmentPage }
 import ./badges { StatusBadge }
@@ -20,7 +22,12 @@ view AmendmentScreen(number: Int) at "/amendments/{number}" in Shell {
           <StatusBadge status={@summary.status}/><span>"From {written(@summary.starts_on)}"</span>
         </p>
       </hgroup>
-      <a class="button" href="/?date={@summary.starts_on}">"Read the rules as amended"</a>
+      <div class="row">
+        if @page.may_postpone {
+          <PostponeButton schedule={Schedule { number, starts_on: @summary.starts_on }}/>
+        }
+        <a class="button" href="/?date={@summary.starts_on}">"Read the rules as amended"</a>
+      </div>
     </header>
     <div class="with-aside">
       <div class="stack">

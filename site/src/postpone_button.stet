@@ -1,0 +1,59 @@
+// Postponing a published amendment, with a preview of what the new date would break.
+import calls { Seen }
+import time { Date }
+import widgets/dialog
+import widgets/toasts
+import ../../share/dates { written }
+import ../../src/postponing { Preview, Schedule }
+import ./conflict_card { ConflictCards }
+import ./layout { Field, FormButtons, ReasonField }
+
+pub view PostponeButton(schedule: Schedule) {
+  live decision = calls.deciding_on(schedule)
+  var is_open = false
+
+  <button on.click={@is_open = true}>"Postpone"</button>
+  if @is_open {
+    <PostponeDialog seen={@decision.seen} on.close={@is_open = false}/>
+  }
+}
+
+view PostponeDialog(seen: Seen<Schedule>, on.close) {
+  var typed = ""
+  live schedule = seen.value
+  live chosen = Date.parse(@typed)
+  live preview = Server.postponing.preview(@schedule.number, @chosen else @schedule.starts_on)
+
+  <dialog.AlertDialog class="medium" aria-label="Postpone this amendment" on.close={on.close()}>
+    <h2>"Postpone Amendment No. {@schedule.number} from {written(@schedule.starts_on)}"</h2>
+    <form
+      on.submit={
+        await Server.postponing.postpone(seen, form)
+        toasts.show("It has been postponed.", kind: :success)
+        await on.close()
+      }
+    >
+      <Field label="New starting date" name="to" type="date" required on.input={@typed = value}/>
+      if @chosen is not none and @preview is some(preview) { <Consequences preview={preview}/> }
+      <ReasonField hint="Architects will read this."/>
+      <FormButtons
+        accept="Postpone it"
+        is_ready={@preview?.objection is none}
+        on.cancel={on.close()}
+      />
+    </form>
+  </dialog.AlertDialog>
+}
+
+view Consequences(preview: Preview) {
+  if not preview.faults.is_empty() {
+    <div class="alert danger" role="status">
+      "That date would break {preview.faults.size.with_noun("published instruction", "published instructions")}."
+    </div>
+    <ConflictCards faults={preview.faults}/>
+  } else if preview.objection is some(objection) {
+    <div class="alert danger" role="status">{objection}</div>
+  } else {
+    <div class="alert success" role="status">"Every published amendment would still apply."</div>
+  }
+}
