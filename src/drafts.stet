@@ -2,6 +2,7 @@
 import fields
 import time { Date }
 import server/backend { Now, User }
+import ./rivals { Relations }
 import ../share/rulebook { Section }
 import ./timeline
 import ../share/instructions { sections_named }
@@ -33,19 +34,23 @@ pub data ListedDraft {
   starts_on: Date,
   stage: Stage,
   verdict: Verdict,
+  has_clash: Bool,
 }
 
 pub ListedDraft is fields.Fields
 
 export query list(user: User, db: State, now: Now) -> List<ListedDraft> {
   published = access.amendments(db, user.role)
-  access.drafts(db, user.role).map(draft => ListedDraft {
+  drafts = access.drafts(db, user.role)
+  on_desk = drafts.map(draft => draft.amendment())
+  drafts.map(draft => ListedDraft {
     id: draft.id,
     title: draft.details.title,
     sections: sections_named(draft.instructions()).join(", "),
     starts_on: draft.details.starts_on,
     stage: draft.stage,
     verdict: verdict(db, now, draft, conflicts.faults_if_published(published, draft.amendment())),
+    has_clash: not rivals.relations(published, draft.amendment(), on_desk).clashes.is_empty(),
   })
 }
 
@@ -58,6 +63,7 @@ pub data DraftPage {
   checked: List<CheckedItem>,
   undermined: List<Fault>,  // The published instructions that it would break.
   verdict: Verdict,
+  relations: Relations,
   record: List<RecordLine>,
 }
 
@@ -65,6 +71,7 @@ export query one(user: User, db: State, now: Now, id: Text) -> DraftPage {
   draft = access.draft(db, user.role, id, :read_drafts)
   (published, amendment) = (access.amendments(db, user.role), draft.amendment())
   faults = conflicts.faults_if_published(published, amendment)
+  on_desk = access.drafts(db, user.role).map(other => other.amendment())
   DraftPage {
     version: Version(draft),
     stage: draft.stage,
@@ -76,6 +83,7 @@ export query one(user: User, db: State, now: Now, id: Text) -> DraftPage {
     }),
     undermined: faults.filter(fault => fault.step.source != amendment.citation),
     verdict: verdict(db, now, draft, faults),
+    relations: rivals.relations(published, amendment, on_desk),
     record: record_lines.of_draft(db, draft),
   }
 }

@@ -1,6 +1,6 @@
 import test_tabs { css }
 import server/scenarios { becomes_true }
-import ../share/instructions { repealing, replacing }
+import ../share/instructions { inserting, repealing, replacing }
 import ./main { play }
 import ./ward { ward_with_rules }
 
@@ -68,5 +68,28 @@ test "an instruction that doesn't match says why, and which amendment got there 
     expect tab.texts(css(".mismatch")) == ["Section 3 has been repealed by then."]
     expect tab.texts(css(".cause"))
       == ["It's undermined by instruction 1 of No. 2, No signs, from 1 April 2027."]
+  })
+}
+
+test "drafts that clash or depend on each other say so before either is published" {
+  play(() => {
+    ward = ward_with_rules()
+    _ = ward.draft("No signs", "2027-04-01", [repealing("3"), inserting("4", "Roofs", "Green.")])
+    _ = ward.draft("Flat roofs", "2027-05-01", [replacing("4", "Green", "Flat")])
+    _ = ward.draft("Larger signs", "2027-07-01", [replacing("3", "2 m²", "3 m²")])
+    tab = ward.officer.open_tab("/drafts")
+    expect tab.texts(css(".checks .status")) == [
+      "Applies cleanly",
+      "Clashes with another draft",
+      "Doesn't match the rules",
+      "Applies cleanly",
+      "Clashes with another draft",
+    ]
+
+    tab.click("No signs")
+    expect tab.texts(css(".step a")) == ["Draft, No signs", "Draft, Larger signs"]
+    tab.back()
+    tab.click("Flat roofs")
+    expect tab.texts(css(".waits a")) == ["Draft, No signs"]
   })
 }

@@ -1,4 +1,6 @@
 // One draft: whether it can be published, what it would break, and its instructions.
+import ../../src/rivals { Relations }
+import ./citations { FullLink }
 import ./officer_buttons { OfficerButtons }
 import ./instruction_list { EditableInstructions }
 import ../../src/account
@@ -42,6 +44,7 @@ view DraftScreen(id: Text) at "/drafts/{id}" in Shell {
             <InstructionCard effect={row.effect} fault={row.fault}/>
           }
         }
+        <Clashes relations={@page.relations}/>
       </div>
       <aside><RecordList lines={@page.record}/></aside>
     </div>
@@ -52,6 +55,28 @@ view VerdictBox(page: DraftPage) {
   <div class="alert verdict {verdict_tone(page.verdict)}" role="status">
     <p><b>"{verdict_label(page.verdict)}. "</b>{advice(page)}</p>
   </div>
+  for index, other in page.relations.waits_for key index {
+    <div class="alert waits">
+      <p>"It would apply if "<FullLink citation={other}/>" were published first."</p>
+    </div>
+  }
+  if not page.relations.clashes.is_empty() {
+    <div class="alert warning">
+      <p><b>"Clashes with another draft. "</b><a href="#clashes">"See where"</a>"."</p>
+    </div>
+  }
+}
+
+view Clashes(relations: Relations) {
+  if relations.clashes.is_empty() { return }
+
+  <hgroup id="clashes">
+    <h2>"Clashes with other drafts"</h2>
+    <p>
+      "If both drafts were published, this would happen. So publishing one may block the other."
+    </p>
+  </hgroup>
+  <ConflictCards faults={relations.clashes}/>
 }
 
 fn advice(page: DraftPage) -> Text {

@@ -47,9 +47,12 @@ view DraftsTable(listed: List<ListedDraft>) {
         "title" => <a class="row-link" href="/drafts/{row.id}">{row.title}</a>
         "starts_on" => "{written(row.starts_on)}"
         "stage" => <StageBadge stage={row.stage}/>
-        "verdict" => <span class="status {verdict_tone(row.verdict)}">
-          {verdict_label(row.verdict)}
-        </span>
+        "verdict" => <div class="checks">
+          <span class="status {verdict_tone(row.verdict)}">{verdict_label(row.verdict)}</span>
+          if row.has_clash {
+            <span class="status warning">"Clashes with another draft"</span>
+          }
+        </div>
         else => "{@table.cell_text(row, field)}"
       }
     }
