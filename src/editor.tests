@@ -84,3 +84,18 @@ test "a drafter reorders, edits and removes instructions" {
     expect tab.texts(css("ins")) == ["store"]
   })
 }
+
+test "a drafter pastes several sections at once" {
+  play(() => {
+    ward = ward_with_rules()
+    tab = ward.drafter.open_tab("/drafts/{ward.draft("Outside", "2027-04-01", [])}")
+    tab.click("Paste sections")
+    tab.type("Sections", "Roofs are green.")
+    expect tab.is_visible("Begin with a line such as “Section 1 Purpose”.")
+      and tab.is_disabled("Insert them")
+    tab.type("Sections", "Section 4 Roofs\nGreen.\n\nSection 5 Walls\nLow.")
+    expect tab.is_visible("Found 2 sections: 4, 5.")
+    tab.click("Insert them")
+    expect tab.texts(css(".sentence")) == ["Insert section 4 (Roofs).", "Insert section 5 (Walls)."]
+  })
+}

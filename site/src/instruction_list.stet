@@ -3,13 +3,14 @@ import calls
 import icons { Icon }
 import extra/sortable { Sortable }
 import widgets/dialog
+import ./paste_dialog { PasteDialog }
 import ../../share/sentences { describe }
 import ../../src/drafting
 import ../../src/drafts { CheckedItem }
 import ./instruction_card { InstructionCard }
 import ./instruction_dialogs { AddInstructionDialog, EditInstructionDialog }
 
-type OpenDialog = adding | editing(item_id: Text)
+type OpenDialog = adding | pasting | editing(item_id: Text)
 
 pub view EditableInstructions(id: Text, checked: List<CheckedItem>) {
   var open: OpenDialog? = none
@@ -29,10 +30,14 @@ pub view EditableInstructions(id: Text, checked: List<CheckedItem>) {
   </Sortable>
   <div class="row">
     <button on.click={@open = :adding}><Icon name={icons.plus}/>"Add an instruction"</button>
+    <button class="ghost" on.click={@open = :pasting}>
+      <Icon name={icons.clipboard_paste}/>"Paste sections"
+    </button>
   </div>
 
   match @open {
     some(:adding) => <AddInstructionDialog id={id} on.close={@open = none}/>
+    some(:pasting) => <PasteDialog id={id} on.close={@open = none}/>
     some(:editing(item_id)) => if checked.first_where(it => it.item.id == item_id) is some(edited) {
       <EditInstructionDialog id={id} item={edited.item} on.close={@open = none}/>
     }

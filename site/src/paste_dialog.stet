@@ -1,0 +1,52 @@
+// Inserts many sections at once, from text that a drafter pastes.
+import widgets/dialog
+import ../../share/instructions { Instruction }
+import ../../share/pasted_sections { read_sections }
+import ../../src/drafting
+import ./layout { FormButtons }
+
+const example = "Section 1 Purpose\nThese Rules set out…\n\nSection 2 Definitions\nIn these Rules…"
+
+data Reading { instructions: List<Instruction> = [], problem: Text? = none }
+
+fn reading_of(pasted: Str) -> Reading {
+  instructions = read_sections(pasted) catch unreadable {
+    return Reading { problem: unreadable.message }
+  }
+
+  Reading { instructions }
+}
+
+pub view PasteDialog(id: Text, on.close) {
+  var pasted = ""
+  live reading = reading_of(@pasted)
+  live numbers = @reading.instructions.map(instruction => Text(instruction.section))
+
+  <dialog.AlertDialog class="medium" aria-label="Pasted sections" on.close={on.close()}>
+    <h2>"Paste new sections"</h2>
+    <form
+      on.submit={
+        await Server.drafting.add_instructions(id, @reading.instructions)
+        await on.close()
+      }
+    >
+      <p class="muted">
+        "Begin each with “Section”, its number and its heading, after a blank line."
+      </p>
+      <textarea
+        class="pasted"
+        aria-label="Sections"
+        placeholder={example}
+        value={edit @pasted}
+      ></textarea>
+      <p role="status" class.danger={@reading.problem is not none}>
+        if @reading.problem is some(problem) {
+          "{problem}"
+        } else if not @numbers.is_empty() {
+          "Found {@numbers.size.with_noun("section", "sections")}: {@numbers.join(", ")}."
+        }
+      </p>
+      <FormButtons accept="Insert them" is_ready={not @numbers.is_empty()} on.cancel={on.close()}/>
+    </form>
+  </dialog.AlertDialog>
+}
