@@ -13,14 +13,17 @@ pub type Cause =
 
 pub data Fault { step: Step, mismatch: Mismatch, found: Section?, cause: Cause? }
 
-// Follows just these sections through time, which is enough since an instruction changes no section
-// but its own. It goes on past a mismatch, so that a drafter sees them all at once.
-pub fn effects(amendments: [Amendment], sections: [Text]) -> List<Effect> {
-  wanted = Set.of(sections)
+// Following just some sections is enough, since an instruction changes no section but its own.
+pub fn steps_in(amendments: [Amendment], sections: Set<Text>) -> List<Step> {
+  amendments.flat_map(amendment => amendment.steps(sections))
+}
+
+// Applies steps that are given in the order of publication. It goes on past a mismatch, so that a
+// drafter sees them all at once.
+pub fn effects(take steps: List<Step>) -> List<Effect> {
   var book = Rulebook(), found = List<Effect>()
-  for step in timeline.steps(amendments) {
+  for step in timeline.in_order(steps) {
     number = step.instruction.section
-    if not wanted.has(number) { continue }
     before = book.section(number)
     var mismatch: Mismatch? = none
     book.apply(step.instruction) catch reason { mismatch = reason }
@@ -32,14 +35,12 @@ pub fn effects(amendments: [Amendment], sections: [Text]) -> List<Effect> {
 
 // Returns an effect for each instruction of `subject`, which is one of `amendments`.
 pub fn own_effects(amendments: [Amendment], subject: Amendment) -> List<Effect> {
-  effects(amendments, sections_named(subject.instructions))
+  effects(steps_in(amendments, subject.sections()))
     .filter(effect => effect.step.source == subject.citation)
 }
 
-// Returns the faults in the sections that `changed` names. It's one of `amendments`, and if they
-// all applied before it was added or moved, there can be no others.
-pub fn faults(amendments: [Amendment], changed: Amendment) -> List<Fault> {
-  history = effects(amendments, sections_named(changed.instructions))
+pub fn faults(take steps: List<Step>) -> List<Fault> {
+  history = effects(steps)
   var found = List<Fault>()
   for at, effect in history {
     mismatch = effect.mismatch else continue
@@ -54,16 +55,17 @@ pub fn faults(amendments: [Amendment], changed: Amendment) -> List<Fault> {
   found
 }
 
-pub fn faults_if_published(published: List<Amendment>, draft: Amendment) -> List<Fault> {
-  faults(published + [draft], draft)
+pub fn faults_if_published(published: [Amendment], draft: Amendment) -> List<Fault> {
+  faults(steps_in(published, draft.sections()) + draft.steps())
 }
 
-pub fn faults_if_moved(take published: List<Amendment>, moved: Amendment, to: Date) -> List<Fault> {
-  for edit amendment in published {
-    if amendment.citation == moved.citation { amendment.citation.starts_on = to }
+pub fn faults_if_moved(published: [Amendment], moved: Amendment, to: Date) -> List<Fault> {
+  var steps = steps_in(published, moved.sections())
+  for edit step in steps {
+    if step.source == moved.citation { step.source.starts_on = to }
   }
 
-  faults(published, moved)
+  faults(steps)
 }
 
 fn cause(history: [Effect], at: Int) -> Cause? {

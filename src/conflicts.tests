@@ -2,9 +2,9 @@ import ../share/dates { date }
 import ../share/instructions { Instruction, inserting, repealing, replacing }
 import ./timeline { numbered, original }
 
-// Gives a line for each fault, if the last of these is the one that was added or moved.
+// Gives a line for each fault that these would have after the original rules.
 fn report(amendments: List<Amendment>) -> List<Text> {
-  faults([original()] + amendments, amendments[amendments.size - 1]).map(fault => {
+  faults(original().steps() + amendments.flat_map(amendment => amendment.steps())).map(fault => {
     blame: Text = match fault.cause {
       some(:undermined_by(step)) => "undermined by {step.source.title}"
       some(:comes_before(step)) => "comes before {step.source.title}"

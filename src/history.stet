@@ -15,8 +15,9 @@ pub data Revision { source: Citation, before: Section?, after: Section, is_curre
 
 // The oldest comes first.
 export query of_section(user: User, db: State, now: Now, number: Text) -> List<Revision> {
+  steps = conflicts.steps_in(access.amendments(db, user.role), Set.of([number]))
   var revisions = List<Revision>()
-  for effect in conflicts.effects(access.amendments(db, user.role), [number]) {
+  for effect in conflicts.effects(steps) {
     after = effect.after else panic("every published instruction applies")
     if revisions.last()?.source == effect.step.source {
       revisions[revisions.size - 1].after = after
@@ -38,8 +39,8 @@ pub data Comparison { from: Date, to: Date, differences: List<Difference> }
 // whichever is given first.
 export query compare(user: User, db: State, now: Now, from: Date?, to: Date?) -> Comparison {
   today = day_in_tokyo(now)
-  amendments = timeline.in_order(access.amendments(db, user.role))
-  last_start = amendments.last()?.citation.starts_on else today
+  amendments = access.amendments(db, user.role)
+  last_start = amendments.map(amendment => amendment.citation.starts_on).max() else today
   (one, other) = (from else today, to else max(today, last_start))
   earlier = min(one, other)
 

@@ -24,8 +24,8 @@ export query is_open(_: User, db: State) -> Bool { db.is_open }
 export query edition(user: User, db: State, now: Now, date: Date?) -> Edition {
   today = day_in_tokyo(now)
   day = date else today
-  amendments = timeline.in_order(access.amendments(db, user.role))
-  citations = amendments.map(amendment => amendment.citation)
+  amendments = access.amendments(db, user.role)
+  citations = amendments.map(amendment => amendment.citation).sorted_by(it => it.starts_on)
   Edition { day, today, entries: entries_on(amendments, day), amendments: citations }
 }
 
@@ -45,11 +45,12 @@ pub fn entries_on(amendments: [Amendment], day: Date) -> List<Entry> {
 
 fn citations_by_section(amendments: [Amendment]) -> Map<Text, List<Citation>> {
   var citations = Map<Text, List<Citation>>()
-  for amendment in timeline.in_order(amendments) {
+  for amendment in amendments {
     for number in sections_named(amendment.instructions) {
       citations.get_or_insert(number, []).push(amendment.citation)
     }
   }
 
+  for _, edit cited in citations { cited.sort_by(citation => citation.starts_on) }
   citations
 }

@@ -12,20 +12,21 @@ pub data Relations {
 }
 
 // `drafts` may include `draft` itself.
-pub fn relations(published: List<Amendment>, draft: Amendment, drafts: [Amendment]) -> Relations {
-  sections = Set.of(sections_named(draft.instructions))
-  alone = conflicts.faults_if_published(published, draft)
+pub fn relations(published: [Amendment], draft: Amendment, drafts: [Amendment]) -> Relations {
+  sections = draft.sections()
+  (settled, ours) = (conflicts.steps_in(published, sections), draft.steps())
+  alone = conflicts.faults(settled + ours)
   var found = Relations {}
   for other in drafts {
-    if other.citation == draft.citation { continue }
-    if not other.instructions.any(instruction => sections.has(instruction.section)) { continue }
+    theirs = other.steps(sections)
+    if other.citation == draft.citation or theirs.is_empty() { continue }
 
     // The order of publication only matters if they start on the same day.
-    other_first = conflicts.faults(published + [other, draft], draft)
-    this_first = conflicts.faults(published + [draft, other], draft)
+    other_first = conflicts.faults(copy settled + theirs + ours)
+    this_first = conflicts.faults(copy settled + ours + theirs)
     if other_first.is_empty() and not alone.is_empty() { found.waits_for.push(other.citation) }
 
-    var known = alone + conflicts.faults_if_published(published, other)
+    var known = alone + conflicts.faults(copy settled + theirs)
     for fault in other_first + this_first {
       if known.any(it => it.step == fault.step) { continue }
       known.push(fault)

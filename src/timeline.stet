@@ -21,26 +21,30 @@ pub data Amendment { citation: Citation, instructions: List<Instruction> }
 // One instruction, and where it comes from. An amendment's first has the position 1.
 pub data Step { source: Citation, position: Int, instruction: Instruction }
 
-// The sort is stable, so those that start on the same day stay in the order of publication.
-pub fn in_order(amendments: [Amendment]) -> List<Amendment> {
-  claim is_permutation(result, amendments)
-  claim every i in 1..result.size {
-    result[i - 1].citation.starts_on.day_number() <= result[i].citation.starts_on.day_number()
+// Returns a step for each of its instructions, or just for those that name one of `sections`.
+pub fn Amendment.steps(self, sections: read Set<Text>? = none) -> List<Step> {
+  var steps = List<Step>()
+  for index, instruction in @instructions {
+    if sections is some(wanted) and not wanted.has(instruction.section) { continue }
+    steps.push(Step { source: @citation, position: index + 1, instruction })
   }
 
-  amendments.sorted_by(amendment => amendment.citation.starts_on.day_number())
+  steps
 }
 
-// Returns every instruction, in the order that they apply.
-pub fn steps(amendments: [Amendment]) -> List<Step> {
-  var ordered = List<Step>()
-  for amendment in in_order(amendments) {
-    for index, instruction in amendment.instructions {
-      ordered.push(Step { source: amendment.citation, position: index + 1, instruction })
-    }
+pub fn Amendment.sections(self) -> Set<Text> {
+  Set.of(@instructions.map(instruction => Text(instruction.section)))
+}
+
+// The sort is stable, so the steps of one day stay in the order of publication.
+pub fn in_order(take steps: List<Step>) -> List<Step> {
+  claim is_permutation(result, old steps)
+  claim every i in 1..result.size {
+    result[i - 1].source.starts_on.day_number() <= result[i].source.starts_on.day_number()
   }
 
-  ordered
+  steps.sort_by(step => step.source.starts_on.day_number())
+  steps
 }
 
 pub fn in_force_on(amendments: [Amendment], day: Date) -> List<Amendment> {
@@ -49,7 +53,10 @@ pub fn in_force_on(amendments: [Amendment], day: Date) -> List<Amendment> {
 
 fn replayed(amendments: [Amendment]) -> Rulebook {
   var book = Rulebook()
-  for step in steps(amendments) { book.apply(step.instruction) }
+  for step in in_order(amendments.flat_map(amendment => amendment.steps())) {
+    book.apply(step.instruction)
+  }
+
   book
 }
 

@@ -1,0 +1,110 @@
+#!/usr/bin/env python3
+"""Runs the built server on the largest amendment it allows, then on decades of smaller ones."""
+import http.cookiejar, json, os, re, subprocess, time, urllib.error, urllib.request, uuid
+
+URL = os.environ["URL"].rstrip("/")
+PASSWORD = "a-long-password"
+SECTIONS, AMENDMENTS, DRAFTS = 500, 100, 20
+TEXT = "[0]" + "建" * 9_990
+slowest = {}
+
+
+class Person:
+    def __init__(self):
+        cookies = urllib.request.HTTPCookieProcessor(http.cookiejar.CookieJar())
+        self.browser = urllib.request.build_opener(cookies, urllib.request.ProxyHandler({}))
+
+    def call(self, route, **arguments):
+        headers = {"Content-Type": "application/json", "Origin": URL, "Idempotency-Key": uuid.uuid4().hex}
+        body = json.dumps(arguments, ensure_ascii=False).encode()
+        began = time.monotonic()
+        try:
+            reply = self.browser.open(urllib.request.Request(f"{URL}/_calls/{route}", body, headers), timeout=60).read()
+        except urllib.error.HTTPError as refusal:
+            raise SystemExit(f"{route}: {refusal.code} {refusal.read().decode()}")
+        slowest[route] = max(slowest.get(route, 0), time.monotonic() - began)
+        return json.loads(reply or "null")
+
+
+def wait_for(find):
+    for _ in range(600):
+        if found := find():
+            return found
+        time.sleep(0.05)
+    raise SystemExit("The server didn't answer.")
+
+
+def is_serving():
+    try:
+        return Person().browser.open(f"{URL}/healthz", timeout=5)
+    except OSError:
+        return None
+
+
+def signed_in(name):
+    person = Person()
+    person.call("account/sign_in", email=f"{name}@example.com", password=PASSWORD)
+    return person
+
+
+def mailed_codes():
+    with open("server.log") as log:
+        return re.findall(r"/reset#([\w.-]+)", log.read())
+
+
+def invited(admin, role):
+    earlier = len(mailed_codes())
+    admin.call("people/invite", name=role, email=f"{role}@example.com", role=role)
+    code = wait_for(lambda: mailed_codes()[earlier:])[0]
+    Person().call("reset/set_password", code=code, password=PASSWORD)
+    return signed_in(role)
+
+
+def draft(drafter, year, instructions):
+    details = {"title": f"For {year}", "purpose": "", "starts_on": f"{year}-04-01"}
+    id = drafter.call("drafting/start", details=details)
+    for at in range(0, len(instructions), 50):
+        drafter.call("drafting/add_instructions", id=id, added=instructions[at : at + 50])
+    return id
+
+
+def publish(drafter, officer, id):
+    drafter.call("drafting/submit", seen=drafter.call("drafts/one", id=id)["version"])
+    officer.call("deciding/publish", seen=officer.call("drafts/one", id=id)["version"])
+
+
+def counting_up(number):
+    """Amendments take turns at ten groups of ten sections, and add one to the count in each."""
+    count, group = divmod(number, 10)
+    change = {"replace": {"old_words": f"[{count}]", "new_words": f"[{count + 1}]"}}
+    return [{"section": str(group * 10 + n), "change": change} for n in range(1, 11)]
+
+
+def exercise():
+    wait_for(is_serving)
+    admin = signed_in("admin")
+    drafter, officer = invited(admin, "drafter"), invited(admin, "legal_officer")
+    insert = {"insert": {"heading": "高さ", "text": TEXT}}
+    original = [{"section": str(n), "change": insert} for n in range(1, SECTIONS + 1)]
+    publish(drafter, officer, draft(drafter, 1950, original))
+    for number in range(AMENDMENTS):
+        publish(drafter, officer, draft(drafter, 1951 + number, counting_up(number)))
+    for number in range(DRAFTS):
+        draft(drafter, 2100 + number, counting_up(AMENDMENTS + number % 5))
+
+    assert [(row["verdict"], row["has_clash"]) for row in officer.call("drafts/list")] == [("ready", True)] * DRAFTS
+    entries = officer.call("reading/edition", date="1981-04-01")["entries"]
+    assert [entries[at]["section"]["text"][:3] for at in (0, 10, SECTIONS - 1)] == ["[4]", "[3]", "[0]"]
+    assert len(officer.call("history/of_section", number="1")) == 11
+
+
+settings = {"ADMIN_EMAIL": "admin@example.com", "ADMIN_PASSWORD": PASSWORD, "SMTP": "log"}
+with open("server.log", "w") as log:
+    server = subprocess.Popen([os.environ["PROGRAM"]], env=os.environ | settings, stdout=log, stderr=log)
+try:
+    exercise()
+finally:
+    server.terminate()
+    server.wait()
+for route, seconds in slowest.items():
+    print(f"{route}: at most {seconds * 1000:.0f} ms")
