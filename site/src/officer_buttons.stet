@@ -48,7 +48,7 @@ pub view OfficerButtons(page: DraftPage) {
       <form
         on.submit={
           await Server.deciding.send_back(@decision.seen, form)
-          @open = none
+          if @open == :returning { @open = none }
         }
       >
         <ReasonField hint="Tell the drafters what to change."/>
@@ -63,7 +63,7 @@ pub view OfficerButtons(page: DraftPage) {
       <form
         on.submit={
           await Server.postponing.postpone_draft(@decision.seen, form)
-          @open = none
+          if @open == :postponing { @open = none }
         }
       >
         <Field label="New starting date" name="to" type="date" required/>
