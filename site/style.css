@@ -40,7 +40,8 @@ main.reading-width { max-width: 54rem }
 .with-aside { display: grid; grid-template-columns: minmax(0, 1fr) 17rem; align-items: start; gap: 2.5rem }
 @media (width < 56rem) { .with-aside { grid-template-columns: minmax(0, 1fr) } }
 
-.checks { display: grid; gap: 0.15rem }
+mark { background: color-mix(in oklab, gold 38%, transparent); color: inherit }
+.checks { display: grid; gap: 0.15rem; padding-block: 0.4rem }
 .record p { margin: 0.15rem 0; white-space: pre-wrap }
 
 .eyebrow { color: var(--muted-foreground); font: 600 0.72rem var(--font-sans); letter-spacing: 0.07em; text-transform: uppercase }

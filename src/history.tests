@@ -30,14 +30,18 @@ test "a comparison starts with what's to come, and takes any two days in either 
   play(() => {
     tab = amended_ward().architect.open_tab("/compare")
     expect tab.texts(css(".tally")) == ["4 sections change from 1 March 2027 to 1 July 2027."]
-    expect tab.texts(css(".made-by"))
-      == ["Amended by No. 3, No. 2", "Inserted by No. 3", "Repealed by No. 2", "Inserted by No. 3"]
+    expect tab.texts(css(".made-by")) == [
+      "Amended · see No. 3, No. 2",
+      "Inserted · see No. 3",
+      "Repealed · see No. 2",
+      "Inserted · see No. 3",
+    ]
 
     tab.type("From", "2028-01-01")
     tab.type("To", "2027-03-02")
     expect tab.texts(css(".tally")) == ["2 sections change from 2 March 2027 to 1 January 2028."]
     expect tab.texts(css("article h2")) == ["Section 2", "Section 3"]
-    expect tab.texts(css(".made-by")) == ["Amended by No. 2", "Repealed by No. 2"]
+    expect tab.texts(css(".made-by")) == ["Amended · see No. 2", "Repealed · see No. 2"]
     expect tab.texts(css("ins")) == ["store"]
   })
 }

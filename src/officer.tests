@@ -111,7 +111,7 @@ test "an officer sees what a later date would break, and an architect sees the p
       and tab.is_disabled("Postpone it")
     expect tab.texts(css(".step a")) == ["No. 3, Flat roofs", "No. 2, Roofs"]
     expect tab.texts(css(".step .eyebrow"))
-      == ["1 July 2027 · Wouldn't apply", "1 August 2027 · Comes too late for it"]
+      == ["1 July 2027 · Wouldn't apply", "1 August 2027 · Comes too late"]
 
     tab.type("New starting date", "2027-06-01")
     tab.click("Postpone it")

@@ -37,7 +37,7 @@ view DifferenceCard(difference: Difference) {
     <header class="row">
       <h2><a href="/sections/{difference.number}">"Section {difference.number}"</a></h2>
       <span class="end muted made-by">
-        "{verb(difference.before, difference.after)} by "
+        "{verb(difference.before, difference.after)} · see "
         for index, citation in difference.made_by key index {
           if index > 0 { ", " }
           <ShortLink citation={citation}/>

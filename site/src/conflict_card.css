@@ -1,5 +1,5 @@
 .conflict { display: grid; gap: 0.75rem }
-.conflict p { margin: 0 }
+.conflict :is(p, .sequence) { margin: 0 }
 .sequence { display: flex; gap: 0.6rem }
 .sequence :global(svg) { flex: none; align-self: center; color: var(--muted-foreground) }
 .step { display: grid; flex: 1; align-content: start; gap: 0.3rem; padding: 0.8rem; border-radius: var(--radius); background: var(--muted); overflow-wrap: anywhere }

@@ -19,7 +19,7 @@ pub view ConflictCards(faults: List<Fault>) {
         <StepBox step={fault.step} part="Wouldn't apply" class="broken"/>
         if fault.cause is some(:comes_before(step)) {
           <Icon name={icons.arrow_right}/>
-          <StepBox step={step} part="Comes too late for it"/>
+          <StepBox step={step} part="Comes too late"/>
         }
       </div>
       <p class="danger mismatch">{explain(fault.step.instruction, fault.mismatch)}</p>

@@ -36,6 +36,7 @@ view DraftScreen(id: Text) at "/drafts/{id}" in Shell {
         if not @details.purpose.is_blank() { <p class="law">{@details.purpose}</p> }
         <VerdictBox page={@page}/>
         <ConflictCards faults={@page.undermined}/>
+        <OtherDraftsNotes relations={@page.relations}/>
         <h2>"Instructions"</h2>
         if @me.may_write_drafts and @page.stage is not :submitted {
           <EditableInstructions id={id} checked={@page.checked}/>
@@ -55,12 +56,15 @@ view VerdictBox(page: DraftPage) {
   <div class="alert verdict {verdict_tone(page.verdict)}" role="status">
     <p><b>"{verdict_label(page.verdict)}. "</b>{advice(page)}</p>
   </div>
-  for index, other in page.relations.waits_for key index {
+}
+
+view OtherDraftsNotes(relations: Relations) {
+  for index, other in relations.waits_for key index {
     <div class="alert waits">
       <p>"It would apply if "<FullLink citation={other}/>" were published first."</p>
     </div>
   }
-  if not page.relations.clashes.is_empty() {
+  if not relations.clashes.is_empty() {
     <div class="alert warning">
       <p><b>"Clashes with another draft. "</b><a href="#clashes">"See where"</a>"."</p>
     </div>
@@ -89,6 +93,6 @@ fn advice(page: DraftPage) -> Text {
       count = page.checked.count(row => row.fault is not none)
       "{count.with_noun("instruction", "instructions")} wouldn't apply on {day}."
     }
-    :undermines => "It can't be published until it's reworded, or starts late enough."
+    :undermines => "It can't be published until its words or its date change."
   }
 }

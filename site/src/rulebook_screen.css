@@ -27,6 +27,11 @@
 .masthead h1 { font-size: 2.1rem }
 .as-of { font: italic 1.15rem var(--font-law) }
 
+/* The date stays in view, so that nobody mistakes which day they're reading. */
+@media (width >= 52rem) {
+  .toolbar { position: sticky; top: var(--look-bars); z-index: 1; margin-block: -0.75rem; padding-block: 0.75rem; background: var(--background) }
+}
+
 @media (width < 72rem) {
   .reader { grid-template: "toolbar versions" auto "paper versions" 1fr / minmax(0, 48rem) 14rem }
 }

@@ -1,6 +1,6 @@
-section { display: grid; gap: 0.5rem; padding-top: 2rem; scroll-margin-top: var(--look-bars); break-inside: avoid }
+section { display: grid; gap: 0.5rem; padding-top: 2rem; scroll-margin-top: calc(var(--look-bars) + 3rem); break-inside: avoid }
 section > * { margin: 0 }
-h2 { font: 700 1.25rem/1.3 var(--font-law); letter-spacing: 0; overflow-wrap: anywhere }
+h2 { margin: 0; font: 700 1.25rem/1.3 var(--font-law); letter-spacing: 0; overflow-wrap: anywhere }
 .section-number { margin-inline-end: 0.4em; color: var(--primary-text) }
 .repealed :is(h2, .section-number, .law) { color: var(--muted-foreground) }
 .repealed .law { font-style: italic }
