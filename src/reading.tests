@@ -98,3 +98,12 @@ test "an open page turns to the new wording at midnight in Tokyo" {
     expect becomes_true(3m, () => tab.is_visible("A house may be 12 m high, and a shop 12 m."))
   })
 }
+
+test "a date can be typed a key at a time" {
+  play(() => {
+    tab = amended_ward().architect.open_tab("/")
+    tab.focus("Wording on")
+    for digit in "07072027".chars { tab.press("{digit}") }
+    expect becomes_true(5s, () => tab.is_visible("as in force on 7 July 2027"))
+  })
+}

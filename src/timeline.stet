@@ -43,6 +43,12 @@ pub fn in_order(take steps: List<Step>) -> List<Step> {
     result[i - 1].source.starts_on.day_number() <= result[i].source.starts_on.day_number()
   }
 
+  claim keeps_ties(
+    result,
+    old steps,
+    (a, b) => a.source.starts_on.day_number() < b.source.starts_on.day_number(),
+  )
+
   steps.sort_by(step => step.source.starts_on.day_number())
   steps
 }
