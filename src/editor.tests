@@ -99,3 +99,13 @@ test "a drafter pastes several sections at once" {
     expect tab.texts(css(".sentence")) == ["Insert section 4 (Roofs).", "Insert section 5 (Walls)."]
   })
 }
+
+test "an instruction's preview leaves out those that follow it" {
+  play(() => {
+    ward = ward_with_rules()
+    id = ward.draft("Stores", "2027-04-01", [replacing("2", "shop", "store"), repealing("2")])
+    tab = ward.drafter.open_tab("/drafts/{id}")
+    tab.click("Edit instruction 1")
+    expect tab.is_visible("This applies.")
+  })
+}

@@ -51,6 +51,9 @@ test "an architect chooses a date, and reads its wording and what shaped each se
     expect tab.texts(css("#section-3 .law")) == ["Repealed."]
     expect tab.texts(css("#section-3 li"))[1] == "Repealed by No. 2, 1 July 2027"
     expect tab.count(css(".next-change")) == 0
+    expect tab.texts(css(".section-index span")) == ["1", "2", "2-2", "3", "10"]
+    expect tab.texts(css(".section-index .repealed span")) == ["3"]
+    expect tab.count(css(".versions .badge")) == 2
     expect tab.texts(css(".tally")) == ["4 sections · 3 amendments applied"]
     expect tab.is_visible("A future day: this wording may still change")
   })
@@ -105,5 +108,22 @@ test "a date can be typed a key at a time" {
     tab.focus("Wording on")
     for digit in "07072027".chars { tab.press("{digit}") }
     expect becomes_true(5s, () => tab.is_visible("as in force on 7 July 2027"))
+  })
+}
+
+// It's still 1 March in UTC.
+test "every screen agrees that an amendment is in force from its first minute" {
+  play(() => {
+    ward = amended_ward()
+    wait(6h)
+    ward.publish("No fees", "2027-03-03", [repealing("10")])
+    tab = ward.architect.open_tab("/?date=2027-03-01")
+    expect tab.is_visible("A past day: the rules have been amended since")
+    tab.visit("/amendments")
+    expect tab.texts(css("tbody .badge")) == ["Upcoming", "Upcoming", "In force", "In force"]
+    tab.visit("/sections/2")
+    expect tab.texts(css(".current h2")) == ["From 2 March 2027"]
+    tab.visit("/amendments/4")
+    expect tab.texts(css(".record small")) == ["lena, 2 March 2027"]
   })
 }

@@ -125,6 +125,8 @@ pub State is saved_state.Stored {
     proved require kept_past
   }
 
+  // Publishing and postponing test for these first, so as to say what's wrong. This replays the
+  // whole book, and so doesn't rely on their following only the sections that are named.
   fn invariants(before: State, after: State, edit checks: saved_state.Checks) {
     is_unchanged = after.published.all_changes(before.published, (_, _, _) => false)
     if is_unchanged { return }
