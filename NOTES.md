@@ -23,6 +23,10 @@ The brief is silent on these. Each says what the app does until the owner decide
 - An instruction changes no section but its own.
 - A repealed section stays repealed, and its number is never given to another.
 
+### Pasting
+- Pasting never loses, repeats or reorders words. Apart from each section's label and the white space around its parts, all that's pasted ends up in one heading or one text.
+- Sections that are laid out by the rule in README.md come back with the same numbers, headings and texts.
+
 ### Publishing and postponing
 - Every instruction of every published amendment applies. Publishing or postponing is refused if it would break one, however recently that was published.
 - What's published is, word for word, the submitted draft that the legal officer saw. No draft is published twice.

@@ -18,6 +18,12 @@ It needs Node 22.15 or later. This serves it at http://127.0.0.1:8081, and print
 2. As the drafter, start a draft with the date that the rules began, paste in their sections, and submit it.
 3. As the legal officer, publish it. Enter any past amendments in the same way, and then open the rulebook to architects.
 
+## Pasting sections
+- A line may begin a section if it's the first that isn't blank, or follows a blank line, and starts with "Section" and a section number, with or without a full stop after the number. Ordinary spaces, full-width spaces and tabs all separate these parts, and the line may be indented.
+- It does begin one, unless the words after the number start with a small letter, a to z, or end with "。". Those words are the heading, and the lines up to the next section are the text. If either is missing, the whole paste is refused.
+
+No rule can always tell a heading from a sentence. After a blank line, "Section 9 (Sheds) applies too." begins a section, and "Section 5 e-Filing" is kept as text.
+
 ## What's proved, and what's tested
 `stet prove` proves these, taking Stet's store and sorting on trust.
 - A replacement applies only if its words occur exactly as often as it says, and then changes just those words. An insertion applies just when the book has no section with its number, standing or repealed, and a repeal just when its section is standing.

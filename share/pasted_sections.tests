@@ -1,3 +1,5 @@
+import sim { one_of }
+import unicode
 import ./instructions { inserting }
 
 expect read_sections(" \n").is_empty()
@@ -55,4 +57,116 @@ test "a section needs a blank line before it, and a section number" {
 test "a last heading with no text is refused, and isn't taken for text" {
   expect read_sections("Section 4 Roofs\nA roof is green.\n\nSection 5 Fences, etc.") fails e
     and e.message.starts_with("Section 5 needs a text")
+}
+
+// ## Drawn rulebooks, which are written from the rule in README.md
+
+const numbers: List<SectionNumber> = ["1", "20", "2-2", "9999-10-2-3"]
+const separators: List<Text> = [" ", "\t", "\u{3000}", " \u{3000}\t "]
+const margins: List<Text> = ["", "", " ", "\t", "\u{3000}"]
+const small_beginnings: List<Text> = ["applies", "does not", "zones"]
+
+const other_beginnings: List<Text> = [
+  "Awnings",
+  "Zones",
+  "高さ",
+  "2 storeys",
+  "(a)",
+  "é",
+  "`",
+  "\{",
+]
+
+const middles: List<Text> = ["", ", walls", "\u{3000}塀", "\tunder Section 3", "。門"]
+const endings: List<Text> = ["", ", etc.", ":", ";", "—", "、"]
+
+fn drawn_words(beginnings: [Text]) -> Text {
+  "{one_of(beginnings)}{one_of(middles)}{one_of(endings)}"
+}
+
+fn labeled(number: Str, words: Str) -> Text {
+  stop = one_of(["", "."])
+  "Section{one_of(separators)}{number}{stop}{one_of(separators)}{words}"
+}
+
+fn blank_line() -> Text { "\n{one_of(margins)}\n" }
+
+// What may follow the first line of a text. Most miss beginning a section in just one way.
+type Passage = line | paragraph | no_blank_line | bad_number | small_letter | japanese_stop
+
+fn Passage.drawn(self) -> Text {
+  heading = drawn_words(other_beginnings)
+  number = one_of(numbers)
+  match self {
+    :line => "\n" + one_of(margins) + heading
+    :paragraph => blank_line() + one_of(["Sections 1 And 2", "Section A", "See Section 1 Roofs"])
+    :no_blank_line => "\n" + labeled(number, heading)
+    :bad_number => blank_line() + labeled(one_of(["06", "5A", "5-", "5.2", "10000", "５"]), heading)
+    :small_letter => blank_line() + labeled(number, drawn_words(small_beginnings))
+    :japanese_stop => blank_line() + labeled(number, "{heading}。")
+  }
+}
+
+// Returns what a drafter would paste, and the sections that they mean by it.
+fn drawn_rulebook(outline: [List<Passage>]) -> (Text, List<Instruction>) {
+  var pasted = Text(one_of(["", "\n", "\u{3000}\n\n"])), meant = List<Instruction>()
+  for passages in outline {
+    number = one_of(numbers)
+    heading = drawn_words(other_beginnings)
+
+    // A Japanese paragraph is indented by a full-width space, which is part of its text.
+    var text = Text(one_of(["A roof is green.", "\u{3000}建築を定める。"]))
+    for passage in passages { text += one_of(margins) + passage.drawn() }
+    pasted += "{one_of(margins)}{labeled(number, heading)}{one_of(margins)}"
+    pasted += "{one_of([Text("\n"), blank_line()])}{text}{one_of(margins)}{blank_line()}"
+    meant.push(inserting(number, Heading(heading), SectionText(text)))
+  }
+
+  (pasted.replace("\n", one_of(["\n", "\r\n"])), meant)
+}
+
+test "sections that are laid out by the rule come back the same" (outline: List<List<Passage>>) {
+  (pasted, meant) = drawn_rulebook(outline)
+  expect read_sections(pasted) == meant
+}
+
+// ## Drawn scraps, which are laid out by no rule
+
+table Scrap  | text: Str {
+  opening    | "\n\nSection 2 Walls\nLow."
+  label      | "\n\nSection 3-2"
+  word       | "Section"
+  digit      | "4"
+  stop       | "."
+  maru       | "。"
+  capital    | " Roofs"
+  small      | " applies"
+  kanji      | "高さ"
+  line_break | "\n"
+  windows    | "\r\n"
+  space      | " "
+  tab        | "\t"
+  wide       | "\u{3000}"
+  no_break   | "\u{a0}"
+}
+
+test "pasting never loses, repeats or reorders words" (scraps: List<Scrap>) {
+  // A refusal inserts nothing. Leaving out the scrap that caused it lets the rest be tried.
+  var accepted = "Section 1 Purpose\nOne."
+  for scrap in scraps {
+    pasted = "{accepted}{scrap.text} End\nLast."
+    read = read_sections(pasted) catch _ { continue }
+    accepted += scrap.text
+
+    var words = unicode.words(pasted).map(word => Text(word))
+    for instruction in read {
+      :insert(wording) = instruction.change else panic("pasting only inserts")
+      own = unicode.words(wording.heading) + unicode.words(wording.text)
+      expect words[0] == "Section" and words[1].trim_suffix(".") == instruction.section
+      expect words[2..2 + own.size].join(" ") == own.join(" ")
+      words.remove_range(0, 2 + own.size)
+    }
+
+    expect words.is_empty()
+  }
 }
