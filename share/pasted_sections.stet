@@ -1,4 +1,5 @@
 // Reads a run of sections, so that the original rules needn't be typed in one at a time.
+import unicode
 import ./instructions { Heading, Instruction, SectionText, Wording }
 import ./section_numbers { SectionNumber }
 
@@ -24,21 +25,35 @@ pub fn read_sections(pasted: Str) -> List<Instruction> {
   blocks.map(block => block.instruction())
 }
 
-// A line that ends as a sentence does, such as "Section 4 applies to sheds.", is just text.
 fn opening(line: Str) -> Block? {
-  rest = try line.trim().strip_prefix("Section ")
-  if rest.ends_with(".") or rest.ends_with(":") or rest.ends_with("。") { return none }
-  (number, heading) = rest.cut(' ')
-  Block {
-    number: try SectionNumber.of(Text(number.trim_suffix("."))),
-    heading: (heading else "").trim(),
-  }
+  (first_word, rest) = split_first_word(unicode.trim(line))
+  if first_word != "Section" { return none }
+  (number, heading) = split_first_word(rest)
+  if is_sentence(heading) { return none }
+  Block { number: try SectionNumber.of(Text(number.trim_suffix("."))), heading }
 }
+
+fn split_first_word(text: Str) -> (Str, Str) {
+  (word, rest) = unicode.split_prefix_where(text, c => c is not ' ' | '\t' | '\u{3000}')
+  (word, unicode.trim(rest))
+}
+
+// A full stop tells nothing, since many headings end in "etc.".
+fn is_sentence(words: Str) -> Bool { words.get(0) is some('a'..='z') or words.ends_with("。") }
 
 fn Block.instruction(self) -> Instruction {
   heading = Heading.of(@heading)
     else fail Unreadable { message: "Section {@number} needs a heading of up to 200 characters." }
-  text = SectionText.of(Text(@lines.join("\n").trim()))
+  text = SectionText.of(@text())
     else fail Unreadable { message: "Section {@number} needs a text of up to 10,000 characters." }
   Instruction { section: @number, change: :insert(Wording { heading, text }) }
+}
+
+// This keeps a full-width space at the start, which is how a Japanese paragraph is indented.
+fn Block.text(self) -> Text {
+  first = @lines.find_where(line => not line.is_blank()) else return ""
+  last = @lines.find_last_where(line => not line.is_blank()) else return ""
+  joined = @lines[first..last + 1].join("\n")
+  (text, _) = unicode.split_suffix_where(joined.trim_start(), c => c.is_space())
+  text
 }

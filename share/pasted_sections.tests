@@ -59,6 +59,22 @@ test "a last heading with no text is refused, and isn't taken for text" {
     and e.message.starts_with("Section 5 needs a text")
 }
 
+test "a heading or a text that's too long is refused, and never cut short" {
+  (heading, text) = ("高".repeat(200), "建".repeat(10_000))
+  expect read_sections("Section 1 {heading}\n{text}")
+    == [inserting("1", Heading(heading), SectionText(text))]
+  expect read_sections("Section 1 {heading}さ\n{text}") fails e
+    and e.message.starts_with("Section 1 needs a heading")
+  expect read_sections("Section 1 {heading}\n{text}築") fails e
+    and e.message.starts_with("Section 1 needs a text")
+}
+
+test "a label with no heading is refused, however it ends" {
+  ending = each("", ".", "\t", ".\u{3000}")
+  expect read_sections("Section 4 Roofs\nGreen.\n\nSection 5{ending}\nLow.") fails e
+    and e.message.starts_with("Section 5 needs a heading")
+}
+
 // ## Drawn rulebooks, which are written from the rule in README.md
 
 const numbers: List<SectionNumber> = ["1", "20", "2-2", "9999-10-2-3"]
@@ -89,7 +105,9 @@ fn labeled(number: Str, words: Str) -> Text {
   "Section{one_of(separators)}{number}{stop}{one_of(separators)}{words}"
 }
 
-fn blank_line() -> Text { "\n{one_of(margins)}\n" }
+fn blank_line() -> Text {
+  "\n{one_of(["", " \t", "\u{3000}", "\u{a0}", "\u{200b}", "\n"])}\n"
+}
 
 // What may follow the first line of a text. Most miss beginning a section in just one way.
 type Passage = line | paragraph | no_blank_line | bad_number | small_letter | japanese_stop
@@ -107,8 +125,11 @@ fn Passage.drawn(self) -> Text {
   }
 }
 
+// These always fit in a text's 10,000 characters.
+type Passages = List<Passage> where it.size <= 20
+
 // Returns what a drafter would paste, and the sections that they mean by it.
-fn drawn_rulebook(outline: [List<Passage>]) -> (Text, List<Instruction>) {
+fn drawn_rulebook(outline: [Passages]) -> (Text, List<Instruction>) {
   var pasted = Text(one_of(["", "\n", "\u{3000}\n\n"])), meant = List<Instruction>()
   for passages in outline {
     number = one_of(numbers)
@@ -125,7 +146,7 @@ fn drawn_rulebook(outline: [List<Passage>]) -> (Text, List<Instruction>) {
   (pasted.replace("\n", one_of(["\n", "\r\n"])), meant)
 }
 
-test "sections that are laid out by the rule come back the same" (outline: List<List<Passage>>) {
+test "sections that are laid out by the rule come back the same" (outline: List<Passages>) {
   (pasted, meant) = drawn_rulebook(outline)
   expect read_sections(pasted) == meant
 }
