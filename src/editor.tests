@@ -94,9 +94,36 @@ test "a drafter pastes several sections at once" {
     expect tab.is_visible("Begin with a line such as “Section 1 Purpose”.")
       and tab.is_disabled("Insert them")
     tab.type("Sections", "Section 4 Roofs\nGreen.\n\nSection 5 Walls\nLow.")
-    expect tab.is_visible("Found 2 sections: 4, 5.")
+    expect tab.is_visible("Found 2 sections.")
+    expect tab.texts(css(".found-sections li")) == ["4 Roofs", "5 Walls"]
     tab.click("Insert them")
     expect tab.texts(css(".sentence")) == ["Insert section 4 (Roofs).", "Insert section 5 (Walls)."]
+  })
+}
+
+test "the dialog lists each pasted section by number and heading, unless one is refused" {
+  play(() => {
+    ward = ward_with_rules()
+    id = ward.draft("Outside", "2027-04-01", [])
+    tab = ward.drafter.open_tab("/drafts/{id}")
+    tab.click("Paste sections")
+    unfinished = "Section 4 Roofs\nA roof is green.\n\nSection 5 Fences, walls, etc."
+    tab.type("Sections", unfinished)
+    expect tab.is_visible("Section 5 needs a text of up to 10,000 characters.")
+    expect tab.is_disabled("Insert them") and tab.count(css(".found-sections")) == 0
+
+    tab.type(
+      "Sections",
+      "{unfinished}\nA fence may be 2 m high.\n\nSection 6 Gates\nA gate opens inward.",
+    )
+    expect tab.texts(css(".found-sections li")) == ["4 Roofs", "5 Fences, walls, etc.", "6 Gates"]
+    expect ward.items(id).is_empty()
+    tab.click("Insert them")
+    expect ward.items(id).map(item => item.instruction) == [
+      inserting("4", "Roofs", "A roof is green."),
+      inserting("5", "Fences, walls, etc.", "A fence may be 2 m high."),
+      inserting("6", "Gates", "A gate opens inward."),
+    ]
   })
 }
 

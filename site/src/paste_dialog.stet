@@ -20,13 +20,13 @@ fn reading_of(pasted: Str) -> Reading {
 pub view PasteDialog(id: Text, on.close) {
   var pasted = ""
   live reading = reading_of(@pasted)
-  live numbers = @reading.instructions.map(instruction => Text(instruction.section))
+  live found = @reading.instructions
 
   <dialog.AlertDialog class="medium" aria-label="Pasted sections" on.close={on.close()}>
     <h2>"Paste new sections"</h2>
     <form
       on.submit={
-        await Server.drafting.add_instructions(id, @reading.instructions)
+        await Server.drafting.add_instructions(id, @found)
         await on.close()
       }
     >
@@ -42,11 +42,22 @@ pub view PasteDialog(id: Text, on.close) {
       <p role="status" class.danger={@reading.problem is not none}>
         if @reading.problem is some(problem) {
           "{problem}"
-        } else if not @numbers.is_empty() {
-          "Found {@numbers.size.with_noun("section", "sections")}: {@numbers.join(", ")}."
+        } else if not @found.is_empty() {
+          "Found {@found.size.with_noun("section", "sections")}."
         }
       </p>
-      <FormButtons accept="Insert them" is_ready={not @numbers.is_empty()} on.cancel={on.close()}/>
+      if not @found.is_empty() { <FoundSections found={@found}/> }
+      <FormButtons accept="Insert them" is_ready={not @found.is_empty()} on.cancel={on.close()}/>
     </form>
   </dialog.AlertDialog>
+}
+
+view FoundSections(found: List<Instruction>) {
+  <ul class="found-sections" aria-label="Sections found" tabindex="0">
+    for index, instruction in found key index {
+      if instruction.change is :insert(wording) {
+        <li><b>"{instruction.section}"</b>" {wording.heading}"</li>
+      }
+    }
+  </ul>
 }
