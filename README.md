@@ -22,7 +22,7 @@ It needs Node 22.15 or later. This serves it at http://127.0.0.1:8081, and print
 - A line may begin a section if it's the first that isn't blank, or follows a blank line, and starts with "Section" and a section number, with or without a full stop after the number. Ordinary spaces, full-width spaces and tabs all separate these parts, and the line may be indented.
 - It does begin one, unless the words after the number start with a small letter, a to z, or end with "。". Those words are the heading, and the lines up to the next section are the text. If either is missing, the whole paste is refused.
 
-No rule can always tell a heading from a sentence. After a blank line, "Section 9 (Sheds) applies too." begins a section, and "Section 5 e-Filing" is kept as text.
+No rule can always tell a heading from a sentence. After a blank line, "Section 9 (Sheds) applies too." begins a section, and "Section 5 e-Filing" is kept as text. So before anything is inserted, the dialog lists each section by number and heading. It also points out every line that starts with "Section" and a digit but was kept as text, and names the section that holds it. The drafter can still insert. A label that's spelled another way, such as "SECTION 5" or "第5条", is text, and isn't pointed out.
 
 ## What's proved, and what's tested
 `stet prove` proves these, taking Stet's store and sorting on trust.

@@ -57,3 +57,32 @@ fn Block.text(self) -> Text {
   (text, _) = unicode.split_suffix_where(joined.trim_start(), c => c.is_space())
   text
 }
+
+// A line that starts as a section does, but is in the text of `section`.
+pub data Lookalike { section: SectionNumber, line: Text }
+
+pub fn lookalikes_in(instructions: [Instruction]) -> List<Lookalike> {
+  var found = List<Lookalike>()
+  for instruction in instructions {
+    :insert(wording) = instruction.change else continue
+    for line in wording.text.lines() {
+      if starts_like_section(line) {
+        found.push(Lookalike { section: instruction.section, line: unicode.trim(line) })
+      }
+    }
+  }
+
+  found
+}
+
+// This is looser than `opening`, so that a full-width digit or an unseen character can't hide a
+// section.
+fn starts_like_section(line: Str) -> Bool {
+  after_word = from_first_visible(line).strip_prefix("Section") else return false
+  var rest = from_first_visible(after_word)
+  rest.next_char() is some(c) and unicode.is_digit(c)
+}
+
+fn from_first_visible(text: Str) -> Str {
+  unicode.split_prefix_where(text, c => c.is_space() or unicode.is_default_ignorable(c)).1
+}

@@ -46,12 +46,22 @@ test "a tab or a full-width space separates the parts of a section's first line"
 
 test "a sentence about another section is text" {
   text: SectionText = "A roof is green.\n\nSection 9 does not apply to—\n(a) a shed; or\n(b) a porch.\n\nSection 7 は物置に適用する。"
-  expect read_sections("Section 4 Roofs\n{text}") == [inserting("4", "Roofs", text)]
+  read = read_sections("Section 4 Roofs\n{text}")
+  expect read == [inserting("4", "Roofs", text)]
+  expect lookalikes_in(read) == [
+    Lookalike { section: "4", line: "Section 9 does not apply to—" },
+    Lookalike { section: "4", line: "Section 7 は物置に適用する。" },
+  ]
 }
 
 test "a section needs a blank line before it, and a section number" {
   text: SectionText = "A roof is green.\nSection 5 Fences\nLow.\n\nSection 06 Gates\nWide."
-  expect read_sections("Section 4 Roofs\n{text}") == [inserting("4", "Roofs", text)]
+  read = read_sections("Section 4 Roofs\n{text}")
+  expect read == [inserting("4", "Roofs", text)]
+  expect lookalikes_in(read) == [
+    Lookalike { section: "4", line: "Section 5 Fences" },
+    Lookalike { section: "4", line: "Section 06 Gates" },
+  ]
 }
 
 test "a last heading with no text is refused, and isn't taken for text" {
@@ -73,6 +83,18 @@ test "a label with no heading is refused, however it ends" {
   ending = each("", ".", "\t", ".\u{3000}")
   expect read_sections("Section 4 Roofs\nGreen.\n\nSection 5{ending}\nLow.") fails e
     and e.message.starts_with("Section 5 needs a heading")
+}
+
+test "a label that's hidden by an odd digit or space is pointed out" {
+  line = each(
+    "Section ５ Fences",
+    "Section5 Fences",
+    "Section 5塀",
+    "Section\u{a0}5 Fences",
+    "\u{200b}Section 5 Fences",
+  )
+  read = read_sections("Section 4 Roofs\nGreen.\n\n{line}\nLow.")
+  expect lookalikes_in(read) == [Lookalike { section: "4", line }]
 }
 
 // ## Drawn rulebooks, which are written from the rule in README.md
@@ -118,7 +140,7 @@ fn Passage.drawn(self) -> Text {
   match self {
     :line => "\n" + one_of(margins) + heading
     :paragraph => blank_line() + one_of(["Sections 1 And 2", "Section A", "See Section 1 Roofs"])
-    :no_blank_line => "\n" + labeled(number, heading)
+    :no_blank_line => "\n" + one_of(margins) + labeled(number, heading)
     :bad_number => blank_line() + labeled(one_of(["06", "5A", "5-", "5.2", "10000", "５"]), heading)
     :small_letter => blank_line() + labeled(number, drawn_words(small_beginnings))
     :japanese_stop => blank_line() + labeled(number, "{heading}。")
@@ -128,27 +150,44 @@ fn Passage.drawn(self) -> Text {
 // These always fit in a text's 10,000 characters.
 type Passages = List<Passage> where it.size <= 20
 
-// Returns what a drafter would paste, and the sections that they mean by it.
-fn drawn_rulebook(outline: [Passages]) -> (Text, List<Instruction>) {
+// What a drafter would paste, the sections that they mean by it, and the lines to point out.
+data DrawnRulebook { pasted: Text, meant: List<Instruction>, lookalikes: List<Lookalike> }
+
+fn drawn_rulebook(outline: [Passages]) -> DrawnRulebook {
   var pasted = Text(one_of(["", "\n", "\u{3000}\n\n"])), meant = List<Instruction>()
+  var lookalikes = List<Lookalike>()
   for passages in outline {
     number = one_of(numbers)
     heading = drawn_words(other_beginnings)
 
     // A Japanese paragraph is indented by a full-width space, which is part of its text.
     var text = Text(one_of(["A roof is green.", "\u{3000}建築を定める。"]))
-    for passage in passages { text += one_of(margins) + passage.drawn() }
+    for passage in passages {
+      drawn = passage.drawn()
+      text += one_of(margins) + drawn
+      if passage is :line | :paragraph { continue }
+      line = drawn.lines().last() else panic("a passage has a line")
+      lookalikes.push(Lookalike { section: number, line: unicode.trim(line) })
+    }
+
     pasted += "{one_of(margins)}{labeled(number, heading)}{one_of(margins)}"
     pasted += "{one_of([Text("\n"), blank_line()])}{text}{one_of(margins)}{blank_line()}"
     meant.push(inserting(number, Heading(heading), SectionText(text)))
   }
 
-  (pasted.replace("\n", one_of(["\n", "\r\n"])), meant)
+  DrawnRulebook { pasted: pasted.replace("\n", one_of(["\n", "\r\n"])), meant, lookalikes }
 }
 
 test "sections that are laid out by the rule come back the same" (outline: List<Passages>) {
-  (pasted, meant) = drawn_rulebook(outline)
-  expect read_sections(pasted) == meant
+  drawn = drawn_rulebook(outline)
+  expect read_sections(drawn.pasted) == drawn.meant
+}
+
+test "each line that starts like a section is pointed out, with its holder" (
+  outline: List<Passages>,
+) {
+  drawn = drawn_rulebook(outline)
+  expect lookalikes_in(read_sections(drawn.pasted)) == drawn.lookalikes
 }
 
 // ## Drawn scraps, which are laid out by no rule

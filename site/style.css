@@ -30,7 +30,7 @@ ul.instructions > li { padding: 0; border: 0; background: none }
 
 .opening { justify-content: center; padding: 0.6rem 1rem; background: color-mix(in oklab, var(--primary) 12%, transparent) }
 .opening p, .alert p { max-width: none }
-textarea.pasted { min-height: 14rem; max-height: 45dvh }
+textarea.pasted { min-height: 10rem; max-height: 26dvh }
 dialog.medium { width: 46rem; max-width: calc(100vw - 1.5rem) }
 dialog.roomy { width: 62rem; max-width: calc(100vw - 1.5rem) }
 main.reading-width { max-width: 54rem }

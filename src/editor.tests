@@ -1,7 +1,7 @@
 // A drafter writes instructions on the page.
 import test_tabs { css }
 import server/scenarios
-import ../share/instructions { inserting, repealing, replacing }
+import ../share/instructions { SectionText, inserting, repealing, replacing }
 import ./main { play }
 import ./ward { ward_with_rules }
 
@@ -117,13 +117,36 @@ test "the dialog lists each pasted section by number and heading, unless one is 
       "{unfinished}\nA fence may be 2 m high.\n\nSection 6 Gates\nA gate opens inward.",
     )
     expect tab.texts(css(".found-sections li")) == ["4 Roofs", "5 Fences, walls, etc.", "6 Gates"]
-    expect ward.items(id).is_empty()
+    expect tab.count(css(".lookalikes")) == 0 and ward.items(id).is_empty()
     tab.click("Insert them")
     expect ward.items(id).map(item => item.instruction) == [
       inserting("4", "Roofs", "A roof is green."),
       inserting("5", "Fences, walls, etc.", "A fence may be 2 m high."),
       inserting("6", "Gates", "A gate opens inward."),
     ]
+  })
+}
+
+test "pasted lines that were kept as text are pointed out, and can still be inserted" {
+  play(() => {
+    ward = ward_with_rules()
+    id = ward.draft("Outside", "2027-04-01", [])
+    tab = ward.drafter.open_tab("/drafts/{id}")
+    tab.click("Paste sections")
+    roofs: SectionText = "A roof is green.\nSection 5 Fences\nLow.\n\nSection 06 Gates\nWide."
+    sheds: SectionText = "Section 4 は物置に適用する。"
+    tab.type("Sections", "Section 4 Roofs\n{roofs}\n\nSection\t7\u{3000}物置\n{sheds}")
+    expect tab.texts(css(".found-sections li")) == ["4 Roofs", "7 物置"]
+    expect tab.is_visible("3 lines start like a section, but will be kept as text.")
+    expect tab.texts(css(".lookalikes li")) == [
+      "In section 4: “Section 5 Fences”",
+      "In section 4: “Section 06 Gates”",
+      "In section 7: “Section 4 は物置に適用する。”",
+    ]
+
+    tab.click("Insert them")
+    expect ward.items(id).map(item => item.instruction)
+      == [inserting("4", "Roofs", roofs), inserting("7", "物置", sheds)]
   })
 }
 

@@ -1,7 +1,7 @@
 // Inserts many sections at once, from text that a drafter pastes.
 import widgets/dialog
 import ../../share/instructions { Instruction }
-import ../../share/pasted_sections { read_sections }
+import ../../share/pasted_sections { lookalikes_in, read_sections }
 import ../../src/drafting
 import ./layout { FormButtons }
 
@@ -31,7 +31,7 @@ pub view PasteDialog(id: Text, on.close) {
       }
     >
       <p class="muted">
-        "Begin each with “Section”, its number and its heading, after a blank line."
+        "Begin each with “Section”, its number and its heading, after a blank line. A heading can't start with a small letter or end with “。”."
       </p>
       <textarea
         class="pasted"
@@ -47,6 +47,7 @@ pub view PasteDialog(id: Text, on.close) {
         }
       </p>
       if not @found.is_empty() { <FoundSections found={@found}/> }
+      <Lookalikes found={@found}/>
       <FormButtons accept="Insert them" is_ready={not @found.is_empty()} on.cancel={on.close()}/>
     </form>
   </dialog.AlertDialog>
@@ -60,4 +61,21 @@ view FoundSections(found: List<Instruction>) {
       }
     }
   </ul>
+}
+
+view Lookalikes(found: List<Instruction>) {
+  live lookalikes = lookalikes_in(found)
+
+  if @lookalikes.is_empty() { return }
+
+  <div class="alert warning lookalikes">
+    <p role="status">
+      <b>"{@lookalikes.size.with_noun("line starts", "lines start")} like a section, but will be kept as text."</b>
+    </p>
+    <ul aria-label="Lines kept as text" tabindex="0">
+      for index, lookalike in @lookalikes key index {
+        <li>"In section {lookalike.section}: “{lookalike.line}”"</li>
+      }
+    </ul>
+  </div>
 }
