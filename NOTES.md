@@ -1,12 +1,7 @@
 # Notes
 
 ## Open questions
-The brief is silent on these. Each says what the app does until the owner decides.
-
-- **May an amendment start on the day it's published, or earlier?** Not once the rulebook is open, since an architect may already have relied on that day's wording. The earliest start is tomorrow.
-- **How do the existing rules and their history get in?** As ordinary amendments, of which the first inserts the original sections. They may have past dates until a legal officer opens the rulebook to architects, which can't be undone.
-- **Which of two amendments that start on the same day applies first?** The one that was published first, even if it was later postponed to that day.
-- **Can a published amendment be withdrawn, or brought forward?** No. It can be postponed until it starts, and a mistake in it is corrected by another amendment.
+There are none.
 
 ## Rules that always hold
 
@@ -19,6 +14,7 @@ The brief is silent on these. Each says what the app does until the owner decide
 
 ### The wording
 - The wording on a day is what the published amendments that have started by then make of it, in order of their starting dates.
+- Of two amendments that start on the same day, the one that was published first applies first, even if it was later postponed to that day.
 - An instruction applies only if its section has exactly the words that it names, exactly as many times as it says. One that doesn't apply changes nothing.
 - An instruction changes no section but its own.
 - A repealed section stays repealed, and its number is never given to another.
@@ -31,8 +27,10 @@ The brief is silent on these. Each says what the app does until the owner decide
 - Every instruction of every published amendment applies. Publishing or postponing is refused if it would break one, however recently that was published.
 - What's published is, word for word, the submitted draft that the legal officer saw. No draft is published twice.
 - A submitted draft's words don't change unless it's first taken back or returned.
-- A published amendment is never reworded or removed, and its start only moves later.
+- A published amendment is never reworded, withdrawn or brought forward. It can be postponed until it starts, and a mistake in it is corrected by another amendment.
+- The existing rules and their history come in as ordinary amendments, of which the first inserts the original sections. They may have past dates until a legal officer opens the rulebook to architects.
 - Once the rulebook is open it stays open, and the wording for today or an earlier day never changes.
+- Once it's open, an amendment starts no sooner than the day after it's published, since an architect may already have relied on that day's wording.
 
 ## Other rules that a user would notice
 - A day begins at midnight in Tokyo, wherever the reader is.

@@ -7,7 +7,7 @@ A ward's building rulebook, which applies dated amendments in order and shows th
 - **Legal officers** publish, return and postpone amendments. Nothing is accepted that would break a published one.
 - **Administrators** give out the roles, and can demote or disable each other.
 
-NOTES.md has the rules, and the questions that the brief leaves open.
+NOTES.md has the rules.
 
 ## Starting it
 It needs Node 22.15 or later. This serves it at http://127.0.0.1:8081, and prints the mail that it would send.
