@@ -39,6 +39,8 @@ There are none.
 - Words whose occurrences overlap, as "00" does in "1000", don't match, since it's unclear which is meant.
 - A replacement is in a section's text or in its heading. It may delete words, but can't leave either blank.
 - A heading has up to 200 characters, a section's text up to 10,000, and an amendment up to 500 instructions. Starting dates are in the years 1900 to 2199.
+- A pasted text keeps a full-width space at its start, since that's how a Japanese paragraph is indented.
+- A paste of more than about 2 MB is refused as too large, and has to be inserted in parts.
 - Drafts belong to the desk, so any drafter may work on any of them.
 - A draft that doesn't apply yet can still be saved and submitted, since it may be waiting for another. A clash between two drafts is a warning until one is published.
 - A legal officer may postpone a submitted draft as well as a published amendment. Each needs a reason, and architects can read a published amendment's.

@@ -38,12 +38,14 @@ Two rules are **checked on every change** to what's published, by replaying the 
 
 The rest is **only tested**, by `stet test --scripts`. That includes everything on the page, that a good replacement or amendment is accepted, which amendment is blamed for a conflict, and that an officer publishes the version that they saw. The tests compare the rules with plain models, and cover people acting at once, stale screens, lost replies, crashes and midnight. test/real_size.py runs the built server on 500 sections of nearly the greatest length, 100 amendments and 20 drafts.
 
+Pasting is only tested too. Generated rulebooks have to come back as they were laid out, with the right lines pointed out, and generated scraps of text have to keep every word in order.
+
 ## Reading the code
-- share/rulebook.stet applies one instruction. The page previews with the same code.
+- share/rulebook.stet applies one instruction. The page previews with the same code. share/pasted_sections.stet reads what's pasted.
 - In src/, timeline.stet puts amendments in order, conflicts.stet finds what would break and why, and rivals.stet compares drafts. state.stet has the rules for saved data, and access.stet says who may do what. routes.stet lists the files that the page calls.
 - site/src/ is the page, which starts in app.stet.
 
-The page uses Stet's look, data table, sortable list, diff view, combobox, dialogs, menus, toasts, tooltips and icons. It leaves out tree_view because the sections are a flat list, panes because the rulebook scrolls and prints as one page, tabs because each screen has its own address, and shortcuts because no action is frequent enough to need one. A section that's wholly new or repealed is drawn without diff_view, which would label each of its paragraphs.
+The page uses Stet's look, data table, sortable list, diff view, combobox, dialogs, menus, toasts, tooltips and icons. It leaves out tree_view because the sections are a flat list, panes because the rulebook scrolls and prints as one page, tabs because each screen has its own address, and shortcuts because no action is frequent enough to need one. A section that's wholly new or repealed is drawn without diff_view, which would label each of its paragraphs. The paste dialog has plain lists and no data table, since they're read in the order that was pasted, with nothing to sort or select.
 
 ## Putting it online
 Stet's pages are experimental, and `stet doc KNOWN.pages` lists their known bugs.
