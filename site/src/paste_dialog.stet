@@ -70,7 +70,9 @@ view Lookalikes(found: List<Instruction>) {
 
   <div class="alert warning lookalikes">
     <p role="status">
-      <b>"{@lookalikes.size.with_noun("line starts", "lines start")} like a section, but will be kept as text."</b>
+      <b>
+        "{@lookalikes.size.with_noun("line starts", "lines start")} like a section, but will be kept as text."
+      </b>
     </p>
     <ul aria-label="Lines kept as text" tabindex="0">
       for index, lookalike in @lookalikes key index {
