@@ -24,8 +24,55 @@ pub fn Section.words_in(self, part: Part) -> Str {
   }
 }
 
+// Whether two occurrences of these words share some of the text.
+spec fn overlaps(text: [u8], words: [u8]) -> Bool {
+  any first in 0..text.size {
+    appears_at(text, words, first)
+      and any second in first + 1..first + words.size { appears_at(text, words, second) }
+  }
+}
+
+// The limits are written out, so that a slip in the code's own would show.
+spec fn can_replace(section: Section, named: Replacement) -> Bool {
+  words = section.words_in(named.part)
+  reworded = words.replace(named.old_words, named.new_words)
+  words.count(named.old_words) == named.occurrences
+    and not overlaps(words, named.old_words)
+    and (any letter in utf8_chars(reworded) { not is_blank_char(letter) })
+    and reworded.char_count() <= if named.part == :heading { 200 } else { 10_000 }
+}
+
+pub spec fn applies(before: Section?, change: Change) -> Bool {
+  section = before else return change is :insert(_)
+  not section.is_repealed and match change {
+    :insert(_) => false
+    :replace(named) => can_replace(section, named)
+    :repeal => true
+  }
+}
+
+// What a change leaves of a section. One that doesn't apply changes nothing.
+pub spec fn outcome(before: Section?, change: Change) -> Section? {
+  if not applies(before, change) { return before }
+  match (before, change) {
+    (_, :insert(wording)) => Section { heading: wording.heading, text: wording.text }
+    (some(section), :repeal) => Section { ..section, is_repealed: true }
+    (some(section), :replace(named)) => match named.part {
+      :text => Section { ..section, text: section.text.replace(named.old_words, named.new_words) }
+      :heading => Section {
+        ..section,
+        heading: section.heading.replace(named.old_words, named.new_words),
+      }
+    }
+    (none, _) => never
+  }
+}
+
 // Returns what a change makes of a section, which is none if it has never existed.
 pub fn amended(before: Section?, change: Change) -> Section fails Mismatch {
+  claim succeeds == applies(before, change)
+  claim if succeeds { result == outcome(before, change) }
+
   // Nothing applies to a repealed section, so its number can't be reused.
   claim if before is some(section) and section.is_repealed { fails }
 
@@ -96,9 +143,23 @@ table longest(part: Part) -> Int {
 
 // "00" can be read at two places in "1000", and an instruction can't say which it means.
 fn has_overlap(text: [u8], words: [u8]) -> Bool {
+  claim result == overlaps(text, words)
+
   var start = text.find_bytes(words) else return false
   while start < text.size {
+    invariant appears_at(text, words, start)
+    invariant every first in 0..start {
+      every second in first + 1..first + words.size {
+        not (appears_at(text, words, first) and appears_at(text, words, second))
+      }
+    }
+
+    prove every at in start + 1..text.size + 1 {
+      appears_at(text, words, at) == appears_at(text[start + 1..], words, at - start - 1)
+    }
+
     gap = 1 + (text[start + 1..].find_bytes(words) else return false)
+    prove appears_at(text, words, start + gap)
     if gap < words.size { return true }
     start += gap
   }
@@ -123,6 +184,9 @@ pub fn Rulebook.numbers(self) -> List<Text> {
 }
 
 pub fn Rulebook.apply(edit self, instruction: Instruction) {
+  spec before = (old @sections).get(instruction.section)
+  claim succeeds == applies(before, instruction.change)
+  claim @sections.get(instruction.section) == outcome(before, instruction.change)
   claim if fails { identical(self, old self) }
   claim every number: Text {
     number == instruction.section or @sections.get(number) == (old @sections).get(number)
