@@ -56,6 +56,9 @@ pub fn Draft.amendment(self) -> Amendment {
 
 // One person's run of edits is a single entry.
 pub fn Draft.record(edit self, stamp: Stamp, event: Event) {
+  claim identical(self, Draft { ..old self, log: @log, revision: @revision })
+  claim @revision > old @revision and @log.last()?.event == event
+
   is_repeat =
     @log.last() is some(last) and last.event == event and last.stamp.user_id == stamp.user_id
   if is_repeat { _ = @log.pop() }

@@ -3,17 +3,29 @@
 import time { Date }
 import ./records { Draft, Published }
 
+// A submitted draft can only be taken back, as it stands.
 pub fn drafter_may(was: Draft?, now: Draft?) -> Bool {
   old_draft = was else return true
-  old_draft.stage != :submitted
-    or (now is some(new_draft) and have_same_words(old_draft, new_draft))
+  if old_draft.stage != :submitted { return true }
+  new_draft = now else return false
+  have_same_words(old_draft, new_draft)
+    and new_draft.details.starts_on == old_draft.details.starts_on
 }
 
-// An officer removes a draft by publishing it.
-pub fn officer_may(was: Draft?, now: Draft?) -> Bool {
+// An officer publishes a submitted draft, returns it, or postpones it and records why.
+pub fn officer_may(was: Draft?, now: Draft?, is_being_published: Bool) -> Bool {
   old_draft = was else return false
   if old_draft.stage != :submitted { return false }
-  have_same_words(old_draft, now else return true)
+  new_draft = now else return is_being_published
+  (from, to) = (old_draft.details.starts_on, new_draft.details.starts_on)
+  is_recorded = new_draft.log.last()?.event is some(:postponed(day, _)) and day == to
+  have_same_words(old_draft, new_draft) and (to == from or (to > from and is_recorded))
+}
+
+// An officer names the revision that they saw, so no other wording may ever have it.
+pub fn has_new_revision(was: Draft?, now: Draft?) -> Bool {
+  (some(old_draft), some(new_draft)) = (was, now) else return true
+  new_draft.revision > old_draft.revision
 }
 
 fn have_same_words(a: Draft, b: Draft) -> Bool {

@@ -39,9 +39,22 @@ pub fn State.is_settled(self, day: Date, now: Moment) -> Bool {
 // Every draft has this owner, since the whole desk shares them.
 const desk = "desk"
 
+// Only `rules` may call this, as a claim in main.stet sees to.
+fn opened(stored: Private<Draft>?) -> Draft? {
+  row = try stored
+  row.read(read_as(row.owner)) else never
+}
+
 pub fn stamp(tx: saved_state.Tx) -> Stamp { Stamp { user_id: tx.user_id, at: tx.now } }
 
 pub fn State.save_draft(edit self, tx: saved_state.Tx, take draft: Draft, event: Event) {
+  claim identical(self, State { ..old self, drafts: @drafts })
+  claim @drafts.differs_only_at(old @drafts, draft.id)
+  claim opened(@drafts.row(draft.id)) is some(saved)
+    and identical(saved, Draft { ..draft, log: saved.log, revision: saved.revision })
+    and saved.revision > draft.revision
+    and saved.log.last()?.event == event
+
   draft.record(stamp(tx), event)
   @drafts.put(draft.id, Private(desk, draft))
 }
@@ -77,16 +90,26 @@ pub State is saved_state.Stored {
     is_drafter = tx.role == Role.drafter.rank()
     is_officer = tx.role == Role.legal_officer.rank()
 
-    drafts_in_order = drafts.all_changes(before.drafts, (_, old_row, new_row) => {
-      was = old_row.map(row => copy (row.read(read_as(row.owner)) else never))
-      now = new_row.map(row => copy (row.read(read_as(row.owner)) else never))
+    next_number = before.published.size() + 1
+    drafts_in_order = drafts.all_changes(before.drafts, (id, old_row, new_row) => {
+      (was, now) = (opened(old_row), opened(new_row))
+      is_being_published = published.get(next_number)?.draft_id == id
       (is_drafter and row_rules.drafter_may(was, now))
-        or (is_officer and row_rules.officer_may(was, now))
+        or (is_officer and row_rules.officer_may(was, now, is_being_published))
     })
 
-    kept_drafts =
-      tx.keeps_rule("only a drafter changes a draft's words, until it's submitted", drafts_in_order)
+    kept_drafts = tx.keeps_rule(
+      "drafters write a draft, and officers decide on a submitted one",
+      drafts_in_order,
+    )
     proved require kept_drafts
+
+    revised = drafts.all_changes(before.drafts, (_, old_row, new_row) => {
+      row_rules.has_new_revision(opened(old_row), opened(new_row))
+    })
+
+    kept_revised = tx.keeps_rule("each change to a draft makes a new revision", revised)
+    proved require kept_revised
 
     by_officer = published.all_changes(before.published, (_, _, _) => is_officer)
     kept_by_officer = tx.keeps_rule("only a legal officer publishes or postpones", by_officer)
@@ -94,8 +117,7 @@ pub State is saved_state.Stored {
 
     from_drafts = published.all_changes(before.published, (_, was, now) => {
       (none, some(added)) = (was, now) else return true
-      row = before.drafts.get(added.draft_id) else return false
-      draft = row.read(read_as(row.owner)) else return false
+      draft = opened(before.drafts.get(added.draft_id)) else return false
       row_rules.is_published_from(added, draft) and not drafts.has(added.draft_id)
     })
 

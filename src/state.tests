@@ -86,16 +86,29 @@ test "no section number is used twice" {
 
 fn repeal() -> Published { amendment(4, "2027-08-01", [repealing("1")]) }
 
-fn rewording(stage: Stage, role: Role) -> Text? {
+// Saves an edit to a draft for 1 August, as its next revision.
+fn editing(stage: Stage, role: Role, make_edit: fn(edit Draft)) -> Text? {
   draft = draft_of(repeal(), stage)
-  broken_rule(with_draft(draft), role, db => db.drafts.put("a", Private(desk, Draft {
-    ..draft,
-    items: [],
-  })))
+  var edited = Draft { ..draft, revision: 1 }
+  make_edit(edit edited)
+  broken_rule(with_draft(draft), role, db => db.drafts.put("a", Private(desk, edited)))
 }
 
+fn rewording(stage: Stage, role: Role) -> Text? {
+  editing(stage, role, draft => { draft.items = [] })
+}
+
+fn redating(stage: Stage, role: Role, to: Str, recorded: Str) -> Text? {
+  editing(stage, role, draft => {
+    draft.details.starts_on = date(to)
+    draft.record(repeal().stamp, :postponed(date(recorded), "Not ready."))
+  })
+}
+
+const draft_rule = "drafters write a draft, and officers decide on a submitted one"
+
 test "only a drafter changes a draft's words, until it's submitted" {
-  rule = "only a drafter changes a draft's words, until it's submitted"
+  rule = draft_rule
   expect rewording(each(:drafting, :returned), :drafter) is none
   expect rewording(:drafting, each(:architect, :legal_officer, :admin)) == rule
   expect rewording(:submitted, each(:drafter, :legal_officer)) == rule
@@ -104,6 +117,42 @@ test "only a drafter changes a draft's words, until it's submitted" {
     :drafter,
     db => db.drafts.remove("a"),
   ) == rule
+}
+
+test "a submitted draft's title and purpose are locked too" {
+  role = each(Role.drafter, Role.legal_officer)
+  expect editing(:submitted, role, draft => { draft.stage = :returned }) is none
+  expect editing(:submitted, role, draft => { draft.details.title = "Other" }) == draft_rule
+  expect editing(:submitted, role, draft => { draft.details.purpose = "Other" }) == draft_rule
+}
+
+test "only an officer moves a submitted draft's date, to a later one and with a reason" {
+  (earlier, later) = ("2027-07-31", "2027-08-02")
+  expect redating(:drafting, :drafter, earlier, earlier) is none
+  expect redating(:submitted, :legal_officer, later, later) is none
+  expect redating(:submitted, :legal_officer, earlier, earlier) == draft_rule
+  expect redating(:submitted, :legal_officer, later, recorded: "2027-09-01") == draft_rule
+  expect redating(:drafting, :legal_officer, later, later) == draft_rule
+  expect redating(:submitted, :drafter, earlier, earlier) == draft_rule
+  expect redating(:submitted, :drafter, later, later) == draft_rule
+}
+
+test "an officer removes only the draft that they publish" {
+  var two_drafts = with_draft(draft_of(repeal(), :submitted))
+  two_drafts.drafts.put("b", Private(desk, Draft { ..draft_of(repeal(), :submitted), id: "b" }))
+  expect broken_rule(two_drafts, :legal_officer, db => force_publish(edit db, repeal())) is none
+  expect broken_rule(two_drafts, :legal_officer, db => db.drafts.remove("a")) == draft_rule
+  expect broken_rule(two_drafts, :legal_officer, db => {
+    force_publish(edit db, repeal())
+    db.drafts.remove("b")
+  }) == draft_rule
+}
+
+test "each change to a draft makes a new revision" {
+  expect editing(:drafting, :drafter, draft => {
+    draft.items = []
+    draft.revision = 0
+  }) == "each change to a draft makes a new revision"
 }
 
 test "only a legal officer publishes or postpones" {
