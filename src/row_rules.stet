@@ -1,7 +1,7 @@
 // How one row may change, for `State.rules`. A row is none before it's added and after it's
 // removed.
 import time { Date }
-import ./records { Draft, Published }
+import ./records { Draft, Postponement, Published, Stamp }
 
 // A submitted draft can only be taken back, as it stands.
 pub fn drafter_may(was: Draft?, now: Draft?) -> Bool {
@@ -40,14 +40,14 @@ pub fn is_published_from(amendment: Published, draft: Draft) -> Bool {
     and amendment.instructions == draft.instructions()
 }
 
-pub fn is_at_most_postponed(was: Published?, now: Published?) -> Bool {
-  old_row = was else return true
-  new_row = now else return false
-  new_row.number == old_row.number
-    and new_row.instructions == old_row.instructions
-    and new_row.details.title == old_row.details.title
-    and new_row.details.purpose == old_row.details.purpose
-    and new_row.details.starts_on >= old_row.details.starts_on
+// Nothing changes but the date, and the record gains a line that says who moved it, and from when.
+pub fn is_postponed(was: Published, now: Published, stamp: Stamp) -> Bool {
+  (from, to) = (was.details.starts_on, now.details.starts_on)
+  reason = now.postponements.last()?.reason else return false
+  var expected = copy was
+  expected.details.starts_on = to
+  expected.postponements.push(Postponement { from, to, reason, stamp })
+  to > from and now == expected
 }
 
 pub fn is_still_to_come(row: Published?, today: Date) -> Bool {

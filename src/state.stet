@@ -125,10 +125,20 @@ pub State is saved_state.Stored {
       tx.keeps_rule("publishing uses up a submitted draft, word for word", from_drafts)
     proved require kept_from_drafts
 
-    only_postponed = published.all_changes(
-      before.published,
-      (_, was, now) => row_rules.is_at_most_postponed(was, now),
-    )
+    // The order of the numbers decides which of one day's amendments applies first.
+    in_turn = published.all_changes(before.published, (key, was, now) => {
+      (none, some(added)) = (was, now) else return true
+      key == next_number and added.stamp == stamp(tx) and added.postponements.is_empty()
+    })
+
+    kept_in_turn = tx.keeps_rule("a new amendment gets the next number, and a true stamp", in_turn)
+    proved require kept_in_turn
+
+    only_postponed = published.all_changes(before.published, (_, was, now) => {
+      old_row = was else return true
+      row_rules.is_postponed(old_row, now else return false, stamp(tx))
+    })
+
     kept_only_postponed =
       tx.keeps_rule("a published amendment can only be postponed", only_postponed)
     proved require kept_only_postponed
@@ -152,6 +162,14 @@ pub State is saved_state.Stored {
   fn invariants(before: State, after: State, edit checks: saved_state.Checks) {
     is_unchanged = after.published.all_changes(before.published, (_, _, _) => false)
     if is_unchanged { return }
+
+    count = after.published.size()
+    is_numbered = after.published.all_changes(
+      before.published,
+      (key, _, row) => row?.number == key and 1 <= key <= count,
+    )
+
+    checks.guard_rule("amendments are saved under their numbers, from 1 up", is_numbered)
 
     amendments = after.amendments()
     checks.guard_rule("no section number is used twice", has_distinct_numbers(amendments))

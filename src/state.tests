@@ -1,13 +1,17 @@
 // These tests break each rule on purpose. The mutations never do, so nothing else would notice if a
 // rule were weakened or removed.
-import ./records { Details, Item, Stage }
+import ./records { Details, Item, Postponement, Stage }
 import ../share/instructions { Instruction, inserting, repealing, replacing }
 import ../share/dates { date }
+
+fn by_ann() -> Stamp {
+  Stamp { user_id: "ann", at: date("2027-03-01").start_of_day() }
+}
 
 // Returns the rule that Ann would break by making this edit on 1 March 2027, if any.
 fn broken_rule(before: State, role: Role, make_edit: fn(edit State)) -> Text? {
   var after = copy before
-  var tx = saved_state.fake_tx("ann", date("2027-03-01").start_of_day(), role.rank())
+  var tx = saved_state.fake_tx("ann", by_ann().at, role.rank())
   make_edit(edit after)
   saved_state.run_rules(before, after, edit tx)
   tx.broken_rule.map(rule => "{rule}")
@@ -19,7 +23,7 @@ fn amendment(number: Int, starts_on: Str, instructions: List<Instruction>) -> Pu
     draft_id: "a",
     details: Details { title: "Heights", purpose: "", starts_on: date(starts_on) },
     instructions,
-    stamp: Stamp { user_id: "ann", at: Moment.epoch() },
+    stamp: by_ann(),
   }
 }
 
@@ -55,8 +59,7 @@ fn force_publish(edit db: State, added: Published) {
   db.published.put(4, added)
 }
 
-fn publishing(starts_on: Str, instructions: List<Instruction>) -> Text? {
-  added = amendment(4, starts_on, instructions)
+fn adding(added: Published) -> Text? {
   broken_rule(
     with_draft(draft_of(added, :submitted)),
     :legal_officer,
@@ -64,9 +67,19 @@ fn publishing(starts_on: Str, instructions: List<Instruction>) -> Text? {
   )
 }
 
+fn publishing(starts_on: Str, instructions: List<Instruction>) -> Text? {
+  adding(amendment(4, starts_on, instructions))
+}
+
+fn postpone(edit row: Published, to: Str) {
+  from = row.details.starts_on
+  row.details.starts_on = date(to)
+  row.postponements.push(Postponement { from, to: date(to), reason: "Late.", stamp: by_ann() })
+}
+
 fn moving(number: Int, starts_on: Str, role: Role = :legal_officer) -> Text? {
   broken_rule(three_published(), role, db => {
-    _ = db.published.update(number, row => { row.details.starts_on = date(starts_on) })
+    _ = db.published.update(number, row => postpone(edit row, starts_on))
   })
 }
 
@@ -101,7 +114,7 @@ fn rewording(stage: Stage, role: Role) -> Text? {
 fn redating(stage: Stage, role: Role, to: Str, recorded: Str) -> Text? {
   editing(stage, role, draft => {
     draft.details.starts_on = date(to)
-    draft.record(repeal().stamp, :postponed(date(recorded), "Not ready."))
+    draft.record(by_ann(), :postponed(date(recorded), "Not ready."))
   })
 }
 
@@ -180,6 +193,56 @@ test "a published amendment can only be postponed" {
   expect moving(3, "2027-06-30") == rule
   expect broken_rule(three_published(), :legal_officer, db => db.published.remove(3)) == rule
   expect broken_rule(three_published(), :legal_officer, db => db.published.put(3, reworded)) == rule
+}
+
+test "a new amendment gets the next number, and a true stamp" {
+  rule = "a new amendment gets the next number, and a true stamp"
+  expect adding(Published { ..repeal(), stamp: Stamp { ..by_ann(), user_id: "bo" } }) == rule
+  expect adding(Published { ..repeal(), stamp: Stamp { ..by_ann(), at: Moment.epoch() } }) == rule
+
+  var with_a_past = repeal()
+  postpone(edit with_a_past, "2027-09-01")
+  expect adding(with_a_past) == rule
+
+  // One draft is published twice over.
+  expect broken_rule(with_draft(draft_of(repeal(), :submitted)), :legal_officer, db => {
+    force_publish(edit db, repeal())
+    db.published.put(each(0, 5), repeal())
+  }) == rule
+}
+
+test "amendments are saved under their numbers, from 1 up" {
+  rule = "amendments are saved under their numbers, from 1 up"
+  expect adding(Published { ..repeal(), number: each(3, 5) }) == rule
+}
+
+// Postpones No. 3 for a second time, and then tampers with it.
+fn tampering(tamper: fn(edit Published)) -> Text? {
+  var before = three_published()
+  _ = before.published.update(3, row => postpone(edit row, "2027-08-01"))
+  broken_rule(before, :legal_officer, db => {
+    _ = db.published.update(3, row => {
+      postpone(edit row, "2027-09-01")
+      tamper(edit row)
+    })
+  })
+}
+
+test "a postponement is recorded truly, and changes nothing else" {
+  rule = "a published amendment can only be postponed"
+  expect tampering(_ => {}) is none
+  expect tampering(row => { row.number = 2 }) == rule
+  expect tampering(row => { row.draft_id = "b" }) == rule
+  expect tampering(row => { row.details.title = "Other" }) == rule
+  expect tampering(row => { row.details.purpose = "Other" }) == rule
+  expect tampering(row => { row.instructions = [] }) == rule
+  expect tampering(row => { row.stamp.user_id = "bo" }) == rule
+  expect tampering(row => { _ = row.postponements.remove(each(0, 1)) }) == rule
+  expect tampering(row => { row.postponements[0].reason = "Other" }) == rule
+  expect tampering(row => { row.postponements[1].from = date("2027-07-01") }) == rule
+  expect tampering(row => { row.postponements[1].to = date("2027-10-01") }) == rule
+  expect tampering(row => { row.postponements[1].stamp.user_id = "bo" }) == rule
+  expect moving(3, "2027-07-01") == rule
 }
 
 test "a legal officer opens the rulebook, for good" {
