@@ -3,6 +3,13 @@
 import time { Date }
 import ../share/instructions { Instruction }
 import ../share/rulebook { Rulebook }
+import ./day_order { by_day, last_day }
+import ./meaning {
+  changes_by, changes_to, history, in_date_order, is_sound, left_by, section_on, started_by,
+}
+import ./proofs/days
+import ./proofs/steps as step_lemmas
+import ./proofs/steps { all_steps_fit, changes_in, is_left_by }
 
 pub type Reference = published(number: Int) | draft(id: Text)
 
@@ -23,8 +30,32 @@ pub data Step { source: Citation, position: Int, instruction: Instruction }
 
 // Returns a step for each of its instructions, or just for those that name one of `sections`.
 pub fn Amendment.steps(self, sections: read Set<Text>? = none) -> List<Step> {
+  claim every number: Text {
+    identical(
+      changes_in(result, number),
+      if sections is some(wanted) and not wanted.has(number) {
+        []
+      } else {
+        changes_by(self, number)
+      },
+    )
+  }
+
   var steps = List<Step>()
   for index, instruction in @instructions {
+    invariant every number: Text {
+      identical(
+        changes_in(steps, number),
+        if sections is some(wanted) and not wanted.has(number) {
+          []
+        } else {
+          @instructions[..index]
+            .filter(it => it.section == number)
+            .map(it => meaning.Cited { source: @citation, change: it.change })
+        },
+      )
+    }
+
     if sections is some(wanted) and not wanted.has(instruction.section) { continue }
     steps.push(Step { source: @citation, position: index + 1, instruction })
   }
@@ -33,6 +64,10 @@ pub fn Amendment.steps(self, sections: read Set<Text>? = none) -> List<Step> {
 }
 
 pub fn Amendment.sections(self) -> Set<Text> {
+  claim every number: Text {
+    result.has(number) == @instructions.any(it => it.section == number)
+  }
+
   Set.of(@instructions.map(instruction => Text(instruction.section)))
 }
 
@@ -49,7 +84,20 @@ pub fn in_order(take steps: List<Step>) -> List<Step> {
     (a, b) => a.source.starts_on.day_number() < b.source.starts_on.day_number(),
   )
 
+  claim every number: Text {
+    identical(changes_in(result, number), in_date_order(changes_in(old steps, number), last_day))
+  } by {
+    step_lemmas.sorting(old steps, number, last_day)
+  }
+
   steps.sort_by(step => step.source.starts_on.day_number())
+  proof day_order.sorting_is_by_day(
+    steps,
+    old steps,
+    step => step.source.starts_on.day_number(),
+    (a, b) => a.source.starts_on.day_number() < b.source.starts_on.day_number(),
+  )
+
   steps
 }
 
@@ -57,9 +105,30 @@ pub fn in_force_on(amendments: [Amendment], day: Date) -> List<Amendment> {
   amendments.filter(amendment => amendment.citation.starts_on <= day)
 }
 
+fn all_steps(amendments: [Amendment]) -> List<Step> {
+  claim every number: Text {
+    identical(changes_in(result, number), changes_to(amendments, number))
+  }
+
+  amendments.flat_map(amendment => amendment.steps())
+}
+
 fn replayed(amendments: [Amendment]) -> Rulebook {
+  claim succeeds == is_sound(amendments)
+  claim if succeeds {
+    every number: Text {
+      result.sections.get(number) == left_by(history(amendments, number))
+    }
+  }
+
+  steps = in_order(all_steps(amendments))
+  prove all_steps_fit(steps) == is_sound(amendments)
   var book = Rulebook()
-  for step in in_order(amendments.flat_map(amendment => amendment.steps())) {
+  for at, step in steps {
+    invariant all_steps_fit(steps[..at]) and is_left_by(book, steps[..at])
+
+    proof step_lemmas.one_more_step(steps, at)
+    proof step_lemmas.earlier_steps_fit(steps, at + 1)
     book.apply(step.instruction)
   }
 
@@ -67,12 +136,23 @@ fn replayed(amendments: [Amendment]) -> Rulebook {
 }
 
 pub fn all_apply(amendments: [Amendment]) -> Bool {
+  claim result == is_sound(amendments)
+
   _ = replayed(amendments) catch _ { return false }
   true
 }
 
 pub fn wording_on(published: [Amendment], day: Date) -> Rulebook {
+  claim every number: Text {
+    result.sections.get(number) == section_on(published, number, day)
+  }
+
   replayed(in_force_on(published, day)) catch _ {
+    // This can't be reached for a sound book.
+    prove not is_sound(published) by {
+      if is_sound(published) { days.every_day_can_be_read(published, day) }
+    }
+
     panic("State's invariants say that they all apply")
   }
 }

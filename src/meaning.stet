@@ -1,0 +1,57 @@
+// What published amendments mean, written for claims and never run. It follows one section at a
+// time, and shares nothing with the code that replays them. Every list of amendments here is in
+// the order of publication.
+import time { Date }
+import ../share/instructions { Change }
+import ../share/rulebook { Section, applies, outcome }
+import ./day_order { by_day, last_day }
+import ./timeline { Amendment, Citation }
+
+// A change to some section, and the amendment that makes it.
+pub spec data Cited { source: Citation, change: Change }
+
+pub spec fn changes_by(amendment: Amendment, number: Str) -> [Cited] {
+  amendment.instructions
+    .filter(instruction => instruction.section == number)
+    .map(instruction => Cited { source: amendment.citation, change: instruction.change })
+}
+
+pub spec fn changes_to(amendments: [Amendment], number: Str) -> [Cited] {
+  amendments.flat_map(amendment => changes_by(amendment, number))
+}
+
+pub spec fn in_date_order(changes: [Cited], until: Int) -> [Cited] {
+  by_day(changes, cited => cited.source.starts_on.day_number(), until)
+}
+
+// Every change to a section, in the order that they apply.
+pub spec fn history(amendments: [Amendment], number: Str) -> [Cited] {
+  in_date_order(changes_to(amendments, number), last_day)
+}
+
+// The section that these changes leave, if any has inserted it.
+pub spec fn left_by(changes: [Cited]) -> Section? {
+  last = changes.last() else return none
+  outcome(left_by(changes[..changes.size - 1]), last.change)
+}
+
+// Whether each of these applies to what the earlier ones leave.
+pub spec fn all_fit(changes: [Cited]) -> Bool {
+  last = changes.last() else return true
+  earlier = changes[..changes.size - 1]
+  all_fit(earlier) and applies(left_by(earlier), last.change)
+}
+
+// Whether every instruction of every amendment applies.
+pub spec fn is_sound(amendments: [Amendment]) -> Bool {
+  every number: Text { all_fit(history(amendments, number)) }
+}
+
+pub spec fn started_by(amendments: [Amendment], day: Date) -> [Amendment] {
+  amendments.filter(amendment => amendment.citation.starts_on <= day)
+}
+
+// How a section reads on a day.
+pub spec fn section_on(amendments: [Amendment], number: Str, day: Date) -> Section? {
+  left_by(history(started_by(amendments, day), number))
+}
