@@ -2,6 +2,10 @@
 import time { Date }
 import ../share/instructions { sections_named }
 import ../share/rulebook { Mismatch, Rulebook, Section, mismatch_of }
+import ./meaning { all_fit, changes_to, is_one_of, is_sound, with_new_date }
+import ./proofs/decisions as deciding_lemmas
+import ./proofs/steps as step_lemmas
+import ./proofs/steps { all_steps_fit, changes_in, is_left_by, fit_by_date }
 import ./timeline { Amendment, Step }
 
 // What one step did to its section. If it has a mismatch, it did nothing.
@@ -15,14 +19,29 @@ pub data Fault { step: Step, mismatch: Mismatch, found: Section?, cause: Cause? 
 
 // Following just some sections is enough, since an instruction changes no section but its own.
 pub fn steps_in(amendments: [Amendment], sections: Set<Text>) -> List<Step> {
+  claim every number: Text {
+    identical(
+      changes_in(result, number),
+      if sections.has(number) { changes_to(amendments, number) } else { [] },
+    )
+  }
+
   amendments.flat_map(amendment => amendment.steps(sections))
 }
 
 // Applies steps that are given in the order of publication. It goes on past a mismatch, so that a
 // drafter sees them all at once.
 pub fn effects(take steps: List<Step>) -> List<Effect> {
+  claim result.all(effect => effect.mismatch is none) == fit_by_date(old steps)
+
+  ordered = timeline.in_order(steps)
+  prove all_steps_fit(ordered) == fit_by_date(old steps)
   var book = Rulebook(), found = List<Effect>()
-  for step in timeline.in_order(steps) {
+  for at, step in ordered {
+    invariant is_left_by(book, ordered[..at])
+    invariant found.all(effect => effect.mismatch is none) == all_steps_fit(ordered[..at])
+
+    proof step_lemmas.one_more_step(ordered, at)
     number = step.instruction.section
     before = book.section(number)
     var mismatch: Mismatch? = none
@@ -40,9 +59,13 @@ pub fn own_effects(amendments: [Amendment], subject: Amendment) -> List<Effect> 
 }
 
 pub fn faults(take steps: List<Step>) -> List<Fault> {
+  claim result.is_empty() == fit_by_date(old steps)
+
   history = effects(steps)
   var found = List<Fault>()
   for at, effect in history {
+    invariant found.is_empty() == history[..at].all(it => it.mismatch is none)
+
     mismatch = effect.mismatch else continue
     found.push(Fault {
       step: effect.step,
@@ -56,13 +79,31 @@ pub fn faults(take steps: List<Step>) -> List<Fault> {
 }
 
 pub fn faults_if_published(published: [Amendment], draft: Amendment) -> List<Fault> {
-  faults(steps_in(published, draft.sections()) + draft.steps())
+  claim if is_sound(published) { result.is_empty() == is_sound(published + [draft]) }
+
+  sections = draft.sections()
+  (settled, added) = (steps_in(published, sections), draft.steps())
+  proof if is_sound(published) {
+    deciding_lemmas.publishing(published, draft, sections, settled, added)
+  }
+
+  faults(settled + added)
 }
 
 pub fn faults_if_moved(published: [Amendment], moved: Amendment, to: Date) -> List<Fault> {
-  var steps = steps_in(published, moved.sections())
+  claim if is_sound(published) and is_one_of(moved, published) {
+    result.is_empty() == is_sound(with_new_date(published, moved.citation, to))
+  }
+
+  sections = moved.sections()
+  var steps = steps_in(published, sections)
+  spec unmoved = steps
   for edit step in steps {
     if step.source == moved.citation { step.source.starts_on = to }
+  }
+
+  proof if is_sound(published) and is_one_of(moved, published) {
+    deciding_lemmas.postponing(published, moved, to, sections, unmoved, steps)
   }
 
   faults(steps)
@@ -70,7 +111,7 @@ pub fn faults_if_moved(published: [Amendment], moved: Amendment, to: Date) -> Li
 
 fn cause(history: [Effect], at: Int) -> Cause? {
   instruction = history[at].step.instruction
-  earlier = changes_to(instruction.section, history[..at])
+  earlier = applied_to(instruction.section, history[..at])
   if earlier.last() is some(last) and last.after?.is_repealed == true {
     return :undermined_by(last.step)
   }
@@ -78,11 +119,11 @@ fn cause(history: [Effect], at: Int) -> Cause? {
   spoiler = earlier.last_where(effect => mismatch_of(effect.before, instruction.change) is none)
   if spoiler is some(effect) { return :undermined_by(effect.step) }
 
-  later = changes_to(instruction.section, history[at + 1..])
+  later = applied_to(instruction.section, history[at + 1..])
   enabler = try later.first_where(effect => mismatch_of(effect.after, instruction.change) is none)
   :comes_before(enabler.step)
 }
 
-fn changes_to(section: Str, history: [Effect]) -> List<Effect> {
+fn applied_to(section: Str, history: [Effect]) -> List<Effect> {
   history.filter(effect => effect.step.instruction.section == section and effect.mismatch is none)
 }

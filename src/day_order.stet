@@ -8,6 +8,7 @@ pub const last_day = 2_932_896  // 31 December 9999
 // The items up to a day, earliest first. Those of one day stay in the order that they're given.
 pub spec fn by_day<T: Exact>(items: [T], day_of: fn(T) -> Int, until: Int) -> [T] {
   opaque
+
   decreases until - first_day + 1
 
   if until < first_day { return [] }
@@ -28,11 +29,18 @@ pub proof fn sorting_is_by_day<T: Exact>(
   before: fn(T, T) -> Bool,
 ) {
   require every item in items { first_day <= day_of(item) <= last_day }
-  require every a in items { every b in items { before(a, b) == (day_of(a) < day_of(b)) } }
+  require every a in items {
+    every b in items { before(a, b) == (day_of(a) < day_of(b)) }
+  }
+
   require sorted.sorted(before), keeps_ties(sorted, items, before)
   claim identical(sorted, by_day(items, day_of, last_day))
 
-  if items.size == 0 { has_only_its_items(items, day_of, last_day); return }
+  if items.size == 0 {
+    has_only_its_items(items, day_of, last_day)
+    return
+  }
+
   first = items[0]
   places = range_list(0, items.size)
   sources = by_day(places, i => day_of(nth(items, first, i)), last_day)
@@ -77,6 +85,7 @@ proof fn has_only_its_items<T: Exact>(items: [T], day_of: fn(T) -> Int, until: I
 proof fn keeps_places_in_order(places: [Int], day_of: fn(Int) -> Int, until: Int) {
   require places.strictly_sorted((a, b) => a < b)
   decreases until - first_day + 1
+
   spec found = by_day(places, day_of, until)
   claim every j in 0..found.size {
     every i in 0..j {

@@ -55,3 +55,22 @@ pub spec fn started_by(amendments: [Amendment], day: Date) -> [Amendment] {
 pub spec fn section_on(amendments: [Amendment], number: Str, day: Date) -> Section? {
   left_by(history(started_by(amendments, day), number))
 }
+
+// Whether a citation stands for this one of the amendments, and no other.
+pub spec fn is_one_of(amendment: Amendment, amendments: [Amendment]) -> Bool {
+  every other in amendments {
+    if other.citation == amendment.citation { other == amendment }
+  }
+}
+
+pub spec fn redated(citation: Citation, moved: Citation, to: Date) -> Citation {
+  if citation == moved { Citation { ..citation, starts_on: to } } else { citation }
+}
+
+// A postponed amendment keeps its place in the order of publication.
+pub spec fn with_new_date(amendments: [Amendment], moved: Citation, to: Date) -> [Amendment] {
+  amendments.map(amendment => Amendment {
+    ..amendment,
+    citation: redated(amendment.citation, moved, to),
+  })
+}

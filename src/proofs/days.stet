@@ -1,7 +1,10 @@
 // What follows for a reader who goes from one day to another.
 import time { Date }
 import ../day_order { first_day, last_day }
-import ../meaning { Cited, all_fit, changes_by, changes_to, history, in_date_order, is_sound, left_by, section_on, started_by }
+import ../meaning {
+  Cited, all_fit, changes_by, changes_to, history, in_date_order, is_sound, left_by, section_on,
+  started_by,
+}
 import ../timeline { Amendment }
 
 // If all that's published applies, then so does the part that's in force on any day.
@@ -25,7 +28,10 @@ pub proof fn a_repeal_is_final(amendments: [Amendment], number: Str, day: Date, 
   history_until(amendments, number, day)
   history_until(amendments, number, later)
   history_only_grows(changes_to(amendments, number), day.day_number(), later.day_number())
-  a_prefix(history(started_by(amendments, day), number), history(started_by(amendments, later), number))
+  a_prefix(
+    history(started_by(amendments, day), number),
+    history(started_by(amendments, later), number),
+  )
 }
 
 // No two instructions insert the same number, whatever their dates and whatever comes between.
@@ -39,15 +45,17 @@ pub proof fn a_number_is_used_once(amendments: [Amendment], number: Text) {
 
 proof fn insertions_that_fit(changes: [Cited]) {
   require all_fit(changes)
-  claim changes.count(cited => cited.change is :insert(_)) == if left_by(changes) is none { 0 } else { 1 }
+  claim changes.count(cited => cited.change is :insert(_))
+    == if left_by(changes) is none { 0 } else { 1 }
 
   if changes.size > 0 { insertions_that_fit(changes[..changes.size - 1]) }
 }
 
 proof fn insertions_until(changes: [Cited], until: Int) {
   decreases until - first_day + 1
-  claim in_date_order(changes, until).count(cited => cited.change is :insert(_))
-    == changes.count(cited => cited.change is :insert(_) and cited.source.starts_on.day_number() <= until)
+  claim in_date_order(changes, until).count(cited => cited.change is :insert(_)) == changes.count(
+    cited => cited.change is :insert(_) and cited.source.starts_on.day_number() <= until
+  )
 
   if until >= first_day { insertions_until(changes, until - 1) }
 }
@@ -64,6 +72,7 @@ proof fn a_prefix(start: [Cited], whole: [Cited]) {
 proof fn history_only_grows(changes: [Cited], day: Int, later: Int) {
   require day <= later
   decreases later - day
+
   spec start = in_date_order(changes, day)
   spec whole = in_date_order(changes, later)
   claim start.size <= whole.size and identical(start, whole[..start.size])
@@ -85,7 +94,8 @@ pub proof fn history_until(amendments: [Amendment], number: Str, day: Date) {
 proof fn changes_until(amendments: [Amendment], number: Str, day: Date) {
   claim identical(
     changes_to(started_by(amendments, day), number),
-    changes_to(amendments, number).filter(cited => cited.source.starts_on.day_number() <= day.day_number()),
+    changes_to(amendments, number)
+      .filter(cited => cited.source.starts_on.day_number() <= day.day_number()),
   )
 
   if amendments.size > 0 {
@@ -93,8 +103,15 @@ proof fn changes_until(amendments: [Amendment], number: Str, day: Date) {
     changes_until(earlier, number, day)
     one_amendment_until(last, number, day)
     prove identical(amendments, earlier + [last])
-    prove identical(changes_to(amendments, number), changes_to(earlier, number) + changes_by(last, number))
-    prove identical(changes_to(started_by(amendments, day), number), changes_to(started_by(earlier, day), number) + if last.citation.starts_on <= day { changes_by(last, number) } else { [] })
+    prove identical(
+      changes_to(amendments, number),
+      changes_to(earlier, number) + changes_by(last, number),
+    )
+    prove identical(
+      changes_to(started_by(amendments, day), number),
+      changes_to(started_by(earlier, day), number)
+        + if last.citation.starts_on <= day { changes_by(last, number) } else { [] },
+    )
   }
 }
 
@@ -111,13 +128,27 @@ proof fn one_amendment_until(amendment: Amendment, number: Str, day: Date) {
 
 proof fn one_day_until(changes: [Cited], day: Int, on: Int) {
   claim identical(
-    changes.filter(cited => cited.source.starts_on.day_number() <= day).filter(cited => cited.source.starts_on.day_number() == on),
-    if on <= day { changes.filter(cited => cited.source.starts_on.day_number() == on) } else { [] },
+    changes
+      .filter(cited => cited.source.starts_on.day_number() <= day)
+      .filter(cited => cited.source.starts_on.day_number() == on),
+    if on <= day {
+      changes.filter(cited => cited.source.starts_on.day_number() == on)
+    } else {
+      []
+    },
   )
 }
 
 proof fn next_day(changes: [Cited], day: Int) {
-  claim identical(in_date_order(changes, day), if day < first_day { [] } else { in_date_order(changes, day - 1) + changes.filter(cited => cited.source.starts_on.day_number() == day) })
+  claim identical(
+    in_date_order(changes, day),
+    if day < first_day {
+      []
+    } else {
+      in_date_order(changes, day - 1)
+        + changes.filter(cited => cited.source.starts_on.day_number() == day)
+    },
+  )
 }
 
 proof fn stopping_early(changes: [Cited], day: Int, until: Int) {

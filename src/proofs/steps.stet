@@ -16,8 +16,15 @@ pub spec fn all_steps_fit(steps: [Step]) -> Bool {
   every number: Text { all_fit(changes_in(steps, number)) }
 }
 
+// The same, if they're taken in the order of their dates.
+pub spec fn fit_by_date(steps: [Step]) -> Bool {
+  every number: Text { all_fit(in_date_order(changes_in(steps, number), last_day)) }
+}
+
 pub spec fn is_left_by(book: Rulebook, steps: [Step]) -> Bool {
-  every number: Text { book.sections.get(number) == left_by(changes_in(steps, number)) }
+  every number: Text {
+    book.sections.get(number) == left_by(changes_in(steps, number))
+  }
 }
 
 pub proof fn joining(a: [Step], b: [Step], number: Str) {
@@ -47,6 +54,7 @@ pub proof fn sorting(steps: [Step], number: Str, until: Int) {
 
 proof fn one_more_change(steps: [Step], at: Int, number: Str) {
   require 0 <= at < steps.size
+
   spec done = changes_in(steps[..at], number)
   spec next = changes_in(steps[..at + 1], number)
   spec instruction = steps[at].instruction
@@ -63,21 +71,29 @@ proof fn one_more_change(steps: [Step], at: Int, number: Str) {
 
 pub proof fn one_more_step(steps: [Step], at: Int) {
   require 0 <= at < steps.size
+
   spec instruction = steps[at].instruction
   spec found = left_by(changes_in(steps[..at], instruction.section))
-  claim all_steps_fit(steps[..at + 1]) == (all_steps_fit(steps[..at]) and applies(found, instruction.change))
+  claim all_steps_fit(steps[..at + 1])
+    == (all_steps_fit(steps[..at]) and applies(found, instruction.change))
   claim every number: Text {
-    left_by(changes_in(steps[..at + 1], number)) == if number == instruction.section {
-      outcome(found, instruction.change)
-    } else {
-      left_by(changes_in(steps[..at], number))
-    }
-  } by { one_more_change(steps, at, number) }
+    left_by(changes_in(steps[..at + 1], number))
+      == if number == instruction.section {
+        outcome(found, instruction.change)
+      } else {
+        left_by(changes_in(steps[..at], number))
+      }
+  } by {
+    one_more_change(steps, at, number)
+  }
 
   one_more_change(steps, at, instruction.section)
   prove every number: Text {
-    number == instruction.section or identical(changes_in(steps[..at + 1], number), changes_in(steps[..at], number))
-  } by { one_more_change(steps, at, number) }
+    number == instruction.section
+      or identical(changes_in(steps[..at + 1], number), changes_in(steps[..at], number))
+  } by {
+    one_more_change(steps, at, number)
+  }
 }
 
 pub proof fn earlier_steps_fit(steps: [Step], count: Int) {

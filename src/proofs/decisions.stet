@@ -1,0 +1,184 @@
+// Why it's enough to follow just the sections that an amendment names, when it's published or
+// postponed: every other section's history stays as it was.
+import time { Date }
+import ../day_order { last_day }
+import ../meaning {
+  Cited, all_fit, changes_by, changes_to, history, in_date_order, is_one_of, is_sound, redated,
+  with_new_date,
+}
+import ../timeline { Amendment, Citation, Step }
+import ./steps { changes_in, fit_by_date }
+
+spec fn are_named_by(sections: Set<Text>, amendment: Amendment) -> Bool {
+  every number: Text {
+    sections.has(number) == amendment.instructions.any(it => it.section == number)
+  }
+}
+
+spec fn follow(followed: [Step], sections: Set<Text>, amendments: [Amendment]) -> Bool {
+  every number: Text {
+    identical(
+      changes_in(followed, number),
+      if sections.has(number) { changes_to(amendments, number) } else { [] },
+    )
+  }
+}
+
+proof fn following_is_enough(
+  followed: [Step],
+  sections: Set<Text>,
+  before: [Amendment],
+  after: [Amendment],
+) {
+  require is_sound(before), follow(followed, sections, after)
+  require every number: Text {
+    sections.has(number) or identical(changes_to(after, number), changes_to(before, number))
+  }
+
+  claim fit_by_date(followed) == is_sound(after)
+
+  nothing_in_order(last_day)
+  prove every number: Text {
+    all_fit(in_date_order(changes_in(followed, number), last_day))
+      == all_fit(history(after, number))
+  } by {
+    cases sections.has(number)
+  }
+}
+
+proof fn nothing_in_order(until: Int) {
+  decreases until - day_order.first_day + 1
+  claim in_date_order([], until).size == 0
+
+  if until >= day_order.first_day { nothing_in_order(until - 1) }
+}
+
+pub proof fn publishing(
+  published: [Amendment],
+  draft: Amendment,
+  sections: Set<Text>,
+  settled: [Step],
+  added: [Step],
+) {
+  require is_sound(published), are_named_by(sections, draft), follow(settled, sections, published)
+  require every number: Text {
+    identical(changes_in(added, number), changes_by(draft, number))
+  }
+
+  claim fit_by_date(settled + added) == is_sound(published + [draft])
+
+  prove every number: Text { sections.has(number) or changes_by(draft, number).size == 0 }
+  prove every number: Text {
+    identical(
+      changes_to(published + [draft], number),
+      changes_to(published, number) + changes_by(draft, number),
+    )
+  }
+
+  prove every number: Text {
+    identical(
+      changes_in(settled + added, number),
+      changes_in(settled, number) + changes_in(added, number),
+    )
+  } by {
+    steps.joining(settled, added, number)
+  }
+
+  following_is_enough(settled + added, sections, published, published + [draft])
+}
+
+spec fn moving(changes: [Cited], moved: Citation, to: Date) -> [Cited] {
+  changes.map(cited => Cited { ..cited, source: redated(cited.source, moved, to) })
+}
+
+proof fn moving_steps(unmoved: [Step], moved: Citation, to: Date, number: Str) {
+  claim identical(
+    changes_in(
+      unmoved.map(step => Step { ..step, source: redated(step.source, moved, to) }),
+      number,
+    ),
+    moving(changes_in(unmoved, number), moved, to),
+  )
+}
+
+proof fn moving_one(amendment: Amendment, moved: Citation, to: Date, number: Str) {
+  claim identical(
+    changes_by(Amendment { ..amendment, citation: redated(amendment.citation, moved, to) }, number),
+    moving(changes_by(amendment, number), moved, to),
+  )
+}
+
+proof fn moving_amendments(amendments: [Amendment], moved: Citation, to: Date, number: Str) {
+  claim identical(
+    changes_to(with_new_date(amendments, moved, to), number),
+    moving(changes_to(amendments, number), moved, to),
+  )
+
+  if amendments.size > 0 {
+    (earlier, last) = (amendments[..amendments.size - 1], amendments[amendments.size - 1])
+    moving_amendments(earlier, moved, to, number)
+    moving_one(last, moved, to, number)
+    prove identical(amendments, earlier + [last])
+    prove identical(
+      changes_to(amendments, number),
+      changes_to(earlier, number) + changes_by(last, number),
+    )
+    prove identical(
+      with_new_date(amendments, moved, to),
+      with_new_date(earlier, moved, to)
+        + [Amendment { ..last, citation: redated(last.citation, moved, to) }],
+    )
+  }
+}
+
+proof fn moving_leaves_others(amendments: [Amendment], moved: Amendment, to: Date, number: Str) {
+  require is_one_of(moved, amendments), changes_by(moved, number).size == 0
+  claim identical(
+    changes_to(with_new_date(amendments, moved.citation, to), number),
+    changes_to(amendments, number),
+  )
+
+  flat_map_same(
+    with_new_date(amendments, moved.citation, to),
+    amendment => changes_by(amendment, number),
+    amendments,
+    amendment => changes_by(amendment, number),
+  )
+}
+
+pub proof fn postponing(
+  published: [Amendment],
+  moved: Amendment,
+  to: Date,
+  sections: Set<Text>,
+  unmoved: [Step],
+  followed: [Step],
+) {
+  require is_sound(published), is_one_of(moved, published)
+  require are_named_by(sections, moved), follow(unmoved, sections, published)
+  require identical(followed, unmoved.map(step => Step {
+    ..step,
+    source: redated(step.source, moved.citation, to),
+  }))
+
+  claim fit_by_date(followed) == is_sound(with_new_date(published, moved.citation, to))
+
+  after = with_new_date(published, moved.citation, to)
+  prove every number: Text {
+    identical(
+      changes_in(followed, number),
+      if sections.has(number) { changes_to(after, number) } else { [] },
+    )
+  } by {
+    moving_steps(unmoved, moved.citation, to, number)
+    moving_amendments(published, moved.citation, to, number)
+  }
+
+  prove every number: Text {
+    sections.has(number) or identical(changes_to(after, number), changes_to(published, number))
+  } by {
+    moving_leaves_others(published, moved, to, number)
+  }
+
+  following_is_enough(followed, sections, published, after)
+}
