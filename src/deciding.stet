@@ -5,6 +5,8 @@ import server/backend { Tx }
 import ./access
 import ./drafts { Version }
 import ./objections
+import ./proofs/decisions
+import ./proofs/rows
 import ./records { Draft, Published, Reason }
 import ./state { State, stamp }
 
@@ -16,20 +18,30 @@ export mutation open_rulebook(edit db: State, edit tx: Tx) {
 
 // Returns the amendment's number.
 export mutation publish(edit db: State, edit tx: Tx, seen: Seen<Version>) -> Int {
+  claim if succeeds and (old db).is_valid() { db.is_valid() }
+
   draft = submitted(db, tx, seen)
   if objections.to_publishing(db, tx.now, draft.amendment()) is some(objection) {
     fail calls.invalid(objection)
   }
 
+  spec checked = draft.amendment()
   number = db.published.size() + 1
-  db.drafts.remove(seen.value.id)
-  db.published.insert(number, Published {
+  row = Published {
     number,
     draft_id: seen.value.id,
     details: draft.details,
     instructions: draft.instructions(),
     stamp: stamp(tx),
-  })
+  }
+
+  spec added = row
+  db.drafts.remove(seen.value.id)
+  db.published.insert(number, row)
+  proof if (old db).is_valid() {
+    rows.publishing(old db, db, added)
+    decisions.names_make_no_difference((old db).listed(), checked, added.amendment())
+  }
 
   number
 }

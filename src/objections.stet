@@ -4,9 +4,15 @@ import ../share/dates { written }
 import ./state { State }
 import ../share/sentences { describe, explain }
 import ./conflicts { Fault }
+import ./meaning { is_one_of, is_sound, with_new_date }
 import ./timeline { Amendment }
 
 pub fn to_publishing(db: State, now: Moment, draft: Amendment) -> Text? {
+  claim if db.is_valid() {
+    (result is none)
+      == (not db.is_settled(draft.citation.starts_on, now) and is_sound(db.listed() + [draft]))
+  }
+
   starts_on = draft.citation.starts_on
   if db.is_settled(starts_on, now) {
     return "It's too late to start on {written(starts_on)}. The earliest start is tomorrow."
@@ -16,6 +22,14 @@ pub fn to_publishing(db: State, now: Moment, draft: Amendment) -> Text? {
 }
 
 pub fn to_postponing(db: State, now: Moment, amendment: Amendment, to: Date) -> Text? {
+  spec moved = amendment.citation
+  claim if db.is_valid() and is_one_of(amendment, db.listed()) {
+    (result is none)
+      == (not db.is_settled(moved.starts_on, now)
+        and to > moved.starts_on
+        and is_sound(with_new_date(db.listed(), moved, to)))
+  }
+
   from = amendment.citation.starts_on
   if db.is_settled(from, now) {
     return "{amendment.citation.name()} is already in force, so it can't be postponed."

@@ -8,6 +8,7 @@ import ./conflicts { Fault }
 import ./deciding
 import ./drafts { Version }
 import ./objections
+import ./proofs/rows
 import ./records { Postponement, Reason }
 import ./state { State, stamp }
 
@@ -31,9 +32,13 @@ export mutation postpone(
   to: StartDate,
   reason: Reason,
 ) {
+  claim if succeeds and (old db).is_valid() { db.is_valid() }
+
   access.permit(tx.role, :decide)
   number = seen.value.number
   var row = access.amendment(db, tx.role, number)
+  spec was = row
+  proof if db.is_valid() { rows.citations_are_distinct(db, number, was) }
   from = row.details.starts_on
   seen.check_unchanged(Schedule { number, starts_on: from })
   if objections.to_postponing(db, tx.now, row.amendment(), to) is some(objection) {
@@ -42,7 +47,9 @@ export mutation postpone(
 
   row.details.starts_on = to
   row.postponements.push(Postponement { from, to, reason, stamp: stamp(tx) })
+  spec moved = row
   db.published.put(number, row)
+  proof if (old db).is_valid() { rows.postponing(old db, db, was, moved) }
 }
 
 // A draft can't break anything until it's published, so any later date will do.

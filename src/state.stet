@@ -6,6 +6,9 @@ import server/private_rows { Private, read_as }
 import server/saved_state
 import server/store
 import ../share/dates { day_in_tokyo }
+import ./meaning { is_sound }
+import ./day_order
+import ./proofs/decisions
 import ./row_rules
 import ./records { Draft, Event, Published, Stamp }
 import ./roles { Role }
@@ -27,7 +30,29 @@ pub type State {
 
 pub State is store.Tables
 
+// What's published, in the order of its numbers.
+pub spec fn State.listed(self) -> [Amendment] {
+  @published.entries().map(((_, row)) => row.amendment())
+}
+
+pub spec fn State.is_numbered(self) -> Bool {
+  every key: Int {
+    if @published.row(key) is some(row) { row.number == key and 1 <= key <= @published.size() }
+  }
+}
+
+// A new server starts out like this, no change can undo it, and stored rows are tested for it.
+pub spec fn State.is_valid(self) -> Bool { @is_numbered() and is_sound(@listed()) }
+
+pub proof fn a_new_state_is_valid() {
+  claim State {}.is_valid()
+
+  decisions.nothing_in_order(day_order.last_day)
+}
+
 pub fn State.amendments(self) -> List<Amendment> {
+  claim identical(result, @listed())
+
   @published.all().values().map(published => published.amendment())
 }
 
@@ -155,26 +180,34 @@ pub State is saved_state.Stored {
 
     kept_past = tx.keeps_rule("an open rulebook's past never changes", past_is_fixed)
     proved require kept_past
+
+    // No mutation breaks a published amendment, so none ever trips over `invariants`.
+    if not tx.skips_proof {
+      proved require if before.is_valid() { after.is_valid() }
+    }
   }
 
-  // Publishing and postponing test for these first, so as to say what's wrong. This replays the
-  // whole book, and so doesn't rely on their following only the sections that are named.
+  // This also tests the rows that a release starts with, which no proof about changes can cover.
   fn invariants(before: State, after: State, edit checks: saved_state.Checks) {
     is_unchanged = after.published.all_changes(before.published, (_, _, _) => false)
-    if is_unchanged { return }
-
-    count = after.published.size()
-    is_numbered = after.published.all_changes(
-      before.published,
-      (key, _, row) => row?.number == key and 1 <= key <= count,
-    )
-
-    checks.guard_rule("amendments are saved under their numbers, from 1 up", is_numbered)
-
-    amendments = after.amendments()
-    checks.guard_rule("no section number is used twice", has_distinct_numbers(amendments))
-    checks.guard_rule("every published instruction applies", timeline.all_apply(amendments))
+    if not is_unchanged { check_published(before, after, edit checks) }
+    proved require if before.is_valid() and checks.have_passed() { after.is_valid() }
   }
+}
+
+// This replays the whole book, where a mutation follows only the sections that are named.
+fn check_published(before: State, after: State, edit checks: saved_state.Checks) {
+  count = after.published.size()
+  is_numbered = after.published.all_changes(
+    before.published,
+    (key, _, row) => row?.number == key and 1 <= key <= count,
+  )
+
+  checks.guard_rule("amendments are saved under their numbers, from 1 up", is_numbered)
+
+  amendments = after.amendments()
+  checks.guard_rule("no section number is used twice", has_distinct_numbers(amendments))
+  checks.guard_rule("every published instruction applies", timeline.all_apply(amendments))
 }
 
 // This follows from every instruction's applying, but doesn't rely on the code that applies them.

@@ -46,7 +46,7 @@ proof fn following_is_enough(
   }
 }
 
-proof fn nothing_in_order(until: Int) {
+pub proof fn nothing_in_order(until: Int) {
   decreases until - day_order.first_day + 1
   claim in_date_order([], until).size == 0
 
@@ -181,4 +181,57 @@ pub proof fn postponing(
   }
 
   following_is_enough(followed, sections, published, after)
+}
+
+// A draft is checked under its own name, and then published under a number.
+pub proof fn names_make_no_difference(published: [Amendment], a: Amendment, b: Amendment) {
+  require identical(a.instructions, b.instructions), a.citation.starts_on == b.citation.starts_on
+  claim is_sound(published + [a]) == is_sound(published + [b])
+
+  prove every number: Text {
+    all_fit(history(published + [a], number)) == all_fit(history(published + [b], number))
+  } by {
+    (ours, theirs) = (changes_to(published + [a], number), changes_to(published + [b], number))
+    prove identical(ours, changes_to(published, number) + changes_by(a, number))
+    prove identical(theirs, changes_to(published, number) + changes_by(b, number))
+    prove are_alike(changes_by(a, number), changes_by(b, number))
+    prove are_alike(ours, theirs)
+    alike_in_order(ours, theirs, last_day)
+    alike_fit(in_date_order(ours, last_day), in_date_order(theirs, last_day))
+  }
+}
+
+// The same changes on the same days, whoever makes them.
+spec fn are_alike(a: [Cited], b: [Cited]) -> Bool {
+  a.size == b.size and every i in 0..a.size {
+    identical(a[i].change, b[i].change) and a[i].source.starts_on == b[i].source.starts_on
+  }
+}
+
+proof fn alike_on(a: [Cited], b: [Cited], day: Int) {
+  require are_alike(a, b)
+  claim are_alike(
+    a.filter(cited => cited.source.starts_on.day_number() == day),
+    b.filter(cited => cited.source.starts_on.day_number() == day),
+  )
+
+  if a.size > 0 { alike_on(a[..a.size - 1], b[..b.size - 1], day) }
+}
+
+proof fn alike_in_order(a: [Cited], b: [Cited], until: Int) {
+  require are_alike(a, b)
+  decreases until - day_order.first_day + 1
+  claim are_alike(in_date_order(a, until), in_date_order(b, until))
+
+  if until >= day_order.first_day {
+    alike_in_order(a, b, until - 1)
+    alike_on(a, b, until)
+  }
+}
+
+proof fn alike_fit(a: [Cited], b: [Cited]) {
+  require are_alike(a, b)
+  claim all_fit(a) == all_fit(b) and meaning.left_by(a) == meaning.left_by(b)
+
+  if a.size > 0 { alike_fit(a[..a.size - 1], b[..b.size - 1]) }
 }
