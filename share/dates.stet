@@ -5,6 +5,11 @@ import time { Date }
 pub type StartDate = Date where 1900 <= it.year <= 2199, "Choose a date from 1900 to 2199."
 
 // Japan is nine hours ahead of UTC all year.
-pub fn day_in_tokyo(moment: Moment) -> Date { time.date(moment + 9h) }
+pub fn day_in_tokyo(moment: Moment) -> Date {
+  spec days = (moment.ms() + 9 * 3_600_000).floor_div(86_400_000)
+  claim if 0 <= moment.ms() and days <= 2_932_896 { result.day_number() == days }  // 1970 to 9999
+
+  time.date(moment + 9h)
+}
 
 pub fn written(day: Date) -> Text { "{day.day} {time.month_names[day.month - 1]} {day.year}" }

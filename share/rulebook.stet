@@ -18,6 +18,8 @@ pub type Mismatch =
   | too_long
 
 pub fn Section.words_in(self, part: Part) -> Str {
+  claim result == if part == :heading { @heading } else { @text }
+
   match part {
     :text => @text
     :heading => @heading

@@ -2,12 +2,15 @@
 // was published a moment before.
 import calls { Seen }
 import server/backend { Tx }
+import ../share/dates { day_in_tokyo }
 import ./access
 import ./drafts { Version }
+import ./meaning { is_sound }
 import ./objections
 import ./proofs/decisions
 import ./proofs/rows
 import ./records { Draft, Published, Reason }
+import ./roles { Role }
 import ./state { State, stamp }
 
 export mutation open_rulebook(edit db: State, edit tx: Tx) {
@@ -18,7 +21,29 @@ export mutation open_rulebook(edit db: State, edit tx: Tx) {
 
 // Returns the amendment's number.
 export mutation publish(edit db: State, edit tx: Tx, seen: Seen<Version>) -> Int {
-  claim if succeeds and (old db).is_valid() { db.is_valid() }
+  spec before = old db
+  spec found = before.draft_under(seen.value.id)
+  claim if succeeds and before.is_valid() { db.is_valid() }
+
+  // It's refused for these reasons, and for no other.
+  claim if before.is_valid() {
+    succeeds
+      == ((old tx).role == Role.legal_officer.rank()
+        and found is some(draft)
+        and draft.stage == :submitted
+        and draft.revision == seen.value.revision
+        and (not before.is_open or draft.details.starts_on > day_in_tokyo((old tx).now))
+        and is_sound(before.listed() + [draft.amendment()]))
+  }
+
+  claim if succeeds {
+    found is some(draft)
+      and db.published.row(result) is some(row)
+      and row.details == draft.details
+      and row.instructions == draft.instructions()
+      and db.published.differs_only_at(before.published, result)
+      and result == before.published.size() + 1
+  }
 
   draft = submitted(db, tx, seen)
   if objections.to_publishing(db, tx.now, draft.amendment()) is some(objection) {
@@ -38,9 +63,9 @@ export mutation publish(edit db: State, edit tx: Tx, seen: Seen<Version>) -> Int
   spec added = row
   db.drafts.remove(seen.value.id)
   db.published.insert(number, row)
-  proof if (old db).is_valid() {
-    rows.publishing(old db, db, added)
-    decisions.names_make_no_difference((old db).listed(), checked, added.amendment())
+  proof if before.is_valid() {
+    rows.publishing(before, db, added)
+    decisions.names_make_no_difference(before.listed(), checked, added.amendment())
   }
 
   number

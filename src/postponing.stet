@@ -2,14 +2,16 @@
 import calls { Seen }
 import time { Date }
 import server/backend { Now, Tx, User }
-import ../share/dates { StartDate }
+import ../share/dates { StartDate, day_in_tokyo }
 import ./access
 import ./conflicts { Fault }
 import ./deciding
 import ./drafts { Version }
+import ./meaning { is_sound, with_new_date }
 import ./objections
 import ./proofs/rows
 import ./records { Postponement, Reason }
+import ./roles { Role }
 import ./state { State, stamp }
 
 // When a published amendment starts, as the officer saw it.
@@ -32,7 +34,27 @@ export mutation postpone(
   to: StartDate,
   reason: Reason,
 ) {
-  claim if succeeds and (old db).is_valid() { db.is_valid() }
+  spec before = old db
+  spec found = before.published.row(seen.value.number)
+  claim if succeeds and before.is_valid() { db.is_valid() }
+
+  // It's refused for these reasons, and for no other.
+  claim if before.is_valid() {
+    succeeds
+      == ((old tx).role == Role.legal_officer.rank()
+        and found is some(row)
+        and row.details.starts_on == seen.value.starts_on
+        and to > row.details.starts_on
+        and (not before.is_open or row.details.starts_on > day_in_tokyo((old tx).now))
+        and is_sound(with_new_date(before.listed(), row.citation(), to)))
+  }
+
+  claim if succeeds {
+    db.published.row(seen.value.number) is some(row)
+      and row.details.starts_on == to
+      and row.postponements.last()?.reason == reason
+      and db.published.differs_only_at(before.published, seen.value.number)
+  }
 
   access.permit(tx.role, :decide)
   number = seen.value.number
@@ -49,7 +71,7 @@ export mutation postpone(
   row.postponements.push(Postponement { from, to, reason, stamp: stamp(tx) })
   spec moved = row
   db.published.put(number, row)
-  proof if (old db).is_valid() { rows.postponing(old db, db, was, moved) }
+  proof if before.is_valid() { rows.postponing(before, db, was, moved) }
 }
 
 // A draft can't break anything until it's published, so any later date will do.

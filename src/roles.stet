@@ -16,6 +16,9 @@ pub table Role.rank(self) -> Int {
   :admin         => 5
 }
 
+// The rules tell roles apart by their ranks.
+claim every a: Role, b: Role { a == b or a.rank() != b.rank() }
+
 pub fn with_rank(rank: Int) -> Role {
   Role.all.first_where(role => role.rank() == rank) else :architect
 }

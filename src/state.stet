@@ -70,6 +70,8 @@ fn opened(stored: Private<Draft>?) -> Draft? {
   row.read(read_as(row.owner)) else never
 }
 
+pub spec fn State.draft_under(self, id: Str) -> Draft? { opened(@drafts.row(id)) }
+
 pub fn stamp(tx: saved_state.Tx) -> Stamp { Stamp { user_id: tx.user_id, at: tx.now } }
 
 pub fn State.save_draft(edit self, tx: saved_state.Tx, take draft: Draft, event: Event) {
