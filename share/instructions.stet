@@ -35,8 +35,17 @@ pub data Instruction { section: SectionNumber, change: Change }
 
 // Returns each section's number once, in the order of the book.
 pub fn sections_named(instructions: [Instruction]) -> List<Text> {
+  claim every number: Text {
+    result.count_of(number) == if instructions.any(it => it.section == number) { 1 } else { 0 }
+  }
+
   var numbers = List<Text>()
-  for instruction in instructions {
+  for at, instruction in instructions {
+    invariant every number: Text {
+      numbers.count_of(number)
+        == if instructions[..at].any(it => it.section == number) { 1 } else { 0 }
+    }
+
     if not numbers.has(instruction.section) { numbers.push(instruction.section) }
   }
 

@@ -182,6 +182,10 @@ pub fn Rulebook.new() -> Rulebook { Rulebook {} }
 pub fn Rulebook.section(self, number: Str) -> Section? { @sections.get(number) }
 
 pub fn Rulebook.numbers(self) -> List<Text> {
+  claim every number: Text {
+    result.count_of(number) == if @sections.has(number) { 1 } else { 0 }
+  }
+
   @sections.keys().sorted_by(number => place_in_book(number))
 }
 

@@ -34,6 +34,8 @@ pub fn published(db: State, rank: Int) -> List<Published> {
 }
 
 pub fn amendments(db: State, rank: Int) -> List<Amendment> {
+  claim identical(result, db.listed_for(rank))
+
   published(db, rank).map(row => row.amendment())
 }
 

@@ -5,7 +5,7 @@ import server/backend { Tx }
 import ../share/dates { day_in_tokyo }
 import ./access
 import ./drafts { Version }
-import ./meaning { is_sound }
+import ./meaning { agree_until, is_sound }
 import ./objections
 import ./proofs/decisions
 import ./proofs/rows
@@ -24,6 +24,10 @@ export mutation publish(edit db: State, edit tx: Tx, seen: Seen<Version>) -> Int
   spec before = old db
   spec found = before.draft_under(seen.value.id)
   claim if succeeds and before.is_valid() { db.is_valid() }
+
+  claim if succeeds and before.is_valid() and before.is_open {
+    agree_until(db.listed(), before.listed(), day_in_tokyo((old tx).now))
+  }
 
   // It's refused for these reasons, and for no other.
   claim if before.is_valid() {
@@ -66,6 +70,7 @@ export mutation publish(edit db: State, edit tx: Tx, seen: Seen<Version>) -> Int
   proof if before.is_valid() {
     rows.publishing(before, db, added)
     decisions.names_make_no_difference(before.listed(), checked, added.amendment())
+    decisions.publishing_keeps_the_past(before.listed(), added.amendment(), day_in_tokyo(tx.now))
   }
 
   number

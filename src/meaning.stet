@@ -56,6 +56,24 @@ pub spec fn section_on(amendments: [Amendment], number: Str, day: Date) -> Secti
   left_by(history(started_by(amendments, day), number))
 }
 
+pub spec fn citing(amendments: [Amendment], number: Str) -> [Citation] {
+  amendments
+    .filter(amendment => amendment.instructions.any(it => it.section == number))
+    .map(amendment => amendment.citation)
+}
+
+// The amendments that have shaped a section by a day, in the order that they applied.
+pub spec fn shapers_on(amendments: [Amendment], number: Str, day: Date) -> [Citation] {
+  by_day(citing(started_by(amendments, day), number), it => it.starts_on.day_number(), last_day)
+}
+
+// Whether the same amendments are in force, in the same order, on every day up to `last`.
+pub spec fn agree_until(a: [Amendment], b: [Amendment], last: Date) -> Bool {
+  every day: Date {
+    if day <= last { identical(started_by(a, day), started_by(b, day)) }
+  }
+}
+
 // Whether a citation stands for this one of the amendments, and no other.
 pub spec fn is_one_of(amendment: Amendment, amendments: [Amendment]) -> Bool {
   every other in amendments {

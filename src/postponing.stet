@@ -7,8 +7,9 @@ import ./access
 import ./conflicts { Fault }
 import ./deciding
 import ./drafts { Version }
-import ./meaning { is_sound, with_new_date }
+import ./meaning { agree_until, is_sound, with_new_date }
 import ./objections
+import ./proofs/decisions
 import ./proofs/rows
 import ./records { Postponement, Reason }
 import ./roles { Role }
@@ -37,6 +38,10 @@ export mutation postpone(
   spec before = old db
   spec found = before.published.row(seen.value.number)
   claim if succeeds and before.is_valid() { db.is_valid() }
+
+  claim if succeeds and before.is_valid() and before.is_open {
+    agree_until(db.listed(), before.listed(), day_in_tokyo((old tx).now))
+  }
 
   // It's refused for these reasons, and for no other.
   claim if before.is_valid() {
@@ -71,7 +76,12 @@ export mutation postpone(
   row.postponements.push(Postponement { from, to, reason, stamp: stamp(tx) })
   spec moved = row
   db.published.put(number, row)
-  proof if before.is_valid() { rows.postponing(before, db, was, moved) }
+  proof if before.is_valid() {
+    rows.postponing(before, db, was, moved)
+    if db.is_open {
+      decisions.postponing_keeps_the_past(before.listed(), was.citation(), to, day_in_tokyo(tx.now))
+    }
+  }
 }
 
 // A draft can't break anything until it's published, so any later date will do.

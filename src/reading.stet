@@ -5,6 +5,9 @@ import ../share/dates { day_in_tokyo }
 import ../share/instructions { sections_named }
 import ../share/rulebook { Section }
 import ./access
+import ./day_order { by_day, last_day }
+import ./meaning { agree_until, citing, section_on, shapers_on }
+import ./proofs/citations as citation_lemmas
 import ./state { State }
 import ./timeline { Amendment, Citation }
 
@@ -20,8 +23,24 @@ pub data Edition { day: Date, today: Date, entries: List<Entry>, amendments: Lis
 
 export query is_open(_: User, db: State) -> Bool { db.is_open }
 
+// Whether these are the sections that exist on a day, each as it reads then and with what shaped
+// it.
+pub spec fn are_entries_on(entries: [Entry], amendments: [Amendment], day: Date) -> Bool {
+  (every entry in entries {
+    entry.section == section_on(amendments, entry.number, day)
+      and identical(entry.shaped_by, shapers_on(amendments, entry.number, day))
+  })
+    and every number: Text {
+      entries.map(entry => entry.number).count_of(number)
+        == if section_on(amendments, number, day) is none { 0 } else { 1 }
+    }
+}
+
 // With no date, this is today's.
 export query edition(user: User, db: State, now: Now, date: Date?) -> Edition {
+  claim succeeds and result.day == (date else day_in_tokyo(now))
+  claim succeeds and are_entries_on(result.entries, db.listed_for(user.role), result.day)
+
   today = day_in_tokyo(now)
   day = date else today
   amendments = access.amendments(db, user.role)
@@ -29,10 +48,49 @@ export query edition(user: User, db: State, now: Now, date: Date?) -> Edition {
   Edition { day, today, entries: entries_on(amendments, day), amendments: citations }
 }
 
+// What an architect has read for a day is what they'll read for it later. `State.rules` has the
+// `require` for every change to an open rulebook, up to the day of that change. The two states can
+// be swapped, so no section appears either.
+pub proof fn a_past_edition_stays_the_same(
+  user: User,
+  a: State,
+  b: State,
+  now: Now,
+  later: Now,
+  day: Date,
+  last: Date,
+) {
+  require a.is_open, b.is_open, agree_until(a.listed(), b.listed(), last), day <= last
+  claim if edition(user, a, now, day) returns first
+      and edition(user, b, later, day) returns second {
+    every was in first.entries {
+      any entry in second.entries {
+        entry.number == was.number
+          and entry.section == was.section
+          and entry.shaped_by == was.shaped_by
+      }
+    }
+  }
+}
+
 pub fn entries_on(amendments: [Amendment], day: Date) -> List<Entry> {
+  claim are_entries_on(result, amendments, day)
+
   book = timeline.wording_on(amendments, day)
   citations = citations_by_section(amendments)
-  book.numbers().map(number => {
+  prove every number: Text {
+    if citations.get(number) is some(cited) {
+      identical(
+        cited.filter(citation => citation.starts_on <= day),
+        shapers_on(amendments, number, day),
+      )
+    }
+  } by {
+    citation_lemmas.shapers_come_first(amendments, number, day)
+  }
+
+  numbers = book.numbers()
+  entries = numbers.map(number => {
     cited = citations.get(number) else panic("an amendment inserted it")
     Entry {
       number,
@@ -41,16 +99,60 @@ pub fn entries_on(amendments: [Amendment], day: Date) -> List<Entry> {
       next_change: cited.first_where(citation => citation.starts_on > day),
     }
   })
+
+  prove identical(entries.map(entry => entry.number), numbers)
+  entries
 }
 
 fn citations_by_section(amendments: [Amendment]) -> Map<Text, List<Citation>> {
+  claim every number: Text {
+    if result.get(number) is some(cited) {
+      identical(
+        cited,
+        by_day(citing(amendments, number), it => it.starts_on.day_number(), last_day),
+      )
+    }
+  }
+
   var citations = Map<Text, List<Citation>>()
-  for amendment in amendments {
-    for number in sections_named(amendment.instructions) {
+  for at, amendment in amendments {
+    invariant every number: Text {
+      identical(citations.get(number) else [], citing(amendments[..at], number))
+    }
+
+    named = sections_named(amendment.instructions)
+    for done, number in named {
+      invariant every other: Text {
+        identical(
+          citations.get(other) else [],
+          citing(amendments[..at], other)
+            + if named[..done].count_of(other) > 0 { [amendment.citation] } else { [] },
+        )
+      }
+
+      prove named[..done].count_of(number) == 0
       citations.get_or_insert(number, []).push(amendment.citation)
     }
   }
 
-  for _, edit cited in citations { cited.sort_by(citation => citation.starts_on) }
+  for _number, edit cited in citations {
+    invariant every number: Text {
+      if citations.get(number) is some(listed) {
+        identical(
+          listed,
+          if _rest.has(number) {
+            citing(amendments, number)
+          } else {
+            by_day(citing(amendments, number), it => it.starts_on.day_number(), last_day)
+          },
+        )
+      }
+    }
+
+    spec unsorted = cited
+    cited.sort_by(citation => citation.starts_on)
+    proof citation_lemmas.sorting(cited, unsorted)
+  }
+
   citations
 }

@@ -6,7 +6,7 @@ import server/private_rows { Private, read_as }
 import server/saved_state
 import server/store
 import ../share/dates { day_in_tokyo }
-import ./meaning { is_sound }
+import ./meaning { agree_until, is_sound }
 import ./day_order
 import ./proofs/decisions
 import ./row_rules
@@ -33,6 +33,12 @@ pub State is store.Tables
 // What's published, in the order of its numbers.
 pub spec fn State.listed(self) -> [Amendment] {
   @published.entries().map(((_, row)) => row.amendment())
+}
+
+// The part of that which someone of this rank may read.
+pub spec fn State.listed_for(self, rank: Int) -> [Amendment] {
+  is_at_desk = rank == Role.drafter.rank() or rank == Role.legal_officer.rank()
+  if @is_open or is_at_desk { @listed() } else { [] }
 }
 
 pub spec fn State.is_numbered(self) -> Bool {
@@ -183,9 +189,13 @@ pub State is saved_state.Stored {
     kept_past = tx.keeps_rule("an open rulebook's past never changes", past_is_fixed)
     proved require kept_past
 
-    // No mutation breaks a published amendment, so none ever trips over `invariants`.
+    // No mutation breaks a published amendment, so none ever trips over `invariants`. And none
+    // changes what's in force on a day that has begun, which is all that `reading.edition` goes by.
     if not tx.skips_proof {
       proved require if before.is_valid() { after.is_valid() }
+      proved require if before.is_valid() and before.is_open {
+        agree_until(after.listed(), before.listed(), today)
+      }
     }
   }
 

@@ -156,29 +156,3 @@ pub fn wording_on(published: [Amendment], day: Date) -> Rulebook {
     panic("State's invariants say that they all apply")
   }
 }
-
-// ## The past
-// State's rules only let an amendment be published or postponed for days that are still to come.
-// These show that this leaves every other day's wording as it was.
-
-pub proof fn publishing_keeps_earlier_days(
-  before: [Amendment],
-  after: [Amendment],
-  added: Amendment,
-  day: Date,
-) {
-  require identical(after, before + [added]) and day < added.citation.starts_on
-  claim identical(in_force_on(after, day), in_force_on(before, day))
-}
-
-pub proof fn postponing_keeps_earlier_days(
-  before: [Amendment],
-  after: [Amendment],
-  at: Int,
-  moved: Amendment,
-  day: Date,
-) {
-  require 0 <= at < before.size and identical(after, before[..at] + [moved] + before[at + 1..])
-  require day < before[at].citation.starts_on and day < moved.citation.starts_on
-  claim identical(in_force_on(after, day), in_force_on(before, day))
-}

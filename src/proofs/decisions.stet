@@ -3,8 +3,8 @@
 import time { Date }
 import ../day_order { last_day }
 import ../meaning {
-  Cited, all_fit, changes_by, changes_to, history, in_date_order, is_one_of, is_sound, redated,
-  with_new_date,
+  Cited, agree_until, started_by, all_fit, changes_by, changes_to, history, in_date_order,
+  is_one_of, is_sound, redated, with_new_date,
 }
 import ../timeline { Amendment, Citation, Step }
 import ./steps { changes_in, fit_by_date }
@@ -234,4 +234,32 @@ proof fn alike_fit(a: [Cited], b: [Cited]) {
   claim all_fit(a) == all_fit(b) and meaning.left_by(a) == meaning.left_by(b)
 
   if a.size > 0 { alike_fit(a[..a.size - 1], b[..b.size - 1]) }
+}
+
+pub proof fn publishing_keeps_the_past(published: [Amendment], added: Amendment, today: Date) {
+  claim if today < added.citation.starts_on { agree_until(published + [added], published, today) }
+}
+
+pub proof fn postponing_keeps_the_past(
+  published: [Amendment],
+  moved: Citation,
+  to: Date,
+  today: Date,
+) {
+  require today < moved.starts_on, today < to
+  claim agree_until(with_new_date(published, moved, to), published, today)
+
+  prove every day: Date {
+    if day <= today {
+      identical(started_by(with_new_date(published, moved, to), day), started_by(published, day))
+    }
+  } by {
+    postponing_keeps_a_day(published, moved, to, day)
+  }
+}
+
+proof fn postponing_keeps_a_day(published: [Amendment], moved: Citation, to: Date, day: Date) {
+  claim if day < moved.starts_on and day < to {
+    identical(started_by(with_new_date(published, moved, to), day), started_by(published, day))
+  }
 }
