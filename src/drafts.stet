@@ -4,7 +4,7 @@ import time { Date }
 import server/backend { Now, User }
 import ./rivals { Relations }
 import ../share/rulebook { Section }
-import ./timeline
+import ./timeline { Amendment }
 import ../share/instructions { sections_named }
 import ./access
 import ./conflicts { Effect, Fault }
@@ -98,7 +98,11 @@ export query wording_before(
   item_id: Text?,
 ) -> List<NumberedSection> {
   draft = access.draft(db, user.role, id, :read_drafts)
-  var book = timeline.wording_on(access.amendments(db, user.role), draft.details.starts_on)
+  sections_before(access.amendments(db, user.role), draft, item_id)
+}
+
+fn sections_before(published: [Amendment], draft: Draft, item_id: Text?) -> List<NumberedSection> {
+  var book = timeline.wording_on(published, draft.details.starts_on)
   for item in draft.items {
     if item.id == item_id { break }
     book.apply(item.instruction) catch _ {}  // The draft's own screen reports its mismatches.

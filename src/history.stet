@@ -8,14 +8,18 @@ import ./access
 import ./conflicts
 import ./reading
 import ./state { State }
-import ./timeline { Citation }
+import ./timeline { Amendment, Citation }
 
 // All that one amendment did to a section.
 pub data Revision { source: Citation, before: Section?, after: Section, is_current: Bool = false }
 
 // The oldest comes first.
 export query of_section(user: User, db: State, now: Now, number: Text) -> List<Revision> {
-  steps = conflicts.steps_in(access.amendments(db, user.role), Set.of([number]))
+  revisions_of(access.amendments(db, user.role), number, day_in_tokyo(now))
+}
+
+pub fn revisions_of(amendments: [Amendment], number: Text, today: Date) -> List<Revision> {
+  steps = conflicts.steps_in(amendments, Set.of([number]))
   var revisions = List<Revision>()
   for effect in conflicts.effects(steps) {
     after = effect.after else panic("every published instruction applies")
@@ -27,7 +31,7 @@ export query of_section(user: User, db: State, now: Now, number: Text) -> List<R
   }
 
   if revisions.is_empty() { fail calls.not_found("There is no such section.") }
-  current = revisions.find_last_where(revision => revision.source.starts_on <= day_in_tokyo(now))
+  current = revisions.find_last_where(revision => revision.source.starts_on <= today)
   if current is some(at) { revisions[at].is_current = true }
   revisions
 }
