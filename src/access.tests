@@ -5,12 +5,14 @@ import server/two_worlds
 import ../share/dates { date }
 import ./deciding
 import ./postponing { Schedule }
-import ../share/instructions { inserting, repealing }
-import ./ward { Ward, details, empty_ward }
+import ../share/instructions { inserting, repealing, replacing }
+import ./ward { Ward, details, empty_ward, ward_with_rules }
 import ./account { joined, signed_in }
 import ./main { play }
 import ./people { invited }
+import ./amendments
 import ./drafting
+import ./drafts { Version }
 
 // This fails if a user can see or change what's another's, or use what isn't for their role. It
 // finds each export by itself.
@@ -50,6 +52,64 @@ test "nobody outside the desk can tell that there's a draft" with scenarios {
       () => ward.drafter.post_call(Server.drafting.start(details("Towers", "2027-04-01"))),
     )
   })
+}
+
+test "a draft that would change the open rulebook leaves no trace in it" with scenarios {
+  set_time_limit(5m)
+  two_worlds.run(play, worlds => {
+    ward = ward_with_rules()
+    ward.publish("Larger signs", "2027-07-01", [replacing("3", "2 m²", "3 m²")])
+    page = worlds.secretly(
+      owner: ward.drafter,
+      outsiders: [copy ward.architect, signed_in("admin"), anonymous()],
+      () => {
+        seen = ward.submit("Towers", "2027-04-01", [
+          replacing("2", "10 m", "90 m", times: 2),
+          repealing("3"),
+          inserting("4", "Towers", "Tall."),
+        ])
+
+        ward.officer.send(Server.postponing.postpone_draft(seen, date("2027-05-01"), "Not ready."))
+        ward.drafter.post_call(Server.drafts.one(seen.value.id))
+      },
+    )
+
+    version = Version { id: page.text_at("version.id"), revision: page.int_at("version.revision") }
+    try_to_change(ward, version, page.text_at("checked.1.item.id"))
+
+    // What's published afterward gets the same number and the same record.
+    ward.publish("Roofs", "2027-06-01", [inserting("4", "Roofs", "Green.")])
+  })
+}
+
+test "nobody outside the desk can tell what's published, until the rulebook is open"
+    with scenarios {
+  set_time_limit(5m)
+  two_worlds.run(play, worlds => {
+    ward = empty_ward()
+    _ = worlds.secretly(
+      owner: ward.drafter,
+      outsiders: [copy ward.architect, signed_in("admin"), anonymous()],
+      () => {
+        ward.publish("Building Rules", "1983-04-01", [inserting("1", "Signs", "No signs.")])
+        ward.publish("Some signs", "2027-04-01", [replacing("1", "No", "Few")])
+        schedule = Seen.of(Schedule { number: 2, starts_on: date("2027-04-01") })
+        ward.officer.send(Server.postponing.postpone(schedule, date("2027-05-01"), "Not ready."))
+        ward.drafter.post_call(Server.amendments.one(2))
+      },
+    )
+
+    try_to_change(ward, Version { id: "none", revision: 1 }, "none")
+  })
+}
+
+// These are the writes whose arguments two_worlds can't make up.
+fn try_to_change(ward: Ward, version: Version, item_id: Str) {
+  change = Edit.of(repealing("3"), repealing("1"))
+  for outsider in [copy ward.architect, signed_in("admin"), anonymous()] {
+    _ = outsider.post_call(Server.drafting.change_instruction(version.id, item_id, change))
+    _ = outsider.post_call(Server.drafting.take_back(Seen.of(version)))
+  }
 }
 
 // This is called for each of two users, on one server. If the test can't make an export work, it
