@@ -43,66 +43,3 @@ test "an amendment that starts too early is told what it needs, and a slip is no
     numbered(3, "2027-04-01", [replacing("3", "Green", "Flat"), replacing("1", "11 m", "9 m")]),
   ]) == ["No. 3/1 comes before No. 2", "No. 3/2 is just wrong"]
 }
-
-// ## Against a plain model
-// Its sections hold one letter each, and it finds a day's wording by living through every day.
-
-type Small = Int where 1 <= it <= 3
-type Letter = x | y
-type Move = insert(Letter) | swap(from: Letter, to: Letter) | repeal
-data Proposal { day: Small, section: Small, move: Move }
-
-fn modeled(proposals: [Proposal], last_day: Int) -> List<Text>? {
-  var sections: List<Text> = ["unused", "unused", "unused"]
-  for day in 1..=last_day {
-    for proposal in proposals.filter(it => it.day == day) {
-      now = sections[proposal.section - 1]
-      next: Text = match proposal.move {
-        :insert(letter) if now == "unused" => letter.name
-        :swap(from, to) if now == from.name => to.name
-        :repeal if now == "x" or now == "y" => "repealed"
-        else => return none
-      }
-
-      sections[proposal.section - 1] = next
-    }
-  }
-
-  sections
-}
-
-fn Proposal.amendment(self, number: Int) -> Amendment {
-  section: Text = "{@section}"
-  instruction: Instruction = match @move {
-    :insert(letter) => inserting(section, "Heading", letter.name)
-    :swap(from, to) => replacing(section, from.name, to.name)
-    :repeal => repealing(section)
-  }
-
-  numbered(number, "2027-04-0{@day}", [instruction])
-}
-
-test "the same amendments are refused as in the model, and each day reads the same" (
-  proposals: List<Proposal>,
-) {
-  var accepted = List<Proposal>(), published = List<Amendment>()
-  for proposal in proposals {
-    draft = proposal.amendment(published.size + 1)
-    fits = modeled(accepted + [proposal], 3) is not none
-    expect faults_if_published(published, draft).is_empty() == fits
-    expect timeline.all_apply(published + [draft]) == fits
-    if not fits { continue }
-    accepted.push(proposal)
-    published.push(draft)
-  }
-
-  for day in 1..=3 {
-    book = timeline.wording_on(published, date("2027-04-0{day}"))
-    wording = List.filled_by(3, index => match book.section("{index + 1}") {
-      none => Text("unused")
-      some(section) => if section.is_repealed { "repealed" } else { section.text }
-    })
-
-    expect modeled(accepted, day) == wording
-  }
-}

@@ -1,0 +1,261 @@
+// Runs drawn decisions through the real mutations, rules and queries, beside a plain model. The
+// model's sections hold one letter each, and it finds a day's wording by living through every day.
+import calls { Seen }
+import time { Date }
+import server/backend { Tx }
+import server/saved_state
+import ../share/dates { date }
+import ../share/instructions { Instruction, inserting, repealing, replacing }
+import ../share/rulebook { Section }
+import ./access
+import ./conflicts
+import ./deciding
+import ./drafting
+import ./drafts { Version }
+import ./history
+import ./postponing { Schedule }
+import ./reading
+import ./records { Draft }
+import ./roles { Role }
+import ./state { State }
+import ./timeline { Citation }
+import ./ward { details }
+
+const last_day = 4
+
+type Day = Int where 1 <= it <= last_day
+type Number = Int where 1 <= it <= 3
+type Letter = x | y
+type Move = insert(Letter) | swap(from: Letter, to: Letter) | repeal
+data Order { section: Number, move: Move }
+
+type Action =
+  | publish(day: Day, order: Order)
+  | publish_several(day: Day, first: Order, second: Order, third: Order?)
+  | postpone(which: u8, to: Day)
+  | open
+  | next_day
+
+type Actions = List<Action> where it.size <= 30
+
+// ## The model
+
+// Its number is its place among those that were accepted, from 1.
+data Proposal { day: Int, orders: List<Order> }
+
+data Model { accepted: List<Proposal> = [], today: Int = 0, is_open: Bool = false }
+
+// A section, with each amendment that shaped it and the word that it left.
+data Page { word: Text = "unused", shaped_by: List<(Int, Text)> = [] }
+
+// Returns none if an order doesn't apply.
+fn lived_through(proposals: [Proposal], until: Int) -> List<Page>? {
+  var pages = List.filled(3, Page {})
+  for day in 1..=until {
+    for at, proposal in proposals {
+      if proposal.day != day { continue }
+      for order in proposal.orders {
+        edit page = pages[order.section - 1]
+        page.word = match order.move {
+          :insert(letter) if page.word == "unused" => letter.name
+          :swap(from, to) if page.word == from.name => to.name
+          :repeal if page.word == "x" or page.word == "y" => "repealed"
+          else => return none
+        }
+
+        page.shaped_by.retain(((number, _)) => number != at + 1)
+        page.shaped_by.push((at + 1, page.word))
+      }
+    }
+  }
+
+  pages
+}
+
+fn Model.pages_on(self, day: Int) -> List<Page> {
+  lived_through(@accepted, day) else panic("the model accepted them")
+}
+
+// Accepts these in place of what's published, unless that breaks one or touches a day that's fixed.
+fn Model.accept(edit self, take proposals: List<Proposal>, first_changed: Int) -> Bool {
+  if @is_open and first_changed <= @today { return false }
+  if lived_through(proposals, last_day) is none { return false }
+  @accepted = proposals
+  true
+}
+
+// ## The real thing
+
+// Day 0 is the last of March.
+fn real_date(day: Int) -> Date {
+  date("2027-03-31").plus_days(day) else panic("it's in April")
+}
+
+// The last minute of that day in Tokyo.
+fn real_time(day: Int) -> Moment { real_date(day).start_of_day() + 14h + 59m }
+
+fn Order.instruction(self) -> Instruction {
+  section: Text = "{@section}"
+  match @move {
+    :insert(letter) => inserting(section, "Heading", letter.name)
+    :swap(from, to) => replacing(section, from.name, to.name)
+    :repeal => repealing(section)
+  }
+}
+
+// Does what the server does with a mutation, and returns false if it's refused.
+fn saves<E>(
+  edit db: State,
+  role: Role,
+  today: Int,
+  change: fn(edit State, edit Tx) fails E,
+) -> Bool {
+  var after = copy db
+  var tx = saved_state.fake_tx("ann", real_time(today), role.rank())
+  change(edit after, edit tx) catch _ { return false }
+  saved_state.run_rules(db, after, edit tx)
+  expect tx.broken_rule is none
+  db = after
+  true
+}
+
+fn version_of(db: State, id: Str) -> Seen<Version> {
+  Seen.of(Version(access.draft(db, Role.drafter.rank(), id, :read_drafts)))
+}
+
+fn publish(edit db: State, edit model: Model, day: Int, orders: List<Order>) {
+  // A fake Tx has no count of the ids that it has given, so its own could repeat.
+  id: Text = "draft {db.drafts.size() + db.published.size()}"
+  expect saves(edit db, :drafter, model.today, (edit state, edit tx) => {
+    state.save_draft(tx, Draft { id, details: details("Drawn", "{real_date(day)}") }, :started)
+    drafting.add_instructions(edit state, edit tx, id, orders.map(order => order.instruction()))
+    seen = version_of(state, id)
+    drafting.submit(edit state, edit tx, seen)
+  })
+
+  proposals = model.accepted + [Proposal { day, orders }]
+  fits = lived_through(proposals, last_day) is not none
+  draft = access.draft(db, Role.drafter.rank(), id, :read_drafts).amendment()
+  expect conflicts.faults_if_published(db.amendments(), draft).is_empty() == fits
+  expect timeline.all_apply(db.amendments() + [draft]) == fits
+
+  seen = version_of(db, id)
+  is_saved = saves(edit db, :legal_officer, model.today, (edit state, edit tx) => {
+    _ = deciding.publish(edit state, edit tx, seen)
+  })
+
+  expect is_saved == model.accept(proposals, day)
+}
+
+fn postpone(edit db: State, edit model: Model, at: Int, to: Int) {
+  var proposals = copy model.accepted
+  from = replace(edit proposals[at].day, to)
+  seen = Seen.of(Schedule { number: at + 1, starts_on: real_date(from) })
+  is_saved = saves(edit db, :legal_officer, model.today, (edit state, edit tx) => {
+    postponing.postpone(edit state, edit tx, seen, real_date(to), "Not ready.")
+  })
+
+  expect is_saved == (to > from and model.accept(proposals, from))
+}
+
+// ## Comparing them
+
+fn word_of(section: Section?) -> Text {
+  found = section else return "unused"
+  if found.is_repealed { "repealed" } else { found.text }
+}
+
+fn number_of(citation: Citation) -> Int {
+  :published(number) = citation.reference else panic("an architect was shown a draft")
+  number
+}
+
+fn numbers(shaped_by: [(Int, Text)]) -> List<Int> { shaped_by.map(((number, _)) => number) }
+
+fn expect_same_editions(db: State, model: Model) {
+  (architect, now) = (backend.fake_user("aoi"), real_time(model.today))
+  in_the_end = model.pages_on(last_day)
+  for day in 0..=last_day {
+    pages = model.pages_on(day)
+    entries = reading.edition(architect, db, now, real_date(day)).entries
+    used = [0, 1, 2].filter(at => pages[at].word != "unused")
+    expect entries.map(entry => entry.number) == used.map(at => Text("{at + 1}"))
+    for row, at in used {
+      (entry, page) = (entries[row], pages[at])
+      expect word_of(entry.section) == page.word
+      expect entry.shaped_by.map(it => number_of(it)) == numbers(page.shaped_by)
+      expect entry.next_change.map(it => number_of(it))
+        == in_the_end[at].shaped_by.get(page.shaped_by.size)?.0
+    }
+  }
+}
+
+fn expect_same_histories(db: State, model: Model) {
+  (architect, now) = (backend.fake_user("aoi"), real_time(model.today))
+  (today, in_the_end) = (model.pages_on(model.today), model.pages_on(last_day))
+  to_come = history.compare(architect, db, now, none, none).differences
+  for at, page in in_the_end {
+    number: Text = "{at + 1}"
+    begun = today[at].shaped_by.size
+    difference = to_come.first_where(it => it.number == number)
+    expect (difference is none) == (today[at].word == page.word)
+    if difference is some(found) {
+      expect (word_of(found.before), word_of(found.after)) == (today[at].word, page.word)
+      expect found.made_by.map(it => number_of(it)) == numbers(page.shaped_by[begun..])
+    }
+
+    if page.word == "unused" { continue }
+    revisions = history.of_section(architect, db, now, number)
+    expect revisions.map(it => (number_of(it.source), word_of(it.after))) == page.shaped_by
+    for place, revision in revisions {
+      expect revision.is_current == (place + 1 == begun)
+      expect word_of(revision.before) == (page.shaped_by.get(place - 1)?.1 else "unused")
+    }
+  }
+}
+
+fn expect_agreement(actions: [Action]) {
+  var db = State {}, model = Model {}
+  publish(edit db, edit model, 1, [Order { section: 1, move: :insert(:x) }])
+  for action in actions {
+    match action {
+      :publish(day, order) => publish(edit db, edit model, day, [order])
+      :publish_several(day, first, second, third) => {
+        var orders: List<Order> = [first, second]
+        if third is some(order) { orders.push(order) }
+        publish(edit db, edit model, day, orders)
+      }
+      :postpone(which, to) => postpone(edit db, edit model, which % model.accepted.size, to)
+      :open => {
+        model.is_open = true
+        expect saves(edit db, :legal_officer, model.today, deciding.open_rulebook)
+      }
+      :next_day => model.today = min(model.today + 1, last_day)
+    }
+
+    // This is what architects would read if the rulebook were opened now.
+    opened = State { ..copy db, is_open: true }
+    expect_same_editions(opened, model)
+    expect_same_histories(opened, model)
+  }
+}
+
+test "the same decisions are refused as in the model, and each day reads the same" (
+  actions: Actions,
+) {
+  set_time_limit(120s)
+  expect_agreement(actions)
+}
+
+// Drawn runs seldom build this much on one section.
+test "a chain of amendments agrees with the model, whichever are postponed and to when" {
+  (to_y, to_x) =
+    (Order { section: 1, move: :swap(:x, :y) }, Order { section: 1, move: :swap(:y, :x) })
+  expect_agreement([
+    :publish(3, to_y),
+    :publish_several(2, to_y, Order { section: 2, move: :insert(:y) }, to_x),
+    :publish_several(3, to_x, Order { section: 2, move: :repeal }, none),
+    :postpone(each(0, 1, 2, 3), each(2, 3, 4)),
+    :postpone(each(0, 1, 2, 3), each(3, 4)),
+  ])
+}
