@@ -156,12 +156,7 @@ fn has_overlap(text: [u8], words: [u8]) -> Bool {
       }
     }
 
-    prove every at in start + 1..text.size + 1 {
-      appears_at(text, words, at) == appears_at(text[start + 1..], words, at - start - 1)
-    }
-
     gap = 1 + (text[start + 1..].find_bytes(words) else return false)
-    prove appears_at(text, words, start + gap)
     if gap < words.size { return true }
     start += gap
   }

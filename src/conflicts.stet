@@ -35,7 +35,6 @@ pub fn effects(take steps: List<Step>) -> List<Effect> {
   claim result.all(effect => effect.mismatch is none) == fit_by_date(old steps)
 
   ordered = timeline.in_order(steps)
-  prove all_steps_fit(ordered) == fit_by_date(old steps)
   var book = Rulebook(), found = List<Effect>()
   for at, step in ordered {
     invariant is_left_by(book, ordered[..at])

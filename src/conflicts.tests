@@ -1,4 +1,3 @@
-import ../share/dates { date }
 import ../share/instructions { Instruction, inserting, repealing, replacing }
 import ./timeline { numbered, original }
 

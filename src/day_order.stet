@@ -17,8 +17,6 @@ pub spec fn by_day<T: Exact>(items: [T], day_of: fn(T) -> Int, until: Int) -> [T
 
 pub proof fn numbers_keep_order(a: Date, b: Date) {
   claim (a < b) == (a.day_number() < b.day_number())
-
-  time.epoch_day_is_monotonic(a, b)
 }
 
 // A stable sort by day gives `by_day`, since a list has only one such order.
@@ -47,9 +45,7 @@ pub proof fn sorting_is_by_day<T: Exact>(
   ours = by_day(items, day_of, last_day)
   prove identical(places.map(i => nth(items, first, i)), items)
   follows_places(places, items, first, day_of, last_day)
-  prove identical(ours, sources.map(i => nth(items, first, i)))
   keeps_places_in_order(places, i => day_of(nth(items, first, i)), last_day)
-  has_only_its_items(places, i => day_of(nth(items, first, i)), last_day)
   prove every place in 0..items.size { sources.count_of(place) == 1 } by {
     has_each_item(places, i => day_of(nth(items, first, i)), last_day, place)
   }

@@ -122,7 +122,6 @@ fn replayed(amendments: [Amendment]) -> Rulebook {
   }
 
   steps = in_order(all_steps(amendments))
-  prove all_steps_fit(steps) == is_sound(amendments)
   var book = Rulebook()
   for at, step in steps {
     invariant all_steps_fit(steps[..at]) and is_left_by(book, steps[..at])

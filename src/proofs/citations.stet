@@ -9,14 +9,6 @@ pub proof fn sorting(sorted: [Citation], cited: [Citation]) {
   require keeps_ties(sorted, cited, (a, b) => a.starts_on < b.starts_on)
   claim identical(sorted, by_day(cited, it => it.starts_on.day_number(), last_day))
 
-  prove every a in cited {
-    every b in cited {
-      (a.starts_on < b.starts_on) == (a.starts_on.day_number() < b.starts_on.day_number())
-    }
-  } by {
-    day_order.numbers_keep_order(a.starts_on, b.starts_on)
-  }
-
   day_order.sorting_is_by_day(
     sorted,
     cited,

@@ -24,7 +24,6 @@ pub proof fn a_repeal_is_final(amendments: [Amendment], number: Str, day: Date, 
   require day <= later, section_on(amendments, number, day)?.is_repealed == true
   claim section_on(amendments, number, later) == section_on(amendments, number, day)
 
-  day_order.numbers_keep_order(later, day)
   history_until(amendments, number, day)
   history_until(amendments, number, later)
   history_only_grows(changes_to(amendments, number), day.day_number(), later.day_number())
@@ -102,16 +101,6 @@ proof fn changes_until(amendments: [Amendment], number: Str, day: Date) {
     (earlier, last) = (amendments[..amendments.size - 1], amendments[amendments.size - 1])
     changes_until(earlier, number, day)
     one_amendment_until(last, number, day)
-    prove identical(amendments, earlier + [last])
-    prove identical(
-      changes_to(amendments, number),
-      changes_to(earlier, number) + changes_by(last, number),
-    )
-    prove identical(
-      changes_to(started_by(amendments, day), number),
-      changes_to(started_by(earlier, day), number)
-        + if last.citation.starts_on <= day { changes_by(last, number) } else { [] },
-    )
   }
 }
 
@@ -121,9 +110,6 @@ proof fn one_amendment_until(amendment: Amendment, number: Str, day: Date) {
     changes.filter(cited => cited.source.starts_on.day_number() <= day.day_number()),
     if amendment.citation.starts_on <= day { changes } else { [] },
   )
-
-  day_order.numbers_keep_order(day, amendment.citation.starts_on)
-  prove every cited in changes { cited.source == amendment.citation }
 }
 
 proof fn one_day_until(changes: [Cited], day: Int, on: Int) {
@@ -139,18 +125,6 @@ proof fn one_day_until(changes: [Cited], day: Int, on: Int) {
   )
 }
 
-proof fn next_day(changes: [Cited], day: Int) {
-  claim identical(
-    in_date_order(changes, day),
-    if day < first_day {
-      []
-    } else {
-      in_date_order(changes, day - 1)
-        + changes.filter(cited => cited.source.starts_on.day_number() == day)
-    },
-  )
-}
-
 proof fn stopping_early(changes: [Cited], day: Int, until: Int) {
   decreases until - first_day + 1
   claim identical(
@@ -158,8 +132,6 @@ proof fn stopping_early(changes: [Cited], day: Int, until: Int) {
     in_date_order(changes, min(day, until)),
   )
 
-  next_day(changes, min(day, until))
-  next_day(changes.filter(cited => cited.source.starts_on.day_number() <= day), until)
   if until >= first_day {
     stopping_early(changes, day, until - 1)
     one_day_until(changes, day, until)

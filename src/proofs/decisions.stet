@@ -38,12 +38,6 @@ proof fn following_is_enough(
   claim fit_by_date(followed) == is_sound(after)
 
   nothing_in_order(last_day)
-  prove every number: Text {
-    all_fit(in_date_order(changes_in(followed, number), last_day))
-      == all_fit(history(after, number))
-  } by {
-    cases sections.has(number)
-  }
 }
 
 pub proof fn nothing_in_order(until: Int) {
@@ -66,23 +60,6 @@ pub proof fn publishing(
   }
 
   claim fit_by_date(settled + added) == is_sound(published + [draft])
-
-  prove every number: Text { sections.has(number) or changes_by(draft, number).size == 0 }
-  prove every number: Text {
-    identical(
-      changes_to(published + [draft], number),
-      changes_to(published, number) + changes_by(draft, number),
-    )
-  }
-
-  prove every number: Text {
-    identical(
-      changes_in(settled + added, number),
-      changes_in(settled, number) + changes_in(added, number),
-    )
-  } by {
-    steps.joining(settled, added, number)
-  }
 
   following_is_enough(settled + added, sections, published, published + [draft])
 }
@@ -118,11 +95,6 @@ proof fn moving_amendments(amendments: [Amendment], moved: Citation, to: Date, n
     (earlier, last) = (amendments[..amendments.size - 1], amendments[amendments.size - 1])
     moving_amendments(earlier, moved, to, number)
     moving_one(last, moved, to, number)
-    prove identical(amendments, earlier + [last])
-    prove identical(
-      changes_to(amendments, number),
-      changes_to(earlier, number) + changes_by(last, number),
-    )
     prove identical(
       with_new_date(amendments, moved, to),
       with_new_date(earlier, moved, to)
@@ -136,13 +108,6 @@ proof fn moving_leaves_others(amendments: [Amendment], moved: Amendment, to: Dat
   claim identical(
     changes_to(with_new_date(amendments, moved.citation, to), number),
     changes_to(amendments, number),
-  )
-
-  flat_map_same(
-    with_new_date(amendments, moved.citation, to),
-    amendment => changes_by(amendment, number),
-    amendments,
-    amendment => changes_by(amendment, number),
   )
 }
 
@@ -192,10 +157,6 @@ pub proof fn names_make_no_difference(published: [Amendment], a: Amendment, b: A
     all_fit(history(published + [a], number)) == all_fit(history(published + [b], number))
   } by {
     (ours, theirs) = (changes_to(published + [a], number), changes_to(published + [b], number))
-    prove identical(ours, changes_to(published, number) + changes_by(a, number))
-    prove identical(theirs, changes_to(published, number) + changes_by(b, number))
-    prove are_alike(changes_by(a, number), changes_by(b, number))
-    prove are_alike(ours, theirs)
     alike_in_order(ours, theirs, last_day)
     alike_fit(in_date_order(ours, last_day), in_date_order(theirs, last_day))
   }

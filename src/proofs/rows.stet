@@ -31,10 +31,4 @@ pub proof fn postponing(before: State, after: State, was: Published, now: Publis
     after.listed(),
     with_new_date(before.listed(), was.citation(), now.details.starts_on),
   )
-
-  prove identical(
-    after.published.entries(),
-    before.published.entries()
-      .map(((key, row)) => (key, if key == was.number { now } else { row })),
-  )
 }

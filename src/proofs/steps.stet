@@ -65,7 +65,6 @@ proof fn one_more_change(steps: [Step], at: Int, number: Str) {
     identical(next, done)
   }
 
-  prove identical(steps[..at + 1], steps[..at] + [steps[at]])
   joining(steps[..at], [steps[at]], number)
 }
 
@@ -83,16 +82,12 @@ pub proof fn one_more_step(steps: [Step], at: Int) {
       } else {
         left_by(changes_in(steps[..at], number))
       }
-  } by {
-    one_more_change(steps, at, number)
   }
 
   one_more_change(steps, at, instruction.section)
   prove every number: Text {
     number == instruction.section
       or identical(changes_in(steps[..at + 1], number), changes_in(steps[..at], number))
-  } by {
-    one_more_change(steps, at, number)
   }
 }
 
