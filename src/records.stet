@@ -44,13 +44,20 @@ pub data Draft {
   revision: Int = 0,  // This goes up with every change.
 }
 
-pub fn Draft.instructions(self) -> List<Instruction> { @items.map(item => item.instruction) }
+// The rules and the code both call these, so only their own claims would notice a slip in them.
+pub fn Draft.instructions(self) -> List<Instruction> {
+  claim result.size == @items.size and every i, item in @items { result[i] == item.instruction }
+
+  @items.map(item => item.instruction)
+}
 
 pub fn Draft.citation(self) -> Citation {
   Citation { reference: :draft(@id), title: @details.title, starts_on: @details.starts_on }
 }
 
 pub fn Draft.amendment(self) -> Amendment {
+  claim result.instructions == @instructions() and result.citation.starts_on == @details.starts_on
+
   Amendment { citation: @citation(), instructions: @instructions() }
 }
 
@@ -80,9 +87,13 @@ pub data Published {
 }
 
 pub fn Published.citation(self) -> Citation {
+  claim result.reference == :published(@number) and result.starts_on == @details.starts_on
+
   Citation { reference: :published(@number), title: @details.title, starts_on: @details.starts_on }
 }
 
 pub fn Published.amendment(self) -> Amendment {
+  claim result.instructions == @instructions and result.citation == @citation()
+
   Amendment { citation: @citation(), instructions: @instructions }
 }

@@ -6,8 +6,8 @@ import server/private_rows { Private, read_as }
 import server/saved_state
 import server/store
 import ../share/dates { day_in_tokyo }
-import ./meaning { agree_until, is_sound }
 import ./day_order
+import ./meaning { agree_until, is_sound }
 import ./proofs/decisions
 import ./row_rules
 import ./records { Draft, Event, Published, Stamp }
@@ -78,7 +78,11 @@ fn opened(stored: Private<Draft>?) -> Draft? {
 
 pub spec fn State.draft_under(self, id: Str) -> Draft? { opened(@drafts.row(id)) }
 
-pub fn stamp(tx: saved_state.Tx) -> Stamp { Stamp { user_id: tx.user_id, at: tx.now } }
+pub fn stamp(tx: saved_state.Tx) -> Stamp {
+  claim result.user_id == tx.user_id and result.at == tx.now
+
+  Stamp { user_id: tx.user_id, at: tx.now }
+}
 
 pub fn State.save_draft(edit self, tx: saved_state.Tx, take draft: Draft, event: Event) {
   claim identical(self, State { ..old self, drafts: @drafts })
