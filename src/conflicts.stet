@@ -1,9 +1,8 @@
 // Finds the instructions that wouldn't apply, and the amendment that's to blame for each.
 import time { Date }
-import ../share/instructions { sections_named }
 import ../share/rulebook { Mismatch, Rulebook, Section, mismatch_of }
-import ./meaning { all_fit, changes_to, is_one_of, is_sound, with_new_date }
-import ./proofs/decisions as deciding_lemmas
+import ./meaning { changes_to, is_one_of, is_sound, with_new_date }
+import ./proofs/decisions
 import ./proofs/steps as step_lemmas
 import ./proofs/steps { all_steps_fit, changes_in, is_left_by, fit_by_date }
 import ./timeline { Amendment, Step }
@@ -83,7 +82,7 @@ pub fn faults_if_published(published: [Amendment], draft: Amendment) -> List<Fau
   sections = draft.sections()
   (settled, added) = (steps_in(published, sections), draft.steps())
   proof if is_sound(published) {
-    deciding_lemmas.publishing(published, draft, sections, settled, added)
+    decisions.publishing(published, draft, sections, settled, added)
   }
 
   faults(settled + added)
@@ -102,7 +101,7 @@ pub fn faults_if_moved(published: [Amendment], moved: Amendment, to: Date) -> Li
   }
 
   proof if is_sound(published) and is_one_of(moved, published) {
-    deciding_lemmas.postponing(published, moved, to, sections, unmoved, steps)
+    decisions.postponing(published, moved, to, sections, unmoved, steps)
   }
 
   faults(steps)

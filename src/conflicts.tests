@@ -1,4 +1,4 @@
-import ../share/instructions { Instruction, inserting, repealing, replacing }
+import ../share/instructions { inserting, repealing, replacing }
 import ./timeline { numbered, original }
 
 // Gives a line for each fault that these would have after the original rules.

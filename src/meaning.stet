@@ -1,6 +1,6 @@
 // What published amendments mean, written for claims and never run. It follows one section at a
-// time, and shares nothing with the code that replays them. Every list of amendments here is in
-// the order of publication.
+// time, and calls none of the code that replays them. Every list of amendments here is in the
+// order of publication.
 import time { Date }
 import ../share/instructions { Change }
 import ../share/rulebook { Section, applies, outcome }
@@ -56,15 +56,20 @@ pub spec fn section_on(amendments: [Amendment], number: Str, day: Date) -> Secti
   left_by(history(started_by(amendments, day), number))
 }
 
+// The amendments that name a section.
 pub spec fn citing(amendments: [Amendment], number: Str) -> [Citation] {
   amendments
     .filter(amendment => amendment.instructions.any(it => it.section == number))
     .map(amendment => amendment.citation)
 }
 
+pub spec fn citing_by_day(amendments: [Amendment], number: Str) -> [Citation] {
+  by_day(citing(amendments, number), it => it.starts_on.day_number(), last_day)
+}
+
 // The amendments that have shaped a section by a day, in the order that they applied.
 pub spec fn shapers_on(amendments: [Amendment], number: Str, day: Date) -> [Citation] {
-  by_day(citing(started_by(amendments, day), number), it => it.starts_on.day_number(), last_day)
+  citing_by_day(started_by(amendments, day), number)
 }
 
 // Whether the same amendments are in force, in the same order, on every day up to `last`.

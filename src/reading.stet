@@ -5,8 +5,7 @@ import ../share/dates { day_in_tokyo }
 import ../share/instructions { sections_named }
 import ../share/rulebook { Section }
 import ./access
-import ./day_order { by_day, last_day }
-import ./meaning { agree_until, citing, section_on, shapers_on }
+import ./meaning { agree_until, citing, citing_by_day, section_on, shapers_on }
 import ./proofs/citations as citation_lemmas
 import ./state { State }
 import ./timeline { Amendment, Citation }
@@ -23,8 +22,7 @@ pub data Edition { day: Date, today: Date, entries: List<Entry>, amendments: Lis
 
 export query is_open(_: User, db: State) -> Bool { db.is_open }
 
-// Whether these are the sections that exist on a day, each as it reads then and with what shaped
-// it.
+// Whether these are the sections of a day, once each, with their wording and what shaped it.
 pub spec fn are_entries_on(entries: [Entry], amendments: [Amendment], day: Date) -> Bool {
   (every entry in entries {
     entry.section == section_on(amendments, entry.number, day)
@@ -48,9 +46,9 @@ export query edition(user: User, db: State, now: Now, date: Date?) -> Edition {
   Edition { day, today, entries: entries_on(amendments, day), amendments: citations }
 }
 
-// What an architect has read for a day is what they'll read for it later. `State.rules` has the
-// `require` for every change to an open rulebook, up to the day of that change. The two states can
-// be swapped, so no section appears either.
+// What an architect has read for a day is what they'll read for it later. `State.rules` proves
+// `agree_until` of every change to an open rulebook, up to the day of that change. The two states
+// can be swapped, so no section is added either.
 pub proof fn a_past_edition_stays_the_same(
   user: User,
   a: State,
@@ -106,12 +104,7 @@ pub fn entries_on(amendments: [Amendment], day: Date) -> List<Entry> {
 
 fn citations_by_section(amendments: [Amendment]) -> Map<Text, List<Citation>> {
   claim every number: Text {
-    if result.get(number) is some(cited) {
-      identical(
-        cited,
-        by_day(citing(amendments, number), it => it.starts_on.day_number(), last_day),
-      )
-    }
+    if result.get(number) is some(cited) { identical(cited, citing_by_day(amendments, number)) }
   }
 
   var citations = Map<Text, List<Citation>>()
@@ -143,7 +136,7 @@ fn citations_by_section(amendments: [Amendment]) -> Map<Text, List<Citation>> {
           if _rest.has(number) {
             citing(amendments, number)
           } else {
-            by_day(citing(amendments, number), it => it.starts_on.day_number(), last_day)
+            citing_by_day(amendments, number)
           },
         )
       }

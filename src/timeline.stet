@@ -3,10 +3,8 @@
 import time { Date }
 import ../share/instructions { Instruction }
 import ../share/rulebook { Rulebook }
-import ./day_order { by_day, last_day }
-import ./meaning {
-  changes_by, changes_to, history, in_date_order, is_sound, left_by, section_on, started_by,
-}
+import ./day_order { last_day }
+import ./meaning { changes_by, changes_to, history, in_date_order, is_sound, left_by, section_on }
 import ./proofs/days
 import ./proofs/steps as step_lemmas
 import ./proofs/steps { all_steps_fit, changes_in, is_left_by }

@@ -1,7 +1,7 @@
 // Lemmas about the list of amendments that's shown beside a section.
 import time { Date }
 import ../day_order { by_day, first_day, last_day }
-import ../meaning { citing, shapers_on, started_by }
+import ../meaning { citing, citing_by_day, shapers_on, started_by }
 import ../timeline { Amendment, Citation }
 
 pub proof fn sorting(sorted: [Citation], cited: [Citation]) {
@@ -18,7 +18,7 @@ pub proof fn sorting(sorted: [Citation], cited: [Citation]) {
 }
 
 pub proof fn shapers_come_first(amendments: [Amendment], number: Str, day: Date) {
-  spec sorted = by_day(citing(amendments, number), it => it.starts_on.day_number(), last_day)
+  spec sorted = citing_by_day(amendments, number)
   claim identical(sorted.filter(it => it.starts_on <= day), shapers_on(amendments, number, day))
 
   citing_until(amendments, number, day)

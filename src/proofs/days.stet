@@ -80,7 +80,7 @@ proof fn history_only_grows(changes: [Cited], day: Int, later: Int) {
 }
 
 // Leaving out the amendments that haven't started is the same as stopping at that day.
-pub proof fn history_until(amendments: [Amendment], number: Str, day: Date) {
+proof fn history_until(amendments: [Amendment], number: Str, day: Date) {
   claim identical(
     history(started_by(amendments, day), number),
     in_date_order(changes_to(amendments, number), day.day_number()),

@@ -1,13 +1,15 @@
-// Why it's enough to follow just the sections that an amendment names, when it's published or
-// postponed: every other section's history stays as it was.
+// Lemmas about publishing and postponing an amendment.
 import time { Date }
 import ../day_order { last_day }
 import ../meaning {
-  Cited, agree_until, started_by, all_fit, changes_by, changes_to, history, in_date_order,
-  is_one_of, is_sound, redated, with_new_date,
+  Cited, agree_until, all_fit, changes_by, changes_to, history, in_date_order, is_one_of, is_sound,
+  redated, started_by, with_new_date,
 }
 import ../timeline { Amendment, Citation, Step }
 import ./steps { changes_in, fit_by_date }
+
+// ## Following just the sections that it names
+// That's enough, since every other section's history stays as it was.
 
 spec fn are_named_by(sections: Set<Text>, amendment: Amendment) -> Bool {
   every number: Text {
@@ -148,7 +150,9 @@ pub proof fn postponing(
   following_is_enough(followed, sections, published, after)
 }
 
+// ## Its name
 // A draft is checked under its own name, and then published under a number.
+
 pub proof fn names_make_no_difference(published: [Amendment], a: Amendment, b: Amendment) {
   require identical(a.instructions, b.instructions), a.citation.starts_on == b.citation.starts_on
   claim is_sound(published + [a]) == is_sound(published + [b])
@@ -196,6 +200,8 @@ proof fn alike_fit(a: [Cited], b: [Cited]) {
 
   if a.size > 0 { alike_fit(a[..a.size - 1], b[..b.size - 1]) }
 }
+
+// ## The past
 
 pub proof fn publishing_keeps_the_past(published: [Amendment], added: Amendment, today: Date) {
   claim if today < added.citation.starts_on { agree_until(published + [added], published, today) }

@@ -2,7 +2,6 @@
 import ../meaning { is_one_of, with_new_date }
 import ../records { Published }
 import ../state { State }
-import ../timeline { Amendment }
 
 pub proof fn citations_are_distinct(db: State, number: Int, row: Published) {
   require db.is_numbered(), identical(db.published.row(number), some(row))

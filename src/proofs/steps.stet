@@ -1,8 +1,8 @@
 // Lemmas that connect a list of steps, which has every section's changes, to one section's history.
 import ../../share/rulebook { Rulebook, applies, outcome }
 import ../day_order { by_day, first_day, last_day }
-import ../meaning { Cited, all_fit, changes_by, changes_to, in_date_order, left_by }
-import ../timeline { Amendment, Step }
+import ../meaning { Cited, all_fit, in_date_order, left_by }
+import ../timeline { Step }
 
 // The changes that these steps make to one section, in the order given.
 pub spec fn changes_in(steps: [Step], number: Str) -> [Cited] {
@@ -27,7 +27,7 @@ pub spec fn is_left_by(book: Rulebook, steps: [Step]) -> Bool {
   }
 }
 
-pub proof fn joining(a: [Step], b: [Step], number: Str) {
+proof fn joining(a: [Step], b: [Step], number: Str) {
   claim identical(changes_in(a + b, number), changes_in(a, number) + changes_in(b, number))
 }
 
