@@ -26,7 +26,8 @@ There are none.
 ### Publishing and postponing
 - Every instruction of every published amendment applies. Publishing or postponing is refused if it would break one, however recently that was published.
 - What's published is, word for word, the submitted draft that the legal officer saw. No draft is published twice.
-- A submitted draft's words don't change unless it's first taken back or returned.
+- A submitted draft's words don't change unless it's first taken back or returned. Until then its date only moves if a legal officer postpones it, and it leaves the desk only by being published.
+- Amendments are numbered from 1 in the order that they're published. Each keeps who published it and when, and a true record of every postponement.
 - A published amendment is never reworded, withdrawn or brought forward. It can be postponed until it starts, and a mistake in it is corrected by another amendment.
 - The existing rules and their history come in as ordinary amendments, of which the first inserts the original sections. They may have past dates until a legal officer opens the rulebook to architects.
 - Once the rulebook is open it stays open, and the wording for today or an earlier day never changes.
@@ -44,4 +45,3 @@ There are none.
 - Drafts belong to the desk, so any drafter may work on any of them.
 - A draft that doesn't apply yet can still be saved and submitted, since it may be waiting for another. A clash between two drafts is a warning until one is published.
 - A legal officer may postpone a submitted draft as well as a published amendment. Each needs a reason, and architects can read a published amendment's.
-- Amendments are numbered in the order that they're published.

@@ -25,24 +25,41 @@ It needs Node 22.15 or later. This serves it at http://127.0.0.1:8081, and print
 No rule can always tell a heading from a sentence. After a blank line, "Section 9 (Sheds) applies too." begins a section, and "Section 5 e-Filing" is kept as text. So before anything is inserted, the dialog lists each section by number and heading. It also points out every line that starts with "Section" and a digit but was kept as text, and names the section that holds it. The drafter can still insert. A label that's spelled another way, such as "SECTION 5" or "第5条", is text, and isn't pointed out.
 
 ## What's proved, and what's tested
-`stet prove` proves these, taking Stet's store and sorting on trust.
-- A replacement applies only if its words occur exactly as often as it says, and then changes just those words. An insertion applies just when the book has no section with its number, standing or repealed, and a repeal just when its section is standing.
-- An instruction never changes a repealed section or any but its own, and one that doesn't apply changes nothing.
-- The function that orders instructions puts them by date, loses none, and keeps one day's in the order it was given. That it's given them in the order of publication is only tested.
-- Only a drafter changes a draft's words, and not while it's submitted. Only a legal officer publishes, postpones a published amendment or opens the rulebook, which then stays open.
-- What's published is a submitted draft, word for word, and that draft is used up. It's never reworded, removed or brought forward.
-- Once the rulebook is open, only amendments that start after today are published or postponed, and that doesn't change which are in force on an earlier day. Working out today's date in Tokyo is only tested.
-- The one function by which a query can read a draft refuses every role but drafter and legal officer. That each query gives it the caller's role is only tested, by comparing an outsider's replies with a draft and without.
+`stet prove` proves what's listed here. It takes on trust Stet's store and sorting, the role that sign-in gives a caller, and the server's clock. The proofs are about calls that return, so it's only tested that none panics or runs out of time. src/meaning.stet and the top of share/rulebook.stet define what the claims mean by the wording on a day.
 
-Two rules are **checked on every change** to what's published, by replaying the whole book before anything is saved: every published instruction applies, and no section number is used twice.
+**One instruction**
+- A replacement applies just when its section is standing, its words occur exactly as often as it says, no two occurrences overlap, and the result is neither blank nor too long. It then changes just those words.
+- An insertion applies just when the book has no section with its number, standing or repealed, and a repeal just when its section is standing.
+- An instruction never changes a repealed section or any but its own, and one that doesn't apply changes nothing. Which reason is given for that is only tested.
 
-The rest is **only tested**, by `stet test --scripts`. That includes everything on the page, that a good replacement or amendment is accepted, which amendment is blamed for a conflict, and that an officer publishes the version that they saw. The tests compare the rules with plain models, and cover people acting at once, stale screens, lost replies, crashes and midnight. test/real_size.py runs the built server on 500 sections of nearly the greatest length, 100 amendments and 20 drafts.
+**Publishing and postponing**
+- After every mutation, including any that's added later, every instruction of every published amendment still applies. It follows that no section number is inserted twice.
+- Publishing is accepted just when a legal officer names a submitted draft's current revision, the draft starts after today or the rulebook isn't open yet, and every instruction would apply.
+- Postponing a published amendment is accepted just when a legal officer names its current date and a later one, it hasn't started or the rulebook isn't open yet, and every instruction would apply. The words of a refusal, and which amendment is blamed, are only tested.
+- What's published is a submitted draft, word for word, and that draft is used up. It gets the next number, and records who published it and when.
+- A published amendment only ever changes by moving to a later date. That adds both dates, a reason, the officer and the time to its record, and leaves the rest of the record alone.
+- Only a legal officer publishes, postpones a published amendment or opens the rulebook, which then stays open.
+
+**Drafts**
+- Only a drafter changes a draft's words, and not while it's submitted. Only a legal officer moves a submitted draft's date, to a later one and with a reason. A submitted draft is only removed by being published.
+- Every change to a draft makes a new revision. That the page names the revision which it showed is only tested, and so is accepting a drafter's edits.
+
+**Reading**
+- The query for a day's rulebook returns each section that exists by then, once. Its wording is what the saved amendments make of it, by date and then in the order of publication, and it lists just the amendments that have shaped it, in that order. The order of the sections, the next change to each, a section's history, comparisons and a draft's previews are only tested.
+- A repealed section reads the same on every later day.
+- Once the rulebook is open, no mutation changes the sections, wording or shaping amendments that this query returns for that day in Tokyo or an earlier one. That doesn't cover setting the server's clock back, or a release that changes what an instruction means.
+- For anyone but a drafter or a legal officer, no reply or refusal from the queries in src/privacy.stet depends on the drafts, or on what's published until the rulebook is open. Those are all of today's queries but the list of people, and a new one has to be added there by hand. The rest, including what a mutation's refusal gives away, is tested by comparing an outsider's replies with the secret and without. Nothing covers how long a reply takes.
+
+The rules about saved data are also **checked at run time**, before a change is saved. That only an admin sets someone else's name is checked in that way, and isn't proved. Rows that another release saved are checked as the server starts: their numbers, that every instruction applies, and that no section number is used twice.
+
+The rest is **only tested**, by `stet test --scripts`. That includes accounts, and everything on the page. src/model.tests runs drawn publishing and postponing through the real mutations and queries, and compares each day's rulebook with a plain model's. Other tests cover people acting at once, stale screens, lost replies, crashes and midnight. test/real_size.py runs the built server on 500 sections of nearly the greatest length, 100 amendments and 20 drafts.
 
 Pasting is only tested too. Generated rulebooks have to come back as they were laid out, with the right lines pointed out, and generated scraps of text have to keep every word in order.
 
 ## Reading the code
 - share/rulebook.stet applies one instruction. The page previews with the same code. share/pasted_sections.stet reads what's pasted.
 - In src/, timeline.stet puts amendments in order, conflicts.stet finds what would break and why, and rivals.stet compares drafts. state.stet has the rules for saved data, and access.stet says who may do what. routes.stet lists the files that the page calls.
+- src/meaning.stet, day_order.stet, privacy.stet and src/proofs/ are only for proofs, and never run. The top folder proofs/ has the searches that `stet prove` has saved.
 - site/src/ is the page, which starts in app.stet.
 
 The page uses Stet's look, data table, sortable list, diff view, combobox, dialogs, menus, toasts, tooltips and icons. It leaves out tree_view because the sections are a flat list, panes because the rulebook scrolls and prints as one page, tabs because each screen has its own address, and shortcuts because no action is frequent enough to need one. A section that's wholly new or repealed is drawn without diff_view, which would label each of its paragraphs. The paste dialog has plain lists and no data table, since they're read in the order that was pasted, with nothing to sort or select.
