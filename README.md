@@ -46,7 +46,8 @@ No rule can always tell a heading from a sentence. After a blank line, "Section 
 
 **Reading**
 - The query for a day's rulebook returns each section that exists by then, once. Its wording is what the saved amendments make of it, by date and then in the order of publication, and it lists just the amendments that have shaped it, in that order. The order of the sections, the next change to each, a section's history, comparisons and a draft's previews are only tested.
-- A repealed section reads the same on every later day.
+- In any one state of the rulebook, a section that's repealed on one day reads the same on every later day.
+- The one function by which a query can read a draft refuses every role but drafter and legal officer.
 - Once the rulebook is open, no mutation changes the sections, wording or shaping amendments that this query returns for that day in Tokyo or an earlier one. That doesn't cover setting the server's clock back, or a release that changes what an instruction means.
 - For anyone but a drafter or a legal officer, no reply or refusal from the queries in src/privacy.stet depends on the drafts, or on what's published until the rulebook is open. Those are all of today's queries but the list of people, and a new one has to be added there by hand. The rest, including what a mutation's refusal gives away, is tested by comparing an outsider's replies with the secret and without. Nothing covers how long a reply takes.
 
