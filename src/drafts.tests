@@ -93,3 +93,18 @@ test "drafts that clash or depend on each other say so before either is publishe
     expect tab.texts(css(".waits a")) == ["Draft, No signs"]
   })
 }
+
+test "a draft is blamed for what it breaks, though a published amendment comes in between" {
+  play(() => {
+    ward = ward_with_rules()
+    ward.publish("Sheds", "2027-05-01", [replacing("2", "high,", "high, a shed 10 m,")])
+    ward.publish("Taller", "2027-07-01", [replacing("2", "10 m", "12 m", times: 3)])
+    id = ward.draft("Barns", "2027-04-01", [
+      replacing("2", "A house", "A barn or 10 m tower or house"),
+      replacing("2", "shop", "store"),
+    ])
+    tab = ward.drafter.open_tab("/drafts/{id}")
+    expect tab.texts(css(".step a")) == ["Draft, Barns", "No. 3, Taller"]
+    expect tab.has_text(css(".conflict"), "Draft, Barns, instruction 1")
+  })
+}

@@ -125,3 +125,16 @@ test "an officer sees what a later date would break, and an architect sees the p
     expect not tab.is_visible("Postpone")
   })
 }
+
+test "a postponement is blamed for what it breaks, though an older amendment took the same words" {
+  play(() => {
+    ward = ward_with_rules()
+    ward.publish("Smaller signs", "2027-04-01", [replacing("3", "2 m²", "1 m²")])
+    ward.publish("Signs as before", "2030-04-01", [replacing("3", "1 m²", "2 m²")])
+    ward.publish("Larger signs", "2031-04-01", [replacing("3", "2 m²", "3 m²")])
+    tab = ward.officer.open_tab("/amendments/3")
+    tab.click("Postpone")
+    tab.type("New starting date", "2032-04-01")
+    expect tab.texts(css(".step a")) == ["No. 4, Larger signs", "No. 3, Signs as before"]
+  })
+}
