@@ -44,4 +44,5 @@ There are none.
 - A paste of more than about 2 MB is refused as too large, and has to be inserted in parts.
 - Drafts belong to the desk, so any drafter may work on any of them.
 - A draft that doesn't apply yet can still be saved and submitted, since it may be waiting for another. A clash between two drafts is a warning until one is published.
+- If a draft or a postponement would break another amendment's instruction, it's the one that's blamed, even where the harm is done by way of a third.
 - A legal officer may postpone a submitted draft as well as a published amendment. Each needs a reason, and architects can read a published amendment's.

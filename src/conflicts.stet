@@ -1,18 +1,19 @@
 // Finds the instructions that wouldn't apply, and the amendment that's to blame for each.
 import time { Date }
+import ../share/instructions { Instruction }
 import ../share/rulebook { Mismatch, Rulebook, Section, mismatch_of }
 import ./meaning { changes_to, is_one_of, is_sound, with_new_date }
 import ./proofs/decisions
 import ./proofs/steps as step_lemmas
 import ./proofs/steps { all_steps_fit, changes_in, is_left_by, fit_by_date }
-import ./timeline { Amendment, Step }
+import ./timeline { Amendment, Reference, Step }
 
 // What one step did to its section. If it has a mismatch, it did nothing.
 pub data Effect { step: Step, before: Section?, after: Section?, mismatch: Mismatch? }
 
 pub type Cause =
-  | undermined_by(Step)  // It would have applied, until this earlier step.
-  | comes_before(Step)   // It would apply after this later one.
+  | undermined_by(Step)  // This earlier step changes the section first.
+  | comes_before(Step)   // It needs this later one.
 
 pub data Fault { step: Step, mismatch: Mismatch, found: Section?, cause: Cause? }
 
@@ -56,7 +57,8 @@ pub fn own_effects(amendments: [Amendment], subject: Amendment) -> List<Effect> 
     .filter(effect => effect.step.source == subject.citation)
 }
 
-pub fn faults(take steps: List<Step>) -> List<Fault> {
+// `proposed` names the amendments that are being added or moved.
+pub fn faults(take steps: List<Step>, proposed: [Reference]) -> List<Fault> {
   claim result.is_empty() == fit_by_date(old steps)
 
   history = effects(steps)
@@ -69,7 +71,7 @@ pub fn faults(take steps: List<Step>) -> List<Fault> {
       step: effect.step,
       mismatch,
       found: effect.before,
-      cause: cause(history, at),
+      cause: cause(history, at, proposed),
     })
   }
 
@@ -85,7 +87,7 @@ pub fn faults_if_published(published: [Amendment], draft: Amendment) -> List<Fau
     decisions.publishing(published, draft, sections, settled, added)
   }
 
-  faults(settled + added)
+  faults(settled + added, [draft.citation.reference])
 }
 
 pub fn faults_if_moved(published: [Amendment], moved: Amendment, to: Date) -> List<Fault> {
@@ -104,10 +106,34 @@ pub fn faults_if_moved(published: [Amendment], moved: Amendment, to: Date) -> Li
     decisions.postponing(published, moved, to, sections, unmoved, steps)
   }
 
-  faults(steps)
+  faults(steps, [moved.citation.reference])
 }
 
-fn cause(history: [Effect], at: Int) -> Cause? {
+// What's published applies, so only a proposal can be to blame for another amendment's fault.
+fn cause(history: [Effect], at: Int, proposed: [Reference]) -> Cause? {
+  suspects = proposed.filter(reference => reference != history[at].step.source.reference)
+  if suspects.is_empty() { cause_in_the_book(history, at) } else { culprit(history, at, suspects) }
+}
+
+// Prefers the step that bears on the instruction's own words. If none does, the harm was done by
+// way of a third amendment, and the nearest step stands for it.
+fn culprit(history: [Effect], at: Int, suspects: [Reference]) -> Cause? {
+  Instruction { section, change } = history[at].step.instruction
+  earlier = applied_to(section, history[..at]).filter(it => suspects.has(it.step.source.reference))
+  spoiler =
+    earlier.last_where(it => mismatch_of(it.before, change) != mismatch_of(it.after, change))
+  if (spoiler else earlier.last()) is some(effect) { return :undermined_by(effect.step) }
+
+  later = history[at + 1..].filter(it => {
+    it.step.instruction.section == section and suspects.has(it.step.source.reference)
+  })
+
+  enabler = later.first_where(effect => mismatch_of(effect.after, change) is none)
+  :comes_before((try (enabler else later.first())).step)
+}
+
+// Why a proposal's own instruction doesn't apply. There's no cause if it never would have.
+fn cause_in_the_book(history: [Effect], at: Int) -> Cause? {
   instruction = history[at].step.instruction
   earlier = applied_to(instruction.section, history[..at])
   if earlier.last() is some(last) and last.after?.is_repealed == true {

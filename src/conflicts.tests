@@ -1,9 +1,10 @@
 import ../share/instructions { inserting, repealing, replacing }
 import ./timeline { numbered, original }
 
-// Gives a line for each fault that these would have after the original rules.
+// Gives a line for each fault that these would have after the original rules. The last is proposed.
 fn report(amendments: List<Amendment>) -> List<Text> {
-  faults(original().steps() + amendments.flat_map(amendment => amendment.steps())).map(fault => {
+  steps = original().steps() + amendments.flat_map(amendment => amendment.steps())
+  faults(steps, [amendments[amendments.size - 1].citation.reference]).map(fault => {
     blame: Text = match fault.cause {
       some(:undermined_by(step)) => "undermined by {step.source.title}"
       some(:comes_before(step)) => "comes before {step.source.title}"

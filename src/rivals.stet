@@ -15,18 +15,20 @@ pub data Relations {
 pub fn relations(published: [Amendment], draft: Amendment, drafts: [Amendment]) -> Relations {
   sections = draft.sections()
   (settled, ours) = (conflicts.steps_in(published, sections), draft.steps())
-  alone = conflicts.faults(settled + ours)
+  alone = conflicts.faults(settled + ours, [draft.citation.reference])
   var found = Relations {}
   for other in drafts {
     theirs = other.steps(sections)
     if other.citation == draft.citation or theirs.is_empty() { continue }
 
+    both = [draft.citation.reference, other.citation.reference]
+
     // The order of publication only matters if they start on the same day.
-    other_first = conflicts.faults(copy settled + theirs + ours)
-    this_first = conflicts.faults(copy settled + ours + theirs)
+    other_first = conflicts.faults(copy settled + theirs + ours, both)
+    this_first = conflicts.faults(copy settled + ours + theirs, both)
     if other_first.is_empty() and not alone.is_empty() { found.waits_for.push(other.citation) }
 
-    var known = alone + conflicts.faults(copy settled + theirs)
+    var known = alone + conflicts.faults(copy settled + theirs, [other.citation.reference])
     for fault in other_first + this_first {
       if known.any(it => it.step == fault.step) { continue }
       known.push(fault)
