@@ -159,3 +159,18 @@ test "an instruction's preview leaves out those that follow it" {
     expect tab.is_visible("This applies.")
   })
 }
+
+test "Enter after a section's number doesn't swap it for one whose heading has that number" {
+  play(() => {
+    ward = ward_with_rules()
+    ward.publish("Stairs", "2027-03-05", [inserting("2-2", "Houses over 3 storeys", "Two stairs.")])
+    id = ward.draft("No signs", "2027-04-01", [])
+    tab = ward.drafter.open_tab("/drafts/{id}")
+    tab.click("Add an instruction")
+    tab.click("Repeal a section")
+    tab.type("Section", "3")
+    tab.press("enter")
+    if tab.is_visible("Add") { tab.click("Add") }
+    expect ward.items(id).map(item => item.instruction) == [repealing("3")]
+  })
+}
