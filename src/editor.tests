@@ -174,3 +174,28 @@ test "Enter after a section's number doesn't swap it for one whose heading has t
     expect ward.items(id).map(item => item.instruction) == [repealing("3")]
   })
 }
+
+// Section 1 is repealed, and 4 may be one that another draft will insert.
+test "Enter keeps any number that's typed, and picks the first match for a heading" {
+  play(() => {
+    ward = ward_with_rules()
+    ward.publish("More", "2027-03-05", [
+      repealing("1"),
+      inserting("1-2", "Houses of 2 or 3 storeys", "Two stairs."),
+      inserting("40", "Fees", "There are none."),
+    ])
+
+    tab = ward.drafter.open_tab("/drafts/{ward.draft("Words", "2027-04-01", [])}")
+    tab.click("Add an instruction")
+    tab.click("Replace words")
+    for typed in ["1", "1-2", "2", "3", "4", "40", "３", " 3"] {
+      tab.type("Section", typed)
+      tab.press("enter")
+      expect tab.value("Section") == typed
+    }
+
+    tab.type("Section", "sign")
+    tab.press("enter")
+    expect tab.value("Section") == "3"
+  })
+}
