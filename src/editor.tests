@@ -170,7 +170,6 @@ test "Enter after a section's number doesn't swap it for one whose heading has t
     tab.click("Repeal a section")
     tab.type("Section", "3")
     tab.press("enter")
-    if tab.is_visible("Add") { tab.click("Add") }
     expect ward.items(id).map(item => item.instruction) == [repealing("3")]
   })
 }

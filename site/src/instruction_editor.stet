@@ -1,6 +1,7 @@
 // An instruction's fields, beside a preview that tries it on the rules as the drafter types.
 import editing { Draft }
 import text_search
+import unicode
 import widgets/combobox
 import ../../share/instructions { Instruction, Replacement, Wording }
 import ../../share/rulebook { Section, amended, mismatch_of }
@@ -53,6 +54,9 @@ pub view InstructionEditor(edit instruction: Draft<Instruction>, wording: List<N
 // This only suggests, since the section may be one that another draft will insert.
 view SectionPicker(edit instruction: Draft<Instruction>, wording: List<NumberedSection>) {
   live typed = @instruction.section.text()
+
+  // Enter picks the first match for a heading, but must never swap a number for another.
+  live is_number = text_search.fold(unicode.trim(@typed)).get(0) is some('0'..='9')
   live options = wording.filter(it => {
     not it.section.is_repealed
       and (it.number.starts_with(@typed) or text_search.contains(it.section.heading, @typed))
@@ -67,7 +71,7 @@ view SectionPicker(edit instruction: Draft<Instruction>, wording: List<NumberedS
         form-part={edit @instruction.section}
         text={@typed}
         options={@options}
-        mode={:auto_highlight}
+        mode={if @is_number { :suggest } else { :auto_highlight }}
         on.input={editing.enter(edit @instruction.section, value)}
         on.pick={editing.enter(edit @instruction.section, value.number)}
       >
