@@ -127,3 +127,11 @@ test "every screen agrees that an amendment is in force from its first minute" {
     expect tab.texts(css(".record small")) == ["lena, 2 March 2027"]
   })
 }
+
+test "a search that's typed with a Japanese keyboard finds the same sections" {
+  play(() => {
+    tab = amended_ward().architect.open_tab("/?date=2027-07-01")
+    tab.type("Search", each("roof\u{3000}", "\u{3000}ｒｏｏｆ", "２－２", "2-2\u{3000}"))
+    expect tab.texts(css("section h2")) == ["Section 2-2 Roofs"]
+  })
+}
