@@ -16,7 +16,7 @@ test "the preview tries a replacement on the wording of the draft's starting dat
     tab = ward.drafter.open_tab("/drafts/{id}")
     tab.click("Add an instruction")
     tab.click("Replace words")
-    tab.type("Section", "heig")
+    tab.type("Section", each("heig", "２\u{3000}"))
     tab.click("2 · Height")
     expect tab.texts(css(".preview .law"))
       == ["Height", "A house may be 12 m high, and a shop 12 m."]

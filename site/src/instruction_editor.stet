@@ -54,12 +54,13 @@ pub view InstructionEditor(edit instruction: Draft<Instruction>, wording: List<N
 // This only suggests, since the section may be one that another draft will insert.
 view SectionPicker(edit instruction: Draft<Instruction>, wording: List<NumberedSection>) {
   live typed = @instruction.section.text()
+  live sought = text_search.fold(unicode.trim(@typed))
 
   // Enter picks the first match for a heading, but must never swap a number for another.
-  live is_number = text_search.fold(unicode.trim(@typed)).get(0) is some('0'..='9')
+  live is_number = @sought.get(0) is some('0'..='9')
   live options = wording.filter(it => {
     not it.section.is_repealed
-      and (it.number.starts_with(@typed) or text_search.contains(it.section.heading, @typed))
+      and (it.number.starts_with(@sought) or text_search.contains(it.section.heading, @sought))
   })
 
   <div>

@@ -2,6 +2,7 @@
 import icons { Icon }
 import text_search
 import time { Date }
+import unicode
 import ../../share/dates { written }
 import ../../src/reading { Edition, Entry }
 import ./layout { Shell }
@@ -10,7 +11,8 @@ import ./section_entry { SectionEntry }
 
 view RulebookScreen(edit date: Date? = none, edit search: Text = "") at "/" in Shell {
   live edition = await Server.reading.edition(@date)
-  live found = @edition.entries.filter(entry => matches(entry, @search.trim()))
+  live sought: Text = unicode.trim(@search)
+  live found = @edition.entries.filter(entry => matches(entry, @sought))
 
   <title>"Building Rules on {written(@edition.day)}"</title>
   if @edition.amendments.is_empty() {
@@ -37,11 +39,11 @@ view RulebookScreen(edit date: Date? = none, edit search: Text = "") at "/" in S
       <Contents entries={@found}/>
       <article class="paper">
         <Masthead edition={@edition}/>
-        for entry in @found { <SectionEntry entry={entry} search={@search.trim()}/> }
+        for entry in @found { <SectionEntry entry={entry} search={@sought}/> }
         if @edition.entries.is_empty() {
           <p class="empty">"The rules begin on {written(@edition.amendments[0].starts_on)}."</p>
         } else if @found.is_empty() {
-          <p class="empty">"No section has “{@search.trim()}” on this day."</p>
+          <p class="empty">"No section has “{@sought}” on this day."</p>
         }
       </article>
       <Versions edition={@edition} on.pick={@date = value}/>
@@ -50,7 +52,7 @@ view RulebookScreen(edit date: Date? = none, edit search: Text = "") at "/" in S
 }
 
 fn matches(entry: Entry, search: Str) -> Bool {
-  entry.number == search
+  entry.number == text_search.fold(search)
     or text_search.contains(entry.section.heading, search)
     or (not entry.section.is_repealed and text_search.contains(entry.section.text, search))
 }
