@@ -76,16 +76,23 @@ def publish(drafter, officer, id):
 def counting_up(number):
     """Amendments take turns at ten groups of ten sections, and add one to the count in each."""
     count, group = divmod(number, 10)
-    change = {"replace": {"old_words": f"[{count}]", "new_words": f"[{count + 1}]"}}
+    change = replacing(f"[{count}]", f"[{count + 1}]")
     return [{"section": str(group * 10 + n), "change": change} for n in range(1, 11)]
+
+
+def replacing(old_words, new_words, occurrences=1):
+    return {"replace": {"old_words": old_words, "new_words": new_words, "occurrences": occurrences}}
+
+
+def everywhere(change):
+    return [{"section": str(n), "change": change} for n in range(1, SECTIONS + 1)]
 
 
 def exercise():
     wait_for(is_serving)
     admin = signed_in("admin")
     drafter, officer = invited(admin, "drafter"), invited(admin, "legal_officer")
-    insert = {"insert": {"heading": "高さ", "text": TEXT}}
-    original = [{"section": str(n), "change": insert} for n in range(1, SECTIONS + 1)]
+    original = everywhere({"insert": {"heading": "高さ", "text": TEXT}})
     publish(drafter, officer, draft(drafter, 1950, original))
     for number in range(AMENDMENTS):
         publish(drafter, officer, draft(drafter, 1951 + number, counting_up(number)))
@@ -96,6 +103,12 @@ def exercise():
     entries = officer.call("reading/edition", date="1981-04-01")["entries"]
     assert [entries[at]["section"]["text"][:3] for at in (0, 10, SECTIONS - 1)] == ["[4]", "[3]", "[0]"]
     assert len(officer.call("history/of_section", number="1")) == 11
+
+    # Someone pastes the whole rulebook again, beside a draft that changes every section.
+    draft(drafter, 2090, everywhere(replacing("]", ")")))
+    again = draft(drafter, 2091, original)
+    assert len(officer.call("drafts/list")) == DRAFTS + 2
+    drafter.call("drafting/delete", seen=drafter.call("drafts/one", id=again)["version"])
 
 
 settings = {"ADMIN_EMAIL": "admin@example.com", "ADMIN_PASSWORD": PASSWORD, "SMTP": "log"}
