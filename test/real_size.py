@@ -1,5 +1,6 @@
 #!/usr/bin/env python3
-"""Runs the built server on the largest amendment it allows, then on decades of smaller ones."""
+"""Runs the built server on the largest amendment it allows, then on decades of smaller ones, and
+then on the largest drafts. A call that needs too much time or memory is refused, which fails this."""
 import http.cookiejar, json, os, re, subprocess, time, urllib.error, urllib.request, uuid
 
 URL = os.environ["URL"].rstrip("/")
@@ -63,14 +64,15 @@ def invited(admin, role):
 def draft(drafter, year, instructions):
     details = {"title": f"For {year}", "purpose": "", "starts_on": f"{year}-04-01"}
     id = drafter.call("drafting/start", details=details)
-    for at in range(0, len(instructions), 50):
-        drafter.call("drafting/add_instructions", id=id, added=instructions[at : at + 50])
+    batch = 1_800_000 // max(len(json.dumps(it, ensure_ascii=False).encode()) for it in instructions)
+    for at in range(0, len(instructions), batch):
+        drafter.call("drafting/add_instructions", id=id, added=instructions[at : at + batch])
     return id
 
 
 def publish(drafter, officer, id):
     drafter.call("drafting/submit", seen=drafter.call("drafts/one", id=id)["version"])
-    officer.call("deciding/publish", seen=officer.call("drafts/one", id=id)["version"])
+    return officer.call("deciding/publish", seen=officer.call("drafts/one", id=id)["version"])
 
 
 def counting_up(number):
@@ -109,6 +111,40 @@ def exercise():
     again = draft(drafter, 2091, original)
     assert len(officer.call("drafts/list")) == DRAFTS + 2
     drafter.call("drafting/delete", seen=drafter.call("drafts/one", id=again)["version"])
+
+    amend_every_section(drafter, officer)
+    try_largest_drafts(drafter, officer)
+
+
+def amend_every_section(drafter, officer):
+    """Each of these adds a copy of the whole book to its history."""
+    for year in range(2060, 2068):
+        number = publish(drafter, officer, draft(drafter, year, everywhere(replacing("[", "["))))
+    assert len(officer.call("amendments/one", number=1)["effects"]) == SECTIONS
+    assert not officer.call("postponing/preview", number=number, to="2080-04-01").get("objection")
+    assert officer.call("postponing/preview", number=1, to="2080-04-01")["objection"]
+
+
+def try_largest_drafts(drafter, officer):
+    """The costliest draft of each kind can be listed, opened and deleted, beside one that it clashes with."""
+
+    def own_section(number, text, changes):
+        insert = {"insert": {"heading": "定義", "text": text}}
+        return [{"section": number, "change": change} for change in [insert] + changes]
+
+    terms = [f"<{n}>" for n in range(499)]
+    glossary = "".join(term + "建" * 14 for term in terms)
+    draft(drafter, 2092, own_section("501", glossary, [replacing(term, "甲") for term in terms]))
+    for verdict, year, instructions in [
+        ("undermines", 2020, everywhere("repeal")),
+        ("mismatched", 2093, everywhere(replacing("建" * 10_000, "築" * 10_000))),
+        ("ready", 2093, own_section("501", glossary, [replacing(term, "乙") for term in terms])),
+        ("mismatched", 2093, own_section("502", "の、" * 999, [replacing("の", "建" * 10_000, 999)] * 499)),
+    ]:
+        id = draft(drafter, year, instructions)
+        assert [row["verdict"] for row in officer.call("drafts/list") if row["id"] == id] == [verdict]
+        assert len(drafter.call("drafts/wording_before", id=id, item_id=None)) >= SECTIONS
+        drafter.call("drafting/delete", seen=drafter.call("drafts/one", id=id)["version"])
 
 
 settings = {"ADMIN_EMAIL": "admin@example.com", "ADMIN_PASSWORD": PASSWORD, "SMTP": "log"}
