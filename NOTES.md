@@ -45,4 +45,5 @@ There are none.
 - Drafts belong to the desk, so any drafter may work on any of them.
 - A draft that doesn't apply yet can still be saved and submitted, since it may be waiting for another. A clash between two drafts is a warning until one is published.
 - If a draft or a postponement would break another amendment's instruction, it's the one that's blamed, even where the harm is done by way of a third.
+- A screen shows up to 50 of the published instructions that would break, and up to 50 clashes with each other draft. If there are more, it says how many.
 - A legal officer may postpone a submitted draft as well as a published amendment. Each needs a reason, and architects can read a published amendment's.

@@ -129,12 +129,27 @@ fn replaced(section: Section, replacement: Replacement) -> Section {
   if found != occurrences { fail Mismatch.wrong_count(found) }
   if has_overlap(words, old_words) { fail Mismatch.overlapping }
 
+  // The result could be 40 MB, so it's sized before it's built. A character is at most four bytes.
+  proof size_when_replaced(words, old_words, new_words)
+  size = words.size + occurrences * (new_words.size - old_words.size)
+  if size > 4 * longest(part) { fail Mismatch.too_long }
+
   reworded = words.replace(old_words, new_words)
   if reworded.is_blank() { fail Mismatch.left_blank }
   if reworded.char_count() > longest(part) { fail Mismatch.too_long }
   match part {
     :text => Section { ..section, text: reworded }
     :heading => Section { ..section, heading: reworded }
+  }
+}
+
+proof fn size_when_replaced(text: [u8], old_words: [u8], new_words: [u8]) {
+  decreases text.size
+  claim text.replace(old_words, new_words).size
+    == text.size + text.count_occurrences(old_words) * (new_words.size - old_words.size)
+
+  if old_words.size > 0 and text.find_bytes(old_words) is some(at) {
+    size_when_replaced(text[at + old_words.size..], old_words, new_words)
   }
 }
 

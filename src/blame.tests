@@ -2,7 +2,7 @@
 // try that on drawn histories of one section, whose words come and go and come back.
 import ../share/dates { date }
 import ../share/instructions { Instruction, Occurrences, inserting, repealing, replacing }
-import ./conflicts { Fault, faults_if_moved, faults_if_published }
+import ./conflicts { Fault, explained, misfits, steps_if_moved, steps_if_published }
 import ./rivals
 import ./timeline { Amendment, Step, numbered }
 
@@ -50,6 +50,10 @@ fn every_draft(number: Int) -> List<Amendment> {
   drafts
 }
 
+fn faults_of(steps: List<Step>, proposed: Amendment) -> List<Fault> {
+  explained(misfits(steps), steps, [proposed.citation.reference])
+}
+
 fn is_in(step: Step, amendment: Amendment) -> Bool {
   step.source.reference == amendment.citation.reference
 }
@@ -61,7 +65,7 @@ fn is_undermined_by(fault: Fault, amendment: Amendment) -> Bool {
 test "whatever a draft would break is blamed on that draft" (history: History, drawn: Drawn) {
   published = book(history)
   for draft in every_draft(98) + [drawn.amendment(98)] {
-    for fault in faults_if_published(published, draft) {
+    for fault in faults_of(steps_if_published(published, draft), draft) {
       expect is_in(fault.step, draft) or is_undermined_by(fault, draft)
     }
   }
@@ -73,7 +77,7 @@ test "whatever a postponement would break is blamed on it" (history: History) {
     for month in 1..=7 {
       to = date("2027-0{month}-01")
       if to <= moved.citation.starts_on { continue }
-      faults = faults_if_moved(published, moved, to)
+      faults = faults_of(steps_if_moved(published, moved, to), moved)
       for fault in faults.filter(it => not is_in(it.step, moved)) {
         expect match fault.cause {
           some(:undermined_by(step) | :comes_before(step)) => is_in(step, moved)
@@ -89,7 +93,7 @@ test "whatever a postponement would break is blamed on it" (history: History) {
 test "a clash between two drafts is blamed on one of them" (history: History, drawn: Drawn) {
   (published, draft) = (book(history), drawn.amendment(98))
   for other in every_draft(99) {
-    for fault in rivals.relations(published, draft, [other]).clashes {
+    for fault in rivals.relations(published, draft, [other]).clashes.shown {
       expect [draft, other].any(it => not is_in(fault.step, it) and is_undermined_by(fault, it))
     }
   }

@@ -1,12 +1,12 @@
 // Finds the instructions that wouldn't apply, and the amendment that's to blame for each.
 import time { Date }
-import ../share/instructions { Instruction }
+import ../share/instructions { sections_named }
 import ../share/rulebook { Mismatch, Rulebook, Section, mismatch_of }
 import ./meaning { changes_to, is_one_of, is_sound, with_new_date }
 import ./proofs/decisions
 import ./proofs/steps as step_lemmas
 import ./proofs/steps { all_steps_fit, changes_in, is_left_by, fit_by_date }
-import ./timeline { Amendment, Reference, Step }
+import ./timeline { Amendment, Citation, Reference, Step }
 
 // What one step did to its section. If it has a mismatch, it did nothing.
 pub data Effect { step: Step, before: Section?, after: Section?, mismatch: Mismatch? }
@@ -15,7 +15,21 @@ pub type Cause =
   | undermined_by(Step)  // This earlier step changes the section first.
   | comes_before(Step)   // It needs this later one.
 
+// A step that doesn't apply. It's all that a decision needs, and is cheap to find.
+pub data Misfit { step: Step, mismatch: Mismatch }
+
+// A misfit as it's shown, with the wording that it met and what's to blame.
 pub data Fault { step: Step, mismatch: Mismatch, found: Section?, cause: Cause? }
+
+// Each fault quotes a whole section, so thousands of them wouldn't fit in a reply.
+pub const most_shown = 50
+
+pub data Report { count: Int = 0, shown: List<Fault> = [] }
+
+pub fn Report.add(edit self, take more: Report) {
+  @count += more.count
+  @shown.append(take more.shown)
+}
 
 // Following just some sections is enough, since an instruction changes no section but its own.
 pub fn steps_in(amendments: [Amendment], sections: Set<Text>) -> List<Step> {
@@ -31,21 +45,34 @@ pub fn steps_in(amendments: [Amendment], sections: Set<Text>) -> List<Step> {
 
 // Applies steps that are given in the order of publication. It goes on past a mismatch, so that a
 // drafter sees them all at once.
-pub fn effects(take steps: List<Step>) -> List<Effect> {
-  claim result.all(effect => effect.mismatch is none) == fit_by_date(old steps)
+pub fn misfits(take steps: List<Step>) -> List<Misfit> {
+  claim result.is_empty() == fit_by_date(old steps)
 
   ordered = timeline.in_order(steps)
-  var book = Rulebook(), found = List<Effect>()
+  var book = Rulebook(), found = List<Misfit>()
   for at, step in ordered {
     invariant is_left_by(book, ordered[..at])
-    invariant found.all(effect => effect.mismatch is none) == all_steps_fit(ordered[..at])
+    invariant found.is_empty() == all_steps_fit(ordered[..at])
 
     proof step_lemmas.one_more_step(ordered, at)
-    number = step.instruction.section
+    book.apply(step.instruction) catch mismatch { found.push(Misfit { step, mismatch }) }
+  }
+
+  found
+}
+
+// The same, with the wording around each step. That takes far more memory, so ask for just one
+// section's steps, or `only` one amendment's.
+pub fn effects(take steps: List<Step>, only: Citation? = none) -> List<Effect> {
+  var book = Rulebook(), found = List<Effect>()
+  for step in take timeline.in_order(steps) {
+    number = copy step.instruction.section
     before = book.section(number)
     var mismatch: Mismatch? = none
     book.apply(step.instruction) catch reason { mismatch = reason }
-    found.push(Effect { step, before, after: book.section(number), mismatch })
+    if only is none or only == step.source {
+      found.push(Effect { step, before, after: book.section(number), mismatch })
+    }
   }
 
   found
@@ -53,33 +80,40 @@ pub fn effects(take steps: List<Step>) -> List<Effect> {
 
 // Returns an effect for each instruction of `subject`, which is one of `amendments`.
 pub fn own_effects(amendments: [Amendment], subject: Amendment) -> List<Effect> {
-  effects(steps_in(amendments, subject.sections()))
-    .filter(effect => effect.step.source == subject.citation)
+  effects(steps_in(amendments, subject.sections()), only: subject.citation)
 }
 
+// Says why these misfits of `steps` don't apply, with one section's history in memory at a time.
 // `proposed` names the amendments that are being added or moved.
-pub fn faults(take steps: List<Step>, proposed: [Reference]) -> List<Fault> {
-  claim result.is_empty() == fit_by_date(old steps)
-
-  history = effects(steps)
-  var found = List<Fault>()
-  for at, effect in history {
-    invariant found.is_empty() == history[..at].all(it => it.mismatch is none)
-
-    mismatch = effect.mismatch else continue
-    found.push(Fault {
-      step: effect.step,
-      mismatch,
-      found: effect.before,
-      cause: cause(history, at, proposed),
-    })
+pub fn explained(found: [Misfit], steps: [Step], proposed: [Reference]) -> List<Fault> {
+  var faults = List<(Int, Fault)>()
+  for number in sections_named(found.map(misfit => misfit.step.instruction)) {
+    history = effects(steps.filter(step => step.instruction.section == number))
+    for at, effect in history {
+      Effect { step, before, mismatch: some(mismatch), .. } = effect else continue
+      place = found.find_where(misfit => misfit.step == step) else continue
+      fault = Fault { step, mismatch, found: before, cause: cause(history, at, proposed) }
+      faults.push((place, fault))
+    }
   }
 
-  found
+  faults.sort_by(((place, _)) => place)
+  faults.map(((_, fault)) => fault)
 }
 
-pub fn faults_if_published(published: [Amendment], draft: Amendment) -> List<Fault> {
-  claim if is_sound(published) { result.is_empty() == is_sound(published + [draft]) }
+// Explains as many of them as there's room to show.
+pub fn report(
+  found: [Misfit],
+  steps: [Step],
+  proposed: [Reference],
+  room: Size = most_shown,
+) -> Report {
+  Report { count: found.size, shown: explained(found[..min(room, found.size)], steps, proposed) }
+}
+
+// Returns the steps that decide whether the book would still apply with this draft in it.
+pub fn steps_if_published(published: [Amendment], draft: Amendment) -> List<Step> {
+  claim if is_sound(published) { fit_by_date(result) == is_sound(published + [draft]) }
 
   sections = draft.sections()
   (settled, added) = (steps_in(published, sections), draft.steps())
@@ -87,12 +121,12 @@ pub fn faults_if_published(published: [Amendment], draft: Amendment) -> List<Fau
     decisions.publishing(published, draft, sections, settled, added)
   }
 
-  faults(settled + added, [draft.citation.reference])
+  settled + added
 }
 
-pub fn faults_if_moved(published: [Amendment], moved: Amendment, to: Date) -> List<Fault> {
+pub fn steps_if_moved(published: [Amendment], moved: Amendment, to: Date) -> List<Step> {
   claim if is_sound(published) and is_one_of(moved, published) {
-    result.is_empty() == is_sound(with_new_date(published, moved.citation, to))
+    fit_by_date(result) == is_sound(with_new_date(published, moved.citation, to))
   }
 
   sections = moved.sections()
@@ -106,10 +140,11 @@ pub fn faults_if_moved(published: [Amendment], moved: Amendment, to: Date) -> Li
     decisions.postponing(published, moved, to, sections, unmoved, steps)
   }
 
-  faults(steps, [moved.citation.reference])
+  steps
 }
 
-// What's published applies, so only a proposal can be to blame for another amendment's fault.
+// `history` is one section's. What's published applies, so only a proposal can be to blame for
+// another amendment's fault.
 fn cause(history: [Effect], at: Int, proposed: [Reference]) -> Cause? {
   suspects = proposed.filter(reference => reference != history[at].step.source.reference)
   if suspects.is_empty() { cause_in_the_book(history, at) } else { culprit(history, at, suspects) }
@@ -118,36 +153,34 @@ fn cause(history: [Effect], at: Int, proposed: [Reference]) -> Cause? {
 // Prefers the step that bears on the instruction's own words. If none does, the harm was done by
 // way of a third amendment, and the nearest step stands for it.
 fn culprit(history: [Effect], at: Int, suspects: [Reference]) -> Cause? {
-  Instruction { section, change } = history[at].step.instruction
-  earlier = applied_to(section, history[..at]).filter(it => suspects.has(it.step.source.reference))
-  spoiler =
-    earlier.last_where(it => mismatch_of(it.before, change) != mismatch_of(it.after, change))
-  if (spoiler else earlier.last()) is some(effect) { return :undermined_by(effect.step) }
-
-  later = history[at + 1..].filter(it => {
-    it.step.instruction.section == section and suspects.has(it.step.source.reference)
+  change = history[at].step.instruction.change
+  (earlier, later) = (history[..at], history[at + 1..])
+  spoiler = earlier.last_where(it => {
+    it.is_by(suspects) and mismatch_of(it.before, change) != mismatch_of(it.after, change)
   })
 
-  enabler = later.first_where(effect => mismatch_of(effect.after, change) is none)
-  :comes_before((try (enabler else later.first())).step)
+  if (spoiler else earlier.last_where(it => it.is_by(suspects) and it.applied())) is some(effect) {
+    return :undermined_by(effect.step)
+  }
+
+  enabler = later.first_where(it => it.is_by(suspects) and mismatch_of(it.after, change) is none)
+  :comes_before((try (enabler else later.first_where(it => it.is_by(suspects)))).step)
 }
 
 // Why a proposal's own instruction doesn't apply. There's no cause if it never would have.
 fn cause_in_the_book(history: [Effect], at: Int) -> Cause? {
-  instruction = history[at].step.instruction
-  earlier = applied_to(instruction.section, history[..at])
-  if earlier.last() is some(last) and last.after?.is_repealed == true {
-    return :undermined_by(last.step)
-  }
+  change = history[at].step.instruction.change
+  (earlier, later) = (history[..at], history[at + 1..])
+  spoiler = earlier.last_where(it => {
+    it.applied() and (it.after?.is_repealed == true or mismatch_of(it.before, change) is none)
+  })
 
-  spoiler = earlier.last_where(effect => mismatch_of(effect.before, instruction.change) is none)
   if spoiler is some(effect) { return :undermined_by(effect.step) }
 
-  later = applied_to(instruction.section, history[at + 1..])
-  enabler = try later.first_where(effect => mismatch_of(effect.after, instruction.change) is none)
+  enabler = try later.first_where(it => it.applied() and mismatch_of(it.after, change) is none)
   :comes_before(enabler.step)
 }
 
-fn applied_to(section: Str, history: [Effect]) -> List<Effect> {
-  history.filter(effect => effect.step.instruction.section == section and effect.mismatch is none)
-}
+fn Effect.applied(self) -> Bool { @mismatch is none }
+
+fn Effect.is_by(self, amendments: [Reference]) -> Bool { amendments.has(@step.source.reference) }

@@ -2,9 +2,10 @@ import ../share/instructions { inserting, repealing, replacing }
 import ./timeline { numbered, original }
 
 // Gives a line for each fault that these would have after the original rules. The last is proposed.
-fn report(amendments: List<Amendment>) -> List<Text> {
+fn blamed(amendments: List<Amendment>) -> List<Text> {
   steps = original().steps() + amendments.flat_map(amendment => amendment.steps())
-  faults(steps, [amendments[amendments.size - 1].citation.reference]).map(fault => {
+  proposed = amendments[amendments.size - 1].citation.reference
+  explained(misfits(steps), steps, [proposed]).map(fault => {
     blame: Text = match fault.cause {
       some(:undermined_by(step)) => "undermined by {step.source.title}"
       some(:comes_before(step)) => "comes before {step.source.title}"
@@ -16,7 +17,7 @@ fn report(amendments: List<Amendment>) -> List<Text> {
 }
 
 test "an earlier amendment is blamed for taking away a later one's words, and a bystander isn't" {
-  expect report([
+  expect blamed([
     numbered(2, "2027-07-01", [repealing("2"), replacing("1", "10 m", "15 m")]),
     numbered(3, "2027-05-01", [replacing("1", "At most", "Up to")]),
     numbered(4, "2027-04-01", [replacing("1", "10 m", "12 m")]),
@@ -24,21 +25,21 @@ test "an earlier amendment is blamed for taking away a later one's words, and a 
 }
 
 test "adding an occurrence undermines a later amendment too" {
-  expect report([
+  expect blamed([
     numbered(2, "2027-07-01", [replacing("1", "10 m", "15 m")]),
     numbered(3, "2027-04-01", [replacing("1", ".", ", and 10 m wide.")]),
   ]) == ["No. 2/1 undermined by No. 3"]
 }
 
 test "the repeal is blamed for a change to a repealed section, and for a reused number" {
-  expect report([
+  expect blamed([
     numbered(2, "2027-04-01", [repealing("2")]),
     numbered(3, "2027-07-01", [replacing("2", "No", "Few"), inserting("2", "Roofs", "Green.")]),
   ]) == ["No. 3/1 undermined by No. 2", "No. 3/2 undermined by No. 2"]
 }
 
 test "an amendment that starts too early is told what it needs, and a slip is nobody else's" {
-  expect report([
+  expect blamed([
     numbered(2, "2027-07-01", [inserting("3", "Roofs", "Green.")]),
     numbered(3, "2027-04-01", [replacing("3", "Green", "Flat"), replacing("1", "11 m", "9 m")]),
   ]) == ["No. 3/1 comes before No. 2", "No. 3/2 is just wrong"]

@@ -7,7 +7,7 @@ import ../share/rulebook { Section }
 import ./timeline { Amendment }
 import ../share/instructions { sections_named }
 import ./access
-import ./conflicts { Effect, Fault }
+import ./conflicts { Cause, Effect, Report, steps_if_published }
 import ./record_lines { RecordLine }
 import ./records { Details, Draft, Item, Stage }
 import ./state { State }
@@ -20,11 +20,12 @@ pub fn Version.new(draft: Draft) -> Version { Version { id: draft.id, revision: 
 // Whether a draft could be published now, or else the first thing to mend.
 pub type Verdict = ready | empty | too_late | mismatched | undermines
 
-fn verdict(db: State, now: Moment, draft: Draft, faults: [Fault]) -> Verdict {
-  if draft.items.is_empty() { return :empty }
-  if db.is_settled(draft.details.starts_on, now) { return :too_late }
-  if faults.any(fault => fault.step.source == draft.citation()) { return :mismatched }
-  if faults.is_empty() { :ready } else { :undermines }
+fn verdict(db: State, now: Moment, published: [Amendment], draft: Amendment) -> Verdict {
+  if draft.instructions.is_empty() { return :empty }
+  if db.is_settled(draft.citation.starts_on, now) { return :too_late }
+  misfits = conflicts.misfits(steps_if_published(published, draft))
+  if misfits.any(misfit => misfit.step.source == draft.citation) { return :mismatched }
+  if misfits.is_empty() { :ready } else { :undermines }
 }
 
 pub data ListedDraft {
@@ -43,25 +44,28 @@ export query list(user: User, db: State, now: Now) -> List<ListedDraft> {
   published = access.amendments(db, user.role)
   drafts = access.drafts(db, user.role)
   on_desk = drafts.map(draft => draft.amendment())
-  drafts.map(draft => ListedDraft {
-    id: draft.id,
-    title: draft.details.title,
-    sections: sections_named(draft.instructions()).join(", "),
-    starts_on: draft.details.starts_on,
-    stage: draft.stage,
-    verdict: verdict(db, now, draft, conflicts.faults_if_published(published, draft.amendment())),
-    has_clash: not rivals.relations(published, draft.amendment(), on_desk).clashes.is_empty(),
+  drafts.map(draft => {
+    amendment = draft.amendment()
+    ListedDraft {
+      id: draft.id,
+      title: draft.details.title,
+      sections: sections_named(amendment.instructions).join(", "),
+      starts_on: draft.details.starts_on,
+      stage: draft.stage,
+      verdict: verdict(db, now, published, amendment),
+      has_clash: rivals.relations(published, amendment, on_desk, most_shown: 0).clashes.count > 0,
+    }
   })
 }
 
-pub data CheckedItem { item: Item, effect: Effect, fault: Fault? }
+pub data CheckedItem { item: Item, effect: Effect, cause: Cause? }
 
 pub data DraftPage {
   version: Version,
   stage: Stage,
   details: Details,
   checked: List<CheckedItem>,
-  undermined: List<Fault>,  // The published instructions that it would break.
+  undermined: Report,  // The published instructions that it would break.
   verdict: Verdict,
   relations: Relations,
   record: List<RecordLine>,
@@ -70,22 +74,44 @@ pub data DraftPage {
 export query one(user: User, db: State, now: Now, id: Text) -> DraftPage {
   draft = access.draft(db, user.role, id, :read_drafts)
   (published, amendment) = (access.amendments(db, user.role), draft.amendment())
-  faults = conflicts.faults_if_published(published, amendment)
-  on_desk = access.drafts(db, user.role).map(other => other.amendment())
+
+  // This comes first, so that the other drafts are out of memory before the page is built.
+  relations = rivals.relations(
+    published,
+    amendment,
+    access.drafts(db, user.role).map(other => other.amendment()),
+  )
+
+  (causes, undermined) = explain(published, amendment)
+  effects = conflicts.effects(steps_if_published(published, amendment), only: amendment.citation)
   DraftPage {
     version: Version(draft),
     stage: draft.stage,
     details: draft.details,
-    checked: conflicts.own_effects(published + [amendment], amendment).map(effect => CheckedItem {
+    checked: effects.map(effect => CheckedItem {
       item: draft.items[effect.step.position - 1],
       effect,
-      fault: faults.first_where(fault => fault.step == effect.step),
+      cause: causes.get(effect.step.position),
     }),
-    undermined: faults.filter(fault => fault.step.source != amendment.citation),
-    verdict: verdict(db, now, draft, faults),
-    relations: rivals.relations(published, amendment, on_desk),
+    undermined,
+    verdict: verdict(db, now, published, amendment),
+    relations,
     record: record_lines.of_draft(db, draft),
   }
+}
+
+// Returns the causes of a draft's own faults, by position, and what else it would break.
+fn explain(published: [Amendment], draft: Amendment) -> (Map<Int, Cause>, Report) {
+  (steps, proposed) = (steps_if_published(published, draft), [draft.citation.reference])
+  misfits = conflicts.misfits(steps)
+  own = misfits.filter(misfit => misfit.step.source == draft.citation)
+  others = misfits.filter(misfit => misfit.step.source != draft.citation)
+  var causes = Map<Int, Cause>()
+  for fault in conflicts.explained(own, steps, proposed) {
+    if fault.cause is some(cause) { causes[fault.step.position] = cause }
+  }
+
+  (causes, conflicts.report(others, steps, proposed))
 }
 
 pub data NumberedSection { number: Text, section: Section }

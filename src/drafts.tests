@@ -108,3 +108,18 @@ test "a draft is blamed for what it breaks, though a published amendment comes i
     expect tab.has_text(css(".conflict"), "Draft, Barns, instruction 1")
   })
 }
+
+test "a long run of faults is cut short and counted, and no clashing draft is left out" {
+  play(() => {
+    ward = ward_with_rules()
+    ward.publish("Signs", "2027-07-01", List.filled(51, replacing("3", "sign", "sign")))
+    _ = ward.draft("Houses", "2027-08-01", List.filled(52, replacing("2", "house", "house")))
+    _ = ward.draft("Stores", "2027-09-01", [replacing("2", "shop", "store")])
+    id = ward.draft("Repeals", "2027-04-01", [repealing("2"), repealing("3")])
+    tab = ward.drafter.open_tab("/drafts/{id}")
+    expect tab.texts(css(".unshown"))
+      == ["Only 50 of the 51 are shown.", "Only 51 of the 53 are shown."]
+    expect tab.count(css(".conflict")) == 101
+    expect tab.texts(css(".broken a")).last() == "Draft, Stores"
+  })
+}

@@ -136,7 +136,7 @@ fn publish(edit db: State, edit model: Model, day: Int, orders: List<Order>) {
   proposals = model.accepted + [Proposal { day, orders }]
   fits = lived_through(proposals, last_day) is not none
   draft = access.draft(db, Role.drafter.rank(), id, :read_drafts).amendment()
-  expect conflicts.faults_if_published(db.amendments(), draft).is_empty() == fits
+  expect conflicts.misfits(conflicts.steps_if_published(db.amendments(), draft)).is_empty() == fits
   expect timeline.all_apply(db.amendments() + [draft]) == fits
 
   seen = version_of(db, id)

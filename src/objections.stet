@@ -3,7 +3,7 @@ import time { Date }
 import ../share/dates { written }
 import ./state { State }
 import ../share/sentences { describe, explain }
-import ./conflicts { Fault }
+import ./conflicts { Misfit, misfits }
 import ./meaning { is_one_of, is_sound, with_new_date }
 import ./timeline { Amendment }
 
@@ -18,7 +18,7 @@ pub fn to_publishing(db: State, now: Moment, draft: Amendment) -> Text? {
     return "It's too late to start on {written(starts_on)}. The earliest start is tomorrow."
   }
 
-  to_faults(conflicts.faults_if_published(db.amendments(), draft), draft)
+  to_misfits(misfits(conflicts.steps_if_published(db.amendments(), draft)), draft)
 }
 
 pub fn to_postponing(db: State, now: Moment, amendment: Amendment, to: Date) -> Text? {
@@ -36,17 +36,17 @@ pub fn to_postponing(db: State, now: Moment, amendment: Amendment, to: Date) -> 
   }
 
   if to_new_date(from, to) is some(objection) { return objection }
-  to_faults(conflicts.faults_if_moved(db.amendments(), amendment, to), amendment)
+  to_misfits(misfits(conflicts.steps_if_moved(db.amendments(), amendment, to)), amendment)
 }
 
 pub fn to_new_date(from: Date, to: Date) -> Text? {
   if to > from { none } else { "Choose a date after {written(from)}." }
 }
 
-fn to_faults(faults: [Fault], subject: Amendment) -> Text? {
-  claim (result is none) == faults.is_empty()
+fn to_misfits(found: [Misfit], subject: Amendment) -> Text? {
+  claim (result is none) == found.is_empty()
 
-  Fault { step, mismatch, .. } = try faults.first()
+  Misfit { step, mismatch } = try found.first()
   problem: Text = if step.source.reference == subject.citation.reference {
     "Instruction {step.position} wouldn't apply"
   } else {

@@ -4,7 +4,7 @@ import time { Date }
 import server/backend { Now, Tx, User }
 import ../share/dates { StartDate, day_in_tokyo }
 import ./access
-import ./conflicts { Fault }
+import ./conflicts { Report }
 import ./deciding
 import ./drafts { Version }
 import ./meaning { agree_until, is_sound, with_new_date }
@@ -18,14 +18,16 @@ import ./state { State, stamp }
 // When a published amendment starts, as the officer saw it.
 pub data Schedule { number: Int, starts_on: Date }
 
-pub data Preview { objection: Text?, faults: List<Fault> }
+pub data Preview { objection: Text?, faults: Report }
 
 export query preview(user: User, db: State, now: Now, number: Int, to: Date) -> Preview {
   access.permit(user.role, :decide)
   amendment = access.amendment(db, user.role, number).amendment()
   objection = objections.to_postponing(db, now, amendment, to)
-  if to <= amendment.citation.starts_on { return Preview { objection, faults: [] } }
-  Preview { objection, faults: conflicts.faults_if_moved(db.amendments(), amendment, to) }
+  if to <= amendment.citation.starts_on { return Preview { objection, faults: Report {} } }
+  steps = conflicts.steps_if_moved(db.amendments(), amendment, to)
+  faults = conflicts.report(conflicts.misfits(steps), steps, [amendment.citation.reference])
+  Preview { objection, faults }
 }
 
 export mutation postpone(

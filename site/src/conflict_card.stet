@@ -4,12 +4,12 @@ import ../../share/dates { written }
 import ../../share/instructions { Instruction }
 import ../../share/rulebook { Section }
 import ../../share/sentences { describe, explain }
-import ../../src/conflicts { Fault }
+import ../../src/conflicts { Report }
 import ../../src/timeline { Step }
 import ./citations { FullLink }
 
-pub view ConflictCards(faults: List<Fault>) {
-  for index, fault in faults key index {
+pub view ConflictCards(faults: Report) {
+  for index, fault in faults.shown key index {
     <article class="card conflict">
       <div class="sequence">
         if fault.cause is some(:undermined_by(step)) {
@@ -25,6 +25,11 @@ pub view ConflictCards(faults: List<Fault>) {
       <p class="danger mismatch">{explain(fault.step.instruction, fault.mismatch)}</p>
       <FoundWording found={fault.found} instruction={fault.step.instruction}/>
     </article>
+  }
+  if faults.count > faults.shown.size {
+    <p class="muted unshown">
+      "Only {faults.shown.size} of the {faults.count.with_commas()} are shown."
+    </p>
   }
 }
 

@@ -42,7 +42,7 @@ view DraftScreen(id: Text) at "/drafts/{id}" in Shell {
           <EditableInstructions id={id} checked={@page.checked}/>
         } else {
           for row in @page.checked key row.item.id {
-            <InstructionCard effect={row.effect} fault={row.fault}/>
+            <InstructionCard effect={row.effect} cause={row.cause}/>
           }
         }
         <Clashes relations={@page.relations}/>
@@ -64,7 +64,7 @@ view OtherDraftsNotes(relations: Relations) {
       <p>"It would apply if "<FullLink citation={other}/>" were published first."</p>
     </div>
   }
-  if not relations.clashes.is_empty() {
+  if relations.clashes.count > 0 {
     <div class="alert warning">
       <p><b>"Clashes with another draft. "</b><a href="#clashes">"See where"</a>"."</p>
     </div>
@@ -72,7 +72,7 @@ view OtherDraftsNotes(relations: Relations) {
 }
 
 view Clashes(relations: Relations) {
-  if relations.clashes.is_empty() { return }
+  if relations.clashes.count == 0 { return }
 
   <hgroup id="clashes">
     <h2>"Clashes with other drafts"</h2>
@@ -90,7 +90,7 @@ fn advice(page: DraftPage) -> Text {
     :empty => "Each one that's added is checked against the wording on {day}."
     :too_late => "The earliest that an amendment can start is tomorrow."
     :mismatched => {
-      count = page.checked.count(row => row.fault is not none)
+      count = page.checked.count(row => row.effect.mismatch is not none)
       "{count.with_noun("instruction", "instructions")} wouldn't apply on {day}."
     }
     :undermines => "It can't be published until its words or its date change."

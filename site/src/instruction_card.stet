@@ -3,19 +3,19 @@ import ../../share/dates { written }
 import ./citations { FullLink }
 import ./conflict_card { FoundWording }
 import ../../share/sentences { describe, explain }
-import ../../src/conflicts { Cause, Effect, Fault }
+import ../../src/conflicts { Cause, Effect }
 import ./redline { Redline }
 
-pub view InstructionCard(effect: Effect, fault: Fault? = none, children: view()) {
-  <article class="card instruction" class.faulty={fault is not none}>
+pub view InstructionCard(effect: Effect, cause: Cause? = none, children: view()) {
+  <article class="card instruction" class.faulty={effect.mismatch is not none}>
     <header>
       <span class="position">{effect.step.position}</span>
       <p class="sentence">{describe(effect.step.instruction)}</p>
       children()
     </header>
-    if fault is some(found) {
-      <p class="danger mismatch">{explain(effect.step.instruction, found.mismatch)}</p>
-      if found.cause is some(cause) { <CauseNote cause={cause}/> }
+    if effect.mismatch is some(mismatch) {
+      <p class="danger mismatch">{explain(effect.step.instruction, mismatch)}</p>
+      if cause is some(found) { <CauseNote cause={found}/> }
       <FoundWording found={effect.before} instruction={effect.step.instruction}/>
     } else if effect.after is some(after) {
       <Redline before={effect.before} after={after}/>

@@ -73,7 +73,7 @@ view EditableCard(id: Text, row: CheckedItem, on.edit) {
     }
   }
 
-  <InstructionCard effect={row.effect} fault={row.fault}>
+  <InstructionCard effect={row.effect} cause={row.cause}>
     <button class="ghost icon small" aria-label="Edit {@name}" data-tip="Edit" on.click={on.edit()}>
       <Icon name={icons.pencil}/>
     </button>

@@ -46,9 +46,9 @@ view PostponeDialog(seen: Seen<Schedule>, on.close) {
 }
 
 view Consequences(preview: Preview) {
-  if not preview.faults.is_empty() {
+  if preview.faults.count > 0 {
     <div class="alert danger" role="status">
-      "That date would break {preview.faults.size.with_noun("published instruction", "published instructions")}."
+      "That date would break {preview.faults.count.with_noun("published instruction", "published instructions")}."
     </div>
     <ConflictCards faults={preview.faults}/>
   } else if preview.objection is some(objection) {
