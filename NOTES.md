@@ -1,7 +1,13 @@
 # Notes
 
 ## Open questions
-There are none.
+Each says what the app does until the owner decides.
+
+- **Is a published amendment broken if it still matches, but now does something else?** Not today. Say that No. 2 replaces "5 m" with "6 m" from July. A draft that replaces "5 m" with "15 m" from April is shown as applying cleanly and can be published, and from July the section reads "16 m". The app could warn or refuse when a decision changes the words around a published replacement, or stop a number from matching inside a longer one.
+- **Should there be a way back from a slip in an amendment that hasn't started?** There's none. One that's published or postponed to 2127 for 2027 stays there, and until then its section can't be repealed, nor its words changed for good. A repeal of the wrong section can only be put off. An officer could be allowed to withdraw one, with a reason, if nothing else would break.
+- **Should pasting point out labels such as "SECTION 5" and "第5条"?** It doesn't, so that section goes into the text of the one before, and the only sign is its absence from the list. Pointing them out would also flag each line that starts by citing an article.
+- **Should Escape ask before it closes a dialog with typing in it?** It acts as Cancel, so an unsaved instruction or paste is lost. With a Japanese keyboard, Escape is also pressed to cancel a conversion.
+- **Should the server defend the past against its own clock?** It trusts the clock. If that's set back across midnight in Tokyo, an officer can publish for a day that architects have already read. Keeping the latest day that it has seen would stop that, but a clock that once ran fast would then block publishing until that day came.
 
 ## Rules that always hold
 

@@ -33,9 +33,9 @@ No rule can always tell a heading from a sentence. After a blank line, "Section 
 - An instruction never changes a repealed section or any but its own, and one that doesn't apply changes nothing. Which reason is given for that is only tested.
 
 **Publishing and postponing**
-- After every mutation, including any that's added later, every instruction of every published amendment still applies. It follows that no section number is inserted twice.
+- After every mutation, including any that's added later, every instruction of every published amendment still applies. That means its words still match, and not that it still has the effect that was intended (see NOTES.md's first question). It follows that no section number is inserted twice. That a number has just one spelling, so that 07 can't stand for 7, is only tested.
 - Publishing is accepted just when a legal officer names a submitted draft's current revision, the draft starts after today or the rulebook isn't open yet, and every instruction would apply.
-- Postponing a published amendment is accepted just when a legal officer names its current date and a later one, it hasn't started or the rulebook isn't open yet, and every instruction would apply. The words of a refusal, and which amendment is blamed, are only tested.
+- Postponing a published amendment is accepted just when a legal officer names its current date and a later one, it hasn't started or the rulebook isn't open yet, and every instruction would apply. The words of a refusal, which amendment is blamed, and the verdicts and clashes that a draft's screen shows are only tested.
 - What's published is a submitted draft, word for word, and that draft is used up. It gets the next number, and records who published it and when.
 - A published amendment only ever changes by moving to a later date. That adds both dates, a reason, the officer and the time to its record, and leaves the rest of the record alone.
 - Only a legal officer publishes, postpones a published amendment or opens the rulebook, which then stays open.
@@ -53,7 +53,7 @@ No rule can always tell a heading from a sentence. After a blank line, "Section 
 
 The rules about saved data are also **checked at run time**, before a change is saved. That only an admin sets someone else's name is checked in that way, and isn't proved. Rows that another release saved are checked as the server starts: their numbers, that every instruction applies, and that no section number is used twice.
 
-The rest is **only tested**, by `stet test --scripts`. That includes accounts, and everything on the page. src/model.tests runs drawn publishing and postponing through the real mutations and queries, and compares each day's rulebook with a plain model's. Other tests cover people acting at once, stale screens, lost replies, crashes and midnight. test/real_size.py runs the built server on 500 sections of nearly the greatest length, 100 amendments and 20 drafts.
+The rest is **only tested**, by `stet test --scripts`. That includes accounts, and everything on the page. src/model.tests runs drawn publishing and postponing through the real mutations and queries, and compares each day's rulebook with a plain model's. src/blame.tests checks on drawn histories that a decision is blamed for what it breaks. Other tests cover people acting at once, stale screens, lost replies, crashes and midnight. test/real_size.py runs the built server on 500 sections of nearly the greatest length, over 100 amendments and 20 drafts, and then on the costliest draft of each kind.
 
 Pasting is only tested too. Generated rulebooks have to come back as they were laid out, with the right lines pointed out, and generated scraps of text have to keep every word in order.
 
@@ -64,6 +64,9 @@ Pasting is only tested too. Generated rulebooks have to come back as they were l
 - site/src/ is the page, which starts in app.stet.
 
 The page uses Stet's look, data table, sortable list, diff view, combobox, dialogs, menus, toasts, tooltips and icons. It leaves out tree_view because the sections are a flat list, panes because the rulebook scrolls and prints as one page, tabs because each screen has its own address, and shortcuts because no action is frequent enough to need one. A section that's wholly new or repealed is drawn without diff_view, which would label each of its paragraphs. The paste dialog has plain lists and no data table, since they're read in the order that was pasted, with nothing to sort or select.
+
+## How much it holds
+With 500 sections of the greatest length, which is 15 MB, the list of drafts takes about two seconds if six drafts each name every section. That time grows with the square of their number. The list is refused once all the drafts together hold more than about 80 MB, and a draft's own screen at about 110 MB.
 
 ## Putting it online
 Stet's pages are experimental, and `stet doc KNOWN.pages` lists their known bugs.
