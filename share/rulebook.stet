@@ -1,6 +1,7 @@
 // What one instruction does to the rulebook. The server decides with this code, and the editor
 // previews with it.
 import ./instructions { Change, Instruction, Part, Replacement, longest_heading, longest_text }
+import ./matching_rule { overlaps, rewritten, times_in }
 import ./section_numbers { place_in_book }
 
 // A repealed section keeps its place in the book, which is what keeps its number taken.
@@ -26,22 +27,18 @@ pub fn Section.words_in(self, part: Part) -> Str {
   }
 }
 
-// Whether two occurrences of these words share some of the text.
-spec fn overlaps(text: [u8], words: [u8]) -> Bool {
-  any first in 0..text.size {
-    appears_at(text, words, first)
-      and any second in first + 1..first + words.size { appears_at(text, words, second) }
-  }
+spec fn reworded(words: Str, named: Replacement) -> Text {
+  rewritten(words, named.old_words, named.new_words, 0).utf8_lossy()
 }
 
 // The limits are written out, so that a slip in the code's own would show.
 spec fn can_replace(section: Section, named: Replacement) -> Bool {
   words = section.words_in(named.part)
-  reworded = words.replace(named.old_words, named.new_words)
-  words.count(named.old_words) == named.occurrences
+  after = reworded(words, named)
+  times_in(words, named.old_words) == named.occurrences
     and not overlaps(words, named.old_words)
-    and (any letter in utf8_chars(reworded) { not is_blank_char(letter) })
-    and reworded.char_count() <= if named.part == :heading { 200 } else { 10_000 }
+    and (any letter in utf8_chars(after) { not is_blank_char(letter) })
+    and after.char_count() <= if named.part == :heading { 200 } else { 10_000 }
 }
 
 pub spec fn applies(before: Section?, change: Change) -> Bool {
@@ -60,11 +57,8 @@ pub spec fn outcome(before: Section?, change: Change) -> Section? {
     (_, :insert(wording)) => Section { heading: wording.heading, text: wording.text }
     (some(section), :repeal) => Section { ..section, is_repealed: true }
     (some(section), :replace(named)) => match named.part {
-      :text => Section { ..section, text: section.text.replace(named.old_words, named.new_words) }
-      :heading => Section {
-        ..section,
-        heading: section.heading.replace(named.old_words, named.new_words),
-      }
+      :text => Section { ..section, text: reworded(section.text, named) }
+      :heading => Section { ..section, heading: reworded(section.heading, named) }
     }
     (none, _) => never
   }
@@ -90,11 +84,12 @@ pub fn amended(before: Section?, change: Change) -> Section fails Mismatch {
 
   claim if succeeds and change is :replace(named) {
     before is some(section)
-      and section.words_in(named.part).count(named.old_words) == named.occurrences
+      and times_in(section.words_in(named.part), named.old_words) == named.occurrences
       and not result.is_repealed
       and every part: Part {
         if part == named.part {
-          result.words_in(part) == section.words_in(part).replace(named.old_words, named.new_words)
+          result.words_in(part)
+            == rewritten(section.words_in(part), named.old_words, named.new_words, 0)
         } else {
           result.words_in(part) == section.words_in(part)
         }
@@ -134,12 +129,12 @@ fn replaced(section: Section, replacement: Replacement) -> Section {
   size = words.size + occurrences * (new_words.size - old_words.size)
   if size > 4 * longest(part) { fail Mismatch.too_long }
 
-  reworded = words.replace(old_words, new_words)
-  if reworded.is_blank() { fail Mismatch.left_blank }
-  if reworded.char_count() > longest(part) { fail Mismatch.too_long }
+  after = words.replace(old_words, new_words)
+  if after.is_blank() { fail Mismatch.left_blank }
+  if after.char_count() > longest(part) { fail Mismatch.too_long }
   match part {
-    :text => Section { ..section, text: reworded }
-    :heading => Section { ..section, heading: reworded }
+    :text => Section { ..section, text: after }
+    :heading => Section { ..section, heading: after }
   }
 }
 

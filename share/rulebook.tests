@@ -77,3 +77,99 @@ test "a replacement applies just when a letter-by-letter search agrees with it" 
     expect (mismatch_of(section, change) is none) == (are_apart and starts.size == times)
   }
 }
+
+// ## Against a plain model, which reads a text as numbers, Latin words and single characters
+
+const figures = "0123456789０１２３４５６７８９〇一二三四五六七八九十百千万"
+const separators = ".,．，・"
+const narrow_letters = "ABCDEFGHIJKLMNOPQRSTUVWXYZabcdefghijklmnopqrstuvwxyz²³"
+const wide_letters = "ＡＢＣＤＥＦＧＨＩＪＫＬＭＮＯＰＱＲＳＴＵＶＷＸＹＺａｂｃｄｅｆｇｈｉｊｋｌｍｎｏｐｑｒｓｔｕｖｗｘｙｚ"
+
+// Each of these looks like one of those, or has the next code point, and joins nothing.
+const others = " 条/:@[`\{\u{ff0f}：＠［\u{ff40}\u{ff5b}¹±´é億零、。･-㎡𠮷"
+
+fn units_of(chars: [Text]) -> List<Text> {
+  var units = List<Text>(), last_kind = "other"
+  for at, char in chars {
+    is_between_figures = 0 < at < chars.size - 1
+      and figures.contains(chars[at - 1])
+      and figures.contains(chars[at + 1])
+    kind: Text = if figures.contains(char) or (separators.contains(char) and is_between_figures) {
+      "number"
+    } else if narrow_letters.contains(char) or wide_letters.contains(char) {
+      "word"
+    } else {
+      "other"
+    }
+
+    if kind != "other" and kind == last_kind {
+      units[units.size - 1].add(char)
+    } else {
+      units.push(char)
+    }
+
+    last_kind = kind
+  }
+
+  units
+}
+
+// Returns each run of whole units that spells these words.
+fn runs_spelling(units: [Text], words: Str) -> List<(Int, Int)> {
+  var runs = List<(Int, Int)>()
+  for start in 0..units.size {
+    for end in start + 1..=units.size {
+      if units[start..end].join("") == words { runs.push((start, end)) }
+    }
+  }
+
+  runs
+}
+
+// Tries every stretch of a text as the words to replace.
+fn expect_whole_units(chars: [Text], part: Part) {
+  (units, text) = (units_of(chars), chars.join(""))
+  section = Section { heading: text, text }
+  for start in 0..chars.size {
+    for end in start + 1..=chars.size {
+      words = chars[start..end].join("")
+      runs = runs_spelling(units, words)
+      are_apart = runs.all(a => runs.all(b => a == b or a.1 <= b.0 or b.1 <= a.0))
+      for times in 1..=chars.size {
+        change = replacing("1", words, "*", times: times, part: part).change
+        expect (mismatch_of(section, change) is none) == (are_apart and runs.size == times)
+      }
+
+      if runs.is_empty() or not are_apart { continue }
+      var expected = List<Text>()
+      for at, unit in units {
+        if runs.any(run => run.0 == at) { expected.push("*") }
+        if not runs.any(run => run.0 <= at < run.1) { expected.push(unit) }
+      }
+
+      change = replacing("1", words, "*", times: runs.size, part: part).change
+      expect amended(section, change).words_in(part) == expected.join("")
+    }
+  }
+}
+
+fn chars_of(text: Str) -> List<Text> { text.char_list().map(char => Text("{char}")) }
+
+// A text is drawn from one character of each kind, so that the same words often come again.
+type Slot = Int where 0 <= it < 5
+type Slots = List<Slot> where it.size <= 10
+
+test "a replacement takes whole numbers and whole Latin words, and nothing else is joined" (
+  slots: Slots,
+  choice: u8,
+  part: Part,
+) {
+  kinds = [figures, separators, narrow_letters, wide_letters, others].map(it => chars_of(it))
+  expect_whole_units(slots.map(slot => copy kinds[slot][choice % kinds[slot].size]), part)
+}
+
+test "every character is joined to its neighbours as its kind is" {
+  for char in chars_of("{figures}{separators}{narrow_letters}{wide_letters}{others}") {
+    expect_whole_units(chars_of("1{char}2 a{char}b"), :text)
+  }
+}
