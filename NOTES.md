@@ -3,7 +3,6 @@
 ## Open questions
 Each says what the app does until the owner decides.
 
-- **Is a published amendment broken if it still matches, but now does something else?** Not today. Say that No. 2 replaces "5 m" with "6 m" from July. A draft that replaces "5 m" with "15 m" from April is shown as applying cleanly and can be published, and from July the section reads "16 m". The app could warn or refuse when a decision changes the words around a published replacement, or stop a number from matching inside a longer one.
 - **Should there be a way back from a slip in an amendment that hasn't started?** There's none. One that's published or postponed to 2127 for 2027 stays there, and until then its section can't be repealed, nor its words changed for good. A repeal of the wrong section can only be put off. An officer could be allowed to withdraw one, with a reason, if nothing else would break.
 - **Should pasting point out labels such as "SECTION 5" and "第5条"?** It doesn't, so that section goes into the text of the one before, and the only sign is its absence from the list. Pointing them out would also flag each line that starts by citing an article.
 - **Should Escape ask before it closes a dialog with typing in it?** It acts as Cancel, so an unsaved instruction or paste is lost. With a Japanese keyboard, Escape is also pressed to cancel a conversion.
@@ -22,6 +21,7 @@ Each says what the app does until the owner decides.
 - The wording on a day is what the published amendments that have started by then make of it, in order of their starting dates.
 - Of two amendments that start on the same day, the one that was published first applies first, even if it was later postponed to that day.
 - An instruction applies only if its section has exactly the words that it names, exactly as many times as it says. One that doesn't apply changes nothing.
+- A replacement never changes just a part of a number or of a Latin word, as README.md defines them.
 - An instruction changes no section but its own.
 - A repealed section stays repealed, and its number is never given to another.
 
@@ -42,8 +42,8 @@ Each says what the app does until the owner decides.
 ## Other rules that a user would notice
 - A day begins at midnight in Tokyo, wherever the reader is.
 - Sections are never renumbered. One that goes between 12 and 13 takes a branch number, 12-2, as in Japanese law, and 12-2-2 goes after that.
-- Words are matched character for character, even inside a longer word, since Japanese has no spaces. So "5 m" occurs in "15 m".
-- Words whose occurrences overlap, as "00" does in "1000", don't match, since it's unclear which is meant.
+- If an instruction's words are in its heading or text only inside longer numbers or Latin words, that's the reason given.
+- Words whose occurrences overlap, as ああ does in あああ, don't match, since it's unclear which is meant.
 - A replacement is in a section's text or in its heading. It may delete words, but can't leave either blank.
 - A heading has up to 200 characters, a section's text up to 10,000, and an amendment up to 500 instructions. Starting dates are in the years 1900 to 2199.
 - A pasted text keeps a full-width space at its start, since that's how a Japanese paragraph is indented.

@@ -18,6 +18,13 @@ It needs Node 22.15 or later. This serves it at http://127.0.0.1:8081, and print
 2. As the drafter, start a draft with the date that the rules began, paste in their sections, and submit it.
 3. As the legal officer, publish it. Enter any past amendments in the same way, and then open the rulebook to architects.
 
+## Where words occur
+An instruction's words are matched character for character, in headings and texts alike. They don't occur at a place where they would begin or end inside a number or a Latin word, so "5 m" isn't in "15 m", "1.5 m", "5 mm" or "5 m²". Such a place isn't counted, changed or marked, and makes no overlap. Searching the rulebook does find it.
+- A figure is 0 to 9, of either width, or one of 〇一二三四五六七八九十百千万. A number is a run of figures, along with any one of . , ． ， ・ that stands directly between two figures.
+- A Latin word is a run of the letters A to Z, in either case and either width, and of ² and ³.
+
+Nothing else joins characters, and no rule can tell every change of sense. So "5" occurs in "5m", and 建築物 in 特殊建築物, and a published instruction can still match after an earlier amendment has changed what its words mean. New words go in as they're written, even if they join what's beside them, as when deleting the space in "1 5" leaves "15".
+
 ## Pasting sections
 - A line may begin a section if it's the first that isn't blank, or follows a blank line, and starts with "Section" and a section number, with or without a full stop after the number. Ordinary spaces, full-width spaces and tabs all separate these parts, and the line may be indented.
 - It does begin one, unless the words after the number start with a small letter, a to z, or end with "。". Those words are the heading, and the lines up to the next section are the text. If either is missing, the whole paste is refused.
@@ -25,15 +32,16 @@ It needs Node 22.15 or later. This serves it at http://127.0.0.1:8081, and print
 No rule can always tell a heading from a sentence. After a blank line, "Section 9 (Sheds) applies too." begins a section, and "Section 5 e-Filing" is kept as text. So before anything is inserted, the dialog lists each section by number and heading. It also points out every line that starts with "Section" and a digit but was kept as text, and names the section that holds it. The drafter can still insert. A label that's spelled another way, such as "SECTION 5" or "第5条", is text, and isn't pointed out.
 
 ## What's proved, and what's tested
-`stet prove` proves what's listed here. It takes on trust Stet's store and sorting, the role that sign-in gives a caller, and the server's clock. The proofs are about calls that return, so it's only tested that none panics or runs out of time. src/meaning.stet and the top of share/rulebook.stet define what the claims mean by the wording on a day.
+`stet prove` proves what's listed here. It takes on trust Stet's store and sorting, the role that sign-in gives a caller, and the server's clock. The proofs are about calls that return, so it's only tested that none panics or runs out of time. src/meaning.stet, share/matching_rule.stet and the top of share/rulebook.stet define what the claims mean by the wording on a day.
 
 **One instruction**
-- A replacement applies just when its section is standing, its words occur exactly as often as it says, no two occurrences overlap, and the result is neither blank nor too long. It then changes just those words.
+- A replacement applies just when its section is standing, its words occur exactly as often as it says, no two occurrences overlap, and the result is neither blank nor too long. It then changes just those words. They occur by the rule above.
+- A replacement takes all of a number or a Latin word, or none of it.
 - An insertion applies just when the book has no section with its number, standing or repealed, and a repeal just when its section is standing.
 - An instruction never changes a repealed section or any but its own, and one that doesn't apply changes nothing. Which reason is given for that is only tested.
 
 **Publishing and postponing**
-- After every mutation, including any that's added later, every instruction of every published amendment still applies. That means its words still match, and not that it still has the effect that was intended (see NOTES.md's first question). It follows that no section number is inserted twice. That a number has just one spelling, so that 07 can't stand for 7, is only tested.
+- After every mutation, including any that's added later, every instruction of every published amendment still applies. That means its words still match, and not that it still has the effect that was intended. It follows that no section number is inserted twice. That a number has just one spelling, so that 07 can't stand for 7, is only tested.
 - Publishing is accepted just when a legal officer names a submitted draft's current revision, the draft starts after today or the rulebook isn't open yet, and every instruction would apply.
 - Postponing a published amendment is accepted just when a legal officer names its current date and a later one, it hasn't started or the rulebook isn't open yet, and every instruction would apply. The words of a refusal, which amendment is blamed, and the verdicts and clashes that a draft's screen shows are only tested.
 - What's published is a submitted draft, word for word, and that draft is used up. It gets the next number, and records who published it and when.
@@ -58,9 +66,9 @@ The rest is **only tested**, by `stet test --scripts`. That includes accounts, a
 Pasting is only tested too. Generated rulebooks have to come back as they were laid out, with the right lines pointed out, and generated scraps of text have to keep every word in order.
 
 ## Reading the code
-- share/rulebook.stet applies one instruction. The page previews with the same code. share/pasted_sections.stet reads what's pasted.
+- share/rulebook.stet applies one instruction, and share/occurrences.stet finds its words. The page previews with the same code. share/pasted_sections.stet reads what's pasted.
 - In src/, timeline.stet puts amendments in order, conflicts.stet finds what would break and why, and rivals.stet compares drafts. state.stet has the rules for saved data, and access.stet says who may do what. routes.stet lists the files that the page calls.
-- src/meaning.stet, day_order.stet, privacy.stet and src/proofs/ are only for proofs, and never run. The top folder proofs/ has the searches that `stet prove` has saved.
+- share/matching_rule.stet, src/meaning.stet, day_order.stet, privacy.stet and src/proofs/ are only for proofs, and never run. The top folder proofs/ has the searches that `stet prove` has saved.
 - site/src/ is the page, which starts in app.stet.
 
 The page uses Stet's look, data table, sortable list, diff view, combobox, dialogs, menus, toasts, tooltips and icons. It leaves out tree_view because the sections are a flat list, panes because the rulebook scrolls and prints as one page, tabs because each screen has its own address, and shortcuts because no action is frequent enough to need one. A section that's wholly new or repealed is drawn without diff_view, which would label each of its paragraphs. The paste dialog has plain lists and no data table, since they're read in the order that was pasted, with nothing to sort or select.

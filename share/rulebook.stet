@@ -2,6 +2,7 @@
 // previews with it.
 import ./instructions { Change, Instruction, Part, Replacement, longest_heading, longest_text }
 import ./matching_rule { overlaps, rewritten, times_in }
+import ./occurrences { Found }
 import ./section_numbers { place_in_book }
 
 // A repealed section keeps its place in the book, which is what keeps its number taken.
@@ -14,6 +15,7 @@ pub type Mismatch =
   | number_in_use
   | number_retired
   | wrong_count(found: Int)
+  | only_part  // The words are there, but only inside longer numbers or Latin words.
   | overlapping
   | left_blank
   | too_long
@@ -118,18 +120,21 @@ fn standing(found: Section?) -> Section {
 }
 
 fn replaced(section: Section, replacement: Replacement) -> Section {
-  Replacement { part, old_words, new_words, occurrences } = replacement
+  Replacement { part, old_words, new_words, occurrences: times } = replacement
   words = section.words_in(part)
-  found = words.count(old_words)
-  if found != occurrences { fail Mismatch.wrong_count(found) }
-  if has_overlap(words, old_words) { fail Mismatch.overlapping }
+  Found { between, has_overlap } = occurrences.find(words, old_words)
+  found = between.size - 1
+  if found == 0 and words.contains(old_words) { fail Mismatch.only_part }
+  if found != times { fail Mismatch.wrong_count(found) }
+
+  // "ああ" can be read at two places in "あああ", and an instruction can't say which it means.
+  if has_overlap { fail Mismatch.overlapping }
 
   // The result could be 40 MB, so it's sized before it's built. A character is at most four bytes.
-  proof size_when_replaced(words, old_words, new_words)
-  size = words.size + occurrences * (new_words.size - old_words.size)
+  size = between.sum(it => it.size) + found * new_words.size
   if size > 4 * longest(part) { fail Mismatch.too_long }
 
-  after = words.replace(old_words, new_words)
+  after = between.join(new_words)
   if after.is_blank() { fail Mismatch.left_blank }
   if after.char_count() > longest(part) { fail Mismatch.too_long }
   match part {
@@ -138,40 +143,9 @@ fn replaced(section: Section, replacement: Replacement) -> Section {
   }
 }
 
-proof fn size_when_replaced(text: [u8], old_words: [u8], new_words: [u8]) {
-  decreases text.size
-  claim text.replace(old_words, new_words).size
-    == text.size + text.count_occurrences(old_words) * (new_words.size - old_words.size)
-
-  if old_words.size > 0 and text.find_bytes(old_words) is some(at) {
-    size_when_replaced(text[at + old_words.size..], old_words, new_words)
-  }
-}
-
 table longest(part: Part) -> Int {
   :text    => longest_text
   :heading => longest_heading
-}
-
-// "00" can be read at two places in "1000", and an instruction can't say which it means.
-fn has_overlap(text: [u8], words: [u8]) -> Bool {
-  claim result == overlaps(text, words)
-
-  var start = text.find_bytes(words) else return false
-  while start < text.size {
-    invariant appears_at(text, words, start)
-    invariant every first in 0..start {
-      every second in first + 1..first + words.size {
-        not (appears_at(text, words, first) and appears_at(text, words, second))
-      }
-    }
-
-    gap = 1 + (text[start + 1..].find_bytes(words) else return false)
-    if gap < words.size { return true }
-    start += gap
-  }
-
-  false
 }
 
 pub fn mismatch_of(section: Section?, change: Change) -> Mismatch? {

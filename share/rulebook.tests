@@ -1,4 +1,4 @@
-import ./instructions { inserting, repealing, replacing }
+import ./instructions { NewWords, Occurrences, OldWords, inserting, repealing, replacing }
 
 fn small_book() -> Rulebook {
   var book = Rulebook()
@@ -14,15 +14,15 @@ fn after(instruction: Instruction) -> Section {
   book.section(instruction.section) else panic("it was just amended")
 }
 
-test "a replacement changes every occurrence, even inside a longer word" {
-  expect after(replacing("1", "5 m", "6 m", times: 2)).text
-    == "A wall is 6 m high, or 16 m by a road, or 1000 cm."
+test "a replacement changes every occurrence" {
+  expect after(replacing("1", "or", "and", times: 2)).text
+    == "A wall is 5 m high, and 15 m by a road, and 1000 cm."
 }
 
 test "the wording and the number of occurrences have to be exact" {
-  expect after(replacing("1", "5 m", "6 m", times: each(1, 3))) fails Mismatch.wrong_count(2)
+  expect after(replacing("1", "or", "and", times: each(1, 3))) fails Mismatch.wrong_count(2)
   expect after(replacing("1", each("a wall", "A  wall", "５ m"), "x")) fails Mismatch.wrong_count(0)
-  expect after(replacing("1", "00", "50")) fails Mismatch.overlapping
+  expect after(replacing("1", "00", "50")) fails Mismatch.only_part
 }
 
 test "a heading and a text are amended separately" {
@@ -35,7 +35,7 @@ test "words can be deleted, but what's left has to be a heading or a text" {
   expect after(replacing("1", "Height", " ", part: :heading)) fails Mismatch.left_blank
   expect after(replacing("1", "Height", "高".repeat(200), part: :heading)).heading.size == 600
   expect after(replacing("1", "Height", "x".repeat(201), part: :heading)) fails Mismatch.too_long
-  expect after(replacing("1", "5 m", "x".repeat(5_000), times: 2)) fails Mismatch.too_long
+  expect after(replacing("1", "or", "x".repeat(5_000), times: 2)) fails Mismatch.too_long
 }
 
 test "a number is used once, and only a standing section can be changed" {
@@ -52,9 +52,58 @@ test "Japanese is amended like any other text" {
     == "建築物の高さは、十二メートル以下とする。"
 }
 
-// With only two letters, matches and overlaps are common.
+fn reworded_text(
+  text: Str,
+  old_words: OldWords,
+  new_words: NewWords,
+  times: Occurrences = 1,
+) -> Text {
+  amended(
+    Section { heading: "Heading", text },
+    replacing("1", old_words, new_words, times: times).change,
+  ).text
+}
+
+test "“5 m” isn't in a longer number, or before a longer unit" {
+  text = "Leave 5 m, 15 m, 1.5 m, 5 mm and 5 m²."
+  expect reworded_text(text, "5 m", "6 m") == "Leave 6 m, 15 m, 1.5 m, 5 mm and 5 m²."
+  expect reworded_text(text, "5 m", "6 m", times: 5) fails Mismatch.wrong_count(1)
+}
+
+test "kanji and full-width figures make numbers too" {
+  text = "高さは五メートル以下とし、幅は一・五メートル、奥行は十五メートル、間口は１５ｍとする。"
+  expect reworded_text(text, "五メートル", "六メートル")
+    == "高さは六メートル以下とし、幅は一・五メートル、奥行は十五メートル、間口は１５ｍとする。"
+  expect reworded_text(text, "５ｍ", "６ｍ") fails Mismatch.only_part
+  expect reworded_text(text, "１５", "１６").ends_with("間口は１６ｍとする。")
+}
+
+test "a comma or a full stop is in a number only between two figures" {
+  text = "A lot of 1,000 m² may have 2 sheds, each 4m high. The limit is 2."
+  expect reworded_text(text, each("000", "1", ",000"), "9") fails Mismatch.only_part
+  expect reworded_text(text, "1,000", "900").starts_with("A lot of 900 m² may")
+  expect reworded_text(text, "4", "5").contains("each 5m high")
+  expect reworded_text(text, "2", "3", times: 2)
+    == "A lot of 1,000 m² may have 3 sheds, each 4m high. The limit is 3."
+}
+
+test "a Latin word is whole, and a Japanese one isn't" {
+  text = "An uninhabitable 特殊建築物 is marked ああああ."
+  expect reworded_text(text, "habitable", "usable") fails Mismatch.only_part
+  expect reworded_text(text, "建築物", "工作物")
+    == "An uninhabitable 特殊工作物 is marked ああああ."
+  expect reworded_text(text, "ああ", "い", times: 2) fails Mismatch.overlapping
+}
+
+test "a place inside a number makes no overlap, and doesn't hide the occurrence that it touches" {
+  expect reworded_text("15 5 5", "5 5", "6") == "15 6"
+  expect reworded_text("5 5 51", "5 5", "6") == "6 51"
+  expect reworded_text("5 5 5", "5 5", "6") fails Mismatch.overlapping
+}
+
+// With only two letters, which join nothing, matches and overlaps are common.
 fn spelled(letters: [Bool]) -> Text {
-  letters.map(it => Text(if it { "a" } else { "条" })).join("")
+  letters.map(it => Text(if it { "é" } else { "条" })).join("")
 }
 
 test "a replacement applies just when a letter-by-letter search agrees with it" (
@@ -137,7 +186,9 @@ fn expect_whole_units(chars: [Text], part: Part) {
       are_apart = runs.all(a => runs.all(b => a == b or a.1 <= b.0 or b.1 <= a.0))
       for times in 1..=chars.size {
         change = replacing("1", words, "*", times: times, part: part).change
-        expect (mismatch_of(section, change) is none) == (are_apart and runs.size == times)
+        mismatch = mismatch_of(section, change)
+        expect (mismatch is none) == (are_apart and runs.size == times)
+        expect (mismatch is some(:only_part)) == runs.is_empty()
       }
 
       if runs.is_empty() or not are_apart { continue }

@@ -31,6 +31,8 @@ pub fn explain(instruction: Instruction, mismatch: Mismatch) -> Text {
     :number_retired => "Section {number} has been repealed, and its number can never be reused."
     :wrong_count(0) => "Those words aren't in {place(instruction)} by then."
     :wrong_count(found) => "Those words occur {times(found)} in {place(instruction)} by then."
+    :only_part =>
+      "Those words are only part of a longer number or word in {place(instruction)} by then."
     :overlapping => "Occurrences of those words overlap, so it's unclear which is meant."
     :left_blank => "That would leave {place(instruction)} blank."
     :too_long => "That would make {place(instruction)} too long."
