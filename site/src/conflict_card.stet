@@ -2,6 +2,7 @@
 import icons { Icon }
 import ../../share/dates { written }
 import ../../share/instructions { Instruction }
+import ../../share/occurrences
 import ../../share/rulebook { Section }
 import ../../share/sentences { describe, explain }
 import ../../src/conflicts { Report }
@@ -62,7 +63,8 @@ fn sought(instruction: Instruction?, part: instructions.Part) -> Text {
 }
 
 view Marked(text: Str, words: Str) {
-  for index, between in text.split_text(words) key index {
+  pieces: List<Str> = if words.is_empty() { [text] } else { occurrences.find(text, words).between }
+  for index, between in pieces key index {
     if index > 0 { <mark>{words}</mark> }
     {between}
   }
