@@ -1,6 +1,6 @@
 // Finds the instructions that wouldn't apply, and the amendment that's to blame for each.
 import time { Date }
-import ../share/instructions { sections_named }
+import ../share/instructions { Change, sections_named }
 import ../share/rulebook { Mismatch, Rulebook, Section, mismatch_of }
 import ./meaning { changes_to, is_one_of, is_sound, with_new_date }
 import ./proofs/decisions
@@ -156,7 +156,7 @@ fn culprit(history: [Effect], at: Int, suspects: [Reference]) -> Cause? {
   change = history[at].step.instruction.change
   (earlier, later) = (history[..at], history[at + 1..])
   spoiler = earlier.last_where(it => {
-    it.is_by(suspects) and mismatch_of(it.before, change) != mismatch_of(it.after, change)
+    it.is_by(suspects) and obstacle(it.before, change) != obstacle(it.after, change)
   })
 
   if (spoiler else earlier.last_where(it => it.is_by(suspects) and it.applied())) is some(effect) {
@@ -165,6 +165,12 @@ fn culprit(history: [Effect], at: Int, suspects: [Reference]) -> Cause? {
 
   enabler = later.first_where(it => it.is_by(suspects) and mismatch_of(it.after, change) is none)
   :comes_before((try (enabler else later.first_where(it => it.is_by(suspects)))).step)
+}
+
+// A place inside a longer number or word doesn't count, so adding or removing one spoils nothing.
+fn obstacle(section: Section?, change: Change) -> Mismatch? {
+  mismatch = try mismatch_of(section, change)
+  if mismatch is :only_part { :wrong_count(0) } else { mismatch }
 }
 
 // Why a proposal's own instruction doesn't apply. There's no cause if it never would have.

@@ -44,3 +44,15 @@ test "an amendment that starts too early is told what it needs, and a slip is no
     numbered(3, "2027-04-01", [replacing("3", "Green", "Flat"), replacing("1", "11 m", "9 m")]),
   ]) == ["No. 3/1 comes before No. 2", "No. 3/2 is just wrong"]
 }
+
+test "the instruction that took the words is blamed, and not a later one that has them in a number" {
+  published = numbered(2, "2027-07-01", [replacing("1", "10 m", "15 m")])
+  draft = numbered(3, "2027-04-01", [
+    replacing("1", "10 m", "12 m"),
+    replacing("1", ".", ", or 110 m for a tower."),
+  ])
+
+  steps = steps_if_published([original(), published], draft)
+  expect explained(misfits(steps), steps, [draft.citation.reference]).map(fault => fault.cause)
+    == [some(:undermined_by(draft.steps()[0]))]
+}
