@@ -97,11 +97,15 @@ fn is_joined(text: Str, at: Int) -> Bool {
 
   proof utf8_chars_cut(text, at)
   var before = text[..at], after = text[at..]
-  match (pop_last(edit before), pop_first(edit after)) {
-    (:figure, :figure) | (:letter, :letter) => true
-    (:figure, :separator) => pop_first(edit after) is :figure
-    (:separator, :figure) => pop_last(edit before) is :figure
-    else => false
+  match pop_first(edit after) {
+    :other => false
+    :letter => pop_last(edit before) is :letter
+    :separator => pop_last(edit before) is :figure and pop_first(edit after) is :figure
+    :figure => match pop_last(edit before) {
+      :figure => true
+      :separator => pop_last(edit before) is :figure
+      else => false
+    }
   }
 }
 

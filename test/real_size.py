@@ -138,8 +138,14 @@ def try_largest_drafts(drafter, officer):
     for verdict, year, instructions in [
         ("undermines", 2020, everywhere("repeal")),
         ("mismatched", 2093, everywhere(replacing("建" * 10_000, "築" * 10_000))),
+        ("mismatched", 2093, everywhere(replacing("建" * 5_000, "築"))),
+        ("mismatched", 2093, everywhere(replacing("建", "築"))),
         ("ready", 2093, own_section("501", glossary, [replacing(term, "乙") for term in terms])),
         ("mismatched", 2093, own_section("502", "の、" * 999, [replacing("の", "建" * 10_000, 999)] * 499)),
+        # These words are at thousands of places, all inside a number or a word.
+        ("mismatched", 2093, own_section("502", "十" * 10_000, [replacing("十" * 5_000, "百")] * 499)),
+        ("mismatched", 2093, own_section("502", "ａｂ、、" * 2_500, [replacing("ａｂ、、" * 1_250 + "ａ", "百")] * 499)),
+        ("ready", 2093, own_section("502", "十" * 9_998 + "、十", [replacing("十", "十")] * 499)),
     ]:
         id = draft(drafter, year, instructions)
         assert [row["verdict"] for row in officer.call("drafts/list") if row["id"] == id] == [verdict]
