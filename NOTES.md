@@ -5,7 +5,6 @@ Each says what the app does until the owner decides.
 
 - **Should there be a way back from a slip in an amendment that hasn't started?** There's none. One that's published or postponed to 2127 for 2027 stays there, and until then its section can't be repealed, nor its words changed for good. A repeal of the wrong section can only be put off. An officer could be allowed to withdraw one, with a reason, if nothing else would break.
 - **Should pasting point out labels such as "SECTION 5" and "第5条"?** It doesn't, so that section goes into the text of the one before, and the only sign is its absence from the list. Pointing them out would also flag each line that starts by citing an article.
-- **Should Escape ask before it closes a dialog with typing in it?** It acts as Cancel, so an unsaved instruction or paste is lost. With a Japanese keyboard, Escape is also pressed to cancel a conversion.
 - **Should the server defend the past against its own clock?** It trusts the clock. If that's set back across midnight in Tokyo, an officer can publish for a day that architects have already read. Keeping the latest day that it has seen would stop that, but a clock that once ran fast would then block publishing until that day came.
 
 ## Rules that always hold
@@ -29,6 +28,9 @@ Each says what the app does until the owner decides.
 - Pasting never loses, repeats or reorders words. Apart from each section's label and the white space around its parts, all that's pasted ends up in one heading or one text.
 - Sections that are laid out by the rule in README.md come back with the same numbers, headings and texts.
 
+### Dialogs
+- Escape alone never loses what a drafter or a legal officer has typed in a dialog.
+
 ### Publishing and postponing
 - Every instruction of every published amendment applies. Publishing or postponing is refused if it would break one, however recently that was published.
 - What's published is, word for word, the submitted draft that the legal officer saw. No draft is published twice.
@@ -48,6 +50,8 @@ Each says what the app does until the owner decides.
 - A heading has up to 200 characters, a section's text up to 10,000, and an amendment up to 500 instructions. Starting dates are in the years 1900 to 2199.
 - A pasted text keeps a full-width space at its start, since that's how a Japanese paragraph is indented.
 - A paste of more than about 2 MB is refused as too large, and has to be inserted in parts.
+- In a drafter's or a legal officer's dialog, Escape asks whether to discard the changes if any field differs from how it opened, and otherwise closes it. A second Escape goes back to the dialog. Cancel never asks.
+- Such a change includes a date that's only begun, and what was typed for another kind of instruction than the one that's chosen. It doesn't include a colleague's edit that has come in meanwhile.
 - Drafts belong to the desk, so any drafter may work on any of them.
 - A draft that doesn't apply yet can still be saved and submitted, since it may be waiting for another. A clash between two drafts is a warning until one is published.
 - If a draft or a postponement would break another amendment's instruction, it's the one that's blamed, even where the harm is done by way of a third.

@@ -61,7 +61,7 @@ No rule can always tell a heading from a sentence. After a blank line, "Section 
 
 The rules about saved data are also **checked at run time**, before a change is saved. That only an admin sets someone else's name is checked in that way, and isn't proved. Rows that another release saved are checked as the server starts: their numbers, that every instruction applies, and that no section number is used twice.
 
-The rest is **only tested**, by `stet test --scripts`. That includes accounts, and everything on the page. src/model.tests runs drawn publishing and postponing through the real mutations and queries, and compares each day's rulebook with a plain model's. src/blame.tests checks on drawn histories that a decision is blamed for what it breaks. Other tests cover people acting at once, stale screens, lost replies, crashes and midnight. test/real_size.py runs the built server on 500 sections of nearly the greatest length, over 100 amendments and 20 drafts, and then on the costliest draft of each kind.
+The rest is **only tested**, by `stet test --scripts`. That includes accounts, and everything on the page. src/model.tests runs drawn publishing and postponing through the real mutations and queries, and compares each day's rulebook with a plain model's. src/blame.tests checks on drawn histories that a decision is blamed for what it breaks. src/escape.tests presses Escape on each field of the desk's dialogs. Other tests cover people acting at once, stale screens, lost replies, crashes and midnight. test/real_size.py runs the built server on 500 sections of nearly the greatest length, over 100 amendments and 20 drafts, and then on the costliest draft of each kind.
 
 Pasting is only tested too. Generated rulebooks have to come back as they were laid out, with the right lines pointed out, and generated scraps of text have to keep every word in order.
 
@@ -69,9 +69,9 @@ Pasting is only tested too. Generated rulebooks have to come back as they were l
 - share/rulebook.stet applies one instruction, and share/occurrences.stet finds its words. The page previews with the same code. share/pasted_sections.stet reads what's pasted.
 - In src/, timeline.stet puts amendments in order, conflicts.stet finds what would break and why, and rivals.stet compares drafts. state.stet has the rules for saved data, and access.stet says who may do what. routes.stet lists the files that the page calls.
 - share/matching_rule.stet, src/meaning.stet, day_order.stet, privacy.stet and src/proofs/ are only for proofs, and never run. The top folder proofs/ has the searches that `stet prove` has saved.
-- site/src/ is the page, which starts in app.stet.
+- site/src/ is the page, which starts in app.stet. A dialog that the desk types in is a FormDialog, which asks before Escape discards anything.
 
-The page uses Stet's look, data table, sortable list, diff view, combobox, dialogs, menus, toasts, tooltips and icons. It leaves out tree_view because the sections are a flat list, panes because the rulebook scrolls and prints as one page, tabs because each screen has its own address, and shortcuts because no action is frequent enough to need one. A section that's wholly new or repealed is drawn without diff_view, which would label each of its paragraphs. The paste dialog has plain lists and no data table, since they're read in the order that was pasted, with nothing to sort or select.
+The page uses Stet's look, data table, sortable list, diff view, combobox, dialogs, menus, toasts, tooltips and icons. It leaves out tree_view because the sections are a flat list, panes because the rulebook scrolls and prints as one page, tabs because each screen has its own address, and shortcuts because no action is frequent enough to need one. The question after Escape is an AlertDialog and not dialog.confirm, because a browser would pass a later Escape to the form's dialog too, and so ask again. A section that's wholly new or repealed is drawn without diff_view, which would label each of its paragraphs. The paste dialog has plain lists and no data table, since they're read in the order that was pasted, with nothing to sort or select.
 
 ## How much it holds
 With 500 sections of the greatest length, which is 15 MB, the list of drafts takes about two seconds if six drafts each name every section. That time grows with the square of their number. The list is refused once all the drafts together hold more than about 80 MB, and a draft's own screen at about 110 MB.

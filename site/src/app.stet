@@ -2,8 +2,10 @@
 // import that file here.
 import calls { CallError }
 import site
+import widgets/dialog
 import ./draft_screen
 import ./drafts_screen
+import ./form_dialog
 import ./compare_screen
 import ./section_screen
 import ./amendment_screen
@@ -14,6 +16,11 @@ import ./amendments_screen
 import ./people_screen
 import ./reset_screens
 import ./sign_in { Welcome }
+
+// So that Escape can't lose the typing in a dialog that's added later. Only admins send
+// invitations.
+claim never uses dialog.AlertDialog except [form_dialog.FormDialog, dialog.ConfirmDialog]
+claim never uses dialog.Dialog except [people_screen.InviteDialog]
 
 // The page's settings, which an ordinary app leaves as they are.
 const config = site.Config {}

@@ -64,6 +64,7 @@ fn sought(instruction: Instruction?, part: instructions.Part) -> Text {
 
 view Marked(text: Str, words: Str) {
   pieces: List<Str> = if words.is_empty() { [text] } else { occurrences.find(text, words).between }
+
   for index, between in pieces key index {
     if index > 0 { <mark>{words}</mark> }
     {between}

@@ -1,17 +1,18 @@
 // The forms for a draft's title, starting date and purpose.
 import editing { Draft }
 import router
-import widgets/dialog
 import ../../src/drafting
 import ../../src/records { Details }
+import ./form_dialog { FormDialog, form_id }
 import ./layout { Field, FormButtons }
 
 pub view NewDraftDialog(on.close) {
   var details = Draft<Details>.blank()
 
-  <dialog.AlertDialog aria-label="A new draft" on.close={on.close()}>
+  <FormDialog aria-label="A new draft" on.close={on.close()}>
     <h2>"A new draft"</h2>
     <form
+      id={form_id}
       edits={edit @details}
       key={1}
       on.submit={
@@ -22,15 +23,16 @@ pub view NewDraftDialog(on.close) {
       <DetailsFields details={edit @details}/>
       <FormButtons accept="Start drafting" on.cancel={on.close()}/>
     </form>
-  </dialog.AlertDialog>
+  </FormDialog>
 }
 
 pub view DetailsDialog(id: Text, saved: Details, on.close) {
   var details = Draft.of(saved)
 
-  <dialog.AlertDialog aria-label="The draft's details" on.close={on.close()}>
+  <FormDialog aria-label="The draft's details" on.close={on.close()}>
     <h2>"The draft's details"</h2>
     <form
+      id={form_id}
       edits={edit @details}
       key={id}
       on.submit={
@@ -41,7 +43,7 @@ pub view DetailsDialog(id: Text, saved: Details, on.close) {
       <DetailsFields details={edit @details}/>
       <FormButtons accept="Save" on.cancel={on.close()}/>
     </form>
-  </dialog.AlertDialog>
+  </FormDialog>
 }
 
 view DetailsFields(edit details: Draft<Details>) {

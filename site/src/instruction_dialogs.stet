@@ -1,10 +1,10 @@
 // The dialogs in which a drafter adds an instruction, and edits one.
 import editing { Draft }
-import widgets/dialog
 import ../../share/instructions { Instruction }
 import ../../src/drafting
 import ../../src/drafts
 import ../../src/records { Item }
+import ./form_dialog { FormDialog, form_id }
 import ./instruction_editor { InstructionEditor }
 import ./layout { FormButtons }
 
@@ -14,9 +14,10 @@ pub view AddInstructionDialog(id: Text, on.close) {
 
   fn add(added: Instruction) { await Server.drafting.add_instructions(id, [added]) }
 
-  <dialog.AlertDialog class="roomy" aria-label="A new instruction" on.close={on.close()}>
+  <FormDialog class="roomy" aria-label="A new instruction" on.close={on.close()}>
     <h2>"A new instruction"</h2>
     <form
+      id={form_id}
       edits={edit @instruction}
       key={id}
       on.submit={
@@ -28,16 +29,22 @@ pub view AddInstructionDialog(id: Text, on.close) {
       <InstructionEditor instruction={edit @instruction} wording={@wording}/>
       <FormButtons accept="Add" on.cancel={on.close()}/>
     </form>
-  </dialog.AlertDialog>
+  </FormDialog>
 }
 
 pub view EditInstructionDialog(id: Text, item: Item, on.close) {
   live wording = Server.drafts.wording_before(id, item.id)
   var instruction = Draft.of(item.instruction)
 
-  <dialog.AlertDialog class="roomy" aria-label="Edit an instruction" on.close={on.close()}>
+  <FormDialog
+    class="roomy"
+    aria-label="Edit an instruction"
+    has_hidden_changes={@instruction != Draft.of(item.instruction)}
+    on.close={on.close()}
+  >
     <h2>"Edit an instruction"</h2>
     <form
+      id={form_id}
       edits={edit @instruction}
       key={item.id}
       on.submit={
@@ -48,5 +55,5 @@ pub view EditInstructionDialog(id: Text, item: Item, on.close) {
       <InstructionEditor instruction={edit @instruction} wording={@wording}/>
       <FormButtons accept="Save" on.cancel={on.close()}/>
     </form>
-  </dialog.AlertDialog>
+  </FormDialog>
 }

@@ -8,6 +8,7 @@ import ../../share/dates { written }
 import ../../src/deciding
 import ../../src/drafts { DraftPage }
 import ../../src/postponing
+import ./form_dialog { FormDialog, form_id }
 import ./layout { Field, FormButtons, ReasonField }
 
 type OpenDialog = returning | postponing
@@ -43,9 +44,10 @@ pub view OfficerButtons(page: DraftPage) {
   }
 
   if @open is some(:returning) {
-    <dialog.AlertDialog aria-label="Return this draft" on.close={@open = none}>
+    <FormDialog aria-label="Return this draft" on.close={@open = none}>
       <h2>"Return this draft"</h2>
       <form
+        id={form_id}
         on.submit={
           await Server.deciding.send_back(@decision.seen, form)
           if @open == :returning { @open = none }
@@ -54,13 +56,14 @@ pub view OfficerButtons(page: DraftPage) {
         <ReasonField hint="Tell the drafters what to change."/>
         <FormButtons accept="Return it" on.cancel={@open = none}/>
       </form>
-    </dialog.AlertDialog>
+    </FormDialog>
   }
 
   if @open is some(:postponing) {
-    <dialog.AlertDialog aria-label="Postpone this draft" on.close={@open = none}>
+    <FormDialog aria-label="Postpone this draft" on.close={@open = none}>
       <h2>"Postpone this draft"</h2>
       <form
+        id={form_id}
         on.submit={
           await Server.postponing.postpone_draft(@decision.seen, form)
           if @open == :postponing { @open = none }
@@ -70,6 +73,6 @@ pub view OfficerButtons(page: DraftPage) {
         <ReasonField hint="Only the desk will read this."/>
         <FormButtons accept="Postpone it" on.cancel={@open = none}/>
       </form>
-    </dialog.AlertDialog>
+    </FormDialog>
   }
 }

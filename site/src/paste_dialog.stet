@@ -1,8 +1,8 @@
 // Inserts many sections at once, from text that a drafter pastes.
-import widgets/dialog
 import ../../share/instructions { Instruction }
 import ../../share/pasted_sections { lookalikes_in, read_sections }
 import ../../src/drafting
+import ./form_dialog { FormDialog, form_id }
 import ./layout { FormButtons }
 
 const example = "Section 1 Purpose\nThese Rules set out…\n\nSection 2 Definitions\nIn these Rules…"
@@ -22,9 +22,10 @@ pub view PasteDialog(id: Text, on.close) {
   live reading = reading_of(@pasted)
   live found = @reading.instructions
 
-  <dialog.AlertDialog class="medium" aria-label="Pasted sections" on.close={on.close()}>
+  <FormDialog class="medium" aria-label="Pasted sections" on.close={on.close()}>
     <h2>"Paste new sections"</h2>
     <form
+      id={form_id}
       on.submit={
         await Server.drafting.add_instructions(id, @found)
         await on.close()
@@ -35,6 +36,7 @@ pub view PasteDialog(id: Text, on.close) {
       </p>
       <textarea
         class="pasted"
+        name="sections"
         aria-label="Sections"
         placeholder={example}
         value={edit @pasted}
@@ -50,7 +52,7 @@ pub view PasteDialog(id: Text, on.close) {
       <Lookalikes found={@found}/>
       <FormButtons accept="Insert them" is_ready={not @found.is_empty()} on.cancel={on.close()}/>
     </form>
-  </dialog.AlertDialog>
+  </FormDialog>
 }
 
 view FoundSections(found: List<Instruction>) {

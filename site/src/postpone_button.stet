@@ -1,11 +1,11 @@
 // Postponing a published amendment, with a preview of what the new date would break.
 import calls { Seen }
 import time { Date }
-import widgets/dialog
 import widgets/toasts
 import ../../share/dates { written }
 import ../../src/postponing { Preview, Schedule }
 import ./conflict_card { ConflictCards }
+import ./form_dialog { FormDialog, form_id }
 import ./layout { Field, FormButtons, ReasonField }
 
 pub view PostponeButton(schedule: Schedule) {
@@ -24,9 +24,10 @@ view PostponeDialog(seen: Seen<Schedule>, on.close) {
   live chosen = Date.parse(@typed)
   live preview = Server.postponing.preview(@schedule.number, @chosen else @schedule.starts_on)
 
-  <dialog.AlertDialog class="medium" aria-label="Postpone this amendment" on.close={on.close()}>
+  <FormDialog class="medium" aria-label="Postpone this amendment" on.close={on.close()}>
     <h2>"Postpone Amendment No. {@schedule.number} from {written(@schedule.starts_on)}"</h2>
     <form
+      id={form_id}
       on.submit={
         await Server.postponing.postpone(seen, form)
         toasts.show("It has been postponed.", kind: :success)
@@ -42,7 +43,7 @@ view PostponeDialog(seen: Seen<Schedule>, on.close) {
         on.cancel={on.close()}
       />
     </form>
-  </dialog.AlertDialog>
+  </FormDialog>
 }
 
 view Consequences(preview: Preview) {
