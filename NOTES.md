@@ -1,11 +1,7 @@
 # Notes
 
 ## Open questions
-Each says what the app does until the owner decides.
-
-- **Should there be a way back from a slip in an amendment that hasn't started?** There's none. One that's published or postponed to 2127 for 2027 stays there, and until then its section can't be repealed, nor its words changed for good. A repeal of the wrong section can only be put off. An officer could be allowed to withdraw one, with a reason, if nothing else would break.
-- **Should pasting point out labels such as "SECTION 5" and "第5条"?** It doesn't, so that section goes into the text of the one before, and the only sign is its absence from the list. Pointing them out would also flag each line that starts by citing an article.
-- **Should the server defend the past against its own clock?** It trusts the clock. If that's set back across midnight in Tokyo, an officer can publish for a day that architects have already read. Keeping the latest day that it has seen would stop that, but a clock that once ran fast would then block publishing until that day came.
+There are none.
 
 ## Rules that always hold
 
