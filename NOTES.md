@@ -8,11 +8,12 @@ There are none.
 ### Who may do what
 - Nobody reads anything without signing in. Anyone may join, as an architect.
 - An **architect** reads what's published, once the rulebook is open, and can learn nothing about a draft.
-- A **drafter** also reads, writes, submits and deletes drafts. Nobody else changes a draft's words.
-- A **legal officer** also reads drafts, and is the only one who publishes, postpones or opens the rulebook.
+- A **drafter** also reads, writes, submits and deletes drafts, including corrections. Nobody else changes a draft's words.
+- A **legal officer** also reads drafts, and is the only one who publishes, postpones, withdraws or opens the rulebook.
 - An **administrator** manages the accounts, and otherwise sees what an architect does.
 
 ### The wording
+- A withdrawn amendment counts for nothing in any wording, history, comparison or check. So in this part, "published" leaves those out, and a section number that only they inserted is free.
 - The wording on a day is what the published amendments that have started by then make of it, in order of their starting dates.
 - Of two amendments that start on the same day, the one that was published first applies first, even if it was later postponed to that day.
 - An instruction applies only if its section has exactly the words that it names, exactly as many times as it says. One that doesn't apply changes nothing.
@@ -27,13 +28,18 @@ There are none.
 ### Dialogs
 - Escape alone never loses what a drafter or a legal officer has typed in a dialog.
 
-### Publishing and postponing
-- Every instruction of every published amendment applies. Publishing or postponing is refused if it would break one, however recently that was published.
+### Publishing, postponing and withdrawing
+- Every instruction of every published amendment that isn't withdrawn applies. Publishing, postponing or withdrawing is refused if it would break one, whatever was decided a moment earlier.
 - What's published is, word for word, the submitted draft that the legal officer saw. No draft is published twice.
 - A submitted draft's words don't change unless it's first taken back or returned. Until then its date only moves if a legal officer postpones it, and it leaves the desk only by being published.
 - Amendments are numbered from 1 in the order that they're published. Each keeps who published it and when, and a true record of every postponement.
-- A published amendment is never reworded, withdrawn or brought forward. It can be postponed until it starts, and a mistake in it is corrected by another amendment.
-- The existing rules and their history come in as ordinary amendments, of which the first inserts the original sections. They may have past dates until a legal officer opens the rulebook to architects.
+- A published amendment is never reworded or brought forward under its own number, and never leaves the record.
+- It's *pending* if it isn't withdrawn, and either hasn't started or is in a rulebook that isn't open yet. Only then can it be postponed, withdrawn or corrected.
+- Withdrawal is final. The amendment keeps its number, instructions and record, and architects can read who withdrew it, when and why.
+- A correction is a draft that's marked as correcting one amendment. Publishing it withdraws that original, and each then links to the other. Withdrawing the correction doesn't restore the original.
+- Two to ten submitted drafts can be published together, and get consecutive numbers in the officer's order. Only the end result has to apply, and no two may correct the same amendment.
+- A correction, or a publishing together, happens wholly or not at all. Nobody ever reads half of one, even after a crash.
+- The existing rules and their history come in as ordinary amendments, of which the first inserts the original sections. They may have past dates until a legal officer opens the rulebook to architects, which takes at least one amendment that isn't withdrawn.
 - Once the rulebook is open it stays open, and the wording for today or an earlier day never changes.
 - Once it's open, an amendment starts no sooner than the day after it's published, since an architect may already have relied on that day's wording.
 
@@ -53,3 +59,8 @@ There are none.
 - If a draft or a postponement would break another amendment's instruction, it's the one that's blamed, even where the harm is done by way of a third.
 - A screen shows up to 50 of the published instructions that would break, and up to 50 clashes with each other draft. If there are more, it says how many.
 - A legal officer may postpone a submitted draft as well as a published amendment. Each needs a reason, and architects can read a published amendment's.
+- A withdrawal needs a reason too. As with postponing, it's stopped if the amendment's date has moved since the officer saw it, and they can then press again.
+- A correction starts as a copy of its original, and may be given an earlier date. Its date doesn't follow the original's.
+- A correction's previews, verdict and clashes suppose that its original is withdrawn, and so do other drafts' clashes with it. Two corrections of one amendment clash.
+- Once its original is no longer pending, a correction can never be published. Its screen says why, and it stays on the desk until a drafter deletes it.
+- Where two drafts apply together, in either order, and neither does alone, each one's screen names the other. No screen suggests publishing a correction that can never be published.
