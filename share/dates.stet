@@ -1,7 +1,7 @@
 // Days as the ward counts and writes them.
 import time { Date }
 
-// A published date can't be corrected, so this catches a slip such as 2207 for 2027.
+// This catches a slip such as 2207 for 2027.
 pub type StartDate = Date where 1900 <= it.year <= 2199, "Choose a date from 1900 to 2199."
 
 // Japan is nine hours ahead of UTC all year.
@@ -10,6 +10,12 @@ pub fn day_in_tokyo(moment: Moment) -> Date {
   claim if 0 <= moment.ms() and days <= 2_932_896 { result.day_number() == days }  // 1970 to 9999
 
   time.date(moment + 9h)
+}
+
+// Such as 09:05.
+pub fn time_in_tokyo(moment: Moment) -> Text {
+  clock = time.time_of_day(moment + 9h)
+  "{clock.hour.zero_pad(2)}:{clock.minute.zero_pad(2)}"
 }
 
 pub fn written(day: Date) -> Text { "{day.day} {time.month_names[day.month - 1]} {day.year}" }

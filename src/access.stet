@@ -28,15 +28,17 @@ pub fn permit(rank: Int, action: Action) {
 
 fn may_read_published(db: State, rank: Int) -> Bool { db.is_open or may(rank, :read_drafts) }
 
-// Returns the published amendments, in the order that they were published.
-pub fn published(db: State, rank: Int) -> List<Published> {
-  if may_read_published(db, rank) { db.published.all().values() } else { [] }
+// Returns what `show` makes of each published amendment, withdrawn or not, in the order of their
+// numbers.
+pub fn published<T: Owned>(db: State, rank: Int, show: fn(Published) -> T) -> List<T> {
+  if may_read_published(db, rank) { db.published.all().map(row => row.read(show)) } else { [] }
 }
 
+// This leaves out those that are withdrawn.
 pub fn amendments(db: State, rank: Int) -> List<Amendment> {
   claim identical(result, db.listed_for(rank))
 
-  published(db, rank).map(row => row.amendment())
+  if may_read_published(db, rank) { db.amendments() } else { [] }
 }
 
 pub fn amendment(db: State, rank: Int, number: Int) -> Published {
@@ -66,7 +68,7 @@ pub fn draft(db: State, rank: Int, id: Str, action: Action) -> Draft {
 }
 
 fn fate_of_draft(db: State, id: Str) -> Text {
-  amendment = db.published.all().values().first_where(it => it.draft_id == id)
+  row = db.published.all().first_where(row => row.read(it => it.draft_id == id))
     else return "That draft has been deleted."
-  "That draft has been published, as Amendment No. {amendment.number}."
+  "That draft has been published, as Amendment No. {row.key()}."
 }

@@ -95,6 +95,7 @@ test "nobody outside the desk can tell what's published, until the rulebook is o
         ward.publish("Some signs", "2027-04-01", [replacing("1", "No", "Few")])
         schedule = Seen.of(Schedule { number: 2, starts_on: date("2027-04-01") })
         ward.officer.send(Server.postponing.postpone(schedule, date("2027-05-01"), "Not ready."))
+        ward.withdraw(2)
         ward.drafter.post_call(Server.amendments.one(2))
       },
     )
@@ -127,13 +128,19 @@ fn set_up_users(name: Str) -> Customer {
     staff: [copy admin, copy ward.drafter, copy ward.officer],
     staff_only: [
       "/_calls/people/*", "/_calls/drafting/*", "/_calls/drafts/*", "/_calls/deciding/*",
-      "/_calls/postponing/*",
+      "/_calls/postponing/*", "/_calls/withdrawing/*",
     ],
     refused: [
       (signed_out, "/_calls/account/me"),
-      (ward.drafter, "/_calls/people/* /_calls/deciding/* /_calls/postponing/*"),
+      (
+        ward.drafter,
+        "/_calls/people/* /_calls/deciding/* /_calls/postponing/* /_calls/withdrawing/*",
+      ),
       (ward.officer, "/_calls/people/* /_calls/drafting/*"),
-      (admin, "/_calls/deciding/* /_calls/postponing/* /_calls/drafting/* /_calls/drafts/*"),
+      (
+        admin,
+        "/_calls/deciding/* /_calls/postponing/* /_calls/withdrawing/* /_calls/drafting/* /_calls/drafts/*",
+      ),
     ],
     leavers: [(leaver, admin.new_call(Server.people.set_disabled(leaver_id, true)))],
   }
@@ -156,4 +163,6 @@ fn publish_and_postpone(ward: Ward, name: Str) {
   ward.officer.send(Server.deciding.open_rulebook())
   schedule = Seen.of(Schedule { number, starts_on: date("2027-04-01") })
   ward.officer.send(Server.postponing.postpone(schedule, date("2027-04-02"), "Not ready."))
+  ward.publish("Gates for {name}", "2027-04-01", [inserting("{name.size}-3", "Gates", "Low.")])
+  ward.withdraw(number + 1)
 }

@@ -10,24 +10,29 @@ import ./access
 import ./records { Published }
 import ./state { State }
 
-pub type Status = in_force | upcoming
+pub type Status = in_force | upcoming | withdrawn
 
 pub data Summary { number: Int, title: Text, starts_on: Date, status: Status, sections: Text }
 
 pub Summary is fields.Fields
+
+fn status(amendment: Published, today: Date) -> Status {
+  if amendment.withdrawal is not none { return :withdrawn }
+  if amendment.details.starts_on <= today { :in_force } else { :upcoming }
+}
 
 fn summary(amendment: Published, today: Date) -> Summary {
   Summary {
     number: amendment.number,
     title: amendment.details.title,
     starts_on: amendment.details.starts_on,
-    status: if amendment.details.starts_on <= today { :in_force } else { :upcoming },
+    status: status(amendment, today),
     sections: sections_named(amendment.instructions).join(", "),
   }
 }
 
 export query list(user: User, db: State, now: Now) -> List<Summary> {
-  access.published(db, user.role).map(amendment => summary(amendment, day_in_tokyo(now)))
+  access.published(db, user.role, amendment => summary(amendment, day_in_tokyo(now)))
 }
 
 pub data AmendmentPage {
@@ -35,7 +40,7 @@ pub data AmendmentPage {
   purpose: Text,
   effects: List<Effect>,
   record: List<RecordLine>,
-  may_postpone: Bool,
+  may_decide: Bool,  // Whether this reader may postpone it or withdraw it.
 }
 
 export query one(user: User, db: State, now: Now, number: Int) -> AmendmentPage {
@@ -43,9 +48,12 @@ export query one(user: User, db: State, now: Now, number: Int) -> AmendmentPage 
   AmendmentPage {
     summary: summary(published, day_in_tokyo(now)),
     purpose: published.details.purpose,
-    effects: conflicts.own_effects(access.amendments(db, user.role), published.amendment()),
+    effects: if published.withdrawal is none {
+      conflicts.own_effects(access.amendments(db, user.role), published.amendment())
+    } else {
+      conflicts.as_written(published.amendment().steps())
+    },
     record: record_lines.of_published(db, published),
-    may_postpone: access.may(user.role, :decide)
-      and not db.is_settled(published.details.starts_on, now),
+    may_decide: access.may(user.role, :decide) and db.is_pending(published, now),
   }
 }

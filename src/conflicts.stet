@@ -2,7 +2,7 @@
 import time { Date }
 import ../share/instructions { Change, sections_named }
 import ../share/rulebook { Mismatch, Rulebook, Section, mismatch_of }
-import ./meaning { changes_to, is_one_of, is_sound, with_new_date }
+import ./meaning { changes_to, is_one_of, is_sound, with_new_date, without }
 import ./proofs/decisions
 import ./proofs/steps as step_lemmas
 import ./proofs/steps { all_steps_fit, changes_in, is_left_by, fit_by_date }
@@ -83,8 +83,22 @@ pub fn own_effects(amendments: [Amendment], subject: Amendment) -> List<Effect> 
   effects(steps_in(amendments, subject.sections()), only: subject.citation)
 }
 
+// Shows steps apart from any wording, so only an insertion has a section to show.
+pub fn as_written(steps: [Step]) -> List<Effect> {
+  steps.map(step => {
+    change = step.instruction.change
+    after = if change is :insert(it) {
+      some(Section { heading: it.heading, text: it.text })
+    } else {
+      none
+    }
+
+    Effect { step, before: none, after, mismatch: none }
+  })
+}
+
 // Says why these misfits of `steps` don't apply, with one section's history in memory at a time.
-// `proposed` names the amendments that are being added or moved.
+// `proposed` names the amendments that are being added, moved or withdrawn.
 pub fn explained(found: [Misfit], steps: [Step], proposed: [Reference]) -> List<Fault> {
   var faults = List<(Int, Fault)>()
   for number in sections_named(found.map(misfit => misfit.step.instruction)) {
@@ -111,17 +125,30 @@ pub fn report(
   Report { count: found.size, shown: explained(found[..min(room, found.size)], steps, proposed) }
 }
 
-// Returns the steps that decide whether the book would still apply with this draft in it.
+// Returns the steps that decide whether the book would still apply, if the amendments that have
+// these numbers were withdrawn and those drafts were published.
+pub fn steps_after(published: [Amendment], withdrawn: [Int], drafts: [Amendment]) -> List<Step> {
+  claim if is_sound(published) {
+    fit_by_date(result) == is_sound(without(published, withdrawn) + drafts)
+  }
+
+  sections = sections_touched(published, withdrawn, drafts)
+  var steps = published.flat_map(it => if it.is_among(withdrawn) { [] } else { it.steps(sections) })
+  steps.append(timeline.all_steps(drafts))
+  steps
+}
+
+fn sections_touched(published: [Amendment], withdrawn: [Int], drafts: [Amendment]) -> Set<Text> {
+  Set.of(
+    published.flat_map(it => if it.is_among(withdrawn) { it.numbers_named() } else { [] })
+      + drafts.flat_map(it => it.numbers_named())
+  )
+}
+
 pub fn steps_if_published(published: [Amendment], draft: Amendment) -> List<Step> {
   claim if is_sound(published) { fit_by_date(result) == is_sound(published + [draft]) }
 
-  sections = draft.sections()
-  (settled, added) = (steps_in(published, sections), draft.steps())
-  proof if is_sound(published) {
-    decisions.publishing(published, draft, sections, settled, added)
-  }
-
-  settled + added
+  steps_after(published, [], [draft])
 }
 
 pub fn steps_if_moved(published: [Amendment], moved: Amendment, to: Date) -> List<Step> {

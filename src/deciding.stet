@@ -14,8 +14,16 @@ import ./roles { Role }
 import ./state { State, stamp }
 
 export mutation open_rulebook(edit db: State, edit tx: Tx) {
+  claim succeeds == ((old tx).role == Role.legal_officer.rank() and (old db).listed().size > 0)
+
   access.permit(tx.role, :decide)
   if db.published.size() == 0 { fail calls.invalid("Publish the original rules first.") }
+  if db.amendments().is_empty() {
+    fail calls.invalid(
+      "No amendment stands, since all are withdrawn. Publish the original rules first."
+    )
+  }
+
   db.is_open = true
 }
 

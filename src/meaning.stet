@@ -86,6 +86,13 @@ pub spec fn is_one_of(amendment: Amendment, amendments: [Amendment]) -> Bool {
   }
 }
 
+// What's left once the amendments that have these numbers are withdrawn.
+pub spec fn without(amendments: [Amendment], withdrawn: [Int]) -> [Amendment] {
+  amendments.filter(
+    it => not (it.citation.reference is :published(number) and withdrawn.has(number))
+  )
+}
+
 pub spec fn redated(citation: Citation, moved: Citation, to: Date) -> Citation {
   if citation == moved { Citation { ..citation, starts_on: to } } else { citation }
 }

@@ -4,8 +4,9 @@ import ../share/dates { written }
 import ./state { State }
 import ../share/sentences { describe, explain }
 import ./conflicts { Misfit, misfits }
-import ./meaning { is_one_of, is_sound, with_new_date }
-import ./timeline { Amendment }
+import ./meaning { is_one_of, is_sound, with_new_date, without }
+import ./records { Published }
+import ./timeline { Amendment, Citation }
 
 pub fn to_publishing(db: State, now: Moment, draft: Amendment) -> Text? {
   claim if db.is_valid() {
@@ -18,36 +19,51 @@ pub fn to_publishing(db: State, now: Moment, draft: Amendment) -> Text? {
     return "It's too late to start on {written(starts_on)}. The earliest start is tomorrow."
   }
 
-  to_misfits(misfits(conflicts.steps_if_published(db.amendments(), draft)), draft)
+  to_misfits(misfits(conflicts.steps_if_published(db.amendments(), draft)), draft.citation)
 }
 
-pub fn to_postponing(db: State, now: Moment, amendment: Amendment, to: Date) -> Text? {
-  spec moved = amendment.citation
-  claim if db.is_valid() and is_one_of(amendment, db.listed()) {
+pub fn to_postponing(db: State, now: Moment, row: Published, to: Date) -> Text? {
+  spec moved = row.citation()
+  claim if db.is_valid() and is_one_of(row.amendment(), db.listed()) {
     (result is none)
-      == (not db.is_settled(moved.starts_on, now)
+      == (db.is_pending(row, now)
         and to > moved.starts_on
         and is_sound(with_new_date(db.listed(), moved, to)))
   }
 
-  from = amendment.citation.starts_on
-  if db.is_settled(from, now) {
-    return "{amendment.citation.name()} is already in force, so it can't be postponed."
+  if to_changing(db, now, row, "postponed") is some(objection) { return objection }
+  if to_new_date(row.details.starts_on, to) is some(objection) { return objection }
+  amendment = row.amendment()
+  to_misfits(misfits(conflicts.steps_if_moved(db.amendments(), amendment, to)), amendment.citation)
+}
+
+pub fn to_withdrawing(db: State, now: Moment, row: Published) -> Text? {
+  claim if db.is_valid() {
+    (result is none) == (db.is_pending(row, now) and is_sound(without(db.listed(), [row.number])))
   }
 
-  if to_new_date(from, to) is some(objection) { return objection }
-  to_misfits(misfits(conflicts.steps_if_moved(db.amendments(), amendment, to)), amendment)
+  if to_changing(db, now, row, "withdrawn") is some(objection) { return objection }
+  to_misfits(misfits(conflicts.steps_after(db.amendments(), [row.number], [])), row.citation())
+}
+
+pub fn to_changing(db: State, now: Moment, row: Published, changed: Str) -> Text? {
+  claim (result is none) == db.is_pending(row, now)
+
+  if db.is_pending(row, now) { return none }
+  name = row.citation().name()
+  if row.withdrawal is not none { return "{name} has been withdrawn, and that's final." }
+  "{name} is already in force, so it can't be {changed}."
 }
 
 pub fn to_new_date(from: Date, to: Date) -> Text? {
   if to > from { none } else { "Choose a date after {written(from)}." }
 }
 
-fn to_misfits(found: [Misfit], subject: Amendment) -> Text? {
+fn to_misfits(found: [Misfit], subject: Citation) -> Text? {
   claim (result is none) == found.is_empty()
 
   Misfit { step, mismatch } = try found.first()
-  problem: Text = if step.source.reference == subject.citation.reference {
+  problem: Text = if step.source.reference == subject.reference {
     "Instruction {step.position} wouldn't apply"
   } else {
     "That would break instruction {step.position} of {step.source.name()}"

@@ -22,9 +22,13 @@ pub data Preview { objection: Text?, faults: Report }
 
 export query preview(user: User, db: State, now: Now, number: Int, to: Date) -> Preview {
   access.permit(user.role, :decide)
-  amendment = access.amendment(db, user.role, number).amendment()
-  objection = objections.to_postponing(db, now, amendment, to)
-  if to <= amendment.citation.starts_on { return Preview { objection, faults: Report {} } }
+  row = access.amendment(db, user.role, number)
+  objection = objections.to_postponing(db, now, row, to)
+  if to <= row.details.starts_on or row.withdrawal is not none {
+    return Preview { objection, faults: Report {} }
+  }
+
+  amendment = row.amendment()
   steps = conflicts.steps_if_moved(db.amendments(), amendment, to)
   faults = conflicts.report(conflicts.misfits(steps), steps, [amendment.citation.reference])
   Preview { objection, faults }
@@ -50,6 +54,7 @@ export mutation postpone(
     succeeds
       == ((old tx).role == Role.legal_officer.rank()
         and found is some(row)
+        and row.withdrawal is none
         and row.details.starts_on == seen.value.starts_on
         and to > row.details.starts_on
         and (not before.is_open or row.details.starts_on > day_in_tokyo((old tx).now))
@@ -70,7 +75,7 @@ export mutation postpone(
   proof if db.is_valid() { rows.citations_are_distinct(db, number, was) }
   from = row.details.starts_on
   seen.check_unchanged(Schedule { number, starts_on: from })
-  if objections.to_postponing(db, tx.now, row.amendment(), to) is some(objection) {
+  if objections.to_postponing(db, tx.now, row, to) is some(objection) {
     fail calls.invalid(objection)
   }
 

@@ -12,6 +12,7 @@ import ./postponing
 import ./reading
 import ./roles { Role }
 import ./state { State }
+import ./withdrawing
 
 // Every query that's given the State, with its parameters. Add a case for each new one.
 pub type Query =
@@ -26,6 +27,7 @@ pub type Query =
   | draft(id: Text)
   | wording_before(id: Text, item_id: Text?)
   | preview(number: Int, to: Date)
+  | withdrawal_preview(number: Int)
 
 type Reply =
   | profile(account.Profile)
@@ -55,6 +57,7 @@ fn answer(user: User, db: State, now: Now, asked: Query) -> Reply {
     :draft(id) => :draft(drafts.one(user, db, now, id))
     :wording_before(id, item_id) => :sections(drafts.wording_before(user, db, id, item_id))
     :preview(number, to) => :preview(postponing.preview(user, db, now, number, to))
+    :withdrawal_preview(number) => :preview(withdrawing.preview(user, db, now, number))
   }
 }
 

@@ -1,20 +1,30 @@
 // Who did what to an amendment, in words.
 import time { Date }
-import ../share/dates { day_in_tokyo, written }
+import ../share/dates { day_in_tokyo, time_in_tokyo, written }
 import ./account
 import ./records { Draft, Published, Stamp }
 import ./state { State }
 
-pub data RecordLine { what: Text, reason: Text?, who: Text, day: Date }
+pub data RecordLine { what: Text, reason: Text?, who: Text, day: Date, time: Text? = none }
 
 fn line(db: State, stamp: Stamp, what: Text, reason: Text? = none) -> RecordLine {
   RecordLine { what, reason, who: account.name_of(db, stamp.user_id), day: day_in_tokyo(stamp.at) }
 }
 
 pub fn of_published(db: State, amendment: Published) -> List<RecordLine> {
-  [line(db, amendment.stamp, "Published")] + amendment.postponements.map(it => {
+  var lines = [line(db, amendment.stamp, "Published")] + amendment.postponements.map(it => {
     line(db, it.stamp, "Postponed from {written(it.from)} to {written(it.to)}", it.reason)
   })
+
+  // Someone may have relied on the amendment earlier that day, so this line gives the time too.
+  if amendment.withdrawal is some(it) {
+    lines.push(RecordLine {
+      ..line(db, it.stamp, "Withdrawn", it.reason),
+      time: time_in_tokyo(it.stamp.at),
+    })
+  }
+
+  lines
 }
 
 pub fn of_draft(db: State, draft: Draft) -> List<RecordLine> {

@@ -77,6 +77,8 @@ pub fn Draft.record(edit self, stamp: Stamp, event: Event) {
 
 pub data Postponement { from: StartDate, to: StartDate, reason: Reason, stamp: Stamp }
 
+pub data Withdrawal { reason: Reason, stamp: Stamp }
+
 pub data Published {
   number: Int,
   draft_id: Text,
@@ -84,6 +86,7 @@ pub data Published {
   instructions: List<Instruction>,
   stamp: Stamp,
   postponements: List<Postponement> = [],
+  withdrawal: Withdrawal? = none,
 }
 
 pub fn Published.citation(self) -> Citation {

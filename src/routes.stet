@@ -12,6 +12,7 @@ import ./account_mail
 import ./amendments
 import ./people
 import ./reset
+import ./withdrawing
 import ./state { database }
 
 // To keep one user from filling the server, add `calls_per_tenant` (`stet doc OVERLOAD`).
@@ -33,6 +34,7 @@ pub fn add(edit router: backend.Router) {
   postponing.add_routes(edit router)
   reading.add_routes(edit router)
   reset.add_routes(edit router)
+  withdrawing.add_routes(edit router)
   backend.add_sign_out(edit router, database)
   router.background(() => account_mail.send_codes(database))
   router.background(() => account_mail.send_links(database))

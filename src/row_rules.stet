@@ -50,6 +50,11 @@ pub fn is_postponed(was: Published, now: Published, stamp: Stamp) -> Bool {
   to > from and now == expected
 }
 
+// Nothing changes but that the record says who withdrew it, and when.
+pub fn is_withdrawn(was: Published, now: Published, stamp: Stamp) -> Bool {
+  now.withdrawal?.stamp == stamp and now == Published { ..was, withdrawal: now.withdrawal }
+}
+
 pub fn is_still_to_come(row: Published?, today: Date) -> Bool {
   amendment = row else return true
   amendment.details.starts_on > today

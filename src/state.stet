@@ -30,9 +30,11 @@ pub type State {
 
 pub State is store.Tables
 
-// What's published, in the order of its numbers.
+// What's published and isn't withdrawn, in the order of its numbers.
 pub spec fn State.listed(self) -> [Amendment] {
-  @published.entries().map(((_, row)) => row.amendment())
+  @published.entries()
+    .filter(((_, row)) => row.withdrawal is none)
+    .map(((_, row)) => row.amendment())
 }
 
 // The part of that which someone of this rank may read.
@@ -56,15 +58,28 @@ pub proof fn a_new_state_is_valid() {
   decisions.nothing_in_order(day_order.last_day)
 }
 
+// The withdrawn rows aren't even copied, since each may be as large as the whole book.
 pub fn State.amendments(self) -> List<Amendment> {
   claim identical(result, @listed())
 
-  @published.all().values().map(published => published.amendment())
+  @published.all().filter_map(row => row.read(it => if it.withdrawal is none {
+    some(it.amendment())
+  } else {
+    none
+  }))
 }
 
 // Whether the wording on this day can no longer change.
 pub fn State.is_settled(self, day: Date, now: Moment) -> Bool {
   @is_open and day <= day_in_tokyo(now)
+}
+
+// Whether this amendment can still be postponed, withdrawn or corrected.
+pub fn State.is_pending(self, row: Published, now: Moment) -> Bool {
+  claim result
+    == (row.withdrawal is none and (not @is_open or row.details.starts_on > day_in_tokyo(now)))
+
+  row.withdrawal is none and not @is_settled(row.details.starts_on, now)
 }
 
 // Every draft has this owner, since the whole desk shares them.
@@ -149,7 +164,8 @@ pub State is saved_state.Stored {
     proved require kept_revised
 
     by_officer = published.all_changes(before.published, (_, _, _) => is_officer)
-    kept_by_officer = tx.keeps_rule("only a legal officer publishes or postpones", by_officer)
+    kept_by_officer =
+      tx.keeps_rule("only a legal officer publishes, postpones or withdraws", by_officer)
     proved require kept_by_officer
 
     from_drafts = published.all_changes(before.published, (_, was, now) => {
@@ -165,20 +181,29 @@ pub State is saved_state.Stored {
     // The order of the numbers decides which of one day's amendments applies first.
     in_turn = published.all_changes(before.published, (key, was, now) => {
       (none, some(added)) = (was, now) else return true
-      key == next_number and added.stamp == stamp(tx) and added.postponements.is_empty()
+      key == next_number
+        and added.stamp == stamp(tx)
+        and added.postponements.is_empty()
+        and added.withdrawal is none
     })
 
     kept_in_turn = tx.keeps_rule("a new amendment gets the next number, and a true stamp", in_turn)
     proved require kept_in_turn
 
-    only_postponed = published.all_changes(before.published, (_, was, now) => {
+    on_record = published.all_changes(before.published, (_, was, now) => {
       old_row = was else return true
-      row_rules.is_postponed(old_row, now else return false, stamp(tx))
+      new_row = now else return false
+      row_rules.is_postponed(old_row, new_row, stamp(tx))
+        or row_rules.is_withdrawn(old_row, new_row, stamp(tx))
     })
 
-    kept_only_postponed =
-      tx.keeps_rule("a published amendment can only be postponed", only_postponed)
-    proved require kept_only_postponed
+    kept_on_record =
+      tx.keeps_rule("a published amendment can only be postponed or withdrawn", on_record)
+    proved require kept_on_record
+
+    is_final = published.all_changes(before.published, (_, was, _) => was?.withdrawal is none)
+    kept_final = tx.keeps_rule("a withdrawal is final", is_final)
+    proved require kept_final
 
     opened_by_officer = is_open == before.is_open or (is_open and is_officer)
     kept_open = tx.keeps_rule("a legal officer opens the rulebook, for good", opened_by_officer)

@@ -1,6 +1,6 @@
 // These tests break each rule on purpose. The mutations never do, so nothing else would notice if a
 // rule were weakened or removed.
-import ./records { Details, Item, Postponement, Stage }
+import ./records { Details, Item, Postponement, Stage, Withdrawal }
 import ../share/instructions { Instruction, inserting, repealing, replacing }
 import ../share/dates { date }
 
@@ -168,9 +168,9 @@ test "each change to a draft makes a new revision" {
   }) == "each change to a draft makes a new revision"
 }
 
-test "only a legal officer publishes or postpones" {
+test "only a legal officer publishes, postpones or withdraws" {
   expect moving(3, "2027-08-01", role: each(:architect, :drafter, :admin))
-    == "only a legal officer publishes or postpones"
+    == "only a legal officer publishes, postpones or withdraws"
 }
 
 test "publishing uses up a submitted draft, word for word" {
@@ -187,8 +187,8 @@ test "publishing uses up a submitted draft, word for word" {
   expect not row_rules.is_published_from(repeal(), draft_of(repeal(), :drafting))
 }
 
-test "a published amendment can only be postponed" {
-  rule = "a published amendment can only be postponed"
+test "a published amendment can only be postponed or withdrawn" {
+  rule = "a published amendment can only be postponed or withdrawn"
   reworded = amendment(3, "2027-07-01", [repealing("1")])
   expect moving(3, "2027-06-30") == rule
   expect broken_rule(three_published(), :legal_officer, db => db.published.remove(3)) == rule
@@ -229,7 +229,7 @@ fn tampering(tamper: fn(edit Published)) -> Text? {
 }
 
 test "a postponement is recorded truly, and changes nothing else" {
-  rule = "a published amendment can only be postponed"
+  rule = "a published amendment can only be postponed or withdrawn"
   expect tampering(_ => {}) is none
   expect tampering(row => { row.number = 2 }) == rule
   expect tampering(row => { row.draft_id = "b" }) == rule
@@ -259,4 +259,53 @@ test "an open rulebook's past never changes" {
   expect publishing("2027-03-02", [roofs]) is none
   expect publishing(each("2027-03-01", "2021-01-01"), [roofs]) == rule
   expect moving(1, "2027-03-15") == rule
+}
+
+// ## Withdrawing
+
+fn withdraw(edit row: Published) {
+  row.withdrawal = Withdrawal { reason: "Wrong.", stamp: by_ann() }
+}
+
+fn withdrawing(number: Int, role: Role, tamper: fn(edit Published)) -> Text? {
+  broken_rule(three_published(), role, db => {
+    _ = db.published.update(number, row => {
+      withdraw(edit row)
+      tamper(edit row)
+    })
+  })
+}
+
+test "a legal officer withdraws only what hasn't started, and what nothing relies on" {
+  expect withdrawing(3, :legal_officer, _ => {}) is none
+  expect withdrawing(3, each(:architect, :drafter, :admin), _ => {})
+    == "only a legal officer publishes, postpones or withdraws"
+  expect withdrawing(2, :legal_officer, _ => {}) == "every published instruction applies"
+  expect withdrawing(1, :legal_officer, _ => {}) == "an open rulebook's past never changes"
+}
+
+test "a withdrawal is recorded truly, and changes nothing else" {
+  rule = "a published amendment can only be postponed or withdrawn"
+  by_bo = Withdrawal { reason: "Wrong.", stamp: Stamp { ..by_ann(), user_id: "bo" } }
+  expect withdrawing(3, :legal_officer, row => { row.withdrawal = by_bo }) == rule
+  expect withdrawing(3, :legal_officer, row => { row.instructions = [] }) == rule
+  expect withdrawing(3, :legal_officer, row => postpone(edit row, "2027-09-01")) == rule
+
+  var stillborn = repeal()
+  withdraw(edit stillborn)
+  expect adding(stillborn) == "a new amendment gets the next number, and a true stamp"
+}
+
+fn after_withdrawal(tamper: fn(edit Published)) -> Text? {
+  var before = three_published()
+  _ = before.published.update(3, withdraw)
+  broken_rule(before, :legal_officer, db => { _ = db.published.update(3, tamper) })
+}
+
+test "a withdrawal is final" {
+  other = Withdrawal { reason: "Other.", stamp: by_ann() }
+  expect after_withdrawal(row => postpone(edit row, "2027-09-01")) == "a withdrawal is final"
+  expect after_withdrawal(row => { row.withdrawal = other }) == "a withdrawal is final"
+  expect after_withdrawal(row => { row.withdrawal = none })
+    == "a published amendment can only be postponed or withdrawn"
 }

@@ -23,6 +23,10 @@ pub fn Citation.name(self) -> Text {
 
 pub data Amendment { citation: Citation, instructions: List<Instruction> }
 
+pub fn Amendment.is_among(self, numbers: [Int]) -> Bool {
+  @citation.reference is :published(number) and numbers.has(number)
+}
+
 // One instruction, and where it comes from. An amendment's first has the position 1.
 pub data Step { source: Citation, position: Int, instruction: Instruction }
 
@@ -61,12 +65,17 @@ pub fn Amendment.steps(self, sections: read Set<Text>? = none) -> List<Step> {
   steps
 }
 
+// The section that each of its instructions names.
+pub fn Amendment.numbers_named(self) -> List<Text> {
+  @instructions.map(instruction => Text(instruction.section))
+}
+
 pub fn Amendment.sections(self) -> Set<Text> {
   claim every number: Text {
     result.has(number) == @instructions.any(it => it.section == number)
   }
 
-  Set.of(@instructions.map(instruction => Text(instruction.section)))
+  Set.of(@numbers_named())
 }
 
 // The sort is stable, so the steps of one day stay in the order of publication.
@@ -103,7 +112,7 @@ pub fn in_force_on(amendments: [Amendment], day: Date) -> List<Amendment> {
   amendments.filter(amendment => amendment.citation.starts_on <= day)
 }
 
-fn all_steps(amendments: [Amendment]) -> List<Step> {
+pub fn all_steps(amendments: [Amendment]) -> List<Step> {
   claim every number: Text {
     identical(changes_in(result, number), changes_to(amendments, number))
   }

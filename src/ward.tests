@@ -1,13 +1,16 @@
 // The people in most scenes, and short ways for them to do the usual things.
 import calls { Seen }
 import server/scenarios { TestClient }
-import ./amendments
+import ./amendments { AmendmentPage, Status }
 import ./deciding
 import ../share/dates { date }
-import ../share/instructions { Instruction, inserting }
+import ../share/instructions { Instruction, inserting, replacing }
 import ./drafting
 import ./drafts { DraftPage, Version }
 import ./people { invited }
+import ./postponing { Schedule }
+import ./reading { Entry }
+import ./withdrawing
 import ./records { Details, Item, Title }
 
 pub data Ward { drafter: TestClient, officer: TestClient, architect: TestClient }
@@ -52,6 +55,33 @@ pub fn Ward.publish(self, title: Title, starts_on: Str, instructions: List<Instr
   _ = @officer.send(Server.deciding.publish(@submit(title, starts_on, instructions)))
 }
 
+pub fn Ward.schedule(self, number: Int) -> Seen<Schedule> {
+  Seen.of(Schedule {
+    number,
+    starts_on: @officer.send(Server.amendments.one(number)).summary.starts_on,
+  })
+}
+
+pub fn Ward.withdraw(self, number: Int) {
+  @officer.send(Server.withdrawing.withdraw(@schedule(number), "Wrong section."))
+}
+
+// Returns a section as an architect reads it on a day.
+pub fn Ward.entry(self, number: Str, day: Str) -> Entry? {
+  @architect.send(Server.reading.edition(date(day))).entries.first_where(it => it.number == number)
+}
+
+pub fn Ward.text(self, number: Str, day: Str) -> Text? { @entry(number, day)?.section.text }
+
+pub fn Ward.shapers(self, number: Str, day: Str) -> List<Text> {
+  entry = @entry(number, day) else return []
+  entry.shaped_by.map(citation => citation.name())
+}
+
+pub fn Ward.statuses(self) -> List<Status> {
+  @architect.send(Server.amendments.list()).map(row => row.status)
+}
+
 // Returns the titles of the amendments that an architect can read.
 pub fn Ward.titles(self) -> List<Text> {
   @architect.send(Server.amendments.list()).map(row => row.title)
@@ -67,5 +97,28 @@ pub fn ward_with_rules() -> Ward {
   ])
 
   ward.officer.send(Server.deciding.open_rulebook())
+  ward
+}
+
+pub fn fee_rules(fee: Str = "1,000") -> List<Instruction> {
+  [
+    inserting("1", "Fee", "The fee is {fee} yen."),
+    inserting("2", "Height", "A house may be 10 m high."),
+    inserting("3", "Signs", "A sign may cover 2 m²."),
+  ]
+}
+
+pub fn ward_with_fee() -> Ward {
+  ward = empty_ward()
+  ward.publish("Building Rules", "2020-04-01", fee_rules())
+  ward.officer.send(Server.deciding.open_rulebook())
+  ward
+}
+
+// No. 2 inserts section 4 from 1 July, with a slip, and No. 3 relies on it.
+pub fn ward_with_fense(raised_on: Str) -> Ward {
+  ward = ward_with_fee()
+  ward.publish("Fences", "2027-07-01", [inserting("4", "Fences", "A fense may be 2 m high.")])
+  ward.publish("Higher fences", raised_on, [replacing("4", "2 m", "3 m")])
   ward
 }

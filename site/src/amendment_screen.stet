@@ -23,7 +23,7 @@ view AmendmentScreen(number: Int) at "/amendments/{number}" in Shell {
         </p>
       </hgroup>
       <div class="row">
-        if @page.may_postpone {
+        if @page.may_decide {
           <PostponeButton schedule={Schedule { number, starts_on: @summary.starts_on }}/>
         }
         <a class="button" href="/?date={@summary.starts_on}">"Read the rules as amended"</a>

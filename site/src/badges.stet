@@ -4,8 +4,9 @@ import ../../src/drafts { Verdict }
 import ../../src/records { Stage }
 
 pub table status_label(status: Status) -> Str {
-  :in_force => "In force"
-  :upcoming => "Upcoming"
+  :in_force  => "In force"
+  :upcoming  => "Upcoming"
+  :withdrawn => "Withdrawn"
 }
 
 pub view StatusBadge(status: Status) {

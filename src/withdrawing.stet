@@ -1,0 +1,58 @@
+// A legal officer's withdrawing an amendment that's still pending.
+import calls { Seen }
+import server/backend { Now, Tx, User }
+import ../share/dates { day_in_tokyo }
+import ./access
+import ./conflicts { Report }
+import ./meaning { agree_until, is_sound, without }
+import ./objections
+import ./postponing { Preview, Schedule }
+import ./records { Reason, Withdrawal }
+import ./roles { Role }
+import ./state { State, stamp }
+
+export query preview(user: User, db: State, now: Now, number: Int) -> Preview {
+  access.permit(user.role, :decide)
+  row = access.amendment(db, user.role, number)
+  objection = objections.to_withdrawing(db, now, row)
+  if not db.is_pending(row, now) { return Preview { objection, faults: Report {} } }
+  steps = conflicts.steps_after(db.amendments(), [number], [])
+  Preview {
+    objection,
+    faults: conflicts.report(conflicts.misfits(steps), steps, [:published(number)]),
+  }
+}
+
+export mutation withdraw(edit db: State, edit tx: Tx, seen: Seen<Schedule>, reason: Reason) {
+  spec before = old db
+  spec found = before.published.row(seen.value.number)
+  claim if succeeds and before.is_valid() { db.is_valid() }
+
+  claim if succeeds and before.is_valid() and before.is_open {
+    agree_until(db.listed(), before.listed(), day_in_tokyo((old tx).now))
+  }
+
+  // It's refused for these reasons, and for no other.
+  claim if before.is_valid() {
+    succeeds
+      == ((old tx).role == Role.legal_officer.rank()
+        and found is some(row)
+        and row.withdrawal is none
+        and row.details.starts_on == seen.value.starts_on
+        and (not before.is_open or row.details.starts_on > day_in_tokyo((old tx).now))
+        and is_sound(without(before.listed(), [seen.value.number])))
+  }
+
+  claim if succeeds {
+    db.published.row(seen.value.number)?.withdrawal?.reason == reason
+      and db.published.differs_only_at(before.published, seen.value.number)
+  }
+
+  access.permit(tx.role, :decide)
+  number = seen.value.number
+  var row = access.amendment(db, tx.role, number)
+  seen.check_unchanged(Schedule { number, starts_on: row.details.starts_on })
+  if objections.to_withdrawing(db, tx.now, row) is some(objection) { fail calls.invalid(objection) }
+  row.withdrawal = Withdrawal { reason, stamp: stamp(tx) }
+  db.published.put(number, row)
+}

@@ -1,0 +1,127 @@
+import tasks
+import server/scenarios { kill, start, wait }
+import ../share/dates { date }
+import ../share/instructions { inserting, repealing, replacing }
+import ./account { signed_in }
+import ./deciding
+import ./history
+import ./main { play }
+import ./people { invited }
+import ./reading
+import ./ward { Ward, empty_ward, fee_rules, ward_with_fee, ward_with_fense }
+
+with scenarios
+
+fn ward_with_repeal() -> Ward {
+  ward = ward_with_fee()
+  ward.publish("No signs", "2027-07-01", [repealing("3")])
+  ward
+}
+
+test "only a legal officer withdraws, and with a reason" {
+  play(() => {
+    ward = ward_with_repeal()
+    for person in [copy ward.drafter, copy ward.architect, signed_in("admin")] {
+      expect person.send(Server.withdrawing.withdraw(ward.schedule(2), "Wrong section.")) fails e
+        and e.kind is :forbidden
+      expect person.send(Server.withdrawing.preview(2)) fails e and e.kind is :forbidden
+    }
+
+    blank = `{"seen": {"number": 2, "starts_on": "2027-07-01"}, "reason": " "}`
+    expect ward.officer.post("/_calls/withdrawing/withdraw", blank).contains("Give a reason")
+    expect ward.statuses() == [:in_force, :upcoming]
+  })
+}
+
+test "a withdrawn repeal counts for nothing, but keeps its number" {
+  play(() => {
+    ward = ward_with_repeal()
+    ward.withdraw(2)
+    expect ward.entry("3", "2027-07-01")?.section.is_repealed == false
+    expect ward.shapers("3", "2027-07-01") == ["Amendment No. 1"]
+
+    today = ward.architect.send(Server.reading.edition(none))
+    expect today.entries.map(entry => entry.next_change) == [none, none, none]
+    expect today.amendments.map(citation => citation.name()) == ["Amendment No. 1"]
+    expect ward.architect.send(Server.history.compare(none, date("2027-07-01"))).differences == []
+    expect ward.architect.send(Server.history.compare(none, none)).to == date("2027-03-01")
+    expect ward.architect.send(Server.history.of_section("3")).size == 1
+
+    expect ward.publish("Roofs", "2027-08-01", [inserting("3", "Roofs", "Green.")]) fails e
+      and e.message.ends_with("There is already a section 3 by then.")
+    seen = ward.submit("Roofs", "2027-08-01", [inserting("4", "Roofs", "Green.")])
+    expect ward.officer.send(Server.deciding.publish(seen)) == 3
+  })
+}
+
+test "a withdrawal is final, and lasts through a restart" {
+  play(() => {
+    ward = ward_with_repeal()
+    ward.withdraw(2)
+    kill()
+    start([])
+    refusal = "Amendment No. 2 has been withdrawn, and that's final."
+    postponing = Server.postponing.postpone(ward.schedule(2), date("2027-08-01"), "Later.")
+    expect ward.officer.send(postponing) fails e and e.message == refusal
+    expect ward.withdraw(2) fails e and e.message == refusal
+    expect ward.statuses() == [:in_force, :withdrawn]
+  })
+}
+
+test "an amendment isn't withdrawn until those that rely on it are, and its section number is then free" {
+  play(() => {
+    ward = ward_with_fense("2027-10-01")
+    expect ward.withdraw(2) fails e
+      and e.message.starts_with("That would break instruction 1 of Amendment No. 3")
+    ward.withdraw(3)
+    ward.withdraw(2)
+    ward.publish("Roofs", "2027-04-01", [inserting("4", "Roofs", "Green.")])
+    expect ward.text("4", "2027-10-01") == "Green."
+  })
+}
+
+test "an amendment is withdrawn only from the date that the officer saw, and until it starts" {
+  play(() => {
+    ward = ward_with_fee()
+    ward.publish("Taller", "2027-03-02", [replacing("2", "10 m", "12 m")])
+    stale = ward.schedule(2)
+    ward.officer.send(Server.postponing.postpone(stale, date("2027-03-03"), "Later."))
+    expect ward.officer.send(Server.withdrawing.withdraw(stale, "Too soon.")) fails e
+      and e.code == "changed_elsewhere"
+    wait(29h + 50m)
+    expect ward.officer.send(Server.withdrawing.preview(2)).objection is none
+    wait(10m)
+    expect ward.withdraw(2) fails e
+      and e.message == "Amendment No. 2 is already in force, so it can't be withdrawn."
+  })
+}
+
+test "a rulebook with only withdrawn amendments can't be opened" {
+  play(() => {
+    ward = empty_ward()
+    ward.publish("Building Rules", "2020-04-01", fee_rules())
+    ward.withdraw(1)
+    expect ward.officer.send(Server.deciding.open_rulebook()) fails e
+      and e.message.starts_with("No amendment stands")
+  })
+}
+
+test "one officer withdraws an amendment as another publishes on top of it, and just one succeeds" {
+  play(() => {
+    (ward, (ken, _)) = (ward_with_fee(), invited("ken", :legal_officer))
+    ward.publish("Fences", "2027-07-01", [inserting("4", "Fences", "A fence may be 2 m high.")])
+    (schedule, repeal) =
+      (ward.schedule(2), ward.submit("No fences", "2027-10-01", [repealing("4")]))
+    simulate(only: [], () => {
+      replies = tasks.map_index(2, i => {
+        if i == 0 { return ken.post_call(Server.deciding.publish(repeal)) }
+        ward.officer.post_call(Server.withdrawing.withdraw(schedule, "Not wanted."))
+      })
+
+      expect replies.count(reply => reply.status() == 200) == 1
+      expect replies.count(reply => reply.contains("There is no section 4 by then.")) == 1
+    })
+
+    expect ward.statuses() is [:in_force, :withdrawn] | [:in_force, :upcoming, :upcoming]
+  })
+}
