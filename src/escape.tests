@@ -49,6 +49,7 @@ table Dialog           | opener: Str {
   returning            | "Return"
   postponing_draft     | "Postpone"
   postponing_published | "Postpone"
+  withdrawing          | "Withdraw"
 }
 
 fn typing(field: Str, text: Str) -> Entry { Entry { field, text } }
@@ -74,7 +75,7 @@ fn Dialog.entries(self) -> List<Entry> {
       typing("Text", "Grey."),
     ]
     :paste => [typing("Sections", "Roofs are green.")]
-    :returning => [typing("Reason", "Ask first.")]
+    :returning | :withdrawing => [typing("Reason", "Ask first.")]
     :postponing_draft | :postponing_published => [
       typing("New starting date", "2028-04-01"),
       typing("Reason", "Late."),
@@ -93,7 +94,7 @@ fn Dialog.screen(self, ward: Ward) -> BrowserTab {
       seen = ward.submit("Stores", "2027-04-01", instructions)
       ward.officer.open_tab("/drafts/{seen.value.id}")
     }
-    :postponing_published => {
+    :postponing_published | :withdrawing => {
       ward.publish("Stores", "2027-04-01", instructions)
       ward.officer.open_tab("/amendments/2")
     }

@@ -1,8 +1,10 @@
 import tasks
+import test_tabs { css }
 import server/scenarios { kill, start, wait }
 import ../share/dates { date }
 import ../share/instructions { inserting, repealing, replacing }
 import ./account { signed_in }
+import ./amendments
 import ./deciding
 import ./history
 import ./main { play }
@@ -10,7 +12,7 @@ import ./people { invited }
 import ./reading
 import ./ward { Ward, empty_ward, fee_rules, ward_with_fee, ward_with_fense }
 
-with scenarios
+with scenarios, test_tabs
 
 fn ward_with_repeal() -> Ward {
   ward = ward_with_fee()
@@ -54,7 +56,7 @@ test "a withdrawn repeal counts for nothing, but keeps its number" {
   })
 }
 
-test "a withdrawal is final, and lasts through a restart" {
+test "a withdrawal is final, and lasts through a restart and past the day that it was to start" {
   play(() => {
     ward = ward_with_repeal()
     ward.withdraw(2)
@@ -65,6 +67,13 @@ test "a withdrawal is final, and lasts through a restart" {
     expect ward.officer.send(postponing) fails e and e.message == refusal
     expect ward.withdraw(2) fails e and e.message == refusal
     expect ward.statuses() == [:in_force, :withdrawn]
+
+    before = ward.architect.send(Server.amendments.one(2))
+    wait(24h * 125)
+    architect = signed_in("aoi")
+    expect architect.send(Server.amendments.one(2)) == before
+    expect architect.send(Server.reading.edition(none)).entries
+      .all(it => not it.section.is_repealed)
   })
 }
 
@@ -123,5 +132,52 @@ test "one officer withdraws an amendment as another publishes on top of it, and 
     })
 
     expect ward.statuses() is [:in_force, :withdrawn] | [:in_force, :upcoming, :upcoming]
+  })
+}
+
+// ## On the page
+
+test "an officer withdraws an amendment, and an architect can always read who did, when and why" {
+  play(() => {
+    ward = ward_with_repeal()
+    expect not ward.drafter.open_tab("/amendments/2").is_visible("Withdraw")
+    tab = ward.officer.open_tab("/amendments/1")
+    expect not tab.is_visible("Withdraw")
+    tab.visit("/amendments/2")
+    tab.click("Withdraw")
+    expect tab.is_visible("Every published amendment would still apply.")
+    tab.type("Reason", " ")
+    tab.click("Withdraw it")
+    expect tab.has_text(css("dialog"), "Give a reason")
+    tab.type("Reason", "Wrong section.")
+    tab.click("Withdraw it")
+    expect tab.count(css("dialog")) == 0 and tab.count(css("main button")) == 0
+    tab.close()
+
+    reader = ward.architect.open_tab("/amendments")
+    expect reader.texts(css("tbody tr"))[0] == "2 No signs 3 1 July 2027 Withdrawn"
+    reader.click("No signs")
+    expect reader.is_visible("Was to start on 1 July 2027")
+      and reader.is_visible("Repeal section 3.")
+    expect reader.texts(css(".record li"))
+      == ["Withdrawn Wrong section. lena, 1 March 2027 at 18:00", "Published lena, 1 March 2027"]
+  })
+}
+
+test "the dialog shows what withdrawing would break, and follows other officers' decisions" {
+  play(() => {
+    ward = ward_with_fense("2027-10-01")
+    tab = ward.officer.open_tab("/amendments/2")
+    tab.click("Withdraw")
+    expect tab.is_visible("Withdrawing it would break 1 published instruction.")
+    expect tab.texts(css(".broken p"))[1] == "No. 3, Higher fences, instruction 1"
+    expect tab.is_disabled("Withdraw it")
+
+    ward.withdraw(3)
+    wait(5s)
+    tab.type("Reason", "Not wanted.")
+    tab.click("Withdraw it")
+    expect tab.texts(css(".badge")) == ["Withdrawn"]
+    expect tab.texts(css("ins")) == ["Fences A fense may be 2 m high."]
   })
 }

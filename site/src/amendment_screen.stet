@@ -7,10 +7,13 @@ import ./badges { StatusBadge }
 import ./instruction_card { InstructionCard }
 import ./layout { Shell }
 import ./record_list { RecordList }
+import ./withdraw_button { WithdrawButton }
 
 view AmendmentScreen(number: Int) at "/amendments/{number}" in Shell {
   live page = await Server.amendments.one(number)
   live summary = @page.summary
+  live schedule = Schedule { number, starts_on: @summary.starts_on }
+  live is_withdrawn = @summary.status is :withdrawn
 
   <title>"Amendment No. {number}"</title>
   <main class="flow">
@@ -19,18 +22,31 @@ view AmendmentScreen(number: Int) at "/amendments/{number}" in Shell {
         <p class="eyebrow">"Amendment No. {number}"</p>
         <h1>{@summary.title}</h1>
         <p class="row">
-          <StatusBadge status={@summary.status}/><span>"From {written(@summary.starts_on)}"</span>
+          <StatusBadge status={@summary.status}/>
+          <span>
+            "{if @is_withdrawn { "Was to start on" } else { "From" }} {written(@summary.starts_on)}"
+          </span>
         </p>
       </hgroup>
       <div class="row">
         if @page.may_decide {
-          <PostponeButton schedule={Schedule { number, starts_on: @summary.starts_on }}/>
+          <WithdrawButton schedule={@schedule}/>
+          <PostponeButton schedule={@schedule}/>
         }
-        <a class="button" href="/?date={@summary.starts_on}">"Read the rules as amended"</a>
+        if not @is_withdrawn {
+          <a class="button" href="/?date={@summary.starts_on}">"Read the rules as amended"</a>
+        }
       </div>
     </header>
     <div class="with-aside">
       <div class="stack">
+        if @is_withdrawn {
+          <div class="alert warning withdrawn">
+            <p>
+              <b>"This amendment has been withdrawn. "</b>"It's no part of the rules on any day."
+            </p>
+          </div>
+        }
         if not @page.purpose.is_blank() { <p class="law">{@page.purpose}</p> }
         for effect in @page.effects key effect.step.position { <InstructionCard effect={effect}/> }
       </div>

@@ -6,6 +6,7 @@ import ../../share/occurrences
 import ../../share/rulebook { Section }
 import ../../share/sentences { describe, explain }
 import ../../src/conflicts { Report }
+import ../../src/postponing { Preview }
 import ../../src/timeline { Step }
 import ./citations { FullLink }
 
@@ -31,6 +32,20 @@ pub view ConflictCards(faults: Report) {
     <p class="muted unshown">
       "Only {faults.shown.size} of the {faults.count.with_commas()} are shown."
     </p>
+  }
+}
+
+// What a decision about a published amendment would break, or else whether it's allowed.
+pub view Consequences(preview: Preview, act: Str) {
+  if preview.faults.count > 0 {
+    <div class="alert danger" role="status">
+      "{act} would break {preview.faults.count.with_noun("published instruction", "published instructions")}."
+    </div>
+    <ConflictCards faults={preview.faults}/>
+  } else if preview.objection is some(objection) {
+    <div class="alert danger" role="status">{objection}</div>
+  } else {
+    <div class="alert success" role="status">"Every published amendment would still apply."</div>
   }
 }
 

@@ -18,7 +18,7 @@ pub view OfficerButtons(page: DraftPage) {
   var open: OpenDialog? = none
 
   fn publish() {
-    detail: Text = "It starts on {written(page.details.starts_on)}. Once published, it can't be reworded or withdrawn."
+    detail: Text = "It starts on {written(page.details.starts_on)}. Once published, it can't be reworded, and it stays on the record even if it's withdrawn."
     if not await dialog.confirm(
       "Publish “{page.details.title}”?",
       detail: detail,

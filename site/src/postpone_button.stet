@@ -3,8 +3,8 @@ import calls { Seen }
 import time { Date }
 import widgets/toasts
 import ../../share/dates { written }
-import ../../src/postponing { Preview, Schedule }
-import ./conflict_card { ConflictCards }
+import ../../src/postponing { Schedule }
+import ./conflict_card { Consequences }
 import ./form_dialog { FormDialog, form_id }
 import ./layout { Field, FormButtons, ReasonField }
 
@@ -35,7 +35,9 @@ view PostponeDialog(seen: Seen<Schedule>, on.close) {
       }
     >
       <Field label="New starting date" name="to" type="date" required on.input={@typed = value}/>
-      if @chosen is not none and @preview is some(preview) { <Consequences preview={preview}/> }
+      if @chosen is not none and @preview is some(preview) {
+        <Consequences preview={preview} act="That date"/>
+      }
       <ReasonField hint="Architects will read this."/>
       <FormButtons
         accept="Postpone it"
@@ -44,17 +46,4 @@ view PostponeDialog(seen: Seen<Schedule>, on.close) {
       />
     </form>
   </FormDialog>
-}
-
-view Consequences(preview: Preview) {
-  if preview.faults.count > 0 {
-    <div class="alert danger" role="status">
-      "That date would break {preview.faults.count.with_noun("published instruction", "published instructions")}."
-    </div>
-    <ConflictCards faults={preview.faults}/>
-  } else if preview.objection is some(objection) {
-    <div class="alert danger" role="status">{objection}</div>
-  } else {
-    <div class="alert success" role="status">"Every published amendment would still apply."</div>
-  }
 }

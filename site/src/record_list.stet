@@ -10,7 +10,10 @@ pub view RecordList(lines: List<RecordLine>) {
         <div>
           <b>{line.what}</b>
           if line.reason is some(reason) { <p>{reason}</p> }
-          <small>"{line.who}, {written(line.day)}"</small>
+          <small>
+            "{line.who}, {written(line.day)}"
+            if line.time is some(time) { " at {time}" }
+          </small>
         </div>
       </li>
     }
