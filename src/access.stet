@@ -2,7 +2,7 @@
 // themselves. A `rank` is `user.role` in a query, and `tx.role` in a mutation.
 import calls
 import server/private_rows { Private }
-import ./timeline { Amendment }
+import ./timeline { Amendment, Citation }
 import ./records { Draft, Published }
 import ./roles { Role }
 import ./state { State }
@@ -44,6 +44,10 @@ pub fn amendments(db: State, rank: Int) -> List<Amendment> {
 pub fn amendment(db: State, rank: Int, number: Int) -> Published {
   if may_read_published(db, rank) and db.published.get(number) is some(found) { return found }
   fail calls.not_found("There is no Amendment No. {number}.")
+}
+
+pub fn citation(db: State, rank: Int, number: Int) -> Citation {
+  amendment(db, rank, number).citation()
 }
 
 // This is the only way for a query or a mutation to look inside a draft.

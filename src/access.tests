@@ -69,6 +69,7 @@ test "a draft that would change the open rulebook leaves no trace in it" with sc
           inserting("4", "Towers", "Tall."),
         ])
 
+        _ = ward.correct(2, "2027-04-01", [replacing("3", "2 m²", "9 m²")])
         ward.officer.send(Server.postponing.postpone_draft(seen, date("2027-05-01"), "Not ready."))
         ward.drafter.post_call(Server.drafts.one(seen.value.id))
       },
@@ -165,4 +166,5 @@ fn publish_and_postpone(ward: Ward, name: Str) {
   ward.officer.send(Server.postponing.postpone(schedule, date("2027-04-02"), "Not ready."))
   ward.publish("Gates for {name}", "2027-04-01", [inserting("{name.size}-3", "Gates", "Low.")])
   ward.withdraw(number + 1)
+  _ = ward.drafter.send(Server.drafting.start_correction(number))
 }

@@ -9,6 +9,7 @@ import ../share/instructions { sections_named }
 import ./access
 import ./records { Published }
 import ./state { State }
+import ./timeline { Citation }
 
 pub type Status = in_force | upcoming | withdrawn
 
@@ -40,6 +41,9 @@ pub data AmendmentPage {
   purpose: Text,
   effects: List<Effect>,
   record: List<RecordLine>,
+  corrects: Citation?,
+  corrected_by: Citation?,
+  may_correct: Bool,
   may_decide: Bool,  // Whether this reader may postpone it or withdraw it.
 }
 
@@ -54,6 +58,13 @@ export query one(user: User, db: State, now: Now, number: Int) -> AmendmentPage 
       conflicts.as_written(published.amendment().steps())
     },
     record: record_lines.of_published(db, published),
+    corrects: published.corrects.map(original => access.citation(db, user.role, original)),
+    corrected_by: if published.withdrawal?.grounds is some(:corrected_by(correction)) {
+      access.citation(db, user.role, correction)
+    } else {
+      none
+    },
+    may_correct: access.may(user.role, :write_drafts) and db.is_pending(published, now),
     may_decide: access.may(user.role, :decide) and db.is_pending(published, now),
   }
 }

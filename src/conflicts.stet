@@ -2,7 +2,7 @@
 import time { Date }
 import ../share/instructions { Change, sections_named }
 import ../share/rulebook { Mismatch, Rulebook, Section, mismatch_of }
-import ./meaning { changes_to, is_one_of, is_sound, with_new_date, without }
+import ./meaning { changes_to, is_one_of, is_sound, with_drafts, with_new_date, without }
 import ./proofs/decisions
 import ./proofs/steps as step_lemmas
 import ./proofs/steps { all_steps_fit, changes_in, is_left_by, fit_by_date }
@@ -97,6 +97,26 @@ pub fn as_written(steps: [Step]) -> List<Effect> {
   })
 }
 
+// The book on a day, without the amendment that a correction withdraws. Some of what's left may not
+// apply until the correction is published, and that changes nothing.
+pub fn wording_met_by(draft: Amendment, published: [Amendment]) -> Rulebook {
+  withdrawn = timeline.originals_of([draft])
+  steps = published.flat_map(it => {
+    if it.is_among(withdrawn) or it.citation.starts_on > draft.citation.starts_on {
+      []
+    } else {
+      it.steps()
+    }
+  })
+
+  var book = Rulebook()
+  for step in take timeline.in_order(steps) {
+    book.apply(step.instruction) catch _ {}
+  }
+
+  book
+}
+
 // Says why these misfits of `steps` don't apply, with one section's history in memory at a time.
 // `proposed` names the amendments that are being added, moved or withdrawn.
 pub fn explained(found: [Misfit], steps: [Step], proposed: [Reference]) -> List<Fault> {
@@ -146,9 +166,12 @@ fn sections_touched(published: [Amendment], withdrawn: [Int], drafts: [Amendment
 }
 
 pub fn steps_if_published(published: [Amendment], draft: Amendment) -> List<Step> {
-  claim if is_sound(published) { fit_by_date(result) == is_sound(published + [draft]) }
+  claim if is_sound(published) {
+    fit_by_date(result) == is_sound(with_drafts(published, [draft]))
+  }
 
-  steps_after(published, [], [draft])
+  drafts = [draft]
+  steps_after(published, timeline.originals_of(drafts), drafts)
 }
 
 pub fn steps_if_moved(published: [Amendment], moved: Amendment, to: Date) -> List<Step> {

@@ -5,11 +5,11 @@ import server/backend { Tx }
 import ../share/dates { day_in_tokyo }
 import ./access
 import ./drafts { Version }
-import ./meaning { agree_until, is_sound }
+import ./meaning { agree_until, is_sound, with_drafts }
 import ./objections
 import ./proofs/decisions
 import ./proofs/rows
-import ./records { Draft, Published, Reason }
+import ./records { Draft, Published, Reason, Withdrawal }
 import ./roles { Role }
 import ./state { State, stamp }
 
@@ -44,8 +44,8 @@ export mutation publish(edit db: State, edit tx: Tx, seen: Seen<Version>) -> Int
         and found is some(draft)
         and draft.stage == :submitted
         and draft.revision == seen.value.revision
-        and (not before.is_open or draft.details.starts_on > day_in_tokyo((old tx).now))
-        and is_sound(before.listed() + [draft.amendment()]))
+        and before.is_in_time(draft.amendment(), (old tx).now)
+        and is_sound(with_drafts(before.listed(), [draft.amendment()])))
   }
 
   claim if succeeds {
@@ -53,7 +53,11 @@ export mutation publish(edit db: State, edit tx: Tx, seen: Seen<Version>) -> Int
       and db.published.row(result) is some(row)
       and row.details == draft.details
       and row.instructions == draft.instructions()
-      and db.published.differs_only_at(before.published, result)
+      and (every key: Int {
+        key == result
+          or key == draft.corrects
+          or identical(db.published.row(key), before.published.row(key))
+      })
       and result == before.published.size() + 1
   }
 
@@ -62,24 +66,27 @@ export mutation publish(edit db: State, edit tx: Tx, seen: Seen<Version>) -> Int
     fail calls.invalid(objection)
   }
 
-  spec checked = draft.amendment()
+  enact(edit db, tx, draft)
+}
+
+// Gives a draft the next number, and withdraws its original if it's a correction.
+fn enact(edit db: State, tx: Tx, draft: Draft) -> Int {
   number = db.published.size() + 1
-  row = Published {
+  if draft.corrects is some(original) {
+    var row = db.published.get(original) else panic("nothing leaves the record")
+    row.withdrawal = Withdrawal { grounds: :corrected_by(number), stamp: stamp(tx) }
+    db.published.put(original, row)
+  }
+
+  db.drafts.remove(draft.id)
+  db.published.insert(number, Published {
     number,
-    draft_id: seen.value.id,
+    draft_id: draft.id,
     details: draft.details,
     instructions: draft.instructions(),
     stamp: stamp(tx),
-  }
-
-  spec added = row
-  db.drafts.remove(seen.value.id)
-  db.published.insert(number, row)
-  proof if before.is_valid() {
-    rows.publishing(before, db, added)
-    decisions.names_make_no_difference(before.listed(), checked, added.amendment())
-    decisions.publishing_keeps_the_past(before.listed(), added.amendment(), day_in_tokyo(tx.now))
-  }
+    corrects: draft.corrects,
+  })
 
   number
 }

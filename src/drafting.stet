@@ -4,14 +4,37 @@ import server/backend { Tx }
 import ../share/instructions { Instruction }
 import ./access
 import ./drafts { Version }
+import ./objections
 import ./records { Details, Draft, Item, most_instructions }
 import ./state { State }
 
 export mutation start(edit db: State, edit tx: Tx, details: Details) -> Text {
   access.permit(tx.role, :write_drafts)
+  id = unused_id(db, edit tx)
+  db.save_draft(tx, Draft { id, details }, :started)
+  id
+}
+
+// Returns the id of a new draft that's a copy of this amendment.
+export mutation start_correction(edit db: State, edit tx: Tx, number: Int) -> Text {
+  access.permit(tx.role, :write_drafts)
+  original = access.amendment(db, tx.role, number)
+  if objections.to_changing(db, tx.now, original, "corrected") is some(objection) {
+    fail calls.invalid(objection)
+  }
+
+  var draft = Draft { id: unused_id(db, edit tx), details: original.details, corrects: number }
+  for instruction in original.instructions {
+    draft.items.push(Item { id: tx.new_id(), instruction })
+  }
+
+  db.save_draft(tx, draft, :started)
+  draft.id
+}
+
+fn unused_id(db: State, edit tx: Tx) -> Text {
   id = tx.new_id()
   if db.drafts.has(id) { panic("a new id isn't in use") }
-  db.save_draft(tx, Draft { id, details }, :started)
   id
 }
 

@@ -4,7 +4,7 @@ import time { Date }
 import server/backend { Now, User }
 import ./rivals { Relations }
 import ../share/rulebook { Section }
-import ./timeline { Amendment }
+import ./timeline { Amendment, Citation }
 import ../share/instructions { sections_named }
 import ./access
 import ./conflicts { Cause, Effect, Report, steps_if_published }
@@ -18,14 +18,36 @@ pub data Version { id: Text, revision: Int }
 pub fn Version.new(draft: Draft) -> Version { Version { id: draft.id, revision: draft.revision } }
 
 // Whether a draft could be published now, or else the first thing to mend.
-pub type Verdict = ready | empty | too_late | mismatched | undermines
+pub type Verdict =
+  | ready
+  | empty
+  | too_late
+  | mismatched
+  | undermines
+  | original_started
+  | original_withdrawn
 
 fn verdict(db: State, now: Moment, published: [Amendment], draft: Amendment) -> Verdict {
+  if lapse(db, now, draft) is some(found) { return found }
   if draft.instructions.is_empty() { return :empty }
   if db.is_settled(draft.citation.starts_on, now) { return :too_late }
   misfits = conflicts.misfits(steps_if_published(published, draft))
   if misfits.any(misfit => misfit.step.source == draft.citation) { return :mismatched }
   if misfits.is_empty() { :ready } else { :undermines }
+}
+
+// Why a correction can never be published, if its original is no longer pending.
+fn lapse(db: State, now: Moment, draft: Amendment) -> Verdict? {
+  db.published.read(try draft.withdraws, original => {
+    if db.is_pending(original, now) { return none }
+    some(
+      if original.withdrawal is none {
+        Verdict.original_started
+      } else {
+        Verdict.original_withdrawn
+      }
+    )
+  }) else panic("nothing leaves the record")
 }
 
 pub data ListedDraft {
@@ -36,6 +58,7 @@ pub data ListedDraft {
   stage: Stage,
   verdict: Verdict,
   has_clash: Bool,
+  corrects: Int?,
 }
 
 pub ListedDraft is fields.Fields
@@ -54,6 +77,7 @@ export query list(user: User, db: State, now: Now) -> List<ListedDraft> {
       stage: draft.stage,
       verdict: verdict(db, now, published, amendment),
       has_clash: rivals.relations(published, amendment, on_desk, most_shown: 0).clashes.count > 0,
+      corrects: draft.corrects,
     }
   })
 }
@@ -64,6 +88,7 @@ pub data DraftPage {
   version: Version,
   stage: Stage,
   details: Details,
+  original: Citation?,  // What it corrects, as that stands now.
   checked: List<CheckedItem>,
   undermined: Report,  // The published instructions that it would break.
   verdict: Verdict,
@@ -88,6 +113,7 @@ export query one(user: User, db: State, now: Now, id: Text) -> DraftPage {
     version: Version(draft),
     stage: draft.stage,
     details: draft.details,
+    original: draft.corrects.map(number => access.citation(db, user.role, number)),
     checked: effects.map(effect => CheckedItem {
       item: draft.items[effect.step.position - 1],
       effect,
@@ -128,7 +154,7 @@ export query wording_before(
 }
 
 fn sections_before(published: [Amendment], draft: Draft, item_id: Text?) -> List<NumberedSection> {
-  var book = timeline.wording_on(published, draft.details.starts_on)
+  var book = conflicts.wording_met_by(draft.amendment(), published)
   for item in draft.items {
     if item.id == item_id { break }
     book.apply(item.instruction) catch _ {}  // The draft's own screen reports its mismatches.

@@ -93,6 +93,11 @@ pub spec fn without(amendments: [Amendment], withdrawn: [Int]) -> [Amendment] {
   )
 }
 
+// Publishing a correction withdraws its original.
+pub spec fn with_drafts(amendments: [Amendment], drafts: [Amendment]) -> [Amendment] {
+  without(amendments, drafts.filter_map(draft => draft.withdraws)) + drafts
+}
+
 pub spec fn redated(citation: Citation, moved: Citation, to: Date) -> Citation {
   if citation == moved { Citation { ..citation, starts_on: to } } else { citation }
 }

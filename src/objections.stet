@@ -4,22 +4,30 @@ import ../share/dates { written }
 import ./state { State }
 import ../share/sentences { describe, explain }
 import ./conflicts { Misfit, misfits }
-import ./meaning { is_one_of, is_sound, with_new_date, without }
+import ./meaning { is_one_of, is_sound, with_drafts, with_new_date, without }
 import ./records { Published }
 import ./timeline { Amendment, Citation }
 
 pub fn to_publishing(db: State, now: Moment, draft: Amendment) -> Text? {
   claim if db.is_valid() {
-    (result is none)
-      == (not db.is_settled(draft.citation.starts_on, now) and is_sound(db.listed() + [draft]))
+    (result is none) == (db.is_in_time(draft, now) and is_sound(with_drafts(db.listed(), [draft])))
+  }
+
+  if to_timing(db, now, draft) is some(objection) { return objection }
+  to_misfits(misfits(conflicts.steps_if_published(db.amendments(), draft)), draft.citation)
+}
+
+fn to_timing(db: State, now: Moment, draft: Amendment) -> Text? {
+  claim (result is none) == db.is_in_time(draft, now)
+
+  if draft.withdraws is some(number) {
+    original = db.published.get(number) else panic("nothing leaves the record")
+    if to_changing(db, now, original, "corrected") is some(objection) { return objection }
   }
 
   starts_on = draft.citation.starts_on
-  if db.is_settled(starts_on, now) {
-    return "It's too late to start on {written(starts_on)}. The earliest start is tomorrow."
-  }
-
-  to_misfits(misfits(conflicts.steps_if_published(db.amendments(), draft)), draft.citation)
+  if not db.is_settled(starts_on, now) { return none }
+  "It's too late to start on {written(starts_on)}. The earliest start is tomorrow."
 }
 
 pub fn to_postponing(db: State, now: Moment, row: Published, to: Date) -> Text? {

@@ -18,8 +18,13 @@ pub fn of_published(db: State, amendment: Published) -> List<RecordLine> {
 
   // Someone may have relied on the amendment earlier that day, so this line gives the time too.
   if amendment.withdrawal is some(it) {
+    reason: Text = match it.grounds {
+      :reason(given) => given
+      :corrected_by(number) => "Corrected by Amendment No. {number}."
+    }
+
     lines.push(RecordLine {
-      ..line(db, it.stamp, "Withdrawn", it.reason),
+      ..line(db, it.stamp, "Withdrawn", reason),
       time: time_in_tokyo(it.stamp.at),
     })
   }

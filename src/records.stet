@@ -41,7 +41,8 @@ pub data Draft {
   items: List<Item> = [],
   stage: Stage = :drafting,
   log: List<LogEntry> = [],
-  revision: Int = 0,  // This goes up with every change.
+  revision: Int = 0,      // This goes up with every change.
+  corrects: Int? = none,  // The number of the amendment that publishing this would withdraw.
 }
 
 // The rules and the code both call these, so only their own claims would notice a slip in them.
@@ -57,8 +58,9 @@ pub fn Draft.citation(self) -> Citation {
 
 pub fn Draft.amendment(self) -> Amendment {
   claim result.instructions == @instructions() and result.citation.starts_on == @details.starts_on
+  claim result.withdraws == @corrects
 
-  Amendment { citation: @citation(), instructions: @instructions() }
+  Amendment { citation: @citation(), instructions: @instructions(), withdraws: @corrects }
 }
 
 // One person's run of edits is a single entry.
@@ -77,7 +79,9 @@ pub fn Draft.record(edit self, stamp: Stamp, event: Event) {
 
 pub data Postponement { from: StartDate, to: StartDate, reason: Reason, stamp: Stamp }
 
-pub data Withdrawal { reason: Reason, stamp: Stamp }
+pub type Grounds = reason(Reason) | corrected_by(number: Int)
+
+pub data Withdrawal { grounds: Grounds, stamp: Stamp }
 
 pub data Published {
   number: Int,
@@ -87,6 +91,7 @@ pub data Published {
   stamp: Stamp,
   postponements: List<Postponement> = [],
   withdrawal: Withdrawal? = none,
+  corrects: Int? = none,
 }
 
 pub fn Published.citation(self) -> Citation {

@@ -28,6 +28,11 @@ pub fn has_new_revision(was: Draft?, now: Draft?) -> Bool {
   new_draft.revision > old_draft.revision
 }
 
+pub fn has_same_original(was: Draft?, now: Draft?) -> Bool {
+  (some(old_draft), some(new_draft)) = (was, now) else return true
+  new_draft.corrects == old_draft.corrects
+}
+
 fn have_same_words(a: Draft, b: Draft) -> Bool {
   a.items == b.items
     and a.details.title == b.details.title
@@ -38,6 +43,7 @@ pub fn is_published_from(amendment: Published, draft: Draft) -> Bool {
   draft.stage == :submitted
     and amendment.details == draft.details
     and amendment.instructions == draft.instructions()
+    and amendment.corrects == draft.corrects
 }
 
 // Nothing changes but the date, and the record gains a line that says who moved it, and from when.

@@ -82,6 +82,14 @@ pub fn State.is_pending(self, row: Published, now: Moment) -> Bool {
   row.withdrawal is none and not @is_settled(row.details.starts_on, now)
 }
 
+// Whether a draft's date is still to come, and its original is pending if it's a correction.
+pub spec fn State.is_in_time(self, draft: Amendment, now: Moment) -> Bool {
+  (not @is_open or draft.citation.starts_on > day_in_tokyo(now))
+    and if draft.withdraws is some(number) {
+      @published.row(number) is some(original) and @is_pending(original, now)
+    }
+}
+
 // Every draft has this owner, since the whole desk shares them.
 const desk = "desk"
 
@@ -163,6 +171,13 @@ pub State is saved_state.Stored {
     kept_revised = tx.keeps_rule("each change to a draft makes a new revision", revised)
     proved require kept_revised
 
+    same_original = drafts.all_changes(before.drafts, (_, old_row, new_row) => {
+      row_rules.has_same_original(opened(old_row), opened(new_row))
+    })
+
+    kept_original = tx.keeps_rule("what a draft corrects never changes", same_original)
+    proved require kept_original
+
     by_officer = published.all_changes(before.published, (_, _, _) => is_officer)
     kept_by_officer =
       tx.keeps_rule("only a legal officer publishes, postpones or withdraws", by_officer)
@@ -204,6 +219,26 @@ pub State is saved_state.Stored {
     is_final = published.all_changes(before.published, (_, was, _) => was?.withdrawal is none)
     kept_final = tx.keeps_rule("a withdrawal is final", is_final)
     proved require kept_final
+
+    // These two are the halves of a correction, so neither can be saved without the other.
+    withdraws_original = published.all_changes(before.published, (key, was, now) => {
+      (none, some(number)) = (was, now?.corrects) else return true
+      before.published.has(number)
+        and published.get(number)?.withdrawal?.grounds == some(:corrected_by(key))
+        and before.published.get(number)?.withdrawal is none
+    })
+
+    kept_withdraws =
+      tx.keeps_rule("publishing a correction withdraws its original", withdraws_original)
+    proved require kept_withdraws
+
+    has_correction = published.all_changes(before.published, (key, _, now) => {
+      some(:corrected_by(number)) = now?.withdrawal?.grounds else return true
+      not before.published.has(number) and published.get(number)?.corrects == key
+    })
+
+    kept_correction = tx.keeps_rule("an original links only to its own correction", has_correction)
+    proved require kept_correction
 
     opened_by_officer = is_open == before.is_open or (is_open and is_officer)
     kept_open = tx.keeps_rule("a legal officer opens the rulebook, for good", opened_by_officer)

@@ -1,6 +1,6 @@
 // These tests break each rule on purpose. The mutations never do, so nothing else would notice if a
 // rule were weakened or removed.
-import ./records { Details, Item, Postponement, Stage, Withdrawal }
+import ./records { Details, Grounds, Item, Postponement, Stage, Withdrawal }
 import ../share/instructions { Instruction, inserting, repealing, replacing }
 import ../share/dates { date }
 
@@ -51,7 +51,7 @@ fn with_draft(draft: Draft) -> State {
 
 fn draft_of(source: Published, stage: Stage) -> Draft {
   items = source.instructions.map(instruction => Item { id: "", instruction })
-  Draft { id: "a", details: source.details, items, stage }
+  Draft { id: "a", details: source.details, items, stage, corrects: source.corrects }
 }
 
 fn force_publish(edit db: State, added: Published) {
@@ -264,7 +264,7 @@ test "an open rulebook's past never changes" {
 // ## Withdrawing
 
 fn withdraw(edit row: Published) {
-  row.withdrawal = Withdrawal { reason: "Wrong.", stamp: by_ann() }
+  row.withdrawal = Withdrawal { grounds: :reason("Wrong."), stamp: by_ann() }
 }
 
 fn withdrawing(number: Int, role: Role, tamper: fn(edit Published)) -> Text? {
@@ -286,7 +286,7 @@ test "a legal officer withdraws only what hasn't started, and what nothing relie
 
 test "a withdrawal is recorded truly, and changes nothing else" {
   rule = "a published amendment can only be postponed or withdrawn"
-  by_bo = Withdrawal { reason: "Wrong.", stamp: Stamp { ..by_ann(), user_id: "bo" } }
+  by_bo = Withdrawal { grounds: :reason("Wrong."), stamp: Stamp { ..by_ann(), user_id: "bo" } }
   expect withdrawing(3, :legal_officer, row => { row.withdrawal = by_bo }) == rule
   expect withdrawing(3, :legal_officer, row => { row.instructions = [] }) == rule
   expect withdrawing(3, :legal_officer, row => postpone(edit row, "2027-09-01")) == rule
@@ -303,9 +303,54 @@ fn after_withdrawal(tamper: fn(edit Published)) -> Text? {
 }
 
 test "a withdrawal is final" {
-  other = Withdrawal { reason: "Other.", stamp: by_ann() }
+  other = Withdrawal { grounds: :reason("Other."), stamp: by_ann() }
   expect after_withdrawal(row => postpone(edit row, "2027-09-01")) == "a withdrawal is final"
   expect after_withdrawal(row => { row.withdrawal = other }) == "a withdrawal is final"
   expect after_withdrawal(row => { row.withdrawal = none })
     == "a published amendment can only be postponed or withdrawn"
+}
+
+// ## Correcting
+
+test "what a draft corrects never changes" {
+  expect editing(each(:drafting, :submitted), :drafter, draft => { draft.corrects = 3 })
+    == "what a draft corrects never changes"
+}
+
+fn withdraw_for(edit db: State, original: Int, grounds: Grounds) {
+  _ = db.published.update(original, row => {
+    row.withdrawal = Withdrawal { grounds, stamp: by_ann() }
+  })
+}
+
+// Publishes a correction of No. 3 as No. 4, along with this edit.
+fn correcting(make_edit: fn(edit State)) -> Text? {
+  correction = Published { ..repeal(), corrects: 3 }
+  broken_rule(with_draft(draft_of(correction, :submitted)), :legal_officer, db => {
+    force_publish(edit db, correction)
+    make_edit(edit db)
+  })
+}
+
+test "neither half of a correction is saved without the other" {
+  (first, second) = (
+    "publishing a correction withdraws its original",
+    "an original links only to its own correction",
+  )
+  expect correcting(db => withdraw_for(edit db, 3, :corrected_by(4))) is none
+  expect correcting(_ => {}) == first
+  expect correcting(db => withdraw_for(edit db, 3, each(:corrected_by(2), :reason("Wrong."))))
+    == first
+  expect correcting(db => db.published.put(4, repeal()))
+    == "publishing uses up a submitted draft, word for word"
+  expect correcting(db => {
+    withdraw_for(edit db, 3, :corrected_by(4))
+    withdraw_for(edit db, 2, :corrected_by(4))
+  }) == second
+
+  expect broken_rule(
+    three_published(),
+    :legal_officer,
+    db => withdraw_for(edit db, 3, :corrected_by(each(2, 4))),
+  ) == second
 }

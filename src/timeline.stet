@@ -21,7 +21,15 @@ pub fn Citation.name(self) -> Text {
   }
 }
 
-pub data Amendment { citation: Citation, instructions: List<Instruction> }
+pub data Amendment {
+  citation: Citation,
+  instructions: List<Instruction>,
+  withdraws: Int? = none,  // For a draft that's a correction, the number of its original.
+}
+
+pub fn originals_of(drafts: [Amendment]) -> List<Int> {
+  drafts.filter_map(draft => draft.withdraws)
+}
 
 pub fn Amendment.is_among(self, numbers: [Int]) -> Bool {
   @citation.reference is :published(number) and numbers.has(number)

@@ -1,5 +1,5 @@
 // The people in most scenes, and short ways for them to do the usual things.
-import calls { Seen }
+import calls { Edit, Seen }
 import server/scenarios { TestClient }
 import ./amendments { AmendmentPage, Status }
 import ./deciding
@@ -53,6 +53,39 @@ pub fn Ward.submit(
 
 pub fn Ward.publish(self, title: Title, starts_on: Str, instructions: List<Instruction>) {
   _ = @officer.send(Server.deciding.publish(@submit(title, starts_on, instructions)))
+}
+
+// Submits a correction, in which these take the place of the original's date and instructions.
+pub fn Ward.correct(
+  self,
+  number: Int,
+  starts_on: Str,
+  instructions: List<Instruction>,
+) -> Seen<Version> {
+  @resubmit(@drafter.send(Server.drafting.start_correction(number)), starts_on, instructions)
+}
+
+pub fn Ward.resubmit(
+  self,
+  id: Str,
+  starts_on: Str,
+  instructions: List<Instruction>,
+) -> Seen<Version> {
+  page = @page(id)
+  if page.stage == :submitted { @drafter.send(Server.drafting.take_back(@seen(id))) }
+  change = Edit.of(page.details, Details { ..page.details, starts_on: date(starts_on) })
+  _ = @drafter.send(Server.drafting.change_details(id, change))
+  for item in @items(id) {
+    @drafter.send(Server.drafting.remove_instruction(id, Seen.of(item)))
+  }
+
+  @drafter.send(Server.drafting.add_instructions(id, instructions))
+  @drafter.send(Server.drafting.submit(@seen(id)))
+  @seen(id)
+}
+
+pub fn Ward.accept(self, seen: Seen<Version>) -> Int {
+  @officer.send(Server.deciding.publish(seen))
 }
 
 pub fn Ward.schedule(self, number: Int) -> Seen<Schedule> {
@@ -113,6 +146,10 @@ pub fn ward_with_fee() -> Ward {
   ward.publish("Building Rules", "2020-04-01", fee_rules())
   ward.officer.send(Server.deciding.open_rulebook())
   ward
+}
+
+pub fn fence(height: Str) -> List<Instruction> {
+  [inserting("4", "Fences", "A fence may be {height} high.")]
 }
 
 // No. 2 inserts section 4 from 1 July, with a slip, and No. 3 relies on it.

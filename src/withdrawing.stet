@@ -44,7 +44,7 @@ export mutation withdraw(edit db: State, edit tx: Tx, seen: Seen<Schedule>, reas
   }
 
   claim if succeeds {
-    db.published.row(seen.value.number)?.withdrawal?.reason == reason
+    db.published.row(seen.value.number)?.withdrawal?.grounds == some(:reason(reason))
       and db.published.differs_only_at(before.published, seen.value.number)
   }
 
@@ -53,6 +53,6 @@ export mutation withdraw(edit db: State, edit tx: Tx, seen: Seen<Schedule>, reas
   var row = access.amendment(db, tx.role, number)
   seen.check_unchanged(Schedule { number, starts_on: row.details.starts_on })
   if objections.to_withdrawing(db, tx.now, row) is some(objection) { fail calls.invalid(objection) }
-  row.withdrawal = Withdrawal { reason, stamp: stamp(tx) }
+  row.withdrawal = Withdrawal { grounds: :reason(reason), stamp: stamp(tx) }
   db.published.put(number, row)
 }

@@ -28,15 +28,18 @@ pub view StageBadge(stage: Stage) {
 }
 
 pub table verdict_label(verdict: Verdict) -> Str {
-  :ready      => "Applies cleanly"
-  :empty      => "No instructions yet"
-  :too_late   => "Its date has passed"
-  :mismatched => "Doesn't match the rules"
-  :undermines => "Would break a published amendment"
+  :ready              => "Applies cleanly"
+  :empty              => "No instructions yet"
+  :too_late           => "Its date has passed"
+  :mismatched         => "Doesn't match the rules"
+  :undermines         => "Would break a published amendment"
+  :original_started   => "Too late to correct"
+  :original_withdrawn => "Nothing left to correct"
 }
 
 pub table verdict_tone(verdict: Verdict) -> Literal {
-  :ready                                  => "success"
-  :empty                                  => "muted"
-  :too_late or :mismatched or :undermines => "danger"
+  :ready                                   => "success"
+  :empty                                   => "muted"
+  :too_late or :mismatched or :undermines  => "danger"
+  :original_started or :original_withdrawn => "danger"
 }

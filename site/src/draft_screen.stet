@@ -1,6 +1,6 @@
 // One draft: whether it can be published, what it would break, and its instructions.
 import ../../src/rivals { Relations }
-import ./citations { FullLink }
+import ./citations { FullLink, short_name }
 import ./officer_buttons { OfficerButtons }
 import ./instruction_list { EditableInstructions }
 import ../../src/account
@@ -85,6 +85,7 @@ view Clashes(relations: Relations) {
 
 fn advice(page: DraftPage) -> Text {
   day = written(page.details.starts_on)
+  original = page.original.map(short_name) else ""
   match page.verdict {
     :ready => "Every instruction matches the wording on {day}, and nothing published is undermined."
     :empty => "Each one that's added is checked against the wording on {day}."
@@ -94,5 +95,7 @@ fn advice(page: DraftPage) -> Text {
       "{count.with_noun("instruction", "instructions")} wouldn't apply on {day}."
     }
     :undermines => "It can't be published until its words or its date change."
+    :original_started => "{original} has started, so this correction can't be published."
+    :original_withdrawn => "{original} has been withdrawn, so this correction can't be published."
   }
 }

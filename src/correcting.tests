@@ -1,0 +1,148 @@
+// Correcting an amendment that's still pending.
+import calls { Seen }
+import tasks
+import server/scenarios { wait }
+import ../share/dates { date }
+import ../share/instructions { inserting, repealing, replacing }
+import ./account { signed_in }
+import ./deciding
+import ./drafting
+import ./drafts
+import ./main { play }
+import ./people { invited }
+import ./postponing
+import ./ward { Ward, empty_ward, fee_rules, fence, ward_with_fee, ward_with_fense }
+import ./reading
+
+with scenarios
+
+fn start(ward: Ward, number: Int) -> Text {
+  ward.drafter.send(Server.drafting.start_correction(number))
+}
+
+test "only a drafter starts a correction, of a pending amendment, and it's a copy" {
+  play(() => {
+    ward = ward_with_fense("2027-10-01")
+    for person in [copy ward.officer, copy ward.architect, signed_in("admin")] {
+      expect person.send(Server.drafting.start_correction(2)) fails e and e.kind is :forbidden
+    }
+
+    page = ward.page(start(ward, 3))
+    expect page.details.title == "Higher fences" and page.details.starts_on == date("2027-10-01")
+    expect page.checked.map(row => row.item.instruction) == [replacing("4", "2 m", "3 m")]
+    expect page.verdict == :ready and page.original?.reference == some(:published(3))
+
+    ward.withdraw(3)
+    expect start(ward, 3) fails e
+      and e.message == "Amendment No. 3 has been withdrawn, and that's final."
+    expect start(ward, 4) fails e and e.kind is :not_found
+  })
+}
+
+test "a correction has to suit what relies on its original, and then takes that one's place" {
+  play(() => {
+    ward = ward_with_fense("2027-10-01")
+    lower = ward.correct(2, "2027-07-01", fence("1.2 m"))
+    page = ward.page(lower.value.id)
+    expect page.verdict == :undermines
+    expect page.undermined.shown.map(fault => fault.step.source.name()) == ["Amendment No. 3"]
+    expect ward.accept(lower) fails e
+      and e.message.starts_with("That would break instruction 1 of Amendment No. 3")
+    expect ward.statuses() == [:in_force, :upcoming, :upcoming]
+
+    expect ward.accept(ward.resubmit(lower.value.id, "2027-07-01", fence("2 m"))) == 4
+    expect ward.statuses() == [:in_force, :withdrawn, :upcoming, :upcoming]
+    expect ward.text("4", "2027-10-01") == "A fence may be 3 m high."
+    expect ward.shapers("4", "2027-10-01") == ["Amendment No. 4", "Amendment No. 3"]
+  })
+}
+
+test "a correction is checked in the sections that only its original names" {
+  play(() => {
+    ward = ward_with_fense("2027-10-01")
+    seen = ward.correct(2, "2027-11-01", [repealing("3")])
+    expect ward.page(seen.value.id).verdict == :undermines
+    expect ward.accept(seen) fails e and e.message.ends_with("There is no section 4 by then.")
+
+    // No. 3 is in force by then, and has no section to change.
+    wording = ward.drafter.send(Server.drafts.wording_before(seen.value.id, none))
+    expect wording.map(it => it.number) == ["1", "2", "3"]
+  })
+}
+
+test "a correction can start far sooner than its original, but no sooner than tomorrow" {
+  play(() => {
+    (ward, taller) = (ward_with_fee(), replacing("2", "10 m", "12 m"))
+    ward.publish("Taller", "2127-04-01", [taller])
+    id = start(ward, 2)
+    ward.drafter.send(Server.drafting.submit(ward.seen(id)))
+    ward.officer.send(Server.postponing.postpone(ward.schedule(2), date("2127-05-01"), "Later."))
+    page = ward.page(id)
+    expect page.original?.starts_on == date("2127-05-01")
+      and page.details.starts_on == date("2127-04-01")
+
+    expect ward.accept(ward.resubmit(id, "2027-03-01", [taller])) fails e
+      and e.message.contains("too late")
+    expect ward.accept(ward.resubmit(id, "2027-03-02", [taller])) == 3
+    expect ward.text("2", "2027-03-01") == "A house may be 10 m high."
+    expect ward.text("2", "2027-03-02") == "A house may be 12 m high."
+  })
+}
+
+test "once midnight starts the original, it's neither withdrawn nor corrected" {
+  play(() => {
+    (ward, taller) = (ward_with_fee(), replacing("2", "10 m", "12 m"))
+    ward.publish("Taller", "2027-03-02", [taller])
+    seen = ward.correct(2, "2027-07-01", [taller])
+    wait(6h)
+    refusal = "Amendment No. 2 is already in force, so it can't be corrected."
+    expect ward.withdraw(2) fails e and e.message.contains("already in force")
+    expect start(ward, 2) fails e and e.message == refusal
+    expect ward.page(seen.value.id).verdict == :original_started
+    expect ward.accept(seen) fails e and e.message == refusal
+    expect ward.text("2", "2027-03-02") == "A house may be 12 m high."
+  })
+}
+
+test "two officers publish two corrections of one amendment at once, and exactly one succeeds" {
+  play(() => {
+    ward = ward_with_fee()
+    ward.publish("Fences", "2027-07-01", fence("2 m"))
+    officers = [copy ward.officer, invited("ken", :legal_officer).0]
+
+    // These would both apply, so only the original's being withdrawn can stop the second.
+    rivals = [
+      ward.correct(2, "2027-07-01", fence("2 m")),
+      ward.correct(2, "2027-07-01", [repealing("3")]),
+    ]
+    simulate(only: [], () => {
+      replies = tasks.map_index(2, i => officers[i].post_call(Server.deciding.publish(rivals[i])))
+      expect replies.count(reply => reply.status() == 200) == 1
+      expect replies.count(reply => reply.contains("No. 2 has been withdrawn")) == 1
+    })
+
+    expect ward.statuses() == [:in_force, :withdrawn, :upcoming]
+    expect ward.officer.send(Server.drafts.list()).map(row => row.verdict) == [:original_withdrawn]
+  })
+}
+
+test "before the rulebook is open even the original rules can be corrected, and withdrawing that restores nothing" {
+  play(() => {
+    ward = empty_ward()
+    ward.publish("Building Rules", "2020-04-01", fee_rules())
+    expect ward.accept(ward.correct(1, "2020-04-01", fee_rules(fee: "900"))) == 2
+    reading = Server.reading.edition(date("2020-04-01"))
+    expect ward.officer.send(reading).entries[0].section.text == "The fee is 900 yen."
+
+    ward.withdraw(2)
+    for day in ["2020-04-01", "2199-12-31"] {
+      expect ward.officer.send(Server.reading.edition(date(day))).entries.is_empty()
+    }
+
+    opening = Server.deciding.open_rulebook()
+    expect ward.officer.send(opening) fails e and e.message.starts_with("No amendment stands")
+    expect ward.accept(ward.submit("Building Rules", "2020-04-01", fee_rules())) == 3
+    ward.officer.send(opening)
+    expect ward.statuses() == [:withdrawn, :withdrawn, :in_force]
+  })
+}
