@@ -1,6 +1,7 @@
 // Correcting an amendment that's still pending.
 import calls { Seen }
 import tasks
+import test_tabs { css }
 import server/scenarios { wait }
 import ../share/dates { date }
 import ../share/instructions { inserting, repealing, replacing }
@@ -14,7 +15,7 @@ import ./postponing
 import ./ward { Ward, empty_ward, fee_rules, fence, ward_with_fee, ward_with_fense }
 import ./reading
 
-with scenarios
+with scenarios, test_tabs
 
 fn start(ward: Ward, number: Int) -> Text {
   ward.drafter.send(Server.drafting.start_correction(number))
@@ -144,5 +145,62 @@ test "before the rulebook is open even the original rules can be corrected, and 
     expect ward.accept(ward.submit("Building Rules", "2020-04-01", fee_rules())) == 3
     ward.officer.send(opening)
     expect ward.statuses() == [:withdrawn, :withdrawn, :in_force]
+  })
+}
+
+// ## On the page
+
+test "a correction is drafted and published on the page, and each of the two links to the other" {
+  play(() => {
+    ward = ward_with_fense("2027-10-01")
+    expect not ward.officer.open_tab("/amendments/2").is_visible("Start a correction")
+    desk = ward.drafter.open_tab("/amendments/1")
+    expect not desk.is_visible("Start a correction")
+    desk.visit("/amendments/2")
+    desk.click("Start a correction")
+    expect desk.is_visible("Draft correction of No. 2")
+    desk.click("Edit instruction 1")
+    desk.type("Text", "A fence may be 1.2 m high.")
+    desk.click("Save")
+    expect desk.has_text(css(".verdict"), "Would break a published amendment")
+    expect desk.texts(css(".step a")) == ["Draft, Fences", "No. 3, Higher fences"]
+    desk.click("Edit instruction 1")
+    desk.type("Text", "A fence may be 2 m high.")
+    desk.click("Save")
+    desk.click("Submit")
+
+    tab = ward.officer.open_tab("/drafts")
+    expect tab.texts(css("tbody tr"))
+      == ["Fences Corrects No. 2 4 1 July 2027 Submitted Applies cleanly"]
+    tab.click("Fences")
+    tab.click("Publish")
+    expect tab.has_text(css("dialog"), "Publishing it withdraws No. 2, for good.")
+    tab.click("Publish it")
+
+    reader = ward.architect.open_tab(tab.address())
+    expect reader.texts(css(".correction")) == ["It corrects No. 2, Fences, which is withdrawn."]
+    reader.click("No. 2, Fences")
+    expect reader.texts(css(".badge")) == ["Withdrawn"]
+    expect reader.texts(css(".record li"))[0]
+      == "Withdrawn Corrected by Amendment No. 4. lena, 1 March 2027 at 18:00"
+    reader.click("No. 4, Fences")
+    expect reader.address() == "/amendments/4"
+  })
+}
+
+test "a correction's screen follows its original's date, and says why it can't be published" {
+  play(() => {
+    (ward, taller) = (ward_with_fee(), replacing("2", "10 m", "12 m"))
+    ward.publish("Taller", "2027-03-02", [taller])
+    tab = ward.officer.open_tab("/drafts/{ward.correct(2, "2027-07-01", [taller]).value.id}")
+    ward.officer.send(Server.postponing.postpone(ward.schedule(2), date("2027-03-03"), "Later."))
+    wait(5s)
+    expect tab.texts(css("hgroup span"))
+      == ["Submitted", "To start on 1 July 2027", "· No. 2 is dated 3 March 2027"]
+
+    why = each("No. 2 has started", "No. 2 has been withdrawn")
+    if why == "No. 2 has started" { wait(30h) } else { ward.withdraw(2) }
+    tab.reload()
+    expect tab.has_text(css(".verdict"), why) and tab.is_disabled("Publish")
   })
 }

@@ -1,4 +1,7 @@
 // One published amendment: its instructions, and the record of its dates.
+import router
+import ../../src/drafting
+import ./citations { FullLink }
 import ./postpone_button { PostponeButton }
 import ../../src/postponing { Schedule }
 import ../../share/dates { written }
@@ -15,6 +18,11 @@ view AmendmentScreen(number: Int) at "/amendments/{number}" in Shell {
   live schedule = Schedule { number, starts_on: @summary.starts_on }
   live is_withdrawn = @summary.status is :withdrawn
 
+  fn start_correction() {
+    id = await Server.drafting.start_correction(number)
+    router.push("/drafts/{id}")
+  }
+
   <title>"Amendment No. {number}"</title>
   <main class="flow">
     <header>
@@ -29,6 +37,9 @@ view AmendmentScreen(number: Int) at "/amendments/{number}" in Shell {
         </p>
       </hgroup>
       <div class="row">
+        if @page.may_correct {
+          <button on.click={await start_correction()}>"Start a correction"</button>
+        }
         if @page.may_decide {
           <WithdrawButton schedule={@schedule}/>
           <PostponeButton schedule={@schedule}/>
@@ -46,6 +57,14 @@ view AmendmentScreen(number: Int) at "/amendments/{number}" in Shell {
               <b>"This amendment has been withdrawn. "</b>"It's no part of the rules on any day."
             </p>
           </div>
+        }
+        if @page.corrected_by is some(correction) {
+          <p class="correction">"It was corrected by "<FullLink citation={correction}/>"."</p>
+        }
+        if @page.corrects is some(original) {
+          <p class="correction">
+            "It corrects "<FullLink citation={original}/>", which is withdrawn."
+          </p>
         }
         if not @page.purpose.is_blank() { <p class="law">{@page.purpose}</p> }
         for effect in @page.effects key effect.step.position { <InstructionCard effect={effect}/> }

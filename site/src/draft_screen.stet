@@ -22,10 +22,19 @@ view DraftScreen(id: Text) at "/drafts/{id}" in Shell {
   <main class="flow">
     <header>
       <hgroup>
-        <p class="eyebrow">"Draft amendment"</p>
+        <p class="eyebrow">
+          if @page.original is some(original) {
+            "Draft correction of {short_name(original)}"
+          } else {
+            "Draft amendment"
+          }
+        </p>
         <h1>{@details.title}</h1>
         <p class="row">
           <StageBadge stage={@page.stage}/><span>"To start on {written(@details.starts_on)}"</span>
+          if @page.original is some(original) {
+            <span>"· {short_name(original)} is dated {written(original.starts_on)}"</span>
+          }
         </p>
       </hgroup>
       if @me.may_write_drafts { <DrafterButtons page={@page}/> }
@@ -34,6 +43,13 @@ view DraftScreen(id: Text) at "/drafts/{id}" in Shell {
     <div class="with-aside">
       <div class="stack">
         if not @details.purpose.is_blank() { <p class="law">{@details.purpose}</p> }
+        if @page.original is some(original) {
+          <p class="correction">
+            "This corrects "
+            <FullLink citation={original}/>
+            ", and is checked as if that were withdrawn."
+          </p>
+        }
         <VerdictBox page={@page}/>
         <ConflictCards faults={@page.undermined}/>
         <OtherDraftsNotes relations={@page.relations}/>

@@ -44,7 +44,10 @@ view DraftsTable(listed: List<ListedDraft>) {
   <DataTable table={@table} label="Drafts" empty="There are no drafts on the desk.">
     view cell(row, field) {
       match field {
-        "title" => <a class="row-link" href="/drafts/{row.id}">{row.title}</a>
+        "title" => <span>
+          <a class="row-link" href="/drafts/{row.id}">{row.title}</a>
+          if row.corrects is some(number) { " "<span class="badge">"Corrects No. {number}"</span> }
+        </span>
         "starts_on" => "{written(row.starts_on)}"
         "stage" => <StageBadge stage={row.stage}/>
         "verdict" => <div class="checks">

@@ -8,6 +8,7 @@ import ../../share/dates { written }
 import ../../src/deciding
 import ../../src/drafts { DraftPage }
 import ../../src/postponing
+import ./citations { short_name }
 import ./form_dialog { FormDialog, form_id }
 import ./layout { Field, FormButtons, ReasonField }
 
@@ -18,7 +19,11 @@ pub view OfficerButtons(page: DraftPage) {
   var open: OpenDialog? = none
 
   fn publish() {
-    detail: Text = "It starts on {written(page.details.starts_on)}. Once published, it can't be reworded, and it stays on the record even if it's withdrawn."
+    var detail: Text = "It starts on {written(page.details.starts_on)}. Once published, it can't be reworded, and it stays on the record even if it's withdrawn."
+    if page.original is some(original) {
+      detail.add(" Publishing it withdraws {short_name(original)}, for good.")
+    }
+
     if not await dialog.confirm(
       "Publish “{page.details.title}”?",
       detail: detail,
