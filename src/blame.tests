@@ -81,6 +81,7 @@ test "whatever a postponement would break is blamed on it" (history: History) {
       for fault in faults.filter(it => not is_in(it.step, moved)) {
         expect match fault.cause {
           some(:undermined_by(step) | :comes_before(step)) => is_in(step, moved)
+          some(:withdrawn_by(_)) => false
 
           // If the postponed amendment itself no longer applies, its own fault says why.
           none => faults.any(it => is_in(it.step, moved))

@@ -12,8 +12,9 @@ import ./timeline { Amendment, Citation, Reference, Step }
 pub data Effect { step: Step, before: Section?, after: Section?, mismatch: Mismatch? }
 
 pub type Cause =
-  | undermined_by(Step)  // This earlier step changes the section first.
-  | comes_before(Step)   // It needs this later one.
+  | undermined_by(Step)     // This earlier step changes the section first.
+  | comes_before(Step)      // It needs this later one.
+  | withdrawn_by(Citation)  // It needs the amendment that this correction withdraws.
 
 // A step that doesn't apply. It's all that a decision needs, and is cheap to find.
 pub data Misfit { step: Step, mismatch: Mismatch }
@@ -29,6 +30,17 @@ pub data Report { count: Int = 0, shown: List<Fault> = [] }
 pub fn Report.add(edit self, take more: Report) {
   @count += more.count
   @shown.append(take more.shown)
+}
+
+// A correction can break an instruction in a section where it has no step to blame.
+pub fn Report.blame_correction(edit self, published: [Amendment], draft: Amendment) {
+  sections = sections_withdrawn(published, draft)
+  for edit fault in @shown {
+    is_own = fault.step.source == draft.citation
+    if fault.cause is none and not is_own and sections.has(fault.step.instruction.section) {
+      fault.cause = :withdrawn_by(draft.citation)
+    }
+  }
 }
 
 // Following just some sections is enough, since an instruction changes no section but its own.
@@ -102,7 +114,7 @@ pub fn as_written(steps: [Step]) -> List<Effect> {
 pub fn wording_met_by(draft: Amendment, published: [Amendment]) -> Rulebook {
   withdrawn = timeline.originals_of([draft])
   steps = published.flat_map(it => {
-    if it.is_among(withdrawn) or it.citation.starts_on > draft.citation.starts_on {
+    if it.citation.is_among(withdrawn) or it.citation.starts_on > draft.citation.starts_on {
       []
     } else {
       it.steps()
@@ -153,14 +165,23 @@ pub fn steps_after(published: [Amendment], withdrawn: [Int], drafts: [Amendment]
   }
 
   sections = sections_touched(published, withdrawn, drafts)
-  var steps = published.flat_map(it => if it.is_among(withdrawn) { [] } else { it.steps(sections) })
+  var steps =
+    published.flat_map(it => if it.citation.is_among(withdrawn) { [] } else { it.steps(sections) })
   steps.append(timeline.all_steps(drafts))
   steps
 }
 
-fn sections_touched(published: [Amendment], withdrawn: [Int], drafts: [Amendment]) -> Set<Text> {
+pub fn sections_withdrawn(published: [Amendment], draft: Amendment) -> Set<Text> {
+  sections_touched(published, [draft.withdraws else return Set()], [])
+}
+
+pub fn sections_touched(
+  published: [Amendment],
+  withdrawn: [Int],
+  drafts: [Amendment],
+) -> Set<Text> {
   Set.of(
-    published.flat_map(it => if it.is_among(withdrawn) { it.numbers_named() } else { [] })
+    published.flat_map(it => if it.citation.is_among(withdrawn) { it.numbers_named() } else { [] })
       + drafts.flat_map(it => it.numbers_named())
   )
 }
@@ -170,7 +191,14 @@ pub fn steps_if_published(published: [Amendment], draft: Amendment) -> List<Step
     fit_by_date(result) == is_sound(with_drafts(published, [draft]))
   }
 
-  drafts = [draft]
+  steps_if_all_published(published, [draft])
+}
+
+pub fn steps_if_all_published(published: [Amendment], drafts: [Amendment]) -> List<Step> {
+  claim if is_sound(published) {
+    fit_by_date(result) == is_sound(with_drafts(published, drafts))
+  }
+
   steps_after(published, timeline.originals_of(drafts), drafts)
 }
 

@@ -9,6 +9,7 @@ fn blamed(amendments: List<Amendment>) -> List<Text> {
     blame: Text = match fault.cause {
       some(:undermined_by(step)) => "undermined by {step.source.title}"
       some(:comes_before(step)) => "comes before {step.source.title}"
+      some(:withdrawn_by(correction)) => "withdrawn by {correction.title}"
       none => "is just wrong"
     }
 

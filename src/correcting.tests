@@ -198,9 +198,61 @@ test "a correction's screen follows its original's date, and says why it can't b
     expect tab.texts(css("hgroup span"))
       == ["Submitted", "To start on 1 July 2027", "· No. 2 is dated 3 March 2027"]
 
+    address = tab.address()
+    tab.close()
     why = each("No. 2 has started", "No. 2 has been withdrawn")
     if why == "No. 2 has started" { wait(30h) } else { ward.withdraw(2) }
-    tab.reload()
-    expect tab.has_text(css(".verdict"), why) and tab.is_disabled("Publish")
+    later = ward.officer.open_tab(address)
+    expect later.has_text(css(".verdict"), why) and later.is_disabled("Publish")
+  })
+}
+
+test "two drafts that only apply together name each other, while the original is pending" {
+  play(() => {
+    ward = ward_with_fee()
+    (interim, correction) = ward.interim_fee()
+    expect ward.accept(interim) fails e and e.message.starts_with("That would break")
+    expect ward.accept(correction) fails e and e.message.starts_with("Instruction 1 wouldn't apply")
+    tab = ward.drafter.open_tab("/drafts/{interim.value.id}")
+    expect tab.texts(css(".partner a")) == ["Draft, Fee for 2028"]
+    tab.click("Draft, Fee for 2028")
+    expect tab.texts(css(".partner a")) == ["Draft, Interim fee"] and tab.count(css(".waits")) == 0
+
+    ward.withdraw(3)
+    ward.withdraw(2)
+    expect ward.page(correction.value.id).relations.waits_for.is_empty()
+  })
+}
+
+test "two corrections of one amendment clash, though they change only its title" {
+  play(() => {
+    ward = ward_with_fee()
+    ward.publish("Fenses", "2027-07-01", fence("2 m"))
+    tab = ward.drafter.open_tab("/")
+    for title in ["Fences", "Fence heights"] {
+      tab.visit("/amendments/2")
+      tab.click("Start a correction")
+      tab.click("Edit details")
+      tab.type("Title", title)
+      tab.click("Save")
+    }
+
+    expect tab.texts(css(".same-original a")) == ["Draft, Fences"]
+    expect ward.officer.send(Server.drafts.list()).map(row => (row.verdict, row.has_clash))
+      == [(:ready, true), (:ready, true)]
+  })
+}
+
+test "a draft is told of a correction that would withdraw what it relies on" {
+  play(() => {
+    ward = ward_with_fee()
+    ward.publish("Fences", "2027-07-01", fence("2 m"))
+    _ = ward.correct(2, "2027-07-01", [inserting("5", "Fences", "A fence may be 2 m high.")])
+    id = ward.draft("Higher fences", "2027-10-01", [replacing("4", "2 m", "3 m")])
+    tab = ward.drafter.open_tab("/drafts/{id}")
+    expect tab.texts(css(".step .eyebrow"))
+      == ["Withdraws what it relies on", "1 October 2027 · Wouldn't apply"]
+    expect tab.texts(css(".step a")) == ["Draft, Fences", "Draft, Higher fences"]
+    expect ward.officer.send(Server.drafts.list()).map(row => row.has_clash) == [true, true]
   })
 }

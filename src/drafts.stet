@@ -76,7 +76,7 @@ export query list(user: User, db: State, now: Now) -> List<ListedDraft> {
       starts_on: draft.details.starts_on,
       stage: draft.stage,
       verdict: verdict(db, now, published, amendment),
-      has_clash: rivals.relations(published, amendment, on_desk, most_shown: 0).clashes.count > 0,
+      has_clash: rivals.has_clash(published, amendment, on_desk),
       corrects: draft.corrects,
     }
   })
@@ -101,7 +101,9 @@ export query one(user: User, db: State, now: Now, id: Text) -> DraftPage {
   (published, amendment) = (access.amendments(db, user.role), draft.amendment())
 
   // This comes first, so that the other drafts are out of memory before the page is built.
-  relations = rivals.relations(
+  relations = relations_of(
+    db,
+    now,
     published,
     amendment,
     access.drafts(db, user.role).map(other => other.amendment()),
@@ -126,6 +128,21 @@ export query one(user: User, db: State, now: Now, id: Text) -> DraftPage {
   }
 }
 
+// Nobody is told to wait for a correction that can never be published, or to publish one.
+fn relations_of(
+  db: State,
+  now: Moment,
+  published: [Amendment],
+  draft: Amendment,
+  on_desk: [Amendment],
+) -> Relations {
+  lapsed = on_desk.filter_map(it => lapse(db, now, it).map(_ => it.citation))
+  var relations = rivals.relations(published, draft, on_desk)
+  relations.waits_for.retain(other => not lapsed.has(other) and not lapsed.has(draft.citation))
+  relations.partners.retain(other => not lapsed.has(other) and not lapsed.has(draft.citation))
+  relations
+}
+
 // Returns the causes of a draft's own faults, by position, and what else it would break.
 fn explain(published: [Amendment], draft: Amendment) -> (Map<Int, Cause>, Report) {
   (steps, proposed) = (steps_if_published(published, draft), [draft.citation.reference])
@@ -137,7 +154,9 @@ fn explain(published: [Amendment], draft: Amendment) -> (Map<Int, Cause>, Report
     if fault.cause is some(cause) { causes[fault.step.position] = cause }
   }
 
-  (causes, conflicts.report(others, steps, proposed))
+  var undermined = conflicts.report(others, steps, proposed)
+  undermined.blame_correction(published, draft)
+  (causes, undermined)
 }
 
 pub data NumberedSection { number: Text, section: Section }

@@ -43,36 +43,93 @@ const changes: List<Instruction> = [
 ]
 
 type Choice = Int where 0 <= it < 7
-data Drawn { is_early: Bool, first: Choice, second: Choice? }
+type Original = Int where 2 <= it <= 3
+data Drawn { is_early: Bool, first: Choice, second: Choice?, corrects: Original? = none }
 
 fn Drawn.amendment(self, number: Int) -> Amendment {
   var instructions: List<Instruction> = [changes[@first]]
   if @second is some(choice) { instructions.push(changes[choice]) }
-  numbered(number, if @is_early { "2027-04-01" } else { "2027-07-01" }, instructions)
+  day = if @is_early { "2027-04-01" } else { "2027-07-01" }
+  Amendment { ..numbered(number, day, instructions), withdraws: @corrects }
 }
 
-fn failing(amendments: List<Amendment>) -> List<Text> {
-  misfits(amendments.flat_map(it => it.steps())).map(it => name_of(it.step))
+fn failing(book: [Amendment], drafts: [Amendment]) -> List<Misfit> {
+  left = book.filter(
+    it => not drafts.any(draft => draft.withdraws is some(n) and it.citation.title == "No. {n}")
+  )
+  misfits((left + drafts).flat_map(it => it.steps()))
 }
+
+fn names(found: [Misfit]) -> List<Text> { found.map(it => name_of(it.step)) }
 
 fn name_of(step: Step) -> Text { "{step.source.title}/{step.position}" }
 
-test "comparing two drafts a section at a time misses nothing" (ours: Drawn, theirs: Drawn) {
-  book: List<Amendment> = [
-    original(),
-    numbered(2, each("2027-03-01", "2027-09-01"), [replacing("1", "10 m", "10 m")]),
-  ]
-  (draft, other) = (ours.amendment(3), theirs.amendment(4))
-  (alone, other_alone) = (failing(book + [draft]), failing(book + [other]))
-  (other_first, this_first) = (failing(book + [other, draft]), failing(book + [draft, other]))
-  clashes = Set.of((other_first + this_first).filter(it => not (alone + other_alone).has(it)))
-
+fn expect_the_model(book: [Amendment], draft: Amendment, other: Amendment) {
   found = relations(book, draft, [draft, other])
-  expect Set.of(found.clashes.shown.map(fault => name_of(fault.step))).same_as(clashes)
-  expect found.clashes.count == clashes.size
+  if draft.withdraws is not none and draft.withdraws == other.withdraws {
+    expect found == Relations { same_original: [other.citation] }
+      and has_clash(book, draft, [draft, other])
+    return
+  }
 
-  // The other draft's faults in sections that this one doesn't name are its own affair.
-  shared = other.instructions.filter(it => draft.sections().has(it.section))
-  is_mended = failing(book + [Amendment { ..other, instructions: shared }, draft]).is_empty()
-  expect found.waits_for.has(other.citation) == (is_mended and not alone.is_empty())
+  (alone, other_alone) = (names(failing(book, [draft])), names(failing(book, [other])))
+  (other_first, this_first) = (failing(book, [other, draft]), failing(book, [draft, other]))
+  clashes = Set.of(names(other_first + this_first).filter(it => not (alone + other_alone).has(it)))
+  expect Set.of(found.clashes.shown.map(fault => name_of(fault.step))).same_as(clashes)
+  expect found.clashes.count == clashes.size and found.same_original.is_empty()
+  expect has_clash(book, draft, [draft, other]) == (clashes.size > 0)
+  expect found.clashes.shown.all(fault => fault.cause is not none)
+
+  apply_together = other_first.is_empty() or this_first.is_empty()
+  are_partners = apply_together and not alone.is_empty() and not other_alone.is_empty()
+  expect found.partners.has(other.citation) == are_partners
+
+  // The other draft's faults in sections that this one doesn't touch are its own affair.
+  var touched = draft.numbers_named()
+  if draft.withdraws is some(number) { touched.append(book[number - 1].numbers_named()) }
+  is_mended = not other_first.any(it => touched.has(it.step.instruction.section))
+  expect found.waits_for.has(other.citation)
+    == (is_mended and not alone.is_empty() and not are_partners)
+}
+
+// In a chain, No. 3 relies on No. 2.
+fn drawn_book(day: Str, is_chain: Bool) -> List<Amendment> {
+  if is_chain {
+    return [
+      original(),
+      numbered(2, "2027-04-01", [changes[0], changes[5]]),
+      numbered(3, "2027-09-01", [changes[1]]),
+    ]
+  }
+
+  [
+    original(),
+    numbered(2, day, [replacing("1", "10 m", "10 m")]),
+    numbered(3, day, [replacing("2", "signs", "signs")]),
+  ]
+}
+
+test "comparing two drafts a section at a time misses nothing" (ours: Drawn, theirs: Drawn) {
+  book = drawn_book(each("2027-03-01", "2027-09-01"), each(false, true))
+  expect_the_model(book, ours.amendment(4), theirs.amendment(5))
+}
+
+// Drawn pairs are seldom partners.
+test "every pair of single changes agrees with the model, whichever they correct" {
+  book = drawn_book("2027-09-01", each(false, true))
+  var drafts = List<Drawn>()
+  originals: List<Original?> = [none, 2, 3]
+  for first in 0..7 {
+    for corrects in originals {
+      for is_early in [true, false] {
+        drafts.push(Drawn { is_early, first, second: none, corrects })
+      }
+    }
+  }
+
+  for ours in drafts {
+    for theirs in drafts {
+      expect_the_model(book, ours.amendment(4), theirs.amendment(5))
+    }
+  }
 }

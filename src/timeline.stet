@@ -21,6 +21,10 @@ pub fn Citation.name(self) -> Text {
   }
 }
 
+pub fn Citation.is_among(self, numbers: [Int]) -> Bool {
+  @reference is :published(number) and numbers.has(number)
+}
+
 pub data Amendment {
   citation: Citation,
   instructions: List<Instruction>,
@@ -29,10 +33,6 @@ pub data Amendment {
 
 pub fn originals_of(drafts: [Amendment]) -> List<Int> {
   drafts.filter_map(draft => draft.withdraws)
-}
-
-pub fn Amendment.is_among(self, numbers: [Int]) -> Bool {
-  @citation.reference is :published(number) and numbers.has(number)
 }
 
 // One instruction, and where it comes from. An amendment's first has the position 1.

@@ -159,3 +159,12 @@ pub fn ward_with_fense(raised_on: Str) -> Ward {
   ward.publish("Higher fences", raised_on, [replacing("4", "2 m", "3 m")])
   ward
 }
+
+// The fee is to rise in 2028 and 2029. These are a draft for an interim fee, and a correction that
+// makes No. 2 follow from it.
+pub fn Ward.interim_fee(self) -> (Seen<Version>, Seen<Version>) {
+  @publish("Fee for 2028", "2028-04-01", [replacing("1", "1,000", "1,500")])
+  @publish("Fee for 2029", "2029-04-01", [replacing("1", "1,500", "2,000")])
+  interim = @submit("Interim fee", "2027-06-01", [replacing("1", "1,000", "1,200")])
+  (interim, @correct(2, "2028-04-01", [replacing("1", "1,200", "1,500")]))
+}

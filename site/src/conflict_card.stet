@@ -18,6 +18,13 @@ pub view ConflictCards(faults: Report) {
           <StepBox step={step} part="Changes it first"/>
           <Icon name={icons.arrow_right}/>
         }
+        if fault.cause is some(:withdrawn_by(correction)) {
+          <div class="step">
+            <p class="eyebrow">"Withdraws what it relies on"</p>
+            <p><FullLink citation={correction}/></p>
+          </div>
+          <Icon name={icons.arrow_right}/>
+        }
         <StepBox step={fault.step} part="Wouldn't apply" class="broken"/>
         if fault.cause is some(:comes_before(step)) {
           <Icon name={icons.arrow_right}/>

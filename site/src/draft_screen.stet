@@ -80,6 +80,24 @@ view OtherDraftsNotes(relations: Relations) {
       <p>"It would apply if "<FullLink citation={other}/>" were published first."</p>
     </div>
   }
+  for index, other in relations.partners key index {
+    <div class="alert partner">
+      <p>
+        "It would apply if it were published together with "
+        <FullLink citation={other}/>
+        ". Neither applies alone."
+      </p>
+    </div>
+  }
+  for index, other in relations.same_original key index {
+    <div class="alert warning same-original">
+      <p>
+        <b>"Clashes with another draft. "</b>
+        <FullLink citation={other}/>
+        " corrects the same amendment, so they can't both be published."
+      </p>
+    </div>
+  }
   if relations.clashes.count > 0 {
     <div class="alert warning">
       <p><b>"Clashes with another draft. "</b><a href="#clashes">"See where"</a>"."</p>

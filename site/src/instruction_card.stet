@@ -27,6 +27,7 @@ view CauseNote(cause: Cause) {
   (relation, step) = match cause {
     :undermined_by(earlier) => ("It's undermined by", earlier)
     :comes_before(later) => ("It would apply after", later)
+    :withdrawn_by(_) => return  // Only a conflict's card has this cause.
   }
 
   <p class="cause">
