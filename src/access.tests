@@ -129,18 +129,18 @@ fn set_up_users(name: Str) -> Customer {
     staff: [copy admin, copy ward.drafter, copy ward.officer],
     staff_only: [
       "/_calls/people/*", "/_calls/drafting/*", "/_calls/drafts/*", "/_calls/deciding/*",
-      "/_calls/postponing/*", "/_calls/withdrawing/*",
+      "/_calls/postponing/*", "/_calls/withdrawing/*", "/_calls/together/*",
     ],
     refused: [
       (signed_out, "/_calls/account/me"),
       (
         ward.drafter,
-        "/_calls/people/* /_calls/deciding/* /_calls/postponing/* /_calls/withdrawing/*",
+        "/_calls/people/* /_calls/deciding/* /_calls/postponing/* /_calls/withdrawing/* /_calls/together/*",
       ),
       (ward.officer, "/_calls/people/* /_calls/drafting/*"),
       (
         admin,
-        "/_calls/deciding/* /_calls/postponing/* /_calls/withdrawing/* /_calls/drafting/* /_calls/drafts/*",
+        "/_calls/deciding/* /_calls/postponing/* /_calls/withdrawing/* /_calls/together/* /_calls/drafting/* /_calls/drafts/*",
       ),
     ],
     leavers: [(leaver, admin.new_call(Server.people.set_disabled(leaver_id, true)))],
@@ -167,4 +167,12 @@ fn publish_and_postpone(ward: Ward, name: Str) {
   ward.publish("Gates for {name}", "2027-04-01", [inserting("{name.size}-3", "Gates", "Low.")])
   ward.withdraw(number + 1)
   _ = ward.drafter.send(Server.drafting.start_correction(number))
+  pair = [4, 5].map(branch => {
+    ward.submit("Paths for {name}", "2027-04-01", [
+      inserting("{name.size}-{branch}", "Paths", "Wide."),
+    ])
+  })
+
+  _ = ward.plan(pair)
+  _ = ward.accept_together(pair)
 }

@@ -5,13 +5,11 @@ import server/backend { Tx }
 import ../share/dates { day_in_tokyo }
 import ./access
 import ./drafts { Version }
+import ./enacting
 import ./meaning { agree_until, is_sound, with_drafts }
-import ./objections
-import ./proofs/decisions
-import ./proofs/rows
-import ./records { Draft, Published, Reason, Withdrawal }
+import ./records { Draft, Reason }
 import ./roles { Role }
-import ./state { State, stamp }
+import ./state { State }
 
 export mutation open_rulebook(edit db: State, edit tx: Tx) {
   claim succeeds == ((old tx).role == Role.legal_officer.rank() and (old db).listed().size > 0)
@@ -62,33 +60,8 @@ export mutation publish(edit db: State, edit tx: Tx, seen: Seen<Version>) -> Int
   }
 
   draft = submitted(db, tx, seen)
-  if objections.to_publishing(db, tx.now, draft.amendment()) is some(objection) {
-    fail calls.invalid(objection)
-  }
-
-  enact(edit db, tx, draft)
-}
-
-// Gives a draft the next number, and withdraws its original if it's a correction.
-fn enact(edit db: State, tx: Tx, draft: Draft) -> Int {
-  number = db.published.size() + 1
-  if draft.corrects is some(original) {
-    var row = db.published.get(original) else panic("nothing leaves the record")
-    row.withdrawal = Withdrawal { grounds: :corrected_by(number), stamp: stamp(tx) }
-    db.published.put(original, row)
-  }
-
-  db.drafts.remove(draft.id)
-  db.published.insert(number, Published {
-    number,
-    draft_id: draft.id,
-    details: draft.details,
-    instructions: draft.instructions(),
-    stamp: stamp(tx),
-    corrects: draft.corrects,
-  })
-
-  number
+  enacting.publish_all(edit db, tx, [draft])
+  db.published.size()
 }
 
 export mutation send_back(edit db: State, edit tx: Tx, seen: Seen<Version>, reason: Reason) {

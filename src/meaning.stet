@@ -98,6 +98,14 @@ pub spec fn with_drafts(amendments: [Amendment], drafts: [Amendment]) -> [Amendm
   without(amendments, drafts.filter_map(draft => draft.withdraws)) + drafts
 }
 
+pub spec fn have_distinct_originals(drafts: [Amendment]) -> Bool {
+  every j in 0..drafts.size {
+    every i in 0..j {
+      drafts[j].withdraws is none or drafts[i].withdraws != drafts[j].withdraws
+    }
+  }
+}
+
 pub spec fn redated(citation: Citation, moved: Citation, to: Date) -> Citation {
   if citation == moved { Citation { ..citation, starts_on: to } } else { citation }
 }

@@ -4,17 +4,36 @@ import ../share/dates { written }
 import ./state { State }
 import ../share/sentences { describe, explain }
 import ./conflicts { Misfit, misfits }
-import ./meaning { is_one_of, is_sound, with_drafts, with_new_date, without }
+import ./meaning {
+  have_distinct_originals, is_one_of, is_sound, with_drafts, with_new_date, without,
+}
 import ./records { Published }
 import ./timeline { Amendment, Citation }
 
-pub fn to_publishing(db: State, now: Moment, draft: Amendment) -> Text? {
+pub fn to_publishing(db: State, now: Moment, drafts: [Amendment]) -> Text? {
   claim if db.is_valid() {
-    (result is none) == (db.is_in_time(draft, now) and is_sound(with_drafts(db.listed(), [draft])))
+    (result is none)
+      == ((every draft in drafts { db.is_in_time(draft, now) })
+        and have_distinct_originals(drafts)
+        and is_sound(with_drafts(db.listed(), drafts)))
   }
 
-  if to_timing(db, now, draft) is some(objection) { return objection }
-  to_misfits(misfits(conflicts.steps_if_published(db.amendments(), draft)), draft.citation)
+  for at, draft in drafts {
+    if to_timing(db, now, draft) is some(objection) {
+      return if drafts.size == 1 {
+        objection
+      } else {
+        "“{draft.citation.title}” can't be published. {objection}"
+      }
+    }
+
+    if draft.withdraws is some(number) and drafts[..at].any(it => it.withdraws == number) {
+      return "Two of these correct Amendment No. {number}, and only one can be published."
+    }
+  }
+
+  subject = if drafts.size == 1 { some(drafts[0].citation) } else { none }
+  to_misfits(misfits(conflicts.steps_if_all_published(db.amendments(), drafts)), subject)
 }
 
 fn to_timing(db: State, now: Moment, draft: Amendment) -> Text? {
@@ -67,12 +86,14 @@ pub fn to_new_date(from: Date, to: Date) -> Text? {
   if to > from { none } else { "Choose a date after {written(from)}." }
 }
 
-fn to_misfits(found: [Misfit], subject: Citation) -> Text? {
+fn to_misfits(found: [Misfit], subject: Citation?) -> Text? {
   claim (result is none) == found.is_empty()
 
   Misfit { step, mismatch } = try found.first()
-  problem: Text = if step.source.reference == subject.reference {
+  problem: Text = if step.source.reference == subject?.reference {
     "Instruction {step.position} wouldn't apply"
+  } else if step.source.reference is :draft(_) {
+    "Instruction {step.position} of {step.source.name()} wouldn't apply"
   } else {
     "That would break instruction {step.position} of {step.source.name()}"
   }

@@ -12,6 +12,7 @@ import ./postponing
 import ./reading
 import ./roles { Role }
 import ./state { State }
+import ./together
 import ./withdrawing
 
 // Every query that's given the State, with its parameters. Add a case for each new one.
@@ -28,6 +29,7 @@ pub type Query =
   | wording_before(id: Text, item_id: Text?)
   | preview(number: Int, to: Date)
   | withdrawal_preview(number: Int)
+  | plan(ids: List<Text>)
 
 type Reply =
   | profile(account.Profile)
@@ -41,6 +43,7 @@ type Reply =
   | draft(drafts.DraftPage)
   | sections(List<drafts.NumberedSection>)
   | preview(postponing.Preview)
+  | plan(together.Plan)
   | refused(CallError)
   | failed(error.Error)
 
@@ -58,6 +61,7 @@ fn answer(user: User, db: State, now: Now, asked: Query) -> Reply {
     :wording_before(id, item_id) => :sections(drafts.wording_before(user, db, id, item_id))
     :preview(number, to) => :preview(postponing.preview(user, db, now, number, to))
     :withdrawal_preview(number) => :preview(withdrawing.preview(user, db, now, number))
+    :plan(ids) => :plan(together.preview(user, db, now, ids))
   }
 }
 

@@ -12,6 +12,7 @@ import ./account_mail
 import ./amendments
 import ./people
 import ./reset
+import ./together
 import ./withdrawing
 import ./state { database }
 
@@ -34,6 +35,7 @@ pub fn add(edit router: backend.Router) {
   postponing.add_routes(edit router)
   reading.add_routes(edit router)
   reset.add_routes(edit router)
+  together.add_routes(edit router)
   withdrawing.add_routes(edit router)
   backend.add_sign_out(edit router, database)
   router.background(() => account_mail.send_codes(database))

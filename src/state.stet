@@ -90,6 +90,17 @@ pub spec fn State.is_in_time(self, draft: Amendment, now: Moment) -> Bool {
     }
 }
 
+// Whether one of the amendments with these numbers was published from this draft.
+fn State.has_published(self, draft_id: Str, first: Int, last: Int) -> Bool {
+  claim result == any key in first..=last { @published.row(key)?.draft_id == draft_id }
+
+  for key in first..=last {
+    if @published.read(key, row => row.draft_id == draft_id) == true { return true }
+  }
+
+  false
+}
+
 // Every draft has this owner, since the whole desk shares them.
 const desk = "desk"
 
@@ -150,10 +161,10 @@ pub State is saved_state.Stored {
     is_drafter = tx.role == Role.drafter.rank()
     is_officer = tx.role == Role.legal_officer.rank()
 
-    next_number = before.published.size() + 1
+    (next_number, last_number) = (before.published.size() + 1, published.size())
     drafts_in_order = drafts.all_changes(before.drafts, (id, old_row, new_row) => {
       (was, now) = (opened(old_row), opened(new_row))
-      is_being_published = published.get(next_number)?.draft_id == id
+      is_being_published = after.has_published(id, next_number, last_number)
       (is_drafter and row_rules.drafter_may(was, now))
         or (is_officer and row_rules.officer_may(was, now, is_being_published))
     })
@@ -183,10 +194,12 @@ pub State is saved_state.Stored {
       tx.keeps_rule("only a legal officer publishes, postpones or withdraws", by_officer)
     proved require kept_by_officer
 
-    from_drafts = published.all_changes(before.published, (_, was, now) => {
+    from_drafts = published.all_changes(before.published, (key, was, now) => {
       (none, some(added)) = (was, now) else return true
       draft = opened(before.drafts.get(added.draft_id)) else return false
-      row_rules.is_published_from(added, draft) and not drafts.has(added.draft_id)
+      row_rules.is_published_from(added, draft)
+        and not drafts.has(added.draft_id)
+        and not after.has_published(added.draft_id, next_number, key - 1)
     })
 
     kept_from_drafts =
@@ -196,7 +209,7 @@ pub State is saved_state.Stored {
     // The order of the numbers decides which of one day's amendments applies first.
     in_turn = published.all_changes(before.published, (key, was, now) => {
       (none, some(added)) = (was, now) else return true
-      key == next_number
+      next_number <= key <= last_number
         and added.stamp == stamp(tx)
         and added.postponements.is_empty()
         and added.withdrawal is none

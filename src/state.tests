@@ -203,12 +203,28 @@ test "a new amendment gets the next number, and a true stamp" {
   var with_a_past = repeal()
   postpone(edit with_a_past, "2027-09-01")
   expect adding(with_a_past) == rule
+}
 
-  // One draft is published twice over.
-  expect broken_rule(with_draft(draft_of(repeal(), :submitted)), :legal_officer, db => {
+// Publishes draft "a" as No. 4, and one of the drafts "a" and "b" under another number.
+fn adding_two(number: Int, draft_id: Str) -> Text? {
+  second = Published { ..amendment(number, "2027-08-01", []), draft_id }
+  var before = with_draft(draft_of(repeal(), :submitted))
+  before.drafts.put("b", Private(desk, Draft { ..draft_of(second, :submitted), id: "b" }))
+  broken_rule(before, :legal_officer, db => {
     force_publish(edit db, repeal())
-    db.published.put(each(0, 5), repeal())
-  }) == rule
+    db.drafts.remove(draft_id)
+    db.published.put(
+      number,
+      if draft_id == "a" { Published { ..repeal(), number } } else { second },
+    )
+  })
+}
+
+test "several drafts can be published at once, but each just once and with no number skipped" {
+  expect adding_two(5, "b") is none
+  expect adding_two(each(0, 6), "b") == draft_rule
+  expect adding_two(0, "a") == "a new amendment gets the next number, and a true stamp"
+  expect adding_two(5, "a") == "publishing uses up a submitted draft, word for word"
 }
 
 test "amendments are saved under their numbers, from 1 up" {

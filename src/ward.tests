@@ -10,6 +10,7 @@ import ./drafts { DraftPage, Version }
 import ./people { invited }
 import ./postponing { Schedule }
 import ./reading { Entry }
+import ./together { Plan }
 import ./withdrawing
 import ./records { Details, Item, Title }
 
@@ -86,6 +87,14 @@ pub fn Ward.resubmit(
 
 pub fn Ward.accept(self, seen: Seen<Version>) -> Int {
   @officer.send(Server.deciding.publish(seen))
+}
+
+pub fn Ward.plan(self, chosen: [Seen<Version>]) -> Plan {
+  @officer.send(Server.together.preview(chosen.map(seen => seen.value.id)))
+}
+
+pub fn Ward.accept_together(self, chosen: [Seen<Version>]) -> List<Int> {
+  @officer.send(Server.together.publish(Seen.of(chosen.map(seen => seen.value))))
 }
 
 pub fn Ward.schedule(self, number: Int) -> Seen<Schedule> {

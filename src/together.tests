@@ -1,0 +1,167 @@
+import tasks
+import server/scenarios { wait }
+import ../share/instructions { inserting, repealing, replacing }
+import ./account { signed_in }
+import ./drafting
+import ./main { play }
+import ./people { invited }
+import ./ward { Ward, fence, ward_with_fee, ward_with_fense }
+
+with scenarios
+
+fn stages(ward: Ward) -> List<Text> {
+  ward.officer.send(Server.drafts.list()).map(row => Text(row.stage.name))
+}
+
+test "an interim fee is published with a correction, once the officer has seen both as they are" {
+  play(() => {
+    ward = ward_with_fee()
+    (interim, correction) = ward.interim_fee()
+    plan = ward.plan([correction, interim])
+    expect plan.objection is none
+    expect plan.planned.map(it => (it.number, it.original?.reference))
+      == [(4, some(:published(2))), (5, none)]
+
+    id = correction.value.id
+    ward.drafter.send(Server.drafting.take_back(correction))
+    expect ward.plan([interim, correction]).objection
+      == "“Fee for 2028” is with the drafters, and isn't submitted."
+    expect ward.accept_together([interim, ward.seen(id)]) fails e
+      and e.message.contains("isn't submitted")
+    ward.drafter.send(Server.drafting.submit(ward.seen(id)))
+    expect ward.accept_together([interim, correction]) fails e and e.code == "changed_elsewhere"
+    expect stages(ward) == ["submitted", "submitted"]
+      and ward.statuses() == [:in_force, :upcoming, :upcoming]
+
+    expect ward.accept_together([ward.seen(id), interim]) == [4, 5]
+    expect ward.titles()[3..] == ["Fee for 2028", "Interim fee"] and stages(ward).is_empty()
+    for (day, fee) in [
+      ("2027-05-31", "1,000"), ("2027-06-01", "1,200"), ("2028-04-01", "1,500"),
+      ("2029-04-01", "2,000"),
+    ] {
+      expect ward.text("1", day) == "The fee is {fee} yen."
+    }
+  })
+}
+
+test "on one day, the officer's order is the order that they apply in" {
+  play(() => {
+    ward = ward_with_fense("2027-07-01")
+    spelling = ward.correct(2, "2027-07-01", fence("2 m"))
+    expect ward.accept(spelling) fails e
+      and e.message.starts_with("That would break instruction 1 of Amendment No. 3")
+    height = ward.correct(3, "2027-07-01", [replacing("4", "2 m", "3 m")])
+    expect ward.accept_together([height, spelling]) fails e
+      and e.message.starts_with("Instruction 1 of the draft “Higher fences” wouldn't apply")
+    expect ward.accept_together([spelling, height]) == [4, 5]
+    expect ward.statuses() == [:in_force, :withdrawn, :withdrawn, :upcoming, :upcoming]
+    expect ward.text("4", "2027-07-01") == "A fence may be 3 m high."
+  })
+}
+
+test "nothing is published if one draft's original or its own date has come" {
+  play(() => {
+    (ward, taller) = (ward_with_fee(), replacing("2", "10 m", "12 m"))
+    ward.publish("Taller", "2027-03-02", [taller])
+    correction = ward.correct(2, "2027-07-01", [taller])
+    repeal = ward.submit("No signs", "2027-07-01", [repealing("3")])
+    fences = ward.submit("Fences", "2027-03-02", fence("2 m"))
+    expect ward.plan([repeal, correction, fences]).objection is none
+    wait(6h)
+    expect ward.accept_together([repeal, correction]) fails e
+      and e.message
+        == "“Taller” can't be published. Amendment No. 2 is already in force, so it can't be corrected."
+    expect ward.accept_together([repeal, fences]) fails e
+      and e.message.starts_with("“Fences” can't be published. It's too late")
+    expect stages(ward) == ["submitted", "submitted", "submitted"]
+      and ward.statuses() == [:in_force, :in_force]
+  })
+}
+
+test "two corrections of one amendment are refused together, even if both would apply" {
+  play(() => {
+    ward = ward_with_fee()
+    ward.publish("Fences", "2027-07-01", fence("2 m"))
+    other = if each(true, false) { fence("2 m") } else { [repealing("3")] }
+    expect ward.accept_together([
+      ward.correct(2, "2027-07-01", fence("2 m")),
+      ward.correct(2, "2027-07-01", other),
+    ]) fails e
+      and e.message == "Two of these correct Amendment No. 2, and only one can be published."
+  })
+}
+
+test "only a legal officer publishes together, two to ten drafts that are each named once" {
+  play(() => {
+    ward = ward_with_fee()
+    all = List.filled_by(11, at => ward.submit("Fee", "2027-07-01", [replacing("1", "fee", "fee")]))
+    for count in [0, 1, 11] {
+      expect ward.accept_together(all[..count]) fails e and e.message == count_rule
+    }
+
+    expect ward.accept_together([all[0], all[1], all[0]]) fails e
+      and e.message == "Name each draft just once."
+    for person in [copy ward.drafter, copy ward.architect, signed_in("admin")] {
+      other = Ward { ..ward, officer: person }
+      expect other.accept_together(all[..2]) fails e and e.kind is :forbidden
+      expect other.plan(all[..2]) fails e and e.kind is :forbidden
+    }
+
+    expect ward.accept_together(all[..10]) == [2, 3, 4, 5, 6, 7, 8, 9, 10, 11]
+  })
+}
+
+test "the preview blames the drafts for what's published, and not for each other's slips" {
+  play(() => {
+    ward = ward_with_fense("2027-10-01")
+    faults = ward.plan([
+      ward.submit("Homes", "2027-04-01", [replacing("2", "house", "home")]),
+      ward.submit("Taller", "2027-05-01", [replacing("2", "11 m", "12 m")]),
+      ward.correct(2, "2027-07-01", [inserting("5", "Fences", "Low.")]),
+    ]).faults.shown
+    expect faults.map(fault => fault.step.source.title) == ["Taller", "Higher fences"]
+    expect faults[0].cause is none and faults[1].cause is some(:withdrawn_by(_))
+  })
+}
+
+test "nobody reads half of it, even if the server crashes or its disk fails" {
+  set_time_limit(5m)
+  play(() => {
+    ward = ward_with_fee()
+    (interim, correction) = ward.interim_fee()
+    publishing = Server.together.publish(Seen.of([correction.value, interim.value]))
+    same_call = ward.officer.with_header("idempotency-key", "k1")
+    _ = simulate(() => same_call.post_call(publishing))
+    expect (ward.statuses(), stages(ward).size) is ([:in_force, :upcoming, :upcoming], 2)
+      | ([:in_force, :withdrawn, :upcoming, :upcoming, :upcoming], 0)
+    expect same_call.send(publishing) == [4, 5]
+    expect ward.statuses() == [:in_force, :withdrawn, :upcoming, :upcoming, :upcoming]
+  })
+}
+
+test "two officers publish the same pair as an architect reads, who sees all of it or none" {
+  play(() => {
+    ward = ward_with_fee()
+    (interim, correction) = ward.interim_fee()
+    people = [copy ward.officer, invited("ken", :legal_officer).0]
+    orders: List<List<Version>> = [
+      [correction.value, interim.value],
+      [interim.value, correction.value],
+    ]
+    simulate(only: [], () => {
+      succeeded = tasks.map_index(3, i => {
+        if i < 2 {
+          return people[i].post_call(Server.together.publish(Seen.of(orders[i]))).status() == 200
+        }
+
+        expect ward.statuses() is [:in_force, :upcoming, :upcoming]
+          | [:in_force, :withdrawn, :upcoming, :upcoming, :upcoming]
+        false
+      })
+
+      expect succeeded.count(it => it) == 1
+    })
+
+    expect ward.statuses().size == 5
+  })
+}
