@@ -16,6 +16,7 @@ import ./timeline { Amendment, Citation }
 pub data Planned {
   version: Version,
   citation: Citation,
+  purpose: Text,
   number: Int,
   original: Citation?,  // What it would withdraw.
   instruction_count: Int,
@@ -39,6 +40,7 @@ export query preview(user: User, db: State, now: Now, ids: List<Text>) -> Plan {
     planned.push(Planned {
       version: Version(draft),
       citation: draft.citation(),
+      purpose: draft.details.purpose,
       number: db.published.size() + 1 + at,
       original: draft.corrects.map(number => access.citation(db, user.role, number)),
       instruction_count: draft.items.size,

@@ -1,4 +1,5 @@
 import tasks
+import test_tabs { BrowserTab, css }
 import server/scenarios { wait }
 import ../share/instructions { inserting, repealing, replacing }
 import ./account { signed_in }
@@ -7,7 +8,7 @@ import ./main { play }
 import ./people { invited }
 import ./ward { Ward, fence, ward_with_fee, ward_with_fense }
 
-with scenarios
+with scenarios, test_tabs
 
 fn stages(ward: Ward) -> List<Text> {
   ward.officer.send(Server.drafts.list()).map(row => Text(row.stage.name))
@@ -163,5 +164,70 @@ test "two officers publish the same pair as an architect reads, who sees all of 
     })
 
     expect ward.statuses().size == 5
+  })
+}
+
+// ## On the page
+
+fn look_at_both(ward: Ward) -> BrowserTab {
+  tab = ward.officer.open_tab("/drafts")
+  expect tab.is_disabled("Publish together…")
+  tab.click(css("tbody tr:first-child input"))
+  expect tab.is_disabled("Publish together…")
+  tab.click(css("tbody tr:last-child input"))
+  tab.click("Publish together…")
+  tab
+}
+
+fn move_up(tab: BrowserTab, title: Str) {
+  tab.press_in("Move {title}", "space")
+  tab.press("arrowup")
+  tab.press("space")
+}
+
+test "an officer chooses drafts, sees what their order would break, and publishes them in another" {
+  play(() => {
+    ward = ward_with_fense("2027-07-01")
+    _ = ward.correct(3, "2027-07-01", [replacing("4", "2 m", "3 m")])
+    _ = ward.correct(2, "2027-07-01", fence("2 m"))
+    expect not ward.drafter.open_tab("/drafts").is_visible("Publish together…")
+    tab = look_at_both(ward)
+    expect tab.texts(css(".planned p")) == [
+      "No. 4 Higher fences, from 1 July 2027",
+      "Withdraws No. 3, Higher fences, dated 1 July 2027",
+      "No. 5 Fences, from 1 July 2027",
+      "Withdraws No. 2, Fences, dated 1 July 2027",
+    ]
+    expect tab.texts(css(".step a")) == ["Draft, Higher fences", "Draft, Fences"]
+    expect tab.texts(css("ins")) == ["Fences A fence may be 2 m high."]
+    expect tab.is_disabled("Publish together")
+
+    move_up(tab, "Fences")
+    expect tab.is_visible("Every instruction of every amendment would apply.")
+    tab.click("Publish together")
+    tab.set_network(each(:ok, :lost_reply(1)))
+    tab.click("Publish them")
+    wait(45s)
+    expect tab.address() == "/amendments" and ward.titles()[3..] == ["Fences", "Higher fences"]
+  })
+}
+
+test "a draft that's submitted again behind the screen has to be looked at afresh" {
+  play(() => {
+    ward = ward_with_fee()
+    (_, correction) = ward.interim_fee()
+    tab = look_at_both(ward)
+    ward.drafter.send(Server.drafting.take_back(correction))
+    wait(each(0s, 5s))
+    ward.drafter.send(Server.drafting.submit(ward.seen(correction.value.id)))
+    wait(5s)
+    if each(false, true) { move_up(tab, "Fee for 2028") }
+    tab.click("Publish together")
+    tab.click("Publish them")
+    expect tab.has_text(css("body"), "has changed since") and stages(ward).size == 2
+
+    tab.click("Publish together")
+    tab.click("Publish them")
+    expect ward.statuses() == [:in_force, :withdrawn, :upcoming, :upcoming, :upcoming]
   })
 }

@@ -15,6 +15,7 @@ import ./account_screen
 import ./amendments_screen
 import ./people_screen
 import ./reset_screens
+import ./together_screen
 import ./sign_in { Welcome }
 
 // So that Escape can't lose the typing in a dialog that's added later. Only admins send

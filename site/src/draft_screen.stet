@@ -128,7 +128,7 @@ fn advice(page: DraftPage) -> Text {
       count = page.checked.count(row => row.effect.mismatch is not none)
       "{count.with_noun("instruction", "instructions")} wouldn't apply on {day}."
     }
-    :undermines => "It can't be published until its words or its date change."
+    :undermines => "It can't be published alone until its words or its date change."
     :original_started => "{original} has started, so this correction can't be published."
     :original_withdrawn => "{original} has been withdrawn, so this correction can't be published."
   }

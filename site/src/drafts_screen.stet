@@ -1,5 +1,7 @@
 // The desk's list of drafts, with how each would fare if it were published now.
+import router
 import extra/data_table { DataTable, FilterOption }
+import ../../share/batches { count_rule, is_allowed_count }
 import ../../src/account
 import ./details_dialogs { NewDraftDialog }
 import ../../share/dates { written }
@@ -7,6 +9,7 @@ import ../../src/drafts { ListedDraft }
 import ../../src/records { Stage }
 import ./badges { StageBadge, stage_label, verdict_label, verdict_tone }
 import ./layout { Shell }
+import ./together_screen { address_of_drafts }
 
 view DraftsScreen() at "/drafts" in Shell {
   live listed = await Server.drafts.list()
@@ -25,11 +28,11 @@ view DraftsScreen() at "/drafts" in Shell {
       }
     </header>
     if @is_starting { <NewDraftDialog on.close={@is_starting = false}/> }
-    <DraftsTable listed={@listed}/>
+    <DraftsTable listed={@listed} may_decide={@me.may_decide}/>
   </main>
 }
 
-view DraftsTable(listed: List<ListedDraft>) {
+view DraftsTable(listed: List<ListedDraft>, may_decide: Bool) {
   live stages =
     Stage.all.map(stage => FilterOption { value: stage.name, label: stage_label(stage) })
   live columns = [
@@ -39,9 +42,18 @@ view DraftsTable(listed: List<ListedDraft>) {
     data_table.column("stage", "Stage", options: @stages),
     data_table.column("verdict", "Check"),
   ]
-  live table = data_table.table(listed, row => row.id, @columns, default_sort: "starts_on")
+  live table = data_table.table(
+    listed,
+    row => row.id,
+    @columns,
+    default_sort: "starts_on",
+    selectable: may_decide,
+  )
 
   <DataTable table={@table} label="Drafts" empty="There are no drafts on the desk.">
+    view buttons() {
+      if may_decide { <TogetherButton chosen={@table.selected_rows()}/> }
+    }
     view cell(row, field) {
       match field {
         "title" => <span>
@@ -60,4 +72,16 @@ view DraftsTable(listed: List<ListedDraft>) {
       }
     }
   </DataTable>
+}
+
+view TogetherButton(chosen: List<ListedDraft>) {
+  live is_ready = is_allowed_count(chosen.size) and chosen.all(row => row.stage is :submitted)
+
+  if not @is_ready { <small class="muted">{count_rule}</small> }
+  <button
+    disabled={not @is_ready}
+    on.click={router.push(address_of_drafts(chosen.map(row => row.id)))}
+  >
+    "Publish together…"
+  </button>
 }

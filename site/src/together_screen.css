@@ -1,0 +1,2 @@
+.planned { min-width: 0; overflow-wrap: anywhere }
+.planned p { margin: 0 }
