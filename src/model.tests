@@ -8,6 +8,7 @@ import ../share/dates { date }
 import ../share/instructions { Instruction, inserting, repealing, replacing }
 import ../share/rulebook { Section }
 import ./access
+import ./amendments
 import ./conflicts
 import ./deciding
 import ./drafting
@@ -19,6 +20,8 @@ import ./records { Draft }
 import ./roles { Role }
 import ./state { State }
 import ./timeline { Citation }
+import ./together
+import ./withdrawing
 import ./ward { details }
 
 const last_day = 4
@@ -29,9 +32,15 @@ type Letter = x | y
 type Move = insert(Letter) | swap(from: Letter, to: Letter) | repeal
 data Order { section: Number, move: Move }
 
+// With no order of its own, a correction repeats its original's.
+data Drawn { day: Day, order: Order?, corrects: u8? }
+
 type Action =
   | publish(day: Day, order: Order)
   | publish_several(day: Day, first: Order, second: Order, third: Order?)
+  | correct(drawn: Drawn)
+  | publish_together(first: Drawn, second: Drawn, third: Drawn?)
+  | withdraw(which: u8)
   | postpone(which: u8, to: Day)
   | open
   | next_day
@@ -41,7 +50,7 @@ type Actions = List<Action> where it.size <= 30
 // ## The model
 
 // Its number is its place among those that were accepted, from 1.
-data Proposal { day: Int, orders: List<Order> }
+data Proposal { day: Int, orders: List<Order>, corrects: Int? = none, is_withdrawn: Bool = false }
 
 data Model { accepted: List<Proposal> = [], today: Int = 0, is_open: Bool = false }
 
@@ -53,7 +62,7 @@ fn lived_through(proposals: [Proposal], until: Int) -> List<Page>? {
   var pages = List.filled(3, Page {})
   for day in 1..=until {
     for at, proposal in proposals {
-      if proposal.day != day { continue }
+      if proposal.day != day or proposal.is_withdrawn { continue }
       for order in proposal.orders {
         edit page = pages[order.section - 1]
         page.word = match order.move {
@@ -82,6 +91,37 @@ fn Model.accept(edit self, take proposals: List<Proposal>, first_changed: Int) -
   if lived_through(proposals, last_day) is none { return false }
   @accepted = proposals
   true
+}
+
+fn Model.is_pending(self, at: Int) -> Bool {
+  not @accepted[at].is_withdrawn and (not @is_open or @accepted[at].day > @today)
+}
+
+// What would be published after these, whether or not that's allowed.
+fn Model.after(self, added: [Proposal]) -> List<Proposal> {
+  var proposals = @accepted + added
+  for at in added.filter_map(it => it.corrects) { proposals[at].is_withdrawn = true }
+  proposals
+}
+
+fn Model.publish(edit self, added: [Proposal]) -> Bool {
+  originals = added.filter_map(it => it.corrects)
+  if Set.of(originals).size < originals.size or not originals.all(at => @is_pending(at)) {
+    return false
+  }
+
+  @accept(@after(added), added.map(it => it.day).min() else panic("there's at least one"))
+}
+
+fn Model.proposal(self, drawn: Drawn) -> Proposal {
+  corrects = drawn.corrects.map(which => Int(which) % @accepted.size)
+  orders: List<Order> = if drawn.order is some(order) {
+    [order]
+  } else {
+    @accepted[corrects else 0].orders
+  }
+
+  Proposal { day: drawn.day, orders, corrects }
 }
 
 // ## The real thing
@@ -123,28 +163,63 @@ fn version_of(db: State, id: Str) -> Seen<Version> {
   Seen.of(Version(access.draft(db, Role.drafter.rank(), id, :read_drafts)))
 }
 
-fn publish(edit db: State, edit model: Model, day: Int, orders: List<Order>) {
+// A correction is saved directly, as if it had been started while its original was pending.
+fn submit(edit db: State, today: Int, proposal: Proposal) -> Seen<Version> {
   // A fake Tx has no count of the ids that it has given, so its own could repeat.
   id: Text = "draft {db.drafts.size() + db.published.size()}"
-  expect saves(edit db, :drafter, model.today, (edit state, edit tx) => {
-    state.save_draft(tx, Draft { id, details: details("Drawn", "{real_date(day)}") }, :started)
-    drafting.add_instructions(edit state, edit tx, id, orders.map(order => order.instruction()))
+  draft = Draft {
+    id,
+    details: details("Drawn", "{real_date(proposal.day)}"),
+    corrects: proposal.corrects.map(at => at + 1),
+  }
+
+  expect saves(edit db, :drafter, today, (edit state, edit tx) => {
+    state.save_draft(tx, draft, :started)
+    drafting.add_instructions(
+      edit state,
+      edit tx,
+      id,
+      proposal.orders.map(order => order.instruction()),
+    )
     seen = version_of(state, id)
     drafting.submit(edit state, edit tx, seen)
   })
 
-  proposals = model.accepted + [Proposal { day, orders }]
-  fits = lived_through(proposals, last_day) is not none
-  draft = access.draft(db, Role.drafter.rank(), id, :read_drafts).amendment()
-  expect conflicts.misfits(conflicts.steps_if_published(db.amendments(), draft)).is_empty() == fits
-  expect timeline.all_apply(db.amendments() + [draft]) == fits
+  version_of(db, id)
+}
 
-  seen = version_of(db, id)
+fn publish(edit db: State, edit model: Model, added: [Proposal]) {
+  var chosen = List<Version>()
+  for proposal in added { chosen.push(submit(edit db, model.today, proposal).value) }
+
+  fits = lived_through(model.after(added), last_day) is not none
+  drafts = chosen.map(it => access.draft(db, Role.drafter.rank(), it.id, :read_drafts).amendment())
+  left = db.amendments().filter(it => not it.citation.is_among(timeline.originals_of(drafts)))
+  expect conflicts.misfits(conflicts.steps_if_all_published(db.amendments(), drafts)).is_empty()
+    == fits
+  expect timeline.all_apply(left + drafts) == fits
+
   is_saved = saves(edit db, :legal_officer, model.today, (edit state, edit tx) => {
-    _ = deciding.publish(edit state, edit tx, seen)
+    if chosen.size == 1 {
+      _ = deciding.publish(edit state, edit tx, Seen.of(chosen[0]))
+    } else {
+      _ = together.publish(edit state, edit tx, Seen.of(chosen))
+    }
   })
 
-  expect is_saved == model.accept(proposals, day)
+  expect is_saved == model.publish(added)
+}
+
+fn withdraw(edit db: State, edit model: Model, at: Int) {
+  var proposals = copy model.accepted
+  proposals[at].is_withdrawn = true
+  day = proposals[at].day
+  seen = Seen.of(Schedule { number: at + 1, starts_on: real_date(day) })
+  is_saved = saves(edit db, :legal_officer, model.today, (edit state, edit tx) => {
+    withdrawing.withdraw(edit state, edit tx, seen, "Wrong.")
+  })
+
+  expect is_saved == (model.is_pending(at) and model.accept(proposals, day))
 }
 
 fn postpone(edit db: State, edit model: Model, at: Int, to: Int) {
@@ -155,7 +230,7 @@ fn postpone(edit db: State, edit model: Model, at: Int, to: Int) {
     postponing.postpone(edit state, edit tx, seen, real_date(to), "Not ready.")
   })
 
-  expect is_saved == (to > from and model.accept(proposals, from))
+  expect is_saved == (to > from and model.is_pending(at) and model.accept(proposals, from))
 }
 
 // ## Comparing them
@@ -214,21 +289,48 @@ fn expect_same_histories(db: State, model: Model) {
   }
 }
 
+fn expect_same_register(db: State, model: Model) {
+  (architect, now) = (backend.fake_user("aoi"), real_time(model.today))
+  expect amendments.list(architect, db, now).size == model.accepted.size
+  for at, proposal in model.accepted {
+    page = amendments.one(architect, db, now, at + 1)
+    expect (page.summary.status == :withdrawn) == proposal.is_withdrawn
+    expect page.effects.map(it => it.step.instruction)
+      == proposal.orders.map(it => it.instruction())
+    expect page.corrects.map(it => number_of(it) - 1) == proposal.corrects
+    expect page.corrected_by.map(it => number_of(it) - 1)
+      == model.accepted.find_where(it => it.corrects == at)
+  }
+}
+
 fn expect_agreement(actions: [Action]) {
   var db = State {}, model = Model {}
-  publish(edit db, edit model, 1, [Order { section: 1, move: :insert(:x) }])
+  publish(edit db, edit model, [
+    Proposal { day: 1, orders: [Order { section: 1, move: :insert(:x) }] },
+  ])
   for action in actions {
     match action {
-      :publish(day, order) => publish(edit db, edit model, day, [order])
+      :publish(day, order) => publish(edit db, edit model, [Proposal { day, orders: [order] }])
       :publish_several(day, first, second, third) => {
         var orders: List<Order> = [first, second]
         if third is some(order) { orders.push(order) }
-        publish(edit db, edit model, day, orders)
+        publish(edit db, edit model, [Proposal { day, orders }])
       }
+      :correct(drawn) => {
+        added = model.proposal(Drawn { ..drawn, corrects: drawn.corrects else 0 })
+        publish(edit db, edit model, [added])
+      }
+      :publish_together(first, second, third) => {
+        var added: List<Proposal> = [model.proposal(first), model.proposal(second)]
+        if third is some(drawn) { added.push(model.proposal(drawn)) }
+        publish(edit db, edit model, added)
+      }
+      :withdraw(which) => withdraw(edit db, edit model, which % model.accepted.size)
       :postpone(which, to) => postpone(edit db, edit model, which % model.accepted.size, to)
       :open => {
-        model.is_open = true
-        expect saves(edit db, :legal_officer, model.today, deciding.open_rulebook)
+        one_stands = model.accepted.any(it => not it.is_withdrawn)
+        expect saves(edit db, :legal_officer, model.today, deciding.open_rulebook) == one_stands
+        if one_stands { model.is_open = true }
       }
       :next_day => model.today = min(model.today + 1, last_day)
     }
@@ -237,6 +339,7 @@ fn expect_agreement(actions: [Action]) {
     opened = State { ..copy db, is_open: true }
     expect_same_editions(opened, model)
     expect_same_histories(opened, model)
+    expect_same_register(opened, model)
   }
 }
 
@@ -257,5 +360,20 @@ test "a chain of amendments agrees with the model, whichever are postponed and t
     :publish_several(3, to_x, Order { section: 2, move: :repeal }, none),
     :postpone(each(0, 1, 2, 3), each(2, 3, 4)),
     :postpone(each(0, 1, 2, 3), each(3, 4)),
+  ])
+}
+
+test "a chain of amendments agrees with the model, whichever are corrected together or withdrawn" {
+  expect_agreement([
+    :publish(2, Order { section: 1, move: :swap(:x, :y) }),
+    :publish(3, Order { section: 1, move: :swap(:y, :x) }),
+    :open,
+    :next_day,
+    :publish_together(
+      Drawn { day: each(2, 3, 4), order: none, corrects: each(0, 1, 2) },
+      Drawn { day: each(1, 3), order: none, corrects: each(1, 2) },
+      none,
+    ),
+    :withdraw(each(1, 2, 3, 4)),
   ])
 }
