@@ -1,6 +1,6 @@
 #!/usr/bin/env python3
 """Runs the built server on the largest amendment it allows, then on decades of smaller ones, and
-then on the largest drafts. A call that needs too much time or memory is refused, which fails this."""
+then on the largest drafts and corrections. A call that needs too much time or memory is refused, which fails this."""
 import http.cookiejar, json, os, re, subprocess, time, urllib.error, urllib.request, uuid
 
 URL = os.environ["URL"].rstrip("/")
@@ -70,9 +70,19 @@ def draft(drafter, year, instructions):
     return id
 
 
-def publish(drafter, officer, id):
+def submit(drafter, id):
     drafter.call("drafting/submit", seen=drafter.call("drafts/one", id=id)["version"])
-    return officer.call("deciding/publish", seen=officer.call("drafts/one", id=id)["version"])
+    return id
+
+
+def publish(drafter, officer, id):
+    return officer.call("deciding/publish", seen=officer.call("drafts/one", id=submit(drafter, id))["version"])
+
+
+def publish_together(officer, ids):
+    plan = officer.call("together/preview", ids=ids)
+    assert not plan.get("objection")
+    return officer.call("together/publish", seen=[planned["version"] for planned in plan["planned"]])
 
 
 def counting_up(number):
@@ -114,6 +124,7 @@ def exercise():
 
     amend_every_section(drafter, officer)
     try_largest_drafts(drafter, officer)
+    correct_and_withdraw(drafter, officer)
 
 
 def amend_every_section(drafter, officer):
@@ -151,6 +162,22 @@ def try_largest_drafts(drafter, officer):
         assert [row["verdict"] for row in officer.call("drafts/list") if row["id"] == id] == [verdict]
         assert len(drafter.call("drafts/wording_before", id=id, item_id=None)) >= SECTIONS
         drafter.call("drafting/delete", seen=drafter.call("drafts/one", id=id)["version"])
+
+
+def correct_and_withdraw(drafter, officer):
+    """Each correction of the original rules leaves a withdrawn copy of the whole book on the record."""
+    assert officer.call("withdrawing/preview", number=1)["faults"]["count"] == 10 * AMENDMENTS + 8 * SECTIONS
+    others = [submit(drafter, draft(drafter, year, everywhere(replacing("[", "[")))) for year in range(2070, 2079)]
+    correction = submit(drafter, drafter.call("drafting/start_correction", number=1))
+    assert [row["verdict"] for row in officer.call("drafts/list") if row["id"] == correction] == ["ready"]
+    assert len(drafter.call("drafts/wording_before", id=correction, item_id=None)) == SECTIONS
+    *_, last, rules = publish_together(officer, others + [correction])
+    officer.call("withdrawing/withdraw", seen={"number": last, "starts_on": "2078-04-01"}, reason="Not wanted.")
+    for _ in range(2):
+        rules = publish(drafter, officer, drafter.call("drafting/start_correction", number=rules))
+    assert [row["status"] for row in officer.call("amendments/list")].count("withdrawn") == 4
+    assert len(officer.call("amendments/one", number=1)["effects"]) == SECTIONS
+    assert len(officer.call("reading/edition", date="2080-04-01")["entries"]) == SECTIONS
 
 
 settings = {"ADMIN_EMAIL": "admin@example.com", "ADMIN_PASSWORD": PASSWORD, "SMTP": "log"}
