@@ -28,10 +28,9 @@ pub fn permit(rank: Int, action: Action) {
 
 fn may_read_published(db: State, rank: Int) -> Bool { db.is_open or may(rank, :read_drafts) }
 
-// Returns what `show` makes of each published amendment, withdrawn or not, in the order of their
-// numbers.
-pub fn published<T: Owned>(db: State, rank: Int, show: fn(Published) -> T) -> List<T> {
-  if may_read_published(db, rank) { db.published.all().map(row => row.read(show)) } else { [] }
+// Returns the number of each published amendment, withdrawn or not, in order.
+pub fn numbers(db: State, rank: Int) -> List<Int> {
+  if may_read_published(db, rank) { db.published.all().keys() } else { [] }
 }
 
 // This leaves out those that are withdrawn.

@@ -33,7 +33,8 @@ fn summary(amendment: Published, today: Date) -> Summary {
 }
 
 export query list(user: User, db: State, now: Now) -> List<Summary> {
-  access.published(db, user.role, amendment => summary(amendment, day_in_tokyo(now)))
+  access.numbers(db, user.role)
+    .map(number => summary(access.amendment(db, user.role, number), day_in_tokyo(now)))
 }
 
 pub data AmendmentPage {
@@ -58,7 +59,11 @@ export query one(user: User, db: State, now: Now, number: Int) -> AmendmentPage 
       conflicts.as_written(published.amendment().steps())
     },
     record: record_lines.of_published(db, published),
-    corrects: published.corrects.map(original => access.citation(db, user.role, original)),
+    corrects: if published.corrects is some(original) {
+      access.citation(db, user.role, original)
+    } else {
+      none
+    },
     corrected_by: if published.withdrawal?.grounds is some(:corrected_by(correction)) {
       access.citation(db, user.role, correction)
     } else {

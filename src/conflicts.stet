@@ -165,10 +165,23 @@ pub fn steps_after(published: [Amendment], withdrawn: [Int], drafts: [Amendment]
   }
 
   sections = sections_touched(published, withdrawn, drafts)
-  var steps =
-    published.flat_map(it => if it.citation.is_among(withdrawn) { [] } else { it.steps(sections) })
-  steps.append(timeline.all_steps(drafts))
-  steps
+  (left, added) = (steps_left(published, withdrawn, sections), timeline.all_steps(drafts))
+  proof if is_sound(published) {
+    decisions.deciding(published, withdrawn, drafts, sections, left, added)
+  }
+
+  left + added
+}
+
+fn steps_left(published: [Amendment], withdrawn: [Int], sections: Set<Text>) -> List<Step> {
+  claim every number: Text {
+    identical(
+      changes_in(result, number),
+      if sections.has(number) { changes_to(without(published, withdrawn), number) } else { [] },
+    )
+  }
+
+  published.flat_map(it => if it.citation.is_among(withdrawn) { [] } else { it.steps(sections) })
 }
 
 pub fn sections_withdrawn(published: [Amendment], draft: Amendment) -> Set<Text> {
@@ -180,6 +193,8 @@ pub fn sections_touched(
   withdrawn: [Int],
   drafts: [Amendment],
 ) -> Set<Text> {
+  claim decisions.are_touched(result, published, withdrawn, drafts)
+
   Set.of(
     published.flat_map(it => if it.citation.is_among(withdrawn) { it.numbers_named() } else { [] })
       + drafts.flat_map(it => it.numbers_named())

@@ -5,11 +5,11 @@ import server/backend { Tx }
 import ../share/dates { day_in_tokyo }
 import ./access
 import ./drafts { Version }
-import ./enacting
-import ./meaning { agree_until, is_sound, with_drafts }
+import ./enacting { are_published }
+import ./meaning { agree_until }
 import ./records { Draft, Reason }
 import ./roles { Role }
-import ./state { State }
+import ./state { State, stamp }
 
 export mutation open_rulebook(edit db: State, edit tx: Tx) {
   claim succeeds == ((old tx).role == Role.legal_officer.rank() and (old db).listed().size > 0)
@@ -42,20 +42,12 @@ export mutation publish(edit db: State, edit tx: Tx, seen: Seen<Version>) -> Int
         and found is some(draft)
         and draft.stage == :submitted
         and draft.revision == seen.value.revision
-        and before.is_in_time(draft.amendment(), (old tx).now)
-        and is_sound(with_drafts(before.listed(), [draft.amendment()])))
+        and before.allows([draft.amendment()], (old tx).now))
   }
 
   claim if succeeds {
     found is some(draft)
-      and db.published.row(result) is some(row)
-      and row.details == draft.details
-      and row.instructions == draft.instructions()
-      and (every key: Int {
-        key == result
-          or key == draft.corrects
-          or identical(db.published.row(key), before.published.row(key))
-      })
+      and are_published(before, db, [draft], stamp(old tx))
       and result == before.published.size() + 1
   }
 

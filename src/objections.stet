@@ -4,21 +4,20 @@ import ../share/dates { written }
 import ./state { State }
 import ../share/sentences { describe, explain }
 import ./conflicts { Misfit, misfits }
-import ./meaning {
-  have_distinct_originals, is_one_of, is_sound, with_drafts, with_new_date, without,
-}
+import ./meaning { have_distinct_originals, is_one_of, is_sound, with_new_date, without }
 import ./records { Published }
 import ./timeline { Amendment, Citation }
 
 pub fn to_publishing(db: State, now: Moment, drafts: [Amendment]) -> Text? {
-  claim if db.is_valid() {
-    (result is none)
-      == ((every draft in drafts { db.is_in_time(draft, now) })
-        and have_distinct_originals(drafts)
-        and is_sound(with_drafts(db.listed(), drafts)))
+  claim if db.is_valid() { (result is none) == db.allows(drafts, now) }
+  claim if result is none {
+    (every draft in drafts { db.is_in_time(draft, now) }) and have_distinct_originals(drafts)
   }
 
   for at, draft in drafts {
+    invariant every earlier in drafts[..at] { db.is_in_time(earlier, now) }
+    invariant have_distinct_originals(drafts[..at])
+
     if to_timing(db, now, draft) is some(objection) {
       return if drafts.size == 1 {
         objection

@@ -7,7 +7,7 @@ import server/saved_state
 import server/store
 import ../share/dates { day_in_tokyo }
 import ./day_order
-import ./meaning { agree_until, is_sound }
+import ./meaning { agree_until, have_distinct_originals, is_sound, with_drafts }
 import ./proofs/decisions
 import ./row_rules
 import ./records { Draft, Event, Published, Stamp }
@@ -30,12 +30,12 @@ pub type State {
 
 pub State is store.Tables
 
-// What's published and isn't withdrawn, in the order of its numbers.
-pub spec fn State.listed(self) -> [Amendment] {
-  @published.entries()
-    .filter(((_, row)) => row.withdrawal is none)
-    .map(((_, row)) => row.amendment())
+pub spec fn standing(rows: [(Int, Published)]) -> [Amendment] {
+  rows.filter(((_, row)) => row.withdrawal is none).map(((_, row)) => row.amendment())
 }
+
+// What's published and isn't withdrawn, in the order of its numbers.
+pub spec fn State.listed(self) -> [Amendment] { standing(@published.entries()) }
 
 // The part of that which someone of this rank may read.
 pub spec fn State.listed_for(self, rank: Int) -> [Amendment] {
@@ -62,11 +62,16 @@ pub proof fn a_new_state_is_valid() {
 pub fn State.amendments(self) -> List<Amendment> {
   claim identical(result, @listed())
 
-  @published.all().filter_map(row => row.read(it => if it.withdrawal is none {
-    some(it.amendment())
-  } else {
-    none
-  }))
+  var found = List<Amendment>()
+  for at, key in @published.all().keys() {
+    invariant identical(found, standing(@published.entries()[..at]))
+
+    if @published.read(key, row => row.withdrawal is none) == true {
+      found.push(@published.read(key, row => row.amendment()) else panic("the table listed it"))
+    }
+  }
+
+  found
 }
 
 // Whether the wording on this day can no longer change.
@@ -88,6 +93,13 @@ pub spec fn State.is_in_time(self, draft: Amendment, now: Moment) -> Bool {
     and if draft.withdraws is some(number) {
       @published.row(number) is some(original) and @is_pending(original, now)
     }
+}
+
+// Whether these drafts may be published as one act, in this order.
+pub spec fn State.allows(self, drafts: [Amendment], now: Moment) -> Bool {
+  (every draft in drafts { @is_in_time(draft, now) })
+    and have_distinct_originals(drafts)
+    and is_sound(with_drafts(@listed(), drafts))
 }
 
 // Whether one of the amendments with these numbers was published from this draft.

@@ -4,9 +4,12 @@ import server/backend { Now, Tx, User }
 import ../share/dates { day_in_tokyo }
 import ./access
 import ./conflicts { Report }
+import ./enacting
 import ./meaning { agree_until, is_sound, without }
 import ./objections
 import ./postponing { Preview, Schedule }
+import ./proofs/decisions
+import ./proofs/rows
 import ./records { Reason, Withdrawal }
 import ./roles { Role }
 import ./state { State, stamp }
@@ -50,9 +53,12 @@ export mutation withdraw(edit db: State, edit tx: Tx, seen: Seen<Schedule>, reas
 
   access.permit(tx.role, :decide)
   number = seen.value.number
-  var row = access.amendment(db, tx.role, number)
+  row = access.amendment(db, tx.role, number)
   seen.check_unchanged(Schedule { number, starts_on: row.details.starts_on })
   if objections.to_withdrawing(db, tx.now, row) is some(objection) { fail calls.invalid(objection) }
-  row.withdrawal = Withdrawal { grounds: :reason(reason), stamp: stamp(tx) }
-  db.published.put(number, row)
+  enacting.withdraw(edit db, number, Withdrawal { grounds: :reason(reason), stamp: stamp(tx) })
+  proof if before.is_valid() and before.is_open {
+    rows.listed_are_rows(before)
+    decisions.deciding_keeps_the_past(before.listed(), [number], [], day_in_tokyo(tx.now))
+  }
 }

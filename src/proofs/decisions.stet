@@ -1,9 +1,9 @@
-// Lemmas about publishing and postponing an amendment.
+// Lemmas about publishing, postponing and withdrawing amendments.
 import time { Date }
 import ../day_order { last_day }
 import ../meaning {
   Cited, agree_until, all_fit, changes_by, changes_to, history, in_date_order, is_one_of, is_sound,
-  redated, started_by, with_new_date,
+  redated, started_by, with_new_date, without,
 }
 import ../timeline { Amendment, Citation, Step }
 import ./steps { changes_in, fit_by_date }
@@ -49,21 +49,77 @@ pub proof fn nothing_in_order(until: Int) {
   if until >= day_order.first_day { nothing_in_order(until - 1) }
 }
 
-pub proof fn publishing(
-  published: [Amendment],
-  draft: Amendment,
+spec fn names(amendment: Amendment, number: Str) -> Bool {
+  amendment.instructions.any(it => it.section == number)
+}
+
+// Whether these include every section that's named by a draft, or by what's to be withdrawn.
+pub spec fn are_touched(
   sections: Set<Text>,
-  settled: [Step],
-  added: [Step],
-) {
-  require is_sound(published), are_named_by(sections, draft), follow(settled, sections, published)
-  require every number: Text {
-    identical(changes_in(added, number), changes_by(draft, number))
+  published: [Amendment],
+  withdrawn: [Int],
+  drafts: [Amendment],
+) -> Bool {
+  (every gone in published {
+    if gone.citation.is_among(withdrawn) {
+      every it in gone.instructions { sections.has(it.section) }
+    }
+  })
+    and every draft in drafts {
+      every it in draft.instructions { sections.has(it.section) }
+    }
+}
+
+proof fn untouched(published: [Amendment], withdrawn: [Int], number: Str) {
+  require every gone in published {
+    if gone.citation.is_among(withdrawn) { not names(gone, number) }
   }
 
-  claim fit_by_date(settled + added) == is_sound(published + [draft])
+  claim identical(changes_to(without(published, withdrawn), number), changes_to(published, number))
 
-  following_is_enough(settled + added, sections, published, published + [draft])
+  if published.size > 0 {
+    untouched(published[..published.size - 1], withdrawn, number)
+  }
+}
+
+proof fn unnamed(drafts: [Amendment], number: Str) {
+  require every draft in drafts { not names(draft, number) }
+  claim changes_to(drafts, number).size == 0
+
+  if drafts.size > 0 { unnamed(drafts[..drafts.size - 1], number) }
+}
+
+pub proof fn deciding(
+  published: [Amendment],
+  withdrawn: [Int],
+  drafts: [Amendment],
+  sections: Set<Text>,
+  left: [Step],
+  added: [Step],
+) {
+  require is_sound(published), are_touched(sections, published, withdrawn, drafts)
+  require follow(left, sections, without(published, withdrawn))
+  require every number: Text {
+    identical(changes_in(added, number), changes_to(drafts, number))
+  }
+
+  claim fit_by_date(left + added) == is_sound(without(published, withdrawn) + drafts)
+
+  prove every number: Text {
+    if not sections.has(number) { changes_to(drafts, number).size == 0 }
+  } by {
+    unnamed(drafts, number)
+  }
+
+  prove every number: Text {
+    if not sections.has(number) {
+      identical(changes_to(without(published, withdrawn), number), changes_to(published, number))
+    }
+  } by {
+    untouched(published, withdrawn, number)
+  }
+
+  following_is_enough(left + added, sections, published, without(published, withdrawn) + drafts)
 }
 
 spec fn moving(changes: [Cited], moved: Citation, to: Date) -> [Cited] {
@@ -153,17 +209,52 @@ pub proof fn postponing(
 // ## Its name
 // A draft is checked under its own name, and then published under a number.
 
-pub proof fn names_make_no_difference(published: [Amendment], a: Amendment, b: Amendment) {
-  require identical(a.instructions, b.instructions), a.citation.starts_on == b.citation.starts_on
-  claim is_sound(published + [a]) == is_sound(published + [b])
+pub spec fn differ_only_in_name(a: [Amendment], b: [Amendment]) -> Bool {
+  a.size == b.size and every i in 0..a.size {
+    identical(a[i].instructions, b[i].instructions)
+      and a[i].citation.starts_on == b[i].citation.starts_on
+  }
+}
+
+pub proof fn names_make_no_difference(published: [Amendment], a: [Amendment], b: [Amendment]) {
+  require differ_only_in_name(a, b)
+  claim is_sound(published + a) == is_sound(published + b)
 
   prove every number: Text {
-    all_fit(history(published + [a], number)) == all_fit(history(published + [b], number))
+    all_fit(history(published + a, number)) == all_fit(history(published + b, number))
   } by {
-    (ours, theirs) = (changes_to(published + [a], number), changes_to(published + [b], number))
+    (ours, theirs) = (changes_to(published + a, number), changes_to(published + b, number))
+    alike_changes(a, b, number)
+    alike_joined(
+      changes_to(published, number),
+      changes_to(a, number),
+      changes_to(published, number),
+      changes_to(b, number),
+    )
     alike_in_order(ours, theirs, last_day)
     alike_fit(in_date_order(ours, last_day), in_date_order(theirs, last_day))
   }
+}
+
+proof fn alike_changes(a: [Amendment], b: [Amendment], number: Str) {
+  require differ_only_in_name(a, b)
+  claim are_alike(changes_to(a, number), changes_to(b, number))
+
+  if a.size > 0 {
+    last = a.size - 1
+    alike_changes(a[..last], b[..last], number)
+    alike_joined(
+      changes_to(a[..last], number),
+      changes_by(a[last], number),
+      changes_to(b[..last], number),
+      changes_by(b[last], number),
+    )
+  }
+}
+
+proof fn alike_joined(a: [Cited], more_a: [Cited], b: [Cited], more_b: [Cited]) {
+  require are_alike(a, b), are_alike(more_a, more_b)
+  claim are_alike(a + more_a, b + more_b)
 }
 
 // The same changes on the same days, whoever makes them.
@@ -203,8 +294,39 @@ proof fn alike_fit(a: [Cited], b: [Cited]) {
 
 // ## The past
 
-pub proof fn publishing_keeps_the_past(published: [Amendment], added: Amendment, today: Date) {
-  claim if today < added.citation.starts_on { agree_until(published + [added], published, today) }
+pub proof fn deciding_keeps_the_past(
+  published: [Amendment],
+  withdrawn: [Int],
+  added: [Amendment],
+  today: Date,
+) {
+  require every gone in published {
+    if gone.citation.is_among(withdrawn) { today < gone.citation.starts_on }
+  }
+
+  require every it in added { today < it.citation.starts_on }
+  claim agree_until(without(published, withdrawn) + added, published, today)
+
+  prove every day: Date {
+    if day <= today {
+      identical(started_by(without(published, withdrawn) + added, day), started_by(published, day))
+    }
+  } by {
+    withdrawing_keeps_a_day(published, withdrawn, day)
+    prove started_by(added, day).size == 0
+  }
+}
+
+proof fn withdrawing_keeps_a_day(published: [Amendment], withdrawn: [Int], day: Date) {
+  require every gone in published {
+    if gone.citation.is_among(withdrawn) { day < gone.citation.starts_on }
+  }
+
+  claim identical(started_by(without(published, withdrawn), day), started_by(published, day))
+
+  if published.size > 0 {
+    withdrawing_keeps_a_day(published[..published.size - 1], withdrawn, day)
+  }
 }
 
 pub proof fn postponing_keeps_the_past(
@@ -228,5 +350,35 @@ pub proof fn postponing_keeps_the_past(
 proof fn postponing_keeps_a_day(published: [Amendment], moved: Citation, to: Date, day: Date) {
   claim if day < moved.starts_on and day < to {
     identical(started_by(with_new_date(published, moved, to), day), started_by(published, day))
+  }
+}
+
+// ## One withdrawal after another
+
+pub proof fn withdrawing_one_more(
+  published: [Amendment],
+  withdrawn: [Int],
+  added: [Amendment],
+  number: Int,
+) {
+  require every it in added { it.citation.reference != :published(number) }
+  claim identical(
+    without(without(published, withdrawn) + added, [number]),
+    without(published, withdrawn + [number]) + added,
+  )
+
+  prove identical(without(added, [number]), added)
+
+  withdrawing_twice(published, withdrawn, number)
+}
+
+proof fn withdrawing_twice(published: [Amendment], withdrawn: [Int], number: Int) {
+  claim identical(
+    without(without(published, withdrawn), [number]),
+    without(published, withdrawn + [number]),
+  )
+
+  if published.size > 0 {
+    withdrawing_twice(published[..published.size - 1], withdrawn, number)
   }
 }
