@@ -111,11 +111,9 @@ test "two officers publish two corrections of one amendment at once, and exactly
     ward.publish("Fences", "2027-07-01", fence("2 m"))
     officers = [copy ward.officer, invited("ken", :legal_officer).0]
 
-    // These would both apply, so only the original's being withdrawn can stop the second.
-    rivals = [
-      ward.correct(2, "2027-07-01", fence("2 m")),
-      ward.correct(2, "2027-07-01", [repealing("3")]),
-    ]
+    // The repeal would apply beside the other, so only the original's being withdrawn can stop it.
+    second = if each(true, false) { fence("2 m") } else { [repealing("3")] }
+    rivals = [ward.correct(2, "2027-07-01", fence("2 m")), ward.correct(2, "2027-07-01", second)]
     simulate(only: [], () => {
       replies = tasks.map_index(2, i => officers[i].post_call(Server.deciding.publish(rivals[i])))
       expect replies.count(reply => reply.status() == 200) == 1

@@ -10,7 +10,7 @@ import ./history
 import ./main { play }
 import ./people { invited }
 import ./reading
-import ./ward { Ward, empty_ward, fee_rules, ward_with_fee, ward_with_fense }
+import ./ward { Ward, empty_ward, fee_rules, fence, ward_with_fee, ward_with_fense }
 
 with scenarios, test_tabs
 
@@ -115,12 +115,12 @@ test "a rulebook with only withdrawn amendments can't be opened" {
   })
 }
 
-test "one officer withdraws an amendment as another publishes on top of it, and just one succeeds" {
+test "one officer withdraws a correction as another publishes on top of it, and just one succeeds" {
   play(() => {
     (ward, (ken, _)) = (ward_with_fee(), invited("ken", :legal_officer))
-    ward.publish("Fences", "2027-07-01", [inserting("4", "Fences", "A fence may be 2 m high.")])
-    (schedule, repeal) =
-      (ward.schedule(2), ward.submit("No fences", "2027-10-01", [repealing("4")]))
+    ward.publish("Fences", "2027-07-01", fence("2 m"))
+    schedule = ward.schedule(ward.accept(ward.correct(2, "2027-07-01", fence("2 m"))))
+    repeal = ward.submit("No fences", "2027-10-01", [repealing("4")])
     simulate(only: [], () => {
       replies = tasks.map_index(2, i => {
         if i == 0 { return ken.post_call(Server.deciding.publish(repeal)) }
@@ -131,7 +131,8 @@ test "one officer withdraws an amendment as another publishes on top of it, and 
       expect replies.count(reply => reply.contains("There is no section 4 by then.")) == 1
     })
 
-    expect ward.statuses() is [:in_force, :withdrawn] | [:in_force, :upcoming, :upcoming]
+    expect ward.statuses() is [:in_force, :withdrawn, :withdrawn]
+      | [:in_force, :withdrawn, :upcoming, :upcoming]
   })
 }
 
