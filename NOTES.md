@@ -56,10 +56,12 @@ There are none.
 - Such a change includes a date that's only begun, and what was typed for another kind of instruction than the one that's chosen. It doesn't include a colleague's edit that has come in meanwhile.
 - Drafts belong to the desk, so any drafter may work on any of them.
 - A draft that doesn't apply yet can still be saved and submitted, since it may be waiting for another. A clash between two drafts is a warning until one is published.
+- A withdrawn amendment's screen shows its instructions as they were written, and not their effect on any wording.
 - If a draft or a postponement would break another amendment's instruction, it's the one that's blamed, even where the harm is done by way of a third.
 - A screen shows up to 50 of the published instructions that would break, and up to 50 clashes with each other draft. If there are more, it says how many.
+- Before publishing together, the officer is shown each draft's first 50 instructions, with a link to the rest, and up to 50 of the drafts' own instructions that wouldn't apply.
 - A legal officer may postpone a submitted draft as well as a published amendment. Each needs a reason, and architects can read a published amendment's.
-- A withdrawal needs a reason too. As with postponing, it's stopped if the amendment's date has moved since the officer saw it, and they can then press again.
+- A withdrawal needs a reason too, and its record gives the time in Tokyo as well as the day. As with postponing, it's stopped if the amendment's date has moved since the officer saw it, and they can then press again.
 - A correction starts as a copy of its original, and may be given an earlier date. Its date doesn't follow the original's.
 - A correction's previews, verdict and clashes suppose that its original is withdrawn, and so do other drafts' clashes with it. Two corrections of one amendment clash.
 - Once its original is no longer pending, a correction can never be published. Its screen says why, and it stays on the desk until a drafter deletes it.

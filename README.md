@@ -3,11 +3,11 @@
 A ward's building rulebook, which applies dated amendments in order and shows the wording in force on any day. It's a web app with its own server, written in Stet.
 
 - **Architects** choose a date and read the combined text, with the amendments that shaped each section. They can search it, follow a section's history, and compare two days.
-- **Drafters** write instructions to replace words, insert a section or repeal one. Each is tried as it's typed, and a draft shows where it would undermine a published amendment or another draft.
-- **Legal officers** publish, return and postpone amendments. Nothing is accepted that would break a published one.
+- **Drafters** write instructions to replace words, insert a section or repeal one. Each is tried as it's typed, and a draft shows where it would undermine a published amendment or another draft. They can also start a correction of an amendment that's still pending.
+- **Legal officers** publish, return, postpone and withdraw amendments. To publish several drafts as one act, they tick them in the list of drafts. Nothing is accepted that would break an amendment that stands.
 - **Administrators** give out the roles, and can demote or disable each other.
 
-NOTES.md has the rules.
+An amendment *stands* if it's published and isn't withdrawn. It's *pending* if it stands, and either hasn't started or is in a rulebook that isn't open yet. NOTES.md has the rules.
 
 ## Starting it
 It needs Node 22.15 or later. This serves it at http://127.0.0.1:8081, and prints the mail that it would send.
@@ -40,41 +40,45 @@ No rule can always tell a heading from a sentence. After a blank line, "Section 
 - An insertion applies just when the book has no section with its number, standing or repealed, and a repeal just when its section is standing.
 - An instruction never changes a repealed section or any but its own, and one that doesn't apply changes nothing. Which reason is given for that is only tested.
 
-**Publishing and postponing**
-- After every mutation, including any that's added later, every instruction of every published amendment still applies. That means its words still match, and not that it still has the effect that was intended. It follows that no section number is inserted twice. That a number has just one spelling, so that 07 can't stand for 7, is only tested.
-- Publishing is accepted just when a legal officer names a submitted draft's current revision, the draft starts after today or the rulebook isn't open yet, and every instruction would apply.
-- Postponing a published amendment is accepted just when a legal officer names its current date and a later one, it hasn't started or the rulebook isn't open yet, and every instruction would apply. The words of a refusal, which amendment is blamed, and the verdicts and clashes that a draft's screen shows are only tested.
-- What's published is a submitted draft, word for word, and that draft is used up. It gets the next number, and records who published it and when.
-- A published amendment only ever changes by moving to a later date. That adds both dates, a reason, the officer and the time to its record, and leaves the rest of the record alone.
-- Only a legal officer publishes, postpones a published amendment or opens the rulebook, which then stays open.
+**Publishing, postponing and withdrawing**
+- After every mutation, including any that's added later, every instruction of every amendment that stands still applies. That means its words still match, and not that it still has the effect that was intended. It follows that no two of those insert the same section number. That a number has just one spelling, so that 07 can't stand for 7, is only tested.
+- Publishing is accepted just when a legal officer names a submitted draft's current revision, the draft starts after today or the rulebook isn't open yet, its original is pending if it's a correction, and every instruction would apply with that original withdrawn.
+- Publishing together is accepted just when the same is true of two to ten different drafts, no two of which correct one amendment. There only the end result has to apply.
+- Postponing a published amendment is accepted just when a legal officer names its current date and a later one, it's pending, and every instruction would apply.
+- Withdrawing is accepted just when a legal officer names a pending amendment's current date and gives a reason, and every instruction of the others would apply.
+- The words of a refusal, which amendment is blamed, what an officer is shown beforehand, and the verdicts, clashes and other drafts that a draft's screen shows are only tested.
+- What's published is a submitted draft, word for word, and that draft is used up. It gets the next number, and records who published it and when. Drafts that are published together are all saved in one change, with consecutive numbers in the order given.
+- A correction is saved only in the change that withdraws its original, and each then has the other's number. That a change is saved wholly or not at all, even in a crash, rests on Stet's store, and is tested.
+- A published amendment is never removed, and only ever changes by moving to a later date or being withdrawn. A move adds both dates, a reason, the officer and the time to its record. A withdrawal adds a reason or its correction's number, the officer and the time. Each leaves the rest of the record alone, and a withdrawn amendment never changes again.
+- Only a legal officer publishes, postpones or withdraws a published amendment, or opens the rulebook, which then stays open. Opening is accepted just when an amendment stands.
 
 **Drafts**
 - Only a drafter changes a draft's words, and not while it's submitted. Only a legal officer moves a submitted draft's date, to a later one and with a reason. A submitted draft is only removed by being published.
-- Every change to a draft makes a new revision. That the page names the revision which it showed is only tested, and so is accepting a drafter's edits.
+- Every change to a draft makes a new revision, and none changes what it corrects. That the page names the revision which it showed is only tested, and so are accepting a drafter's edits and starting a correction.
 
 **Reading**
-- The query for a day's rulebook returns each section that exists by then, once. Its wording is what the saved amendments make of it, by date and then in the order of publication, and it lists just the amendments that have shaped it, in that order. The order of the sections, the next change to each, a section's history, comparisons and a draft's previews are only tested.
+- The query for a day's rulebook returns each section that exists by then, once. Its wording is what the amendments that stand make of it, by date and then in the order of publication, and it lists just the amendments that have shaped it, in that order. The order of the sections, the next change to each, the versions, a section's history, comparisons, the list of amendments, an amendment's screen and a draft's previews are only tested.
 - In any one state of the rulebook, a section that's repealed on one day reads the same on every later day.
 - The one function by which a query can read a draft refuses every role but drafter and legal officer.
 - Once the rulebook is open, no mutation changes the sections, wording or shaping amendments that this query returns for that day in Tokyo or an earlier one. That doesn't cover setting the server's clock back, or a release that changes what an instruction means.
-- For anyone but a drafter or a legal officer, no reply or refusal from the queries in src/privacy.stet depends on the drafts, or on what's published until the rulebook is open. Those are all of today's queries but the list of people, and a new one has to be added there by hand. The rest, including what a mutation's refusal gives away, is tested by comparing an outsider's replies with the secret and without. Nothing covers how long a reply takes.
+- For anyone but a drafter or a legal officer, no reply or refusal from the queries in src/privacy.stet depends on the drafts, which include corrections, or on what's published until the rulebook is open. Those are all of today's queries but the list of people, and a new one has to be added there by hand. The rest, including what a mutation's refusal gives away, is tested by comparing an outsider's replies with the secret and without. Nothing covers how long a reply takes.
 
 The rules about saved data are also **checked at run time**, before a change is saved. That only an admin sets someone else's name is checked in that way, and isn't proved. Rows that another release saved are checked as the server starts: their numbers, that every instruction applies, and that no section number is used twice.
 
-The rest is **only tested**, by `stet test --scripts`. That includes accounts, and everything on the page. src/model.tests runs drawn publishing and postponing through the real mutations and queries, and compares each day's rulebook with a plain model's. src/blame.tests checks on drawn histories that a decision is blamed for what it breaks. src/escape.tests presses Escape on each field of the desk's dialogs. Other tests cover people acting at once, stale screens, lost replies, crashes and midnight. test/real_size.py runs the built server on 500 sections of nearly the greatest length, over 100 amendments and 20 drafts, and then on the costliest draft of each kind.
+The rest is **only tested**, by `stet test --scripts`. That includes accounts, and everything on the page. src/model.tests runs drawn publishing, postponing, withdrawing and correcting through the real mutations and queries, and compares each day's rulebook with a plain model's. src/blame.tests checks on drawn histories that a decision is blamed for what it breaks. src/escape.tests presses Escape on each field of the desk's dialogs. Other tests cover people acting at once, stale screens, lost replies, crashes and midnight. test/real_size.py runs the built server on 500 sections of nearly the greatest length, over 100 amendments and 20 drafts, then on the costliest draft of each kind, and then corrects the whole book, alone and with nine other drafts.
 
 Pasting is only tested too. Generated rulebooks have to come back as they were laid out, with the right lines pointed out, and generated scraps of text have to keep every word in order.
 
 ## Reading the code
 - share/rulebook.stet applies one instruction, and share/occurrences.stet finds its words. The page previews with the same code. share/pasted_sections.stet reads what's pasted.
-- In src/, timeline.stet puts amendments in order, conflicts.stet finds what would break and why, and rivals.stet compares drafts. state.stet has the rules for saved data, and access.stet says who may do what. routes.stet lists the files that the page calls.
+- In src/, timeline.stet puts amendments in order, conflicts.stet finds what would break and why, rivals.stet compares drafts, and enacting.stet publishes them, alone or together. state.stet has the rules for saved data, and access.stet says who may do what. routes.stet lists the files that the page calls.
 - share/matching_rule.stet, src/meaning.stet, day_order.stet, privacy.stet and src/proofs/ are only for proofs, and never run. The top folder proofs/ has the searches that `stet prove` has saved.
 - site/src/ is the page, which starts in app.stet. A dialog that the desk types in is a FormDialog, which asks before Escape discards anything.
 
 The page uses Stet's look, data table, sortable list, diff view, combobox, dialogs, menus, toasts, tooltips and icons. It leaves out tree_view because the sections are a flat list, panes because the rulebook scrolls and prints as one page, tabs because each screen has its own address, and shortcuts because no action is frequent enough to need one. The question after Escape is an AlertDialog and not dialog.confirm, because a browser would pass a later Escape to the form's dialog too, and so ask again. A section that's wholly new or repealed is drawn without diff_view, which would label each of its paragraphs. The paste dialog has plain lists and no data table, since they're read in the order that was pasted, with nothing to sort or select.
 
 ## How much it holds
-With 500 sections of the greatest length, which is 15 MB, the list of drafts takes about two seconds if six drafts each name every section. That time grows with the square of their number. The list is refused once all the drafts together hold more than about 80 MB, and a draft's own screen at about 110 MB.
+With 500 sections of the greatest length, which is 15 MB, the list of drafts takes about two seconds if six drafts each name every section. That time grows with the square of their number. The list is refused once all the drafts together hold more than about 80 MB, and a draft's own screen at about 110 MB. Drafts of up to about 45 MB in all can be published together, and more than that is refused whole. A withdrawn amendment stays in the server's memory, but isn't replayed.
 
 ## Putting it online
 Stet's pages are experimental, and `stet doc KNOWN.pages` lists their known bugs.
