@@ -1,7 +1,7 @@
 # Notes
 
 ## Open questions
-There are none.
+- Should architects see "Being corrected"? The ticket doesn't say who sees it, and its cases have only drafters and legal officers looking. A correction is a draft, and an architect can learn nothing about one, so for now architects and administrators see no mark. Showing it to them would mean changing that rule.
 
 ## Rules that always hold
 
@@ -43,6 +43,11 @@ There are none.
 - Once the rulebook is open it stays open, and the wording for today or an earlier day never changes.
 - Once it's open, an amendment starts no sooner than the day after it's published, since an architect may already have relied on that day's wording.
 
+### Showing that an amendment is being corrected
+- A correction is *under way* from when it's started until it's published or deleted, or its original stops being pending. Its stage and its verdict make no difference.
+- An amendment is marked "Being corrected" just when a correction of it is under way, and only for drafters and legal officers. An ordinary draft marks nothing.
+- The marks change no day's wording, and nothing is accepted or refused because of one.
+
 ## Other rules that a user would notice
 - A day begins at midnight in Tokyo, wherever the reader is.
 - Sections are never renumbered. One that goes between 12 and 13 takes a branch number, 12-2, as in Japanese law, and 12-2-2 goes after that.
@@ -66,3 +71,6 @@ There are none.
 - A correction's previews, verdict and clashes suppose that its original is withdrawn, and so do other drafts' clashes with it. Two corrections of one amendment clash.
 - Once its original is no longer pending, a correction can never be published. Its screen says why, and it stays on the desk until a drafter deletes it.
 - Where two drafts apply together, in either order, and neither does alone, each one's screen names the other. No screen suggests publishing a correction that can never be published.
+- An amendment's screen lists its corrections that are under way, in the order that they were started, each with its own title, stage and starting date.
+- "Being corrected" is also beside the amendment's title in the list, once, and on each "Next changed on" line that names it. It isn't a status, so the list isn't filtered or sorted by it.
+- The dialog for withdrawing an amendment names those corrections, and warns that they could then never be published.
