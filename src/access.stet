@@ -3,7 +3,7 @@
 import calls
 import server/private_rows { Private }
 import ./timeline { Amendment, Citation }
-import ./records { Draft, Published }
+import ./records { Draft, Published, Stage }
 import ./roles { Role }
 import ./state { State }
 
@@ -50,7 +50,9 @@ pub fn citation(db: State, rank: Int, number: Int) -> Citation {
 }
 
 // This is the only way for a query or a mutation to look inside a draft.
-pub fn unseal(rank: Int, stored: Private<Draft>) -> Draft {
+pub fn unseal(rank: Int, stored: Private<Draft>) -> read Draft {
+  from stored
+
   claim succeeds == (rank == Role.drafter.rank() or rank == Role.legal_officer.rank())
 
   permit(rank, :read_drafts)
@@ -60,6 +62,28 @@ pub fn unseal(rank: Int, stored: Private<Draft>) -> Draft {
 pub fn drafts(db: State, rank: Int) -> List<Draft> {
   permit(rank, :read_drafts)
   db.drafts.all().values().map(stored => unseal(rank, stored))
+}
+
+// A draft that corrects the amendment whose number is `original`.
+pub data Correction { original: Int, citation: Citation, stage: Stage }
+
+// These are in the order that they were started, which is that of their ids. Anyone may ask, but
+// there are none for those who can't see drafts. No row is copied, since each may be as large as
+// the whole book.
+pub fn corrections_under_way(db: State, rank: Int, now: Moment) -> List<Correction> {
+  if not may(rank, :read_drafts) { return [] }
+  db.drafts.all().keys().filter_map(id => {
+    db.drafts.read(id, stored => under_way(db, now, unseal(rank, stored)))
+      else panic("the table listed it")
+  })
+}
+
+fn under_way(db: State, now: Moment, draft: Draft) -> Correction? {
+  original = try draft.corrects
+  is_pending = db.published.read(original, row => db.is_pending(row, now))
+    else panic("nothing leaves the record")
+  if not is_pending { return none }
+  Correction { original, citation: draft.citation(), stage: draft.stage }
 }
 
 // The role is tested first, so that an outsider can't tell which ids exist.

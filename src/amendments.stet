@@ -6,7 +6,7 @@ import ./conflicts { Effect }
 import ./record_lines { RecordLine }
 import ../share/dates { day_in_tokyo }
 import ../share/instructions { sections_named }
-import ./access
+import ./access { Correction }
 import ./records { Published }
 import ./state { State }
 import ./timeline { Citation }
@@ -44,12 +44,14 @@ pub data AmendmentPage {
   record: List<RecordLine>,
   corrects: Citation?,
   corrected_by: Citation?,
+  under_way: List<Correction>,
   may_correct: Bool,
   may_decide: Bool,  // Whether this reader may postpone it or withdraw it.
 }
 
 export query one(user: User, db: State, now: Now, number: Int) -> AmendmentPage {
   published = access.amendment(db, user.role, number)
+  under_way = access.corrections_under_way(db, user.role, now).filter(it => it.original == number)
   AmendmentPage {
     summary: summary(published, day_in_tokyo(now)),
     purpose: published.details.purpose,
@@ -69,6 +71,7 @@ export query one(user: User, db: State, now: Now, number: Int) -> AmendmentPage 
     } else {
       none
     },
+    under_way,
     may_correct: access.may(user.role, :write_drafts) and db.is_pending(published, now),
     may_decide: access.may(user.role, :decide) and db.is_pending(published, now),
   }

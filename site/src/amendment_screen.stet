@@ -1,12 +1,13 @@
 // One published amendment: its instructions, and the record of its dates.
 import router
 import ../../src/drafting
-import ./citations { FullLink }
+import ../../src/access { Correction }
+import ./citations { FullLink, address }
 import ./postpone_button { PostponeButton }
 import ../../src/postponing { Schedule }
 import ../../share/dates { written }
 import ../../src/amendments { AmendmentPage }
-import ./badges { StatusBadge }
+import ./badges { StageBadge, StatusBadge }
 import ./instruction_card { InstructionCard }
 import ./layout { Shell }
 import ./record_list { RecordList }
@@ -66,10 +67,26 @@ view AmendmentScreen(number: Int) at "/amendments/{number}" in Shell {
             "It corrects "<FullLink citation={original}/>", which is withdrawn."
           </p>
         }
+        if not @page.under_way.is_empty() { <UnderWay corrections={@page.under_way}/> }
         if not @page.purpose.is_blank() { <p class="law">{@page.purpose}</p> }
         for effect in @page.effects key effect.step.position { <InstructionCard effect={effect}/> }
       </div>
       <aside><RecordList lines={@page.record}/></aside>
     </div>
   </main>
+}
+
+view UnderWay(corrections: List<Correction>) {
+  <div class="under-way">
+    <p><b>"Being corrected"</b></p>
+    <ul>
+      for correction in corrections key correction.citation.reference {
+        <li class="row">
+          <a href={address(correction.citation)}>{correction.citation.title}</a>
+          <StageBadge stage={correction.stage}/>
+          <span>"To start on {written(correction.citation.starts_on)}"</span>
+        </li>
+      }
+    </ul>
+  </div>
 }

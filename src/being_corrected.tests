@@ -1,0 +1,171 @@
+// Showing that a correction of an amendment is under way.
+import calls { Edit }
+import test_tabs { BrowserTab, css }
+import server/scenarios { becomes_true, wait }
+import ../share/dates { date }
+import ../share/instructions { inserting, replacing }
+import ./account { signed_in }
+import ./deciding
+import ./drafting
+import ./main { play }
+import ./people { invited }
+import ./postponing
+import ./records { Title }
+import ./ward { Ward, details, empty_ward }
+import ./reading
+
+with scenarios, test_tabs
+
+const taller = replacing("2", "10 m", "12 m")
+
+fn unopened_ward() -> Ward {
+  ward = empty_ward()
+  ward.publish("Building Rules", "2020-04-01", [
+    inserting("1", "Fee", "The fee is 1,000 yen."),
+    inserting("2", "Height", "A house may be 10 m high."),
+  ])
+
+  ward.publish("Taller houses", "2027-07-01", [taller])
+  ward
+}
+
+fn opened_ward() -> Ward {
+  ward = unopened_ward()
+  ward.officer.send(Server.deciding.open_rulebook())
+  ward
+}
+
+fn start_correction(ward: Ward, number: Int) -> Text {
+  ward.drafter.send(Server.drafting.start_correction(number))
+}
+
+fn retitle(ward: Ward, id: Str, title: Title, starts_on: Str) {
+  change = Edit.of(ward.page(id).details, details(title, starts_on))
+  _ = ward.drafter.send(Server.drafting.change_details(id, change))
+}
+
+// What's on an amendment's screen, once that has had time to follow a change.
+fn listed(tab: BrowserTab) -> List<Text> {
+  wait(5s)
+  rows = tab.texts(css(".under-way li"))
+  expect tab.is_visible("Being corrected") == not rows.is_empty()
+  rows
+}
+
+test "an open screen lists a correction once it's started, for the whole desk" {
+  play(() => {
+    ward = opened_ward()
+    reader = if each(true, false) { copy ward.officer } else { invited("emi", :drafter).0 }
+    screen = reader.open_tab("/amendments/2")
+    expect listed(screen) == []
+
+    id = start_correction(ward, 2)
+    expect listed(screen) == ["Taller houses Being drafted To start on 1 July 2027"]
+    expect screen.count(css(".under-way ~ .card")) == 1
+    screen.click(css(".under-way a"))
+    expect screen.address() == "/drafts/{id}"
+    screen.visit("/amendments/1")
+    expect listed(screen) == []
+  })
+}
+
+test "a correction is listed with its own title, stage and date, whatever its verdict" {
+  play(() => {
+    ward = opened_ward()
+    screen = ward.officer.open_tab("/amendments/2")
+    id = start_correction(ward, 2)
+    retitle(ward, id, "Taller houses, 13 m", "2027-08-01")
+    seen = ward.resubmit(id, "2027-08-01", [replacing("2", "10 m", "13 m")])
+    expect listed(screen) == ["Taller houses, 13 m Submitted To start on 1 August 2027"]
+    expect_original_unchanged(ward, screen)
+
+    ward.officer.send(Server.postponing.postpone_draft(seen, date("2027-09-01"), "Not ready."))
+    ward.officer.send(Server.deciding.send_back(ward.seen(id), "Ask first."))
+    expect listed(screen) == ["Taller houses, 13 m Returned To start on 1 September 2027"]
+    expect_original_unchanged(ward, screen)
+
+    _ = ward.resubmit(id, "2027-09-01", [replacing("2", "11 m", "13 m")])
+    expect ward.page(id).verdict == :mismatched
+    expect listed(screen) == ["Taller houses, 13 m Submitted To start on 1 September 2027"]
+    expect_original_unchanged(ward, screen)
+  })
+}
+
+fn expect_original_unchanged(ward: Ward, screen: BrowserTab) {
+  expect screen.texts(css("hgroup span")) == ["Upcoming", "From 1 July 2027"]
+  entries = ward.officer.send(Server.reading.edition(date("2027-07-01"))).entries
+  expect entries[1].section.text == "A house may be 12 m high."
+}
+
+test "corrections are listed in the order that they were started, until they're deleted" {
+  play(() => {
+    ward = opened_ward()
+    screen = ward.officer.open_tab("/amendments/2")
+    first = start_correction(ward, 2)
+    retitle(ward, first, "Z", "2027-07-01")
+    second = start_correction(ward, 2)
+    retitle(ward, second, "A", "2027-06-01")
+    retitle(ward, first, "Z", "2027-07-02")
+    (z, a) = ("Z Being drafted To start on 2 July 2027", "A Being drafted To start on 1 June 2027")
+    expect listed(screen) == [z, a]
+
+    ward.drafter.send(Server.drafting.delete(ward.seen(first)))
+    expect listed(screen) == [a]
+    ward.drafter.send(Server.drafting.delete(ward.seen(second)))
+    expect listed(screen) == []
+  })
+}
+
+test "publishing one correction ends the other, and neither amendment is marked" {
+  play(() => {
+    ward = opened_ward()
+    (one, other) =
+      (ward.correct(2, "2027-07-01", [taller]), ward.correct(2, "2027-07-01", [taller]))
+    screen = ward.officer.open_tab("/amendments/2")
+    expect listed(screen).size == 2
+
+    expect ward.accept(one) == 3 and ward.page(other.value.id).stage == :submitted
+    expect listed(screen) == [] and screen.texts(css(".badge")) == ["Withdrawn"]
+    screen.click("No. 3, Taller houses")
+    expect screen.address() == "/amendments/3" and listed(screen) == []
+  })
+}
+
+test "an open screen loses its mark when the amendment starts, at midnight in Tokyo" {
+  play(() => {
+    ward = opened_ward()
+    higher = replacing("1", "1,000", "1,200")
+    ward.publish("Higher fee", "2027-03-02", [higher])
+    _ = ward.correct(3, "2027-07-01", [higher])
+    wait(5h + 58m)
+    screen = ward.officer.open_tab("/amendments/3")
+    expect listed(screen) == ["Higher fee Submitted To start on 1 July 2027"]
+
+    expect becomes_true(3m, () => screen.is_visible("In force"))
+    expect listed(screen) == []
+  })
+}
+
+test "an amendment that's in force can be marked until the rulebook is opened" {
+  play(() => {
+    ward = unopened_ward()
+    _ = start_correction(ward, 1)
+    screen = ward.drafter.open_tab("/amendments/1")
+    expect listed(screen) == ["Building Rules Being drafted To start on 1 April 2020"]
+    expect screen.is_visible("In force")
+
+    ward.officer.send(Server.deciding.open_rulebook())
+    expect listed(screen) == []
+  })
+}
+
+test "nobody outside the desk is shown a mark, since a correction is a draft" {
+  play(() => {
+    ward = opened_ward()
+    outsider = if each(true, false) { copy ward.architect } else { signed_in("admin") }
+    screen = outsider.open_tab("/amendments/2")
+    before = screen.screen()
+    _ = ward.correct(2, "2027-07-01", [taller])
+    expect listed(screen) == [] and screen.screen() == before
+  })
+}
