@@ -13,7 +13,14 @@ import ./timeline { Citation }
 
 pub type Status = in_force | upcoming | withdrawn
 
-pub data Summary { number: Int, title: Text, starts_on: Date, status: Status, sections: Text }
+pub data Summary {
+  number: Int,
+  title: Text,
+  starts_on: Date,
+  status: Status,
+  sections: Text,
+  is_being_corrected: Bool,
+}
 
 pub Summary is fields.Fields
 
@@ -22,19 +29,21 @@ fn status(amendment: Published, today: Date) -> Status {
   if amendment.details.starts_on <= today { :in_force } else { :upcoming }
 }
 
-fn summary(amendment: Published, today: Date) -> Summary {
+fn summary(amendment: Published, today: Date, under_way: [Correction]) -> Summary {
   Summary {
     number: amendment.number,
     title: amendment.details.title,
     starts_on: amendment.details.starts_on,
     status: status(amendment, today),
     sections: sections_named(amendment.instructions).join(", "),
+    is_being_corrected: under_way.any(correction => correction.original == amendment.number),
   }
 }
 
 export query list(user: User, db: State, now: Now) -> List<Summary> {
+  under_way = access.corrections_under_way(db, user.role, now)
   access.numbers(db, user.role)
-    .map(number => summary(access.amendment(db, user.role, number), day_in_tokyo(now)))
+    .map(number => summary(access.amendment(db, user.role, number), day_in_tokyo(now), under_way))
 }
 
 pub data AmendmentPage {
@@ -53,7 +62,7 @@ export query one(user: User, db: State, now: Now, number: Int) -> AmendmentPage 
   published = access.amendment(db, user.role, number)
   under_way = access.corrections_under_way(db, user.role, now).filter(it => it.original == number)
   AmendmentPage {
-    summary: summary(published, day_in_tokyo(now)),
+    summary: summary(published, day_in_tokyo(now), under_way),
     purpose: published.details.purpose,
     effects: if published.withdrawal is none {
       conflicts.own_effects(access.amendments(db, user.role), published.amendment())

@@ -1,7 +1,7 @@
 // Showing that a correction of an amendment is under way.
 import calls { Edit }
 import test_tabs { BrowserTab, css }
-import server/scenarios { becomes_true, wait }
+import server/scenarios { TestClient, becomes_true, wait }
 import ../share/dates { date }
 import ../share/instructions { inserting, replacing }
 import ./account { signed_in }
@@ -52,16 +52,40 @@ fn listed(tab: BrowserTab) -> List<Text> {
   rows
 }
 
-test "an open screen lists a correction once it's started, for the whole desk" {
+// Someone has the list of amendments and today's rulebook open.
+data Tabs { register: BrowserTab, rulebook: BrowserTab }
+
+fn Tabs.new(reader: TestClient) -> Tabs {
+  Tabs { register: reader.open_tab("/amendments"), rulebook: reader.open_tab("/") }
+}
+
+// Each row and each line that has a mark.
+fn Tabs.marked(self) -> List<Text> {
+  wait(5s)
+  found = @register.texts(css("tr:has(.being-corrected)"))
+    + @rulebook.texts(css(".next-change:has(.being-corrected)"))
+  expect found.size
+    == @register.count(css(".being-corrected")) + @rulebook.count(css(".being-corrected"))
+  found
+}
+
+const second_is_marked: List<Text> = [
+  "2 Taller houses Being corrected 2 1 July 2027 Upcoming",
+  "Next changed on 1 July 2027, by No. 2 Being corrected",
+]
+
+test "open screens show a correction once it's started, to the whole desk" {
   play(() => {
     ward = opened_ward()
     reader = if each(true, false) { copy ward.officer } else { invited("emi", :drafter).0 }
-    screen = reader.open_tab("/amendments/2")
-    expect listed(screen) == []
+    (screen, tabs) = (reader.open_tab("/amendments/2"), Tabs(reader))
+    expect listed(screen) == [] and tabs.marked() == []
 
     id = start_correction(ward, 2)
     expect listed(screen) == ["Taller houses Being drafted To start on 1 July 2027"]
     expect screen.count(css(".under-way ~ .card")) == 1
+    expect tabs.marked() == second_is_marked
+    expect tabs.rulebook.count(css("#section-2 .being-corrected")) == 1
     screen.click(css(".under-way a"))
     expect screen.address() == "/drafts/{id}"
     screen.visit("/amendments/1")
@@ -100,19 +124,37 @@ fn expect_original_unchanged(ward: Ward, screen: BrowserTab) {
 test "corrections are listed in the order that they were started, until they're deleted" {
   play(() => {
     ward = opened_ward()
-    screen = ward.officer.open_tab("/amendments/2")
+    (screen, tabs) = (ward.officer.open_tab("/amendments/2"), Tabs(ward.officer))
     first = start_correction(ward, 2)
     retitle(ward, first, "Z", "2027-07-01")
     second = start_correction(ward, 2)
     retitle(ward, second, "A", "2027-06-01")
     retitle(ward, first, "Z", "2027-07-02")
     (z, a) = ("Z Being drafted To start on 2 July 2027", "A Being drafted To start on 1 June 2027")
-    expect listed(screen) == [z, a]
+    expect listed(screen) == [z, a] and tabs.marked() == second_is_marked
 
     ward.drafter.send(Server.drafting.delete(ward.seen(first)))
-    expect listed(screen) == [a]
+    expect listed(screen) == [a] and tabs.marked() == second_is_marked
     ward.drafter.send(Server.drafting.delete(ward.seen(second)))
-    expect listed(screen) == []
+    expect listed(screen) == [] and tabs.marked() == []
+  })
+}
+
+test "an ordinary draft marks nothing, and a line is marked only if it names the original" {
+  play(() => {
+    ward = opened_ward()
+    (screen, tabs) = (ward.officer.open_tab("/amendments/2"), Tabs(ward.officer))
+    seen = ward.submit("Taller still", "2027-10-01", [replacing("2", "12 m", "15 m")])
+    expect listed(screen) == [] and tabs.marked() == []
+
+    _ = start_correction(ward, ward.accept(seen))
+    row: Text = "3 Taller still Being corrected 2 1 October 2027 Upcoming"
+    expect listed(screen) == [] and tabs.marked() == [row]
+    expect tabs.rulebook.texts(css(".next-change")) == ["Next changed on 1 July 2027, by No. 2"]
+    tabs.rulebook.type("Wording on", "2027-07-01")
+    expect tabs.marked() == [row, "Next changed on 1 October 2027, by No. 3 Being corrected"]
+    tabs.rulebook.type("Wording on", "2027-10-01")
+    expect tabs.marked() == [row]
   })
 }
 
@@ -121,28 +163,33 @@ test "publishing one correction ends the other, and neither amendment is marked"
     ward = opened_ward()
     (one, other) =
       (ward.correct(2, "2027-07-01", [taller]), ward.correct(2, "2027-07-01", [taller]))
-    screen = ward.officer.open_tab("/amendments/2")
-    expect listed(screen).size == 2
+    (screen, tabs) = (ward.officer.open_tab("/amendments/2"), Tabs(ward.officer))
+    expect listed(screen).size == 2 and tabs.marked() == second_is_marked
 
     expect ward.accept(one) == 3 and ward.page(other.value.id).stage == :submitted
     expect listed(screen) == [] and screen.texts(css(".badge")) == ["Withdrawn"]
+    expect tabs.marked() == []
     screen.click("No. 3, Taller houses")
     expect screen.address() == "/amendments/3" and listed(screen) == []
   })
 }
 
-test "an open screen loses its mark when the amendment starts, at midnight in Tokyo" {
+test "open screens lose their marks when the amendment starts, at midnight in Tokyo" {
   play(() => {
     ward = opened_ward()
     higher = replacing("1", "1,000", "1,200")
     ward.publish("Higher fee", "2027-03-02", [higher])
     _ = ward.correct(3, "2027-07-01", [higher])
     wait(5h + 58m)
-    screen = ward.officer.open_tab("/amendments/3")
+    (screen, tabs) = (ward.officer.open_tab("/amendments/3"), Tabs(ward.officer))
+    expect tabs.marked() == [
+      "3 Higher fee Being corrected 1 2 March 2027 Upcoming",
+      "Next changed on 2 March 2027, by No. 3 Being corrected",
+    ]
     expect listed(screen) == ["Higher fee Submitted To start on 1 July 2027"]
 
     expect becomes_true(3m, () => screen.is_visible("In force"))
-    expect listed(screen) == []
+    expect listed(screen) == [] and tabs.marked() == []
   })
 }
 
@@ -150,12 +197,12 @@ test "an amendment that's in force can be marked until the rulebook is opened" {
   play(() => {
     ward = unopened_ward()
     _ = start_correction(ward, 1)
-    screen = ward.drafter.open_tab("/amendments/1")
+    (screen, tabs) = (ward.drafter.open_tab("/amendments/1"), Tabs(ward.drafter))
     expect listed(screen) == ["Building Rules Being drafted To start on 1 April 2020"]
-    expect screen.is_visible("In force")
+    expect tabs.marked() == ["1 Building Rules Being corrected 1, 2 1 April 2020 In force"]
 
     ward.officer.send(Server.deciding.open_rulebook())
-    expect listed(screen) == []
+    expect listed(screen) == [] and tabs.marked() == []
   })
 }
 
@@ -163,9 +210,23 @@ test "nobody outside the desk is shown a mark, since a correction is a draft" {
   play(() => {
     ward = opened_ward()
     outsider = if each(true, false) { copy ward.architect } else { signed_in("admin") }
-    screen = outsider.open_tab("/amendments/2")
+    (screen, tabs) = (outsider.open_tab("/amendments/2"), Tabs(outsider))
     before = screen.screen()
     _ = ward.correct(2, "2027-07-01", [taller])
-    expect listed(screen) == [] and screen.screen() == before
+    expect listed(screen) == [] and screen.screen() == before and tabs.marked() == []
+  })
+}
+
+test "the marks fit on a phone, beside the longest title" {
+  play(() => {
+    ward = opened_ward()
+    retitle(ward, start_correction(ward, 2), "W".repeat(200), "2027-09-21")
+    tab = ward.officer.open_tab("/amendments/2")
+    tab.resize(320, 700)
+    expect not tab.overflows_horizontally(css("main"))
+    for address in ["/amendments", "/"] {
+      tab.visit(address)
+      expect tab.is_visible("Being corrected") and not tab.overflows_horizontally(css("main"))
+    }
   })
 }

@@ -17,8 +17,13 @@ pub data Entry {
   next_change: Citation?,
 }
 
-// `amendments` has all that are published, in the order that they apply.
-pub data Edition { day: Date, today: Date, entries: List<Entry>, amendments: List<Citation> }
+pub data Edition {
+  day: Date,
+  today: Date,
+  entries: List<Entry>,
+  amendments: List<Citation>,  // All that are published, in the order that they apply.
+  being_corrected: List<Int>,  // The original of each correction that's under way.
+}
 
 export query is_open(_: User, db: State) -> Bool { db.is_open }
 
@@ -43,7 +48,14 @@ export query edition(user: User, db: State, now: Now, date: Date?) -> Edition {
   day = date else today
   amendments = access.amendments(db, user.role)
   citations = amendments.map(amendment => amendment.citation).sorted_by(it => it.starts_on)
-  Edition { day, today, entries: entries_on(amendments, day), amendments: citations }
+  being_corrected = access.corrections_under_way(db, user.role, now).map(it => it.original)
+  Edition {
+    day,
+    today,
+    entries: entries_on(amendments, day),
+    amendments: citations,
+    being_corrected,
+  }
 }
 
 // What an architect has read for a day is what they'll read for it later. `State.rules` proves

@@ -1,6 +1,6 @@
 // The register of published amendments.
 import extra/data_table { DataTable, FilterOption }
-import ./badges { StatusBadge, status_label }
+import ./badges { BeingCorrectedBadge, StatusBadge, status_label }
 import ../../share/dates { written }
 import ../../src/amendments { Status }
 import ./layout { Shell }
@@ -30,7 +30,10 @@ view AmendmentsScreen() at "/amendments" in Shell {
     <DataTable table={@table} label="Amendments" empty="There are no amendments to read yet.">
       view cell(row, field) {
         match field {
-          "title" => <a class="row-link" href="/amendments/{row.number}">{row.title}</a>
+          "title" => <span>
+            <a class="row-link" href="/amendments/{row.number}">{row.title}</a>
+            if row.is_being_corrected { " "<BeingCorrectedBadge/> }
+          </span>
           "starts_on" => "{written(row.starts_on)}"
           "status" => <StatusBadge status={row.status}/>
           else => "{@table.cell_text(row, field)}"

@@ -15,6 +15,10 @@ pub view StatusBadge(status: Status) {
   </span>
 }
 
+pub view BeingCorrectedBadge() {
+  <span class="badge warning being-corrected">"Being corrected"</span>
+}
+
 pub table stage_label(stage: Stage) -> Str {
   :drafting  => "Being drafted"
   :submitted => "Submitted"

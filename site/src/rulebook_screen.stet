@@ -39,7 +39,9 @@ view RulebookScreen(edit date: Date? = none, edit search: Text = "") at "/" in S
       <Contents entries={@found}/>
       <article class="paper">
         <Masthead edition={@edition}/>
-        for entry in @found { <SectionEntry entry={entry} search={@sought}/> }
+        for entry in @found {
+          <SectionEntry entry={entry} search={@sought} being_corrected={@edition.being_corrected}/>
+        }
         if @edition.entries.is_empty() {
           <p class="empty">"The rules begin on {written(@edition.amendments[0].starts_on)}."</p>
         } else if @found.is_empty() {

@@ -9,6 +9,7 @@ h2 { margin: 0; font: 700 1.25rem/1.3 var(--font-law); letter-spacing: 0; overfl
 .sources li { margin: 0; color: var(--muted-foreground) }
 .sources li:not(:last-child)::after { content: "→"; margin-inline-start: 0.5rem }
 .sources, .next-change { font-size: 0.8rem }
+.next-change.marked { flex-wrap: wrap }
 
 header { display: flex; align-items: center; justify-content: space-between; gap: 0.5rem }
 header a { flex: none; color: var(--muted-foreground) }

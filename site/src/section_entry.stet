@@ -3,9 +3,10 @@ import icons { Icon }
 import text_search
 import ../../share/dates { written }
 import ../../src/reading { Entry }
+import ./badges { BeingCorrectedBadge }
 import ./citations { ShortLink }
 
-pub view SectionEntry(entry: Entry, search: Str) {
+pub view SectionEntry(entry: Entry, search: Str, being_corrected: List<Int>) {
   <section id="section-{entry.number}" class.repealed={entry.section.is_repealed}>
     <header>
       <h2>
@@ -37,8 +38,10 @@ pub view SectionEntry(entry: Entry, search: Str) {
       }
     </ul>
     if entry.next_change is some(next) {
-      <p class="status warning next-change">
+      is_marked = next.reference is :published(number) and being_corrected.has(number)
+      <p class="status warning next-change" class.marked={is_marked}>
         "Next changed on {written(next.starts_on)}, by "<ShortLink citation={next}/>
+        if is_marked { " "<BeingCorrectedBadge/> }
       </p>
     }
   </section>
