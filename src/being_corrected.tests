@@ -174,6 +174,50 @@ test "publishing one correction ends the other, and neither amendment is marked"
   })
 }
 
+test "the dialog for withdrawing warns of a correction, and the officer withdraws anyway" {
+  play(() => {
+    ward = opened_ward()
+    id = start_correction(ward, 2)
+    retitle(ward, id, "Taller houses, 13 m", "2027-07-01")
+    ward.drafter.send(Server.drafting.submit(ward.seen(id)))
+    (screen, tabs) = (ward.officer.open_tab("/amendments/2"), Tabs(ward.officer))
+    screen.click("Withdraw")
+    expect screen.texts(css(".stranded p, .stranded li")) == [
+      "Being corrected. If it's withdrawn, this correction could then never be published:",
+      "Taller houses, 13 m",
+    ]
+
+    screen.type("Reason", "Not wanted.")
+    screen.click("Withdraw it")
+    expect screen.texts(css(".badge")) == ["Withdrawn"]
+    expect listed(screen) == [] and tabs.marked() == []
+    screen.visit("/drafts")
+    expect screen.texts(css("tbody tr"))
+      == ["Taller houses, 13 m Corrects No. 2 2 1 July 2027 Submitted Nothing left to correct"]
+  })
+}
+
+test "an open dialog warns of corrections as they're started, and keeps what was typed" {
+  play(() => {
+    ward = opened_ward()
+    screen = ward.officer.open_tab("/amendments/2")
+    screen.click("Withdraw")
+    screen.type("Reason", "Not wanted.")
+    expect screen.count(css(".stranded")) == 0
+
+    for title in ["Z", "A"] {
+      retitle(ward, start_correction(ward, 2), title, "2027-07-01")
+    }
+
+    wait(5s)
+    expect screen.texts(css(".stranded li")) == ["Z", "A"]
+    expect screen.has_text(css("dialog"), "these corrections could then never be published")
+    expect screen.value("Reason") == "Not wanted." and screen.is_focused("Reason")
+    screen.click("Withdraw it")
+    expect ward.statuses() == [:in_force, :withdrawn]
+  })
+}
+
 test "open screens lose their marks when the amendment starts, at midnight in Tokyo" {
   play(() => {
     ward = opened_ward()
@@ -224,6 +268,9 @@ test "the marks fit on a phone, beside the longest title" {
     tab = ward.officer.open_tab("/amendments/2")
     tab.resize(320, 700)
     expect not tab.overflows_horizontally(css("main"))
+    tab.click("Withdraw")
+    expect not tab.overflows_horizontally(css("dialog"))
+    tab.click("Cancel")
     for address in ["/amendments", "/"] {
       tab.visit(address)
       expect tab.is_visible("Being corrected") and not tab.overflows_horizontally(css("main"))

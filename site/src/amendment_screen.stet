@@ -42,7 +42,7 @@ view AmendmentScreen(number: Int) at "/amendments/{number}" in Shell {
           <button on.click={await start_correction()}>"Start a correction"</button>
         }
         if @page.may_decide {
-          <WithdrawButton schedule={@schedule}/>
+          <WithdrawButton schedule={@schedule} corrections={@page.under_way}/>
           <PostponeButton schedule={@schedule}/>
         }
         if not @is_withdrawn {

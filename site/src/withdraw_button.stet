@@ -1,23 +1,24 @@
 // Withdrawing a published amendment, with a preview of what that would break.
 import calls { Seen }
 import widgets/toasts
+import ../../src/access { Correction }
 import ../../src/postponing { Schedule }
 import ../../src/withdrawing
 import ./conflict_card { Consequences }
 import ./form_dialog { FormDialog, form_id }
 import ./layout { FormButtons, ReasonField }
 
-pub view WithdrawButton(schedule: Schedule) {
+pub view WithdrawButton(schedule: Schedule, corrections: List<Correction>) {
   live decision = calls.deciding_on(schedule)
   var is_open = false
 
   <button on.click={@is_open = true}>"Withdraw"</button>
   if @is_open {
-    <WithdrawDialog seen={@decision.seen} on.close={@is_open = false}/>
+    <WithdrawDialog seen={@decision.seen} corrections={corrections} on.close={@is_open = false}/>
   }
 }
 
-view WithdrawDialog(seen: Seen<Schedule>, on.close) {
+view WithdrawDialog(seen: Seen<Schedule>, corrections: List<Correction>, on.close) {
   live preview = Server.withdrawing.preview(seen.value.number)
 
   <FormDialog class="medium" aria-label="Withdraw this amendment" on.close={on.close()}>
@@ -34,6 +35,7 @@ view WithdrawDialog(seen: Seen<Schedule>, on.close) {
         "It will stay on the record, but never come into force. This can't be undone."
       </p>
       if @preview is some(preview) { <Consequences preview={preview} act="Withdrawing it"/> }
+      if not corrections.is_empty() { <CorrectionsWarning corrections={corrections}/> }
       <ReasonField hint="Architects will read this."/>
       <FormButtons
         accept="Withdraw it"
@@ -42,4 +44,20 @@ view WithdrawDialog(seen: Seen<Schedule>, on.close) {
       />
     </form>
   </FormDialog>
+}
+
+// The titles aren't links, since following one would leave the dialog.
+view CorrectionsWarning(corrections: List<Correction>) {
+  live these = if corrections.size == 1 { "this correction" } else { "these corrections" }
+
+  <div class="alert warning stranded" role="status">
+    <div>
+      <p><b>"Being corrected. "</b>"If it's withdrawn, {@these} could then never be published:"</p>
+      <ul>
+        for correction in corrections key correction.citation.reference {
+          <li>{correction.citation.title}</li>
+        }
+      </ul>
+    </div>
+  </div>
 }
