@@ -40,6 +40,8 @@ type Action =
   | publish_several(day: Day, first: Order, second: Order, third: Order?)
   | correct(drawn: Drawn)
   | publish_together(first: Drawn, second: Drawn, third: Drawn?)
+  | leave_on_desk(drawn: Drawn)
+  | delete_draft(which: u8)
   | withdraw(which: u8)
   | postpone(which: u8, to: Day)
   | open
@@ -52,7 +54,14 @@ type Actions = List<Action> where it.size <= 30
 // Its number is its place among those that were accepted, from 1.
 data Proposal { day: Int, orders: List<Order>, corrects: Int? = none, is_withdrawn: Bool = false }
 
-data Model { accepted: List<Proposal> = [], today: Int = 0, is_open: Bool = false }
+data Model {
+  accepted: List<Proposal> = [],
+  // The drafts and their ids, in the order that they were started.
+  desk: List<(Text, Proposal)> = [],
+  drafts_started: Int = 0,
+  today: Int = 0,
+  is_open: Bool = false,
+}
 
 // A section, with each amendment that shaped it and the word that it left.
 data Page { word: Text = "unused", shaped_by: List<(Int, Text)> = [] }
@@ -164,16 +173,18 @@ fn version_of(db: State, id: Str) -> Seen<Version> {
 }
 
 // A correction is saved directly, as if it had been started while its original was pending.
-fn submit(edit db: State, today: Int, proposal: Proposal) -> Seen<Version> {
+fn submit(edit db: State, edit model: Model, proposal: Proposal) -> Seen<Version> {
   // A fake Tx has no count of the ids that it has given, so its own could repeat.
-  id: Text = "draft {db.drafts.size() + db.published.size()}"
+  id: Text = "draft {model.drafts_started.zero_pad(3)}"
+  model.drafts_started += 1
+  model.desk.push((id, proposal))
   draft = Draft {
     id,
     details: details("Drawn", "{real_date(proposal.day)}"),
     corrects: proposal.corrects.map(at => at + 1),
   }
 
-  expect saves(edit db, :drafter, today, (edit state, edit tx) => {
+  expect saves(edit db, :drafter, model.today, (edit state, edit tx) => {
     state.save_draft(tx, draft, :started)
     drafting.add_instructions(
       edit state,
@@ -190,7 +201,7 @@ fn submit(edit db: State, today: Int, proposal: Proposal) -> Seen<Version> {
 
 fn publish(edit db: State, edit model: Model, added: [Proposal]) {
   var chosen = List<Version>()
-  for proposal in added { chosen.push(submit(edit db, model.today, proposal).value) }
+  for proposal in added { chosen.push(submit(edit db, edit model, proposal).value) }
 
   fits = lived_through(model.after(added), last_day) is not none
   drafts = chosen.map(it => access.draft(db, Role.drafter.rank(), it.id, :read_drafts).amendment())
@@ -208,6 +219,22 @@ fn publish(edit db: State, edit model: Model, added: [Proposal]) {
   })
 
   expect is_saved == model.publish(added)
+  if is_saved {
+    model.desk.retain(((id, _)) => not chosen.any(it => it.id == id))
+  }
+}
+
+fn delete_draft(edit db: State, edit model: Model, at: Int) {
+  (id, _) = model.desk.remove(at)
+  expect saves(edit db, :drafter, model.today, (edit state, edit tx) => {
+    submitted = version_of(state, id)
+    drafting.take_back(edit state, edit tx, submitted)
+  })
+
+  expect saves(edit db, :drafter, model.today, (edit state, edit tx) => {
+    taken_back = version_of(state, id)
+    drafting.delete(edit state, edit tx, taken_back)
+  })
 }
 
 fn withdraw(edit db: State, edit model: Model, at: Int) {
@@ -294,6 +321,7 @@ fn expect_same_register(db: State, model: Model) {
   expect amendments.list(architect, db, now).size == model.accepted.size
   for at, proposal in model.accepted {
     page = amendments.one(architect, db, now, at + 1)
+    expect page.under_way.is_empty() and not page.summary.is_being_corrected
     expect (page.summary.status == :withdrawn) == proposal.is_withdrawn
     expect page.effects.map(it => it.step.instruction)
       == proposal.orders.map(it => it.instruction())
@@ -301,6 +329,17 @@ fn expect_same_register(db: State, model: Model) {
     expect page.corrected_by.map(it => number_of(it) - 1)
       == model.accepted.find_where(it => it.corrects == at)
   }
+}
+
+// A fake user is always an architect, so this asks what the desk's queries do.
+fn expect_same_corrections(db: State, model: Model) {
+  found = access.corrections_under_way(db, Role.legal_officer.rank(), real_time(model.today))
+  expect found.map(it => (it.original, it.citation.reference, it.citation.starts_on))
+    == model.desk.filter_map(((id, draft)) => {
+      at = try draft.corrects
+      if not model.is_pending(at) { return none }
+      some((at + 1, timeline.Reference.draft(id), real_date(draft.day)))
+    })
 }
 
 fn expect_agreement(actions: [Action]) {
@@ -325,6 +364,13 @@ fn expect_agreement(actions: [Action]) {
         if third is some(drawn) { added.push(model.proposal(drawn)) }
         publish(edit db, edit model, added)
       }
+      :leave_on_desk(drawn) => {
+        proposal = model.proposal(drawn)
+        _ = submit(edit db, edit model, proposal)
+      }
+      :delete_draft(which) => if not model.desk.is_empty() {
+        delete_draft(edit db, edit model, which % model.desk.size)
+      }
       :withdraw(which) => withdraw(edit db, edit model, which % model.accepted.size)
       :postpone(which, to) => postpone(edit db, edit model, which % model.accepted.size, to)
       :open => {
@@ -334,6 +380,8 @@ fn expect_agreement(actions: [Action]) {
       }
       :next_day => model.today = min(model.today + 1, last_day)
     }
+
+    expect_same_corrections(db, model)
 
     // This is what architects would read if the rulebook were opened now.
     opened = State { ..copy db, is_open: true }
@@ -375,5 +423,23 @@ test "a chain of amendments agrees with the model, whichever are corrected toget
       none,
     ),
     :withdraw(each(1, 2, 3, 4)),
+  ])
+}
+
+test "the corrections under way agree with the model, whatever becomes of their originals" {
+  expect_agreement([
+    :publish(2, Order { section: 1, move: :swap(:x, :y) }),
+    :leave_on_desk(Drawn { day: 4, order: none, corrects: each(0, 1) }),
+    :leave_on_desk(Drawn { day: 3, order: none, corrects: 1 }),
+    :next_day,
+    :open,
+    each(
+      Action.postpone(1, 3),
+      :withdraw(1),
+      :delete_draft(0),
+      :correct(Drawn { day: 3, order: none, corrects: 1 }),
+    ),
+    :next_day,
+    :next_day,
   ])
 }
