@@ -180,13 +180,18 @@ def correct_and_withdraw(drafter, officer):
     assert len(officer.call("reading/edition", date="2080-04-01")["entries"]) == SECTIONS
 
 
-settings = {"ADMIN_EMAIL": "admin@example.com", "ADMIN_PASSWORD": PASSWORD, "SMTP": "log"}
-with open("server.log", "w") as log:
-    server = subprocess.Popen([os.environ["PROGRAM"]], env=os.environ | settings, stdout=log, stderr=log)
-try:
-    exercise()
-finally:
-    server.terminate()
-    server.wait()
-for route, seconds in slowest.items():
-    print(f"{route}: at most {seconds * 1000:.0f} ms")
+def run_against_server(scenario):
+    settings = {"ADMIN_EMAIL": "admin@example.com", "ADMIN_PASSWORD": PASSWORD, "SMTP": "log"}
+    with open("server.log", "w") as log:
+        server = subprocess.Popen([os.environ["PROGRAM"]], env=os.environ | settings, stdout=log, stderr=log)
+    try:
+        scenario()
+    finally:
+        server.terminate()
+        server.wait()
+    for route, seconds in slowest.items():
+        print(f"{route}: at most {seconds * 1000:.0f} ms")
+
+
+if __name__ == "__main__":
+    run_against_server(exercise)
