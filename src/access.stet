@@ -71,11 +71,27 @@ pub data Correction { original: Int, citation: Citation, stage: Stage }
 // there are none for those who can't see drafts. No row is copied, since each may be as large as
 // the whole book.
 pub fn corrections_under_way(db: State, rank: Int, now: Moment) -> List<Correction> {
+  claim succeeds and every number: Int {
+    result.any(it => it.original == number) == db.is_marked_for(rank, number, now)
+  }
+
   if not may(rank, :read_drafts) { return [] }
-  db.drafts.all().keys().filter_map(id => {
-    db.drafts.read(id, stored => under_way(db, now, unseal(rank, stored)))
+  ids = db.drafts.all().keys()
+  var found = List<Correction>()
+  for at, id in ids {
+    invariant every number: Int {
+      found.any(it => it.original == number)
+        == (db.published.row(number) is some(original)
+          and db.is_pending(original, now)
+          and any done in ids[..at] { db.draft_under(done)?.corrects == number })
+    }
+
+    correction = db.drafts.read(id, stored => under_way(db, now, unseal(rank, stored)))
       else panic("the table listed it")
-  })
+    if correction is some(listed) { found.push(listed) }
+  }
+
+  found
 }
 
 fn under_way(db: State, now: Moment, draft: Draft) -> Correction? {

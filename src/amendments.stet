@@ -41,6 +41,12 @@ fn summary(amendment: Published, today: Date, under_way: [Correction]) -> Summar
 }
 
 export query list(user: User, db: State, now: Now) -> List<Summary> {
+  claim if succeeds {
+    every row in result {
+      row.is_being_corrected == db.is_marked_for(user.role, row.number, now)
+    }
+  }
+
   under_way = access.corrections_under_way(db, user.role, now)
   access.numbers(db, user.role)
     .map(number => summary(access.amendment(db, user.role, number), day_in_tokyo(now), under_way))
@@ -59,6 +65,10 @@ pub data AmendmentPage {
 }
 
 export query one(user: User, db: State, now: Now, number: Int) -> AmendmentPage {
+  claim if succeeds {
+    result.under_way.is_empty() != db.is_marked_for(user.role, number, now)
+  }
+
   published = access.amendment(db, user.role, number)
   under_way = access.corrections_under_way(db, user.role, now).filter(it => it.original == number)
   AmendmentPage {

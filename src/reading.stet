@@ -43,6 +43,9 @@ pub spec fn are_entries_on(entries: [Entry], amendments: [Amendment], day: Date)
 export query edition(user: User, db: State, now: Now, date: Date?) -> Edition {
   claim succeeds and result.day == (date else day_in_tokyo(now))
   claim succeeds and are_entries_on(result.entries, db.listed_for(user.role), result.day)
+  claim succeeds and every number: Int {
+    result.being_corrected.has(number) == db.is_marked_for(user.role, number, now)
+  }
 
   today = day_in_tokyo(now)
   day = date else today

@@ -124,6 +124,14 @@ fn opened(stored: Private<Draft>?) -> Draft? {
 
 pub spec fn State.draft_under(self, id: Str) -> Draft? { opened(@drafts.row(id)) }
 
+// Whether someone of this rank should see this amendment marked as being corrected.
+pub spec fn State.is_marked_for(self, rank: Int, number: Int, now: Moment) -> Bool {
+  (rank == Role.drafter.rank() or rank == Role.legal_officer.rank())
+    and @published.row(number) is some(original)
+    and @is_pending(original, now)
+    and any id: Text { @draft_under(id)?.corrects == number }
+}
+
 pub fn stamp(tx: saved_state.Tx) -> Stamp {
   claim result.user_id == tx.user_id and result.at == tx.now
 
