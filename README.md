@@ -7,7 +7,7 @@ A ward's building rulebook, which applies dated amendments in order and shows th
 - **Legal officers** publish, return, postpone and withdraw amendments. To publish several drafts as one act, they tick them in the list of drafts. Nothing is accepted that would break an amendment that stands.
 - **Administrators** give out the roles, and can demote or disable each other.
 
-An amendment *stands* if it's published and isn't withdrawn. It's *pending* if it stands, and either hasn't started or is in a rulebook that isn't open yet. NOTES.md has the rules.
+An amendment *stands* if it's published and isn't withdrawn. It's *pending* if it stands, and either hasn't started or is in a rulebook that isn't open yet. A correction is *under way* while it's on the desk and its original is pending. Drafters and legal officers then see that original marked "Being corrected", on its screen, in the list and in the rulebook, and the dialog for withdrawing it warns of this. NOTES.md has the rules.
 
 ## Starting it
 It needs Node 22.15 or later. This serves it at http://127.0.0.1:8081, and prints the mail that it would send.
@@ -57,7 +57,8 @@ No rule can always tell a heading from a sentence. After a blank line, "Section 
 - Every change to a draft makes a new revision, and none changes what it corrects. That the page names the revision which it showed is only tested, and so are accepting a drafter's edits and starting a correction.
 
 **Reading**
-- The query for a day's rulebook returns each section that exists by then, once. Its wording is what the amendments that stand make of it, by date and then in the order of publication, and it lists just the amendments that have shaped it, in that order. The order of the sections, the next change to each, the versions, a section's history, comparisons, the list of amendments, an amendment's screen and a draft's previews are only tested.
+- The query for a day's rulebook returns each section that exists by then, once. Its wording is what the amendments that stand make of it, by date and then in the order of publication, and it lists just the amendments that have shaped it, in that order. The order of the sections, the next change to each, the versions, a section's history, comparisons, a draft's previews, and all but the marks in the list of amendments and on an amendment's screen are only tested.
+- The queries for the rulebook, the list of amendments and an amendment's screen say that an amendment is being corrected just when the reader is a drafter or a legal officer, it's pending, and a draft on the desk corrects it. Which corrections are listed, their order and details, and where the page draws the marks are only tested.
 - In any one state of the rulebook, a section that's repealed on one day reads the same on every later day.
 - The one function by which a query can read a draft refuses every role but drafter and legal officer.
 - Once the rulebook is open, no mutation changes the sections, wording or shaping amendments that this query returns for that day in Tokyo or an earlier one. That doesn't cover setting the server's clock back, or a release that changes what an instruction means.
@@ -65,7 +66,7 @@ No rule can always tell a heading from a sentence. After a blank line, "Section 
 
 The rules about saved data are also **checked at run time**, before a change is saved. That only an admin sets someone else's name is checked in that way, and isn't proved. Rows that another release saved are checked as the server starts: their numbers, that every instruction applies, and that no section number is used twice.
 
-The rest is **only tested**, by `stet test --scripts`. That includes accounts, and everything on the page. src/model.tests runs drawn publishing, postponing, withdrawing and correcting through the real mutations and queries, and compares each day's rulebook with a plain model's. src/blame.tests checks on drawn histories that a decision is blamed for what it breaks. src/escape.tests presses Escape on each field of the desk's dialogs. Other tests cover people acting at once, stale screens, lost replies, crashes and midnight. test/real_size.py runs the built server on 500 sections of nearly the greatest length, over 100 amendments and 20 drafts, then on the costliest draft of each kind, and then corrects the whole book, alone and with nine other drafts.
+The rest is **only tested**, by `stet test --scripts`. That includes accounts, and everything on the page. src/model.tests runs drawn publishing, postponing, withdrawing and correcting through the real mutations and queries, and compares each day's rulebook, and the corrections that are under way, with a plain model's. src/blame.tests checks on drawn histories that a decision is blamed for what it breaks. src/escape.tests presses Escape on each field of the desk's dialogs. Other tests cover people acting at once, stale screens, lost replies, crashes and midnight. test/real_size.py runs the built server on 500 sections of nearly the greatest length, over 100 amendments and 20 drafts, then on the costliest draft of each kind, and then corrects the whole book, alone and with nine other drafts. test/large_corrections.py reads such a book while twenty corrections of all of it are under way.
 
 Pasting is only tested too. Generated rulebooks have to come back as they were laid out, with the right lines pointed out, and generated scraps of text have to keep every word in order.
 
@@ -75,10 +76,10 @@ Pasting is only tested too. Generated rulebooks have to come back as they were l
 - share/matching_rule.stet, src/meaning.stet, day_order.stet, privacy.stet and src/proofs/ are only for proofs, and never run. The top folder proofs/ has the searches that `stet prove` has saved.
 - site/src/ is the page, which starts in app.stet. A dialog that the desk types in is a FormDialog, which asks before Escape discards anything.
 
-The page uses Stet's look, data table, sortable list, diff view, combobox, dialogs, menus, toasts, tooltips and icons. It leaves out tree_view because the sections are a flat list, panes because the rulebook scrolls and prints as one page, tabs because each screen has its own address, and shortcuts because no action is frequent enough to need one. The question after Escape is an AlertDialog and not dialog.confirm, because a browser would pass a later Escape to the form's dialog too, and so ask again. A section that's wholly new or repealed is drawn without diff_view, which would label each of its paragraphs. The paste dialog has plain lists and no data table, since they're read in the order that was pasted, with nothing to sort or select.
+The page uses Stet's look, data table, sortable list, diff view, combobox, dialogs, menus, toasts, tooltips and icons. It leaves out tree_view because the sections are a flat list, panes because the rulebook scrolls and prints as one page, tabs because each screen has its own address, and shortcuts because no action is frequent enough to need one. The question after Escape is an AlertDialog and not dialog.confirm, because a browser would pass a later Escape to the form's dialog too, and so ask again. A section that's wholly new or repealed is drawn without diff_view, which would label each of its paragraphs. The paste dialog has plain lists and no data table, since they're read in the order that was pasted, with nothing to sort or select. An amendment's corrections are a plain list too, since they're read in the order that they were started.
 
 ## How much it holds
-With 500 sections of the greatest length, which is 15 MB, the list of drafts takes about two seconds if six drafts each name every section. That time grows with the square of their number. The list is refused once all the drafts together hold more than about 80 MB, and a draft's own screen at about 110 MB. Drafts of up to about 45 MB in all can be published together, and more than that is refused whole. A withdrawn amendment stays in the server's memory, but isn't replayed.
+With 500 sections of the greatest length, which is 15 MB, the list of drafts takes about two seconds if six drafts each name every section. That time grows with the square of their number. The list is refused once all the drafts together hold more than about 80 MB, and a draft's own screen at about 110 MB. Drafts of up to about 45 MB in all can be published together, and more than that is refused whole. A withdrawn amendment stays in the server's memory, but isn't replayed. Finding the corrections that are under way copies no instructions, so the rulebook is about as quick to read however large the drafts are.
 
 ## Putting it online
 Stet's pages are experimental, and `stet doc KNOWN.pages` lists their known bugs.
