@@ -71,6 +71,7 @@ pub data Correction { original: Int, citation: Citation, stage: Stage }
 // there are none for those who can't see drafts. No row is copied, since each may be as large as
 // the whole book.
 pub fn corrections_under_way(db: State, rank: Int, now: Moment) -> List<Correction> {
+  claim succeeds and if not may(rank, :read_drafts) { identical(result, []) }
   claim succeeds and every number: Int {
     result.any(it => it.original == number) == db.is_marked_for(rank, number, now)
   }
