@@ -32,21 +32,26 @@ Nothing else joins characters, and no rule can tell every change of sense. So "5
 No rule can always tell a heading from a sentence. After a blank line, "Section 9 (Sheds) applies too." begins a section, and "Section 5 e-Filing" is kept as text. So before anything is inserted, the dialog lists each section by number and heading. It also points out every line that starts with "Section" and a digit but was kept as text, and names the section that holds it. The drafter can still insert. A label that's spelled another way, such as "SECTION 5" or "第5条", is text, and isn't pointed out.
 
 ## What's proved, and what's tested
-`stet prove` proves what's listed here. It takes on trust Stet's store and sorting, the role that sign-in gives a caller, and the server's clock. The proofs are about calls that return, so it's only tested that none panics or runs out of time. src/meaning.stet, share/matching_rule.stet and the top of share/rulebook.stet define what the claims mean by the wording on a day.
+`stet prove` proves what's listed here. It takes on trust Stet's store and sorting, the role that sign-in gives a caller, and the server's clock. No proof says that a call won't panic, or run out of time or memory. So on a very large book, a decision or a query can fail where this list says that it succeeds, as "How much it holds" describes. src/meaning.stet, share/matching_rule.stet and the top of share/rulebook.stet define what the claims mean by the wording on a day.
 
 **One instruction**
-- A replacement applies just when its section is standing, its words occur exactly as often as it says, no two occurrences overlap, and the result is neither blank nor too long. It then changes just those words. They occur by the rule above.
-- A replacement takes all of a number or a Latin word, or none of it.
+- A replacement applies just when its section is standing, its words occur exactly as often as it says, no two occurrences overlap, and the result is neither blank nor too long. It then changes just those words. "Where words occur" says what counts as an occurrence.
+- A replacement takes all of a number or a Latin word, or none of it. That's only as they're defined there, so it can still change part of 1億5000万, 1/10 or 12-2.
 - An insertion applies just when the book has no section with its number, standing or repealed, and a repeal just when its section is standing.
 - An instruction never changes a repealed section or any but its own, and one that doesn't apply changes nothing. Which reason is given for that is only tested.
 
 **Publishing, postponing and withdrawing**
-- After every mutation, including any that's added later, every instruction of every amendment that stands still applies. That means its words still match, and not that it still has the effect that was intended. It follows that no two of those insert the same section number. That a number has just one spelling, so that 07 can't stand for 7, is only tested.
-- Publishing is accepted just when a legal officer names a submitted draft's current revision, the draft starts after today or the rulebook isn't open yet, its original is pending if it's a correction, and every instruction would apply with that original withdrawn.
+- After every mutation, including any that's added later, every instruction of every amendment that stands still applies. That means its words still match, and not that it still has the effect that was intended.
+- No two amendments that stand insert the same section number. That a number has just one spelling, so that 07 can't stand for 7, is only tested.
+- Publishing is accepted just when all of these hold:
+  - A legal officer names a submitted draft's current revision.
+  - The draft starts after today, or the rulebook isn't open yet.
+  - If it's a correction, its original is pending.
+  - Its own instructions would all apply, and so would those of every amendment that would still stand.
 - Publishing together is accepted just when the same is true of two to ten different drafts, no two of which correct one amendment. There only the end result has to apply.
 - Postponing a published amendment is accepted just when a legal officer names its current date and a later one, it's pending, and every instruction would apply.
 - Withdrawing is accepted just when a legal officer names a pending amendment's current date and gives a reason, and every instruction of the others would apply.
-- The words of a refusal, which amendment is blamed, what an officer is shown beforehand, and the verdicts, clashes and other drafts that a draft's screen shows are only tested.
+- Those decisions are proved, but the advice about them is only tested: a refusal's words, which amendment is blamed, an officer's previews, and a draft's verdict, clashes and notes on other drafts.
 - What's published is a submitted draft, word for word, and that draft is used up. It gets the next number, and records who published it and when. Drafts that are published together are all saved in one change, with consecutive numbers in the order given.
 - A correction is saved only in the change that withdraws its original, and each then has the other's number. That a change is saved wholly or not at all, even in a crash, rests on Stet's store, and is tested.
 - A published amendment is never removed, and only ever changes by moving to a later date or being withdrawn. A move adds both dates, a reason, the officer and the time to its record. A withdrawal adds a reason or its correction's number, the officer and the time. Each leaves the rest of the record alone, and a withdrawn amendment never changes again.
@@ -54,15 +59,19 @@ No rule can always tell a heading from a sentence. After a blank line, "Section 
 
 **Drafts**
 - Only a drafter changes a draft's words, and not while it's submitted. Only a legal officer moves a submitted draft's date, to a later one and with a reason. A submitted draft is only removed by being published.
-- Every change to a draft makes a new revision, and none changes what it corrects. That the page names the revision which it showed is only tested, and so are accepting a drafter's edits and starting a correction.
+- Every change to a draft makes a new revision, and none changes what it corrects. It's only tested that the page names the revision which it showed, that a drafter's edits are saved, and that a correction starts as a copy of its original.
 
 **Reading**
-- The query for a day's rulebook returns each section that exists by then, once. Its wording is what the amendments that stand make of it, by date and then in the order of publication, and it lists just the amendments that have shaped it, in that order. The order of the sections, the next change to each, the versions, a section's history, comparisons, a draft's previews, and all but the marks in the list of amendments and on an amendment's screen are only tested.
-- The queries for the rulebook, the list of amendments and an amendment's screen say that an amendment is being corrected just when the reader is a drafter or a legal officer, it's pending, and a draft on the desk corrects it. Which corrections are listed, their order and details, and where the page draws the marks are only tested.
-- In any one state of the rulebook, a section that's repealed on one day reads the same on every later day.
-- The one function by which a query can read a draft refuses every role but drafter and legal officer.
-- Once the rulebook is open, no mutation changes the sections, wording or shaping amendments that this query returns for that day in Tokyo or an earlier one. That doesn't cover setting the server's clock back, or a release that changes what an instruction means.
-- For anyone but a drafter or a legal officer, no reply or refusal from the queries in src/privacy.stet depends on the drafts, which include corrections, or on what's published until the rulebook is open. Those are all of today's queries but the list of people, and a new one has to be added there by hand. The rest, including what a mutation's refusal gives away, is tested by comparing an outsider's replies with the secret and without. Nothing covers how long a reply takes.
+- A day's rulebook has each section that exists by then, once. Its wording is what the amendments that stand make of it, by date and then in the order of publication. It lists just the amendments that have shaped it, in that order.
+- Once the rulebook is open, no mutation changes those sections, wordings or lists for today in Tokyo or an earlier day. That doesn't cover setting the server's clock back, or a release that changes what an instruction means.
+- A section that's repealed on one day reads the same on every later day. A repeal that's still pending can be postponed, withdrawn or corrected.
+- The server reports an amendment as "Being corrected" just when the reader is a drafter or a legal officer, and a correction of it is under way. That covers the rulebook, the list of amendments and the amendment's screen. Which corrections are listed, and their order and details, are only tested.
+- All else that's read is only tested. That includes the order of the sections, the next change to each, the versions, a section's history, comparisons, a draft's previews, and the rest of the list of amendments and of an amendment's screen.
+
+**Privacy**
+- Only drafters and legal officers can read a draft.
+- For anyone else, no query's reply or refusal depends on the drafts, which include corrections. Until the rulebook is open, none depends on what's published either.
+- That covers the queries in src/privacy.stet, which are all of today's but the list of people. A new one has to be added there by hand. The list of people, and what a mutation's refusal gives away, are only tested, by comparing an outsider's replies with the secret and without. Nothing covers how long a reply takes.
 
 The rules about saved data are also **checked at run time**, before a change is saved. That only an admin sets someone else's name is checked in that way, and isn't proved. Rows that another release saved are checked as the server starts: their numbers, that every instruction applies, and that no section number is used twice.
 
@@ -80,6 +89,8 @@ The page uses Stet's look, data table, sortable list, diff view, combobox, dialo
 
 ## How much it holds
 With 500 sections of the greatest length, which is 15 MB, the list of drafts takes about two seconds if six drafts each name every section. That time grows with the square of their number. The list is refused once all the drafts together hold more than about 80 MB, and a draft's own screen at about 110 MB. Drafts of up to about 45 MB in all can be published together, and more than that is refused whole. A withdrawn amendment stays in the server's memory, but isn't replayed. Finding the corrections that are under way copies no instructions, so the rulebook is about as quick to read however large the drafts are.
+
+The amendments that stand count too. At about 75 MB of their instructions, comparing days fails, and at about 80 MB so does reading the rulebook, though publishing is still accepted. With 45 MB of them, a single draft of 30 MB couldn't be opened. REVIEWS.md has both as bugs.
 
 ## Putting it online
 Stet's pages are experimental, and `stet doc KNOWN.pages` lists their known bugs.
