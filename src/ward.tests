@@ -177,3 +177,12 @@ pub fn Ward.interim_fee(self) -> (Seen<Version>, Seen<Version>) {
   interim = @submit("Interim fee", "2027-06-01", [replacing("1", "1,000", "1,200")])
   (interim, @correct(2, "2028-04-01", [replacing("1", "1,200", "1,500")]))
 }
+
+// No. 1 has a fee and a height, and No. 2 raises the height from 1 July.
+pub fn ward_with_taller_houses(is_open: Bool = true) -> Ward {
+  ward = empty_ward()
+  ward.publish("Building Rules", "2020-04-01", fee_rules()[..2])
+  ward.publish("Taller houses", "2027-07-01", [replacing("2", "10 m", "12 m")])
+  if is_open { ward.officer.send(Server.deciding.open_rulebook()) }
+  ward
+}
