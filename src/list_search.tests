@@ -1,9 +1,17 @@
-// Searching the lists of amendments and of drafts.
+// A list's search goes by what its rows show.
 import test_tabs { BrowserTab, css }
-import server/scenarios
-import ../share/instructions { replacing }
+import server/scenarios { wait }
+import ../share/instructions { repealing, replacing }
+import ./account { signed_in }
+import ./amendments { Status }
+import ./drafts { Verdict }
+import ./people { invited }
+import ./records { Stage }
+import ./roles { Role }
 import ./main { play }
 import ./ward { ward_with_taller_houses }
+import ./drafting
+import ./deciding
 
 with scenarios, test_tabs
 
@@ -40,5 +48,77 @@ test "a draft is found by its date and its check, as they're shown" {
     expect tab.texts(css(".row-link")) == ["Fee", "Lower"]
     tab.click("Starts")
     expect tab.texts(css(".row-link")) == ["Lower", "Fee"]
+  })
+}
+
+// ## Every word of every row
+
+// Each word that any row shows, and each of the program's own names for a case, finds just the rows
+// that show it. Figures are left out, since a date is also found as 2027-07-01.
+fn expect_found_as_shown(tab: BrowserTab, case_names: [Str]) {
+  rows = tab.texts(css("tbody tr"))
+  var words = Set.of(case_names.map(name => Text(name)))
+  for row in rows {
+    expect rows_found(tab, row).has(row)
+    for word in row.words() {
+      if not word.bytes.any(byte => byte.is_digit()) { words.add(word.utf8_lossy()) }
+    }
+  }
+
+  for word in words {
+    expect (word, rows_found(tab, word))
+      == (word, rows.filter(row => row.lower_ascii().contains(word.lower_ascii())))
+  }
+}
+
+fn rows_found(tab: BrowserTab, search: Str) -> List<Text> {
+  tab.type("Search", search)
+  if tab.is_visible("No results") { [] } else { tab.texts(css("tbody tr")) }
+}
+
+test "amendments of every kind are found by just what their rows show" {
+  play(() => {
+    ward = ward_with_taller_houses()
+    ward.publish("Free", "2027-09-01", [repealing("1")])
+    ward.withdraw(3)
+    _ = ward.drafter.send(Server.drafting.start_correction(2))
+    tab = ward.drafter.open_tab("/amendments")
+    expect_found_as_shown(tab, Status.all.map(status => status.name))
+  })
+}
+
+test "drafts of every kind are found by just what their rows show" {
+  set_time_limit(2m)
+  play(() => {
+    ward = ward_with_taller_houses()
+    ward.publish("Homes", "2027-03-02", [replacing("2", "house", "home")])
+    ward.publish("Free", "2027-09-01", [repealing("1")])
+    for number in [3, 4] {
+      _ = ward.drafter.send(Server.drafting.start_correction(number))
+    }
+
+    ward.withdraw(4)
+    _ = ward.draft("Blank", "2028-01-01", [])
+    _ = ward.draft("Late", "2027-02-01", [repealing("1")])
+    _ = ward.draft("Slip", "2027-11-01", [repealing("9")])
+    _ = ward.submit("Fee", "2027-10-01", [replacing("1", "1,000", "1,200")])
+    lower = ward.submit("Lower", "2027-05-01", [replacing("2", "10 m", "9 m")])
+    ward.officer.send(Server.deciding.send_back(lower, "See No. 2."))
+    wait(6h)
+    verdicts = ward.drafter.send(Server.drafts.list()).map(row => row.verdict)
+    expect Verdict.all.all(verdict => verdicts.has(verdict))
+
+    tab = ward.drafter.open_tab("/drafts")
+    expect tab.is_visible("Clashes with another draft")
+    expect_found_as_shown(tab, Verdict.all.map(it => it.name) + Stage.all.map(it => it.name))
+  })
+}
+
+test "people of every kind are found by just what their rows show" {
+  play(() => {
+    (admin, (_, id)) = (signed_in("admin"), invited("lena", :legal_officer))
+    admin.send(Server.people.set_disabled(id, true))
+    _ = admin.send(Server.people.invite("Ann", "ann@example.com", :drafter))
+    expect_found_as_shown(admin.open_tab("/people"), Role.all.map(role => role.name))
   })
 }
