@@ -74,3 +74,4 @@
 - An amendment's screen lists its corrections that are under way, in the order that they were started, each with its own title, stage and starting date.
 - "Being corrected" is also beside the amendment's title in the list, once, and on each "Next changed on" line that names it. It isn't a status, so the list isn't filtered or sorted by it.
 - The dialog for withdrawing an amendment names those corrections, and warns that they could then never be published.
+- A list's search finds a row by the words that it shows, including its date, its check and its badges. A date is also found as 2027-07-01. Dates sort by the day, and not by their words.

@@ -1,23 +1,44 @@
 // The register of published amendments.
+import fields
 import extra/data_table { DataTable, FilterOption }
-import ./badges { BeingCorrectedBadge, StatusBadge, status_label }
+import ./badges { BeingCorrectedBadge, StatusBadge, being_corrected_label, status_label }
 import ../../share/dates { written }
-import ../../src/amendments { Status }
+import ../../src/amendments { Status, Summary }
 import ./layout { Shell }
+
+// The table only searches a row's fields, so whatever else a cell shows has a field here.
+data Row { summary: Summary, date: Text, mark: Text? }
+
+Row is fields.Fields
+
+fn Row.new(summary: Summary) -> Row {
+  Row {
+    summary,
+    date: written(summary.starts_on),
+    mark: if summary.is_being_corrected { being_corrected_label } else { none },
+  }
+}
 
 view AmendmentsScreen() at "/amendments" in Shell {
   live register = await Server.amendments.list()
   live statuses =
     Status.all.map(status => FilterOption { value: status.name, label: status_label(status) })
   live columns = [
-    data_table.column("number", "No.", width: 80),
-    data_table.column("title", "Amendment", cell_class: "wrap card-top"),
-    data_table.column("sections", "Sections", sortable: false, width: 220),
-    data_table.column("starts_on", "Starts"),
-    data_table.column("status", "Status", options: @statuses),
+    data_table.column("summary.number", "No.", width: 80),
+    data_table.column("summary.title", "Amendment", cell_class: "wrap card-top", also_shows: [
+      "mark",
+    ]),
+    data_table.column("summary.sections", "Sections", sortable: false, width: 220),
+    data_table.column("summary.starts_on", "Starts", also_shows: ["date"]),
+    data_table.column("summary.status", "Status", options: @statuses),
   ]
-  live table =
-    data_table.table(@register, row => "{row.number}", @columns, default_sort: "-starts_on")
+  live rows = @register.map(summary => Row(summary))
+  live table = data_table.table(
+    @rows,
+    row => "{row.summary.number}",
+    @columns,
+    default_sort: "-summary.starts_on",
+  )
 
   <title>"Amendments"</title>
   <main class="flow">
@@ -30,12 +51,12 @@ view AmendmentsScreen() at "/amendments" in Shell {
     <DataTable table={@table} label="Amendments" empty="There are no amendments to read yet.">
       view cell(row, field) {
         match field {
-          "title" => <span>
-            <a class="row-link" href="/amendments/{row.number}">{row.title}</a>
-            if row.is_being_corrected { " "<BeingCorrectedBadge/> }
+          "summary.title" => <span>
+            <a class="row-link" href="/amendments/{row.summary.number}">{row.summary.title}</a>
+            if row.mark is not none { " "<BeingCorrectedBadge/> }
           </span>
-          "starts_on" => "{written(row.starts_on)}"
-          "status" => <StatusBadge status={row.status}/>
+          "summary.starts_on" => "{row.date}"
+          "summary.status" => <StatusBadge status={row.summary.status}/>
           else => "{@table.cell_text(row, field)}"
         }
       }

@@ -15,8 +15,10 @@ pub view StatusBadge(status: Status) {
   </span>
 }
 
+pub const being_corrected_label = "Being corrected"
+
 pub view BeingCorrectedBadge() {
-  <span class="badge warning being-corrected">"Being corrected"</span>
+  <span class="badge warning being-corrected">{being_corrected_label}</span>
 }
 
 pub table stage_label(stage: Stage) -> Str {

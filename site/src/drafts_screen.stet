@@ -1,4 +1,5 @@
 // The desk's list of drafts, with how each would fare if it were published now.
+import fields
 import router
 import extra/data_table { DataTable, FilterOption }
 import ../../share/batches { count_rule, is_allowed_count }
@@ -32,41 +33,57 @@ view DraftsScreen() at "/drafts" in Shell {
   </main>
 }
 
+// The table only searches a row's fields, so whatever else a cell shows has a field here.
+data Row { draft: ListedDraft, corrects: Text?, date: Text, check: Text, clash: Text? }
+
+Row is fields.Fields
+
+fn Row.new(draft: ListedDraft) -> Row {
+  Row {
+    draft,
+    corrects: draft.corrects.map(number => Text("Corrects No. {number}")),
+    date: written(draft.starts_on),
+    check: verdict_label(draft.verdict),
+    clash: if draft.has_clash { "Clashes with another draft" } else { none },
+  }
+}
+
 view DraftsTable(listed: List<ListedDraft>, may_decide: Bool) {
   live stages =
     Stage.all.map(stage => FilterOption { value: stage.name, label: stage_label(stage) })
   live columns = [
-    data_table.column("title", "Draft", cell_class: "wrap"),
-    data_table.column("sections", "Sections", sortable: false, width: 160),
-    data_table.column("starts_on", "Starts"),
-    data_table.column("stage", "Stage", options: @stages),
-    data_table.column("verdict", "Check"),
+    data_table.column("draft.title", "Draft", cell_class: "wrap", also_shows: ["corrects"]),
+    data_table.column("draft.sections", "Sections", sortable: false, width: 160),
+    data_table.column("draft.starts_on", "Starts", also_shows: ["date"]),
+    data_table.column("draft.stage", "Stage", options: @stages),
+    data_table.column("draft.verdict", "Check", searchable: false, also_shows: ["check", "clash"]),
   ]
+  live rows = listed.map(draft => Row(draft))
   live table = data_table.table(
-    listed,
-    row => row.id,
+    @rows,
+    row => row.draft.id,
     @columns,
-    default_sort: "starts_on",
+    default_sort: "draft.starts_on",
     selectable: may_decide,
   )
 
   <DataTable table={@table} label="Drafts" empty="There are no drafts on the desk.">
     view buttons() {
-      if may_decide { <TogetherButton chosen={@table.selected_rows()}/> }
+      if may_decide {
+        <TogetherButton chosen={@table.selected_rows().map(row => row.draft)}/>
+      }
     }
     view cell(row, field) {
       match field {
-        "title" => <span>
-          <a class="row-link" href="/drafts/{row.id}">{row.title}</a>
-          if row.corrects is some(number) { " "<span class="badge">"Corrects No. {number}"</span> }
+        "draft.title" => <span>
+          <a class="row-link" href="/drafts/{row.draft.id}">{row.draft.title}</a>
+          if row.corrects is some(corrects) { " "<span class="badge">{corrects}</span> }
         </span>
-        "starts_on" => "{written(row.starts_on)}"
-        "stage" => <StageBadge stage={row.stage}/>
-        "verdict" => <div class="checks">
-          <span class="status {verdict_tone(row.verdict)}">{verdict_label(row.verdict)}</span>
-          if row.has_clash {
-            <span class="status warning">"Clashes with another draft"</span>
-          }
+        "draft.starts_on" => "{row.date}"
+        "draft.stage" => <StageBadge stage={row.draft.stage}/>
+        "draft.verdict" => <div class="checks">
+          <span class="status {verdict_tone(row.draft.verdict)}">{row.check}</span>
+          if row.clash is some(clash) { <span class="status warning">{clash}</span> }
         </div>
         else => "{@table.cell_text(row, field)}"
       }

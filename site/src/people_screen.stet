@@ -1,4 +1,5 @@
 // The admins' list of accounts. For anyone else the query is refused, and they get the error page.
+import fields
 import icons { Icon }
 import extra/data_table { DataTable, FilterOption }
 import widgets/dialog
@@ -26,27 +27,41 @@ view PeopleScreen() at "/people" in Shell {
   </main>
 }
 
+// The table only searches a row's fields, so whatever else a cell shows has a field here.
+data Row { person: Person, invited: Text?, disabled: Text? }
+
+Row is fields.Fields
+
+fn Row.new(person: Person) -> Row {
+  Row {
+    person,
+    invited: if person.is_invited { "Invited" } else { none },
+    disabled: if person.is_disabled { "Disabled" } else { none },
+  }
+}
+
 view PeopleTable(everyone: List<Person>) {
   live role_options = Role.all.map(role => FilterOption { value: role.name, label: role.label })
   live columns = [
-    data_table.column("name", "Name"),
-    data_table.column("email", "Email"),
-    data_table.column("role", "Role", options: @role_options),
+    data_table.column("person.name", "Name", also_shows: ["invited", "disabled"]),
+    data_table.column("person.email", "Email"),
+    data_table.column("person.role", "Role", options: @role_options),
     data_table.actions_column("Manage"),
   ]
-  live table = data_table.table(everyone, person => person.id, @columns, default_sort: "name")
+  live rows = everyone.map(person => Row(person))
+  live table = data_table.table(@rows, row => row.person.id, @columns, default_sort: "person.name")
 
   <DataTable table={@table} label="People">
-    view cell(person, field) {
+    view cell(row, field) {
       match field {
-        "name" => <span class="row">
-          {person.name}
-          if person.is_invited { <span class="badge">"Invited"</span> }
-          if person.is_disabled { <span class="badge danger">"Disabled"</span> }
+        "person.name" => <span class="row">
+          {row.person.name}
+          if row.invited is some(invited) { <span class="badge">{invited}</span> }
+          if row.disabled is some(disabled) { <span class="badge danger">{disabled}</span> }
         </span>
-        "role" => "{person.role.label}"
-        "actions" => if person.may_change { <PersonMenu person={person}/> }
-        else => "{@table.cell_text(person, field)}"
+        "person.role" => "{row.person.role.label}"
+        "actions" => if row.person.may_change { <PersonMenu person={row.person}/> }
+        else => "{@table.cell_text(row, field)}"
       }
     }
   </DataTable>
