@@ -2,7 +2,7 @@ import test_tabs { css }
 import server/scenarios { becomes_true, wait }
 import ../share/instructions { inserting, repealing, replacing }
 import ./main { play }
-import ./ward { Ward, ward_with_rules }
+import ./ward { Ward, ward_with_rules, ward_with_taller_houses }
 
 with scenarios, test_tabs
 
@@ -133,5 +133,34 @@ test "a search that's typed with a Japanese keyboard finds the same sections" {
     tab = amended_ward().architect.open_tab("/?date=2027-07-01")
     tab.type("Search", each("roof\u{3000}", "\u{3000}ｒｏｏｆ", "２－２", "2-2\u{3000}"))
     expect tab.texts(css("section h2")) == ["Section 2-2 Roofs"]
+  })
+}
+
+test "a search finds look-alike characters, though an instruction doesn't" {
+  play(() => {
+    ward = ward_with_taller_houses()
+    ward.publish("From a PDF", "2027-07-01", [
+      inserting("4", "Eaves", "軒の\u{2FBC}さ"),
+      inserting("5", "Ward", "葛\u{E0100}飾区"),
+      inserting("6", "Cars", "カ\u{3099}レーシ\u{3099}"),
+    ])
+
+    tab = ward.architect.open_tab("/?date=2027-07-01")
+    for (search, section, marked) in [
+      ("高さ", "Section 4 Eaves", "\u{2FBC}さ"),
+      ("葛飾区", "Section 5 Ward", "葛\u{E0100}飾区"),
+      ("ガレージ", "Section 6 Cars", "カ\u{3099}レーシ\u{3099}"),
+      ("ｶﾞﾚｰｼﾞ", "Section 6 Cars", "カ\u{3099}レーシ\u{3099}"),
+      ("HOUSE", "Section 2 Height", "house"),
+    ] {
+      tab.type("Search", search)
+      expect tab.texts(css("section h2")) == [section] and tab.texts(css("mark")) == [marked]
+    }
+
+    tab.type("Search", "カレーシ")
+    expect tab.is_visible("No section has “カレーシ” on this day.")
+    expect ward.text("4", "2027-07-01") == "軒の\u{2FBC}さ"
+    id = ward.draft("Width", "2027-10-01", [replacing("4", "高さ", "幅")])
+    expect ward.page(id).verdict == :mismatched
   })
 }
