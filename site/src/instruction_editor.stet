@@ -1,10 +1,10 @@
 // An instruction's fields, beside a preview that tries it on the rules as the drafter types.
 import editing { Draft }
-import text_search
 import unicode
 import widgets/combobox
 import ../../share/instructions { Instruction, Replacement, Wording }
 import ../../share/rulebook { Section, amended, mismatch_of }
+import ../../share/searching
 import ../../share/sentences { explain }
 import ../../src/drafts { NumberedSection }
 import ./conflict_card { FoundWording }
@@ -54,13 +54,13 @@ pub view InstructionEditor(edit instruction: Draft<Instruction>, wording: List<N
 // This only suggests, since the section may be one that another draft will insert.
 view SectionPicker(edit instruction: Draft<Instruction>, wording: List<NumberedSection>) {
   live typed = @instruction.section.text()
-  live sought = text_search.fold(unicode.trim(@typed))
+  live sought = searching.fold(unicode.trim(@typed))
 
   // Enter picks the first match for a heading, but must never swap a number for another.
   live is_number = @sought.get(0) is some('0'..='9')
   live options = wording.filter(it => {
     not it.section.is_repealed
-      and (it.number.starts_with(@sought) or text_search.contains(it.section.heading, @sought))
+      and (it.number.starts_with(@sought) or searching.contains(it.section.heading, @sought))
   })
 
   <div>

@@ -1,9 +1,9 @@
 // The combined text on a day that the reader chooses. The day and the search are in the address.
 import icons { Icon }
-import text_search
 import time { Date }
 import unicode
 import ../../share/dates { written }
+import ../../share/searching
 import ../../src/reading { Edition, Entry }
 import ./layout { Shell }
 import ./rulebook_margins { Contents, Versions }
@@ -54,9 +54,9 @@ view RulebookScreen(edit date: Date? = none, edit search: Text = "") at "/" in S
 }
 
 fn matches(entry: Entry, search: Str) -> Bool {
-  entry.number == text_search.fold(search)
-    or text_search.contains(entry.section.heading, search)
-    or (not entry.section.is_repealed and text_search.contains(entry.section.text, search))
+  entry.number == searching.fold(search)
+    or searching.contains(entry.section.heading, search)
+    or (not entry.section.is_repealed and searching.contains(entry.section.text, search))
 }
 
 view DayPicker(edition: Edition, edit date: Date?) {

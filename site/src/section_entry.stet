@@ -1,7 +1,7 @@
 // One section of the combined text, with the amendments that shaped it.
 import icons { Icon }
-import text_search
 import ../../share/dates { written }
+import ../../share/searching
 import ../../src/reading { Entry }
 import ./badges { BeingCorrectedBadge }
 import ./citations { ShortLink }
@@ -53,7 +53,7 @@ fn verb(entry: Entry, index: Int) -> Literal {
 }
 
 view Highlighted(text: Str, search: Str) {
-  live spans = text_search.find_all(text, search)
+  live spans = searching.find_all(text, search)
 
   for index, span in @spans key index {
     from = if index == 0 { 0 } else { @spans[index - 1].end }
