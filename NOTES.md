@@ -75,3 +75,4 @@
 - "Being corrected" is also beside the amendment's title in the list, once, and on each "Next changed on" line that names it. It isn't a status, so the list isn't filtered or sorted by it.
 - The dialog for withdrawing an amendment names those corrections, and warns that they could then never be published.
 - A list's search finds a row by the words that it shows, including its date, its check and its badges. A date is also found as 2027-07-01. Dates sort by the day, and not by their words.
+- The rulebook's search ignores case, accents and variation selectors, and treats as the same whatever Unicode's form NFKC does, in what's typed and in the wording. Voicing marks count, so カ doesn't find ガ. A character that stands for several, such as ㎡, is highlighted whole. The editor finds a section's heading in the same way.

@@ -25,6 +25,8 @@ An instruction's words are matched character for character, in headings and text
 
 Nothing else joins characters, and no rule can tell every change of sense. So "5" occurs in "5m", and 建築物 in 特殊建築物, and a published instruction can still match after an earlier amendment has changed what its words mean. New words go in as they're written, even if they join what's beside them, as when deleting the space in "1 5" leaves "15".
 
+**Characters that look alike are different words to an instruction.** Text that's copied from a PDF can have ⾼ (U+2FBC) for 高, a variation selector after a kanji, or a voicing mark that's separate from its kana. Words that are spelled so aren't counted or changed by an instruction that has the usual spelling, even though searching the rulebook finds them. So copy the words to replace from the section itself, and check that the preview marks every place that you mean.
+
 ## Pasting sections
 - A line may begin a section if it's the first that isn't blank, or follows a blank line, and starts with "Section" and a section number, with or without a full stop after the number. Ordinary spaces, full-width spaces and tabs all separate these parts, and the line may be indented.
 - It does begin one, unless the words after the number start with a small letter, a to z, or end with "。". Those words are the heading, and the lines up to the next section are the text. If either is missing, the whole paste is refused.
@@ -77,10 +79,12 @@ The rules about saved data are also **checked at run time**, before a change is 
 
 The rest is **only tested**, by `stet test --scripts`. That includes accounts, and everything on the page. src/model.tests runs drawn publishing, postponing, withdrawing and correcting through the real mutations and queries, and compares each day's rulebook, and the corrections that are under way, with a plain model's. src/blame.tests checks on drawn histories that a decision is blamed for what it breaks. src/escape.tests presses Escape on each field of the desk's dialogs. Other tests cover people acting at once, stale screens, lost replies, crashes and midnight. test/real_size.py runs the built server on 500 sections of nearly the greatest length, over 100 amendments and 20 drafts, then on the costliest draft of each kind, and then corrects the whole book, alone and with nine other drafts. test/large_corrections.py reads such a book while twenty corrections of all of it are under way.
 
+Searching is only tested. Drawn words have to be found and marked however they and the search are spelled, and each word of each list has to find just the rows that show it.
+
 Pasting is only tested too. Generated rulebooks have to come back as they were laid out, with the right lines pointed out, and generated scraps of text have to keep every word in order.
 
 ## Reading the code
-- share/rulebook.stet applies one instruction, and share/occurrences.stet finds its words. The page previews with the same code. share/pasted_sections.stet reads what's pasted.
+- share/rulebook.stet applies one instruction, and share/occurrences.stet finds its words. The page previews with the same code. share/pasted_sections.stet reads what's pasted, and share/searching.stet finds what a reader searches for.
 - In src/, timeline.stet puts amendments in order, conflicts.stet finds what would break and why, rivals.stet compares drafts, and enacting.stet publishes them, alone or together. state.stet has the rules for saved data, and access.stet says who may do what. routes.stet lists the files that the page calls.
 - share/matching_rule.stet, src/meaning.stet, day_order.stet, privacy.stet and src/proofs/ are only for proofs, and never run. The top folder proofs/ has the searches that `stet prove` has saved.
 - site/src/ is the page, which starts in app.stet. A dialog that the desk types in is a FormDialog, which asks before Escape discards anything.

@@ -198,3 +198,16 @@ test "Enter keeps any number that's typed, and picks the first match for a headi
     expect tab.value("Section") == "3"
   })
 }
+
+test "a section is offered by its heading, though that has a look-alike character" {
+  play(() => {
+    ward = ward_with_rules()
+    ward.publish("Eaves", "2027-03-05", [inserting("4", "軒の\u{2FBC}さ", "Low.")])
+    tab = ward.drafter.open_tab("/drafts/{ward.draft("Words", "2027-04-01", [])}")
+    tab.click("Add an instruction")
+    tab.click("Replace words")
+    tab.type("Section", "高さ")
+    tab.press("enter")
+    expect tab.value("Section") == "4"
+  })
+}

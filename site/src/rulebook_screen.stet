@@ -11,8 +11,6 @@ import ./section_entry { SectionEntry }
 
 view RulebookScreen(edit date: Date? = none, edit search: Text = "") at "/" in Shell {
   live edition = await Server.reading.edition(@date)
-  live sought: Text = unicode.trim(@search)
-  live found = @edition.entries.filter(entry => matches(entry, @sought))
 
   <title>"Building Rules on {written(@edition.day)}"</title>
   if @edition.amendments.is_empty() {
@@ -36,27 +34,60 @@ view RulebookScreen(edit date: Date? = none, edit search: Text = "") at "/" in S
           value={edit @search}
         />
       </div>
-      <Contents entries={@found}/>
-      <article class="paper">
-        <Masthead edition={@edition}/>
-        for entry in @found {
-          <SectionEntry entry={entry} search={@sought} being_corrected={@edition.being_corrected}/>
-        }
-        if @edition.entries.is_empty() {
-          <p class="empty">"The rules begin on {written(@edition.amendments[0].starts_on)}."</p>
-        } else if @found.is_empty() {
-          <p class="empty">"No section has “{@sought}” on this day."</p>
-        }
-      </article>
+      <Sections edition={@edition} search={@search}/>
       <Versions edition={@edition} on.pick={@date = value}/>
     </main>
   }
 }
 
-fn matches(entry: Entry, search: Str) -> Bool {
-  entry.number == searching.fold(search)
-    or searching.contains(entry.section.heading, search)
-    or (not entry.section.is_repealed and searching.contains(entry.section.text, search))
+// This is a view of its own because the screen's live values are all worked out again when its
+// address changes, as it does at each key of a search.
+view Sections(edition: Edition, search: Str) {
+  live sought: Text = unicode.trim(search)
+
+  // The wording is folded when it's first searched, and then kept.
+  live folded = edition.entries.map(folded_words)
+  live found = if @sought.is_empty() {
+    edition.entries
+  } else {
+    matching(edition.entries, @folded, @sought)
+  }
+
+  <Contents entries={@found}/>
+  <article class="paper">
+    <Masthead edition={edition}/>
+    for entry in @found {
+      <SectionEntry entry={entry} search={@sought} being_corrected={edition.being_corrected}/>
+    }
+    if edition.entries.is_empty() {
+      <p class="empty">"The rules begin on {written(edition.amendments[0].starts_on)}."</p>
+    } else if @found.is_empty() {
+      <p class="empty">"No section has “{@sought}” on this day."</p>
+    }
+  </article>
+}
+
+data Folded { heading: Text, text: Text }
+
+fn folded_words(entry: Entry) -> Folded {
+  Folded {
+    heading: searching.fold(entry.section.heading),
+    text: if entry.section.is_repealed { "" } else { searching.fold(entry.section.text) },
+  }
+}
+
+fn matching(entries: [Entry], folded: [Folded], search: Str) -> List<Entry> {
+  sought = searching.fold(search)
+  var found = List<Entry>()
+  for at, entry in entries {
+    if entry.number == sought
+        or folded[at].heading.contains(sought)
+        or folded[at].text.contains(sought) {
+      found.push(entry)
+    }
+  }
+
+  found
 }
 
 view DayPicker(edition: Edition, edit date: Date?) {
