@@ -5,8 +5,9 @@ import server/backend { Tx }
 import ../share/dates { day_in_tokyo }
 import ./access
 import ./drafts { Version }
-import ./enacting { are_published }
+import ./enacting { are_published, have_shown_originals }
 import ./meaning { agree_until }
+import ./postponing { Schedule }
 import ./records { Draft, Reason }
 import ./roles { Role }
 import ./state { State, stamp }
@@ -25,8 +26,14 @@ export mutation open_rulebook(edit db: State, edit tx: Tx) {
   db.is_open = true
 }
 
-// Returns the amendment's number.
-export mutation publish(edit db: State, edit tx: Tx, seen: Seen<Version>) -> Int {
+// Returns the amendment's number. For a correction, `shown` has its original's date as it was when
+// the officer was asked.
+export mutation publish(
+  edit db: State,
+  edit tx: Tx,
+  seen: Seen<Version>,
+  shown: List<Schedule> = [],
+) -> Int {
   spec before = old db
   spec found = before.draft_under(seen.value.id)
   claim if succeeds and before.is_valid() { db.is_valid() }
@@ -42,6 +49,7 @@ export mutation publish(edit db: State, edit tx: Tx, seen: Seen<Version>) -> Int
         and found is some(draft)
         and draft.stage == :submitted
         and draft.revision == seen.value.revision
+        and have_shown_originals(before, [draft], shown)
         and before.allows([draft.amendment()], (old tx).now))
   }
 
@@ -52,7 +60,7 @@ export mutation publish(edit db: State, edit tx: Tx, seen: Seen<Version>) -> Int
   }
 
   draft = submitted(db, tx, seen)
-  enacting.publish_all(edit db, tx, [draft])
+  enacting.publish_all(edit db, tx, [draft], shown)
   db.published.size()
 }
 

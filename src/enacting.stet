@@ -4,6 +4,7 @@ import server/backend { Tx }
 import ../share/dates { day_in_tokyo }
 import ./meaning { agree_until, without }
 import ./objections
+import ./postponing { Schedule }
 import ./proofs/decisions
 import ./proofs/rows
 import ./records { Draft, Published, Stamp, Withdrawal }
@@ -60,12 +61,29 @@ pub spec fn are_published(before: State, after: State, drafts: [Draft], by: Stam
     }
 }
 
+// Whether each of these that's a correction would withdraw its original from a date that the
+// officer was shown.
+pub spec fn have_shown_originals(db: State, drafts: [Draft], shown: [Schedule]) -> Bool {
+  every draft in drafts {
+    if draft.corrects is some(number) {
+      db.published.row(number) is some(original) and any it in shown {
+        it.number == number and it.starts_on == original.details.starts_on
+      }
+    }
+  }
+}
+
 // Only the end result is checked, since nobody can read the State partway through a change.
-pub fn publish_all(edit db: State, tx: Tx, drafts: [Draft]) {
+pub fn publish_all(edit db: State, tx: Tx, drafts: [Draft], shown: [Schedule]) {
   spec before = old db
   claim if before.is_valid() {
-    succeeds == before.allows(drafts.map(it => it.amendment()), tx.now)
+    succeeds
+      == (have_shown_originals(before, drafts, shown)
+        and before.allows(drafts.map(it => it.amendment()), tx.now))
   }
+
+  // No correction undoes a postponement that the officer wasn't shown.
+  claim if succeeds { have_shown_originals(before, drafts, shown) }
 
   claim if succeeds { are_published(before, db, drafts, stamp(tx)) }
   claim if succeeds {

@@ -39,6 +39,7 @@ type Action =
   | publish(day: Day, order: Order)
   | publish_several(day: Day, first: Order, second: Order, third: Order?)
   | correct(drawn: Drawn)
+  | correct_as_shown(drawn: Drawn, original_day: Day, beside: Drawn?)
   | publish_together(first: Drawn, second: Drawn, third: Drawn?)
   | leave_on_desk(drawn: Drawn)
   | delete_draft(which: u8)
@@ -113,8 +114,10 @@ fn Model.after(self, added: [Proposal]) -> List<Proposal> {
   proposals
 }
 
-fn Model.publish(edit self, added: [Proposal]) -> Bool {
+// The officer saw each original on its own day, or else on `shown_day`.
+fn Model.publish(edit self, added: [Proposal], shown_day: Int?) -> Bool {
   originals = added.filter_map(it => it.corrects)
+  if shown_day is some(day) and originals.any(at => @accepted[at].day != day) { return false }
   if Set.of(originals).size < originals.size or not originals.all(at => @is_pending(at)) {
     return false
   }
@@ -199,7 +202,7 @@ fn submit(edit db: State, edit model: Model, proposal: Proposal) -> Seen<Version
   version_of(db, id)
 }
 
-fn publish(edit db: State, edit model: Model, added: [Proposal]) {
+fn publish(edit db: State, edit model: Model, added: [Proposal], shown_day: Int? = none) {
   var chosen = List<Version>()
   for proposal in added { chosen.push(submit(edit db, edit model, proposal).value) }
 
@@ -210,15 +213,20 @@ fn publish(edit db: State, edit model: Model, added: [Proposal]) {
     == fits
   expect timeline.all_apply(left + drafts) == fits
 
+  shown = added.filter_map(it => it.corrects).map(at => Schedule {
+    number: at + 1,
+    starts_on: real_date(shown_day else model.accepted[at].day),
+  })
+
   is_saved = saves(edit db, :legal_officer, model.today, (edit state, edit tx) => {
     if chosen.size == 1 {
-      _ = deciding.publish(edit state, edit tx, Seen.of(chosen[0]))
+      _ = deciding.publish(edit state, edit tx, Seen.of(chosen[0]), shown)
     } else {
-      _ = together.publish(edit state, edit tx, Seen.of(chosen))
+      _ = together.publish(edit state, edit tx, Seen.of(chosen), shown)
     }
   })
 
-  expect is_saved == model.publish(added)
+  expect is_saved == model.publish(added, shown_day)
   if is_saved {
     model.desk.retain(((id, _)) => not chosen.any(it => it.id == id))
   }
@@ -358,6 +366,13 @@ fn expect_agreement(actions: [Action]) {
       :correct(drawn) => {
         added = model.proposal(Drawn { ..drawn, corrects: drawn.corrects else 0 })
         publish(edit db, edit model, [added])
+      }
+      :correct_as_shown(drawn, original_day, beside) => {
+        var added: List<Proposal> = [
+          model.proposal(Drawn { ..drawn, corrects: drawn.corrects else 0 }),
+        ]
+        if beside is some(other) { added.insert(0, model.proposal(other)) }
+        publish(edit db, edit model, added, shown_day: original_day)
       }
       :publish_together(first, second, third) => {
         var added: List<Proposal> = [model.proposal(first), model.proposal(second)]

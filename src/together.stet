@@ -7,9 +7,10 @@ import ./access
 import ./conflicts { Effect, Report, most_shown }
 import ./deciding
 import ./drafts { Version }
-import ./enacting { are_published }
+import ./enacting { are_published, have_shown_originals }
 import ./meaning { agree_until }
 import ./objections
+import ./postponing { Schedule }
 import ./records { Draft }
 import ./roles { Role }
 import ./state { State, stamp }
@@ -83,8 +84,14 @@ fn faults_of(published: [Amendment], chosen: [Amendment]) -> Report {
   faults
 }
 
-// Returns the amendments' numbers.
-export mutation publish(edit db: State, edit tx: Tx, seen: Seen<List<Version>>) -> List<Int> {
+// Returns the amendments' numbers. `shown` has the date of each original that they correct, as it
+// was when the officer was asked.
+export mutation publish(
+  edit db: State,
+  edit tx: Tx,
+  seen: Seen<List<Version>>,
+  shown: List<Schedule> = [],
+) -> List<Int> {
   spec before = old db
   spec named = seen.value
   spec found = named.filter_map(version => before.draft_under(version.id))
@@ -107,6 +114,7 @@ export mutation publish(edit db: State, edit tx: Tx, seen: Seen<List<Version>>) 
             and draft.stage == :submitted
             and draft.revision == version.revision
         })
+        and have_shown_originals(before, found, shown)
         and before.allows(found.map(draft => draft.amendment()), (old tx).now))
   }
 
@@ -130,7 +138,7 @@ export mutation publish(edit db: State, edit tx: Tx, seen: Seen<List<Version>>) 
   check_choice(seen.value.map(version => version.id))
   chosen = all_submitted(db, tx, seen.value)
   first = db.published.size() + 1
-  enacting.publish_all(edit db, tx, chosen)
+  enacting.publish_all(edit db, tx, chosen, shown)
   List.filled_by(chosen.size, at => first + at)
 }
 

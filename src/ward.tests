@@ -85,8 +85,14 @@ pub fn Ward.resubmit(
   @seen(id)
 }
 
+// The date of each published amendment, as an officer would be shown it now.
+pub fn Ward.shown(self) -> List<Schedule> {
+  @drafter.send(Server.amendments.list())
+    .map(it => Schedule { number: it.number, starts_on: it.starts_on })
+}
+
 pub fn Ward.accept(self, seen: Seen<Version>) -> Int {
-  @officer.send(Server.deciding.publish(seen))
+  @officer.send(Server.deciding.publish(seen, @shown()))
 }
 
 pub fn Ward.plan(self, chosen: [Seen<Version>]) -> Plan {
@@ -94,7 +100,7 @@ pub fn Ward.plan(self, chosen: [Seen<Version>]) -> Plan {
 }
 
 pub fn Ward.accept_together(self, chosen: [Seen<Version>]) -> List<Int> {
-  @officer.send(Server.together.publish(Seen.of(chosen.map(seen => seen.value))))
+  @officer.send(Server.together.publish(Seen.of(chosen.map(seen => seen.value)), @shown()))
 }
 
 pub fn Ward.schedule(self, number: Int) -> Seen<Schedule> {

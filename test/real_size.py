@@ -75,14 +75,21 @@ def submit(drafter, id):
     return id
 
 
+def dates_shown(drafts):
+    originals = [draft["original"] for draft in drafts if draft.get("original")]
+    return [{"number": it["reference"]["published"], "starts_on": it["starts_on"]} for it in originals]
+
+
 def publish(drafter, officer, id):
-    return officer.call("deciding/publish", seen=officer.call("drafts/one", id=submit(drafter, id))["version"])
+    page = officer.call("drafts/one", id=submit(drafter, id))
+    return officer.call("deciding/publish", seen=page["version"], shown=dates_shown([page]))
 
 
 def publish_together(officer, ids):
     plan = officer.call("together/preview", ids=ids)
     assert not plan.get("objection")
-    return officer.call("together/publish", seen=[planned["version"] for planned in plan["planned"]])
+    seen = [planned["version"] for planned in plan["planned"]]
+    return officer.call("together/publish", seen=seen, shown=dates_shown(plan["planned"]))
 
 
 def counting_up(number):
