@@ -37,6 +37,7 @@
 - It's *pending* if it isn't withdrawn, and either hasn't started or is in a rulebook that isn't open yet. Only then can it be postponed, withdrawn or corrected.
 - Withdrawal is final. The amendment keeps its number, instructions and record, and architects can read who withdrew it, when and why.
 - A correction is a draft that's marked as correcting one amendment. Publishing it withdraws that original, and each then links to the other. Withdrawing the correction doesn't restore the original.
+- No correction is published over a postponement that the officer wasn't shown.
 - Two to ten submitted drafts can be published together, and get consecutive numbers in the officer's order. Only the end result has to apply, and no two may correct the same amendment.
 - A correction, or a publishing together, happens wholly or not at all. Nobody ever reads half of one, even after a crash.
 - The existing rules and their history come in as ordinary amendments, of which the first inserts the original sections. They may have past dates until a legal officer opens the rulebook to architects, which takes at least one amendment that isn't withdrawn.
@@ -68,6 +69,7 @@
 - A legal officer may postpone a submitted draft as well as a published amendment. Each needs a reason, and architects can read a published amendment's.
 - A withdrawal needs a reason too, and its record gives the time in Tokyo as well as the day. As with postponing, it's stopped if the amendment's date has moved since the officer saw it, and they can then press again.
 - A correction starts as a copy of its original, and may be given an earlier date. Its date doesn't follow the original's.
+- Whenever a correction's date differs from its original's, the question before publishing gives both. Publishing it, alone or together, is stopped if the original has been postponed since that question was put, and the officer can then press again.
 - A correction's previews, verdict and clashes suppose that its original is withdrawn, and so do other drafts' clashes with it. Two corrections of one amendment clash.
 - Once its original is no longer pending, a correction can never be published. Its screen says why, and it stays on the desk until a drafter deletes it.
 - Where two drafts apply together, in either order, and neither does alone, each one's screen names the other. No screen suggests publishing a correction that can never be published.

@@ -48,7 +48,7 @@ No rule can always tell a heading from a sentence. After a blank line, "Section 
 - Publishing is accepted just when all of these hold:
   - A legal officer names a submitted draft's current revision.
   - The draft starts after today, or the rulebook isn't open yet.
-  - If it's a correction, its original is pending.
+  - If it's a correction, its original is pending, and the officer names that original's current date.
   - Its own instructions would all apply, and so would those of every amendment that would still stand.
 - Publishing together is accepted just when the same is true of two to ten different drafts, no two of which correct one amendment. There only the end result has to apply.
 - Postponing a published amendment is accepted just when a legal officer names its current date and a later one, it's pending, and every instruction would apply.
@@ -61,7 +61,7 @@ No rule can always tell a heading from a sentence. After a blank line, "Section 
 
 **Drafts**
 - Only a drafter changes a draft's words, and not while it's submitted. Only a legal officer moves a submitted draft's date, to a later one and with a reason. A submitted draft is only removed by being published.
-- Every change to a draft makes a new revision, and none changes what it corrects. It's only tested that the page names the revision which it showed, that a drafter's edits are saved, and that a correction starts as a copy of its original.
+- Every change to a draft makes a new revision, and none changes what it corrects. It's only tested that the page names the revision and the originals' dates which it showed, that a drafter's edits are saved, and that a correction starts as a copy of its original.
 
 **Reading**
 - A day's rulebook has each section that exists by then, once. Its wording is what the amendments that stand make of it, by date and then in the order of publication. It lists just the amendments that have shaped it, in that order.

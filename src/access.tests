@@ -13,6 +13,7 @@ import ./people { invited }
 import ./amendments
 import ./drafting
 import ./drafts { Version }
+import ./together
 
 // This fails if a user can see or change what's another's, or use what isn't for their role. It
 // finds each export by itself.
@@ -174,5 +175,5 @@ fn publish_and_postpone(ward: Ward, name: Str) {
   })
 
   _ = ward.plan(pair)
-  _ = ward.accept_together(pair)
+  _ = ward.officer.send(Server.together.publish(Seen.of(pair.map(it => it.value))))
 }

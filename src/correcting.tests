@@ -114,7 +114,7 @@ test "two officers publish two corrections of one amendment at once, and exactly
     // The repeal would apply beside the other, so only the original's being withdrawn can stop it.
     second = if each(true, false) { fence("2 m") } else { [repealing("3")] }
     rivals = [ward.correct(2, "2027-07-01", fence("2 m")), ward.correct(2, "2027-07-01", second)]
-    shown = ward.shown()
+    shown = ward.shown(rivals)
     simulate(only: [], () => {
       replies =
         tasks.map_index(2, i => officers[i].post_call(Server.deciding.publish(rivals[i], shown)))

@@ -1,7 +1,7 @@
 // Turns submitted drafts into published amendments, whether there's one or several.
 import calls
 import server/backend { Tx }
-import ../share/dates { day_in_tokyo }
+import ../share/dates { day_in_tokyo, written }
 import ./meaning { agree_until, without }
 import ./objections
 import ./postponing { Schedule }
@@ -95,6 +95,7 @@ pub fn publish_all(edit db: State, tx: Tx, drafts: [Draft], shown: [Schedule]) {
     agree_until(db.listed(), before.listed(), day_in_tokyo(tx.now))
   }
 
+  check_originals(db, drafts, shown)
   proposed = drafts.map(draft => draft.amendment())
   if objections.to_publishing(db, tx.now, proposed) is some(objection) {
     fail calls.invalid(objection)
@@ -154,6 +155,21 @@ pub fn publish_all(edit db: State, tx: Tx, drafts: [Draft], shown: [Schedule]) {
 
       prove every i in 0..added.size { checked[i].citation.starts_on > day_in_tokyo(tx.now) }
       decisions.deciding_keeps_the_past(before.listed(), withdrawn, added, day_in_tokyo(tx.now))
+    }
+  }
+}
+
+fn check_originals(db: State, drafts: [Draft], shown: [Schedule]) {
+  claim succeeds == have_shown_originals(db, drafts, shown)
+
+  for draft in drafts {
+    number = draft.corrects else continue
+    starts_on = db.published.read(number, row => row.details.starts_on)
+      else panic("nothing leaves the record")
+    if not shown.has(Schedule { number, starts_on }) {
+      fail calls.invalid(
+        "Nothing was published, because Amendment No. {number} has been postponed to {written(starts_on)} since you saw it. Please check the dates and try again."
+      ).with_code("changed_elsewhere")
     }
   }
 }

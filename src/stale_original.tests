@@ -1,8 +1,10 @@
 // No correction is published over a postponement that the officer wasn't shown.
+import tasks
 import test_tabs { BrowserTab, css }
 import server/scenarios { wait }
-import ../share/dates { date }
+import ../share/dates { date, written }
 import ../share/instructions { inserting, replacing }
+import ./deciding
 import ./drafts
 import ./main { play }
 import ./people { invited }
@@ -100,5 +102,37 @@ test "nothing else that's done to a correction is stopped by its original's post
     }
 
     expect submitted_count(ward) == 0
+  })
+}
+
+test "the question gives the original's date just when it differs, whether it's earlier or later" {
+  play(() => {
+    (ward, starts_on) = (ward_with_taller_houses(), each("2027-06-01", "2027-07-01", "2027-08-01"))
+    id = ward.correct(2, starts_on, [replacing("2", "10 m", "13 m")]).value.id
+    tab = ward.officer.open_tab("/drafts/{id}")
+    tab.click("Publish")
+    expect tab.has_text(css("dialog"), "It starts on {written(date(starts_on))}.")
+    expect tab.has_text(css("dialog"), "No. 2 is dated 1 July 2027") == (starts_on != "2027-07-01")
+    tab.click("Publish it")
+    expect tab.address() == "/amendments/3"
+  })
+}
+
+test "one officer publishes a correction as another postpones its original, and just one succeeds" {
+  play(() => {
+    ward = ward_with_taller_houses()
+    ken = invited("ken", :legal_officer).0
+    seen = ward.seen(correct_to_13_m(ward))
+    publishing = Server.deciding.publish(seen, ward.shown([seen]))
+    moving = Server.postponing.postpone(ward.schedule(2), date("2028-04-01"), "Not ready.")
+    simulate(only: [], () => {
+      replies = tasks.map_index(2, i => if i == 0 {
+        ken.post_call(publishing)
+      } else {
+        ward.officer.post_call(moving)
+      })
+
+      expect replies.count(reply => reply.status() < 300) == 1
+    })
   })
 }

@@ -130,7 +130,8 @@ test "nobody reads half of it, even if the server crashes or its disk fails" {
   play(() => {
     ward = ward_with_fee()
     (interim, correction) = ward.interim_fee()
-    publishing = Server.together.publish(Seen.of([correction.value, interim.value]), ward.shown())
+    publishing =
+      Server.together.publish(Seen.of([correction.value, interim.value]), ward.shown([correction]))
     same_call = ward.officer.with_header("idempotency-key", "k1")
     _ = simulate(() => same_call.post_call(publishing))
     expect (ward.statuses(), stages(ward).size) is ([:in_force, :upcoming, :upcoming], 2)
@@ -149,7 +150,7 @@ test "two officers publish the same pair as an architect reads, who sees all of 
       [correction.value, interim.value],
       [interim.value, correction.value],
     ]
-    shown = ward.shown()
+    shown = ward.shown([correction])
     simulate(only: [], () => {
       succeeded = tasks.map_index(3, i => {
         if i < 2 {

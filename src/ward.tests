@@ -85,14 +85,18 @@ pub fn Ward.resubmit(
   @seen(id)
 }
 
-// The date of each published amendment, as an officer would be shown it now.
-pub fn Ward.shown(self) -> List<Schedule> {
-  @drafter.send(Server.amendments.list())
-    .map(it => Schedule { number: it.number, starts_on: it.starts_on })
+// The dates of these drafts' originals, as an officer would be shown them now.
+pub fn Ward.shown(self, chosen: [Seen<Version>]) -> List<Schedule> {
+  listed =
+    @drafter.send(Server.drafts.list()).filter(row => chosen.any(it => it.value.id == row.id))
+  listed.filter_map(row => row.corrects).map(number => Schedule {
+    number,
+    starts_on: @drafter.send(Server.amendments.one(number)).summary.starts_on,
+  })
 }
 
 pub fn Ward.accept(self, seen: Seen<Version>) -> Int {
-  @officer.send(Server.deciding.publish(seen, @shown()))
+  @officer.send(Server.deciding.publish(seen, @shown([seen])))
 }
 
 pub fn Ward.plan(self, chosen: [Seen<Version>]) -> Plan {
@@ -100,7 +104,7 @@ pub fn Ward.plan(self, chosen: [Seen<Version>]) -> Plan {
 }
 
 pub fn Ward.accept_together(self, chosen: [Seen<Version>]) -> List<Int> {
-  @officer.send(Server.together.publish(Seen.of(chosen.map(seen => seen.value)), @shown()))
+  @officer.send(Server.together.publish(Seen.of(chosen.map(seen => seen.value)), @shown(chosen)))
 }
 
 pub fn Ward.schedule(self, number: Int) -> Seen<Schedule> {

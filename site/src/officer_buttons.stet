@@ -11,6 +11,7 @@ import ../../src/postponing
 import ./citations { short_name }
 import ./form_dialog { FormDialog, form_id }
 import ./layout { Field, FormButtons, ReasonField }
+import ./originals { dates_shown, note_on_dates }
 
 type OpenDialog = returning | postponing
 
@@ -24,6 +25,8 @@ pub view OfficerButtons(page: DraftPage) {
       detail.add(" Publishing it withdraws {short_name(original)}, for good.")
     }
 
+    detail.add(note_on_dates(page.details.title, page.details.starts_on, page.original))
+    shown = dates_shown([page.original])
     if not await dialog.confirm(
       "Publish “{page.details.title}”?",
       detail: detail,
@@ -32,7 +35,7 @@ pub view OfficerButtons(page: DraftPage) {
       return
     }
 
-    number = await Server.deciding.publish(@decision.seen)
+    number = await Server.deciding.publish(@decision.seen, shown)
     toasts.show("Published as Amendment No. {number}.", kind: :success)
     router.replace("/amendments/{number}")
   }

@@ -12,6 +12,7 @@ import ./citations { FullLink, address }
 import ./conflict_card { ConflictCards }
 import ./instruction_card { InstructionCard }
 import ./layout { Shell }
+import ./originals { dates_shown, note_on_dates }
 
 pub fn address_of_drafts(ids: [Text]) -> Href { "/together?drafts={ids.join(",")}" }
 
@@ -63,15 +64,18 @@ view PublishButton(plan: Plan) {
   live decision = calls.deciding_on(plan.planned.map(it => it.version))
 
   fn publish() {
+    notes =
+      plan.planned.map(it => note_on_dates(it.citation.title, it.citation.starts_on, it.original))
+    shown = dates_shown(plan.planned.map(it => it.original))
     if not await dialog.confirm(
       "Publish these {plan.planned.size} drafts?",
-      detail: "Once published, they can't be reworded, and whatever they correct is withdrawn for good.",
+      detail: "Once published, they can't be reworded, and whatever they correct is withdrawn for good.{notes.join("")}",
       accept: "Publish them",
     ) {
       return
     }
 
-    numbers = await Server.together.publish(@decision.seen)
+    numbers = await Server.together.publish(@decision.seen, shown)
     toasts.show("Published as {numbers.map(number => "No. {number}").join(", ")}.", kind: :success)
     router.replace("/amendments")
   }
