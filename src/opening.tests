@@ -1,0 +1,85 @@
+// The question before the rulebook is opened names the drafts that opening would strand.
+import calls { Edit }
+import test_tabs { BrowserTab, css }
+import server/scenarios { wait }
+import ../share/instructions { inserting, replacing }
+import ./drafting
+import ./drafts
+import ./main { play }
+import ./records { Title }
+import ./ward { Ward, details, ward_with_taller_houses }
+
+with scenarios, test_tabs
+
+const usual_question = "Open the rulebook to architects? From then on, no amendment can be given a date that has passed. This can't be undone. Cancel Open it"
+
+fn asking(ward: Ward) -> BrowserTab {
+  tab = ward.officer.open_tab("/drafts")
+  tab.click("Open the rulebook")
+  tab
+}
+
+// This gives the page time to hear of a change.
+fn named(tab: BrowserTab) -> List<Text> {
+  wait(5s)
+  tab.texts(css("dialog li"))
+}
+
+fn set_details(ward: Ward, id: Str, title: Title, starts_on: Str) {
+  change = Edit.of(ward.page(id).details, details(title, starts_on))
+  _ = ward.drafter.send(Server.drafting.change_details(id, change))
+}
+
+fn correction(ward: Ward, number: Int, title: Title, starts_on: Str) -> Text {
+  id = ward.drafter.send(Server.drafting.start_correction(number))
+  set_details(ward, id, title, starts_on)
+  id
+}
+
+test "the question names the drafts that are dated today or earlier, as they come and go" {
+  play(() => {
+    ward = ward_with_taller_houses(is_open: false)
+    fee = ward.submit("Fee of 2023", "2023-04-01", [replacing("1", "1,000", "1,200")])
+    todays = ward.draft("Today's", "2027-03-01", [])
+    _ = ward.draft("Tomorrow's", "2027-03-02", [])
+    tab = asking(ward)
+    expect named(tab) == ["Fee of 2023, dated 1 April 2023", "Today's, dated 1 March 2027"]
+    expect tab.has_text(css("dialog"), "could then never be published as they are")
+    ward.drafter.send(Server.drafting.delete(ward.seen(todays)))
+    expect named(tab) == ["Fee of 2023, dated 1 April 2023"]
+
+    tab.click("Cancel")
+    expect ward.accept(fee) == 3 and ward.titles().is_empty()
+    tab.click("Open the rulebook")
+    expect tab.texts(css("dialog")) == [usual_question]
+    tab.click("Open it")
+    expect ward.text("1", "2023-04-01") == "The fee is 1,200 yen."
+  })
+}
+
+test "the question names corrections that it would strand, and is only a warning" {
+  play(() => {
+    ward = ward_with_taller_houses(is_open: false)
+    (a, b) = (correction(ward, 1, "A", "2027-06-01"), correction(ward, 2, "B", "2027-07-01"))
+    tab = asking(ward)
+    expect named(tab) == ["A, dated 1 June 2027"]
+    set_details(ward, b, "B", "2027-02-01")
+    expect named(tab) == ["A, dated 1 June 2027", "B, dated 1 February 2027"]
+    ward.withdraw(2)
+    expect named(tab) == ["A, dated 1 June 2027"]
+
+    tab.click("Open it")
+    expect ward.page(a).verdict == :original_started and tab.is_visible("Too late to correct")
+    expect tab.count(css("dialog")) == 0
+  })
+}
+
+test "with nothing to strand, the question says no more, and can be declined" {
+  play(() => {
+    ward = ward_with_taller_houses(is_open: false)
+    tab = asking(ward)
+    expect tab.texts(css("dialog")) == [usual_question]
+    if each(true, false) { tab.press("escape") } else { tab.click("Cancel") }
+    expect tab.count(css("dialog")) == 0 and ward.titles().is_empty()
+  })
+}
