@@ -2,11 +2,13 @@
 import calls { Edit }
 import test_tabs { BrowserTab, css }
 import server/scenarios { wait }
+import ../share/dates { written }
 import ../share/instructions { inserting, replacing }
+import ./deciding
 import ./drafting
 import ./drafts
 import ./main { play }
-import ./records { Title }
+import ./records { Stage, Title }
 import ./ward { Ward, details, ward_with_taller_houses }
 
 with scenarios, test_tabs
@@ -81,5 +83,42 @@ test "with nothing to strand, the question says no more, and can be declined" {
     expect tab.texts(css("dialog")) == [usual_question]
     if each(true, false) { tab.press("escape") } else { tab.click("Cancel") }
     expect tab.count(css("dialog")) == 0 and ward.titles().is_empty()
+  })
+}
+
+// This doesn't say which drafts are stranded. It opens the rulebook, and sees whose check changes.
+test "the question names just the drafts that opening turns out to strand, even after midnight" {
+  set_time_limit(2m)
+  play(() => {
+    ward = ward_with_taller_houses(is_open: false)
+    ward.publish("Signs", "2027-03-02", [inserting("3", "Signs", "No signs.")])
+    ward.publish("Roofs", "2025-04-01", [inserting("4", "Roofs", "Green.")])
+    for at, day in ["2023-04-01", "2027-03-01", "2027-03-02", "2027-03-03"] {
+      var ids: List<Text> = [ward.draft("Fee", day, [replacing("1", "1,000", "1,200")])]
+      for number in 1..=4 {
+        ids.push(correction(ward, number, "Correction of {number}", day))
+      }
+
+      for place, id in ids {
+        stage = Stage.all[(at + place) % Stage.all.size]
+        if stage != :drafting { ward.drafter.send(Server.drafting.submit(ward.seen(id))) }
+        if stage == :returned {
+          ward.officer.send(Server.deciding.send_back(ward.seen(id), "No."))
+        }
+      }
+    }
+
+    ward.withdraw(4)
+    wait(5h + 55m)
+    tab = asking(ward)
+    wait(each(0s, 7m))
+    (warned_of, before) = (named(tab), ward.officer.send(Server.drafts.list()))
+    tab.click("Open it")
+    stranded = ward.officer.send(Server.drafts.list())
+      .filter(row => not before.any(was => was.id == row.id and was.verdict == row.verdict))
+
+    expect stranded.size >= 10
+    expect warned_of.sorted()
+      == stranded.map(row => Text("{row.title}, dated {written(row.starts_on)}")).sorted()
   })
 }
