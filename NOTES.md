@@ -1,7 +1,7 @@
 # Notes
 
 ## Open questions
-- Should architects see "Being corrected"? The ticket doesn't say who sees it, and its cases have only drafters and legal officers looking. A correction is a draft, and an architect can learn nothing about one, so for now architects and administrators see no mark. Showing it to them would mean changing that rule.
+None.
 
 ## Rules that always hold
 
@@ -78,3 +78,4 @@
 - The dialog for withdrawing an amendment names those corrections, and warns that they could then never be published.
 - A list's search finds a row by the words that it shows, including its date, its check and its badges. A date is also found as 2027-07-01. Dates sort by the day, and not by their words.
 - The rulebook's search ignores case, accents and variation selectors, and treats as the same whatever Unicode's form NFKC does, in what's typed and in the wording. Voicing marks count, so カ doesn't find ガ. A character that stands for several, such as ㎡, is highlighted whole. The editor finds a section's heading in the same way.
+- The question before opening the rulebook names, by title and date, each draft that opening would strand, at any stage and in the order that they were started. Those are the drafts dated today or earlier, and the corrections of amendments that have started, but never a correction whose original is withdrawn. The list follows changes, and is only a warning.

@@ -16,7 +16,7 @@ It needs Node 22.15 or later. This serves it at http://127.0.0.1:8081, and print
 
 1. Sign in, and invite a drafter and a legal officer from People. Architects join by themselves.
 2. As the drafter, start a draft with the date that the rules began, paste in their sections, and submit it.
-3. As the legal officer, publish it. Enter any past amendments in the same way, and then open the rulebook to architects.
+3. As the legal officer, publish it. Enter any past amendments in the same way, and then open the rulebook to architects. The question before opening names any drafts that could then never be published as they are.
 
 ## Where words occur
 An instruction's words are matched character for character, in headings and texts alike. They don't occur at a place where they would begin or end inside a number or a Latin word, so "5 m" isn't in "15 m", "1.5 m", "5 mm" or "5 m²". Such a place isn't counted, changed or marked, and makes no overlap. Searching the rulebook does find it.
@@ -58,6 +58,7 @@ No rule can always tell a heading from a sentence. After a blank line, "Section 
 - A correction is saved only in the change that withdraws its original, and each then has the other's number. That a change is saved wholly or not at all, even in a crash, rests on Stet's store, and is tested.
 - A published amendment is never removed, and only ever changes by moving to a later date or being withdrawn. A move adds both dates, a reason, the officer and the time to its record. A withdrawal adds a reason or its correction's number, the officer and the time. Each leaves the rest of the record alone, and a withdrawn amendment never changes again.
 - Only a legal officer publishes, postpones or withdraws a published amendment, or opens the rulebook, which then stays open. Opening is accepted just when an amendment stands.
+- The server warns an officer of just those drafts whose date or original allows them to be published now, and wouldn't once the rulebook was open. That the question shows that list, and follows it, is only tested.
 
 **Drafts**
 - Only a drafter changes a draft's words, and not while it's submitted. Only a legal officer moves a submitted draft's date, to a later one and with a reason. A submitted draft is only removed by being published.

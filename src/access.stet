@@ -2,6 +2,7 @@
 // themselves. A `rank` is `user.role` in a query, and `tx.role` in a mutation.
 import calls
 import server/private_rows { Private }
+import ../share/dates { day_in_tokyo }
 import ./timeline { Amendment, Citation }
 import ./records { Draft, Published, Stage }
 import ./roles { Role }
@@ -101,6 +102,56 @@ fn under_way(db: State, now: Moment, draft: Draft) -> Correction? {
     else panic("nothing leaves the record")
   if not is_pending { return none }
   Correction { original, citation: draft.citation(), stage: draft.stage }
+}
+
+// Whether opening would strand the draft that has this id, and that's how it's cited.
+spec fn is_stranded_as(db: State, id: Str, named: Citation, now: Moment) -> Bool {
+  db.draft_under(id) is some(draft)
+    and draft.citation() == named
+    and db.would_strand(draft.amendment(), now)
+}
+
+// These too are in the order that they were started, and no row is copied.
+pub fn stranded_by_opening(db: State, rank: Int, now: Moment) -> List<Citation> {
+  claim succeeds == may(rank, :decide)
+  claim if succeeds {
+    every named: Citation {
+      result.has(named) == any id: Text { is_stranded_as(db, id, named, now) }
+    }
+  }
+
+  permit(rank, :decide)
+  ids = db.drafts.all().keys()
+  var found = List<Citation>()
+  for at, id in ids {
+    invariant every named: Citation {
+      found.has(named) == any done in ids[..at] { is_stranded_as(db, done, named, now) }
+    }
+
+    stranded = db.drafts.read(id, stored => if_stranded(db, now, unseal(rank, stored)))
+      else panic("the table listed it")
+    if stranded is some(citation) { found.push(citation) }
+  }
+
+  found
+}
+
+fn if_stranded(db: State, now: Moment, draft: Draft) -> Citation? {
+  claim result
+    == if db.would_strand(draft.amendment(), now) { some(draft.citation()) } else { none }
+
+  if db.is_open { return none }
+  var earliest = draft.details.starts_on
+  if draft.corrects is some(number) {
+    (stands, starts_on) = db.published.read(
+      number,
+      row => (row.withdrawal is none, row.details.starts_on),
+    ) else panic("nothing leaves the record")
+    if not stands { return none }
+    earliest = min(earliest, starts_on)
+  }
+
+  if earliest <= day_in_tokyo(now) { draft.citation() } else { none }
 }
 
 // The role is tested first, so that an outsider can't tell which ids exist.

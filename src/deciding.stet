@@ -1,7 +1,7 @@
 // What legal officers decide. Mutations take effect one at a time, so each check here sees whatever
 // was published a moment before.
 import calls { Seen }
-import server/backend { Tx }
+import server/backend { Now, Tx, User }
 import ../share/dates { day_in_tokyo }
 import ./access
 import ./drafts { Version }
@@ -11,6 +11,12 @@ import ./postponing { Schedule }
 import ./records { Draft, Reason }
 import ./roles { Role }
 import ./state { State, stamp }
+import ./timeline { Citation }
+
+// The drafts that could never be published as they are, if the rulebook were opened now.
+export query stranded_by_opening(user: User, db: State, now: Now) -> List<Citation> {
+  access.stranded_by_opening(db, user.role, now)
+}
 
 export mutation open_rulebook(edit db: State, edit tx: Tx) {
   claim succeeds == ((old tx).role == Role.legal_officer.rank() and (old db).listed().size > 0)

@@ -16,7 +16,8 @@ with scenarios, test_tabs
 const usual_question = "Open the rulebook to architects? From then on, no amendment can be given a date that has passed. This can't be undone. Cancel Open it"
 
 fn asking(ward: Ward) -> BrowserTab {
-  tab = ward.officer.open_tab("/drafts")
+  tab = ward.officer.open_tab("/")
+  tab.click("Drafts")
   tab.click("Open the rulebook")
   tab
 }
@@ -72,7 +73,7 @@ test "the question names corrections that it would strand, and is only a warning
 
     tab.click("Open it")
     expect ward.page(a).verdict == :original_started and tab.is_visible("Too late to correct")
-    expect tab.count(css("dialog")) == 0
+    expect tab.count(css("dialog")) == 0 and tab.has_text(css("body"), "The rulebook is open.")
   })
 }
 
@@ -81,7 +82,13 @@ test "with nothing to strand, the question says no more, and can be declined" {
     ward = ward_with_taller_houses(is_open: false)
     tab = asking(ward)
     expect tab.texts(css("dialog")) == [usual_question]
-    if each(true, false) { tab.press("escape") } else { tab.click("Cancel") }
+    expect tab.is_focused("Cancel")
+    match each("escape", "back", "cancel") {
+      "escape" => tab.press("escape")
+      "back" => tab.back()
+      else => tab.click("Cancel")
+    }
+
     expect tab.count(css("dialog")) == 0 and ward.titles().is_empty()
   })
 }

@@ -6,12 +6,14 @@ import time { Date }
 import server/backend { Now, User }
 import ./account
 import ./amendments
+import ./deciding
 import ./drafts
 import ./history
 import ./postponing
 import ./reading
 import ./roles { Role }
 import ./state { State }
+import ./timeline { Citation }
 import ./together
 import ./withdrawing
 
@@ -30,6 +32,7 @@ pub type Query =
   | preview(number: Int, to: Date)
   | withdrawal_preview(number: Int)
   | plan(ids: List<Text>)
+  | stranded
 
 type Reply =
   | profile(account.Profile)
@@ -44,6 +47,7 @@ type Reply =
   | sections(List<drafts.NumberedSection>)
   | preview(postponing.Preview)
   | plan(together.Plan)
+  | stranded(List<Citation>)
   | refused(CallError)
   | failed(error.Error)
 
@@ -62,6 +66,7 @@ fn answer(user: User, db: State, now: Now, asked: Query) -> Reply {
     :preview(number, to) => :preview(postponing.preview(user, db, now, number, to))
     :withdrawal_preview(number) => :preview(withdrawing.preview(user, db, now, number))
     :plan(ids) => :plan(together.preview(user, db, now, ids))
+    :stranded => :stranded(deciding.stranded_by_opening(user, db, now))
   }
 }
 

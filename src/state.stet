@@ -95,6 +95,11 @@ pub spec fn State.is_in_time(self, draft: Amendment, now: Moment) -> Bool {
     }
 }
 
+// Whether a draft is in time now, and wouldn't be if the rulebook were opened.
+pub spec fn State.would_strand(self, draft: Amendment, now: Moment) -> Bool {
+  @is_in_time(draft, now) and not State { ..self, is_open: true }.is_in_time(draft, now)
+}
+
 // Whether these drafts may be published as one act, in this order.
 pub spec fn State.allows(self, drafts: [Amendment], now: Moment) -> Bool {
   (every draft in drafts { @is_in_time(draft, now) })

@@ -1,6 +1,7 @@
 #!/usr/bin/env python3
 """Reads a book of the greatest size while twenty corrections of all of it are under way. Those are
-more than a request may hold in memory, so this fails if the drafts are loaded to find the marks."""
+more than a request may hold in memory, so this fails if the drafts are loaded to find the marks,
+or to find those that opening would strand."""
 import sys
 
 sys.dont_write_bytecode = True
@@ -22,6 +23,7 @@ def exercise():
     assert [row["is_being_corrected"] for row in officer.call("amendments/list")] == [True, True]
     edition = officer.call("reading/edition", date="2000-04-01")
     assert len(edition["entries"]) == SECTIONS and set(edition["being_corrected"]) == {1, 2}
+    assert [it["reference"] for it in officer.call("deciding/stranded_by_opening")] == [{"draft": id} for id in of_rules]
 
 
 run_against_server(exercise)
