@@ -1,13 +1,17 @@
 #!/usr/bin/env python3
 """Runs the built server on the largest amendment it allows, then on decades of smaller ones, and
 then on the largest drafts and corrections. A call that needs too much time or memory is refused, which fails this."""
-import http.cookiejar, json, os, re, subprocess, time, urllib.error, urllib.request, uuid
+import http.cookiejar, json, os, re, subprocess, tempfile, time, urllib.error, urllib.request, uuid
 
 URL = os.environ["URL"].rstrip("/")
 PASSWORD = "a-long-password"
 SECTIONS, AMENDMENTS, DRAFTS = 500, 100, 20
 TEXT = "[0]" + "建" * 9_990
 slowest = {}
+
+
+class Refusal(Exception):
+    pass
 
 
 class Person:
@@ -22,7 +26,7 @@ class Person:
         try:
             reply = self.browser.open(urllib.request.Request(f"{URL}/_calls/{route}", body, headers), timeout=60).read()
         except urllib.error.HTTPError as refusal:
-            raise SystemExit(f"{route}: {refusal.code} {refusal.read().decode()}")
+            raise Refusal(f"{route}: {refusal.code} {refusal.read().decode()}") from None
         slowest[route] = max(slowest.get(route, 0), time.monotonic() - began)
         return json.loads(reply or "null")
 
@@ -61,8 +65,8 @@ def invited(admin, role):
     return signed_in(role)
 
 
-def draft(drafter, year, instructions):
-    details = {"title": f"For {year}", "purpose": "", "starts_on": f"{year}-04-01"}
+def draft(drafter, year, instructions, title=None):
+    details = {"title": title or f"For {year}", "purpose": "", "starts_on": f"{year}-04-01"}
     id = drafter.call("drafting/start", details=details)
     batch = 1_800_000 // max(len(json.dumps(it, ensure_ascii=False).encode()) for it in instructions)
     for at in range(0, len(instructions), batch):
@@ -189,6 +193,7 @@ def correct_and_withdraw(drafter, officer):
 
 def run_against_server(scenario):
     settings = {"ADMIN_EMAIL": "admin@example.com", "ADMIN_PASSWORD": PASSWORD, "SMTP": "log"}
+    settings["DATA"] = tempfile.mkdtemp(dir=".")
     with open("server.log", "w") as log:
         server = subprocess.Popen([os.environ["PROGRAM"]], env=os.environ | settings, stdout=log, stderr=log)
     try:
@@ -198,6 +203,7 @@ def run_against_server(scenario):
         server.wait()
     for route, seconds in slowest.items():
         print(f"{route}: at most {seconds * 1000:.0f} ms")
+    slowest.clear()
 
 
 if __name__ == "__main__":
