@@ -113,14 +113,14 @@ spec fn is_stranded_as(db: State, id: Str, named: Citation, now: Moment) -> Bool
 
 // These too are in the order that they were started, and no row is copied.
 pub fn stranded_by_opening(db: State, rank: Int, now: Moment) -> List<Citation> {
-  claim succeeds == may(rank, :decide)
+  claim succeeds == may(rank, :read_drafts)
   claim if succeeds {
     every named: Citation {
       result.has(named) == any id: Text { is_stranded_as(db, id, named, now) }
     }
   }
 
-  permit(rank, :decide)
+  permit(rank, :read_drafts)
   ids = db.drafts.all().keys()
   var found = List<Citation>()
   for at, id in ids {

@@ -15,6 +15,7 @@ import ./timeline { Citation }
 
 // The drafts that could never be published as they are, if the rulebook were opened now.
 export query stranded_by_opening(user: User, db: State, now: Now) -> List<Citation> {
+  access.permit(user.role, :decide)
   access.stranded_by_opening(db, user.role, now)
 }
 
