@@ -6,6 +6,7 @@ import server/private_rows { Private, read_as }
 import server/saved_state
 import server/store
 import ../share/dates { day_in_tokyo }
+import ./book_size { is_within_limit }
 import ./day_order
 import ./meaning { agree_until, have_distinct_originals, is_sound, with_drafts }
 import ./proofs/decisions
@@ -297,6 +298,11 @@ pub State is saved_state.Stored {
       proved require if before.is_valid() { after.is_valid() }
       proved require if before.is_valid() and before.is_open {
         agree_until(after.listed(), before.listed(), today)
+      }
+
+      // This isn't one of `invariants`, since rows that are already over the limit have to load.
+      proved require if before.is_valid() and published.size() > before.published.size() {
+        is_within_limit(after.listed())
       }
     }
   }
