@@ -1,7 +1,7 @@
 # Notes
 
 ## Open questions
-None.
+- What should a ward do once its amendments reach the limit on size? One that's in force can't be withdrawn, so an open rulebook that's full can take no more. For now the limit would have to be raised in a release.
 
 ## Rules that always hold
 
@@ -30,6 +30,7 @@ None.
 
 ### Publishing, postponing and withdrawing
 - Every instruction of every published amendment that isn't withdrawn applies. Publishing, postponing or withdrawing is refused if it would break one, whatever was decided a moment earlier.
+- No publishing that's accepted leaves a day's wording, or a comparison of two days, unreadable. It's refused if the amendments that would stand are over the limit on size that README.md gives. Saved data that's already over it still loads.
 - What's published is, word for word, the submitted draft that the legal officer saw. No draft is published twice.
 - A submitted draft's words don't change unless it's first taken back or returned. Until then its date only moves if a legal officer postpones it, and it leaves the desk only by being published.
 - Amendments are numbered from 1 in the order that they're published. Each keeps who published it and when, and a true record of every postponement.
@@ -57,6 +58,7 @@ None.
 - A replacement is in a section's text or in its heading. It may delete words, but can't leave either blank.
 - A heading has up to 200 characters, a section's text up to 10,000, and an amendment up to 500 instructions. Starting dates are in the years 1900 to 2199.
 - A pasted text keeps a full-width space at its start, since that's how a Japanese paragraph is indented.
+- If the amendments that stand are already over the limit on size, even a correction that's smaller than its original is refused, unless it brings them within the limit.
 - A paste of more than about 2 MB is refused as too large, and has to be inserted in parts.
 - In a drafter's or a legal officer's dialog, Escape asks whether to discard the changes if any field differs from how it opened, and otherwise closes it. A second Escape goes back to the dialog. Cancel never asks.
 - Such a change includes a date that's only begun, and what was typed for another kind of instruction than the one that's chosen. It doesn't include a colleague's edit that has come in meanwhile.

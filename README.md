@@ -44,12 +44,14 @@ No rule can always tell a heading from a sentence. After a blank line, "Section 
 
 **Publishing, postponing and withdrawing**
 - After every mutation, including any that's added later, every instruction of every amendment that stands still applies. That means its words still match, and not that it still has the effect that was intended.
+- No mutation that publishes, including any that's added later, leaves the amendments that stand over the limit in "How much it holds". How one instruction is counted, and that a book within the limit can be read and compared, are only tested.
 - No two amendments that stand insert the same section number. That a number has just one spelling, so that 07 can't stand for 7, is only tested.
 - Publishing is accepted just when all of these hold:
   - A legal officer names a submitted draft's current revision.
   - The draft starts after today, or the rulebook isn't open yet.
   - If it's a correction, its original is pending, and the officer names that original's current date.
   - Its own instructions would all apply, and so would those of every amendment that would still stand.
+  - The amendments that would then stand are within the limit on their size.
 - Publishing together is accepted just when the same is true of two to ten different drafts, no two of which correct one amendment. There only the end result has to apply.
 - Postponing a published amendment is accepted just when a legal officer names its current date and a later one, it's pending, and every instruction would apply.
 - Withdrawing is accepted just when a legal officer names a pending amendment's current date and gives a reason, and every instruction of the others would apply.
@@ -76,9 +78,9 @@ No rule can always tell a heading from a sentence. After a blank line, "Section 
 - For anyone else, no query's reply or refusal depends on the drafts, which include corrections. Until the rulebook is open, none depends on what's published either.
 - That covers the queries in src/privacy.stet, which are all of today's but the list of people. A new one has to be added there by hand. The list of people, and what a mutation's refusal gives away, are only tested, by comparing an outsider's replies with the secret and without. Nothing covers how long a reply takes.
 
-The rules about saved data are also **checked at run time**, before a change is saved. That only an admin sets someone else's name is checked in that way, and isn't proved. Rows that another release saved are checked as the server starts: their numbers, that every instruction applies, and that no section number is used twice.
+The rules about saved data, apart from the limit on size, are also **checked at run time**, before a change is saved. That only an admin sets someone else's name is checked in that way, and isn't proved. Rows that another release saved are checked as the server starts: their numbers, that every instruction applies, and that no section number is used twice.
 
-The rest is **only tested**, by `stet test --scripts`. That includes accounts, and everything on the page. src/model.tests runs drawn publishing, postponing, withdrawing and correcting through the real mutations and queries, and compares each day's rulebook, and the corrections that are under way, with a plain model's. src/blame.tests checks on drawn histories that a decision is blamed for what it breaks. src/escape.tests presses Escape on each field of the desk's dialogs. Other tests cover people acting at once, stale screens, lost replies, crashes and midnight. test/real_size.py runs the built server on 500 sections of nearly the greatest length, over 100 amendments and 20 drafts, then on the costliest draft of each kind, and then corrects the whole book, alone and with nine other drafts. test/large_corrections.py reads such a book while twenty corrections of all of it are under way.
+The rest is **only tested**, by `stet test --scripts`. That includes accounts, and everything on the page. src/model.tests runs drawn publishing, postponing, withdrawing and correcting through the real mutations and queries, and compares each day's rulebook, and the corrections that are under way, with a plain model's. src/blame.tests checks on drawn histories that a decision is blamed for what it breaks. src/escape.tests presses Escape on each field of the desk's dialogs. Other tests cover people acting at once, stale screens, lost replies, crashes and midnight. test/real_size.py runs the built server on 500 sections of nearly the greatest length, over 100 amendments and 20 drafts, then on the costliest draft of each kind, and then corrects the whole book, alone and with nine other drafts. test/large_corrections.py reads such a book while twenty corrections of all of it are under way. test/full_book.py and test/costliest_books.py publish until the limit refuses them, in the ways that take most memory to read, and read and compare the result.
 
 Searching is only tested. Drawn words have to be found and marked however they and the search are spelled, and each word of each list has to find just the rows that show it.
 
@@ -86,16 +88,20 @@ Pasting is only tested too. Generated rulebooks have to come back as they were l
 
 ## Reading the code
 - share/rulebook.stet applies one instruction, and share/occurrences.stet finds its words. The page previews with the same code. share/pasted_sections.stet reads what's pasted, and share/searching.stet finds what a reader searches for.
-- In src/, timeline.stet puts amendments in order, conflicts.stet finds what would break and why, rivals.stet compares drafts, and enacting.stet publishes them, alone or together. state.stet has the rules for saved data, and access.stet says who may do what. routes.stet lists the files that the page calls.
+- In src/, timeline.stet puts amendments in order, conflicts.stet finds what would break and why, rivals.stet compares drafts, book_size.stet measures what would stand, and enacting.stet publishes them, alone or together. state.stet has the rules for saved data, and access.stet says who may do what. routes.stet lists the files that the page calls.
 - share/matching_rule.stet, src/meaning.stet, day_order.stet, privacy.stet and src/proofs/ are only for proofs, and never run. The top folder proofs/ has the searches that `stet prove` has saved.
 - site/src/ is the page, which starts in app.stet. A dialog that the desk types in is a FormDialog, which asks before Escape discards anything.
 
-The page uses Stet's look, data table, sortable list, diff view, combobox, dialogs, menus, toasts, tooltips and icons. It leaves out tree_view because the sections are a flat list, panes because the rulebook scrolls and prints as one page, tabs because each screen has its own address, and shortcuts because no action is frequent enough to need one. The question after Escape is an AlertDialog and not dialog.confirm, because a browser would pass a later Escape to the form's dialog too, and so ask again. A section that's wholly new or repealed is drawn without diff_view, which would label each of its paragraphs. The paste dialog has plain lists and no data table, since they're read in the order that was pasted, with nothing to sort or select. An amendment's corrections are a plain list too, since they're read in the order that they were started.
+The page uses Stet's look, data table, sortable list, diff view, combobox, dialogs, menus, toasts, tooltips and icons. It leaves out tree_view because the sections are a flat list, panes because the rulebook scrolls and prints as one page, tabs because each screen has its own address, and shortcuts because no action is frequent enough to need one. The question before opening the rulebook is a FormDialog and not dialog.confirm, because its list has to follow changes. The question after Escape is an AlertDialog and not dialog.confirm, because a browser would pass a later Escape to the form's dialog too, and so ask again. A section that's wholly new or repealed is drawn without diff_view, which would label each of its paragraphs. The paste dialog has plain lists and no data table, since they're read in the order that was pasted, with nothing to sort or select. An amendment's corrections are a plain list too, since they're read in the order that they were started.
 
 ## How much it holds
+**The amendments that stand may come to 16,000,000 characters in all.** Each instruction counts 500, and also its words. Those are an insertion's heading and text, or a replacement's old words, and its new words once for each occurrence. That's room for 500 sections of the greatest length and one rewriting of them all, or for some 25,000 ordinary instructions.
+
+Publishing that would leave more is refused, alone or together, and the drafts stay on the desk. A draft that would pass the limit by itself is marked "Too large to publish". A correction counts in place of its original, and withdrawing an amendment frees what it took. Saved data that's already over the limit still loads, and its amendments can be postponed and withdrawn. Give the server at least 1 GB of memory for a book near the limit, since one read of it may take up to 512 MB.
+
 With 500 sections of the greatest length, which is 15 MB, the list of drafts takes about two seconds if six drafts each name every section. That time grows with the square of their number. The list is refused once all the drafts together hold more than about 80 MB, and a draft's own screen at about 110 MB. Drafts of up to about 45 MB in all can be published together, and more than that is refused whole. A withdrawn amendment stays in the server's memory, but isn't replayed. Finding the corrections that are under way copies no instructions, so the rulebook is about as quick to read however large the drafts are.
 
-The amendments that stand count too. At about 75 MB of their instructions, comparing days fails, and at about 80 MB so does reading the rulebook, though publishing is still accepted. With 45 MB of them, a single draft of 30 MB couldn't be opened. REVIEWS.md has both as bugs.
+With 45 MB of amendments standing, a single draft of 30 MB can't be opened, which REVIEWS.md has as a bug. A section's own history is refused once many thousands of instructions have changed one long section.
 
 ## Putting it online
 Stet's pages are experimental, and `stet doc KNOWN.pages` lists their known bugs.

@@ -4,6 +4,7 @@ import calls { Seen }
 import server/backend { Now, Tx, User }
 import ../share/dates { day_in_tokyo }
 import ./access
+import ./book_size { is_within_limit }
 import ./drafts { Version }
 import ./enacting { are_published, have_shown_originals }
 import ./meaning { agree_until }
@@ -43,7 +44,7 @@ export mutation publish(
 ) -> Int {
   spec before = old db
   spec found = before.draft_under(seen.value.id)
-  claim if succeeds and before.is_valid() { db.is_valid() }
+  claim if succeeds and before.is_valid() { db.is_valid() and is_within_limit(db.listed()) }
 
   claim if succeeds and before.is_valid() and before.is_open {
     agree_until(db.listed(), before.listed(), day_in_tokyo((old tx).now))

@@ -5,8 +5,9 @@ import server/backend { Now, User }
 import ./rivals { Relations }
 import ../share/rulebook { Section }
 import ./timeline { Amendment, Citation }
-import ../share/instructions { sections_named }
+import ../share/instructions { sections_named, size_limit }
 import ./access
+import ./book_size { size_after }
 import ./conflicts { Cause, Effect, Report, steps_if_published }
 import ./record_lines { RecordLine }
 import ./records { Details, Draft, Item, Stage }
@@ -24,6 +25,7 @@ pub type Verdict =
   | too_late
   | mismatched
   | undermines
+  | too_large
   | original_started
   | original_withdrawn
 
@@ -33,7 +35,8 @@ fn verdict(db: State, now: Moment, published: [Amendment], draft: Amendment) -> 
   if db.is_settled(draft.citation.starts_on, now) { return :too_late }
   misfits = conflicts.misfits(steps_if_published(published, draft))
   if misfits.any(misfit => misfit.step.source == draft.citation) { return :mismatched }
-  if misfits.is_empty() { :ready } else { :undermines }
+  if not misfits.is_empty() { return :undermines }
+  if size_after(published, [draft]) > size_limit { :too_large } else { :ready }
 }
 
 // Why a correction can never be published, if its original is no longer pending.

@@ -2,6 +2,7 @@
 import calls
 import server/backend { Tx }
 import ../share/dates { day_in_tokyo, written }
+import ./book_size { is_within_limit }
 import ./meaning { agree_until, without }
 import ./objections
 import ./postponing { Schedule }
@@ -90,7 +91,7 @@ pub fn publish_all(edit db: State, tx: Tx, drafts: [Draft], shown: [Schedule]) {
     every draft in drafts { before.is_in_time(draft.amendment(), tx.now) }
   }
 
-  claim if succeeds and before.is_valid() { db.is_valid() }
+  claim if succeeds and before.is_valid() { db.is_valid() and is_within_limit(db.listed()) }
   claim if succeeds and before.is_valid() and before.is_open {
     agree_until(db.listed(), before.listed(), day_in_tokyo(tx.now))
   }
@@ -147,6 +148,7 @@ pub fn publish_all(edit db: State, tx: Tx, drafts: [Draft], shown: [Schedule]) {
   proof if before.is_valid() {
     withdrawn = checked.filter_map(it => it.withdraws)
     decisions.names_make_no_difference(without(before.listed(), withdrawn), checked, added)
+    book_size.names_make_no_difference(without(before.listed(), withdrawn), checked, added)
     rows.listed_are_rows(before)
     if before.is_open {
       prove every number in withdrawn {

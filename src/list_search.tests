@@ -1,7 +1,7 @@
 // A list's search goes by what its rows show.
 import test_tabs { BrowserTab, css }
 import server/scenarios { wait }
-import ../share/instructions { repealing, replacing }
+import ../share/instructions { inserting, repealing, replacing }
 import ./account { signed_in }
 import ./amendments { Status }
 import ./drafts { Verdict }
@@ -104,6 +104,8 @@ test "drafts of every kind are found by just what their rows show" {
     _ = ward.submit("Fee", "2027-10-01", [replacing("1", "1,000", "1,200")])
     lower = ward.submit("Lower", "2027-05-01", [replacing("2", "10 m", "9 m")])
     ward.officer.send(Server.deciding.send_back(lower, "See No. 2."))
+    ward.fill()
+    _ = ward.draft("Long", "2027-12-01", [inserting("5", "Long", "建".repeat(9_000))])
     wait(6h)
     verdicts = ward.drafter.send(Server.drafts.list()).map(row => row.verdict)
     expect Verdict.all.all(verdict => verdicts.has(verdict))

@@ -1,8 +1,10 @@
 // Why a decision would be refused, in words. Each function returns none if it wouldn't be.
 import time { Date }
 import ../share/dates { written }
+import ../share/instructions { size_limit }
 import ./state { State }
 import ../share/sentences { describe, explain }
+import ./book_size { size_after }
 import ./conflicts { Misfit, misfits }
 import ./meaning { have_distinct_originals, is_one_of, is_sound, with_new_date, without }
 import ./records { Published }
@@ -29,6 +31,11 @@ pub fn to_publishing(db: State, now: Moment, drafts: [Amendment]) -> Text? {
     if draft.withdraws is some(number) and drafts[..at].any(it => it.withdraws == number) {
       return "Two of these correct Amendment No. {number}, and only one can be published."
     }
+  }
+
+  size = size_after(db.amendments(), drafts)
+  if size > size_limit {
+    return "That would bring the amendments that stand to {size.with_commas()} characters, which is over the limit of {size_limit.with_commas()} that keeps the rulebook readable."
   }
 
   subject = if drafts.size == 1 { some(drafts[0].citation) } else { none }

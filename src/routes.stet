@@ -23,6 +23,9 @@ pub fn config() -> http.Config {
   }
 }
 
+// A book of the greatest size can be 64 MB, and comparing two days holds several copies of it.
+const room_to_read = http.Options { memory: 512 << 20, cpu: 30s }
+
 // A file's add_routes serves its queries and mutations.
 pub fn add(edit router: backend.Router) {
   account.add_routes(edit router)
@@ -30,13 +33,16 @@ pub fn add(edit router: backend.Router) {
   deciding.add_routes(edit router)
   drafting.add_routes(edit router)
   drafts.add_routes(edit router)
-  history.add_routes(edit router)
   people.add_routes(edit router)
   postponing.add_routes(edit router)
-  reading.add_routes(edit router)
   reset.add_routes(edit router)
   together.add_routes(edit router)
   withdrawing.add_routes(edit router)
+  router.with(room_to_read, group => {
+    history.add_routes(edit group)
+    reading.add_routes(edit group)
+  })
+
   backend.add_sign_out(edit router, database)
   router.background(() => account_mail.send_codes(database))
   router.background(() => account_mail.send_links(database))

@@ -105,6 +105,7 @@ pub spec fn State.would_strand(self, draft: Amendment, now: Moment) -> Bool {
 pub spec fn State.allows(self, drafts: [Amendment], now: Moment) -> Bool {
   (every draft in drafts { @is_in_time(draft, now) })
     and have_distinct_originals(drafts)
+    and is_within_limit(with_drafts(@listed(), drafts))
     and is_sound(with_drafts(@listed(), drafts))
 }
 

@@ -92,6 +92,21 @@ test "every published instruction applies" {
   expect moving(2, "2027-07-02") == rule
 }
 
+// The change runs `invariants`, which saved rows also have to pass as the server starts.
+test "amendments that are already over the limit on size break no rule" {
+  var db = State {}
+  for number in 1..=4 {
+    instructions =
+      List.filled_by(500, at => inserting("{number}-{at + 1}", "Long", "x".repeat(10_000)))
+    db.published.put(number, amendment(number, "2020-04-01", instructions))
+  }
+
+  expect book_size.size_after(db.amendments(), []) > 16_000_000
+  expect broken_rule(db, :legal_officer, state => {
+    _ = state.published.update(4, row => postpone(edit row, "2027-07-01"))
+  }) is none
+}
+
 test "no section number is used twice" {
   expect publishing("2027-08-01", [repealing("1"), inserting("1", "Signs", "No signs.")])
     == "no section number is used twice"

@@ -4,6 +4,7 @@ import server/backend { Now, Tx, User }
 import ../share/batches { count_rule, is_allowed_count }
 import ../share/dates { day_in_tokyo }
 import ./access
+import ./book_size { is_within_limit }
 import ./conflicts { Effect, Report, most_shown }
 import ./deciding
 import ./drafts { Version }
@@ -95,7 +96,7 @@ export mutation publish(
   spec before = old db
   spec named = seen.value
   spec found = named.filter_map(version => before.draft_under(version.id))
-  claim if succeeds and before.is_valid() { db.is_valid() }
+  claim if succeeds and before.is_valid() { db.is_valid() and is_within_limit(db.listed()) }
 
   claim if succeeds and before.is_valid() and before.is_open {
     agree_until(db.listed(), before.listed(), day_in_tokyo((old tx).now))

@@ -196,3 +196,15 @@ pub fn ward_with_taller_houses(is_open: Bool = true) -> Ward {
   if is_open { ward.officer.send(Server.deciding.open_rulebook()) }
   ward
 }
+
+// Publishes four amendments to section 9, which count for 15,995,307 but are quick to send.
+pub fn Ward.fill(self) {
+  word = "-".repeat(99) + "|"
+  all: List<Instruction> = [inserting("9", "Filling", word.repeat(100))]
+    + List.filled(1_508, replacing("9", word, word, times: 100))
+  for instructions in all.chunks(500) {
+    id = @draft("Filling", "2027-12-01", instructions)
+    @drafter.send(Server.drafting.submit(Seen.of(Version { id, revision: 2 })))
+    _ = @officer.send(Server.deciding.publish(Seen.of(Version { id, revision: 3 })))
+  }
+}

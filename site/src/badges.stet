@@ -39,6 +39,7 @@ pub table verdict_label(verdict: Verdict) -> Str {
   :too_late           => "Its date has passed"
   :mismatched         => "Doesn't match the rules"
   :undermines         => "Would break a published amendment"
+  :too_large          => "Too large to publish"
   :original_started   => "Too late to correct"
   :original_withdrawn => "Nothing left to correct"
 }
@@ -46,6 +47,6 @@ pub table verdict_label(verdict: Verdict) -> Str {
 pub table verdict_tone(verdict: Verdict) -> Literal {
   :ready                                   => "success"
   :empty                                   => "muted"
-  :too_late or :mismatched or :undermines  => "danger"
+  :too_late or :mismatched or :undermines or :too_large => "danger"
   :original_started or :original_withdrawn => "danger"
 }

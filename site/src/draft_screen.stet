@@ -6,6 +6,7 @@ import ./instruction_list { EditableInstructions }
 import ../../src/account
 import ./drafter_buttons { DrafterButtons }
 import ../../share/dates { written }
+import ../../share/instructions { size_limit }
 import ../../src/drafts { DraftPage }
 import ./badges { StageBadge, verdict_label, verdict_tone }
 import ./conflict_card { ConflictCards }
@@ -129,6 +130,7 @@ fn advice(page: DraftPage) -> Text {
       "{count.with_noun("instruction", "instructions")} wouldn't apply on {day}."
     }
     :undermines => "It can't be published alone until its words or its date change."
+    :too_large => "It would take the amendments that stand over the limit of {size_limit.with_commas()} characters that keeps the rulebook readable."
     :original_started => "{original} has started, so this correction can't be published."
     :original_withdrawn => "{original} has been withdrawn, so this correction can't be published."
   }
