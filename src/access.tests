@@ -174,6 +174,10 @@ fn publish_and_postpone(ward: Ward, name: Str) {
     ])
   })
 
+  last =
+    ward.submit("Ramps for {name}", "2027-04-01", [inserting("{name.size}-6", "Ramps", "Low.")])
+  shown = [1, 2].map(original => Schedule { number: original, starts_on: date("2027-04-01") })
   _ = ward.plan(pair)
-  _ = ward.officer.send(Server.together.publish(Seen.of(pair.map(it => it.value))))
+  _ = ward.officer.send(Server.together.publish(Seen.of(pair.map(it => it.value)), shown))
+  _ = ward.officer.send(Server.deciding.publish(last, shown))
 }
