@@ -80,7 +80,7 @@ No rule can always tell a heading from a sentence. After a blank line, "Section 
 
 The rules about saved data, apart from the limit on size, are also **checked at run time**, before a change is saved. That only an admin sets someone else's name is checked in that way, and isn't proved. Rows that another release saved are checked as the server starts: their numbers, that every instruction applies, and that no section number is used twice.
 
-The rest is **only tested**, by `stet test --scripts`. That includes accounts, and everything on the page. src/model.tests runs drawn publishing, postponing, withdrawing and correcting through the real mutations and queries, and compares each day's rulebook, and the corrections that are under way, with a plain model's. src/blame.tests checks on drawn histories that a decision is blamed for what it breaks. src/escape.tests presses Escape on each field of the desk's dialogs. Other tests cover people acting at once, stale screens, lost replies, crashes and midnight. test/real_size.py runs the built server on 500 sections of nearly the greatest length, over 100 amendments and 20 drafts, then on the costliest draft of each kind, and then corrects the whole book, alone and with nine other drafts. test/large_corrections.py reads such a book while twenty corrections of all of it are under way. test/full_book.py and test/costliest_books.py publish until the limit refuses them, in the ways that take most memory to read, and read and compare the result.
+The rest is **only tested**, by `stet test --scripts`. That includes accounts, and everything on the page. src/model.tests runs drawn publishing, postponing, withdrawing and correcting through the real mutations and queries, and compares each day's rulebook, and the corrections that are under way, with a plain model's. src/blame.tests checks on drawn histories that a decision is blamed for what it breaks. src/escape.tests presses Escape on each field of the desk's dialogs. Other tests cover people acting at once, stale screens, lost replies, crashes and midnight. test/real_size.py runs the built server on 500 sections of nearly the greatest length, over 100 amendments and 20 drafts, then on the costliest draft of each kind, and then corrects the whole book, alone and with nine other drafts. test/large_corrections.py reads such a book while forty corrections of all of it are under way. test/full_book.py and test/costliest_books.py publish until the limit refuses them, in the ways that take most memory to read, and read and compare the result.
 
 Searching is only tested. Drawn words have to be found and marked however they and the search are spelled, and each word of each list has to find just the rows that show it.
 

@@ -1,5 +1,5 @@
 #!/usr/bin/env python3
-"""Reads a book of the greatest size while twenty corrections of all of it are under way. Those are
+"""Reads a book of the greatest size while forty corrections of all of it are under way. Those are
 more than a request may hold in memory, so this fails if the drafts are loaded to find the marks,
 or to find those that opening would strand."""
 import sys
@@ -15,7 +15,7 @@ def exercise():
     drafter, officer = invited(admin, "drafter"), invited(admin, "legal_officer")
     publish(drafter, officer, draft(drafter, 1950, everywhere({"insert": {"heading": "高さ", "text": TEXT}})))
     publish(drafter, officer, draft(drafter, 2100, everywhere(replacing("[0]", "[1]"))))
-    of_rules = [drafter.call("drafting/start_correction", number=1) for _ in range(20)]
+    of_rules = [drafter.call("drafting/start_correction", number=1) for _ in range(40)]
     drafter.call("drafting/start_correction", number=2)
 
     listed = officer.call("amendments/one", number=1)["under_way"]
