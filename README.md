@@ -97,7 +97,9 @@ The page uses Stet's look, data table, sortable list, diff view, combobox, dialo
 ## How much it holds
 **The amendments that stand may come to 16,000,000 characters in all.** Each instruction counts 500, and also its words. Those are an insertion's heading and text, or a replacement's old words, and its new words once for each occurrence. That's room for 500 sections of the greatest length and one rewriting of them all, or for some 25,000 ordinary instructions.
 
-Publishing that would leave more is refused, alone or together, and the drafts stay on the desk. A draft that would pass the limit by itself is marked "Too large to publish". A correction counts in place of its original, and withdrawing an amendment frees what it took. Saved data that's already over the limit still loads, and its amendments can be postponed and withdrawn. Give the server at least 1 GB of memory for a book near the limit, since one read of it may take up to 512 MB.
+Publishing that would leave more is refused, alone or together, and the drafts stay on the desk. A draft that would pass the limit by itself is marked "Too large to publish". A correction counts in place of its original, and withdrawing an amendment frees what it took. What's in force can't be withdrawn, so an open rulebook that reaches the limit needs a release that raises it. Saved data that's already over the limit still loads, and its amendments can be postponed and withdrawn, but even a smaller correction is refused unless it brings them within the limit. Give the server at least 1 GB of memory for a book near the limit, since one read of it may take up to 512 MB.
+
+A heading has up to 200 characters, a section's text up to 10,000, and an amendment up to 500 instructions. Starting dates are in the years 1900 to 2199. A paste of more than about 2 MB is refused, and has to be inserted in parts.
 
 With 500 sections of the greatest length, which is 15 MB, the list of drafts takes about two seconds if six drafts each name every section. That time grows with the square of their number. The list is refused once all the drafts together hold more than about 80 MB, and a draft's own screen at about 110 MB. Drafts of up to about 45 MB in all can be published together, and more than that is refused whole. A withdrawn amendment stays in the server's memory, but isn't replayed. Finding the corrections that are under way copies no instructions, so the rulebook is about as quick to read however large the drafts are.
 
