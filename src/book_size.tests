@@ -79,6 +79,23 @@ test "two officers each publish what would just fit, and the other draft's scree
   })
 }
 
+test "a draft that's too large and doesn't match is checked for its words, and refused for its size"
+    with scenarios, test_tabs {
+  set_time_limit(2m)
+  play(() => {
+    ward = full_ward()
+    seen = ward.submit("Long", "2027-10-01", [
+      inserting("3", "Long", "建".repeat(9_000)),
+      repealing("8"),
+    ])
+    expect ward.officer.open_tab("/drafts").texts(css(".checks")) == ["Doesn't match the rules"]
+    expect ward.accept(seen) fails e
+      and e.message.starts_with(
+        "That would bring the amendments that stand to 16,006,874 characters"
+      )
+  })
+}
+
 type Copies = Int where 0 <= it <= 120
 
 // Each step replaces every 、 with some more of them.

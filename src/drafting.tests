@@ -148,3 +148,21 @@ test "a drafter submits a draft and takes it back, and its record says so" with 
     expect not ward.officer.open_tab("/drafts").is_visible("New draft")
   })
 }
+
+test "a draft's record has one line for each person's run of edits" with test_tabs {
+  play(() => {
+    (ward, (mei, _)) = (empty_ward(), invited("mei", :drafter))
+    id = ward.drafter.send(Server.drafting.start(details("Repeals", "2027-04-01")))
+    daichi = ward.drafter
+    for person in [daichi, daichi, mei, mei, daichi] {
+      person.send(Server.drafting.add_instructions(id, [repealing("1")]))
+    }
+
+    expect daichi.open_tab("/drafts/{id}").texts(css(".record li")) == [
+      "Edited daichi, 1 March 2027",
+      "Edited mei, 1 March 2027",
+      "Edited daichi, 1 March 2027",
+      "Started daichi, 1 March 2027",
+    ]
+  })
+}

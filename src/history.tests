@@ -1,9 +1,10 @@
 import test_tabs { css }
 import server/scenarios
 import ../share/dates { date }
-import ../share/instructions { replacing }
+import ../share/instructions { inserting, repealing, replacing }
 import ./main { play }
 import ./reading { amended_ward }
+import ./ward { ward_with_taller_houses }
 
 with scenarios, test_tabs
 
@@ -52,5 +53,38 @@ test "words that are changed and changed back make no difference" {
     ward.publish("Shops again", "2027-08-01", [replacing("2", "store", "shop")])
     comparison = ward.architect.send(Server.history.compare(date("2027-06-30"), none))
     expect comparison.differences.map(difference => difference.number) == ["3"]
+  })
+}
+
+test "a section that's inserted and repealed between two days is listed, and its text isn't found" {
+  play(() => {
+    ward = ward_with_taller_houses()
+    ward.publish("Signs", "2027-08-01", [inserting("3", "Signs", "No signs.")])
+    ward.publish("Any signs", "2027-09-01", [repealing("3")])
+    tab = ward.architect.open_tab("/compare?from=2027-07-01&to=2027-09-01")
+    expect tab.texts(css("article h2")) == ["Section 3"]
+    expect tab.texts(css(".made-by")) == ["Inserted and repealed · see No. 3, No. 4"]
+
+    tab.visit("/?date=2027-09-01")
+    for search in ["Signs", "3"] {
+      tab.type("Search", search)
+      expect tab.texts(css("section h2")) == ["Section 3 Signs"]
+      expect tab.texts(css(".law")) == ["Repealed."]
+    }
+
+    tab.type("Search", "No signs")
+    expect tab.count(css("section h2")) == 0
+    expect tab.is_visible("No section has “No signs” on this day.")
+  })
+}
+
+test "where one amendment inserts and repeals a section, only its history says both" {
+  play(() => {
+    ward = ward_with_taller_houses()
+    ward.publish("Signs", "2027-08-01", [inserting("3", "Signs", "No signs."), repealing("3")])
+    tab = ward.architect.open_tab("/?date=2027-08-01")
+    expect tab.texts(css("#section-3 li")) == ["Repealed by No. 3, 1 August 2027"]
+    tab.click("History of section 3")
+    expect tab.texts(css("article hgroup p")) == ["Inserted and repealed by No. 3, Signs"]
   })
 }

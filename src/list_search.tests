@@ -31,6 +31,22 @@ test "an amendment is found by its date, as that's shown" {
   })
 }
 
+test "an amendment is found by its date in figures, and the list is filtered by status" {
+  play(() => {
+    ward = ward_with_taller_houses()
+    ward.publish("Fee", "2027-10-01", [replacing("1", "1,000", "1,200")])
+    ward.withdraw(3)
+    tab = ward.architect.open_tab("/amendments")
+    expect titles_found(tab, "2027-07-01") == ["Taller houses"]
+    expect titles_found(tab, "2027") == ["Fee", "Taller houses"]
+
+    tab.type("Search", "")
+    tab.click("Filter by Status")
+    tab.click(css("label", text: "Withdrawn 1"))
+    expect tab.texts(css(".row-link")) == ["Fee"]
+  })
+}
+
 test "a draft is found by its date and its check, as they're shown" {
   play(() => {
     ward = ward_with_taller_houses()

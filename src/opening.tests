@@ -129,3 +129,18 @@ test "the question names just the drafts that opening turns out to strand, even 
       == stranded.map(row => Text("{row.title}, dated {written(row.starts_on)}")).sorted()
   })
 }
+
+test "one stranded draft is named in the singular, and one Escape leaves the rulebook closed" {
+  play(() => {
+    ward = ward_with_taller_houses(is_open: false)
+    _ = ward.submit("Fee of 2023", "2023-04-01", [replacing("1", "1,000", "1,200")])
+    tab = asking(ward)
+    expect named(tab) == ["Fee of 2023, dated 1 April 2023"]
+    expect tab.texts(css(".stranded p")) == [
+      "This draft could then never be published as it is. It is dated today or earlier, or corrects an amendment that has started.",
+    ]
+
+    tab.press("escape")
+    expect tab.count(css("dialog")) == 0 and ward.titles().is_empty()
+  })
+}

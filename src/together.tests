@@ -6,7 +6,7 @@ import ./account { signed_in }
 import ./drafting
 import ./main { play }
 import ./people { invited }
-import ./ward { Ward, fence, ward_with_fee, ward_with_fense }
+import ./ward { Ward, fence, ward_with_fee, ward_with_fense, ward_with_taller_houses }
 
 with scenarios, test_tabs
 
@@ -182,6 +182,10 @@ fn look_at_both(ward: Ward) -> BrowserTab {
   tab
 }
 
+fn screen_for(ward: Ward, chosen: [Seen<Version>]) -> BrowserTab {
+  ward.officer.open_tab("/together?drafts={chosen.map(seen => seen.value.id).join(",")}")
+}
+
 fn move_up(tab: BrowserTab, title: Str) {
   tab.press_in("Move {title}", "space")
   tab.press("arrowup")
@@ -232,5 +236,72 @@ test "a draft that's submitted again behind the screen has to be looked at afres
     tab.click("Publish together")
     tab.click("Publish them")
     expect ward.statuses() == [:in_force, :withdrawn, :upcoming, :upcoming, :upcoming]
+  })
+}
+
+test "the question gives both dates of each correction that has moved, in the officer's order" {
+  play(() => {
+    (ward, higher) = (ward_with_taller_houses(), replacing("1", "1,000", "1,200"))
+    ward.publish("Fee", "2027-10-01", [higher])
+    tab = screen_for(ward, [
+      ward.correct(3, "2027-11-01", [higher]),
+      ward.correct(2, "2027-06-01", [replacing("2", "10 m", "12 m")]),
+    ])
+
+    tab.click("Publish together")
+    expect tab.texts(css("dialog h2, dialog p")) == [
+      "Publish these 2 drafts?",
+      "Once published, they can't be reworded, and whatever they correct is withdrawn for good. No. 3 is dated 1 October 2027, but its correction “Fee” starts on 1 November 2027. No. 2 is dated 1 July 2027, but its correction “Taller houses” starts on 1 June 2027.",
+    ]
+
+    tab.click("Publish them")
+    expect tab.has_text(css("body"), "Published as No. 4, No. 5.")
+    expect ward.titles()[3..] == ["Fee", "Taller houses"]
+    expect ward.text("2", "2027-06-01") == "A house may be 12 m high."
+    expect ward.text("1", "2027-10-31") == "The fee is 1,000 yen."
+    expect ward.text("1", "2027-11-01") == "The fee is 1,200 yen."
+  })
+}
+
+test "a correction is blamed for withdrawing what's relied on, alone or together" {
+  play(() => {
+    ward = ward_with_taller_houses()
+    ward.publish("Taller still", "2027-10-01", [replacing("2", "12 m", "15 m")])
+    correction = ward.correct(2, "2027-07-01", [replacing("1", "1,000", "1,200")])
+    alone = ward.officer.open_tab("/drafts/{correction.value.id}")
+    expect alone.texts(css(".verdict b")) == ["Would break a published amendment."]
+
+    signs = ward.submit("Signs", "2027-08-01", [inserting("3", "Signs", "No signs.")])
+    with_signs = screen_for(ward, [signs, correction])
+    expect with_signs.is_disabled("Publish together")
+    for tab in [alone, with_signs] {
+      expect tab.texts(css(".conflict .step p, .conflict .mismatch")) == [
+        "Withdraws what it relies on",
+        "Draft, Taller houses",
+        "1 October 2027 · Wouldn't apply",
+        "No. 3, Taller still, instruction 1",
+        "In section 2, replace “12 m” (occurring once) with “15 m”.",
+        "Those words aren't in section 2 by then.",
+      ]
+    }
+  })
+}
+
+test "a long draft's first 50 instructions are shown, with a link to them all" {
+  play(() => {
+    ward = ward_with_taller_houses()
+    long = ward.submit(
+      "Long",
+      "2027-10-01",
+      List.filled_by(51, at => inserting("{at + 3}", "Signs", "No signs.")),
+    )
+    fee = ward.submit("Fee", "2027-10-01", [replacing("1", "1,000", "1,200")])
+    tab = screen_for(ward, [long, fee])
+    expect tab.count(css("section:first-of-type .instruction")) == 50
+    expect tab.count(css("section:last-of-type .instruction")) == 1
+    expect tab.texts(css(".unshown")) == ["Only 50 of the 51 are shown. Read them all."]
+
+    tab.click("Read them all")
+    expect tab.address() == "/drafts/{long.value.id}" and tab.count(css(".instruction")) == 51
   })
 }
