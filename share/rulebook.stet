@@ -103,8 +103,8 @@ pub fn amended(before: Section?, change: Change) -> Section fails Mismatch {
       check_number_is_free(before)
       Section { heading: wording.heading, text: wording.text }
     }
-    :replace(replacement) => replaced(standing(before), replacement)
-    :repeal => Section { ..standing(before), is_repealed: true }
+    :replace(replacement) => replaced(unrepealed(before), replacement)
+    :repeal => Section { ..unrepealed(before), is_repealed: true }
   }
 }
 
@@ -113,7 +113,7 @@ fn check_number_is_free(holder: Section?) {
   fail if section.is_repealed { Mismatch.number_retired } else { Mismatch.number_in_use }
 }
 
-fn standing(found: Section?) -> Section {
+fn unrepealed(found: Section?) -> Section {
   section = found else fail Mismatch.no_such_section
   if section.is_repealed { fail Mismatch.repealed }
   section

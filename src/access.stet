@@ -34,11 +34,10 @@ pub fn numbers(db: State, rank: Int) -> List<Int> {
   if may_read_published(db, rank) { db.published.all().keys() } else { [] }
 }
 
-// This leaves out those that are withdrawn.
-pub fn amendments(db: State, rank: Int) -> List<Amendment> {
-  claim identical(result, db.listed_for(rank))
+pub fn standing(db: State, rank: Int) -> List<Amendment> {
+  claim identical(result, db.standing_for(rank))
 
-  if may_read_published(db, rank) { db.amendments() } else { [] }
+  if may_read_published(db, rank) { db.load_standing() } else { [] }
 }
 
 pub fn amendment(db: State, rank: Int, number: Int) -> Published {

@@ -75,7 +75,7 @@ export query one(user: User, db: State, now: Now, number: Int) -> AmendmentPage 
     summary: summary(published, day_in_tokyo(now), under_way),
     purpose: published.details.purpose,
     effects: if published.withdrawal is none {
-      conflicts.own_effects(access.amendments(db, user.role), published.amendment())
+      conflicts.own_effects(access.standing(db, user.role), published.amendment())
     } else {
       conflicts.as_written(published.amendment().steps())
     },

@@ -29,13 +29,13 @@ fn Drawn.amendment(self, number: Int) -> Amendment {
 
 // Publishes each of these that can be.
 fn book(history: History) -> List<Amendment> {
-  var published: List<Amendment> = [numbered(1, "2020-04-01", [inserting("1", "Letters", "a .")])]
+  var standing: List<Amendment> = [numbered(1, "2020-04-01", [inserting("1", "Letters", "a .")])]
   for drawn in history {
-    amendment = drawn.amendment(published.size + 1)
-    if timeline.all_apply(published + [amendment]) { published.push(amendment) }
+    amendment = drawn.amendment(standing.size + 1)
+    if timeline.all_apply(standing + [amendment]) { standing.push(amendment) }
   }
 
-  published
+  standing
 }
 
 // A draft of each single change, in each month.
@@ -63,21 +63,21 @@ fn is_undermined_by(fault: Fault, amendment: Amendment) -> Bool {
 }
 
 test "whatever a draft would break is blamed on that draft" (history: History, drawn: Drawn) {
-  published = book(history)
+  standing = book(history)
   for draft in every_draft(98) + [drawn.amendment(98)] {
-    for fault in faults_of(steps_if_published(published, draft), draft) {
+    for fault in faults_of(steps_if_published(standing, draft), draft) {
       expect is_in(fault.step, draft) or is_undermined_by(fault, draft)
     }
   }
 }
 
 test "whatever a postponement would break is blamed on it" (history: History) {
-  published = book(history)
-  for moved in published {
+  standing = book(history)
+  for moved in standing {
     for month in 1..=7 {
       to = date("2027-0{month}-01")
       if to <= moved.citation.starts_on { continue }
-      faults = faults_of(steps_if_moved(published, moved, to), moved)
+      faults = faults_of(steps_if_moved(standing, moved, to), moved)
       for fault in faults.filter(it => not is_in(it.step, moved)) {
         expect match fault.cause {
           some(:undermined_by(step) | :comes_before(step)) => is_in(step, moved)
@@ -92,9 +92,9 @@ test "whatever a postponement would break is blamed on it" (history: History) {
 }
 
 test "a clash between two drafts is blamed on one of them" (history: History, drawn: Drawn) {
-  (published, draft) = (book(history), drawn.amendment(98))
+  (standing, draft) = (book(history), drawn.amendment(98))
   for other in every_draft(99) {
-    for fault in rivals.relations(published, draft, [other]).clashes.shown {
+    for fault in rivals.relations(standing, draft, [other]).clashes.shown {
       expect [draft, other].any(it => not is_in(fault.step, it) and is_undermined_by(fault, it))
     }
   }

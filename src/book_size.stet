@@ -28,11 +28,11 @@ pub spec fn is_within_limit(amendments: [Amendment]) -> Bool {
 }
 
 // What would stand if these drafts were published, which leaves out whatever they correct.
-pub fn size_after(published: [Amendment], drafts: [Amendment]) -> Int {
-  claim result == total_size(with_drafts(published, drafts))
+pub fn size_after(standing: [Amendment], drafts: [Amendment]) -> Int {
+  claim result == total_size(with_drafts(standing, drafts))
 
   withdrawn = timeline.originals_of(drafts)
-  kept = published.sum(it => if it.citation.is_among(withdrawn) {
+  kept = standing.sum(it => if it.citation.is_among(withdrawn) {
     0
   } else {
     it.instructions.sum(size_of)
@@ -41,7 +41,7 @@ pub fn size_after(published: [Amendment], drafts: [Amendment]) -> Int {
   kept + drafts.sum(it => it.instructions.sum(size_of))
 }
 
-pub proof fn names_make_no_difference(published: [Amendment], a: [Amendment], b: [Amendment]) {
+pub proof fn names_make_no_difference(standing: [Amendment], a: [Amendment], b: [Amendment]) {
   require differ_only_in_name(a, b)
-  claim total_size(published + a) == total_size(published + b)
+  claim total_size(standing + a) == total_size(standing + b)
 }

@@ -33,8 +33,8 @@ pub fn Report.add(edit self, take more: Report) {
 }
 
 // A correction can break an instruction in a section where it has no step to blame.
-pub fn Report.blame_correction(edit self, published: [Amendment], draft: Amendment) {
-  sections = sections_withdrawn(published, draft)
+pub fn Report.blame_correction(edit self, standing: [Amendment], draft: Amendment) {
+  sections = sections_withdrawn(standing, draft)
   for edit fault in @shown {
     is_own = fault.step.source == draft.citation
     if fault.cause is none and not is_own and sections.has(fault.step.instruction.section) {
@@ -111,9 +111,9 @@ pub fn as_written(steps: [Step]) -> List<Effect> {
 
 // The book on a day, without the amendment that a correction withdraws. Some of what's left may not
 // apply until the correction is published, and that changes nothing.
-pub fn wording_met_by(draft: Amendment, published: [Amendment]) -> Rulebook {
+pub fn wording_met_by(draft: Amendment, standing: [Amendment]) -> Rulebook {
   withdrawn = timeline.originals_of([draft])
-  steps = published.flat_map(it => {
+  steps = standing.flat_map(it => {
     if it.citation.is_among(withdrawn) or it.citation.starts_on > draft.citation.starts_on {
       []
     } else {
@@ -159,78 +159,74 @@ pub fn report(
 
 // Returns the steps that decide whether the book would still apply, if the amendments that have
 // these numbers were withdrawn and those drafts were published.
-pub fn steps_after(published: [Amendment], withdrawn: [Int], drafts: [Amendment]) -> List<Step> {
-  claim if is_sound(published) {
-    fit_by_date(result) == is_sound(without(published, withdrawn) + drafts)
+pub fn steps_after(standing: [Amendment], withdrawn: [Int], drafts: [Amendment]) -> List<Step> {
+  claim if is_sound(standing) {
+    fit_by_date(result) == is_sound(without(standing, withdrawn) + drafts)
   }
 
-  sections = sections_touched(published, withdrawn, drafts)
-  (left, added) = (steps_left(published, withdrawn, sections), timeline.all_steps(drafts))
-  proof if is_sound(published) {
-    decisions.deciding(published, withdrawn, drafts, sections, left, added)
+  sections = sections_touched(standing, withdrawn, drafts)
+  (left, added) = (steps_left(standing, withdrawn, sections), timeline.all_steps(drafts))
+  proof if is_sound(standing) {
+    decisions.deciding(standing, withdrawn, drafts, sections, left, added)
   }
 
   left + added
 }
 
-fn steps_left(published: [Amendment], withdrawn: [Int], sections: Set<Text>) -> List<Step> {
+fn steps_left(standing: [Amendment], withdrawn: [Int], sections: Set<Text>) -> List<Step> {
   claim every number: Text {
     identical(
       changes_in(result, number),
-      if sections.has(number) { changes_to(without(published, withdrawn), number) } else { [] },
+      if sections.has(number) { changes_to(without(standing, withdrawn), number) } else { [] },
     )
   }
 
-  published.flat_map(it => if it.citation.is_among(withdrawn) { [] } else { it.steps(sections) })
+  standing.flat_map(it => if it.citation.is_among(withdrawn) { [] } else { it.steps(sections) })
 }
 
-pub fn sections_withdrawn(published: [Amendment], draft: Amendment) -> Set<Text> {
-  sections_touched(published, [draft.withdraws else return Set()], [])
+pub fn sections_withdrawn(standing: [Amendment], draft: Amendment) -> Set<Text> {
+  sections_touched(standing, [draft.corrects else return Set()], [])
 }
 
-pub fn sections_touched(
-  published: [Amendment],
-  withdrawn: [Int],
-  drafts: [Amendment],
-) -> Set<Text> {
-  claim decisions.are_touched(result, published, withdrawn, drafts)
+pub fn sections_touched(standing: [Amendment], withdrawn: [Int], drafts: [Amendment]) -> Set<Text> {
+  claim decisions.are_touched(result, standing, withdrawn, drafts)
 
   Set.of(
-    published.flat_map(it => if it.citation.is_among(withdrawn) { it.numbers_named() } else { [] })
+    standing.flat_map(it => if it.citation.is_among(withdrawn) { it.numbers_named() } else { [] })
       + drafts.flat_map(it => it.numbers_named())
   )
 }
 
-pub fn steps_if_published(published: [Amendment], draft: Amendment) -> List<Step> {
-  claim if is_sound(published) {
-    fit_by_date(result) == is_sound(with_drafts(published, [draft]))
+pub fn steps_if_published(standing: [Amendment], draft: Amendment) -> List<Step> {
+  claim if is_sound(standing) {
+    fit_by_date(result) == is_sound(with_drafts(standing, [draft]))
   }
 
-  steps_if_all_published(published, [draft])
+  steps_if_all_published(standing, [draft])
 }
 
-pub fn steps_if_all_published(published: [Amendment], drafts: [Amendment]) -> List<Step> {
-  claim if is_sound(published) {
-    fit_by_date(result) == is_sound(with_drafts(published, drafts))
+pub fn steps_if_all_published(standing: [Amendment], drafts: [Amendment]) -> List<Step> {
+  claim if is_sound(standing) {
+    fit_by_date(result) == is_sound(with_drafts(standing, drafts))
   }
 
-  steps_after(published, timeline.originals_of(drafts), drafts)
+  steps_after(standing, timeline.originals_of(drafts), drafts)
 }
 
-pub fn steps_if_moved(published: [Amendment], moved: Amendment, to: Date) -> List<Step> {
-  claim if is_sound(published) and is_one_of(moved, published) {
-    fit_by_date(result) == is_sound(with_new_date(published, moved.citation, to))
+pub fn steps_if_moved(standing: [Amendment], moved: Amendment, to: Date) -> List<Step> {
+  claim if is_sound(standing) and is_one_of(moved, standing) {
+    fit_by_date(result) == is_sound(with_new_date(standing, moved.citation, to))
   }
 
   sections = moved.sections()
-  var steps = steps_in(published, sections)
+  var steps = steps_in(standing, sections)
   spec unmoved = steps
   for edit step in steps {
     if step.source == moved.citation { step.source.starts_on = to }
   }
 
-  proof if is_sound(published) and is_one_of(moved, published) {
-    decisions.postponing(published, moved, to, sections, unmoved, steps)
+  proof if is_sound(standing) and is_one_of(moved, standing) {
+    decisions.postponing(standing, moved, to, sections, unmoved, steps)
   }
 
   steps

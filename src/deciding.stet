@@ -21,11 +21,11 @@ export query stranded_by_opening(user: User, db: State, now: Now) -> List<Citati
 }
 
 export mutation open_rulebook(edit db: State, edit tx: Tx) {
-  claim succeeds == ((old tx).role == Role.legal_officer.rank() and (old db).listed().size > 0)
+  claim succeeds == ((old tx).role == Role.legal_officer.rank() and (old db).standing().size > 0)
 
   access.permit(tx.role, :decide)
   if db.published.size() == 0 { fail calls.invalid("Publish the original rules first.") }
-  if db.amendments().is_empty() {
+  if db.load_standing().is_empty() {
     fail calls.invalid(
       "No amendment stands, since all are withdrawn. Publish the original rules first."
     )
@@ -44,10 +44,10 @@ export mutation publish(
 ) -> Int {
   spec before = old db
   spec found = before.draft_under(seen.value.id)
-  claim if succeeds and before.is_valid() { db.is_valid() and is_within_limit(db.listed()) }
+  claim if succeeds and before.is_valid() { db.is_valid() and is_within_limit(db.standing()) }
 
   claim if succeeds and before.is_valid() and before.is_open {
-    agree_until(db.listed(), before.listed(), day_in_tokyo((old tx).now))
+    agree_until(db.standing(), before.standing(), day_in_tokyo((old tx).now))
   }
 
   // It's refused for these reasons, and for no other.

@@ -29,19 +29,19 @@ pub type Verdict =
   | original_started
   | original_withdrawn
 
-fn verdict(db: State, now: Moment, published: [Amendment], draft: Amendment) -> Verdict {
+fn verdict(db: State, now: Moment, standing: [Amendment], draft: Amendment) -> Verdict {
   if lapse(db, now, draft) is some(found) { return found }
   if draft.instructions.is_empty() { return :empty }
   if db.is_settled(draft.citation.starts_on, now) { return :too_late }
-  misfits = conflicts.misfits(steps_if_published(published, draft))
+  misfits = conflicts.misfits(steps_if_published(standing, draft))
   if misfits.any(misfit => misfit.step.source == draft.citation) { return :mismatched }
   if not misfits.is_empty() { return :undermines }
-  if size_after(published, [draft]) > size_limit { :too_large } else { :ready }
+  if size_after(standing, [draft]) > size_limit { :too_large } else { :ready }
 }
 
 // Why a correction can never be published, if its original is no longer pending.
 fn lapse(db: State, now: Moment, draft: Amendment) -> Verdict? {
-  db.published.read(try draft.withdraws, original => {
+  db.published.read(try draft.corrects, original => {
     if db.is_pending(original, now) { return none }
     some(
       if original.withdrawal is none {
@@ -67,7 +67,7 @@ pub data ListedDraft {
 pub ListedDraft is fields.Fields
 
 export query list(user: User, db: State, now: Now) -> List<ListedDraft> {
-  published = access.amendments(db, user.role)
+  standing = access.standing(db, user.role)
   drafts = access.drafts(db, user.role)
   on_desk = drafts.map(draft => draft.amendment())
   drafts.map(draft => {
@@ -78,8 +78,8 @@ export query list(user: User, db: State, now: Now) -> List<ListedDraft> {
       sections: sections_named(amendment.instructions).join(", "),
       starts_on: draft.details.starts_on,
       stage: draft.stage,
-      verdict: verdict(db, now, published, amendment),
-      has_clash: rivals.has_clash(published, amendment, on_desk),
+      verdict: verdict(db, now, standing, amendment),
+      has_clash: rivals.has_clash(standing, amendment, on_desk),
       corrects: draft.corrects,
     }
   })
@@ -101,19 +101,19 @@ pub data DraftPage {
 
 export query one(user: User, db: State, now: Now, id: Text) -> DraftPage {
   draft = access.draft(db, user.role, id, :read_drafts)
-  (published, amendment) = (access.amendments(db, user.role), draft.amendment())
+  (standing, amendment) = (access.standing(db, user.role), draft.amendment())
 
   // This comes first, so that the other drafts are out of memory before the page is built.
   relations = relations_of(
     db,
     now,
-    published,
+    standing,
     amendment,
     access.drafts(db, user.role).map(other => other.amendment()),
   )
 
-  (causes, undermined) = explain(published, amendment)
-  effects = conflicts.effects(steps_if_published(published, amendment), only: amendment.citation)
+  (causes, undermined) = explain(standing, amendment)
+  effects = conflicts.effects(steps_if_published(standing, amendment), only: amendment.citation)
   DraftPage {
     version: Version(draft),
     stage: draft.stage,
@@ -125,7 +125,7 @@ export query one(user: User, db: State, now: Now, id: Text) -> DraftPage {
       cause: causes.get(effect.step.position),
     }),
     undermined,
-    verdict: verdict(db, now, published, amendment),
+    verdict: verdict(db, now, standing, amendment),
     relations,
     record: record_lines.of_draft(db, draft),
   }
@@ -135,20 +135,20 @@ export query one(user: User, db: State, now: Now, id: Text) -> DraftPage {
 fn relations_of(
   db: State,
   now: Moment,
-  published: [Amendment],
+  standing: [Amendment],
   draft: Amendment,
   on_desk: [Amendment],
 ) -> Relations {
   lapsed = on_desk.filter_map(it => lapse(db, now, it).map(_ => it.citation))
-  var relations = rivals.relations(published, draft, on_desk)
+  var relations = rivals.relations(standing, draft, on_desk)
   relations.waits_for.retain(other => not lapsed.has(other) and not lapsed.has(draft.citation))
   relations.partners.retain(other => not lapsed.has(other) and not lapsed.has(draft.citation))
   relations
 }
 
 // Returns the causes of a draft's own faults, by position, and what else it would break.
-fn explain(published: [Amendment], draft: Amendment) -> (Map<Int, Cause>, Report) {
-  (steps, proposed) = (steps_if_published(published, draft), [draft.citation.reference])
+fn explain(standing: [Amendment], draft: Amendment) -> (Map<Int, Cause>, Report) {
+  (steps, proposed) = (steps_if_published(standing, draft), [draft.citation.reference])
   misfits = conflicts.misfits(steps)
   own = misfits.filter(misfit => misfit.step.source == draft.citation)
   others = misfits.filter(misfit => misfit.step.source != draft.citation)
@@ -158,7 +158,7 @@ fn explain(published: [Amendment], draft: Amendment) -> (Map<Int, Cause>, Report
   }
 
   var undermined = conflicts.report(others, steps, proposed)
-  undermined.blame_correction(published, draft)
+  undermined.blame_correction(standing, draft)
   (causes, undermined)
 }
 
@@ -172,11 +172,11 @@ export query wording_before(
   item_id: Text?,
 ) -> List<NumberedSection> {
   draft = access.draft(db, user.role, id, :read_drafts)
-  sections_before(access.amendments(db, user.role), draft, item_id)
+  sections_before(access.standing(db, user.role), draft, item_id)
 }
 
-fn sections_before(published: [Amendment], draft: Draft, item_id: Text?) -> List<NumberedSection> {
-  var book = conflicts.wording_met_by(draft.amendment(), published)
+fn sections_before(standing: [Amendment], draft: Draft, item_id: Text?) -> List<NumberedSection> {
+  var book = conflicts.wording_met_by(draft.amendment(), standing)
   for item in draft.items {
     if item.id == item_id { break }
     book.apply(item.instruction) catch _ {}  // The draft's own screen reports its mismatches.

@@ -91,9 +91,9 @@ pub fn publish_all(edit db: State, tx: Tx, drafts: [Draft], shown: [Schedule]) {
     every draft in drafts { before.is_in_time(draft.amendment(), tx.now) }
   }
 
-  claim if succeeds and before.is_valid() { db.is_valid() and is_within_limit(db.listed()) }
+  claim if succeeds and before.is_valid() { db.is_valid() and is_within_limit(db.standing()) }
   claim if succeeds and before.is_valid() and before.is_open {
-    agree_until(db.listed(), before.listed(), day_in_tokyo(tx.now))
+    agree_until(db.standing(), before.standing(), day_in_tokyo(tx.now))
   }
 
   check_originals(db, drafts, shown)
@@ -114,8 +114,8 @@ pub fn publish_all(edit db: State, tx: Tx, drafts: [Draft], shown: [Schedule]) {
     invariant if before.is_numbered() {
       db.is_numbered()
         and identical(
-          db.listed(),
-          without(before.listed(), checked[..at].filter_map(it => it.withdraws)) + added,
+          db.standing(),
+          without(before.standing(), checked[..at].filter_map(it => it.corrects)) + added,
         )
     }
 
@@ -124,8 +124,8 @@ pub fn publish_all(edit db: State, tx: Tx, drafts: [Draft], shown: [Schedule]) {
       withdraw(edit db, original, Withdrawal { grounds: :corrected_by(number), stamp: stamp(tx) })
       proof if before.is_numbered() {
         decisions.withdrawing_one_more(
-          before.listed(),
-          checked[..at].filter_map(it => it.withdraws),
+          before.standing(),
+          checked[..at].filter_map(it => it.corrects),
           added,
           original,
         )
@@ -146,17 +146,17 @@ pub fn publish_all(edit db: State, tx: Tx, drafts: [Draft], shown: [Schedule]) {
   }
 
   proof if before.is_valid() {
-    withdrawn = checked.filter_map(it => it.withdraws)
-    decisions.names_make_no_difference(without(before.listed(), withdrawn), checked, added)
-    book_size.names_make_no_difference(without(before.listed(), withdrawn), checked, added)
-    rows.listed_are_rows(before)
+    withdrawn = checked.filter_map(it => it.corrects)
+    decisions.names_make_no_difference(without(before.standing(), withdrawn), checked, added)
+    book_size.names_make_no_difference(without(before.standing(), withdrawn), checked, added)
+    rows.standing_are_rows(before)
     if before.is_open {
       prove every number in withdrawn {
         before.published.row(number) is some(row) and row.details.starts_on > day_in_tokyo(tx.now)
       }
 
       prove every i in 0..added.size { checked[i].citation.starts_on > day_in_tokyo(tx.now) }
-      decisions.deciding_keeps_the_past(before.listed(), withdrawn, added, day_in_tokyo(tx.now))
+      decisions.deciding_keeps_the_past(before.standing(), withdrawn, added, day_in_tokyo(tx.now))
     }
   }
 }
@@ -183,7 +183,7 @@ pub fn withdraw(edit db: State, number: Int, withdrawal: Withdrawal) {
   claim before.published.row(number) is some(was)
     and identical(db.published.row(number), some(Published { ..was, withdrawal }))
   claim if before.is_numbered() {
-    db.is_numbered() and identical(db.listed(), without(before.listed(), [number]))
+    db.is_numbered() and identical(db.standing(), without(before.standing(), [number]))
   }
 
   var row = db.published.get(number) else panic("nothing leaves the record")
@@ -205,7 +205,7 @@ fn add(edit db: State, take row: Published) {
   claim db.drafts.differs_only_at(before.drafts, added.draft_id)
     and db.drafts.row(added.draft_id) is none
   claim if before.is_numbered() {
-    db.is_numbered() and identical(db.listed(), before.listed() + [added.amendment()])
+    db.is_numbered() and identical(db.standing(), before.standing() + [added.amendment()])
   }
 
   db.drafts.remove(row.draft_id)

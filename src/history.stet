@@ -15,11 +15,11 @@ pub data Revision { source: Citation, before: Section?, after: Section, is_curre
 
 // The oldest comes first.
 export query of_section(user: User, db: State, now: Now, number: Text) -> List<Revision> {
-  revisions_of(access.amendments(db, user.role), number, day_in_tokyo(now))
+  revisions_of(access.standing(db, user.role), number, day_in_tokyo(now))
 }
 
-pub fn revisions_of(amendments: [Amendment], number: Text, today: Date) -> List<Revision> {
-  steps = conflicts.steps_in(amendments, Set.of([number]))
+pub fn revisions_of(standing: [Amendment], number: Text, today: Date) -> List<Revision> {
+  steps = conflicts.steps_in(standing, Set.of([number]))
   var revisions = List<Revision>()
   for effect in conflicts.effects(steps) {
     after = effect.after else panic("every published instruction applies")
@@ -43,13 +43,13 @@ pub data Comparison { from: Date, to: Date, differences: List<Difference> }
 // whichever is given first.
 export query compare(user: User, db: State, now: Now, from: Date?, to: Date?) -> Comparison {
   today = day_in_tokyo(now)
-  amendments = access.amendments(db, user.role)
-  last_start = amendments.map(amendment => amendment.citation.starts_on).max() else today
+  standing = access.standing(db, user.role)
+  last_start = standing.map(amendment => amendment.citation.starts_on).max() else today
   (one, other) = (from else today, to else max(today, last_start))
   earlier = min(one, other)
 
-  old_book = timeline.wording_on(amendments, earlier)
-  differences = reading.entries_on(amendments, max(one, other)).map(entry => Difference {
+  old_book = timeline.wording_on(standing, earlier)
+  differences = reading.entries_on(standing, max(one, other)).map(entry => Difference {
     number: entry.number,
     before: old_book.section(entry.number),
     after: entry.section,

@@ -1,6 +1,6 @@
-// What published amendments mean, written for claims and never run. It follows one section at a
-// time, and calls none of the code that replays them. Every list of amendments here is in the
-// order of publication.
+// What amendments mean, written for claims and never run. It follows one section at a time, and
+// calls none of the code that replays them. Every list of amendments here is in the order of
+// publication.
 import time { Date }
 import ../share/instructions { Change }
 import ../share/rulebook { Section, applies, outcome }
@@ -95,13 +95,13 @@ pub spec fn without(amendments: [Amendment], withdrawn: [Int]) -> [Amendment] {
 
 // Publishing a correction withdraws its original.
 pub spec fn with_drafts(amendments: [Amendment], drafts: [Amendment]) -> [Amendment] {
-  without(amendments, drafts.filter_map(draft => draft.withdraws)) + drafts
+  without(amendments, drafts.filter_map(draft => draft.corrects)) + drafts
 }
 
 pub spec fn have_distinct_originals(drafts: [Amendment]) -> Bool {
   every j in 0..drafts.size {
     every i in 0..j {
-      drafts[j].withdraws is none or drafts[i].withdraws != drafts[j].withdraws
+      drafts[j].corrects is none or drafts[i].corrects != drafts[j].corrects
     }
   }
 }

@@ -208,8 +208,8 @@ fn publish(edit db: State, edit model: Model, added: [Proposal], shown_day: Int?
 
   fits = lived_through(model.after(added), last_day) is not none
   drafts = chosen.map(it => access.draft(db, Role.drafter.rank(), it.id, :read_drafts).amendment())
-  left = db.amendments().filter(it => not it.citation.is_among(timeline.originals_of(drafts)))
-  expect conflicts.misfits(conflicts.steps_if_all_published(db.amendments(), drafts)).is_empty()
+  left = db.load_standing().filter(it => not it.citation.is_among(timeline.originals_of(drafts)))
+  expect conflicts.misfits(conflicts.steps_if_all_published(db.load_standing(), drafts)).is_empty()
     == fits
   expect timeline.all_apply(left + drafts) == fits
 

@@ -28,24 +28,24 @@ pub fn to_publishing(db: State, now: Moment, drafts: [Amendment]) -> Text? {
       }
     }
 
-    if draft.withdraws is some(number) and drafts[..at].any(it => it.withdraws == number) {
+    if draft.corrects is some(number) and drafts[..at].any(it => it.corrects == number) {
       return "Two of these correct Amendment No. {number}, and only one can be published."
     }
   }
 
-  size = size_after(db.amendments(), drafts)
+  size = size_after(db.load_standing(), drafts)
   if size > size_limit {
     return "That would bring the amendments that stand to {size.with_commas()} characters, which is over the limit of {size_limit.with_commas()} that keeps the rulebook readable."
   }
 
   subject = if drafts.size == 1 { some(drafts[0].citation) } else { none }
-  to_misfits(misfits(conflicts.steps_if_all_published(db.amendments(), drafts)), subject)
+  to_misfits(misfits(conflicts.steps_if_all_published(db.load_standing(), drafts)), subject)
 }
 
 fn to_timing(db: State, now: Moment, draft: Amendment) -> Text? {
   claim (result is none) == db.is_in_time(draft, now)
 
-  if draft.withdraws is some(number) {
+  if draft.corrects is some(number) {
     original = db.published.get(number) else panic("nothing leaves the record")
     if to_changing(db, now, original, "corrected") is some(objection) { return objection }
   }
@@ -57,26 +57,29 @@ fn to_timing(db: State, now: Moment, draft: Amendment) -> Text? {
 
 pub fn to_postponing(db: State, now: Moment, row: Published, to: Date) -> Text? {
   spec moved = row.citation()
-  claim if db.is_valid() and is_one_of(row.amendment(), db.listed()) {
+  claim if db.is_valid() and is_one_of(row.amendment(), db.standing()) {
     (result is none)
       == (db.is_pending(row, now)
         and to > moved.starts_on
-        and is_sound(with_new_date(db.listed(), moved, to)))
+        and is_sound(with_new_date(db.standing(), moved, to)))
   }
 
   if to_changing(db, now, row, "postponed") is some(objection) { return objection }
   if to_new_date(row.details.starts_on, to) is some(objection) { return objection }
   amendment = row.amendment()
-  to_misfits(misfits(conflicts.steps_if_moved(db.amendments(), amendment, to)), amendment.citation)
+  to_misfits(
+    misfits(conflicts.steps_if_moved(db.load_standing(), amendment, to)),
+    amendment.citation,
+  )
 }
 
 pub fn to_withdrawing(db: State, now: Moment, row: Published) -> Text? {
   claim if db.is_valid() {
-    (result is none) == (db.is_pending(row, now) and is_sound(without(db.listed(), [row.number])))
+    (result is none) == (db.is_pending(row, now) and is_sound(without(db.standing(), [row.number])))
   }
 
   if to_changing(db, now, row, "withdrawn") is some(objection) { return objection }
-  to_misfits(misfits(conflicts.steps_after(db.amendments(), [row.number], [])), row.citation())
+  to_misfits(misfits(conflicts.steps_after(db.load_standing(), [row.number], [])), row.citation())
 }
 
 pub fn to_changing(db: State, now: Moment, row: Published, changed: Str) -> Text? {

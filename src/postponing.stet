@@ -29,7 +29,7 @@ export query preview(user: User, db: State, now: Now, number: Int, to: Date) -> 
   }
 
   amendment = row.amendment()
-  steps = conflicts.steps_if_moved(db.amendments(), amendment, to)
+  steps = conflicts.steps_if_moved(db.load_standing(), amendment, to)
   faults = conflicts.report(conflicts.misfits(steps), steps, [amendment.citation.reference])
   Preview { objection, faults }
 }
@@ -46,7 +46,7 @@ export mutation postpone(
   claim if succeeds and before.is_valid() { db.is_valid() }
 
   claim if succeeds and before.is_valid() and before.is_open {
-    agree_until(db.listed(), before.listed(), day_in_tokyo((old tx).now))
+    agree_until(db.standing(), before.standing(), day_in_tokyo((old tx).now))
   }
 
   // It's refused for these reasons, and for no other.
@@ -58,7 +58,7 @@ export mutation postpone(
         and row.details.starts_on == seen.value.starts_on
         and to > row.details.starts_on
         and (not before.is_open or row.details.starts_on > day_in_tokyo((old tx).now))
-        and is_sound(with_new_date(before.listed(), row.citation(), to)))
+        and is_sound(with_new_date(before.standing(), row.citation(), to)))
   }
 
   claim if succeeds {
@@ -86,7 +86,12 @@ export mutation postpone(
   proof if before.is_valid() {
     rows.postponing(before, db, was, moved)
     if db.is_open {
-      decisions.postponing_keeps_the_past(before.listed(), was.citation(), to, day_in_tokyo(tx.now))
+      decisions.postponing_keeps_the_past(
+        before.standing(),
+        was.citation(),
+        to,
+        day_in_tokyo(tx.now),
+      )
     }
   }
 }

@@ -21,44 +21,38 @@ pub data Edition {
   day: Date,
   today: Date,
   entries: List<Entry>,
-  amendments: List<Citation>,  // All that are published, in the order that they apply.
+  amendments: List<Citation>,  // Those that stand, in the order that they apply.
   being_corrected: List<Int>,  // The original of each correction that's under way.
 }
 
 export query is_open(_: User, db: State) -> Bool { db.is_open }
 
 // Whether these are the sections of a day, once each, with their wording and what shaped it.
-pub spec fn are_entries_on(entries: [Entry], amendments: [Amendment], day: Date) -> Bool {
+pub spec fn are_entries_on(entries: [Entry], standing: [Amendment], day: Date) -> Bool {
   (every entry in entries {
-    entry.section == section_on(amendments, entry.number, day)
-      and identical(entry.shaped_by, shapers_on(amendments, entry.number, day))
+    entry.section == section_on(standing, entry.number, day)
+      and identical(entry.shaped_by, shapers_on(standing, entry.number, day))
   })
     and every number: Text {
       entries.map(entry => entry.number).count_of(number)
-        == if section_on(amendments, number, day) is none { 0 } else { 1 }
+        == if section_on(standing, number, day) is none { 0 } else { 1 }
     }
 }
 
 // With no date, this is today's.
 export query edition(user: User, db: State, now: Now, date: Date?) -> Edition {
   claim succeeds and result.day == (date else day_in_tokyo(now))
-  claim succeeds and are_entries_on(result.entries, db.listed_for(user.role), result.day)
+  claim succeeds and are_entries_on(result.entries, db.standing_for(user.role), result.day)
   claim succeeds and every number: Int {
     result.being_corrected.has(number) == db.is_marked_for(user.role, number, now)
   }
 
   today = day_in_tokyo(now)
   day = date else today
-  amendments = access.amendments(db, user.role)
-  citations = amendments.map(amendment => amendment.citation).sorted_by(it => it.starts_on)
+  standing = access.standing(db, user.role)
+  citations = standing.map(amendment => amendment.citation).sorted_by(it => it.starts_on)
   being_corrected = access.corrections_under_way(db, user.role, now).map(it => it.original)
-  Edition {
-    day,
-    today,
-    entries: entries_on(amendments, day),
-    amendments: citations,
-    being_corrected,
-  }
+  Edition { day, today, entries: entries_on(standing, day), amendments: citations, being_corrected }
 }
 
 // What an architect has read for a day is what they'll read for it later. `State.rules` proves
@@ -73,7 +67,7 @@ pub proof fn a_past_edition_stays_the_same(
   day: Date,
   last: Date,
 ) {
-  require a.is_open, b.is_open, agree_until(a.listed(), b.listed(), last), day <= last
+  require a.is_open, b.is_open, agree_until(a.standing(), b.standing(), last), day <= last
   claim if edition(user, a, now, day) returns first
       and edition(user, b, later, day) returns second {
     every was in first.entries {
@@ -86,20 +80,20 @@ pub proof fn a_past_edition_stays_the_same(
   }
 }
 
-pub fn entries_on(amendments: [Amendment], day: Date) -> List<Entry> {
-  claim are_entries_on(result, amendments, day)
+pub fn entries_on(standing: [Amendment], day: Date) -> List<Entry> {
+  claim are_entries_on(result, standing, day)
 
-  book = timeline.wording_on(amendments, day)
-  citations = citations_by_section(amendments)
+  book = timeline.wording_on(standing, day)
+  citations = citations_by_section(standing)
   prove every number: Text {
     if citations.get(number) is some(cited) {
       identical(
         cited.filter(citation => citation.starts_on <= day),
-        shapers_on(amendments, number, day),
+        shapers_on(standing, number, day),
       )
     }
   } by {
-    citation_lemmas.shapers_come_first(amendments, number, day)
+    citation_lemmas.shapers_come_first(standing, number, day)
   }
 
   numbers = book.numbers()
@@ -117,15 +111,15 @@ pub fn entries_on(amendments: [Amendment], day: Date) -> List<Entry> {
   entries
 }
 
-fn citations_by_section(amendments: [Amendment]) -> Map<Text, List<Citation>> {
+fn citations_by_section(standing: [Amendment]) -> Map<Text, List<Citation>> {
   claim every number: Text {
-    if result.get(number) is some(cited) { identical(cited, citing_by_day(amendments, number)) }
+    if result.get(number) is some(cited) { identical(cited, citing_by_day(standing, number)) }
   }
 
   var citations = Map<Text, List<Citation>>()
-  for at, amendment in amendments {
+  for at, amendment in standing {
     invariant every number: Text {
-      identical(citations.get(number) else [], citing(amendments[..at], number))
+      identical(citations.get(number) else [], citing(standing[..at], number))
     }
 
     named = sections_named(amendment.instructions)
@@ -133,7 +127,7 @@ fn citations_by_section(amendments: [Amendment]) -> Map<Text, List<Citation>> {
       invariant every other: Text {
         identical(
           citations.get(other) else [],
-          citing(amendments[..at], other)
+          citing(standing[..at], other)
             + if named[..done].count_of(other) > 0 { [amendment.citation] } else { [] },
         )
       }
@@ -149,9 +143,9 @@ fn citations_by_section(amendments: [Amendment]) -> Map<Text, List<Citation>> {
         identical(
           listed,
           if _rest.has(number) {
-            citing(amendments, number)
+            citing(standing, number)
           } else {
-            citing_by_day(amendments, number)
+            citing_by_day(standing, number)
           },
         )
       }

@@ -58,9 +58,9 @@ pub fn Draft.citation(self) -> Citation {
 
 pub fn Draft.amendment(self) -> Amendment {
   claim result.instructions == @instructions() and result.citation.starts_on == @details.starts_on
-  claim result.withdraws == @corrects
+  claim result.corrects == @corrects
 
-  Amendment { citation: @citation(), instructions: @instructions(), withdraws: @corrects }
+  Amendment { citation: @citation(), instructions: @instructions(), corrects: @corrects }
 }
 
 // One person's run of edits is a single entry.

@@ -19,9 +19,9 @@ pub data Relations {
 
 // `drafts` may include `draft` itself. Up to `most_shown` clashes are explained for each of them,
 // so that none is hidden.
-pub fn relations(published: [Amendment], draft: Amendment, drafts: [Amendment]) -> Relations {
-  ground = ground_of(published, draft)
-  failing = misfits_with(published, [draft]).map(misfit => Text(misfit.step.instruction.section))
+pub fn relations(standing: [Amendment], draft: Amendment, drafts: [Amendment]) -> Relations {
+  ground = ground_of(standing, draft)
+  failing = misfits_with(standing, [draft]).map(misfit => Text(misfit.step.instruction.section))
 
   var found = Relations {}
   for other in drafts {
@@ -31,12 +31,12 @@ pub fn relations(published: [Amendment], draft: Amendment, drafts: [Amendment]) 
       continue
     }
 
-    var meeting = meet(published, draft, ground, other, conflicts.most_shown)
-    meeting.clashes.blame_correction(published, other)
-    meeting.clashes.blame_correction(published, draft)
+    var meeting = meet(standing, draft, ground, other, conflicts.most_shown)
+    meeting.clashes.blame_correction(standing, other)
+    meeting.clashes.blame_correction(standing, draft)
     found.clashes.add(meeting.clashes)
     if failing.is_empty() or not failing.all(number => meeting.sections.has(number)) { continue }
-    if (meeting.fits_after or meeting.fits_before) and needs_it_too(published, draft, other) {
+    if (meeting.fits_after or meeting.fits_before) and needs_it_too(standing, draft, other) {
       found.partners.push(other.citation)
     } else if meeting.fits_after {
       found.waits_for.push(other.citation)
@@ -46,37 +46,37 @@ pub fn relations(published: [Amendment], draft: Amendment, drafts: [Amendment]) 
   found
 }
 
-pub fn has_clash(published: [Amendment], draft: Amendment, drafts: [Amendment]) -> Bool {
-  ground = ground_of(published, draft)
+pub fn has_clash(standing: [Amendment], draft: Amendment, drafts: [Amendment]) -> Bool {
+  ground = ground_of(standing, draft)
   drafts.any(other => {
     other.citation != draft.citation
       and (share_an_original(draft, other)
-        or meet(published, draft, ground, other, 0).clashes.count > 0)
+        or meet(standing, draft, ground, other, 0).clashes.count > 0)
   })
 }
 
 fn share_an_original(a: Amendment, b: Amendment) -> Bool {
-  a.withdraws is not none and a.withdraws == b.withdraws
+  a.corrects is not none and a.corrects == b.corrects
 }
 
-fn misfits_with(published: [Amendment], drafts: [Amendment]) -> List<Misfit> {
-  misfits(conflicts.steps_if_all_published(published, drafts))
+fn misfits_with(standing: [Amendment], drafts: [Amendment]) -> List<Misfit> {
+  misfits(conflicts.steps_if_all_published(standing, drafts))
 }
 
 // Whether `other` doesn't apply alone, and does with this draft.
-fn needs_it_too(published: [Amendment], draft: Amendment, other: Amendment) -> Bool {
-  not misfits_with(published, [other]).is_empty()
-    and (misfits_with(published, [other, draft]).is_empty()
-      or misfits_with(published, [draft, other]).is_empty())
+fn needs_it_too(standing: [Amendment], draft: Amendment, other: Amendment) -> Bool {
+  not misfits_with(standing, [other]).is_empty()
+    and (misfits_with(standing, [other, draft]).is_empty()
+      or misfits_with(standing, [draft, other]).is_empty())
 }
 
-// The sections that a draft or its original names, with their published steps and the draft's own.
-data Ground { sections: Set<Text>, settled: Map<Text, List<Step>>, ours: Map<Text, List<Step>> }
+// The sections that a draft or its original names, with the steps that stand there and its own.
+data Ground { sections: Set<Text>, standing: Map<Text, List<Step>>, ours: Map<Text, List<Step>> }
 
-fn ground_of(published: [Amendment], draft: Amendment) -> Ground {
-  sections = conflicts.sections_touched(published, originals_of([draft]), [draft])
-  settled = by_section(conflicts.steps_in(published, sections))
-  Ground { sections, settled, ours: by_section(draft.steps()) }
+fn ground_of(standing: [Amendment], draft: Amendment) -> Ground {
+  sections = conflicts.sections_touched(standing, originals_of([draft]), [draft])
+  steps = conflicts.steps_in(standing, sections)
+  Ground { sections, standing: by_section(steps), ours: by_section(draft.steps()) }
 }
 
 fn by_section(take steps: List<Step>) -> Map<Text, List<Step>> {
@@ -97,17 +97,17 @@ data Meeting {
 }
 
 // What one draft does in one section.
-data Side { withdraws: Int?, steps: [Step] }
+data Side { corrects: Int?, steps: [Step] }
 
 fn meet(
-  published: [Amendment],
+  standing: [Amendment],
   draft: Amendment,
   ground: Ground,
   other: Amendment,
   most_shown: Int,
 ) -> Meeting {
   var theirs = by_section(other.steps(ground.sections))
-  for number in conflicts.sections_withdrawn(published, other) {
+  for number in conflicts.sections_withdrawn(standing, other) {
     if ground.sections.has(number) { _ = theirs.get_or_insert(number, []) }
   }
 
@@ -115,9 +115,9 @@ fn meet(
   for number, their_steps in theirs {
     meeting.sections.add(number)
     meeting.add_section(
-      ground.settled.get(number) else [],
-      Side { withdraws: draft.withdraws, steps: ground.ours.get(number) else [] },
-      Side { withdraws: other.withdraws, steps: their_steps },
+      ground.standing.get(number) else [],
+      Side { corrects: draft.corrects, steps: ground.ours.get(number) else [] },
+      Side { corrects: other.corrects, steps: their_steps },
       [draft.citation, other.citation],
       most_shown,
     )
@@ -126,31 +126,31 @@ fn meet(
   meeting
 }
 
-fn steps_with(settled: [Step], sides: [Side]) -> List<Step> {
-  withdrawn = sides.filter_map(side => side.withdraws)
-  var steps = settled.filter(step => not step.source.is_among(withdrawn))
+fn steps_with(standing: [Step], sides: [Side]) -> List<Step> {
+  withdrawn = sides.filter_map(side => side.corrects)
+  var steps = standing.filter(step => not step.source.is_among(withdrawn))
   for side in sides { steps.extend(side.steps) }
   steps
 }
 
 fn Meeting.add_section(
   edit self,
-  settled: [Step],
+  standing: [Step],
   ours: Side,
   theirs: Side,
   both: [Citation; 2],
   most_shown: Int,
 ) {
-  var orders: List<List<Step>> = [steps_with(settled, [theirs, ours])]
+  var orders: List<List<Step>> = [steps_with(standing, [theirs, ours])]
 
   // The order of publication only matters if they start on the same day.
-  if both[0].starts_on == both[1].starts_on { orders.push(steps_with(settled, [ours, theirs])) }
+  if both[0].starts_on == both[1].starts_on { orders.push(steps_with(standing, [ours, theirs])) }
   outcomes = orders.map(steps => misfits(steps))
   @fits_after = @fits_after and outcomes[0].is_empty()
   @fits_before = @fits_before and outcomes[outcomes.size - 1].is_empty()
   if outcomes.all(found => found.is_empty()) { return }
 
-  var known = misfits(steps_with(settled, [ours])) + misfits(steps_with(settled, [theirs]))
+  var known = misfits(steps_with(standing, [ours])) + misfits(steps_with(standing, [theirs]))
   for at, steps in orders {
     added = outcomes[at].filter(misfit => not known.any(it => it.step == misfit.step))
     room = most_shown - @clashes.shown.size

@@ -50,12 +50,12 @@ fn Drawn.amendment(self, number: Int) -> Amendment {
   var instructions: List<Instruction> = [changes[@first]]
   if @second is some(choice) { instructions.push(changes[choice]) }
   day = if @is_early { "2027-04-01" } else { "2027-07-01" }
-  Amendment { ..numbered(number, day, instructions), withdraws: @corrects }
+  Amendment { ..numbered(number, day, instructions), corrects: @corrects }
 }
 
 fn failing(book: [Amendment], drafts: [Amendment]) -> List<Misfit> {
   left = book.filter(
-    it => not drafts.any(draft => draft.withdraws is some(n) and it.citation.title == "No. {n}")
+    it => not drafts.any(draft => draft.corrects is some(n) and it.citation.title == "No. {n}")
   )
   misfits((left + drafts).flat_map(it => it.steps()))
 }
@@ -66,7 +66,7 @@ fn name_of(step: Step) -> Text { "{step.source.title}/{step.position}" }
 
 fn expect_the_model(book: [Amendment], draft: Amendment, other: Amendment) {
   found = relations(book, draft, [draft, other])
-  if draft.withdraws is not none and draft.withdraws == other.withdraws {
+  if draft.corrects is not none and draft.corrects == other.corrects {
     expect found == Relations { same_original: [other.citation] }
       and has_clash(book, draft, [draft, other])
     return
@@ -86,7 +86,7 @@ fn expect_the_model(book: [Amendment], draft: Amendment, other: Amendment) {
 
   // The other draft's faults in sections that this one doesn't touch are its own affair.
   var touched = draft.numbers_named()
-  if draft.withdraws is some(number) { touched.append(book[number - 1].numbers_named()) }
+  if draft.corrects is some(number) { touched.append(book[number - 1].numbers_named()) }
   is_mended = not other_first.any(it => touched.has(it.step.instruction.section))
   expect found.waits_for.has(other.citation)
     == (is_mended and not alone.is_empty() and not are_partners)

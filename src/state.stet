@@ -23,7 +23,7 @@ pub type State {
   // By user id. Show these to others, and not email addresses.
   pub names: store.Table<Text, UserName> = store.Table(),
   pub drafts: store.Table<Text, Private<Draft>> = store.Table(),  // by id
-  pub published: store.Table<Int, Published> = store.Table(),     // by number
+  pub published: store.Table<Int, Published> = store.Table(),     // by number, withdrawn or not
 
   // Until this is set, the desk may enter past amendments, and nobody else can read any.
   pub is_open: Bool = false,
@@ -31,17 +31,17 @@ pub type State {
 
 pub State is store.Tables
 
-pub spec fn standing(rows: [(Int, Published)]) -> [Amendment] {
+pub spec fn standing_among(rows: [(Int, Published)]) -> [Amendment] {
   rows.filter(((_, row)) => row.withdrawal is none).map(((_, row)) => row.amendment())
 }
 
-// What's published and isn't withdrawn, in the order of its numbers.
-pub spec fn State.listed(self) -> [Amendment] { standing(@published.entries()) }
+// The amendments that are published and aren't withdrawn, in the order of their numbers.
+pub spec fn State.standing(self) -> [Amendment] { standing_among(@published.entries()) }
 
 // The part of that which someone of this rank may read.
-pub spec fn State.listed_for(self, rank: Int) -> [Amendment] {
+pub spec fn State.standing_for(self, rank: Int) -> [Amendment] {
   is_at_desk = rank == Role.drafter.rank() or rank == Role.legal_officer.rank()
-  if @is_open or is_at_desk { @listed() } else { [] }
+  if @is_open or is_at_desk { @standing() } else { [] }
 }
 
 pub spec fn State.is_numbered(self) -> Bool {
@@ -51,7 +51,7 @@ pub spec fn State.is_numbered(self) -> Bool {
 }
 
 // A new server starts out like this, no change can undo it, and stored rows are tested for it.
-pub spec fn State.is_valid(self) -> Bool { @is_numbered() and is_sound(@listed()) }
+pub spec fn State.is_valid(self) -> Bool { @is_numbered() and is_sound(@standing()) }
 
 pub proof fn a_new_state_is_valid() {
   claim State {}.is_valid()
@@ -59,13 +59,14 @@ pub proof fn a_new_state_is_valid() {
   decisions.nothing_in_order(day_order.last_day)
 }
 
-// The withdrawn rows aren't even copied, since each may be as large as the whole book.
-pub fn State.amendments(self) -> List<Amendment> {
-  claim identical(result, @listed())
+// Copies the amendments that stand. The withdrawn rows aren't even copied, since each may be as
+// large as the whole book.
+pub fn State.load_standing(self) -> List<Amendment> {
+  claim identical(result, @standing())
 
   var found = List<Amendment>()
   for at, key in @published.all().keys() {
-    invariant identical(found, standing(@published.entries()[..at]))
+    invariant identical(found, standing_among(@published.entries()[..at]))
 
     if @published.read(key, row => row.withdrawal is none) == true {
       found.push(@published.read(key, row => row.amendment()) else panic("the table listed it"))
@@ -91,7 +92,7 @@ pub fn State.is_pending(self, row: Published, now: Moment) -> Bool {
 // Whether a draft's date is still to come, and its original is pending if it's a correction.
 pub spec fn State.is_in_time(self, draft: Amendment, now: Moment) -> Bool {
   (not @is_open or draft.citation.starts_on > day_in_tokyo(now))
-    and if draft.withdraws is some(number) {
+    and if draft.corrects is some(number) {
       @published.row(number) is some(original) and @is_pending(original, now)
     }
 }
@@ -105,8 +106,8 @@ pub spec fn State.would_strand(self, draft: Amendment, now: Moment) -> Bool {
 pub spec fn State.allows(self, drafts: [Amendment], now: Moment) -> Bool {
   (every draft in drafts { @is_in_time(draft, now) })
     and have_distinct_originals(drafts)
-    and is_within_limit(with_drafts(@listed(), drafts))
-    and is_sound(with_drafts(@listed(), drafts))
+    and is_within_limit(with_drafts(@standing(), drafts))
+    and is_sound(with_drafts(@standing(), drafts))
 }
 
 // Whether one of the amendments with these numbers was published from this draft.
@@ -298,12 +299,12 @@ pub State is saved_state.Stored {
     if not tx.skips_proof {
       proved require if before.is_valid() { after.is_valid() }
       proved require if before.is_valid() and before.is_open {
-        agree_until(after.listed(), before.listed(), today)
+        agree_until(after.standing(), before.standing(), today)
       }
 
       // This isn't one of `invariants`, since rows that are already over the limit have to load.
       proved require if before.is_valid() and published.size() > before.published.size() {
-        is_within_limit(after.listed())
+        is_within_limit(after.standing())
       }
     }
   }
@@ -326,9 +327,9 @@ fn check_published(before: State, after: State, edit checks: saved_state.Checks)
 
   checks.guard_rule("amendments are saved under their numbers, from 1 up", is_numbered)
 
-  amendments = after.amendments()
-  checks.guard_rule("no section number is used twice", has_distinct_numbers(amendments))
-  checks.guard_rule("every published instruction applies", timeline.all_apply(amendments))
+  standing = after.load_standing()
+  checks.guard_rule("no section number is used twice", has_distinct_numbers(standing))
+  checks.guard_rule("every published instruction applies", timeline.all_apply(standing))
 }
 
 // This follows from every instruction's applying, but doesn't rely on the code that applies them.

@@ -101,7 +101,7 @@ test "amendments that are already over the limit on size break no rule" {
     db.published.put(number, amendment(number, "2020-04-01", instructions))
   }
 
-  expect book_size.size_after(db.amendments(), []) > 16_000_000
+  expect book_size.size_after(db.load_standing(), []) > 16_000_000
   expect broken_rule(db, :legal_officer, state => {
     _ = state.published.update(4, row => postpone(edit row, "2027-07-01"))
   }) is none

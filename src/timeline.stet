@@ -28,12 +28,13 @@ pub fn Citation.is_among(self, numbers: [Int]) -> Bool {
 pub data Amendment {
   citation: Citation,
   instructions: List<Instruction>,
-  withdraws: Int? = none,  // For a draft that's a correction, the number of its original.
+
+  // For a draft that's a correction, the number of its original. Once it's published this is none,
+  // since there's nothing left for it to withdraw.
+  corrects: Int? = none,
 }
 
-pub fn originals_of(drafts: [Amendment]) -> List<Int> {
-  drafts.filter_map(draft => draft.withdraws)
-}
+pub fn originals_of(drafts: [Amendment]) -> List<Int> { drafts.filter_map(draft => draft.corrects) }
 
 // One instruction, and where it comes from. An amendment's first has the position 1.
 pub data Step { source: Citation, position: Int, instruction: Instruction }
@@ -156,15 +157,15 @@ pub fn all_apply(amendments: [Amendment]) -> Bool {
   true
 }
 
-pub fn wording_on(published: [Amendment], day: Date) -> Rulebook {
+pub fn wording_on(standing: [Amendment], day: Date) -> Rulebook {
   claim every number: Text {
-    result.sections.get(number) == section_on(published, number, day)
+    result.sections.get(number) == section_on(standing, number, day)
   }
 
-  replayed(in_force_on(published, day)) catch _ {
+  replayed(in_force_on(standing, day)) catch _ {
     // This can't be reached for a sound book.
-    prove not is_sound(published) by {
-      if is_sound(published) { days.every_day_can_be_read(published, day) }
+    prove not is_sound(standing) by {
+      if is_sound(standing) { days.every_day_can_be_read(standing, day) }
     }
 
     panic("State's invariants say that they all apply")

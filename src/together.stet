@@ -67,20 +67,20 @@ fn plan_of(db: State, rank: Int, now: Moment, ids: [Text]) -> Plan {
     unsubmitted
   }
 
-  faults = if objection is none { Report {} } else { faults_of(db.amendments(), chosen) }
+  faults = if objection is none { Report {} } else { faults_of(db.load_standing(), chosen) }
   Plan { planned, objection, faults }
 }
 
 // A draft's own fault may be just a slip, so the other drafts aren't blamed for that unless they
 // take its words. They're always to blame for a published amendment's.
-fn faults_of(published: [Amendment], chosen: [Amendment]) -> Report {
-  steps = conflicts.steps_if_all_published(published, chosen)
+fn faults_of(standing: [Amendment], chosen: [Amendment]) -> Report {
+  steps = conflicts.steps_if_all_published(standing, chosen)
   misfits = conflicts.misfits(steps)
   var faults =
     conflicts.report(misfits.filter(it => it.step.source.reference is :draft(_)), steps, [])
   broken = misfits.filter(it => it.step.source.reference is :published(_))
   var undermined = conflicts.report(broken, steps, chosen.map(draft => draft.citation.reference))
-  for draft in chosen { undermined.blame_correction(published, draft) }
+  for draft in chosen { undermined.blame_correction(standing, draft) }
   faults.add(undermined)
   faults
 }
@@ -96,10 +96,10 @@ export mutation publish(
   spec before = old db
   spec named = seen.value
   spec found = named.filter_map(version => before.draft_under(version.id))
-  claim if succeeds and before.is_valid() { db.is_valid() and is_within_limit(db.listed()) }
+  claim if succeeds and before.is_valid() { db.is_valid() and is_within_limit(db.standing()) }
 
   claim if succeeds and before.is_valid() and before.is_open {
-    agree_until(db.listed(), before.listed(), day_in_tokyo((old tx).now))
+    agree_until(db.standing(), before.standing(), day_in_tokyo((old tx).now))
   }
 
   // It's refused for these reasons, and for no other.

@@ -19,7 +19,7 @@ export query preview(user: User, db: State, now: Now, number: Int) -> Preview {
   row = access.amendment(db, user.role, number)
   objection = objections.to_withdrawing(db, now, row)
   if not db.is_pending(row, now) { return Preview { objection, faults: Report {} } }
-  steps = conflicts.steps_after(db.amendments(), [number], [])
+  steps = conflicts.steps_after(db.load_standing(), [number], [])
   Preview {
     objection,
     faults: conflicts.report(conflicts.misfits(steps), steps, [:published(number)]),
@@ -32,7 +32,7 @@ export mutation withdraw(edit db: State, edit tx: Tx, seen: Seen<Schedule>, reas
   claim if succeeds and before.is_valid() { db.is_valid() }
 
   claim if succeeds and before.is_valid() and before.is_open {
-    agree_until(db.listed(), before.listed(), day_in_tokyo((old tx).now))
+    agree_until(db.standing(), before.standing(), day_in_tokyo((old tx).now))
   }
 
   // It's refused for these reasons, and for no other.
@@ -43,7 +43,7 @@ export mutation withdraw(edit db: State, edit tx: Tx, seen: Seen<Schedule>, reas
         and row.withdrawal is none
         and row.details.starts_on == seen.value.starts_on
         and (not before.is_open or row.details.starts_on > day_in_tokyo((old tx).now))
-        and is_sound(without(before.listed(), [seen.value.number])))
+        and is_sound(without(before.standing(), [seen.value.number])))
   }
 
   claim if succeeds {
@@ -58,7 +58,7 @@ export mutation withdraw(edit db: State, edit tx: Tx, seen: Seen<Schedule>, reas
   if objections.to_withdrawing(db, tx.now, row) is some(objection) { fail calls.invalid(objection) }
   enacting.withdraw(edit db, number, Withdrawal { grounds: :reason(reason), stamp: stamp(tx) })
   proof if before.is_valid() and before.is_open {
-    rows.listed_are_rows(before)
-    decisions.deciding_keeps_the_past(before.listed(), [number], [], day_in_tokyo(tx.now))
+    rows.standing_are_rows(before)
+    decisions.deciding_keeps_the_past(before.standing(), [number], [], day_in_tokyo(tx.now))
   }
 }

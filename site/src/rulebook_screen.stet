@@ -122,14 +122,14 @@ view DayPicker(edition: Edition, edit date: Date?) {
 }
 
 view Masthead(edition: Edition) {
-  live standing = edition.entries.count(entry => not entry.section.is_repealed)
+  live unrepealed = edition.entries.count(entry => not entry.section.is_repealed)
   live applied = edition.amendments.count(citation => citation.starts_on <= edition.day)
 
   <header class="masthead">
     <h1>"Building Rules"</h1>
     <p class="as-of">"as in force on {written(edition.day)}"</p>
     <p class="muted tally">
-      "{@standing.with_noun("section", "sections")} · {@applied.with_noun("amendment", "amendments")} applied"
+      "{@unrepealed.with_noun("section", "sections")} · {@applied.with_noun("amendment", "amendments")} applied"
     </p>
     if edition.day > edition.today {
       <p class="badge warning">"A future day: this wording may still change"</p>

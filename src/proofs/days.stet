@@ -7,7 +7,7 @@ import ../meaning {
 }
 import ../timeline { Amendment }
 
-// If all that's published applies, then so does the part that's in force on any day.
+// If all that stands applies, then so does the part that's in force on any day.
 pub proof fn every_day_can_be_read(amendments: [Amendment], day: Date) {
   require is_sound(amendments)
   claim is_sound(started_by(amendments, day))

@@ -56,11 +56,11 @@ spec fn names(amendment: Amendment, number: Str) -> Bool {
 // Whether these include every section that's named by a draft, or by what's to be withdrawn.
 pub spec fn are_touched(
   sections: Set<Text>,
-  published: [Amendment],
+  standing: [Amendment],
   withdrawn: [Int],
   drafts: [Amendment],
 ) -> Bool {
-  (every gone in published {
+  (every gone in standing {
     if gone.citation.is_among(withdrawn) {
       every it in gone.instructions { sections.has(it.section) }
     }
@@ -70,16 +70,14 @@ pub spec fn are_touched(
     }
 }
 
-proof fn untouched(published: [Amendment], withdrawn: [Int], number: Str) {
-  require every gone in published {
+proof fn untouched(standing: [Amendment], withdrawn: [Int], number: Str) {
+  require every gone in standing {
     if gone.citation.is_among(withdrawn) { not names(gone, number) }
   }
 
-  claim identical(changes_to(without(published, withdrawn), number), changes_to(published, number))
+  claim identical(changes_to(without(standing, withdrawn), number), changes_to(standing, number))
 
-  if published.size > 0 {
-    untouched(published[..published.size - 1], withdrawn, number)
-  }
+  if standing.size > 0 { untouched(standing[..standing.size - 1], withdrawn, number) }
 }
 
 proof fn unnamed(drafts: [Amendment], number: Str) {
@@ -90,20 +88,20 @@ proof fn unnamed(drafts: [Amendment], number: Str) {
 }
 
 pub proof fn deciding(
-  published: [Amendment],
+  standing: [Amendment],
   withdrawn: [Int],
   drafts: [Amendment],
   sections: Set<Text>,
   left: [Step],
   added: [Step],
 ) {
-  require is_sound(published), are_touched(sections, published, withdrawn, drafts)
-  require follow(left, sections, without(published, withdrawn))
+  require is_sound(standing), are_touched(sections, standing, withdrawn, drafts)
+  require follow(left, sections, without(standing, withdrawn))
   require every number: Text {
     identical(changes_in(added, number), changes_to(drafts, number))
   }
 
-  claim fit_by_date(left + added) == is_sound(without(published, withdrawn) + drafts)
+  claim fit_by_date(left + added) == is_sound(without(standing, withdrawn) + drafts)
 
   prove every number: Text {
     if not sections.has(number) { changes_to(drafts, number).size == 0 }
@@ -113,13 +111,13 @@ pub proof fn deciding(
 
   prove every number: Text {
     if not sections.has(number) {
-      identical(changes_to(without(published, withdrawn), number), changes_to(published, number))
+      identical(changes_to(without(standing, withdrawn), number), changes_to(standing, number))
     }
   } by {
-    untouched(published, withdrawn, number)
+    untouched(standing, withdrawn, number)
   }
 
-  following_is_enough(left + added, sections, published, without(published, withdrawn) + drafts)
+  following_is_enough(left + added, sections, standing, without(standing, withdrawn) + drafts)
 }
 
 spec fn moving(changes: [Cited], moved: Citation, to: Date) -> [Cited] {
@@ -170,23 +168,23 @@ proof fn moving_leaves_others(amendments: [Amendment], moved: Amendment, to: Dat
 }
 
 pub proof fn postponing(
-  published: [Amendment],
+  standing: [Amendment],
   moved: Amendment,
   to: Date,
   sections: Set<Text>,
   unmoved: [Step],
   followed: [Step],
 ) {
-  require is_sound(published), is_one_of(moved, published)
-  require are_named_by(sections, moved), follow(unmoved, sections, published)
+  require is_sound(standing), is_one_of(moved, standing)
+  require are_named_by(sections, moved), follow(unmoved, sections, standing)
   require identical(followed, unmoved.map(step => Step {
     ..step,
     source: redated(step.source, moved.citation, to),
   }))
 
-  claim fit_by_date(followed) == is_sound(with_new_date(published, moved.citation, to))
+  claim fit_by_date(followed) == is_sound(with_new_date(standing, moved.citation, to))
 
-  after = with_new_date(published, moved.citation, to)
+  after = with_new_date(standing, moved.citation, to)
   prove every number: Text {
     identical(
       changes_in(followed, number),
@@ -194,16 +192,16 @@ pub proof fn postponing(
     )
   } by {
     moving_steps(unmoved, moved.citation, to, number)
-    moving_amendments(published, moved.citation, to, number)
+    moving_amendments(standing, moved.citation, to, number)
   }
 
   prove every number: Text {
-    sections.has(number) or identical(changes_to(after, number), changes_to(published, number))
+    sections.has(number) or identical(changes_to(after, number), changes_to(standing, number))
   } by {
-    moving_leaves_others(published, moved, to, number)
+    moving_leaves_others(standing, moved, to, number)
   }
 
-  following_is_enough(followed, sections, published, after)
+  following_is_enough(followed, sections, standing, after)
 }
 
 // ## Its name
@@ -216,19 +214,19 @@ pub spec fn differ_only_in_name(a: [Amendment], b: [Amendment]) -> Bool {
   }
 }
 
-pub proof fn names_make_no_difference(published: [Amendment], a: [Amendment], b: [Amendment]) {
+pub proof fn names_make_no_difference(standing: [Amendment], a: [Amendment], b: [Amendment]) {
   require differ_only_in_name(a, b)
-  claim is_sound(published + a) == is_sound(published + b)
+  claim is_sound(standing + a) == is_sound(standing + b)
 
   prove every number: Text {
-    all_fit(history(published + a, number)) == all_fit(history(published + b, number))
+    all_fit(history(standing + a, number)) == all_fit(history(standing + b, number))
   } by {
-    (ours, theirs) = (changes_to(published + a, number), changes_to(published + b, number))
+    (ours, theirs) = (changes_to(standing + a, number), changes_to(standing + b, number))
     alike_changes(a, b, number)
     alike_joined(
-      changes_to(published, number),
+      changes_to(standing, number),
       changes_to(a, number),
-      changes_to(published, number),
+      changes_to(standing, number),
       changes_to(b, number),
     )
     alike_in_order(ours, theirs, last_day)
@@ -295,90 +293,90 @@ proof fn alike_fit(a: [Cited], b: [Cited]) {
 // ## The past
 
 pub proof fn deciding_keeps_the_past(
-  published: [Amendment],
+  standing: [Amendment],
   withdrawn: [Int],
   added: [Amendment],
   today: Date,
 ) {
-  require every gone in published {
+  require every gone in standing {
     if gone.citation.is_among(withdrawn) { today < gone.citation.starts_on }
   }
 
   require every it in added { today < it.citation.starts_on }
-  claim agree_until(without(published, withdrawn) + added, published, today)
+  claim agree_until(without(standing, withdrawn) + added, standing, today)
 
   prove every day: Date {
     if day <= today {
-      identical(started_by(without(published, withdrawn) + added, day), started_by(published, day))
+      identical(started_by(without(standing, withdrawn) + added, day), started_by(standing, day))
     }
   } by {
-    withdrawing_keeps_a_day(published, withdrawn, day)
+    withdrawing_keeps_a_day(standing, withdrawn, day)
     prove started_by(added, day).size == 0
   }
 }
 
-proof fn withdrawing_keeps_a_day(published: [Amendment], withdrawn: [Int], day: Date) {
-  require every gone in published {
+proof fn withdrawing_keeps_a_day(standing: [Amendment], withdrawn: [Int], day: Date) {
+  require every gone in standing {
     if gone.citation.is_among(withdrawn) { day < gone.citation.starts_on }
   }
 
-  claim identical(started_by(without(published, withdrawn), day), started_by(published, day))
+  claim identical(started_by(without(standing, withdrawn), day), started_by(standing, day))
 
-  if published.size > 0 {
-    withdrawing_keeps_a_day(published[..published.size - 1], withdrawn, day)
+  if standing.size > 0 {
+    withdrawing_keeps_a_day(standing[..standing.size - 1], withdrawn, day)
   }
 }
 
 pub proof fn postponing_keeps_the_past(
-  published: [Amendment],
+  standing: [Amendment],
   moved: Citation,
   to: Date,
   today: Date,
 ) {
   require today < moved.starts_on, today < to
-  claim agree_until(with_new_date(published, moved, to), published, today)
+  claim agree_until(with_new_date(standing, moved, to), standing, today)
 
   prove every day: Date {
     if day <= today {
-      identical(started_by(with_new_date(published, moved, to), day), started_by(published, day))
+      identical(started_by(with_new_date(standing, moved, to), day), started_by(standing, day))
     }
   } by {
-    postponing_keeps_a_day(published, moved, to, day)
+    postponing_keeps_a_day(standing, moved, to, day)
   }
 }
 
-proof fn postponing_keeps_a_day(published: [Amendment], moved: Citation, to: Date, day: Date) {
+proof fn postponing_keeps_a_day(standing: [Amendment], moved: Citation, to: Date, day: Date) {
   claim if day < moved.starts_on and day < to {
-    identical(started_by(with_new_date(published, moved, to), day), started_by(published, day))
+    identical(started_by(with_new_date(standing, moved, to), day), started_by(standing, day))
   }
 }
 
 // ## One withdrawal after another
 
 pub proof fn withdrawing_one_more(
-  published: [Amendment],
+  standing: [Amendment],
   withdrawn: [Int],
   added: [Amendment],
   number: Int,
 ) {
   require every it in added { it.citation.reference != :published(number) }
   claim identical(
-    without(without(published, withdrawn) + added, [number]),
-    without(published, withdrawn + [number]) + added,
+    without(without(standing, withdrawn) + added, [number]),
+    without(standing, withdrawn + [number]) + added,
   )
 
   prove identical(without(added, [number]), added)
 
-  withdrawing_twice(published, withdrawn, number)
+  withdrawing_twice(standing, withdrawn, number)
 }
 
-proof fn withdrawing_twice(published: [Amendment], withdrawn: [Int], number: Int) {
+proof fn withdrawing_twice(standing: [Amendment], withdrawn: [Int], number: Int) {
   claim identical(
-    without(without(published, withdrawn), [number]),
-    without(published, withdrawn + [number]),
+    without(without(standing, withdrawn), [number]),
+    without(standing, withdrawn + [number]),
   )
 
-  if published.size > 0 {
-    withdrawing_twice(published[..published.size - 1], withdrawn, number)
+  if standing.size > 0 {
+    withdrawing_twice(standing[..standing.size - 1], withdrawn, number)
   }
 }

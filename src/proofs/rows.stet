@@ -1,13 +1,13 @@
-// What saving one row does to the list of published amendments.
+// What saving one row does to the list of the amendments that stand.
 import ../meaning { is_one_of, with_new_date, without }
 import ../records { Published }
-import ../state { State, standing }
+import ../state { State, standing_among }
 import ../timeline { Citation }
 
 // Each amendment in the list comes from the row that has its number.
-pub proof fn listed_are_rows(db: State) {
+pub proof fn standing_are_rows(db: State) {
   require db.is_numbered()
-  claim every it in db.listed() {
+  claim every it in db.standing() {
     it.citation.reference is :published(number)
       and db.published.row(number) is some(row)
       and identical(it, row.amendment())
@@ -16,9 +16,9 @@ pub proof fn listed_are_rows(db: State) {
 
 pub proof fn citations_are_distinct(db: State, number: Int, row: Published) {
   require db.is_numbered(), identical(db.published.row(number), some(row))
-  claim is_one_of(row.amendment(), db.listed())
+  claim is_one_of(row.amendment(), db.standing())
 
-  listed_are_rows(db)
+  standing_are_rows(db)
 }
 
 pub proof fn publishing(before: State, after: State, added: Published) {
@@ -28,7 +28,7 @@ pub proof fn publishing(before: State, after: State, added: Published) {
   require after.published.differs_only_at(before.published, added.number)
   require identical(after.published.row(added.number), some(added))
   claim after.is_numbered()
-  claim identical(after.listed(), before.listed() + [added.amendment()])
+  claim identical(after.standing(), before.standing() + [added.amendment()])
 
   prove identical(after.published.entries(), before.published.entries() + [(added.number, added)])
 }
@@ -67,8 +67,8 @@ pub proof fn postponing(before: State, after: State, was: Published, now: Publis
     now.withdrawal == was.withdrawal
   claim after.is_numbered()
   claim identical(
-    after.listed(),
-    with_new_date(before.listed(), was.citation(), now.details.starts_on),
+    after.standing(),
+    with_new_date(before.standing(), was.citation(), now.details.starts_on),
   )
 
   swapping(before, after, was, now)
@@ -87,8 +87,8 @@ proof fn postponing_among(
     now.details.title == was.details.title,
     now.withdrawal == was.withdrawal
   claim identical(
-    standing(after),
-    with_new_date(standing(before), was.citation(), now.details.starts_on),
+    standing_among(after),
+    with_new_date(standing_among(before), was.citation(), now.details.starts_on),
   )
 
   if before.size > 0 {
@@ -102,7 +102,7 @@ pub proof fn withdrawing(before: State, after: State, was: Published, now: Publi
   require identical(after.published.row(was.number), some(now))
   require now.number == was.number, now.withdrawal is not none
   claim after.is_numbered()
-  claim identical(after.listed(), without(before.listed(), [was.number]))
+  claim identical(after.standing(), without(before.standing(), [was.number]))
 
   swapping(before, after, was, now)
   withdrawing_among(before.published.entries(), after.published.entries(), was, now)
@@ -115,7 +115,7 @@ proof fn withdrawing_among(
   now: Published,
 ) {
   require is_swap(before, after, was, now), now.withdrawal is not none
-  claim identical(standing(after), without(standing(before), [was.number]))
+  claim identical(standing_among(after), without(standing_among(before), [was.number]))
 
   if before.size > 0 {
     withdrawing_among(before[..before.size - 1], after[..after.size - 1], was, now)
