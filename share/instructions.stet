@@ -4,9 +4,6 @@ import ./section_numbers { SectionNumber, place_in_book }
 pub const longest_heading = 200
 pub const longest_text = 10_000
 
-// For all the amendments that stand, as src/book_size.stet counts them.
-pub const size_limit = 16_000_000
-
 pub type Heading = Text
   where not it.is_blank() and it.char_count() <= longest_heading,
     "Enter a heading of up to 200 characters."

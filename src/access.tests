@@ -4,13 +4,13 @@ import server/scenarios { anonymous }
 import server/two_worlds
 import ../share/dates { date }
 import ./deciding
-import ./postponing { Schedule }
+import ./postponing
 import ../share/instructions { inserting, repealing, replacing }
 import ./ward { Ward, details, empty_ward, ward_with_rules }
 import ./account { joined, signed_in }
 import ./main { play }
 import ./people { invited }
-import ./amendments
+import ./amendments { Schedule }
 import ./drafting
 import ./drafts { Version }
 import ./together

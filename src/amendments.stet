@@ -11,6 +11,10 @@ import ./records { Published }
 import ./state { State }
 import ./timeline { Citation }
 
+// When a published amendment starts, as the officer saw it. A decision about that amendment names
+// this, so that it's refused if the date has moved unseen.
+pub data Schedule { number: Int, starts_on: Date }
+
 pub type Status = in_force | upcoming | withdrawn
 
 pub data Summary {

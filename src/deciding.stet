@@ -4,11 +4,11 @@ import calls { Seen }
 import server/backend { Now, Tx, User }
 import ../share/dates { day_in_tokyo }
 import ./access
+import ./amendments { Schedule }
 import ./book_size { is_within_limit }
 import ./drafts { Version }
 import ./enacting { are_published, have_shown_originals }
 import ./meaning { agree_until }
-import ./postponing { Schedule }
 import ./records { Draft, Reason }
 import ./roles { Role }
 import ./state { State, stamp }

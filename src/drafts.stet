@@ -5,7 +5,8 @@ import server/backend { Now, User }
 import ./rivals { Relations }
 import ../share/rulebook { Section }
 import ./timeline { Amendment, Citation }
-import ../share/instructions { sections_named, size_limit }
+import ../share/book_limit { size_limit }
+import ../share/instructions { sections_named }
 import ./access
 import ./book_size { size_after }
 import ./conflicts { Cause, Effect, Report, steps_if_published }

@@ -1,16 +1,18 @@
-// Turns submitted drafts into published amendments, whether there's one or several.
+// Turns submitted drafts into published amendments, whether there's one or several. A correction's
+// original is withdrawn in the same change.
 import calls
 import server/backend { Tx }
 import ../share/dates { day_in_tokyo, written }
+import ./amendments { Schedule }
 import ./book_size { is_within_limit }
 import ./meaning { agree_until, without }
 import ./objections
-import ./postponing { Schedule }
 import ./proofs/decisions
 import ./proofs/rows
 import ./records { Draft, Published, Stamp, Withdrawal }
 import ./state { State, stamp }
 import ./timeline { Amendment }
+import ./withdrawing { save_withdrawal }
 
 spec fn is_made_from(row: Published?, draft: Draft, number: Int, by: Stamp) -> Bool {
   row is some(it)
@@ -121,7 +123,8 @@ pub fn publish_all(edit db: State, tx: Tx, drafts: [Draft], shown: [Schedule]) {
 
     number = db.published.size() + 1
     if draft.corrects is some(original) {
-      withdraw(edit db, original, Withdrawal { grounds: :corrected_by(number), stamp: stamp(tx) })
+      withdrawal = Withdrawal { grounds: :corrected_by(number), stamp: stamp(tx) }
+      save_withdrawal(edit db, original, withdrawal)
       proof if before.is_numbered() {
         decisions.withdrawing_one_more(
           before.standing(),
@@ -174,24 +177,6 @@ fn check_originals(db: State, drafts: [Draft], shown: [Schedule]) {
       ).with_code("changed_elsewhere")
     }
   }
-}
-
-pub fn withdraw(edit db: State, number: Int, withdrawal: Withdrawal) {
-  spec before = old db
-  claim identical(db, State { ..before, published: db.published })
-  claim db.published.differs_only_at(before.published, number)
-  claim before.published.row(number) is some(was)
-    and identical(db.published.row(number), some(Published { ..was, withdrawal }))
-  claim if before.is_numbered() {
-    db.is_numbered() and identical(db.standing(), without(before.standing(), [number]))
-  }
-
-  var row = db.published.get(number) else panic("nothing leaves the record")
-  spec was = row
-  row.withdrawal = withdrawal
-  spec now = row
-  db.published.put(number, row)
-  proof if before.is_numbered() { rows.withdrawing(before, db, was, now) }
 }
 
 fn add(edit db: State, take row: Published) {

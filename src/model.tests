@@ -8,13 +8,13 @@ import ../share/dates { date }
 import ../share/instructions { Instruction, inserting, repealing, replacing }
 import ../share/rulebook { Section }
 import ./access
-import ./amendments
+import ./amendments { Schedule }
 import ./conflicts
 import ./deciding
 import ./drafting
 import ./drafts { Version }
 import ./history
-import ./postponing { Schedule }
+import ./postponing
 import ./reading
 import ./records { Draft }
 import ./roles { Role }

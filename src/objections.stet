@@ -1,14 +1,17 @@
 // Why a decision would be refused, in words. Each function returns none if it wouldn't be.
 import time { Date }
 import ../share/dates { written }
-import ../share/instructions { size_limit }
+import ../share/book_limit { size_limit }
 import ./state { State }
 import ../share/sentences { describe, explain }
 import ./book_size { size_after }
-import ./conflicts { Misfit, misfits }
+import ./conflicts { Misfit, Report, misfits }
 import ./meaning { have_distinct_originals, is_one_of, is_sound, with_new_date, without }
 import ./records { Published }
 import ./timeline { Amendment, Citation }
+
+// What an officer is shown before postponing or withdrawing an amendment.
+pub data Preview { objection: Text?, faults: Report }
 
 pub fn to_publishing(db: State, now: Moment, drafts: [Amendment]) -> Text? {
   claim if db.is_valid() { (result is none) == db.allows(drafts, now) }

@@ -4,21 +4,17 @@ import time { Date }
 import server/backend { Now, Tx, User }
 import ../share/dates { StartDate, day_in_tokyo }
 import ./access
+import ./amendments { Schedule }
 import ./conflicts { Report }
 import ./deciding
 import ./drafts { Version }
 import ./meaning { agree_until, is_sound, with_new_date }
-import ./objections
+import ./objections { Preview }
 import ./proofs/decisions
 import ./proofs/rows
 import ./records { Postponement, Reason }
 import ./roles { Role }
 import ./state { State, stamp }
-
-// When a published amendment starts, as the officer saw it.
-pub data Schedule { number: Int, starts_on: Date }
-
-pub data Preview { objection: Text?, faults: Report }
 
 export query preview(user: User, db: State, now: Now, number: Int, to: Date) -> Preview {
   access.permit(user.role, :decide)

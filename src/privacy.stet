@@ -9,6 +9,7 @@ import ./amendments
 import ./deciding
 import ./drafts
 import ./history
+import ./objections
 import ./postponing
 import ./reading
 import ./roles { Role }
@@ -45,7 +46,7 @@ type Reply =
   | draft_list(List<drafts.ListedDraft>)
   | draft(drafts.DraftPage)
   | sections(List<drafts.NumberedSection>)
-  | preview(postponing.Preview)
+  | preview(objections.Preview)
   | plan(together.Plan)
   | stranded(List<Citation>)
   | refused(CallError)

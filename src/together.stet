@@ -4,6 +4,7 @@ import server/backend { Now, Tx, User }
 import ../share/batches { count_rule, is_allowed_count }
 import ../share/dates { day_in_tokyo }
 import ./access
+import ./amendments { Schedule }
 import ./book_size { is_within_limit }
 import ./conflicts { Effect, Report, most_shown }
 import ./deciding
@@ -11,7 +12,6 @@ import ./drafts { Version }
 import ./enacting { are_published, have_shown_originals }
 import ./meaning { agree_until }
 import ./objections
-import ./postponing { Schedule }
 import ./records { Draft }
 import ./roles { Role }
 import ./state { State, stamp }

@@ -1,14 +1,13 @@
 // The people in most scenes, and short ways for them to do the usual things.
 import calls { Edit, Seen }
 import server/scenarios { TestClient }
-import ./amendments { AmendmentPage, Status }
+import ./amendments { AmendmentPage, Schedule, Status }
 import ./deciding
 import ../share/dates { date }
 import ../share/instructions { Instruction, inserting, replacing }
 import ./drafting
 import ./drafts { DraftPage, Version }
 import ./people { invited }
-import ./postponing { Schedule }
 import ./reading { Entry }
 import ./together { Plan }
 import ./withdrawing

@@ -4,9 +4,10 @@ import test_tabs { css }
 import server/scenarios
 import ../share/dates { date }
 import ../share/instructions { inserting, replacing }
+import ./amendments { Schedule }
 import ./deciding
 import ./main { play }
-import ./postponing { Schedule }
+import ./postponing
 import ./reading
 import ./ward { Ward, empty_ward }
 

@@ -1,16 +1,15 @@
-// A legal officer's withdrawing an amendment that's still pending.
+// Withdrawing an amendment that's still pending.
 import calls { Seen }
 import server/backend { Now, Tx, User }
 import ../share/dates { day_in_tokyo }
 import ./access
+import ./amendments { Schedule }
 import ./conflicts { Report }
-import ./enacting
 import ./meaning { agree_until, is_sound, without }
-import ./objections
-import ./postponing { Preview, Schedule }
+import ./objections { Preview }
 import ./proofs/decisions
 import ./proofs/rows
-import ./records { Reason, Withdrawal }
+import ./records { Published, Reason, Withdrawal }
 import ./roles { Role }
 import ./state { State, stamp }
 
@@ -56,9 +55,28 @@ export mutation withdraw(edit db: State, edit tx: Tx, seen: Seen<Schedule>, reas
   row = access.amendment(db, tx.role, number)
   seen.check_unchanged(Schedule { number, starts_on: row.details.starts_on })
   if objections.to_withdrawing(db, tx.now, row) is some(objection) { fail calls.invalid(objection) }
-  enacting.withdraw(edit db, number, Withdrawal { grounds: :reason(reason), stamp: stamp(tx) })
+  save_withdrawal(edit db, number, Withdrawal { grounds: :reason(reason), stamp: stamp(tx) })
   proof if before.is_valid() and before.is_open {
     rows.standing_are_rows(before)
     decisions.deciding_keeps_the_past(before.standing(), [number], [], day_in_tokyo(tx.now))
   }
+}
+
+// Publishing a correction calls this too. The caller has to check that it's allowed.
+pub fn save_withdrawal(edit db: State, number: Int, withdrawal: Withdrawal) {
+  spec before = old db
+  claim identical(db, State { ..before, published: db.published })
+  claim db.published.differs_only_at(before.published, number)
+  claim before.published.row(number) is some(was)
+    and identical(db.published.row(number), some(Published { ..was, withdrawal }))
+  claim if before.is_numbered() {
+    db.is_numbered() and identical(db.standing(), without(before.standing(), [number]))
+  }
+
+  var row = db.published.get(number) else panic("nothing leaves the record")
+  spec was = row
+  row.withdrawal = withdrawal
+  spec now = row
+  db.published.put(number, row)
+  proof if before.is_numbered() { rows.withdrawing(before, db, was, now) }
 }

@@ -11,6 +11,7 @@ import ./main { play }
 import ./people { invited }
 import ./reading
 import ./ward { Ward, empty_ward, fee_rules, fence, ward_with_fee, ward_with_fense }
+import ./postponing
 
 with scenarios, test_tabs
 

@@ -4,9 +4,8 @@ import ../../src/drafting
 import ../../src/access { Correction }
 import ./citations { FullLink, address }
 import ./postpone_button { PostponeButton }
-import ../../src/postponing { Schedule }
 import ../../share/dates { written }
-import ../../src/amendments { AmendmentPage }
+import ../../src/amendments { AmendmentPage, Schedule }
 import ./badges { StageBadge, StatusBadge }
 import ./instruction_card { InstructionCard }
 import ./layout { Shell }

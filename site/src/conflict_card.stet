@@ -6,7 +6,7 @@ import ../../share/occurrences
 import ../../share/rulebook { Section }
 import ../../share/sentences { describe, explain }
 import ../../src/conflicts { Report }
-import ../../src/postponing { Preview }
+import ../../src/objections { Preview }
 import ../../src/timeline { Step }
 import ./citations { FullLink }
 

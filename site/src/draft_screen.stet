@@ -6,7 +6,7 @@ import ./instruction_list { EditableInstructions }
 import ../../src/account
 import ./drafter_buttons { DrafterButtons }
 import ../../share/dates { written }
-import ../../share/instructions { size_limit }
+import ../../share/book_limit { size_limit }
 import ../../src/drafts { DraftPage }
 import ./badges { StageBadge, verdict_label, verdict_tone }
 import ./conflict_card { ConflictCards }

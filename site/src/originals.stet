@@ -1,7 +1,7 @@
 // What the question before publishing says of a correction's original, and sends back about it.
 import time { Date }
 import ../../share/dates { written }
-import ../../src/postponing { Schedule }
+import ../../src/amendments { Schedule }
 import ../../src/timeline { Citation }
 import ./citations { short_name }
 

@@ -3,7 +3,8 @@ import calls { Seen }
 import time { Date }
 import widgets/toasts
 import ../../share/dates { written }
-import ../../src/postponing { Schedule }
+import ../../src/amendments { Schedule }
+import ../../src/postponing
 import ./conflict_card { Consequences }
 import ./form_dialog { FormDialog, form_id }
 import ./layout { Field, FormButtons, ReasonField }

@@ -2,7 +2,7 @@
 import calls { Seen }
 import widgets/toasts
 import ../../src/access { Correction }
-import ../../src/postponing { Schedule }
+import ../../src/amendments { Schedule }
 import ../../src/withdrawing
 import ./conflict_card { Consequences }
 import ./form_dialog { FormDialog, form_id }
