@@ -2,12 +2,12 @@
 import fields
 import time { Date }
 import server/backend { Now, User }
-import ./conflicts { Effect }
 import ./record_lines { RecordLine }
 import ../share/dates { day_in_tokyo }
 import ../share/instructions { sections_named }
 import ./access { Correction }
 import ./records { Published }
+import ./replay { Effect }
 import ./state { State }
 import ./timeline { Citation }
 
@@ -79,9 +79,9 @@ export query one(user: User, db: State, now: Now, number: Int) -> AmendmentPage 
     summary: summary(published, day_in_tokyo(now), under_way),
     purpose: published.details.purpose,
     effects: if published.withdrawal is none {
-      conflicts.own_effects(access.standing(db, user.role), published.amendment())
+      replay.own_effects(access.standing(db, user.role), published.amendment())
     } else {
-      conflicts.as_written(published.amendment().steps())
+      replay.as_written(published.amendment().steps())
     },
     record: record_lines.of_published(db, published),
     corrects: if published.corrects is some(original) {

@@ -2,7 +2,9 @@
 // try that on drawn histories of one section, whose words come and go and come back.
 import ../share/dates { date }
 import ../share/instructions { Instruction, Occurrences, inserting, repealing, replacing }
-import ./conflicts { Fault, explained, misfits, steps_if_moved, steps_if_published }
+import ./conflicts { Fault, explained }
+import ./proposals { steps_if_postponed, steps_if_published }
+import ./replay { misfits }
 import ./rivals
 import ./timeline { Amendment, Step, numbered }
 
@@ -65,7 +67,7 @@ fn is_undermined_by(fault: Fault, amendment: Amendment) -> Bool {
 test "whatever a draft would break is blamed on that draft" (history: History, drawn: Drawn) {
   standing = book(history)
   for draft in every_draft(98) + [drawn.amendment(98)] {
-    for fault in faults_of(steps_if_published(standing, draft), draft) {
+    for fault in faults_of(steps_if_published(standing, [draft]), draft) {
       expect is_in(fault.step, draft) or is_undermined_by(fault, draft)
     }
   }
@@ -77,7 +79,7 @@ test "whatever a postponement would break is blamed on it" (history: History) {
     for month in 1..=7 {
       to = date("2027-0{month}-01")
       if to <= moved.citation.starts_on { continue }
-      faults = faults_of(steps_if_moved(standing, moved, to), moved)
+      faults = faults_of(steps_if_postponed(standing, moved, to), moved)
       for fault in faults.filter(it => not is_in(it.step, moved)) {
         expect match fault.cause {
           some(:undermined_by(step) | :comes_before(step)) => is_in(step, moved)

@@ -1,4 +1,6 @@
 import ../share/instructions { inserting, repealing, replacing }
+import ./proposals { steps_if_published }
+import ./replay { misfits }
 import ./timeline { numbered, original }
 
 // Gives a line for each fault that these would have after the original rules. The last is proposed.
@@ -53,7 +55,7 @@ test "the instruction that took the words is blamed, and not a later one that ha
     replacing("1", ".", ", or 110 m for a tower."),
   ])
 
-  steps = steps_if_published([original(), published], draft)
+  steps = steps_if_published([original(), published], [draft])
   expect explained(misfits(steps), steps, [draft.citation.reference]).map(fault => fault.cause)
     == [some(:undermined_by(draft.steps()[0]))]
 }

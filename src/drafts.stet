@@ -3,15 +3,17 @@ import fields
 import time { Date }
 import server/backend { Now, User }
 import ./rivals { Relations }
-import ../share/rulebook { Section }
+import ../share/rulebook { Rulebook, Section }
 import ./timeline { Amendment, Citation }
 import ../share/book_limit { size_limit }
 import ../share/instructions { sections_named }
 import ./access
 import ./book_size { size_after }
-import ./conflicts { Cause, Effect, Report, steps_if_published }
+import ./conflicts { Cause, Report }
+import ./proposals { steps_if_published }
 import ./record_lines { RecordLine }
 import ./records { Details, Draft, Item, Stage }
+import ./replay { Effect }
 import ./state { State }
 
 // A decision about a draft names this, so that it's refused if the draft has changed unseen.
@@ -34,7 +36,7 @@ fn verdict(db: State, now: Moment, standing: [Amendment], draft: Amendment) -> V
   if lapse(db, now, draft) is some(found) { return found }
   if draft.instructions.is_empty() { return :empty }
   if db.is_settled(draft.citation.starts_on, now) { return :too_late }
-  misfits = conflicts.misfits(steps_if_published(standing, draft))
+  misfits = replay.misfits(steps_if_published(standing, [draft]))
   if misfits.any(misfit => misfit.step.source == draft.citation) { return :mismatched }
   if not misfits.is_empty() { return :undermines }
   if size_after(standing, [draft]) > size_limit { :too_large } else { :ready }
@@ -114,7 +116,7 @@ export query one(user: User, db: State, now: Now, id: Text) -> DraftPage {
   )
 
   (causes, undermined) = explain(standing, amendment)
-  effects = conflicts.effects(steps_if_published(standing, amendment), only: amendment.citation)
+  effects = replay.effects(steps_if_published(standing, [amendment]), only: amendment.citation)
   DraftPage {
     version: Version(draft),
     stage: draft.stage,
@@ -149,8 +151,8 @@ fn relations_of(
 
 // Returns the causes of a draft's own faults, by position, and what else it would break.
 fn explain(standing: [Amendment], draft: Amendment) -> (Map<Int, Cause>, Report) {
-  (steps, proposed) = (steps_if_published(standing, draft), [draft.citation.reference])
-  misfits = conflicts.misfits(steps)
+  (steps, proposed) = (steps_if_published(standing, [draft]), [draft.citation.reference])
+  misfits = replay.misfits(steps)
   own = misfits.filter(misfit => misfit.step.source == draft.citation)
   others = misfits.filter(misfit => misfit.step.source != draft.citation)
   var causes = Map<Int, Cause>()
@@ -177,7 +179,7 @@ export query wording_before(
 }
 
 fn sections_before(standing: [Amendment], draft: Draft, item_id: Text?) -> List<NumberedSection> {
-  var book = conflicts.wording_met_by(draft.amendment(), standing)
+  var book = wording_met_by(draft.amendment(), standing)
   for item in draft.items {
     if item.id == item_id { break }
     book.apply(item.instruction) catch _ {}  // The draft's own screen reports its mismatches.
@@ -187,4 +189,24 @@ fn sections_before(standing: [Amendment], draft: Draft, item_id: Text?) -> List<
     number,
     section: book.section(number) else panic("the book listed it"),
   })
+}
+
+// The book on a day, without the amendment that a correction withdraws. Some of what's left may not
+// apply until the correction is published, and that changes nothing.
+fn wording_met_by(draft: Amendment, standing: [Amendment]) -> Rulebook {
+  withdrawn = timeline.originals_of([draft])
+  steps = standing.flat_map(it => {
+    if it.citation.is_among(withdrawn) or it.citation.starts_on > draft.citation.starts_on {
+      []
+    } else {
+      it.steps()
+    }
+  })
+
+  var book = Rulebook()
+  for step in take timeline.in_order(steps) {
+    book.apply(step.instruction) catch _ {}
+  }
+
+  book
 }

@@ -5,8 +5,8 @@ import server/backend { Now, User }
 import ../share/dates { day_in_tokyo }
 import ../share/rulebook { Section }
 import ./access
-import ./conflicts
 import ./reading
+import ./replay
 import ./state { State }
 import ./timeline { Amendment, Citation }
 
@@ -19,9 +19,9 @@ export query of_section(user: User, db: State, now: Now, number: Text) -> List<R
 }
 
 pub fn revisions_of(standing: [Amendment], number: Text, today: Date) -> List<Revision> {
-  steps = conflicts.steps_in(standing, Set.of([number]))
+  steps = timeline.steps_in(standing, Set.of([number]))
   var revisions = List<Revision>()
-  for effect in conflicts.effects(steps) {
+  for effect in replay.effects(steps) {
     after = effect.after else panic("every published instruction applies")
     if revisions.last()?.source == effect.step.source {
       revisions[revisions.size - 1].after = after

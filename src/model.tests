@@ -9,14 +9,15 @@ import ../share/instructions { Instruction, inserting, repealing, replacing }
 import ../share/rulebook { Section }
 import ./access
 import ./amendments { Schedule }
-import ./conflicts
 import ./deciding
 import ./drafting
 import ./drafts { Version }
 import ./history
 import ./postponing
+import ./proposals { steps_if_published }
 import ./reading
 import ./records { Draft }
+import ./replay
 import ./roles { Role }
 import ./state { State }
 import ./timeline { Citation }
@@ -209,8 +210,7 @@ fn publish(edit db: State, edit model: Model, added: [Proposal], shown_day: Int?
   fits = lived_through(model.after(added), last_day) is not none
   drafts = chosen.map(it => access.draft(db, Role.drafter.rank(), it.id, :read_drafts).amendment())
   left = db.load_standing().filter(it => not it.citation.is_among(timeline.originals_of(drafts)))
-  expect conflicts.misfits(conflicts.steps_if_all_published(db.load_standing(), drafts)).is_empty()
-    == fits
+  expect replay.misfits(steps_if_published(db.load_standing(), drafts)).is_empty() == fits
   expect timeline.all_apply(left + drafts) == fits
 
   shown = added.filter_map(it => it.corrects).map(at => Schedule {

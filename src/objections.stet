@@ -5,9 +5,11 @@ import ../share/book_limit { size_limit }
 import ./state { State }
 import ../share/sentences { describe, explain }
 import ./book_size { size_after }
-import ./conflicts { Misfit, Report, misfits }
+import ./conflicts { Report }
 import ./meaning { have_distinct_originals, is_one_of, is_sound, with_new_date, without }
+import ./proposals
 import ./records { Published }
+import ./replay { Misfit, misfits }
 import ./timeline { Amendment, Citation }
 
 // What an officer is shown before postponing or withdrawing an amendment.
@@ -42,7 +44,7 @@ pub fn to_publishing(db: State, now: Moment, drafts: [Amendment]) -> Text? {
   }
 
   subject = if drafts.size == 1 { some(drafts[0].citation) } else { none }
-  to_misfits(misfits(conflicts.steps_if_all_published(db.load_standing(), drafts)), subject)
+  to_misfits(misfits(proposals.steps_if_published(db.load_standing(), drafts)), subject)
 }
 
 fn to_timing(db: State, now: Moment, draft: Amendment) -> Text? {
@@ -71,7 +73,7 @@ pub fn to_postponing(db: State, now: Moment, row: Published, to: Date) -> Text? 
   if to_new_date(row.details.starts_on, to) is some(objection) { return objection }
   amendment = row.amendment()
   to_misfits(
-    misfits(conflicts.steps_if_moved(db.load_standing(), amendment, to)),
+    misfits(proposals.steps_if_postponed(db.load_standing(), amendment, to)),
     amendment.citation,
   )
 }
@@ -82,7 +84,7 @@ pub fn to_withdrawing(db: State, now: Moment, row: Published) -> Text? {
   }
 
   if to_changing(db, now, row, "withdrawn") is some(objection) { return objection }
-  to_misfits(misfits(conflicts.steps_after(db.load_standing(), [row.number], [])), row.citation())
+  to_misfits(misfits(proposals.steps_if_withdrawn(db.load_standing(), row.number)), row.citation())
 }
 
 pub fn to_changing(db: State, now: Moment, row: Published, changed: Str) -> Text? {

@@ -12,7 +12,9 @@ import ./meaning { agree_until, is_sound, with_new_date }
 import ./objections { Preview }
 import ./proofs/decisions
 import ./proofs/rows
+import ./proposals
 import ./records { Postponement, Reason }
+import ./replay
 import ./roles { Role }
 import ./state { State, stamp }
 
@@ -25,8 +27,8 @@ export query preview(user: User, db: State, now: Now, number: Int, to: Date) -> 
   }
 
   amendment = row.amendment()
-  steps = conflicts.steps_if_moved(db.load_standing(), amendment, to)
-  faults = conflicts.report(conflicts.misfits(steps), steps, [amendment.citation.reference])
+  steps = proposals.steps_if_postponed(db.load_standing(), amendment, to)
+  faults = conflicts.report(replay.misfits(steps), steps, [amendment.citation.reference])
   Preview { objection, faults }
 }
 

@@ -1,6 +1,8 @@
 // How two drafts would fare together. This only warns, since either may never be published. Each
 // correction is supposed to withdraw its original.
-import ./conflicts { Misfit, Report, misfits }
+import ./conflicts { Report }
+import ./proposals
+import ./replay { Misfit, misfits }
 import ./timeline { Amendment, Citation, Step, originals_of }
 
 pub data Relations {
@@ -60,7 +62,7 @@ fn share_an_original(a: Amendment, b: Amendment) -> Bool {
 }
 
 fn misfits_with(standing: [Amendment], drafts: [Amendment]) -> List<Misfit> {
-  misfits(conflicts.steps_if_all_published(standing, drafts))
+  misfits(proposals.steps_if_published(standing, drafts))
 }
 
 // Whether `other` doesn't apply alone, and does with this draft.
@@ -74,8 +76,8 @@ fn needs_it_too(standing: [Amendment], draft: Amendment, other: Amendment) -> Bo
 data Ground { sections: Set<Text>, standing: Map<Text, List<Step>>, ours: Map<Text, List<Step>> }
 
 fn ground_of(standing: [Amendment], draft: Amendment) -> Ground {
-  sections = conflicts.sections_touched(standing, originals_of([draft]), [draft])
-  steps = conflicts.steps_in(standing, sections)
+  sections = proposals.sections_touched(standing, originals_of([draft]), [draft])
+  steps = timeline.steps_in(standing, sections)
   Ground { sections, standing: by_section(steps), ours: by_section(draft.steps()) }
 }
 
@@ -107,7 +109,7 @@ fn meet(
   most_shown: Int,
 ) -> Meeting {
   var theirs = by_section(other.steps(ground.sections))
-  for number in conflicts.sections_withdrawn(standing, other) {
+  for number in proposals.sections_withdrawn(standing, other) {
     if ground.sections.has(number) { _ = theirs.get_or_insert(number, []) }
   }
 

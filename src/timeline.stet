@@ -4,7 +4,9 @@ import time { Date }
 import ../share/instructions { Instruction }
 import ../share/rulebook { Rulebook }
 import ./day_order { last_day }
-import ./meaning { changes_by, changes_to, history, in_date_order, is_sound, left_by, section_on }
+import ./meaning {
+  changes_by, changes_to, history, in_date_order, is_sound, left_by, section_on, without,
+}
 import ./proofs/days
 import ./proofs/steps as step_lemmas
 import ./proofs/steps { all_steps_fit, changes_in, is_left_by }
@@ -127,6 +129,19 @@ pub fn all_steps(amendments: [Amendment]) -> List<Step> {
   }
 
   amendments.flat_map(amendment => amendment.steps())
+}
+
+// Following just some sections is enough, since an instruction changes no section but its own.
+// `except` has the numbers of any amendments to leave out.
+pub fn steps_in(amendments: [Amendment], sections: Set<Text>, except: [Int] = []) -> List<Step> {
+  claim every number: Text {
+    identical(
+      changes_in(result, number),
+      if sections.has(number) { changes_to(without(amendments, except), number) } else { [] },
+    )
+  }
+
+  amendments.flat_map(it => if it.citation.is_among(except) { [] } else { it.steps(sections) })
 }
 
 fn replayed(amendments: [Amendment]) -> Rulebook {

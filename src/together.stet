@@ -6,13 +6,15 @@ import ../share/dates { day_in_tokyo }
 import ./access
 import ./amendments { Schedule }
 import ./book_size { is_within_limit }
-import ./conflicts { Effect, Report, most_shown }
+import ./conflicts { Report, most_shown }
 import ./deciding
 import ./drafts { Version }
 import ./enacting { are_published, have_shown_originals }
 import ./meaning { agree_until }
 import ./objections
+import ./proposals
 import ./records { Draft }
+import ./replay { Effect }
 import ./roles { Role }
 import ./state { State, stamp }
 import ./timeline { Amendment, Citation }
@@ -53,9 +55,7 @@ fn plan_of(db: State, rank: Int, now: Moment, ids: [Text]) -> Plan {
       number: db.published.size() + 1 + at,
       original: draft.corrects.map(number => access.citation(db, rank, number)),
       instruction_count: draft.items.size,
-      first_instructions: conflicts.as_written(
-        amendment.steps()[..min(most_shown, draft.items.size)]
-      ),
+      first_instructions: replay.as_written(amendment.steps()[..min(most_shown, draft.items.size)]),
     })
 
     chosen.push(amendment)
@@ -74,8 +74,8 @@ fn plan_of(db: State, rank: Int, now: Moment, ids: [Text]) -> Plan {
 // A draft's own fault may be just a slip, so the other drafts aren't blamed for that unless they
 // take its words. They're always to blame for a published amendment's.
 fn faults_of(standing: [Amendment], chosen: [Amendment]) -> Report {
-  steps = conflicts.steps_if_all_published(standing, chosen)
-  misfits = conflicts.misfits(steps)
+  steps = proposals.steps_if_published(standing, chosen)
+  misfits = replay.misfits(steps)
   var faults =
     conflicts.report(misfits.filter(it => it.step.source.reference is :draft(_)), steps, [])
   broken = misfits.filter(it => it.step.source.reference is :published(_))

@@ -9,7 +9,9 @@ import ./meaning { agree_until, is_sound, without }
 import ./objections { Preview }
 import ./proofs/decisions
 import ./proofs/rows
+import ./proposals
 import ./records { Published, Reason, Withdrawal }
+import ./replay
 import ./roles { Role }
 import ./state { State, stamp }
 
@@ -18,10 +20,10 @@ export query preview(user: User, db: State, now: Now, number: Int) -> Preview {
   row = access.amendment(db, user.role, number)
   objection = objections.to_withdrawing(db, now, row)
   if not db.is_pending(row, now) { return Preview { objection, faults: Report {} } }
-  steps = conflicts.steps_after(db.load_standing(), [number], [])
+  steps = proposals.steps_if_withdrawn(db.load_standing(), number)
   Preview {
     objection,
-    faults: conflicts.report(conflicts.misfits(steps), steps, [:published(number)]),
+    faults: conflicts.report(replay.misfits(steps), steps, [:published(number)]),
   }
 }
 

@@ -3,7 +3,8 @@ import ../../share/dates { written }
 import ./citations { FullLink }
 import ./conflict_card { FoundWording }
 import ../../share/sentences { describe, explain }
-import ../../src/conflicts { Cause, Effect }
+import ../../src/conflicts { Cause }
+import ../../src/replay { Effect }
 import ./redline { Redline }
 
 pub view InstructionCard(effect: Effect, cause: Cause? = none, children: view()) {
