@@ -2,7 +2,7 @@
 // try that on drawn histories of one section, whose words come and go and come back.
 import ../share/dates { date }
 import ../share/instructions { Instruction, Occurrences, inserting, repealing, replacing }
-import ./conflicts { Fault, explained }
+import ./conflicts { Fault, Suspect, explained }
 import ./proposals { steps_if_postponed, steps_if_published }
 import ./replay { misfits }
 import ./rivals
@@ -52,8 +52,8 @@ fn every_draft(number: Int) -> List<Amendment> {
   drafts
 }
 
-fn faults_of(steps: List<Step>, proposed: Amendment) -> List<Fault> {
-  explained(misfits(steps), steps, [proposed.citation.reference])
+fn faults_of(steps: List<Step>, suspect: Suspect) -> List<Fault> {
+  explained(misfits(steps), steps, [suspect])
 }
 
 fn is_in(step: Step, amendment: Amendment) -> Bool {
@@ -67,7 +67,8 @@ fn is_undermined_by(fault: Fault, amendment: Amendment) -> Bool {
 test "whatever a draft would break is blamed on that draft" (history: History, drawn: Drawn) {
   standing = book(history)
   for draft in every_draft(98) + [drawn.amendment(98)] {
-    for fault in faults_of(steps_if_published(standing, [draft]), draft) {
+    suspect = Suspect.of_draft(standing, draft)
+    for fault in faults_of(steps_if_published(standing, [draft]), suspect) {
       expect is_in(fault.step, draft) or is_undermined_by(fault, draft)
     }
   }
@@ -79,7 +80,8 @@ test "whatever a postponement would break is blamed on it" (history: History) {
     for month in 1..=7 {
       to = date("2027-0{month}-01")
       if to <= moved.citation.starts_on { continue }
-      faults = faults_of(steps_if_postponed(standing, moved, to), moved)
+      steps = steps_if_postponed(standing, moved, to)
+      faults = faults_of(steps, Suspect.of_published(moved.citation))
       for fault in faults.filter(it => not is_in(it.step, moved)) {
         expect match fault.cause {
           some(:undermined_by(step) | :comes_before(step)) => is_in(step, moved)

@@ -1,7 +1,7 @@
 // Explains the instructions that wouldn't apply, and finds the amendment that's to blame for each.
 import ../share/instructions { Change, sections_named }
 import ../share/rulebook { Mismatch, Section, mismatch_of }
-import ./proposals { sections_withdrawn }
+import ./proposals { sections_touched }
 import ./replay { Effect, Misfit, effects }
 import ./timeline { Amendment, Citation, Reference, Step }
 
@@ -23,27 +23,32 @@ pub fn Report.add(edit self, take more: Report) {
   @shown.append(take more.shown)
 }
 
-// A correction can break an instruction in a section where it has no step to blame.
-pub fn Report.blame_correction(edit self, standing: [Amendment], draft: Amendment) {
-  sections = sections_withdrawn(standing, draft)
-  for edit fault in @shown {
-    is_own = fault.step.source == draft.citation
-    if fault.cause is none and not is_own and sections.has(fault.step.instruction.section) {
-      fault.cause = :withdrawn_by(draft.citation)
-    }
+// An amendment that would be published, postponed or withdrawn, and so may be to blame. A
+// correction can also break an instruction in its original's sections, where it may have no step.
+pub type Suspect {
+  pub readonly citation: Citation,
+  pub readonly sections_withdrawn: Set<Text> = Set(),
+}
+
+pub fn Suspect.of_draft(standing: [Amendment], draft: Amendment) -> Suspect {
+  original = draft.corrects else return Suspect { citation: draft.citation }
+  Suspect {
+    citation: draft.citation,
+    sections_withdrawn: sections_touched(standing, [original], []),
   }
 }
 
+pub fn Suspect.of_published(citation: Citation) -> Suspect { Suspect { citation } }
+
 // Says why these misfits of `steps` don't apply, with one section's history in memory at a time.
-// `proposed` names the amendments that are being added, moved or withdrawn.
-pub fn explained(found: [Misfit], steps: [Step], proposed: [Reference]) -> List<Fault> {
+pub fn explained(found: [Misfit], steps: [Step], suspects: [Suspect]) -> List<Fault> {
   var faults = List<(Int, Fault)>()
   for number in sections_named(found.map(misfit => misfit.step.instruction)) {
     history = effects(steps.filter(step => step.instruction.section == number))
     for at, effect in history {
       Effect { step, before, mismatch: some(mismatch), .. } = effect else continue
       place = found.find_where(misfit => misfit.step == step) else continue
-      fault = Fault { step, mismatch, found: before, cause: cause(history, at, proposed) }
+      fault = Fault { step, mismatch, found: before, cause: cause(history, at, suspects) }
       faults.push((place, fault))
     }
   }
@@ -56,17 +61,25 @@ pub fn explained(found: [Misfit], steps: [Step], proposed: [Reference]) -> List<
 pub fn report(
   found: [Misfit],
   steps: [Step],
-  proposed: [Reference],
+  suspects: [Suspect],
   room: Size = most_shown,
 ) -> Report {
-  Report { count: found.size, shown: explained(found[..min(room, found.size)], steps, proposed) }
+  Report { count: found.size, shown: explained(found[..min(room, found.size)], steps, suspects) }
 }
 
-// `history` is one section's. What stands applies, so only a proposal can be to blame for
-// another amendment's fault.
-fn cause(history: [Effect], at: Int, proposed: [Reference]) -> Cause? {
-  suspects = proposed.filter(reference => reference != history[at].step.source.reference)
-  if suspects.is_empty() { cause_in_the_book(history, at) } else { culprit(history, at, suspects) }
+// `history` is one section's. What stands applies, so only a suspect can be to blame for another
+// amendment's fault. Of several corrections that could be, it's the first.
+fn cause(history: [Effect], at: Int, suspects: [Suspect]) -> Cause? {
+  step = history[at].step
+  others = suspects.map(it => it.citation.reference).filter(it => it != step.source.reference)
+  if others.is_empty() { return cause_in_the_book(history, at) }
+  if culprit(history, at, others) is some(found) { return found }
+
+  correction = try suspects.first_where(it => {
+    others.has(it.citation.reference) and it.sections_withdrawn.has(step.instruction.section)
+  })
+
+  :withdrawn_by(correction.citation)
 }
 
 // Prefers the step that bears on the instruction's own words. If none does, the harm was done by
@@ -92,7 +105,7 @@ fn obstacle(section: Section?, change: Change) -> Mismatch? {
   if mismatch is :only_part { :wrong_count(0) } else { mismatch }
 }
 
-// Why a proposal's own instruction doesn't apply. There's no cause if it never would have.
+// Why a suspect's own instruction doesn't apply. There's no cause if it never would have.
 fn cause_in_the_book(history: [Effect], at: Int) -> Cause? {
   change = history[at].step.instruction.change
   (earlier, later) = (history[..at], history[at + 1..])

@@ -6,8 +6,8 @@ import ./timeline { numbered, original }
 // Gives a line for each fault that these would have after the original rules. The last is proposed.
 fn blamed(amendments: List<Amendment>) -> List<Text> {
   steps = original().steps() + amendments.flat_map(amendment => amendment.steps())
-  proposed = amendments[amendments.size - 1].citation.reference
-  explained(misfits(steps), steps, [proposed]).map(fault => {
+  suspect = Suspect.of_draft([original()], amendments[amendments.size - 1])
+  explained(misfits(steps), steps, [suspect]).map(fault => {
     blame: Text = match fault.cause {
       some(:undermined_by(step)) => "undermined by {step.source.title}"
       some(:comes_before(step)) => "comes before {step.source.title}"
@@ -55,7 +55,9 @@ test "the instruction that took the words is blamed, and not a later one that ha
     replacing("1", ".", ", or 110 m for a tower."),
   ])
 
-  steps = steps_if_published([original(), published], [draft])
-  expect explained(misfits(steps), steps, [draft.citation.reference]).map(fault => fault.cause)
+  standing = [original(), published]
+  steps = steps_if_published(standing, [draft])
+  expect explained(misfits(steps), steps, [Suspect.of_draft(standing, draft)])
+      .map(fault => fault.cause)
     == [some(:undermined_by(draft.steps()[0]))]
 }

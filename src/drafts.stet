@@ -9,7 +9,7 @@ import ../share/book_limit { size_limit }
 import ../share/instructions { sections_named }
 import ./access
 import ./book_size { size_after }
-import ./conflicts { Cause, Report }
+import ./conflicts { Cause, Report, Suspect }
 import ./proposals { steps_if_published }
 import ./record_lines { RecordLine }
 import ./records { Details, Draft, Item, Stage }
@@ -151,18 +151,17 @@ fn relations_of(
 
 // Returns the causes of a draft's own faults, by position, and what else it would break.
 fn explain(standing: [Amendment], draft: Amendment) -> (Map<Int, Cause>, Report) {
-  (steps, proposed) = (steps_if_published(standing, [draft]), [draft.citation.reference])
+  steps = steps_if_published(standing, [draft])
+  suspects = [Suspect.of_draft(standing, draft)]
   misfits = replay.misfits(steps)
   own = misfits.filter(misfit => misfit.step.source == draft.citation)
   others = misfits.filter(misfit => misfit.step.source != draft.citation)
   var causes = Map<Int, Cause>()
-  for fault in conflicts.explained(own, steps, proposed) {
+  for fault in conflicts.explained(own, steps, suspects) {
     if fault.cause is some(cause) { causes[fault.step.position] = cause }
   }
 
-  var undermined = conflicts.report(others, steps, proposed)
-  undermined.blame_correction(standing, draft)
-  (causes, undermined)
+  (causes, conflicts.report(others, steps, suspects))
 }
 
 pub data NumberedSection { number: Text, section: Section }

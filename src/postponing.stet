@@ -5,7 +5,7 @@ import server/backend { Now, Tx, User }
 import ../share/dates { StartDate, day_in_tokyo }
 import ./access
 import ./amendments { Schedule }
-import ./conflicts { Report }
+import ./conflicts { Report, Suspect }
 import ./deciding
 import ./drafts { Version }
 import ./meaning { agree_until, is_sound, with_new_date }
@@ -28,7 +28,7 @@ export query preview(user: User, db: State, now: Now, number: Int, to: Date) -> 
 
   amendment = row.amendment()
   steps = proposals.steps_if_postponed(db.load_standing(), amendment, to)
-  faults = conflicts.report(replay.misfits(steps), steps, [amendment.citation.reference])
+  faults = conflicts.report(replay.misfits(steps), steps, [Suspect.of_published(row.citation())])
   Preview { objection, faults }
 }
 

@@ -55,10 +55,6 @@ fn exchanging(standing: [Amendment], withdrawn: [Int], drafts: [Amendment]) -> L
   left + added
 }
 
-pub fn sections_withdrawn(standing: [Amendment], draft: Amendment) -> Set<Text> {
-  sections_touched(standing, [draft.corrects else return Set()], [])
-}
-
 pub fn sections_touched(standing: [Amendment], withdrawn: [Int], drafts: [Amendment]) -> Set<Text> {
   claim decisions.are_touched(result, standing, withdrawn, drafts)
 

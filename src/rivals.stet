@@ -1,9 +1,9 @@
 // How two drafts would fare together. This only warns, since either may never be published. Each
 // correction is supposed to withdraw its original.
-import ./conflicts { Report }
+import ./conflicts { Report, Suspect }
 import ./proposals
 import ./replay { Misfit, misfits }
-import ./timeline { Amendment, Citation, Step, originals_of }
+import ./timeline { Amendment, Citation, Step }
 
 pub data Relations {
   // The instructions that apply now, and wouldn't if both of two drafts were published.
@@ -33,9 +33,7 @@ pub fn relations(standing: [Amendment], draft: Amendment, drafts: [Amendment]) -
       continue
     }
 
-    var meeting = meet(standing, draft, ground, other, conflicts.most_shown)
-    meeting.clashes.blame_correction(standing, other)
-    meeting.clashes.blame_correction(standing, draft)
+    meeting = meet(standing, draft, ground, other, conflicts.most_shown)
     found.clashes.add(meeting.clashes)
     if failing.is_empty() or not failing.all(number => meeting.sections.has(number)) { continue }
     if (meeting.fits_after or meeting.fits_before) and needs_it_too(standing, draft, other) {
@@ -73,12 +71,19 @@ fn needs_it_too(standing: [Amendment], draft: Amendment, other: Amendment) -> Bo
 }
 
 // The sections that a draft or its original names, with the steps that stand there and its own.
-data Ground { sections: Set<Text>, standing: Map<Text, List<Step>>, ours: Map<Text, List<Step>> }
+data Ground {
+  suspect: Suspect,
+  sections: Set<Text>,
+  standing: Map<Text, List<Step>>,
+  ours: Map<Text, List<Step>>,
+}
 
 fn ground_of(standing: [Amendment], draft: Amendment) -> Ground {
-  sections = proposals.sections_touched(standing, originals_of([draft]), [draft])
+  suspect = Suspect.of_draft(standing, draft)
+  var sections = draft.sections()
+  for number in suspect.sections_withdrawn { sections.add(number) }
   steps = timeline.steps_in(standing, sections)
-  Ground { sections, standing: by_section(steps), ours: by_section(draft.steps()) }
+  Ground { suspect, sections, standing: by_section(steps), ours: by_section(draft.steps()) }
 }
 
 fn by_section(take steps: List<Step>) -> Map<Text, List<Step>> {
@@ -108,8 +113,10 @@ fn meet(
   other: Amendment,
   most_shown: Int,
 ) -> Meeting {
+  // If each withdraws something that an instruction could rely on, the other draft is blamed.
+  both = [Suspect.of_draft(standing, other), ground.suspect]
   var theirs = by_section(other.steps(ground.sections))
-  for number in proposals.sections_withdrawn(standing, other) {
+  for number in both[0].sections_withdrawn {
     if ground.sections.has(number) { _ = theirs.get_or_insert(number, []) }
   }
 
@@ -120,7 +127,7 @@ fn meet(
       ground.standing.get(number) else [],
       Side { corrects: draft.corrects, steps: ground.ours.get(number) else [] },
       Side { corrects: other.corrects, steps: their_steps },
-      [draft.citation, other.citation],
+      both,
       most_shown,
     )
   }
@@ -140,13 +147,16 @@ fn Meeting.add_section(
   standing: [Step],
   ours: Side,
   theirs: Side,
-  both: [Citation; 2],
+  both: [Suspect; 2],
   most_shown: Int,
 ) {
   var orders: List<List<Step>> = [steps_with(standing, [theirs, ours])]
 
   // The order of publication only matters if they start on the same day.
-  if both[0].starts_on == both[1].starts_on { orders.push(steps_with(standing, [ours, theirs])) }
+  if both[0].citation.starts_on == both[1].citation.starts_on {
+    orders.push(steps_with(standing, [ours, theirs]))
+  }
+
   outcomes = orders.map(steps => misfits(steps))
   @fits_after = @fits_after and outcomes[0].is_empty()
   @fits_before = @fits_before and outcomes[outcomes.size - 1].is_empty()
@@ -156,7 +166,7 @@ fn Meeting.add_section(
   for at, steps in orders {
     added = outcomes[at].filter(misfit => not known.any(it => it.step == misfit.step))
     room = most_shown - @clashes.shown.size
-    @clashes.add(conflicts.report(added, steps, both.map(it => it.reference), room: room))
+    @clashes.add(conflicts.report(added, steps, both, room: room))
     known.append(added)
   }
 }

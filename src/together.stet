@@ -6,7 +6,7 @@ import ../share/dates { day_in_tokyo }
 import ./access
 import ./amendments { Schedule }
 import ./book_size { is_within_limit }
-import ./conflicts { Report, most_shown }
+import ./conflicts { Report, Suspect, most_shown }
 import ./deciding
 import ./drafts { Version }
 import ./enacting { are_published, have_shown_originals }
@@ -79,9 +79,7 @@ fn faults_of(standing: [Amendment], chosen: [Amendment]) -> Report {
   var faults =
     conflicts.report(misfits.filter(it => it.step.source.reference is :draft(_)), steps, [])
   broken = misfits.filter(it => it.step.source.reference is :published(_))
-  var undermined = conflicts.report(broken, steps, chosen.map(draft => draft.citation.reference))
-  for draft in chosen { undermined.blame_correction(standing, draft) }
-  faults.add(undermined)
+  faults.add(conflicts.report(broken, steps, chosen.map(it => Suspect.of_draft(standing, it))))
   faults
 }
 

@@ -4,7 +4,7 @@ import server/backend { Now, Tx, User }
 import ../share/dates { day_in_tokyo }
 import ./access
 import ./amendments { Schedule }
-import ./conflicts { Report }
+import ./conflicts { Report, Suspect }
 import ./meaning { agree_until, is_sound, without }
 import ./objections { Preview }
 import ./proofs/decisions
@@ -21,10 +21,8 @@ export query preview(user: User, db: State, now: Now, number: Int) -> Preview {
   objection = objections.to_withdrawing(db, now, row)
   if not db.is_pending(row, now) { return Preview { objection, faults: Report {} } }
   steps = proposals.steps_if_withdrawn(db.load_standing(), number)
-  Preview {
-    objection,
-    faults: conflicts.report(replay.misfits(steps), steps, [:published(number)]),
-  }
+  faults = conflicts.report(replay.misfits(steps), steps, [Suspect.of_published(row.citation())])
+  Preview { objection, faults }
 }
 
 export mutation withdraw(edit db: State, edit tx: Tx, seen: Seen<Schedule>, reason: Reason) {
