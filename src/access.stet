@@ -1,10 +1,10 @@
-// Who may see and do what. Queries and mutations get their rows from here, and don't test the user
-// themselves. A `rank` is `user.role` in a query, and `tx.role` in a mutation.
+// Who may see and do what. A query or a mutation gets the rows that it shows from here, and doesn't
+// test the user itself. Once a caller has been let in, the checks on a decision read the State
+// directly. A `rank` is `user.role` in a query, and `tx.role` in a mutation.
 import calls
 import server/private_rows { Private }
-import ../share/dates { day_in_tokyo }
 import ./timeline { Amendment, Citation }
-import ./records { Draft, Published, Stage }
+import ./records { Draft, Published }
 import ./roles { Role }
 import ./state { State }
 
@@ -64,93 +64,48 @@ pub fn drafts(db: State, rank: Int) -> List<Draft> {
   db.drafts.all().values().map(stored => unseal(rank, stored))
 }
 
-// A draft that corrects the amendment whose number is `original`.
-pub data Correction { original: Int, citation: Citation, stage: Stage }
-
-// These are in the order that they were started, which is that of their ids. Anyone may ask, but
-// there are none for those who can't see drafts. No row is copied, since each may be as large as
-// the whole book.
-pub fn corrections_under_way(db: State, rank: Int, now: Moment) -> List<Correction> {
-  claim succeeds and if not may(rank, :read_drafts) { identical(result, []) }
-  claim succeeds and every number: Int {
-    result.any(it => it.original == number) == db.is_marked_for(rank, number, now)
-  }
-
-  if not may(rank, :read_drafts) { return [] }
-  ids = db.drafts.all().keys()
-  var found = List<Correction>()
-  for at, id in ids {
-    invariant every number: Int {
-      found.any(it => it.original == number)
-        == (db.published.row(number) is some(original)
-          and db.is_pending(original, now)
-          and any done in ids[..at] { db.draft_under(done)?.corrects == number })
-    }
-
-    correction = db.drafts.read(id, stored => under_way(db, now, unseal(rank, stored)))
-      else panic("the table listed it")
-    if correction is some(listed) { found.push(listed) }
-  }
-
-  found
-}
-
-fn under_way(db: State, now: Moment, draft: Draft) -> Correction? {
-  original = try draft.corrects
-  is_pending = db.published.read(original, row => db.is_pending(row, now))
-    else panic("nothing leaves the record")
-  if not is_pending { return none }
-  Correction { original, citation: draft.citation(), stage: draft.stage }
-}
-
-// Whether opening would strand the draft that has this id, and that's how it's cited.
-spec fn is_stranded_as(db: State, id: Str, named: Citation, now: Moment) -> Bool {
-  db.draft_under(id) is some(draft)
-    and draft.citation() == named
-    and db.would_strand(draft.amendment(), now)
-}
-
-// These too are in the order that they were started, and no row is copied.
-pub fn stranded_by_opening(db: State, rank: Int, now: Moment) -> List<Citation> {
+// Returns what `pick` finds in each draft, in the order that they were started, which is that of
+// their ids. No row is copied, since each may be as large as the whole book.
+pub fn pick_from_drafts<T: Owned + Copy>(
+  db: State,
+  rank: Int,
+  pick: pure fn(Draft) -> T?,
+) -> List<T> {
   claim succeeds == may(rank, :read_drafts)
+
+  // Nothing is made up, and nothing is left out.
   claim if succeeds {
-    every named: Citation {
-      result.has(named) == any id: Text { is_stranded_as(db, id, named, now) }
+    every found in result {
+      any id: Text {
+        db.draft_under(id) is some(draft) and identical(pick(draft), some(found))
+      }
+    }
+  }
+
+  claim if succeeds {
+    every id: Text {
+      if db.draft_under(id) is some(draft) and pick(draft) is some(found) {
+        any it in result { identical(it, found) }
+      }
     }
   }
 
   permit(rank, :read_drafts)
   ids = db.drafts.all().keys()
-  var found = List<Citation>()
+  var picked = List<T>()
   for at, id in ids {
-    invariant every named: Citation {
-      found.has(named) == any done in ids[..at] { is_stranded_as(db, done, named, now) }
+    invariant every done in ids[..at] {
+      if db.draft_under(done) is some(draft) and pick(draft) is some(found) {
+        any it in picked { identical(it, found) }
+      }
     }
 
-    stranded = db.drafts.read(id, stored => if_stranded(db, now, unseal(rank, stored)))
-      else panic("the table listed it")
-    if stranded is some(citation) { found.push(citation) }
+    answer =
+      db.drafts.read(id, stored => pick(unseal(rank, stored))) else panic("the table listed it")
+    if answer is some(found) { picked.push(found) }
   }
 
-  found
-}
-
-fn if_stranded(db: State, now: Moment, draft: Draft) -> Citation? {
-  claim result
-    == if db.would_strand(draft.amendment(), now) { some(draft.citation()) } else { none }
-
-  if db.is_open { return none }
-  var earliest = draft.details.starts_on
-  if draft.corrects is some(number) {
-    (stands, starts_on) = db.published.read(
-      number,
-      row => (row.withdrawal is none, row.details.starts_on),
-    ) else panic("nothing leaves the record")
-    if not stands { return none }
-    earliest = min(earliest, starts_on)
-  }
-
-  if earliest <= day_in_tokyo(now) { draft.citation() } else { none }
+  picked
 }
 
 // The role is tested first, so that an outsider can't tell which ids exist.

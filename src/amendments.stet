@@ -5,7 +5,8 @@ import server/backend { Now, User }
 import ./record_lines { RecordLine }
 import ../share/dates { day_in_tokyo }
 import ../share/instructions { sections_named }
-import ./access { Correction }
+import ./access
+import ./corrections { Correction }
 import ./records { Published }
 import ./replay { Effect }
 import ./state { State }
@@ -51,7 +52,7 @@ export query list(user: User, db: State, now: Now) -> List<Summary> {
     }
   }
 
-  under_way = access.corrections_under_way(db, user.role, now)
+  under_way = corrections.under_way(db, user.role, now)
   access.numbers(db, user.role)
     .map(number => summary(access.amendment(db, user.role, number), day_in_tokyo(now), under_way))
 }
@@ -74,7 +75,7 @@ export query one(user: User, db: State, now: Now, number: Int) -> AmendmentPage 
   }
 
   published = access.amendment(db, user.role, number)
-  under_way = access.corrections_under_way(db, user.role, now).filter(it => it.original == number)
+  under_way = corrections.under_way(db, user.role, now).filter(it => it.original == number)
   AmendmentPage {
     summary: summary(published, day_in_tokyo(now), under_way),
     purpose: published.details.purpose,

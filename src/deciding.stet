@@ -12,12 +12,13 @@ import ./meaning { agree_until }
 import ./records { Draft, Reason }
 import ./roles { Role }
 import ./state { State, stamp }
+import ./stranding
 import ./timeline { Citation }
 
 // The drafts that could never be published as they are, if the rulebook were opened now.
 export query stranded_by_opening(user: User, db: State, now: Now) -> List<Citation> {
   access.permit(user.role, :decide)
-  access.stranded_by_opening(db, user.role, now)
+  stranding.stranded_by_opening(db, user.role, now)
 }
 
 export mutation open_rulebook(edit db: State, edit tx: Tx) {

@@ -44,16 +44,12 @@ fn verdict(db: State, now: Moment, standing: [Amendment], draft: Amendment) -> V
 
 // Why a correction can never be published, if its original is no longer pending.
 fn lapse(db: State, now: Moment, draft: Amendment) -> Verdict? {
-  db.published.read(try draft.corrects, original => {
-    if db.is_pending(original, now) { return none }
-    some(
-      if original.withdrawal is none {
-        Verdict.original_started
-      } else {
-        Verdict.original_withdrawn
-      }
-    )
-  }) else panic("nothing leaves the record")
+  (is_pending, is_withdrawn) = db.read_original(
+    try draft.corrects,
+    row => (db.is_pending(row, now), row.withdrawal is not none),
+  )
+  if is_pending { return none }
+  if is_withdrawn { :original_withdrawn } else { :original_started }
 }
 
 pub data ListedDraft {

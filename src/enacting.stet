@@ -169,8 +169,7 @@ fn check_originals(db: State, drafts: [Draft], shown: [Schedule]) {
 
   for draft in drafts {
     number = draft.corrects else continue
-    starts_on = db.published.read(number, row => row.details.starts_on)
-      else panic("nothing leaves the record")
+    starts_on = db.read_original(number, row => row.details.starts_on)
     if not shown.has(Schedule { number, starts_on }) {
       fail calls.invalid(
         "Nothing was published, because Amendment No. {number} has been postponed to {written(starts_on)} since you saw it. Please check the dates and try again."

@@ -9,6 +9,7 @@ import ../share/instructions { Instruction, inserting, repealing, replacing }
 import ../share/rulebook { Section }
 import ./access
 import ./amendments { Schedule }
+import ./corrections
 import ./deciding
 import ./drafting
 import ./drafts { Version }
@@ -341,7 +342,7 @@ fn expect_same_register(db: State, model: Model) {
 
 // A fake user is always an architect, so this asks what the desk's queries do.
 fn expect_same_corrections(db: State, model: Model) {
-  found = access.corrections_under_way(db, Role.legal_officer.rank(), real_time(model.today))
+  found = corrections.under_way(db, Role.legal_officer.rank(), real_time(model.today))
   expect found.map(it => (it.original, it.citation.reference, it.citation.starts_on))
     == model.desk.filter_map(((id, draft)) => {
       at = try draft.corrects

@@ -51,8 +51,8 @@ fn to_timing(db: State, now: Moment, draft: Amendment) -> Text? {
   claim (result is none) == db.is_in_time(draft, now)
 
   if draft.corrects is some(number) {
-    original = db.published.get(number) else panic("nothing leaves the record")
-    if to_changing(db, now, original, "corrected") is some(objection) { return objection }
+    objection = db.read_original(number, row => to_changing(db, now, row, "corrected"))
+    if objection is not none { return objection }
   }
 
   starts_on = draft.citation.starts_on

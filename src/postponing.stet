@@ -27,7 +27,7 @@ export query preview(user: User, db: State, now: Now, number: Int, to: Date) -> 
   }
 
   amendment = row.amendment()
-  steps = proposals.steps_if_postponed(db.load_standing(), amendment, to)
+  steps = proposals.steps_if_postponed(access.standing(db, user.role), amendment, to)
   faults = conflicts.report(replay.misfits(steps), steps, [Suspect.of_published(row.citation())])
   Preview { objection, faults }
 }

@@ -5,6 +5,7 @@ import ../share/dates { day_in_tokyo }
 import ../share/instructions { sections_named }
 import ../share/rulebook { Section }
 import ./access
+import ./corrections
 import ./meaning { agree_until, citing, citing_by_day, section_on, shapers_on }
 import ./proofs/citations as citation_lemmas
 import ./state { State }
@@ -51,7 +52,7 @@ export query edition(user: User, db: State, now: Now, date: Date?) -> Edition {
   day = date else today
   standing = access.standing(db, user.role)
   citations = standing.map(amendment => amendment.citation).sorted_by(it => it.starts_on)
-  being_corrected = access.corrections_under_way(db, user.role, now).map(it => it.original)
+  being_corrected = corrections.under_way(db, user.role, now).map(it => it.original)
   Edition { day, today, entries: entries_on(standing, day), amendments: citations, being_corrected }
 }
 

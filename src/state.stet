@@ -76,6 +76,11 @@ pub fn State.load_standing(self) -> List<Amendment> {
   found
 }
 
+// Looks at the amendment that a correction names, without copying it.
+pub fn State.read_original<T: Owned>(self, number: Int, look: fn(Published) -> T) -> T {
+  @published.read(number, look) else panic("nothing leaves the record")
+}
+
 // Whether the wording on this day can no longer change.
 pub fn State.is_settled(self, day: Date, now: Moment) -> Bool {
   @is_open and day <= day_in_tokyo(now)

@@ -67,7 +67,7 @@ fn plan_of(db: State, rank: Int, now: Moment, ids: [Text]) -> Plan {
     unsubmitted
   }
 
-  faults = if objection is none { Report {} } else { faults_of(db.load_standing(), chosen) }
+  faults = if objection is none { Report {} } else { faults_of(access.standing(db, rank), chosen) }
   Plan { planned, objection, faults }
 }
 

@@ -20,7 +20,7 @@ export query preview(user: User, db: State, now: Now, number: Int) -> Preview {
   row = access.amendment(db, user.role, number)
   objection = objections.to_withdrawing(db, now, row)
   if not db.is_pending(row, now) { return Preview { objection, faults: Report {} } }
-  steps = proposals.steps_if_withdrawn(db.load_standing(), number)
+  steps = proposals.steps_if_withdrawn(access.standing(db, user.role), number)
   faults = conflicts.report(replay.misfits(steps), steps, [Suspect.of_published(row.citation())])
   Preview { objection, faults }
 }

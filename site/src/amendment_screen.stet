@@ -1,7 +1,7 @@
 // One published amendment: its instructions, and the record of its dates.
 import router
 import ../../src/drafting
-import ../../src/access { Correction }
+import ../../src/corrections { Correction }
 import ./citations { FullLink, address }
 import ./postpone_button { PostponeButton }
 import ../../share/dates { written }

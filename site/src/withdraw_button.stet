@@ -1,7 +1,7 @@
 // Withdrawing a published amendment, with a preview of what that would break.
 import calls { Seen }
 import widgets/toasts
-import ../../src/access { Correction }
+import ../../src/corrections { Correction }
 import ../../src/amendments { Schedule }
 import ../../src/withdrawing
 import ./conflict_card { Consequences }
