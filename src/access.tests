@@ -59,7 +59,7 @@ test "a draft that would change the open rulebook leaves no trace in it" with sc
   set_time_limit(5m)
   two_worlds.run(play, worlds => {
     ward = ward_with_rules()
-    ward.publish("Larger signs", "2027-07-01", [replacing("3", "2 m²", "3 m²")])
+    ward.publish_new("Larger signs", "2027-07-01", [replacing("3", "2 m²", "3 m²")])
     page = worlds.secretly(
       owner: ward.drafter,
       outsiders: [copy ward.architect, signed_in("admin"), anonymous()],
@@ -80,7 +80,7 @@ test "a draft that would change the open rulebook leaves no trace in it" with sc
     try_to_change(ward, version, page.text_at("checked.1.item.id"))
 
     // What's published afterward gets the same number and the same record.
-    ward.publish("Roofs", "2027-06-01", [inserting("4", "Roofs", "Green.")])
+    ward.publish_new("Roofs", "2027-06-01", [inserting("4", "Roofs", "Green.")])
   })
 }
 
@@ -93,8 +93,8 @@ test "nobody outside the desk can tell what's published, until the rulebook is o
       owner: ward.drafter,
       outsiders: [copy ward.architect, signed_in("admin"), anonymous()],
       () => {
-        ward.publish("Building Rules", "1983-04-01", [inserting("1", "Signs", "No signs.")])
-        ward.publish("Some signs", "2027-04-01", [replacing("1", "No", "Few")])
+        ward.publish_new("Building Rules", "1983-04-01", [inserting("1", "Signs", "No signs.")])
+        ward.publish_new("Some signs", "2027-04-01", [replacing("1", "No", "Few")])
         schedule = Seen.of(Schedule { number: 2, starts_on: date("2027-04-01") })
         ward.officer.send(Server.postponing.postpone(schedule, date("2027-05-01"), "Not ready."))
         ward.withdraw(2)
@@ -165,7 +165,7 @@ fn publish_and_postpone(ward: Ward, name: Str) {
   ward.officer.send(Server.deciding.open_rulebook())
   schedule = Seen.of(Schedule { number, starts_on: date("2027-04-01") })
   ward.officer.send(Server.postponing.postpone(schedule, date("2027-04-02"), "Not ready."))
-  ward.publish("Gates for {name}", "2027-04-01", [inserting("{name.size}-3", "Gates", "Low.")])
+  ward.publish_new("Gates for {name}", "2027-04-01", [inserting("{name.size}-3", "Gates", "Low.")])
   ward.withdraw(number + 1)
   _ = ward.drafter.send(Server.drafting.start_correction(number))
   pair = [4, 5].map(branch => {

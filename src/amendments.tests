@@ -40,7 +40,7 @@ test "the register lists amendments by their dates, and each shows what it chang
 test "only the desk can read an amendment before the rulebook is open" with scenarios {
   play(() => {
     ward = empty_ward()
-    ward.publish("Building Rules", "1983-04-01", [inserting("1", "Signs", "No signs.")])
+    ward.publish_new("Building Rules", "1983-04-01", [inserting("1", "Signs", "No signs.")])
     expect ward.drafter.send(Server.amendments.one(1)).effects.size == 1
     expect ward.architect.send(Server.amendments.one(1)) fails e and e.kind is :not_found
     expect ward.architect.send(Server.reading.edition(none)).entries.is_empty()

@@ -20,12 +20,12 @@ const taller = replacing("2", "10 m", "12 m")
 
 fn unopened_ward() -> Ward {
   ward = empty_ward()
-  ward.publish("Building Rules", "2020-04-01", [
+  ward.publish_new("Building Rules", "2020-04-01", [
     inserting("1", "Fee", "The fee is 1,000 yen."),
     inserting("2", "Height", "A house may be 10 m high."),
   ])
 
-  ward.publish("Taller houses", "2027-07-01", [taller])
+  ward.publish_new("Taller houses", "2027-07-01", [taller])
   ward
 }
 
@@ -147,7 +147,7 @@ test "an ordinary draft marks nothing, and a line is marked only if it names the
     seen = ward.submit("Taller still", "2027-10-01", [replacing("2", "12 m", "15 m")])
     expect listed(screen) == [] and tabs.marked() == []
 
-    _ = start_correction(ward, ward.accept(seen))
+    _ = start_correction(ward, ward.publish_submitted(seen))
     row: Text = "3 Taller still Being corrected 2 1 October 2027 Upcoming"
     expect listed(screen) == [] and tabs.marked() == [row]
     expect tabs.rulebook.texts(css(".next-change")) == ["Next changed on 1 July 2027, by No. 2"]
@@ -166,7 +166,7 @@ test "publishing one correction ends the other, and neither amendment is marked"
     (screen, tabs) = (ward.officer.open_tab("/amendments/2"), Tabs(ward.officer))
     expect listed(screen).size == 2 and tabs.marked() == second_is_marked
 
-    expect ward.accept(one) == 3 and ward.page(other.value.id).stage == :submitted
+    expect ward.publish_submitted(one) == 3 and ward.page(other.value.id).stage == :submitted
     expect listed(screen) == [] and screen.texts(css(".badge")) == ["Withdrawn"]
     expect tabs.marked() == []
     screen.click("No. 3, Taller houses")
@@ -222,7 +222,7 @@ test "open screens lose their marks when the amendment starts, at midnight in To
   play(() => {
     ward = opened_ward()
     higher = replacing("1", "1,000", "1,200")
-    ward.publish("Higher fee", "2027-03-02", [higher])
+    ward.publish_new("Higher fee", "2027-03-02", [higher])
     _ = ward.correct(3, "2027-07-01", [higher])
     wait(5h + 58m)
     (screen, tabs) = (ward.officer.open_tab("/amendments/3"), Tabs(ward.officer))

@@ -25,17 +25,17 @@ test "the limit can be reached but not passed, and a withdrawal makes room" with
   play(() => {
     ward = full_ward()
     seen = ward.submit("Too large", "2027-07-01", counting_for(3_131, section: "4"))
-    expect ward.accept(seen) fails e
+    expect ward.publish_submitted(seen) fails e
       and e.message
         == "That would bring the amendments that stand to 16,000,001 characters, which is over the limit of 16,000,000 that keeps the rulebook readable."
     expect ward.page(seen.value.id).stage == :submitted
 
-    ward.publish("Just fits", "2027-07-01", counting_for(3_130))
-    expect ward.publish("Free", "2027-07-01", [repealing("1")]) fails e
+    ward.publish_new("Just fits", "2027-07-01", counting_for(3_130))
+    expect ward.publish_new("Free", "2027-07-01", [repealing("1")]) fails e
       and e.message.contains("16,000,500")
     ward.withdraw(7)
     ward.withdraw(2)
-    expect ward.accept(seen) == 8
+    expect ward.publish_submitted(seen) == 8
   })
 }
 
@@ -47,14 +47,14 @@ test "a correction counts in place of its original, and drafts that are publishe
     other = ward.submit("Other", "2027-07-01", counting_for(1_000, section: "4"))
     correction = ward.correct(2, "2027-07-01", counting_for(2_639))
     expect ward.plan([correction, other]).objection?.contains("16,000,001") == true
-    expect ward.accept_together([correction, other]) fails e and e.message.contains("16,000,001")
+    expect ward.publish_together([correction, other]) fails e and e.message.contains("16,000,001")
     expect ward.officer.send(Server.drafts.list()).map(row => (row.stage, row.verdict))
       == [(:submitted, :ready), (:submitted, :ready)]
 
     id = correction.value.id
-    expect ward.accept(ward.resubmit(id, "2027-07-01", counting_for(3_639))) fails e
+    expect ward.publish_submitted(ward.resubmit(id, "2027-07-01", counting_for(3_639))) fails e
       and e.message.contains("16,000,001")
-    expect ward.accept_together([ward.resubmit(id, "2027-07-01", counting_for(2_638)), other])
+    expect ward.publish_together([ward.resubmit(id, "2027-07-01", counting_for(2_638)), other])
       == [7, 8]
   })
 }
@@ -89,7 +89,7 @@ test "a draft that's too large and doesn't match is checked for its words, and r
       repealing("8"),
     ])
     expect ward.officer.open_tab("/drafts").texts(css(".checks")) == ["Doesn't match the rules"]
-    expect ward.accept(seen) fails e
+    expect ward.publish_submitted(seen) fails e
       and e.message.starts_with(
         "That would bring the amendments that stand to 16,006,874 characters"
       )

@@ -47,11 +47,11 @@ test "a correction has to suit what relies on its original, and then takes that 
     page = ward.page(lower.value.id)
     expect page.verdict == :undermines
     expect page.undermined.shown.map(fault => fault.step.source.name()) == ["Amendment No. 3"]
-    expect ward.accept(lower) fails e
+    expect ward.publish_submitted(lower) fails e
       and e.message.starts_with("That would break instruction 1 of Amendment No. 3")
     expect ward.statuses() == [:in_force, :upcoming, :upcoming]
 
-    expect ward.accept(ward.resubmit(lower.value.id, "2027-07-01", fence("2 m"))) == 4
+    expect ward.publish_submitted(ward.resubmit(lower.value.id, "2027-07-01", fence("2 m"))) == 4
     expect ward.statuses() == [:in_force, :withdrawn, :upcoming, :upcoming]
     expect ward.text("4", "2027-10-01") == "A fence may be 3 m high."
     expect ward.shapers("4", "2027-10-01") == ["Amendment No. 4", "Amendment No. 3"]
@@ -63,7 +63,8 @@ test "a correction is checked in the sections that only its original names" {
     ward = ward_with_fense("2027-10-01")
     seen = ward.correct(2, "2027-11-01", [repealing("3")])
     expect ward.page(seen.value.id).verdict == :undermines
-    expect ward.accept(seen) fails e and e.message.ends_with("There is no section 4 by then.")
+    expect ward.publish_submitted(seen) fails e
+      and e.message.ends_with("There is no section 4 by then.")
 
     // No. 3 is in force by then, and has no section to change.
     wording = ward.drafter.send(Server.drafts.wording_before(seen.value.id, none))
@@ -74,7 +75,7 @@ test "a correction is checked in the sections that only its original names" {
 test "a correction can start far sooner than its original, but no sooner than tomorrow" {
   play(() => {
     (ward, taller) = (ward_with_fee(), replacing("2", "10 m", "12 m"))
-    ward.publish("Taller", "2127-04-01", [taller])
+    ward.publish_new("Taller", "2127-04-01", [taller])
     id = start(ward, 2)
     ward.drafter.send(Server.drafting.submit(ward.seen(id)))
     ward.officer.send(Server.postponing.postpone(ward.schedule(2), date("2127-05-01"), "Later."))
@@ -82,9 +83,9 @@ test "a correction can start far sooner than its original, but no sooner than to
     expect page.original?.starts_on == date("2127-05-01")
       and page.details.starts_on == date("2127-04-01")
 
-    expect ward.accept(ward.resubmit(id, "2027-03-01", [taller])) fails e
+    expect ward.publish_submitted(ward.resubmit(id, "2027-03-01", [taller])) fails e
       and e.message.contains("too late")
-    expect ward.accept(ward.resubmit(id, "2027-03-02", [taller])) == 3
+    expect ward.publish_submitted(ward.resubmit(id, "2027-03-02", [taller])) == 3
     expect ward.text("2", "2027-03-01") == "A house may be 10 m high."
     expect ward.text("2", "2027-03-02") == "A house may be 12 m high."
   })
@@ -93,14 +94,14 @@ test "a correction can start far sooner than its original, but no sooner than to
 test "once midnight starts the original, it's neither withdrawn nor corrected" {
   play(() => {
     (ward, taller) = (ward_with_fee(), replacing("2", "10 m", "12 m"))
-    ward.publish("Taller", "2027-03-02", [taller])
+    ward.publish_new("Taller", "2027-03-02", [taller])
     seen = ward.correct(2, "2027-07-01", [taller])
     wait(6h)
     refusal = "Amendment No. 2 is already in force, so it can't be corrected."
     expect ward.withdraw(2) fails e and e.message.contains("already in force")
     expect start(ward, 2) fails e and e.message == refusal
     expect ward.page(seen.value.id).verdict == :original_started
-    expect ward.accept(seen) fails e and e.message == refusal
+    expect ward.publish_submitted(seen) fails e and e.message == refusal
     expect ward.text("2", "2027-03-02") == "A house may be 12 m high."
   })
 }
@@ -108,7 +109,7 @@ test "once midnight starts the original, it's neither withdrawn nor corrected" {
 test "two officers publish two corrections of one amendment at once, and exactly one succeeds" {
   play(() => {
     ward = ward_with_fee()
-    ward.publish("Fences", "2027-07-01", fence("2 m"))
+    ward.publish_new("Fences", "2027-07-01", fence("2 m"))
     officers = [copy ward.officer, invited("ken", :legal_officer).0]
 
     // The repeal would apply beside the other, so only the original's being withdrawn can stop it.
@@ -130,8 +131,8 @@ test "two officers publish two corrections of one amendment at once, and exactly
 test "before the rulebook is open even the original rules can be corrected, and withdrawing that restores nothing" {
   play(() => {
     ward = empty_ward()
-    ward.publish("Building Rules", "2020-04-01", fee_rules())
-    expect ward.accept(ward.correct(1, "2020-04-01", fee_rules(fee: "900"))) == 2
+    ward.publish_new("Building Rules", "2020-04-01", fee_rules())
+    expect ward.publish_submitted(ward.correct(1, "2020-04-01", fee_rules(fee: "900"))) == 2
     reading = Server.reading.edition(date("2020-04-01"))
     expect ward.officer.send(reading).entries[0].section.text == "The fee is 900 yen."
 
@@ -142,7 +143,7 @@ test "before the rulebook is open even the original rules can be corrected, and 
 
     opening = Server.deciding.open_rulebook()
     expect ward.officer.send(opening) fails e and e.message.starts_with("No amendment stands")
-    expect ward.accept(ward.submit("Building Rules", "2020-04-01", fee_rules())) == 3
+    expect ward.publish_submitted(ward.submit("Building Rules", "2020-04-01", fee_rules())) == 3
     ward.officer.send(opening)
     expect ward.statuses() == [:withdrawn, :withdrawn, :in_force]
   })
@@ -191,7 +192,7 @@ test "a correction is drafted and published on the page, and each of the two lin
 test "a correction's screen follows its original's date, and says why it can't be published" {
   play(() => {
     (ward, taller) = (ward_with_fee(), replacing("2", "10 m", "12 m"))
-    ward.publish("Taller", "2027-03-02", [taller])
+    ward.publish_new("Taller", "2027-03-02", [taller])
     tab = ward.officer.open_tab("/drafts/{ward.correct(2, "2027-07-01", [taller]).value.id}")
     ward.officer.send(Server.postponing.postpone(ward.schedule(2), date("2027-03-03"), "Later."))
     wait(5s)
@@ -211,8 +212,9 @@ test "two drafts that only apply together name each other, while the original is
   play(() => {
     ward = ward_with_fee()
     (interim, correction) = ward.interim_fee()
-    expect ward.accept(interim) fails e and e.message.starts_with("That would break")
-    expect ward.accept(correction) fails e and e.message.starts_with("Instruction 1 wouldn't apply")
+    expect ward.publish_submitted(interim) fails e and e.message.starts_with("That would break")
+    expect ward.publish_submitted(correction) fails e
+      and e.message.starts_with("Instruction 1 wouldn't apply")
     tab = ward.drafter.open_tab("/drafts/{interim.value.id}")
     expect tab.texts(css(".partner a")) == ["Draft, Fee for 2028"]
     tab.click("Draft, Fee for 2028")
@@ -227,7 +229,7 @@ test "two drafts that only apply together name each other, while the original is
 test "two corrections of one amendment clash, though they change only its title" {
   play(() => {
     ward = ward_with_fee()
-    ward.publish("Fenses", "2027-07-01", fence("2 m"))
+    ward.publish_new("Fenses", "2027-07-01", fence("2 m"))
     tab = ward.drafter.open_tab("/")
     for title in ["Fences", "Fence heights"] {
       tab.visit("/amendments/2")
@@ -246,7 +248,7 @@ test "two corrections of one amendment clash, though they change only its title"
 test "a draft is told of a correction that would withdraw what it relies on" {
   play(() => {
     ward = ward_with_fee()
-    ward.publish("Fences", "2027-07-01", fence("2 m"))
+    ward.publish_new("Fences", "2027-07-01", fence("2 m"))
     _ = ward.correct(2, "2027-07-01", [inserting("5", "Fences", "A fence may be 2 m high.")])
     id = ward.draft("Higher fences", "2027-10-01", [replacing("4", "2 m", "3 m")])
     tab = ward.drafter.open_tab("/drafts/{id}")

@@ -25,7 +25,7 @@ test "a published draft leaves the desk, gets the next number and lasts through 
 test "a draft isn't published unless its own instructions match" {
   play(() => {
     ward = ward_with_rules()
-    expect ward.publish("Taller", "2027-04-01", [
+    expect ward.publish_new("Taller", "2027-04-01", [
       repealing("3"), replacing("2", "10 m", "12 m"),
     ]) fails e
       and e.message.starts_with("Instruction 2 wouldn't apply")
@@ -37,8 +37,8 @@ test "a draft isn't published unless its own instructions match" {
 test "a repealed section's number can't be used again" {
   play(() => {
     ward = ward_with_rules()
-    ward.publish("No signs", "2027-04-01", [repealing("3")])
-    expect ward.publish("Roofs", "2030-04-01", [inserting("3", "Roofs", "Green.")]) fails e
+    ward.publish_new("No signs", "2027-04-01", [repealing("3")])
+    expect ward.publish_new("Roofs", "2030-04-01", [inserting("3", "Roofs", "Green.")]) fails e
       and e.message.ends_with("its number can never be reused.")
   })
 }
@@ -47,7 +47,7 @@ test "a draft isn't published if it would break one that was published since it 
   play(() => {
     ward = ward_with_rules()
     seen = ward.submit("No signs", "2027-04-01", [repealing("3")])
-    ward.publish("Larger signs", "2027-07-01", [replacing("3", "2 m²", "3 m²")])
+    ward.publish_new("Larger signs", "2027-07-01", [replacing("3", "2 m²", "3 m²")])
     expect ward.officer.send(Server.deciding.publish(seen)) fails e
       and e.message.starts_with("That would break instruction 1 of Amendment No. 2")
       and e.message.ends_with("Section 3 has been repealed by then.")
@@ -137,15 +137,15 @@ test "the desk enters the past before the rulebook is open, and architects see i
     ward = empty_ward()
     opening = Server.deciding.open_rulebook()
     expect ward.officer.send(opening) fails e and e.message == "Publish the original rules first."
-    ward.publish("Building Rules", "1983-04-01", [inserting("1", "Signs", "No signs.")])
-    ward.publish("Some signs", "1999-04-01", [replacing("1", "No", "Few")])
+    ward.publish_new("Building Rules", "1983-04-01", [inserting("1", "Signs", "No signs.")])
+    ward.publish_new("Some signs", "1999-04-01", [replacing("1", "No", "Few")])
     expect ward.titles().is_empty()
 
     ward.officer.send(opening)
     kill()
     start([])
     expect ward.titles() == ["Building Rules", "Some signs"]
-    expect ward.publish("Any signs", "2005-04-01", [repealing("1")]) fails e
+    expect ward.publish_new("Any signs", "2005-04-01", [repealing("1")]) fails e
       and e.message == "It's too late to start on 1 April 2005. The earliest start is tomorrow."
   })
 }
@@ -154,9 +154,9 @@ test "a draft for tomorrow can be published until midnight in Tokyo" {
   play(() => {
     ward = ward_with_rules()
     wait(5h + 50m)
-    ward.publish("No signs", "2027-03-02", [repealing("3")])
+    ward.publish_new("No signs", "2027-03-02", [repealing("3")])
     wait(10m)
-    expect ward.publish("No limits", "2027-03-02", [repealing("2")]) fails e
+    expect ward.publish_new("No limits", "2027-03-02", [repealing("2")]) fails e
       and e.message.contains("too late")
   })
 }

@@ -9,7 +9,7 @@ with scenarios, test_tabs
 test "the list gives each draft's verdict, and an architect can't open it" {
   play(() => {
     ward = ward_with_rules()
-    ward.publish("Larger signs", "2027-07-01", [replacing("3", "2 m²", "3 m²")])
+    ward.publish_new("Larger signs", "2027-07-01", [replacing("3", "2 m²", "3 m²")])
     _ = ward.draft("Late", "2027-03-01", [repealing("1")])
     _ = ward.draft("Blank", "2027-04-04", [])
     _ = ward.submit("Stores", "2027-04-01", [replacing("2", "shop", "store")])
@@ -37,7 +37,10 @@ test "an open draft shows what it would undermine as soon as that's published" {
     tab = ward.drafter.open_tab("/drafts/{id}")
     expect tab.has_text(css(".verdict"), "Applies cleanly")
 
-    ward.publish("Taller", "2027-07-01", [repealing("3"), replacing("2", "10 m", "12 m", times: 2)])
+    ward.publish_new("Taller", "2027-07-01", [
+      repealing("3"),
+      replacing("2", "10 m", "12 m", times: 2),
+    ])
     expect becomes_true(
       5s,
       () => tab.has_text(css(".verdict"), "Would break a published amendment"),
@@ -58,7 +61,7 @@ test "an open draft shows what it would undermine as soon as that's published" {
 test "an instruction that doesn't match says why, and which amendment got there first" {
   play(() => {
     ward = ward_with_rules()
-    ward.publish("No signs", "2027-04-01", [repealing("3")])
+    ward.publish_new("No signs", "2027-04-01", [repealing("3")])
     id = ward.draft("Signs", "2027-07-01", [
       replacing("2", "shop", "store"), replacing("3", "2", "3"),
     ])
@@ -97,8 +100,8 @@ test "drafts that clash or depend on each other say so before either is publishe
 test "a draft is blamed for what it breaks, though a published amendment comes in between" {
   play(() => {
     ward = ward_with_rules()
-    ward.publish("Sheds", "2027-05-01", [replacing("2", "high,", "high, a shed 10 m,")])
-    ward.publish("Taller", "2027-07-01", [replacing("2", "10 m", "12 m", times: 3)])
+    ward.publish_new("Sheds", "2027-05-01", [replacing("2", "high,", "high, a shed 10 m,")])
+    ward.publish_new("Taller", "2027-07-01", [replacing("2", "10 m", "12 m", times: 3)])
     id = ward.draft("Barns", "2027-04-01", [
       replacing("2", "A house", "A barn or 10 m tower or house"),
       replacing("2", "shop", "store"),
@@ -112,7 +115,7 @@ test "a draft is blamed for what it breaks, though a published amendment comes i
 test "a long run of faults is cut short and counted, and no clashing draft is left out" {
   play(() => {
     ward = ward_with_rules()
-    ward.publish("Signs", "2027-07-01", List.filled(51, replacing("3", "sign", "sign")))
+    ward.publish_new("Signs", "2027-07-01", List.filled(51, replacing("3", "sign", "sign")))
     _ = ward.draft("Houses", "2027-08-01", List.filled(52, replacing("2", "house", "house")))
     _ = ward.draft("Stores", "2027-09-01", [replacing("2", "shop", "store")])
     id = ward.draft("Repeals", "2027-04-01", [repealing("2"), repealing("3")])

@@ -10,8 +10,8 @@ with scenarios, test_tabs
 test "the preview tries a replacement on the wording of the draft's starting date" {
   play(() => {
     ward = ward_with_rules()
-    ward.publish("Taller", "2027-04-01", [replacing("2", "10 m", "12 m", times: 2)])
-    ward.publish("Stores", "2027-09-01", [replacing("2", "shop", "store")])
+    ward.publish_new("Taller", "2027-04-01", [replacing("2", "10 m", "12 m", times: 2)])
+    ward.publish_new("Stores", "2027-09-01", [replacing("2", "shop", "store")])
     id = ward.draft("Taller still", "2027-04-01", [])
     tab = ward.drafter.open_tab("/drafts/{id}")
     tab.click("Add an instruction")
@@ -163,7 +163,9 @@ test "an instruction's preview leaves out those that follow it" {
 test "Enter after a section's number doesn't swap it for one whose heading has that number" {
   play(() => {
     ward = ward_with_rules()
-    ward.publish("Stairs", "2027-03-05", [inserting("2-2", "Houses over 3 storeys", "Two stairs.")])
+    ward.publish_new("Stairs", "2027-03-05", [
+      inserting("2-2", "Houses over 3 storeys", "Two stairs."),
+    ])
     id = ward.draft("No signs", "2027-04-01", [])
     tab = ward.drafter.open_tab("/drafts/{id}")
     tab.click("Add an instruction")
@@ -178,7 +180,7 @@ test "Enter after a section's number doesn't swap it for one whose heading has t
 test "Enter keeps any number that's typed, and picks the first match for a heading" {
   play(() => {
     ward = ward_with_rules()
-    ward.publish("More", "2027-03-05", [
+    ward.publish_new("More", "2027-03-05", [
       repealing("1"),
       inserting("1-2", "Houses of 2 or 3 storeys", "Two stairs."),
       inserting("40", "Fees", "There are none."),
@@ -202,7 +204,7 @@ test "Enter keeps any number that's typed, and picks the first match for a headi
 test "a section is offered by its heading, though that has a look-alike character" {
   play(() => {
     ward = ward_with_rules()
-    ward.publish("Eaves", "2027-03-05", [inserting("4", "軒の\u{2FBC}さ", "Low.")])
+    ward.publish_new("Eaves", "2027-03-05", [inserting("4", "軒の\u{2FBC}さ", "Low.")])
     tab = ward.drafter.open_tab("/drafts/{ward.draft("Words", "2027-04-01", [])}")
     tab.click("Add an instruction")
     tab.click("Replace words")

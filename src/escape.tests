@@ -95,7 +95,7 @@ fn Dialog.screen(self, ward: Ward) -> BrowserTab {
       ward.officer.open_tab("/drafts/{seen.value.id}")
     }
     :postponing_published | :withdrawing => {
-      ward.publish("Stores", "2027-04-01", instructions)
+      ward.publish_new("Stores", "2027-04-01", instructions)
       ward.officer.open_tab("/amendments/2")
     }
     else => ward.drafter.open_tab("/drafts/{ward.draft("Stores", "2027-04-01", instructions)}")

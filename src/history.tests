@@ -50,7 +50,7 @@ test "a comparison starts with what's to come, and takes any two days in either 
 test "words that are changed and changed back make no difference" {
   play(() => {
     ward = amended_ward()
-    ward.publish("Shops again", "2027-08-01", [replacing("2", "store", "shop")])
+    ward.publish_new("Shops again", "2027-08-01", [replacing("2", "store", "shop")])
     comparison = ward.architect.send(Server.history.compare(date("2027-06-30"), none))
     expect comparison.differences.map(difference => difference.number) == ["3"]
   })
@@ -59,8 +59,8 @@ test "words that are changed and changed back make no difference" {
 test "a section that's inserted and repealed between two days is listed, and its text isn't found" {
   play(() => {
     ward = ward_with_taller_houses()
-    ward.publish("Signs", "2027-08-01", [inserting("3", "Signs", "No signs.")])
-    ward.publish("Any signs", "2027-09-01", [repealing("3")])
+    ward.publish_new("Signs", "2027-08-01", [inserting("3", "Signs", "No signs.")])
+    ward.publish_new("Any signs", "2027-09-01", [repealing("3")])
     tab = ward.architect.open_tab("/compare?from=2027-07-01&to=2027-09-01")
     expect tab.texts(css("article h2")) == ["Section 3"]
     expect tab.texts(css(".made-by")) == ["Inserted and repealed · see No. 3, No. 4"]
@@ -81,7 +81,7 @@ test "a section that's inserted and repealed between two days is listed, and its
 test "where one amendment inserts and repeals a section, only its history says both" {
   play(() => {
     ward = ward_with_taller_houses()
-    ward.publish("Signs", "2027-08-01", [inserting("3", "Signs", "No signs."), repealing("3")])
+    ward.publish_new("Signs", "2027-08-01", [inserting("3", "Signs", "No signs."), repealing("3")])
     tab = ward.architect.open_tab("/?date=2027-08-01")
     expect tab.texts(css("#section-3 li")) == ["Repealed by No. 3, 1 August 2027"]
     tab.click("History of section 3")

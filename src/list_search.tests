@@ -34,7 +34,7 @@ test "an amendment is found by its date, as that's shown" {
 test "an amendment is found by its date in figures, and the list is filtered by status" {
   play(() => {
     ward = ward_with_taller_houses()
-    ward.publish("Fee", "2027-10-01", [replacing("1", "1,000", "1,200")])
+    ward.publish_new("Fee", "2027-10-01", [replacing("1", "1,000", "1,200")])
     ward.withdraw(3)
     tab = ward.architect.open_tab("/amendments")
     expect titles_found(tab, "2027-07-01") == ["Taller houses"]
@@ -95,7 +95,7 @@ fn rows_found(tab: BrowserTab, search: Str) -> List<Text> {
 test "amendments of every kind are found by just what their rows show" {
   play(() => {
     ward = ward_with_taller_houses()
-    ward.publish("Free", "2027-09-01", [repealing("1")])
+    ward.publish_new("Free", "2027-09-01", [repealing("1")])
     ward.withdraw(3)
     _ = ward.drafter.send(Server.drafting.start_correction(2))
     tab = ward.drafter.open_tab("/amendments")
@@ -107,8 +107,8 @@ test "drafts of every kind are found by just what their rows show" {
   set_time_limit(2m)
   play(() => {
     ward = ward_with_taller_houses()
-    ward.publish("Homes", "2027-03-02", [replacing("2", "house", "home")])
-    ward.publish("Free", "2027-09-01", [repealing("1")])
+    ward.publish_new("Homes", "2027-03-02", [replacing("2", "house", "home")])
+    ward.publish_new("Free", "2027-09-01", [repealing("1")])
     for number in [3, 4] {
       _ = ward.drafter.send(Server.drafting.start_correction(number))
     }

@@ -40,7 +40,7 @@ test "an officer whose Publish is overtaken by a colleague's is shown what it wo
     tab.click("Publish")
     tab.set_network(:late_request(2s))
     tab.click("Publish it")
-    ward.publish("Larger signs", "2027-07-01", [replacing("3", "2 m²", "3 m²")])
+    ward.publish_new("Larger signs", "2027-07-01", [replacing("3", "2 m²", "3 m²")])
     expect becomes_true(
       10s,
       () => tab.has_text(css("body"), "That would break instruction 1 of Amendment No. 2"),
@@ -74,7 +74,7 @@ test "a draft that changes behind the question isn't published" {
 test "an officer postpones a draft past its conflict, and returns it with a reason" {
   play(() => {
     ward = ward_with_rules()
-    ward.publish("Larger signs", "2027-07-01", [replacing("3", "2 m²", "3 m²")])
+    ward.publish_new("Larger signs", "2027-07-01", [replacing("3", "2 m²", "3 m²")])
     id = ward.submit("No signs", "2027-04-01", [repealing("3")]).value.id
     tab = ward.officer.open_tab("/drafts/{id}")
     tab.click("Postpone")
@@ -96,8 +96,8 @@ test "an officer postpones a draft past its conflict, and returns it with a reas
 test "an officer sees what a later date would break, and an architect sees the postponement" {
   play(() => {
     ward = ward_with_rules()
-    ward.publish("Roofs", "2027-04-01", [inserting("4", "Roofs", "A roof is green.")])
-    ward.publish("Flat roofs", "2027-07-01", [replacing("4", "green", "flat")])
+    ward.publish_new("Roofs", "2027-04-01", [inserting("4", "Roofs", "A roof is green.")])
+    ward.publish_new("Flat roofs", "2027-07-01", [replacing("4", "green", "flat")])
     (tab, reader) =
       (ward.officer.open_tab("/amendments/2"), ward.architect.open_tab("/?date=2027-05-31"))
     expect reader.is_visible("A roof is green.")
@@ -129,9 +129,9 @@ test "an officer sees what a later date would break, and an architect sees the p
 test "a postponement is blamed for what it breaks, though an older amendment took the same words" {
   play(() => {
     ward = ward_with_rules()
-    ward.publish("Smaller signs", "2027-04-01", [replacing("3", "2 m²", "1 m²")])
-    ward.publish("Signs as before", "2030-04-01", [replacing("3", "1 m²", "2 m²")])
-    ward.publish("Larger signs", "2031-04-01", [replacing("3", "2 m²", "3 m²")])
+    ward.publish_new("Smaller signs", "2027-04-01", [replacing("3", "2 m²", "1 m²")])
+    ward.publish_new("Signs as before", "2030-04-01", [replacing("3", "1 m²", "2 m²")])
+    ward.publish_new("Larger signs", "2031-04-01", [replacing("3", "2 m²", "3 m²")])
     tab = ward.officer.open_tab("/amendments/3")
     tab.click("Postpone")
     tab.type("New starting date", "2032-04-01")

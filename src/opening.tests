@@ -52,7 +52,7 @@ test "the question names the drafts that are dated today or earlier, as they com
     expect named(tab) == ["Fee of 2023, dated 1 April 2023"]
 
     tab.click("Cancel")
-    expect ward.accept(fee) == 3 and ward.titles().is_empty()
+    expect ward.publish_submitted(fee) == 3 and ward.titles().is_empty()
     tab.click("Open the rulebook")
     expect tab.texts(css("dialog")) == [usual_question]
     tab.click("Open it")
@@ -98,8 +98,8 @@ test "the question names just the drafts that opening turns out to strand, even 
   set_time_limit(2m)
   play(() => {
     ward = ward_with_taller_houses(is_open: false)
-    ward.publish("Signs", "2027-03-02", [inserting("3", "Signs", "No signs.")])
-    ward.publish("Roofs", "2025-04-01", [inserting("4", "Roofs", "Green.")])
+    ward.publish_new("Signs", "2027-03-02", [inserting("3", "Signs", "No signs.")])
+    ward.publish_new("Roofs", "2025-04-01", [inserting("4", "Roofs", "Green.")])
     for at, day in ["2023-04-01", "2027-03-01", "2027-03-02", "2027-03-03"] {
       var ids: List<Text> = [ward.draft("Fee", day, [replacing("1", "1,000", "1,200")])]
       for number in 1..=4 {

@@ -14,7 +14,7 @@ with scenarios
 // Amendment No. 2 inserts section 4 on this date.
 fn ward_with_roofs(starts_on: Str) -> Ward {
   ward = ward_with_rules()
-  ward.publish("Roofs", starts_on, [inserting("4", "Roofs", "A roof is green.")])
+  ward.publish_new("Roofs", starts_on, [inserting("4", "Roofs", "A roof is green.")])
   ward
 }
 
@@ -33,7 +33,7 @@ fn start_of_roofs(ward: Ward) -> Text {
 test "an amendment can be postponed as far as one that relies on it, and no further" {
   play(() => {
     ward = ward_with_roofs("2027-04-01")
-    ward.publish("Flat roofs", "2027-07-01", [replacing("4", "green", "flat")])
+    ward.publish_new("Flat roofs", "2027-07-01", [replacing("4", "green", "flat")])
     expect ward.officer.send(postponing_roofs("2027-04-01", "2027-07-02")) fails e
       and e.message.starts_with("That would break instruction 1 of Amendment No. 3")
       and e.message.ends_with("There is no section 4 by then.")
@@ -45,8 +45,8 @@ test "an amendment can be postponed as far as one that relies on it, and no furt
 test "an amendment isn't postponed to where it would itself no longer apply" {
   play(() => {
     ward = ward_with_rules()
-    ward.publish("Roof signs", "2027-04-01", [replacing("3", "A sign", "A roof sign")])
-    ward.publish("No signs", "2027-07-01", [repealing("3")])
+    ward.publish_new("Roof signs", "2027-04-01", [replacing("3", "A sign", "A roof sign")])
+    ward.publish_new("No signs", "2027-07-01", [repealing("3")])
     expect ward.officer.send(postponing_roofs("2027-04-01", "2027-08-01")) fails e
       and e.message.starts_with("Instruction 1 wouldn't apply")
   })

@@ -9,8 +9,8 @@ with scenarios, test_tabs
 // No. 3 starts before No. 2, and changes section 2 twice.
 pub fn amended_ward() -> Ward {
   ward = ward_with_rules()
-  ward.publish("Stores", "2027-07-01", [replacing("2", "shop", "store"), repealing("3")])
-  ward.publish("Taller", "2027-03-02", [
+  ward.publish_new("Stores", "2027-07-01", [replacing("2", "shop", "store"), repealing("3")])
+  ward.publish_new("Taller", "2027-03-02", [
     replacing("2", "10 m", "12 m", times: 2),
     replacing("2", "Height", "Height limits", part: :heading),
     inserting("10", "Fees", "There are none."),
@@ -116,7 +116,7 @@ test "every screen agrees that an amendment is in force from its first minute" {
   play(() => {
     ward = amended_ward()
     wait(6h)
-    ward.publish("No fees", "2027-03-03", [repealing("10")])
+    ward.publish_new("No fees", "2027-03-03", [repealing("10")])
     tab = ward.architect.open_tab("/?date=2027-03-01")
     expect tab.is_visible("A past day: the rules have been amended since")
     tab.visit("/amendments")
@@ -139,7 +139,7 @@ test "a search that's typed with a Japanese keyboard finds the same sections" {
 test "a search finds look-alike characters, though an instruction doesn't" {
   play(() => {
     ward = ward_with_taller_houses()
-    ward.publish("From a PDF", "2027-07-01", [
+    ward.publish_new("From a PDF", "2027-07-01", [
       inserting("4", "Eaves", "軒の\u{2FBC}さ"),
       inserting("5", "Ward", "葛\u{E0100}飾区"),
       inserting("6", "Cars", "カ\u{3099}レーシ\u{3099}"),

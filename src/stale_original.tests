@@ -77,7 +77,7 @@ test "publishing together is stopped whole if an original is postponed behind th
 test "publishing isn't stopped when it's another amendment that's postponed" {
   play(() => {
     ward = ward_with_taller_houses()
-    ward.publish("Signs", "2027-08-01", [inserting("3", "Signs", "No signs.")])
+    ward.publish_new("Signs", "2027-08-01", [inserting("3", "Signs", "No signs.")])
     tab = asking_together(ward)
     postpone(ward, 3, "2027-09-01")
     wait(each(0s, 5s))

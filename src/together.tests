@@ -27,14 +27,14 @@ test "an interim fee is published with a correction, once the officer has seen b
     ward.drafter.send(Server.drafting.take_back(correction))
     expect ward.plan([interim, correction]).objection
       == "“Fee for 2028” is with the drafters, and isn't submitted."
-    expect ward.accept_together([interim, ward.seen(id)]) fails e
+    expect ward.publish_together([interim, ward.seen(id)]) fails e
       and e.message.contains("isn't submitted")
     ward.drafter.send(Server.drafting.submit(ward.seen(id)))
-    expect ward.accept_together([interim, correction]) fails e and e.code == "changed_elsewhere"
+    expect ward.publish_together([interim, correction]) fails e and e.code == "changed_elsewhere"
     expect stages(ward) == ["submitted", "submitted"]
       and ward.statuses() == [:in_force, :upcoming, :upcoming]
 
-    expect ward.accept_together([ward.seen(id), interim]) == [4, 5]
+    expect ward.publish_together([ward.seen(id), interim]) == [4, 5]
     expect ward.titles()[3..] == ["Fee for 2028", "Interim fee"] and stages(ward).is_empty()
     for (day, fee) in [
       ("2027-05-31", "1,000"), ("2027-06-01", "1,200"), ("2028-04-01", "1,500"),
@@ -49,12 +49,12 @@ test "on one day, the officer's order is the order that they apply in" {
   play(() => {
     ward = ward_with_fense("2027-07-01")
     spelling = ward.correct(2, "2027-07-01", fence("2 m"))
-    expect ward.accept(spelling) fails e
+    expect ward.publish_submitted(spelling) fails e
       and e.message.starts_with("That would break instruction 1 of Amendment No. 3")
     height = ward.correct(3, "2027-07-01", [replacing("4", "2 m", "3 m")])
-    expect ward.accept_together([height, spelling]) fails e
+    expect ward.publish_together([height, spelling]) fails e
       and e.message.starts_with("Instruction 1 of the draft “Higher fences” wouldn't apply")
-    expect ward.accept_together([spelling, height]) == [4, 5]
+    expect ward.publish_together([spelling, height]) == [4, 5]
     expect ward.statuses() == [:in_force, :withdrawn, :withdrawn, :upcoming, :upcoming]
     expect ward.text("4", "2027-07-01") == "A fence may be 3 m high."
   })
@@ -63,16 +63,16 @@ test "on one day, the officer's order is the order that they apply in" {
 test "nothing is published if one draft's original or its own date has come" {
   play(() => {
     (ward, taller) = (ward_with_fee(), replacing("2", "10 m", "12 m"))
-    ward.publish("Taller", "2027-03-02", [taller])
+    ward.publish_new("Taller", "2027-03-02", [taller])
     correction = ward.correct(2, "2027-07-01", [taller])
     repeal = ward.submit("No signs", "2027-07-01", [repealing("3")])
     fences = ward.submit("Fences", "2027-03-02", fence("2 m"))
     expect ward.plan([repeal, correction, fences]).objection is none
     wait(6h)
-    expect ward.accept_together([repeal, correction]) fails e
+    expect ward.publish_together([repeal, correction]) fails e
       and e.message
         == "“Taller” can't be published. Amendment No. 2 is already in force, so it can't be corrected."
-    expect ward.accept_together([repeal, fences]) fails e
+    expect ward.publish_together([repeal, fences]) fails e
       and e.message.starts_with("“Fences” can't be published. It's too late")
     expect stages(ward) == ["submitted", "submitted", "submitted"]
       and ward.statuses() == [:in_force, :in_force]
@@ -82,9 +82,9 @@ test "nothing is published if one draft's original or its own date has come" {
 test "two corrections of one amendment are refused together, even if both would apply" {
   play(() => {
     ward = ward_with_fee()
-    ward.publish("Fences", "2027-07-01", fence("2 m"))
+    ward.publish_new("Fences", "2027-07-01", fence("2 m"))
     other = if each(true, false) { fence("2 m") } else { [repealing("3")] }
-    expect ward.accept_together([
+    expect ward.publish_together([
       ward.correct(2, "2027-07-01", fence("2 m")),
       ward.correct(2, "2027-07-01", other),
     ]) fails e
@@ -97,18 +97,18 @@ test "only a legal officer publishes together, two to ten drafts that are each n
     ward = ward_with_fee()
     all = List.filled_by(11, at => ward.submit("Fee", "2027-07-01", [replacing("1", "fee", "fee")]))
     for count in [0, 1, 11] {
-      expect ward.accept_together(all[..count]) fails e and e.message == count_rule
+      expect ward.publish_together(all[..count]) fails e and e.message == count_rule
     }
 
-    expect ward.accept_together([all[0], all[1], all[0]]) fails e
+    expect ward.publish_together([all[0], all[1], all[0]]) fails e
       and e.message == "Name each draft just once."
     for person in [copy ward.drafter, copy ward.architect, signed_in("admin")] {
       other = Ward { ..ward, officer: person }
-      expect other.accept_together(all[..2]) fails e and e.kind is :forbidden
+      expect other.publish_together(all[..2]) fails e and e.kind is :forbidden
       expect other.plan(all[..2]) fails e and e.kind is :forbidden
     }
 
-    expect ward.accept_together(all[..10]) == [2, 3, 4, 5, 6, 7, 8, 9, 10, 11]
+    expect ward.publish_together(all[..10]) == [2, 3, 4, 5, 6, 7, 8, 9, 10, 11]
   })
 }
 
@@ -242,7 +242,7 @@ test "a draft that's submitted again behind the screen has to be looked at afres
 test "the question gives both dates of each correction that has moved, in the officer's order" {
   play(() => {
     (ward, higher) = (ward_with_taller_houses(), replacing("1", "1,000", "1,200"))
-    ward.publish("Fee", "2027-10-01", [higher])
+    ward.publish_new("Fee", "2027-10-01", [higher])
     tab = screen_for(ward, [
       ward.correct(3, "2027-11-01", [higher]),
       ward.correct(2, "2027-06-01", [replacing("2", "10 m", "12 m")]),
@@ -266,7 +266,7 @@ test "the question gives both dates of each correction that has moved, in the of
 test "a correction is blamed for withdrawing what's relied on, alone or together" {
   play(() => {
     ward = ward_with_taller_houses()
-    ward.publish("Taller still", "2027-10-01", [replacing("2", "12 m", "15 m")])
+    ward.publish_new("Taller still", "2027-10-01", [replacing("2", "12 m", "15 m")])
     correction = ward.correct(2, "2027-07-01", [replacing("1", "1,000", "1,200")])
     alone = ward.officer.open_tab("/drafts/{correction.value.id}")
     expect alone.texts(css(".verdict b")) == ["Would break a published amendment."]

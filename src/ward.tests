@@ -51,7 +51,8 @@ pub fn Ward.submit(
   @seen(id)
 }
 
-pub fn Ward.publish(self, title: Title, starts_on: Str, instructions: List<Instruction>) {
+// Drafts an amendment, submits it and publishes it.
+pub fn Ward.publish_new(self, title: Title, starts_on: Str, instructions: List<Instruction>) {
   _ = @officer.send(Server.deciding.publish(@submit(title, starts_on, instructions)))
 }
 
@@ -94,7 +95,8 @@ pub fn Ward.shown(self, chosen: [Seen<Version>]) -> List<Schedule> {
   })
 }
 
-pub fn Ward.accept(self, seen: Seen<Version>) -> Int {
+// Returns the amendment's number.
+pub fn Ward.publish_submitted(self, seen: Seen<Version>) -> Int {
   @officer.send(Server.deciding.publish(seen, @shown([seen])))
 }
 
@@ -102,7 +104,7 @@ pub fn Ward.plan(self, chosen: [Seen<Version>]) -> Plan {
   @officer.send(Server.together.preview(chosen.map(seen => seen.value.id)))
 }
 
-pub fn Ward.accept_together(self, chosen: [Seen<Version>]) -> List<Int> {
+pub fn Ward.publish_together(self, chosen: [Seen<Version>]) -> List<Int> {
   @officer.send(Server.together.publish(Seen.of(chosen.map(seen => seen.value)), @shown(chosen)))
 }
 
@@ -141,7 +143,7 @@ pub fn Ward.titles(self) -> List<Text> {
 // A scene starts at 18:00 on 1 March 2027 in Tokyo.
 pub fn ward_with_rules() -> Ward {
   ward = empty_ward()
-  ward.publish("Building Rules", "2020-04-01", [
+  ward.publish_new("Building Rules", "2020-04-01", [
     inserting("1", "Purpose", "These Rules govern building."),
     inserting("2", "Height", "A house may be 10 m high, and a shop 10 m."),
     inserting("3", "Signs", "A sign may cover 2 m²."),
@@ -161,7 +163,7 @@ pub fn fee_rules(fee: Str = "1,000") -> List<Instruction> {
 
 pub fn ward_with_fee() -> Ward {
   ward = empty_ward()
-  ward.publish("Building Rules", "2020-04-01", fee_rules())
+  ward.publish_new("Building Rules", "2020-04-01", fee_rules())
   ward.officer.send(Server.deciding.open_rulebook())
   ward
 }
@@ -173,16 +175,16 @@ pub fn fence(height: Str) -> List<Instruction> {
 // No. 2 inserts section 4 from 1 July, with a slip, and No. 3 relies on it.
 pub fn ward_with_fense(raised_on: Str) -> Ward {
   ward = ward_with_fee()
-  ward.publish("Fences", "2027-07-01", [inserting("4", "Fences", "A fense may be 2 m high.")])
-  ward.publish("Higher fences", raised_on, [replacing("4", "2 m", "3 m")])
+  ward.publish_new("Fences", "2027-07-01", [inserting("4", "Fences", "A fense may be 2 m high.")])
+  ward.publish_new("Higher fences", raised_on, [replacing("4", "2 m", "3 m")])
   ward
 }
 
 // The fee is to rise in 2028 and 2029. These are a draft for an interim fee, and a correction that
 // makes No. 2 follow from it.
 pub fn Ward.interim_fee(self) -> (Seen<Version>, Seen<Version>) {
-  @publish("Fee for 2028", "2028-04-01", [replacing("1", "1,000", "1,500")])
-  @publish("Fee for 2029", "2029-04-01", [replacing("1", "1,500", "2,000")])
+  @publish_new("Fee for 2028", "2028-04-01", [replacing("1", "1,000", "1,500")])
+  @publish_new("Fee for 2029", "2029-04-01", [replacing("1", "1,500", "2,000")])
   interim = @submit("Interim fee", "2027-06-01", [replacing("1", "1,000", "1,200")])
   (interim, @correct(2, "2028-04-01", [replacing("1", "1,200", "1,500")]))
 }
@@ -190,8 +192,8 @@ pub fn Ward.interim_fee(self) -> (Seen<Version>, Seen<Version>) {
 // No. 1 has a fee and a height, and No. 2 raises the height from 1 July.
 pub fn ward_with_taller_houses(is_open: Bool = true) -> Ward {
   ward = empty_ward()
-  ward.publish("Building Rules", "2020-04-01", fee_rules()[..2])
-  ward.publish("Taller houses", "2027-07-01", [replacing("2", "10 m", "12 m")])
+  ward.publish_new("Building Rules", "2020-04-01", fee_rules()[..2])
+  ward.publish_new("Taller houses", "2027-07-01", [replacing("2", "10 m", "12 m")])
   if is_open { ward.officer.send(Server.deciding.open_rulebook()) }
   ward
 }

@@ -15,7 +15,7 @@ with scenarios, test_tabs
 
 fn ward_with_walls() -> Ward {
   ward = empty_ward()
-  ward.publish("Building Rules", "2020-04-01", [
+  ward.publish_new("Building Rules", "2020-04-01", [
     inserting("1", "Walls", "A wall stands 5 m from the road, and a shed 3 m."),
     inserting("3", "Gaps of 5 m or 25 m", "Leave 5 m, 15 m, 1.5 m, 5 mm and 5 m²."),
   ])
@@ -31,7 +31,7 @@ fn walls_on(ward: Ward, day: Str) -> Text {
 test "a draft that would leave a published amendment just part of a number is refused" {
   play(() => {
     ward = ward_with_walls()
-    ward.publish("Six", "2027-07-01", [replacing("1", "5 m", "6 m")])
+    ward.publish_new("Six", "2027-07-01", [replacing("1", "5 m", "6 m")])
     seen = ward.submit("Fifteen", "2027-04-01", [replacing("1", "5 m", "15 m")])
     tab = ward.officer.open_tab("/drafts/{seen.value.id}")
     expect tab.has_text(css(".verdict"), "Would break a published amendment")
@@ -49,8 +49,8 @@ test "a draft that would leave a published amendment just part of a number is re
 test "an amendment can be postponed past one that puts its words inside a longer number" {
   play(() => {
     ward = ward_with_walls()
-    ward.publish("Walls", "2027-04-01", [replacing("1", "5 m", "6 m")])
-    ward.publish("Sheds", "2027-07-01", [replacing("1", "3 m", "15 m")])
+    ward.publish_new("Walls", "2027-04-01", [replacing("1", "5 m", "6 m")])
+    ward.publish_new("Sheds", "2027-07-01", [replacing("1", "3 m", "15 m")])
     seen = Seen.of(Schedule { number: 2, starts_on: date("2027-04-01") })
     ward.officer.send(Server.postponing.postpone(seen, date("2027-10-01"), "Not ready."))
     expect walls_on(ward, "2027-07-01") == "A wall stands 5 m from the road, and a shed 15 m."

@@ -17,7 +17,7 @@ with scenarios, test_tabs
 
 fn ward_with_repeal() -> Ward {
   ward = ward_with_fee()
-  ward.publish("No signs", "2027-07-01", [repealing("3")])
+  ward.publish_new("No signs", "2027-07-01", [repealing("3")])
   ward
 }
 
@@ -50,7 +50,7 @@ test "a withdrawn repeal counts for nothing, but keeps its number" {
     expect ward.architect.send(Server.history.compare(none, none)).to == date("2027-03-01")
     expect ward.architect.send(Server.history.of_section("3")).size == 1
 
-    expect ward.publish("Roofs", "2027-08-01", [inserting("3", "Roofs", "Green.")]) fails e
+    expect ward.publish_new("Roofs", "2027-08-01", [inserting("3", "Roofs", "Green.")]) fails e
       and e.message.ends_with("There is already a section 3 by then.")
     seen = ward.submit("Roofs", "2027-08-01", [inserting("4", "Roofs", "Green.")])
     expect ward.officer.send(Server.deciding.publish(seen)) == 3
@@ -85,7 +85,7 @@ test "an amendment isn't withdrawn until those that rely on it are, and its sect
       and e.message.starts_with("That would break instruction 1 of Amendment No. 3")
     ward.withdraw(3)
     ward.withdraw(2)
-    ward.publish("Roofs", "2027-04-01", [inserting("4", "Roofs", "Green.")])
+    ward.publish_new("Roofs", "2027-04-01", [inserting("4", "Roofs", "Green.")])
     expect ward.text("4", "2027-10-01") == "Green."
   })
 }
@@ -93,7 +93,7 @@ test "an amendment isn't withdrawn until those that rely on it are, and its sect
 test "an amendment is withdrawn only from the date that the officer saw, and until it starts" {
   play(() => {
     ward = ward_with_fee()
-    ward.publish("Taller", "2027-03-02", [replacing("2", "10 m", "12 m")])
+    ward.publish_new("Taller", "2027-03-02", [replacing("2", "10 m", "12 m")])
     stale = ward.schedule(2)
     ward.officer.send(Server.postponing.postpone(stale, date("2027-03-03"), "Later."))
     expect ward.officer.send(Server.withdrawing.withdraw(stale, "Too soon.")) fails e
@@ -109,7 +109,7 @@ test "an amendment is withdrawn only from the date that the officer saw, and unt
 test "a rulebook with only withdrawn amendments can't be opened" {
   play(() => {
     ward = empty_ward()
-    ward.publish("Building Rules", "2020-04-01", fee_rules())
+    ward.publish_new("Building Rules", "2020-04-01", fee_rules())
     ward.withdraw(1)
     expect ward.officer.send(Server.deciding.open_rulebook()) fails e
       and e.message.starts_with("No amendment stands")
@@ -119,8 +119,8 @@ test "a rulebook with only withdrawn amendments can't be opened" {
 test "one officer withdraws a correction as another publishes on top of it, and just one succeeds" {
   play(() => {
     (ward, (ken, _)) = (ward_with_fee(), invited("ken", :legal_officer))
-    ward.publish("Fences", "2027-07-01", fence("2 m"))
-    schedule = ward.schedule(ward.accept(ward.correct(2, "2027-07-01", fence("2 m"))))
+    ward.publish_new("Fences", "2027-07-01", fence("2 m"))
+    schedule = ward.schedule(ward.publish_submitted(ward.correct(2, "2027-07-01", fence("2 m"))))
     repeal = ward.submit("No fences", "2027-10-01", [repealing("4")])
     simulate(only: [], () => {
       replies = tasks.map_index(2, i => {
