@@ -95,8 +95,7 @@ test "nobody outside the desk can tell what's published, until the rulebook is o
       () => {
         ward.publish_new("Building Rules", "1983-04-01", [inserting("1", "Signs", "No signs.")])
         ward.publish_new("Some signs", "2027-04-01", [replacing("1", "No", "Few")])
-        schedule = Seen.of(Schedule { number: 2, starts_on: date("2027-04-01") })
-        ward.officer.send(Server.postponing.postpone(schedule, date("2027-05-01"), "Not ready."))
+        ward.postpone(2, "2027-05-01")
         ward.withdraw(2)
         ward.drafter.post_call(Server.amendments.one(2))
       },
@@ -162,12 +161,11 @@ fn publish_and_postpone(ward: Ward, name: Str) {
   seen =
     ward.submit("Walls for {name}", "2027-04-01", [inserting("{name.size}-2", "Walls", "Low.")])
   number = ward.officer.send(Server.deciding.publish(seen))
-  ward.officer.send(Server.deciding.open_rulebook())
-  schedule = Seen.of(Schedule { number, starts_on: date("2027-04-01") })
-  ward.officer.send(Server.postponing.postpone(schedule, date("2027-04-02"), "Not ready."))
+  ward.open_rulebook()
+  ward.postpone(number, "2027-04-02")
   ward.publish_new("Gates for {name}", "2027-04-01", [inserting("{name.size}-3", "Gates", "Low.")])
   ward.withdraw(number + 1)
-  _ = ward.drafter.send(Server.drafting.start_correction(number))
+  _ = ward.start_correction(number)
   pair = [4, 5].map(branch => {
     ward.submit("Paths for {name}", "2027-04-01", [
       inserting("{name.size}-{branch}", "Paths", "Wide."),
@@ -176,6 +174,9 @@ fn publish_and_postpone(ward: Ward, name: Str) {
 
   last =
     ward.submit("Ramps for {name}", "2027-04-01", [inserting("{name.size}-6", "Ramps", "Low.")])
+
+  // These drafts correct nothing, so the server ignores `shown`. It's sent because the test only
+  // tries an optional input once it has seen a request work with it, and it wants a list of two.
   shown = [1, 2].map(original => Schedule { number: original, starts_on: date("2027-04-01") })
   _ = ward.plan(pair)
   _ = ward.officer.send(Server.together.publish(Seen.of(pair.map(it => it.value)), shown))

@@ -1,48 +1,20 @@
 // Showing that a correction of an amendment is under way.
-import calls { Edit }
 import test_tabs { BrowserTab, css }
 import server/scenarios { TestClient, becomes_true, wait }
 import ../share/dates { date }
-import ../share/instructions { inserting, replacing }
+import ../share/instructions { replacing }
 import ./account { signed_in }
 import ./deciding
 import ./drafting
 import ./main { play }
 import ./people { invited }
 import ./postponing
-import ./records { Title }
-import ./ward { Ward, details, empty_ward }
+import ./ward { Ward, ward_with_taller_houses }
 import ./reading
 
 with scenarios, test_tabs
 
 const taller = replacing("2", "10 m", "12 m")
-
-fn unopened_ward() -> Ward {
-  ward = empty_ward()
-  ward.publish_new("Building Rules", "2020-04-01", [
-    inserting("1", "Fee", "The fee is 1,000 yen."),
-    inserting("2", "Height", "A house may be 10 m high."),
-  ])
-
-  ward.publish_new("Taller houses", "2027-07-01", [taller])
-  ward
-}
-
-fn opened_ward() -> Ward {
-  ward = unopened_ward()
-  ward.officer.send(Server.deciding.open_rulebook())
-  ward
-}
-
-fn start_correction(ward: Ward, number: Int) -> Text {
-  ward.drafter.send(Server.drafting.start_correction(number))
-}
-
-fn retitle(ward: Ward, id: Str, title: Title, starts_on: Str) {
-  change = Edit.of(ward.page(id).details, details(title, starts_on))
-  _ = ward.drafter.send(Server.drafting.change_details(id, change))
-}
 
 // What's on an amendment's screen, once that has had time to follow a change.
 fn listed(tab: BrowserTab) -> List<Text> {
@@ -76,12 +48,12 @@ const second_is_marked: List<Text> = [
 
 test "open screens show a correction once it's started, to the whole desk" {
   play(() => {
-    ward = opened_ward()
+    ward = ward_with_taller_houses()
     reader = if each(true, false) { copy ward.officer } else { invited("emi", :drafter).0 }
     (screen, tabs) = (reader.open_tab("/amendments/2"), Tabs(reader))
     expect listed(screen) == [] and tabs.marked() == []
 
-    id = start_correction(ward, 2)
+    id = ward.start_correction(2)
     expect listed(screen) == ["Taller houses Being drafted To start on 1 July 2027"]
     expect screen.count(css(".under-way ~ .card")) == 1
     expect tabs.marked() == second_is_marked
@@ -95,10 +67,10 @@ test "open screens show a correction once it's started, to the whole desk" {
 
 test "a correction is listed with its own title, stage and date, whatever its verdict" {
   play(() => {
-    ward = opened_ward()
+    ward = ward_with_taller_houses()
     screen = ward.officer.open_tab("/amendments/2")
-    id = start_correction(ward, 2)
-    retitle(ward, id, "Taller houses, 13 m", "2027-08-01")
+    id = ward.start_correction(2)
+    ward.set_details(id, "Taller houses, 13 m", "2027-08-01")
     seen = ward.resubmit(id, "2027-08-01", [replacing("2", "10 m", "13 m")])
     expect listed(screen) == ["Taller houses, 13 m Submitted To start on 1 August 2027"]
     expect_original_unchanged(ward, screen)
@@ -123,13 +95,13 @@ fn expect_original_unchanged(ward: Ward, screen: BrowserTab) {
 
 test "corrections are listed in the order that they were started, until they're deleted" {
   play(() => {
-    ward = opened_ward()
+    ward = ward_with_taller_houses()
     (screen, tabs) = (ward.officer.open_tab("/amendments/2"), Tabs(ward.officer))
-    first = start_correction(ward, 2)
-    retitle(ward, first, "Z", "2027-07-01")
-    second = start_correction(ward, 2)
-    retitle(ward, second, "A", "2027-06-01")
-    retitle(ward, first, "Z", "2027-07-02")
+    first = ward.start_correction(2)
+    ward.set_details(first, "Z", "2027-07-01")
+    second = ward.start_correction(2)
+    ward.set_details(second, "A", "2027-06-01")
+    ward.set_details(first, "Z", "2027-07-02")
     (z, a) = ("Z Being drafted To start on 2 July 2027", "A Being drafted To start on 1 June 2027")
     expect listed(screen) == [z, a] and tabs.marked() == second_is_marked
 
@@ -142,12 +114,12 @@ test "corrections are listed in the order that they were started, until they're 
 
 test "an ordinary draft marks nothing, and a line is marked only if it names the original" {
   play(() => {
-    ward = opened_ward()
+    ward = ward_with_taller_houses()
     (screen, tabs) = (ward.officer.open_tab("/amendments/2"), Tabs(ward.officer))
     seen = ward.submit("Taller still", "2027-10-01", [replacing("2", "12 m", "15 m")])
     expect listed(screen) == [] and tabs.marked() == []
 
-    _ = start_correction(ward, ward.publish_submitted(seen))
+    _ = ward.start_correction(ward.publish_submitted(seen))
     row: Text = "3 Taller still Being corrected 2 1 October 2027 Upcoming"
     expect listed(screen) == [] and tabs.marked() == [row]
     expect tabs.rulebook.texts(css(".next-change")) == ["Next changed on 1 July 2027, by No. 2"]
@@ -160,7 +132,7 @@ test "an ordinary draft marks nothing, and a line is marked only if it names the
 
 test "publishing one correction ends the other, and neither amendment is marked" {
   play(() => {
-    ward = opened_ward()
+    ward = ward_with_taller_houses()
     (one, other) =
       (ward.correct(2, "2027-07-01", [taller]), ward.correct(2, "2027-07-01", [taller]))
     (screen, tabs) = (ward.officer.open_tab("/amendments/2"), Tabs(ward.officer))
@@ -176,9 +148,9 @@ test "publishing one correction ends the other, and neither amendment is marked"
 
 test "the dialog for withdrawing warns of a correction, and the officer withdraws anyway" {
   play(() => {
-    ward = opened_ward()
-    id = start_correction(ward, 2)
-    retitle(ward, id, "Taller houses, 13 m", "2027-07-01")
+    ward = ward_with_taller_houses()
+    id = ward.start_correction(2)
+    ward.set_details(id, "Taller houses, 13 m", "2027-07-01")
     ward.drafter.send(Server.drafting.submit(ward.seen(id)))
     (screen, tabs) = (ward.officer.open_tab("/amendments/2"), Tabs(ward.officer))
     screen.click("Withdraw")
@@ -199,14 +171,14 @@ test "the dialog for withdrawing warns of a correction, and the officer withdraw
 
 test "an open dialog warns of corrections as they're started, and keeps what was typed" {
   play(() => {
-    ward = opened_ward()
+    ward = ward_with_taller_houses()
     screen = ward.officer.open_tab("/amendments/2")
     screen.click("Withdraw")
     screen.type("Reason", "Not wanted.")
     expect screen.count(css(".stranded")) == 0
 
     for title in ["Z", "A"] {
-      retitle(ward, start_correction(ward, 2), title, "2027-07-01")
+      ward.set_details(ward.start_correction(2), title, "2027-07-01")
     }
 
     wait(5s)
@@ -220,7 +192,7 @@ test "an open dialog warns of corrections as they're started, and keeps what was
 
 test "open screens lose their marks when the amendment starts, at midnight in Tokyo" {
   play(() => {
-    ward = opened_ward()
+    ward = ward_with_taller_houses()
     higher = replacing("1", "1,000", "1,200")
     ward.publish_new("Higher fee", "2027-03-02", [higher])
     _ = ward.correct(3, "2027-07-01", [higher])
@@ -239,20 +211,20 @@ test "open screens lose their marks when the amendment starts, at midnight in To
 
 test "an amendment that's in force can be marked until the rulebook is opened" {
   play(() => {
-    ward = unopened_ward()
-    _ = start_correction(ward, 1)
+    ward = ward_with_taller_houses(is_open: false)
+    _ = ward.start_correction(1)
     (screen, tabs) = (ward.drafter.open_tab("/amendments/1"), Tabs(ward.drafter))
     expect listed(screen) == ["Building Rules Being drafted To start on 1 April 2020"]
     expect tabs.marked() == ["1 Building Rules Being corrected 1, 2 1 April 2020 In force"]
 
-    ward.officer.send(Server.deciding.open_rulebook())
+    ward.open_rulebook()
     expect listed(screen) == [] and tabs.marked() == []
   })
 }
 
 test "nobody outside the desk is shown a mark, since a correction is a draft" {
   play(() => {
-    ward = opened_ward()
+    ward = ward_with_taller_houses()
     outsider = if each(true, false) { copy ward.architect } else { signed_in("admin") }
     (screen, tabs) = (outsider.open_tab("/amendments/2"), Tabs(outsider))
     before = screen.screen()
@@ -263,8 +235,8 @@ test "nobody outside the desk is shown a mark, since a correction is a draft" {
 
 test "the marks fit on a phone, beside the longest title" {
   play(() => {
-    ward = opened_ward()
-    retitle(ward, start_correction(ward, 2), "W".repeat(200), "2027-09-21")
+    ward = ward_with_taller_houses()
+    ward.set_details(ward.start_correction(2), "W".repeat(200), "2027-09-21")
     tab = ward.officer.open_tab("/amendments/2")
     tab.resize(320, 700)
     expect not tab.overflows_horizontally(css("main"))

@@ -11,15 +11,10 @@ import ./drafting
 import ./drafts
 import ./main { play }
 import ./people { invited }
-import ./postponing
-import ./ward { Ward, empty_ward, fee_rules, fence, ward_with_fee, ward_with_fense }
+import ./ward { empty_ward, fee_rules, fence, ward_with_fee, ward_with_fense }
 import ./reading
 
 with scenarios, test_tabs
-
-fn start(ward: Ward, number: Int) -> Text {
-  ward.drafter.send(Server.drafting.start_correction(number))
-}
 
 test "only a drafter starts a correction, of a pending amendment, and it's a copy" {
   play(() => {
@@ -28,15 +23,15 @@ test "only a drafter starts a correction, of a pending amendment, and it's a cop
       expect person.send(Server.drafting.start_correction(2)) fails e and e.kind is :forbidden
     }
 
-    page = ward.page(start(ward, 3))
+    page = ward.page(ward.start_correction(3))
     expect page.details.title == "Higher fences" and page.details.starts_on == date("2027-10-01")
     expect page.checked.map(row => row.item.instruction) == [replacing("4", "2 m", "3 m")]
     expect page.verdict == :ready and page.original?.reference == some(:published(3))
 
     ward.withdraw(3)
-    expect start(ward, 3) fails e
+    expect ward.start_correction(3) fails e
       and e.message == "Amendment No. 3 has been withdrawn, and that's final."
-    expect start(ward, 4) fails e and e.kind is :not_found
+    expect ward.start_correction(4) fails e and e.kind is :not_found
   })
 }
 
@@ -76,9 +71,9 @@ test "a correction can start far sooner than its original, but no sooner than to
   play(() => {
     (ward, taller) = (ward_with_fee(), replacing("2", "10 m", "12 m"))
     ward.publish_new("Taller", "2127-04-01", [taller])
-    id = start(ward, 2)
+    id = ward.start_correction(2)
     ward.drafter.send(Server.drafting.submit(ward.seen(id)))
-    ward.officer.send(Server.postponing.postpone(ward.schedule(2), date("2127-05-01"), "Later."))
+    ward.postpone(2, "2127-05-01")
     page = ward.page(id)
     expect page.original?.starts_on == date("2127-05-01")
       and page.details.starts_on == date("2127-04-01")
@@ -99,7 +94,7 @@ test "once midnight starts the original, it's neither withdrawn nor corrected" {
     wait(6h)
     refusal = "Amendment No. 2 is already in force, so it can't be corrected."
     expect ward.withdraw(2) fails e and e.message.contains("already in force")
-    expect start(ward, 2) fails e and e.message == refusal
+    expect ward.start_correction(2) fails e and e.message == refusal
     expect ward.page(seen.value.id).verdict == :original_started
     expect ward.publish_submitted(seen) fails e and e.message == refusal
     expect ward.text("2", "2027-03-02") == "A house may be 12 m high."
@@ -194,7 +189,7 @@ test "a correction's screen follows its original's date, and says why it can't b
     (ward, taller) = (ward_with_fee(), replacing("2", "10 m", "12 m"))
     ward.publish_new("Taller", "2027-03-02", [taller])
     tab = ward.officer.open_tab("/drafts/{ward.correct(2, "2027-07-01", [taller]).value.id}")
-    ward.officer.send(Server.postponing.postpone(ward.schedule(2), date("2027-03-03"), "Later."))
+    ward.postpone(2, "2027-03-03")
     wait(5s)
     expect tab.texts(css("hgroup span"))
       == ["Submitted", "To start on 1 July 2027", "· No. 2 is dated 3 March 2027"]

@@ -10,7 +10,6 @@ import ./records { Stage }
 import ./roles { Role }
 import ./main { play }
 import ./ward { ward_with_taller_houses }
-import ./drafting
 import ./deciding
 
 with scenarios, test_tabs
@@ -97,7 +96,7 @@ test "amendments of every kind are found by just what their rows show" {
     ward = ward_with_taller_houses()
     ward.publish_new("Free", "2027-09-01", [repealing("1")])
     ward.withdraw(3)
-    _ = ward.drafter.send(Server.drafting.start_correction(2))
+    _ = ward.start_correction(2)
     tab = ward.drafter.open_tab("/amendments")
     expect_found_as_shown(tab, Status.all.map(status => status.name))
   })
@@ -109,9 +108,7 @@ test "drafts of every kind are found by just what their rows show" {
     ward = ward_with_taller_houses()
     ward.publish_new("Homes", "2027-03-02", [replacing("2", "house", "home")])
     ward.publish_new("Free", "2027-09-01", [repealing("1")])
-    for number in [3, 4] {
-      _ = ward.drafter.send(Server.drafting.start_correction(number))
-    }
+    for number in [3, 4] { _ = ward.start_correction(number) }
 
     ward.withdraw(4)
     _ = ward.draft("Blank", "2028-01-01", [])

@@ -1,5 +1,4 @@
 // The question before the rulebook is opened names the drafts that opening would strand.
-import calls { Edit }
 import test_tabs { BrowserTab, css }
 import server/scenarios { wait }
 import ../share/dates { written }
@@ -8,8 +7,8 @@ import ./deciding
 import ./drafting
 import ./drafts
 import ./main { play }
-import ./records { Stage, Title }
-import ./ward { Ward, details, ward_with_taller_houses }
+import ./records { Stage }
+import ./ward { Ward, ward_with_taller_houses }
 
 with scenarios, test_tabs
 
@@ -26,17 +25,6 @@ fn asking(ward: Ward) -> BrowserTab {
 fn named(tab: BrowserTab) -> List<Text> {
   wait(5s)
   tab.texts(css("dialog li"))
-}
-
-fn set_details(ward: Ward, id: Str, title: Title, starts_on: Str) {
-  change = Edit.of(ward.page(id).details, details(title, starts_on))
-  _ = ward.drafter.send(Server.drafting.change_details(id, change))
-}
-
-fn correction(ward: Ward, number: Int, title: Title, starts_on: Str) -> Text {
-  id = ward.drafter.send(Server.drafting.start_correction(number))
-  set_details(ward, id, title, starts_on)
-  id
 }
 
 test "the question names the drafts that are dated today or earlier, as they come and go" {
@@ -63,10 +51,12 @@ test "the question names the drafts that are dated today or earlier, as they com
 test "the question names corrections that it would strand, and is only a warning" {
   play(() => {
     ward = ward_with_taller_houses(is_open: false)
-    (a, b) = (correction(ward, 1, "A", "2027-06-01"), correction(ward, 2, "B", "2027-07-01"))
+    (a, b) = (ward.start_correction(1), ward.start_correction(2))
+    ward.set_details(a, "A", "2027-06-01")
+    ward.set_details(b, "B", "2027-07-01")
     tab = asking(ward)
     expect named(tab) == ["A, dated 1 June 2027"]
-    set_details(ward, b, "B", "2027-02-01")
+    ward.set_details(b, "B", "2027-02-01")
     expect named(tab) == ["A, dated 1 June 2027", "B, dated 1 February 2027"]
     ward.withdraw(2)
     expect named(tab) == ["A, dated 1 June 2027"]
@@ -103,7 +93,9 @@ test "the question names just the drafts that opening turns out to strand, even 
     for at, day in ["2023-04-01", "2027-03-01", "2027-03-02", "2027-03-03"] {
       var ids: List<Text> = [ward.draft("Fee", day, [replacing("1", "1,000", "1,200")])]
       for number in 1..=4 {
-        ids.push(correction(ward, number, "Correction of {number}", day))
+        id = ward.start_correction(number)
+        ward.set_details(id, "Correction of {number}", day)
+        ids.push(id)
       }
 
       for place, id in ids {

@@ -17,10 +17,6 @@ fn correct_to_13_m(ward: Ward) -> Text {
   ward.correct(2, "2027-07-01", [replacing("2", "10 m", "13 m")]).value.id
 }
 
-fn postpone(ward: Ward, number: Int, to: Str) {
-  ward.officer.send(Server.postponing.postpone(ward.schedule(number), date(to), "Not ready."))
-}
-
 fn colleague_at(address: Str) -> BrowserTab { invited("ken", :legal_officer).0.open_tab(address) }
 
 fn asking_together(ward: Ward) -> BrowserTab {
@@ -43,7 +39,7 @@ test "a correction is stopped if its original is postponed behind the question, 
     ward = ward_with_taller_houses()
     tab = colleague_at("/drafts/{correct_to_13_m(ward)}")
     tab.click("Publish")
-    postpone(ward, 2, "2028-04-01")
+    ward.postpone(2, "2028-04-01")
     wait(each(0s, 5s))
     tab.click("Publish it")
     expect submitted_count(ward) == 1
@@ -62,7 +58,7 @@ test "publishing together is stopped whole if an original is postponed behind th
   play(() => {
     ward = ward_with_taller_houses()
     tab = asking_together(ward)
-    postpone(ward, 2, "2028-04-01")
+    ward.postpone(2, "2028-04-01")
     wait(each(0s, 5s))
     tab.click("Publish them")
     expect submitted_count(ward) == 2 and tab.has_text(css("body"), "No. 2 has been postponed")
@@ -79,7 +75,7 @@ test "publishing isn't stopped when it's another amendment that's postponed" {
     ward = ward_with_taller_houses()
     ward.publish_new("Signs", "2027-08-01", [inserting("3", "Signs", "No signs.")])
     tab = asking_together(ward)
-    postpone(ward, 3, "2027-09-01")
+    ward.postpone(3, "2027-09-01")
     wait(each(0s, 5s))
     tab.click("Publish them")
     expect tab.has_text(css("body"), "Published as No. 4, No. 5.")
@@ -91,7 +87,7 @@ test "nothing else that's done to a correction is stopped by its original's post
     ward = ward_with_taller_houses()
     address: Text = "/drafts/{correct_to_13_m(ward)}"
     (tab, desk) = (colleague_at(address), ward.drafter.open_tab(address))
-    postpone(ward, 2, "2028-04-01")
+    ward.postpone(2, "2028-04-01")
     wait(each(0s, 5s))
     if each(true, false) {
       desk.click("Take back")

@@ -8,6 +8,7 @@ import ../share/instructions { Instruction, inserting, replacing }
 import ./drafting
 import ./drafts { DraftPage, Version }
 import ./people { invited }
+import ./postponing
 import ./reading { Entry }
 import ./together { Plan }
 import ./withdrawing
@@ -56,6 +57,16 @@ pub fn Ward.publish_new(self, title: Title, starts_on: Str, instructions: List<I
   _ = @officer.send(Server.deciding.publish(@submit(title, starts_on, instructions)))
 }
 
+// Returns the new draft's id.
+pub fn Ward.start_correction(self, number: Int) -> Text {
+  @drafter.send(Server.drafting.start_correction(number))
+}
+
+pub fn Ward.set_details(self, id: Str, title: Title, starts_on: Str) {
+  change = Edit.of(@page(id).details, details(title, starts_on))
+  _ = @drafter.send(Server.drafting.change_details(id, change))
+}
+
 // Submits a correction, in which these take the place of the original's date and instructions.
 pub fn Ward.correct(
   self,
@@ -63,7 +74,7 @@ pub fn Ward.correct(
   starts_on: Str,
   instructions: List<Instruction>,
 ) -> Seen<Version> {
-  @resubmit(@drafter.send(Server.drafting.start_correction(number)), starts_on, instructions)
+  @resubmit(@start_correction(number), starts_on, instructions)
 }
 
 pub fn Ward.resubmit(
@@ -74,8 +85,7 @@ pub fn Ward.resubmit(
 ) -> Seen<Version> {
   page = @page(id)
   if page.stage == :submitted { @drafter.send(Server.drafting.take_back(@seen(id))) }
-  change = Edit.of(page.details, Details { ..page.details, starts_on: date(starts_on) })
-  _ = @drafter.send(Server.drafting.change_details(id, change))
+  @set_details(id, page.details.title, starts_on)
   for item in @items(id) {
     @drafter.send(Server.drafting.remove_instruction(id, Seen.of(item)))
   }
@@ -115,9 +125,15 @@ pub fn Ward.schedule(self, number: Int) -> Seen<Schedule> {
   })
 }
 
+pub fn Ward.postpone(self, number: Int, to: Str) {
+  @officer.send(Server.postponing.postpone(@schedule(number), date(to), "Not ready."))
+}
+
 pub fn Ward.withdraw(self, number: Int) {
   @officer.send(Server.withdrawing.withdraw(@schedule(number), "Wrong section."))
 }
+
+pub fn Ward.open_rulebook(self) { @officer.send(Server.deciding.open_rulebook()) }
 
 // Returns a section as an architect reads it on a day.
 pub fn Ward.entry(self, number: Str, day: Str) -> Entry? {
@@ -149,7 +165,7 @@ pub fn ward_with_rules() -> Ward {
     inserting("3", "Signs", "A sign may cover 2 m²."),
   ])
 
-  ward.officer.send(Server.deciding.open_rulebook())
+  ward.open_rulebook()
   ward
 }
 
@@ -164,7 +180,7 @@ pub fn fee_rules(fee: Str = "1,000") -> List<Instruction> {
 pub fn ward_with_fee() -> Ward {
   ward = empty_ward()
   ward.publish_new("Building Rules", "2020-04-01", fee_rules())
-  ward.officer.send(Server.deciding.open_rulebook())
+  ward.open_rulebook()
   ward
 }
 
@@ -194,7 +210,7 @@ pub fn ward_with_taller_houses(is_open: Bool = true) -> Ward {
   ward = empty_ward()
   ward.publish_new("Building Rules", "2020-04-01", fee_rules()[..2])
   ward.publish_new("Taller houses", "2027-07-01", [replacing("2", "10 m", "12 m")])
-  if is_open { ward.officer.send(Server.deciding.open_rulebook()) }
+  if is_open { ward.open_rulebook() }
   ward
 }
 
@@ -203,9 +219,5 @@ pub fn Ward.fill(self) {
   word = "-".repeat(99) + "|"
   all: List<Instruction> = [inserting("9", "Filling", word.repeat(100))]
     + List.filled(1_508, replacing("9", word, word, times: 100))
-  for instructions in all.chunks(500) {
-    id = @draft("Filling", "2027-12-01", instructions)
-    @drafter.send(Server.drafting.submit(Seen.of(Version { id, revision: 2 })))
-    _ = @officer.send(Server.deciding.publish(Seen.of(Version { id, revision: 3 })))
-  }
+  for instructions in all.chunks(500) { @publish_new("Filling", "2027-12-01", instructions) }
 }

@@ -1,14 +1,8 @@
 // An instruction's words aren't found inside a number or a Latin word, wherever it's tried.
-import calls { Seen }
 import test_tabs { css }
 import server/scenarios
-import ../share/dates { date }
 import ../share/instructions { inserting, replacing }
-import ./amendments { Schedule }
-import ./deciding
 import ./main { play }
-import ./postponing
-import ./reading
 import ./ward { Ward, empty_ward }
 
 with scenarios, test_tabs
@@ -20,12 +14,8 @@ fn ward_with_walls() -> Ward {
     inserting("3", "Gaps of 5 m or 25 m", "Leave 5 m, 15 m, 1.5 m, 5 mm and 5 m²."),
   ])
 
-  ward.officer.send(Server.deciding.open_rulebook())
+  ward.open_rulebook()
   ward
-}
-
-fn walls_on(ward: Ward, day: Str) -> Text {
-  ward.architect.send(Server.reading.edition(date(day))).entries[0].section.text
 }
 
 test "a draft that would leave a published amendment just part of a number is refused" {
@@ -40,9 +30,9 @@ test "a draft that would leave a published amendment just part of a number is re
       == ["Those words are only part of a longer number or word in section 1 by then."]
     expect tab.count(css("mark")) == 0
 
-    expect ward.officer.send(Server.deciding.publish(seen)) fails e
+    expect ward.publish_submitted(seen) fails e
       and e.message.starts_with("That would break instruction 1 of Amendment No. 2")
-    expect walls_on(ward, "2027-07-01") == "A wall stands 6 m from the road, and a shed 3 m."
+    expect ward.text("1", "2027-07-01") == "A wall stands 6 m from the road, and a shed 3 m."
   })
 }
 
@@ -51,10 +41,9 @@ test "an amendment can be postponed past one that puts its words inside a longer
     ward = ward_with_walls()
     ward.publish_new("Walls", "2027-04-01", [replacing("1", "5 m", "6 m")])
     ward.publish_new("Sheds", "2027-07-01", [replacing("1", "3 m", "15 m")])
-    seen = Seen.of(Schedule { number: 2, starts_on: date("2027-04-01") })
-    ward.officer.send(Server.postponing.postpone(seen, date("2027-10-01"), "Not ready."))
-    expect walls_on(ward, "2027-07-01") == "A wall stands 5 m from the road, and a shed 15 m."
-    expect walls_on(ward, "2027-10-01") == "A wall stands 6 m from the road, and a shed 15 m."
+    ward.postpone(2, "2027-10-01")
+    expect ward.text("1", "2027-07-01") == "A wall stands 5 m from the road, and a shed 15 m."
+    expect ward.text("1", "2027-10-01") == "A wall stands 6 m from the road, and a shed 15 m."
   })
 }
 

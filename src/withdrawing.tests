@@ -11,7 +11,6 @@ import ./main { play }
 import ./people { invited }
 import ./reading
 import ./ward { Ward, empty_ward, fee_rules, fence, ward_with_fee, ward_with_fense }
-import ./postponing
 
 with scenarios, test_tabs
 
@@ -53,7 +52,7 @@ test "a withdrawn repeal counts for nothing, but keeps its number" {
     expect ward.publish_new("Roofs", "2027-08-01", [inserting("3", "Roofs", "Green.")]) fails e
       and e.message.ends_with("There is already a section 3 by then.")
     seen = ward.submit("Roofs", "2027-08-01", [inserting("4", "Roofs", "Green.")])
-    expect ward.officer.send(Server.deciding.publish(seen)) == 3
+    expect ward.publish_submitted(seen) == 3
   })
 }
 
@@ -64,8 +63,7 @@ test "a withdrawal is final, and lasts through a restart and past the day that i
     kill()
     start([])
     refusal = "Amendment No. 2 has been withdrawn, and that's final."
-    postponing = Server.postponing.postpone(ward.schedule(2), date("2027-08-01"), "Later.")
-    expect ward.officer.send(postponing) fails e and e.message == refusal
+    expect ward.postpone(2, "2027-08-01") fails e and e.message == refusal
     expect ward.withdraw(2) fails e and e.message == refusal
     expect ward.statuses() == [:in_force, :withdrawn]
 
@@ -95,7 +93,7 @@ test "an amendment is withdrawn only from the date that the officer saw, and unt
     ward = ward_with_fee()
     ward.publish_new("Taller", "2027-03-02", [replacing("2", "10 m", "12 m")])
     stale = ward.schedule(2)
-    ward.officer.send(Server.postponing.postpone(stale, date("2027-03-03"), "Later."))
+    ward.postpone(2, "2027-03-03")
     expect ward.officer.send(Server.withdrawing.withdraw(stale, "Too soon.")) fails e
       and e.code == "changed_elsewhere"
     wait(29h + 50m)
@@ -111,8 +109,7 @@ test "a rulebook with only withdrawn amendments can't be opened" {
     ward = empty_ward()
     ward.publish_new("Building Rules", "2020-04-01", fee_rules())
     ward.withdraw(1)
-    expect ward.officer.send(Server.deciding.open_rulebook()) fails e
-      and e.message.starts_with("No amendment stands")
+    expect ward.open_rulebook() fails e and e.message.starts_with("No amendment stands")
   })
 }
 
