@@ -1,11 +1,9 @@
 #!/usr/bin/env python3
 """Fills the rulebook in each of the ways that cost most to read, until publishing is refused for
 its size. The wording then has to be read and compared, and an amendment withdrawn."""
-import itertools, sys
+import itertools
 
-sys.dont_write_bytecode = True
-from full_book import differences, is_accepted, people, texts
-from real_size import draft, replacing, run_against_server
+from client import differences, draft, publish_if_room, replacing, run_against_server, texts
 
 WIDE = "𠮷"  # This takes four bytes.
 
@@ -13,15 +11,14 @@ WIDE = "𠮷"  # This takes four bytes.
 def filled_with(text, *changes, sections=200):
     """Inserts more and more sections in 1990, with these changes, and alters each in 2000."""
 
-    def scenario():
-        drafter, officer, _ = people()
+    def scenario(drafter, officer, _architect):
         counts = {1990: 0, 2000: 0}
         insert = {"insert": {"heading": "高", "text": text}}
         rename = {"replace": {"part": "heading", "old_words": "高", "new_words": "幅"}}
         for turn, (year, kinds) in enumerate(itertools.cycle([(1990, [insert, *changes]), (2000, [rename])])):
             numbers = [f"{turn // 2 + 1}-{n + 1}" for n in range(sections)]
             instructions = [{"section": number, "change": change} for number in numbers for change in kinds]
-            if not is_accepted(drafter, officer, draft(drafter, year, instructions, title=WIDE * 200)):
+            if not publish_if_room(drafter, officer, draft(drafter, year, instructions, title=WIDE * 200)):
                 break
             counts[year] += sections
             last = {"number": turn + 1, "starts_on": f"{year}-04-01"}

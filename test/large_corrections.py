@@ -2,18 +2,11 @@
 """Reads a book of the greatest size while forty corrections of all of it are under way. Those are
 more than a request may hold in memory, so this fails if the drafts are loaded to find the marks,
 or to find those that opening would strand."""
-import sys
-
-sys.dont_write_bytecode = True
-from real_size import SECTIONS, TEXT, draft, everywhere, invited, is_serving, publish, replacing
-from real_size import run_against_server, signed_in, wait_for
+from client import SECTIONS, draft, everywhere, original_rules, publish, replacing, run_against_server
 
 
-def exercise():
-    wait_for(is_serving)
-    admin = signed_in("admin")
-    drafter, officer = invited(admin, "drafter"), invited(admin, "legal_officer")
-    publish(drafter, officer, draft(drafter, 1950, everywhere({"insert": {"heading": "高さ", "text": TEXT}})))
+def reading_beside_forty_corrections(drafter, officer, _architect):
+    publish(drafter, officer, draft(drafter, 1950, original_rules("[0]" + "建" * 9_990)))
     publish(drafter, officer, draft(drafter, 2100, everywhere(replacing("[0]", "[1]"))))
     of_rules = [drafter.call("drafting/start_correction", number=1) for _ in range(40)]
     drafter.call("drafting/start_correction", number=2)
@@ -26,4 +19,4 @@ def exercise():
     assert [it["reference"] for it in officer.call("deciding/stranded_by_opening")] == [{"draft": id} for id in of_rules]
 
 
-run_against_server(exercise)
+run_against_server(reading_beside_forty_corrections)

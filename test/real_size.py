@@ -1,99 +1,11 @@
 #!/usr/bin/env python3
 """Runs the built server on the largest amendment it allows, then on decades of smaller ones, and
 then on the largest drafts and corrections. A call that needs too much time or memory is refused, which fails this."""
-import http.cookiejar, json, os, re, subprocess, tempfile, time, urllib.error, urllib.request, uuid
+from client import SECTIONS, draft, everywhere, original_rules, publish, publish_together, replacing
+from client import run_against_server, submit
 
-URL = os.environ["URL"].rstrip("/")
-PASSWORD = "a-long-password"
-SECTIONS, AMENDMENTS, DRAFTS = 500, 100, 20
+AMENDMENTS, DRAFTS = 100, 20
 TEXT = "[0]" + "建" * 9_990
-slowest = {}
-
-
-class Refusal(Exception):
-    pass
-
-
-class Person:
-    def __init__(self):
-        cookies = urllib.request.HTTPCookieProcessor(http.cookiejar.CookieJar())
-        self.browser = urllib.request.build_opener(cookies, urllib.request.ProxyHandler({}))
-
-    def call(self, route, **arguments):
-        headers = {"Content-Type": "application/json", "Origin": URL, "Idempotency-Key": uuid.uuid4().hex}
-        body = json.dumps(arguments, ensure_ascii=False).encode()
-        began = time.monotonic()
-        try:
-            reply = self.browser.open(urllib.request.Request(f"{URL}/_calls/{route}", body, headers), timeout=60).read()
-        except urllib.error.HTTPError as refusal:
-            raise Refusal(f"{route}: {refusal.code} {refusal.read().decode()}") from None
-        slowest[route] = max(slowest.get(route, 0), time.monotonic() - began)
-        return json.loads(reply or "null")
-
-
-def wait_for(find):
-    for _ in range(600):
-        if found := find():
-            return found
-        time.sleep(0.05)
-    raise SystemExit("The server didn't answer.")
-
-
-def is_serving():
-    try:
-        return Person().browser.open(f"{URL}/healthz", timeout=5)
-    except OSError:
-        return None
-
-
-def signed_in(name):
-    person = Person()
-    person.call("account/sign_in", email=f"{name}@example.com", password=PASSWORD)
-    return person
-
-
-def mailed_codes():
-    with open("server.log") as log:
-        return re.findall(r"/reset#([\w.-]+)", log.read())
-
-
-def invited(admin, role):
-    earlier = len(mailed_codes())
-    admin.call("people/invite", name=role, email=f"{role}@example.com", role=role)
-    code = wait_for(lambda: mailed_codes()[earlier:])[0]
-    Person().call("reset/set_password", code=code, password=PASSWORD)
-    return signed_in(role)
-
-
-def draft(drafter, year, instructions, title=None):
-    details = {"title": title or f"For {year}", "purpose": "", "starts_on": f"{year}-04-01"}
-    id = drafter.call("drafting/start", details=details)
-    batch = 1_800_000 // max(len(json.dumps(it, ensure_ascii=False).encode()) for it in instructions)
-    for at in range(0, len(instructions), batch):
-        drafter.call("drafting/add_instructions", id=id, added=instructions[at : at + batch])
-    return id
-
-
-def submit(drafter, id):
-    drafter.call("drafting/submit", seen=drafter.call("drafts/one", id=id)["version"])
-    return id
-
-
-def dates_shown(drafts):
-    originals = [draft["original"] for draft in drafts if draft.get("original")]
-    return [{"number": it["reference"]["published"], "starts_on": it["starts_on"]} for it in originals]
-
-
-def publish(drafter, officer, id):
-    page = officer.call("drafts/one", id=submit(drafter, id))
-    return officer.call("deciding/publish", seen=page["version"], shown=dates_shown([page]))
-
-
-def publish_together(officer, ids):
-    plan = officer.call("together/preview", ids=ids)
-    assert not plan.get("objection")
-    seen = [planned["version"] for planned in plan["planned"]]
-    return officer.call("together/publish", seen=seen, shown=dates_shown(plan["planned"]))
 
 
 def counting_up(number):
@@ -103,19 +15,8 @@ def counting_up(number):
     return [{"section": str(group * 10 + n), "change": change} for n in range(1, 11)]
 
 
-def replacing(old_words, new_words, occurrences=1):
-    return {"replace": {"old_words": old_words, "new_words": new_words, "occurrences": occurrences}}
-
-
-def everywhere(change):
-    return [{"section": str(n), "change": change} for n in range(1, SECTIONS + 1)]
-
-
-def exercise():
-    wait_for(is_serving)
-    admin = signed_in("admin")
-    drafter, officer = invited(admin, "drafter"), invited(admin, "legal_officer")
-    original = everywhere({"insert": {"heading": "高さ", "text": TEXT}})
+def decades_of_amendments(drafter, officer, _architect):
+    original = original_rules(TEXT)
     publish(drafter, officer, draft(drafter, 1950, original))
     for number in range(AMENDMENTS):
         publish(drafter, officer, draft(drafter, 1951 + number, counting_up(number)))
@@ -191,20 +92,4 @@ def correct_and_withdraw(drafter, officer):
     assert len(officer.call("reading/edition", date="2080-04-01")["entries"]) == SECTIONS
 
 
-def run_against_server(scenario):
-    settings = {"ADMIN_EMAIL": "admin@example.com", "ADMIN_PASSWORD": PASSWORD, "SMTP": "log"}
-    settings["DATA"] = tempfile.mkdtemp(dir=".")
-    with open("server.log", "w") as log:
-        server = subprocess.Popen([os.environ["PROGRAM"]], env=os.environ | settings, stdout=log, stderr=log)
-    try:
-        scenario()
-    finally:
-        server.terminate()
-        server.wait()
-    for route, seconds in slowest.items():
-        print(f"{route}: at most {seconds * 1000:.0f} ms")
-    slowest.clear()
-
-
-if __name__ == "__main__":
-    run_against_server(exercise)
+run_against_server(decades_of_amendments)
