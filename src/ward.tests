@@ -85,7 +85,8 @@ pub fn Ward.resubmit(
 ) -> Seen<Version> {
   page = @page(id)
   if page.stage == :submitted { @drafter.send(Server.drafting.take_back(@seen(id))) }
-  @set_details(id, page.details.title, starts_on)
+  change = Edit.of(page.details, Details { ..page.details, starts_on: date(starts_on) })
+  _ = @drafter.send(Server.drafting.change_details(id, change))
   for item in @items(id) {
     @drafter.send(Server.drafting.remove_instruction(id, Seen.of(item)))
   }
