@@ -2,16 +2,16 @@
 import calls
 import icons { Icon }
 import router
-import widgets/dialog
 import widgets/toasts
 import ../../share/dates { written }
 import ../../src/deciding
 import ../../src/drafts { DraftPage }
 import ../../src/postponing
+import ../../src/records { Details }
 import ./citations { short_name }
 import ./form_dialog { FormDialog, form_id }
 import ./layout { Field, FormButtons, ReasonField }
-import ./originals { dates_shown, note_on_dates }
+import ./publish_question { Candidate, ask_to_publish }
 
 type OpenDialog = returning | postponing
 
@@ -20,21 +20,14 @@ pub view OfficerButtons(page: DraftPage) {
   var open: OpenDialog? = none
 
   fn publish() {
-    var detail: Text = "It starts on {written(page.details.starts_on)}. Once published, it can't be reworded, and it stays on the record even if it's withdrawn."
+    Details { title, starts_on, .. } = page.details
+    var warning: Text = "It starts on {written(starts_on)}. Once published, it can't be reworded, and it stays on the record even if it's withdrawn."
     if page.original is some(original) {
-      detail.add(" Publishing it withdraws {short_name(original)}, for good.")
+      warning.add(" Publishing it withdraws {short_name(original)}, for good.")
     }
 
-    detail.add(note_on_dates(page.details.title, page.details.starts_on, page.original))
-    shown = dates_shown([page.original])
-    if not await dialog.confirm(
-      "Publish “{page.details.title}”?",
-      detail: detail,
-      accept: "Publish it",
-    ) {
-      return
-    }
-
+    draft = Candidate { title, starts_on, original: page.original }
+    shown = await ask_to_publish("Publish “{title}”?", warning, "Publish it", [draft]) else return
     number = await Server.deciding.publish(@decision.seen, shown)
     toasts.show("Published as Amendment No. {number}.", kind: :success)
     router.replace("/amendments/{number}")

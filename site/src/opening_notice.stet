@@ -1,11 +1,10 @@
 // Tells the desk that architects can't read the rulebook yet, and lets a legal officer open it.
 import router
 import widgets/toasts
-import ../../share/dates { written }
 import ../../src/deciding
-import ../../src/timeline { Citation }
 import ./form_dialog { FormDialog, form_id }
 import ./layout { FormButtons }
+import ./stranded_warning { StrandedWarning }
 
 pub view OpeningNotice(may_open: Bool) {
   <div class="opening row">
@@ -43,28 +42,17 @@ view OpeningQuestion(on.close) {
       <p class="muted">
         "From then on, no amendment can be given a date that has passed. This can't be undone."
       </p>
-      if @stranded is some(drafts) and not drafts.is_empty() { <StrandedWarning drafts={drafts}/> }
+      if @stranded is some(drafts) and not drafts.is_empty() {
+        <StrandedWarning drafts={drafts} shows_dates>
+          if drafts.size == 1 {
+            <b>"This draft could then never be published as it is. "</b>"It"
+          } else {
+            <b>"These drafts could then never be published as they are. "</b>"Each"
+          }
+          " is dated today or earlier, or corrects an amendment that has started."
+        </StrandedWarning>
+      }
       <FormButtons accept="Open it" is_ready={@stranded is not none} on.cancel={on.close()}/>
     </form>
   </FormDialog>
-}
-
-view StrandedWarning(drafts: List<Citation>) {
-  <div class="alert warning stranded" role="status">
-    <div>
-      <p>
-        if drafts.size == 1 {
-          <b>"This draft could then never be published as it is. "</b>"It"
-        } else {
-          <b>"These drafts could then never be published as they are. "</b>"Each"
-        }
-        " is dated today or earlier, or corrects an amendment that has started."
-      </p>
-      <ul>
-        for draft in drafts key draft.reference {
-          <li>"{draft.title}, dated {written(draft.starts_on)}"</li>
-        }
-      </ul>
-    </div>
-  </div>
 }

@@ -4,7 +4,6 @@ import calls
 import icons { Icon }
 import router
 import extra/sortable { Sortable }
-import widgets/dialog
 import widgets/toasts
 import ../../share/dates { written }
 import ../../src/together { Plan, Planned }
@@ -12,7 +11,7 @@ import ./citations { FullLink, address }
 import ./conflict_card { ConflictCards }
 import ./instruction_card { InstructionCard }
 import ./layout { Shell }
-import ./originals { dates_shown, note_on_dates }
+import ./publish_question { Candidate, ask_to_publish }
 
 pub fn address_of_drafts(ids: [Text]) -> Href { "/together?drafts={ids.join(",")}" }
 
@@ -64,16 +63,18 @@ view PublishButton(plan: Plan) {
   live decision = calls.deciding_on(plan.planned.map(it => it.version))
 
   fn publish() {
-    notes =
-      plan.planned.map(it => note_on_dates(it.citation.title, it.citation.starts_on, it.original))
-    shown = dates_shown(plan.planned.map(it => it.original))
-    if not await dialog.confirm(
-      "Publish these {plan.planned.size} drafts?",
-      detail: "Once published, they can't be reworded, and whatever they correct is withdrawn for good.{notes.join("")}",
-      accept: "Publish them",
-    ) {
-      return
-    }
+    drafts = plan.planned.map(it => Candidate {
+      title: it.citation.title,
+      starts_on: it.citation.starts_on,
+      original: it.original,
+    })
+
+    shown = await ask_to_publish(
+      "Publish these {drafts.size} drafts?",
+      "Once published, they can't be reworded, and whatever they correct is withdrawn for good.",
+      "Publish them",
+      drafts,
+    ) else return
 
     numbers = await Server.together.publish(@decision.seen, shown)
     toasts.show("Published as {numbers.map(number => "No. {number}").join(", ")}.", kind: :success)

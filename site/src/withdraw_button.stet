@@ -7,6 +7,7 @@ import ../../src/withdrawing
 import ./conflict_card { Consequences }
 import ./form_dialog { FormDialog, form_id }
 import ./layout { FormButtons, ReasonField }
+import ./stranded_warning { StrandedWarning }
 
 pub view WithdrawButton(schedule: Schedule, corrections: List<Correction>) {
   live decision = calls.deciding_on(schedule)
@@ -35,7 +36,12 @@ view WithdrawDialog(seen: Seen<Schedule>, corrections: List<Correction>, on.clos
         "It will stay on the record, but never come into force. This can't be undone."
       </p>
       if @preview is some(preview) { <Consequences preview={preview} act="Withdrawing it"/> }
-      if not corrections.is_empty() { <CorrectionsWarning corrections={corrections}/> }
+      if not corrections.is_empty() {
+        these = if corrections.size == 1 { "this correction" } else { "these corrections" }
+        <StrandedWarning drafts={corrections.map(correction => correction.citation)}>
+          <b>"Being corrected. "</b>"If it's withdrawn, {these} could then never be published:"
+        </StrandedWarning>
+      }
       <ReasonField hint="Architects will read this."/>
       <FormButtons
         accept="Withdraw it"
@@ -44,20 +50,4 @@ view WithdrawDialog(seen: Seen<Schedule>, corrections: List<Correction>, on.clos
       />
     </form>
   </FormDialog>
-}
-
-// The titles aren't links, since following one would leave the dialog.
-view CorrectionsWarning(corrections: List<Correction>) {
-  live these = if corrections.size == 1 { "this correction" } else { "these corrections" }
-
-  <div class="alert warning stranded" role="status">
-    <div>
-      <p><b>"Being corrected. "</b>"If it's withdrawn, {@these} could then never be published:"</p>
-      <ul>
-        for correction in corrections key correction.citation.reference {
-          <li>{correction.citation.title}</li>
-        }
-      </ul>
-    </div>
-  </div>
 }
