@@ -1,4 +1,4 @@
-// How the screens name an amendment.
+// How the screens name an amendment, and say what it did.
 import ../../src/timeline { Citation }
 
 pub fn short_name(citation: Citation) -> Text {
@@ -21,4 +21,12 @@ pub view ShortLink(citation: Citation) {
 
 pub view FullLink(citation: Citation) {
   <a href={address(citation)}>"{short_name(citation)}, {citation.title}"</a>
+}
+
+// What an amendment, or a run of them, did to a section.
+pub table verb(inserts: Bool, repeals: Bool) -> Literal {
+  true  | true  => "Inserted and repealed"
+  true  | false => "Inserted"
+  false | true  => "Repealed"
+  false | false => "Amended"
 }

@@ -2,9 +2,9 @@
 import time { Date }
 import ../../share/dates { written }
 import ../../src/history { Difference }
-import ./citations { ShortLink }
+import ./citations { ShortLink, verb }
 import ./layout { Shell }
-import ./redline { Redline, verb }
+import ./redline { Redline }
 
 view CompareScreen(edit from: Date? = none, edit to: Date? = none) at "/compare" in Shell {
   live comparison = await Server.history.compare(@from, @to)
@@ -37,7 +37,7 @@ view DifferenceCard(difference: Difference) {
     <header class="row">
       <h2><a href="/sections/{difference.number}">"Section {difference.number}"</a></h2>
       <span class="end muted made-by">
-        "{verb(difference.before, difference.after)} · see "
+        "{verb(difference.before is none, difference.after.is_repealed)} · see "
         for index, citation in difference.made_by key index {
           if index > 0 { ", " }
           <ShortLink citation={citation}/>

@@ -30,11 +30,3 @@ fn paragraphs(section: Section) -> List<Paragraph> {
   heading = Paragraph { spans: [Span { text: section.heading, marks: [:bold] }] }
   [heading] + prose_diff.from_text(section.text)
 }
-
-pub fn verb(before: Section?, after: Section) -> Literal {
-  if after.is_repealed {
-    return if before is none { "Inserted and repealed" } else { "Repealed" }
-  }
-
-  if before is none { "Inserted" } else { "Amended" }
-}

@@ -3,11 +3,11 @@ import icons { Icon }
 import time { Date }
 import unicode
 import ../../share/dates { written }
-import ../../share/searching
-import ../../src/reading { Edition, Entry }
+import ../../src/reading { Edition }
 import ./layout { Shell }
 import ./rulebook_margins { Contents, Versions }
 import ./section_entry { SectionEntry }
+import ./section_search { folded_words, matching }
 
 view RulebookScreen(edit date: Date? = none, edit search: Text = "") at "/" in Shell {
   live edition = await Server.reading.edition(@date)
@@ -65,29 +65,6 @@ view Sections(edition: Edition, search: Str) {
       <p class="empty">"No section has “{@sought}” on this day."</p>
     }
   </article>
-}
-
-data Folded { heading: Text, text: Text }
-
-fn folded_words(entry: Entry) -> Folded {
-  Folded {
-    heading: searching.fold(entry.section.heading),
-    text: if entry.section.is_repealed { "" } else { searching.fold(entry.section.text) },
-  }
-}
-
-fn matching(entries: [Entry], folded: [Folded], search: Str) -> List<Entry> {
-  sought = searching.fold(search)
-  var found = List<Entry>()
-  for at, entry in entries {
-    if entry.number == sought
-        or folded[at].heading.contains(sought)
-        or folded[at].text.contains(sought) {
-      found.push(entry)
-    }
-  }
-
-  found
 }
 
 view DayPicker(edition: Edition, edit date: Date?) {

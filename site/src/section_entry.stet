@@ -4,7 +4,7 @@ import ../../share/dates { written }
 import ../../share/searching
 import ../../src/reading { Entry }
 import ./badges { BeingCorrectedBadge }
-import ./citations { ShortLink }
+import ./citations { ShortLink, verb }
 
 pub view SectionEntry(entry: Entry, search: Str, being_corrected: List<Int>) {
   <section id="section-{entry.number}" class.repealed={entry.section.is_repealed}>
@@ -30,8 +30,10 @@ pub view SectionEntry(entry: Entry, search: Str, being_corrected: List<Int>) {
     </p>
     <ul class="sources" aria-label="Amendments to section {entry.number}">
       for index, citation in entry.shaped_by key index {
+        // Here an amendment that both inserts and repeals the section is only cited for the repeal.
+        repeals = entry.section.is_repealed and index == entry.shaped_by.size - 1
         <li>
-          "{verb(entry, index)} by "
+          "{verb(index == 0 and not repeals, repeals)} by "
           <ShortLink citation={citation}/>
           ", {written(citation.starts_on)}"
         </li>
@@ -45,11 +47,6 @@ pub view SectionEntry(entry: Entry, search: Str, being_corrected: List<Int>) {
       </p>
     }
   </section>
-}
-
-fn verb(entry: Entry, index: Int) -> Literal {
-  if entry.section.is_repealed and index == entry.shaped_by.size - 1 { return "Repealed" }
-  if index == 0 { "Inserted" } else { "Amended" }
 }
 
 view Highlighted(text: Str, search: Str) {

@@ -1,9 +1,9 @@
 // Every wording that a section has had or will have, newest first.
 import ../../share/dates { written }
 import ../../src/history { Revision }
-import ./citations { FullLink, short_name }
+import ./citations { FullLink, short_name, verb }
 import ./layout { Shell }
-import ./redline { Redline, verb }
+import ./redline { Redline }
 
 view SectionScreen(number: Text) at "/sections/{number}" in Shell {
   live revisions = await Server.history.of_section(number)
@@ -29,7 +29,7 @@ view RevisionCard(number: Str, revision: Revision) {
       <hgroup>
         <h2>"From {written(@source.starts_on)}"</h2>
         <p>
-          "{verb(revision.before, revision.after)} by "
+          "{verb(revision.before is none, revision.after.is_repealed)} by "
           <FullLink citation={@source}/>
         </p>
       </hgroup>
