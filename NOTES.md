@@ -55,7 +55,7 @@
 - The question before opening the rulebook names, by title and date, each draft that opening would strand, at any stage and in the order that they were started. Those are the drafts dated today or earlier, and the corrections of amendments that have started, but never a correction whose original is withdrawn. The list follows changes, and is only a warning.
 
 ### Postponing, withdrawing and correcting
-- A legal officer may postpone a submitted draft as well as a published amendment. Postponing and withdrawing each need a reason, and architects can read a published amendment's.
+- A legal officer may postpone a submitted draft as well as a published amendment, and only to a later date. Postponing and withdrawing each need a reason, and architects can read a published amendment's.
 - Postponing, withdrawing or publishing a correction is stopped if the amendment's date has moved since the officer saw it, and they can then press again. Whenever a correction's date differs from its original's, the question before publishing gives both.
 - A withdrawn amendment's screen shows its instructions as they were written, and not their effect on any wording. Its record gives the time of the withdrawal in Tokyo, as well as the day.
 - A correction starts as a copy of its original, and may be given an earlier date. Its date doesn't follow the original's.
